@@ -1,0 +1,14 @@
+# Notes
+
+## Open questions
+- **What may a column hold?** The spec doesn't say. A column holds whole numbers or text, and any value may be missing. Dates, money and flags fit as one of those.
+- **Does a range match a missing value?** The spec doesn't say. It never does, as in SQL. But unlike in SQL, asking for the value `:missing`, alone or in a list, finds it.
+- **What counts as a seek?** Finding where a scan starts is one, and each jump is one more, even if it lands on the next entry or past the last. Stepping on from a match is none. That's the reading under which the leading column's values take "one seek per value, plus one".
+
+## Rules that must always hold
+1. A query returns exactly the entries that filtering every entry would, in the same order, forward or backward.
+2. A jump never passes a matching key.
+3. Listing the distinct values of the leading column takes one seek per value, plus one.
+4. Keys are in the order that I declared: column by column, each ascending or descending, with missing values first or last.
+5. What I put under a key is what I get back, with the same key, until I replace or remove it. No other key is touched.
+6. A key or a condition that doesn't fit the columns is refused, and changes nothing.
