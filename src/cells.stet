@@ -1,0 +1,86 @@
+// Turns keys into bytes that sort in the declared order, so that comparing two keys is a single
+// comparison of bytes.
+//
+// Each value becomes a cell, and a key is its cells, one after another. A cell begins with a tag:
+//
+//     missing        nothing more. Its tag is below or above those of all other values.
+//     a number       8 bytes, most significant first, counted from the column's first number
+//     a text         its bytes, shifted or flipped to leave room for a final 0 or 0xff
+//
+// No cell begins with another, so the first cell in which two keys differ decides their order.
+import ./columns { Column, Value }
+
+const missing_first: u8 = 0
+const int_ascending: u8 = 1
+const int_descending: u8 = 2
+const text_ascending: u8 = 3
+const text_descending: u8 = 4
+const missing_last: u8 = 5
+
+const int_cell_size = 9
+
+pub fn encode_key(columns: [Column], key: [Value]) -> List<u8> {
+  require key.size == columns.size
+
+  var bytes = List<u8>()
+  for at, value in key { add_cell(edit bytes, columns[at], value) }
+  bytes
+}
+
+pub fn add_cell(edit bytes: List<u8>, column: Column, value: Value) {
+  match value {
+    :missing => bytes.push(if column.missing == :first { missing_first } else { missing_last })
+    :int(number) => if column.order == :ascending {
+      bytes.push(int_ascending)
+      bytes.put_be64(u64(i128(number) - Int.min_value()))
+    } else {
+      bytes.push(int_descending)
+      bytes.put_be64(u64(Int.max_value() - i128(number)))
+    }
+    // UTF-8 never has the byte 0xff, so a text needs no escapes.
+    :text(text) => if column.order == :ascending {
+      bytes.push(text_ascending)
+      for byte in text.bytes { bytes.push(byte + 1) }
+      bytes.push(0)
+    } else {
+      bytes.push(text_descending)
+      for byte in text.bytes { bytes.push(0xfe - byte) }
+      bytes.push(0xff)
+    }
+  }
+}
+
+// The size of the cell that `bytes` begin with.
+pub fn cell_size(bytes: [u8]) -> Size {
+  match bytes[0] {
+    cells.int_ascending | cells.int_descending => int_cell_size
+    cells.text_ascending => bytes.find_or_end(0) + 1
+    cells.text_descending => bytes.find_or_end(0xff) + 1
+    else => 1
+  }
+}
+
+pub fn decode_key(bytes: [u8]) -> List<Value> {
+  var key = List<Value>(), rest = bytes
+  while not rest.is_empty() {
+    size = cell_size(rest)
+    key.push(decode_cell(rest[..size]))
+    rest = rest[size..]
+  }
+
+  key
+}
+
+pub fn decode_cell(cell: [u8]) -> Value {
+  match cell[0] {
+    cells.int_ascending => :int(Int(i128(cell.load_be64(1)) + Int.min_value()))
+    cells.int_descending => :int(Int(Int.max_value() - i128(cell.load_be64(1))))
+    cells.text_ascending => text_value(cell[1..cell.size - 1].map(byte => byte - 1))
+    cells.text_descending => text_value(cell[1..cell.size - 1].map(byte => 0xfe - byte))
+    else => :missing
+  }
+}
+
+fn text_value(take bytes: List<u8>) -> Value {
+  :text(bytes.into_text() else panic("a text's cell is made from valid UTF-8"))
+}
