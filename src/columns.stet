@@ -1,4 +1,5 @@
 // The columns of a key, and the values that they hold.
+import ./problems { Problem }
 
 // What a key holds in one column. Numbers go in order of size, and texts in order of their UTF-8
 // bytes.
@@ -18,5 +19,24 @@ pub fn Column.can_hold(self, value: Value) -> Bool {
     :missing => true
     :int(_) => @kind == :int
     :text(_) => @kind == :text
+  }
+}
+
+pub fn check_columns(columns: [Column]) fails Problem {
+  if columns.is_empty() { fail :no_columns }
+  for at, column in columns {
+    if columns[..at].any(earlier => earlier.name == column.name) {
+      fail :repeated_column(column.name)
+    }
+  }
+}
+
+pub fn check_key(columns: [Column], key: [Value]) fails Problem {
+  if key.size != columns.size {
+    fail :wrong_key_size(expected: columns.size, given: key.size)
+  }
+
+  for at, column in columns {
+    if not column.can_hold(key[at]) { fail :wrong_kind(column.name) }
   }
 }

@@ -1,0 +1,44 @@
+fn empty_sales() -> CompoundMap<Int> {
+  CompoundMap<Int>.new([
+    Column { name: "region", kind: :text },
+    Column { name: "day", kind: :int, order: :descending, missing: :first },
+  ])
+}
+
+test "a key's value can be set, edited, replaced and removed" {
+  var sales = empty_sales()
+  key: List<Value> = [:text("north"), :int(3)]
+  expect sales.put(key, 10) is none
+  expect sales.put([:text("north"), :missing], 7) is none
+  if edit sales.get(key) is some(units) { units += 1 }
+  expect sales.put(key, 20) == 11 and sales.size() == 2
+  expect sales.remove(key) == 20
+  expect sales.remove(key) is none and sales.get(key) is none
+  expect sales.get([:text("north"), :missing]) == 7 and sales.size() == 1
+}
+
+test "a map needs columns, with different names" {
+  day = Column { name: "day", kind: :int }
+  expect CompoundMap<Int>.new([]) fails :no_columns
+  expect CompoundMap<Int>.new([
+    day,
+    Column { name: "x", kind: :int },
+    Column { ..day, kind: :text },
+  ]) fails :repeated_column("day")
+}
+
+test "a key that doesn't fit the columns is refused, and changes nothing" {
+  var sales = empty_sales()
+  _ = sales.put([:text("north"), :int(3)], 1)
+  expect sales.put([:text("north")], 2) fails :wrong_key_size(expected: 2, given: 1)
+  expect sales.get([]) fails :wrong_key_size(expected: 2, given: 0)
+  expect sales.remove([:text("north"), :int(3), :missing]) fails :wrong_key_size(
+    expected: 2,
+    given: 3,
+  )
+  expect sales.put([:int(3), :int(3)], 2) fails :wrong_kind("region")
+  expect sales.remove([:text("north"), :text("3")]) fails :wrong_kind("day")
+  expect sales.size() == 1 and sales.get([:text("north"), :int(3)]) == 1
+}
+
+expect "{Problem.wrong_key_size(expected: 2, given: 3)}" == "a key needs 2 values, not 3"

@@ -1,0 +1,18 @@
+// Why a map refused some columns, a key or a condition. A Text is the name of the column at fault.
+pub type Problem =
+  | no_columns
+  | repeated_column(Text)
+  | wrong_key_size(expected: Size, given: Size)
+  | wrong_kind(Text)
+
+Problem is Shown {
+  fn text(self) -> Text {
+    match self {
+      :no_columns => "a key needs at least one column"
+      :repeated_column(name) => "two columns are named {name}"
+      :wrong_key_size(expected, given) =>
+        "a key needs {expected.with_noun("value", "values")}, not {given}"
+      :wrong_kind(name) => "the column {name} can't hold that kind of value"
+    }
+  }
+}
