@@ -15,7 +15,12 @@ const int_ascending: u8 = 1
 const int_descending: u8 = 2
 const text_ascending: u8 = 3
 const text_descending: u8 = 4
-const missing_last: u8 = 5
+pub const missing_last: u8 = 5
+
+pub const first_present_tag: u8 = int_ascending
+
+// A byte that's above every tag.
+pub const past_tags: u8 = 0xff
 
 const int_cell_size = 9
 
@@ -27,7 +32,13 @@ pub fn encode_key(columns: [Column], key: [Value]) -> List<u8> {
   bytes
 }
 
-pub fn add_cell(edit bytes: List<u8>, column: Column, value: Value) {
+pub fn encode_cell(column: Column, value: Value) -> List<u8> {
+  var cell = List<u8>()
+  add_cell(edit cell, column, value)
+  cell
+}
+
+fn add_cell(edit bytes: List<u8>, column: Column, value: Value) {
   match value {
     :missing => bytes.push(if column.missing == :first { missing_first } else { missing_last })
     :int(number) => if column.order == :ascending {
@@ -49,6 +60,9 @@ pub fn add_cell(edit bytes: List<u8>, column: Column, value: Value) {
     }
   }
 }
+
+// Returns bytes that sort after each key that begins with these cells, and before all later keys.
+pub fn past(prefix: [u8]) -> List<u8> { concat([prefix, [past_tags]]) }
 
 // The size of the cell that `bytes` begin with.
 pub fn cell_size(bytes: [u8]) -> Size {

@@ -14,7 +14,7 @@ pub type Missing = first | last
 pub data Column { name: Text, kind: Kind, order: Order = :ascending, missing: Missing = :last }
 
 // Any column may have a missing value.
-pub fn Column.can_hold(self, value: Value) -> Bool {
+fn Column.can_hold(self, value: Value) -> Bool {
   match value {
     :missing => true
     :int(_) => @kind == :int
@@ -36,7 +36,9 @@ pub fn check_key(columns: [Column], key: [Value]) fails Problem {
     fail :wrong_key_size(expected: columns.size, given: key.size)
   }
 
-  for at, column in columns {
-    if not column.can_hold(key[at]) { fail :wrong_kind(column.name) }
-  }
+  for at, column in columns { column.check_value(key[at]) }
+}
+
+internal fn Column.check_value(self, value: Value) fails Problem {
+  if not @can_hold(value) { fail :wrong_kind(@name) }
 }

@@ -4,6 +4,8 @@ pub type Problem =
   | repeated_column(Text)
   | wrong_key_size(expected: Size, given: Size)
   | wrong_kind(Text)
+  | unknown_column(Text)
+  | missing_bound(Text)
 
 Problem is Shown {
   fn text(self) -> Text {
@@ -13,6 +15,8 @@ Problem is Shown {
       :wrong_key_size(expected, given) =>
         "a key needs {expected.with_noun("value", "values")}, not {given}"
       :wrong_kind(name) => "the column {name} can't hold that kind of value"
+      :unknown_column(name) => "no column is named {name}"
+      :missing_bound(name) => "a range on the column {name} can't end at a missing value"
     }
   }
 }

@@ -1,5 +1,6 @@
 // The spec's rules, written as plainly as possible. Nothing here calls the package's code.
 import ../src/columns { Column, Value }
+import ../src/conditions { Test }
 
 pub fn key_precedes(columns: [Column], a: [Value], b: [Value]) -> Bool {
   for at, column in columns {
@@ -21,5 +22,18 @@ fn is_less(a: Value, b: Value) -> Bool {
     (:int(x), :int(y)) => x < y
     (:text(x), :text(y)) => x < y
     else => false
+  }
+}
+
+pub fn passes(test: Test, value: Value) -> Bool {
+  match test {
+    :equals(wanted) => value == wanted
+    :one_of(wanted) => wanted.has(value)
+    :between(low, high) => passes(:at_least(low), value) and passes(:at_most(high), value)
+    :at_least(low) => value == low or is_less(low, value)
+    :greater_than(low) => is_less(low, value)
+    :at_most(high) => value == high or is_less(value, high)
+    :less_than(high) => is_less(value, high)
+    :is_present => value != :missing
   }
 }

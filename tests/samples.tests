@@ -1,6 +1,7 @@
 // Columns and values for tests. There are few enough values that keys and conditions often meet,
 // and they sit at the edges of the encoding.
 import ../src/columns { Column, Kind, Missing, Order, Value }
+import ../src/conditions { Test }
 
 const numbers = [0, 1, 2, -1, 255, 256, -256, Int.max_value(), Int.min_value()]
 const texts: List<Text> = ["a", "b", "", "a\0", "ab", "\0", "a\u{1}", "é", "\u{10ffff}"]
@@ -20,3 +21,15 @@ pub fn present_values(column: Column) -> List<Value> {
 }
 
 pub fn all_values(column: Column) -> List<Value> { [Value.missing] + present_values(column) }
+
+// Each kind of test, with each of these values. Some of the lists are out of order or have repeats.
+pub fn all_tests(present: [Value]) -> List<Test> {
+  var tests: List<Test> = [:is_present, :equals(:missing), :one_of([]), :one_of(present)]
+  for a in present {
+    tests.append([:equals(a), :at_least(a), :greater_than(a), :at_most(a), :less_than(a)])
+    tests.push(:one_of([a, :missing, present[0], a]))
+    for b in present { tests.push(:between(a, b)) }
+  }
+
+  tests
+}

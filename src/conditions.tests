@@ -1,0 +1,45 @@
+import ../tests/model
+import ../tests/samples
+
+test "a cell is in a column's spans exactly when its value passes both of two tests" {
+  column = each(samples.all_columns("a"))
+  tests = samples.all_tests(samples.present_values(column)[..5])
+  for first in tests {
+    for second in tests {
+      allowed = column_spans(column, [
+        Condition { column: "a", test: first },
+        Condition { column: "other", test: :one_of([]) },
+        Condition { column: "a", test: second },
+      ])
+
+      expect every i in 1..allowed.size { allowed[i - 1].high <= allowed[i].low }
+      for value in samples.all_values(column) {
+        // What follows the cell makes no difference.
+        for rest in [0, 1] {
+          bytes = cells.encode_cell(column, value) + List.filled(rest, cells.missing_last)
+          expect allowed.any(span => span.low <= bytes < span.high)
+            == (model.passes(first, value) and model.passes(second, value))
+        }
+      }
+    }
+  }
+}
+
+fn check(column: Str, test: Test) {
+  day = Column { name: "day", kind: :int }
+  check_conditions(
+    [day],
+    [Condition { column: "day", test: :is_present }, Condition { column, test }],
+  )
+}
+
+test "a condition that doesn't fit the columns is refused" {
+  check("day", :one_of([:int(1), :missing]))
+  expect check("week", :is_present) fails :unknown_column("week")
+  expect check("day", :equals(:text("1"))) fails :wrong_kind("day")
+  expect check("day", :one_of([:int(1), :text("2")])) fails :wrong_kind("day")
+  expect check("day", :between(:int(1), :text("2"))) fails :wrong_kind("day")
+  expect check("day", :less_than(:text("2"))) fails :wrong_kind("day")
+  expect check("day", :between(:missing, :int(1))) fails :missing_bound("day")
+  expect check("day", :at_most(:missing)) fails :missing_bound("day")
+}
