@@ -6,14 +6,29 @@ pub module
 import sorted { SortedMap }
 import ./src/cells
 import ./src/columns
+import ./src/conditions
+import ./src/leap
+import ./src/plan { Plan }
 import ./src/problems
+import ./src/scan
 
 pub type Column = columns.Column
 pub type Kind = columns.Kind
 pub type Order = columns.Order
 pub type Missing = columns.Missing
 pub type Value = columns.Value
+pub type Test = conditions.Test
+pub type Condition = conditions.Condition
+pub type Direction = leap.Direction
+pub type Row<V: Owned> = scan.Row<V>
+pub type Scan<V: Owned> = scan.Scan<V>
 pub type Problem = problems.Problem
+
+// A condition on the column with this name, as in `on("day", :at_least(:int(3)))`.
+pub fn on(column: Str, take test: Test) -> Condition { Condition { column, test } }
+
+// What a query found, and how many seeks that took.
+pub data Results<T> { items: List<T>, seeks: Size }
 
 // A map from keys to values of type V. A key is a list with one Value for each column.
 pub type CompoundMap<V: Owned> {
@@ -41,6 +56,29 @@ pub fn CompoundMap.get(self, key: [Value]) -> edit V? fails Problem { @encoded.g
 // Removes a key and returns its value, or returns none if the key isn't in the map.
 pub fn CompoundMap.remove(edit self, key: [Value]) -> V? fails Problem {
   @encoded.remove(@encode(key))
+}
+
+// Returns the entries whose keys pass all of the conditions, in key order or its reverse. A column
+// may have any number of conditions.
+pub fn CompoundMap.query(
+  self,
+  wanted: [Condition],
+  direction: Direction = :forward,
+) -> Results<Row<V>> fails Problem {
+  from self
+
+  var rows = @scan(wanted, direction), items = List<Row<V>>()
+  while rows.next() is some(row) { items.push(row) }
+  Results { items, seeks: rows.seeks }
+}
+
+// Like `query`, but finds each row only when it's asked for, so that the caller can stop early.
+pub fn CompoundMap.scan(self, wanted: [Condition], direction: Direction = :forward) -> Scan<V>
+    fails Problem {
+  from self
+
+  conditions.check_conditions(@columns, wanted)
+  scan.start(@encoded.iter(), Plan.of(@columns, wanted), direction)
 }
 
 fn CompoundMap.encode(self, key: [Value]) -> List<u8> fails Problem {

@@ -42,3 +42,24 @@ test "a key that doesn't fit the columns is refused, and changes nothing" {
 }
 
 expect "{Problem.wrong_key_size(expected: 2, given: 3)}" == "a key needs 2 values, not 3"
+
+test "a query refuses a condition that doesn't fit" {
+  sales = empty_sales()
+  expect sales.query([on("week", :is_present)]) fails :unknown_column("week")
+  expect sales.query([on("region", :one_of([])), on("day", :equals(:text("3")))]) fails :wrong_kind(
+    "day"
+  )
+}
+
+test "a scan seeks only as far as it's read" {
+  var sales = empty_sales()
+  for region in ["east", "north", "west"] {
+    for day in 1..=3 { _ = sales.put([:text(region), :int(day)], day) }
+  }
+
+  var rows = sales.scan([on("day", :equals(:int(2)))])
+  expect rows.next()?.key() == [:text("east"), :int(2)] and rows.seeks == 2
+  expect rows.next()?.key() == [:text("north"), :int(2)] and rows.seeks == 4
+  expect rows.next()?.key() == [:text("west"), :int(2)] and rows.seeks == 6
+  expect rows.next() is none and rows.next() is none and rows.seeks == 7
+}

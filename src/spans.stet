@@ -19,3 +19,8 @@ pub fn intersect(a: [Span], b: [Span]) -> List<Span> {
 
   both
 }
+
+// The number of spans that lie wholly below `bytes`.
+pub fn count_below(spans: [Span], bytes: [u8]) -> Size {
+  spans.partition_point(span => span.high <= bytes)
+}

@@ -1,6 +1,6 @@
 // The spec's rules, written as plainly as possible. Nothing here calls the package's code.
 import ../src/columns { Column, Value }
-import ../src/conditions { Test }
+import ../src/conditions { Condition, Test }
 
 pub fn key_precedes(columns: [Column], a: [Value], b: [Value]) -> Bool {
   for at, column in columns {
@@ -36,4 +36,22 @@ pub fn passes(test: Test, value: Value) -> Bool {
     :less_than(high) => is_less(value, high)
     :is_present => value != :missing
   }
+}
+
+pub fn matches(columns: [Column], conditions: [Condition], key: [Value]) -> Bool {
+  conditions.all(condition => {
+    at = columns.find_where(column => column.name == condition.column) else panic("no such column")
+    passes(condition.test, key[at])
+  })
+}
+
+// Sorts the entries, and then filters every one.
+pub fn query(
+  columns: [Column],
+  entries: Map<List<Value>, Int>,
+  conditions: [Condition],
+) -> List<(List<Value>, Int)> {
+  var all = entries.map((key, value) => (key, value))
+  all.sort_with((a, b) => key_precedes(columns, a.0, b.0))
+  all.filter(entry => matches(columns, conditions, entry.0))
 }

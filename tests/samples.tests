@@ -33,3 +33,13 @@ pub fn all_tests(present: [Value]) -> List<Test> {
 
   tests
 }
+
+// Every key that can be made from a list of values for each column.
+pub fn grid(values: [List<Value>]) -> List<List<Value>> {
+  var keys: List<List<Value>> = [[]]
+  for choices in values {
+    keys = keys.flat_map(key => choices.map(value => key + [value]))
+  }
+
+  keys
+}

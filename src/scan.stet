@@ -1,0 +1,62 @@
+// Walks a map's entries by a plan, and counts its seeks.
+import sorted { Iter }
+import ./cells
+import ./columns { Value }
+import ./leap { Direction }
+import ./plan { Plan }
+
+// An entry that a query found. It borrows from the map.
+pub type Row<V: Owned> { encoded_key: [u8], pub readonly value: read V }
+
+// Returns the row's key, with a Value for each column. Each call builds it anew.
+pub fn Row.key(self) -> List<Value> { cells.decode_key(@encoded_key) }
+
+// A query in progress, which finds each row when it's asked for. It can't be copied, since a loop
+// over a copy would leave this one's `seeks` behind.
+pub unique type Scan<V: Owned> {
+  rest: Iter<List<u8>, V>,
+  plan: Plan,
+  direction: Direction,
+  pub readonly seeks: Size,  // The seeks made so far.
+}
+
+// Starts at one end of the map. With no plan nothing can match, so there's no seek to make.
+pub fn start<V: Owned>(all: Iter<List<u8>, V>, take plan: Plan?, direction: Direction) -> Scan<V> {
+  from all
+
+  rest = if direction == :forward { all } else { all.descending() }
+  match take plan {
+    some(possible) => Scan { rest, plan: possible, direction, seeks: 1 }
+    none => Scan { rest: emptied(rest), plan: Plan.everything(), direction, seeks: 0 }
+  }
+}
+
+pub Scan<V> is Iterator {
+  // Returns the next row that matches, or none if there are no more.
+  fn next(edit self) -> Row<V>? {
+    loop {
+      entry = try @rest.next()
+      match leap.next_move(@plan, entry.key, @direction) {
+        :accept => return Row { encoded_key: entry.key, value: entry.value }
+        :jump(target) => {
+          @rest = seek(@rest, target, @direction)
+          @seeks += 1
+        }
+        :stop => @rest = emptied(@rest)
+      }
+    }
+  }
+}
+
+fn seek<V: Owned>(
+  rest: Iter<List<u8>, V>,
+  target: List<u8>,
+  direction: Direction,
+) -> Iter<List<u8>, V> {
+  from rest
+
+  if direction == :forward { rest.at_least(target) } else { rest.less_than(target) }
+}
+
+// No key is below the empty one.
+fn emptied<V: Owned>(rest: Iter<List<u8>, V>) -> Iter<List<u8>, V> { rest.less_than([]) }

@@ -1,0 +1,91 @@
+// Compares queries with the model, through the package's public names.
+import random
+import skipscan { Column, CompoundMap, Condition, Kind, Missing, Order, Test, Value, on }
+import ./model
+import ./samples
+
+// A map and its model, which are given the same changes.
+type Pair { map: CompoundMap<Int>, entries: Map<List<Value>, Int> = Map() }
+
+fn Pair.new(columns: [Column]) -> Pair { Pair { map: CompoundMap.new(columns) } }
+
+fn Pair.put(edit self, key: List<Value>, value: Int) {
+  expect @map.put(key, value) == @entries.put(key, value)
+}
+
+fn Pair.remove(edit self, key: List<Value>) { expect @map.remove(key) == @entries.swap_remove(key) }
+
+fn Pair.check_query(self, wanted: [Condition]) {
+  expected = model.query(@map.columns, @entries, wanted)
+  expect @map.query(wanted).items.map(row => (row.key(), copy row.value)) == expected
+  expect @map.query(wanted, :backward).items.map(row => (row.key(), copy row.value))
+    == expected.reversed()
+}
+
+test "every pair of tests on two columns finds what a filter does" {
+  columns = [each(samples.all_columns("a")), each(samples.all_columns("b"))]
+  var pair = Pair.new(columns)
+  for n, key in samples.grid(columns.map(column => samples.all_values(column)[..5])) {
+    if n % 7 != 3 { pair.put(key, n) }
+  }
+
+  for first in samples.all_tests(samples.present_values(columns[0])[..2]) {
+    for second in samples.all_tests(samples.present_values(columns[1])[..2]) {
+      pair.check_query([on("b", second), on("a", first)])
+    }
+  }
+}
+
+// The numbers pick from the samples.
+type Step = put([u8; 4], Int) | remove([u8; 4]) | query(List<(u8, u16)>)
+
+fn picked_key(columns: [Column], picks: [u8]) -> List<Value> {
+  List.filled_by(columns.size, at => picked(samples.all_values(columns[at]), picks[at]))
+}
+
+fn picked_condition(columns: [Column], column_pick: Int, test_pick: Int) -> Condition {
+  column = picked(columns, column_pick)
+  on(column.name, picked(samples.all_tests(samples.present_values(column)), test_pick))
+}
+
+fn picked<T: Copy>(choices: [T], pick: Int) -> T { choices[pick % choices.size] }
+
+test "any changes and queries agree with the model" (
+  shapes: [u8; 4],
+  width: u8,
+  steps: List<Step>,
+) {
+  columns =
+    List.filled_by(Int(width) % 4 + 1, at => picked(samples.all_columns("c{at}"), shapes[at]))
+  var pair = Pair.new(columns)
+  for step in steps {
+    match step {
+      :put(picks, value) => pair.put(picked_key(columns, picks), value)
+      :remove(picks) => pair.remove(picked_key(columns, picks))
+      :query(picks) =>
+        pair.check_query(picks.map(pick => picked_condition(columns, pick.0, pick.1)))
+    }
+
+    expect pair.map.size() == pair.entries.size
+  }
+
+  pair.check_query([])
+  for key, value in pair.entries { expect pair.map.get(key) == value }
+}
+
+// Generated steps make only small maps. These are dense, and fill several of the store's blocks.
+test "queries on a full map of four columns agree with the model" {
+  var rng = random.new(each(0..12))
+  columns = List.filled_by(4, at => picked(samples.all_columns("c{at}"), rng.below(8)))
+  var pair = Pair.new(columns)
+  for n in 0..3000 {
+    key = columns.map(column => picked(samples.all_values(column), rng.below(10)))
+    if n % 5 == 4 { pair.remove(key) } else { pair.put(key, n) }
+  }
+
+  for _ in 0..40 {
+    pair.check_query(
+      List.filled_by(rng.below(5), _ => picked_condition(columns, rng.below(4), rng.below(10_000)))
+    )
+  }
+}
