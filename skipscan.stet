@@ -22,13 +22,11 @@ pub type Condition = conditions.Condition
 pub type Direction = leap.Direction
 pub type Row<V: Owned> = scan.Row<V>
 pub type Scan<V: Owned> = scan.Scan<V>
+pub type Results<T> = scan.Results<T>
 pub type Problem = problems.Problem
 
 // A condition on the column with this name, as in `on("day", :at_least(:int(3)))`.
 pub fn on(column: Str, take test: Test) -> Condition { Condition { column, test } }
-
-// What a query found, and how many seeks that took.
-pub data Results<T> { items: List<T>, seeks: Size }
 
 // A map from keys to values of type V. A key is a list with one Value for each column.
 pub type CompoundMap<V: Owned> {
@@ -79,6 +77,12 @@ pub fn CompoundMap.scan(self, wanted: [Condition], direction: Direction = :forwa
 
   conditions.check_conditions(@columns, wanted)
   scan.start(@encoded.iter(), Plan.of(@columns, wanted), direction)
+}
+
+// Returns the distinct values of the first column, in key order or its reverse. That takes one seek
+// for each value, and one more. `:missing` counts as a value.
+pub fn CompoundMap.leading_values(self, direction: Direction = :forward) -> Results<Value> {
+  scan.leading_values(@encoded.iter(), direction)
 }
 
 fn CompoundMap.encode(self, key: [Value]) -> List<u8> fails Problem {

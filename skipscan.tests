@@ -63,3 +63,14 @@ test "a scan seeks only as far as it's read" {
   expect rows.next()?.key() == [:text("west"), :int(2)] and rows.seeks == 6
   expect rows.next() is none and rows.next() is none and rows.seeks == 7
 }
+
+test "the leading values take one seek each, plus one" {
+  var sales = empty_sales()
+  expect sales.leading_values() == Results<Value> { items: [], seeks: 1 }
+  for region in [Value.text("north"), :missing, :text("nor")] {
+    for day in 1..=1000 { _ = sales.put([region, :int(day)], day) }
+  }
+
+  expect sales.leading_values()
+    == Results<Value> { items: [:text("nor"), :text("north"), :missing], seeks: 4 }
+}

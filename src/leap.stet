@@ -21,6 +21,11 @@ pub fn next_move(plan: Plan, key: [u8], direction: Direction) -> Move {
   }
 }
 
+// The target of a jump over all the keys that begin with these cells.
+pub fn beyond(prefix: [u8], direction: Direction) -> List<u8> {
+  if direction == :forward { cells.past(prefix) } else { prefix }
+}
+
 fn first_miss(plan: Plan, key: [u8]) -> Miss? {
   var at: Size = 0
   for level, allowed in plan.levels {
@@ -44,7 +49,7 @@ fn leap_forward(plan: Plan, key: [u8], miss: Miss) -> Move {
     return :jump(concat([prefix, allowed[miss.spans_below].low]))
   }
 
-  if miss.level == 0 { :stop } else { :jump(cells.past(prefix)) }
+  if miss.level == 0 { :stop } else { :jump(beyond(prefix, :forward)) }
 }
 
 fn leap_backward(plan: Plan, key: [u8], miss: Miss) -> Move {
@@ -54,5 +59,5 @@ fn leap_backward(plan: Plan, key: [u8], miss: Miss) -> Move {
     return :jump(concat([prefix, allowed[miss.spans_below - 1].high]))
   }
 
-  if miss.level == 0 { :stop } else { :jump(prefix) }
+  if miss.level == 0 { :stop } else { :jump(beyond(prefix, :backward)) }
 }

@@ -5,6 +5,12 @@ import ./columns { Value }
 import ./leap { Direction }
 import ./plan { Plan }
 
+// Some of a map's entries, with their keys encoded.
+pub type Entries<V: Owned> = Iter<List<u8>, V>
+
+// What a query found, and how many seeks that took.
+pub data Results<T> { items: List<T>, seeks: Size }
+
 // An entry that a query found. It borrows from the map.
 pub type Row<V: Owned> { encoded_key: [u8], pub readonly value: read V }
 
@@ -14,17 +20,17 @@ pub fn Row.key(self) -> List<Value> { cells.decode_key(@encoded_key) }
 // A query in progress, which finds each row when it's asked for. It can't be copied, since a loop
 // over a copy would leave this one's `seeks` behind.
 pub unique type Scan<V: Owned> {
-  rest: Iter<List<u8>, V>,
+  rest: Entries<V>,
   plan: Plan,
   direction: Direction,
   pub readonly seeks: Size,  // The seeks made so far.
 }
 
 // Starts at one end of the map. With no plan nothing can match, so there's no seek to make.
-pub fn start<V: Owned>(all: Iter<List<u8>, V>, take plan: Plan?, direction: Direction) -> Scan<V> {
+pub fn start<V: Owned>(all: Entries<V>, take plan: Plan?, direction: Direction) -> Scan<V> {
   from all
 
-  rest = if direction == :forward { all } else { all.descending() }
+  rest = facing(all, direction)
   match take plan {
     some(possible) => Scan { rest, plan: possible, direction, seeks: 1 }
     none => Scan { rest: emptied(rest), plan: Plan.everything(), direction, seeks: 0 }
@@ -48,15 +54,28 @@ pub Scan<V> is Iterator {
   }
 }
 
-fn seek<V: Owned>(
-  rest: Iter<List<u8>, V>,
-  target: List<u8>,
-  direction: Direction,
-) -> Iter<List<u8>, V> {
+// Reads one key for each value of the first column, and jumps over the rest that have that value.
+pub fn leading_values<V: Owned>(all: Entries<V>, direction: Direction) -> Results<Value> {
+  var rest = facing(all, direction), items = List<Value>(), seeks: Size = 1
+  while rest.next() is some(entry) {
+    cell = entry.key[..cells.cell_size(entry.key)]
+    items.push(cells.decode_cell(cell))
+    rest = seek(rest, leap.beyond(cell, direction), direction)
+    seeks += 1
+  }
+
+  Results { items, seeks }
+}
+
+fn facing<V: Owned>(all: Entries<V>, direction: Direction) -> Entries<V> {
+  if direction == :forward { all } else { all.descending() }
+}
+
+fn seek<V: Owned>(rest: Entries<V>, target: List<u8>, direction: Direction) -> Entries<V> {
   from rest
 
   if direction == :forward { rest.at_least(target) } else { rest.less_than(target) }
 }
 
 // No key is below the empty one.
-fn emptied<V: Owned>(rest: Iter<List<u8>, V>) -> Iter<List<u8>, V> { rest.less_than([]) }
+fn emptied<V: Owned>(rest: Entries<V>) -> Entries<V> { rest.less_than([]) }

@@ -1,6 +1,6 @@
 // Compares queries with the model, through the package's public names.
 import random
-import skipscan { Column, CompoundMap, Condition, Kind, Missing, Order, Test, Value, on }
+import skipscan { Column, CompoundMap, Condition, Results, Value, on }
 import ./model
 import ./samples
 
@@ -20,6 +20,14 @@ fn Pair.check_query(self, wanted: [Condition]) {
   expect @map.query(wanted).items.map(row => (row.key(), copy row.value)) == expected
   expect @map.query(wanted, :backward).items.map(row => (row.key(), copy row.value))
     == expected.reversed()
+}
+
+fn Pair.check_leading_values(self) {
+  var expected = model.query(@map.columns, @entries, []).map(entry => entry.0[0])
+  expected.dedup()
+  seeks = expected.size + 1
+  expect @map.leading_values() == Results { items: expected, seeks }
+  expect @map.leading_values(:backward) == Results { items: expected.reversed(), seeks }
 }
 
 test "every pair of tests on two columns finds what a filter does" {
@@ -67,6 +75,7 @@ test "any changes and queries agree with the model" (
     }
 
     expect pair.map.size() == pair.entries.size
+    pair.check_leading_values()
   }
 
   pair.check_query([])
@@ -83,6 +92,7 @@ test "queries on a full map of four columns agree with the model" {
     if n % 5 == 4 { pair.remove(key) } else { pair.put(key, n) }
   }
 
+  pair.check_leading_values()
   for _ in 0..40 {
     pair.check_query(
       List.filled_by(rng.below(5), _ => picked_condition(columns, rng.below(4), rng.below(10_000)))
