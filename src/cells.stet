@@ -74,6 +74,9 @@ pub fn cell_size(bytes: [u8]) -> Size {
   }
 }
 
+// Whether these bytes are one whole cell, and no more.
+pub fn is_cell(bytes: [u8]) -> Bool { not bytes.is_empty() and cell_size(bytes) == bytes.size }
+
 pub fn decode_key(bytes: [u8]) -> List<Value> {
   var key = List<Value>(), rest = bytes
   while not rest.is_empty() {

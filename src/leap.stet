@@ -13,6 +13,13 @@ pub type Move = accept | jump(List<u8>) | stop
 // level's spans lie below it.
 type Miss { level: Size, at: Size, spans_below: Size }
 
+// The target of a scan's first seek.
+pub fn first_target(plan: Plan, direction: Direction) -> List<u8> {
+  allowed = plan.levels.first()
+    else return if direction == :forward { [] } else { [cells.past_tags] }
+  if direction == :forward { allowed[0].low } else { allowed[allowed.size - 1].high }
+}
+
 pub fn next_move(plan: Plan, key: [u8], direction: Direction) -> Move {
   miss = first_miss(plan, key) else return :accept
   match direction {

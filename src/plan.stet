@@ -1,4 +1,5 @@
 // A query's conditions, in the form that a scan tests keys against.
+import ./cells
 import ./columns { Column }
 import ./conditions { Condition }
 import ./spans { Span }
@@ -18,7 +19,20 @@ pub fn Plan.of(key_columns: [Column], wanted: [Condition]) -> Plan? {
     levels.push(allowed)
   }
 
+  for level in reverse 1..levels.size { tighten(edit levels[level - 1], levels[level]) }
   Plan { levels }
+}
+
+// Where a span includes the value at one of its ends, moves that end in to where the next level
+// starts or finishes. A jump then lands on all the columns at once, and a scan that has used up a
+// span's last value goes straight to the next span, or stops.
+fn tighten(edit level: [Span], next: [Span]) {
+  for edit span in level {
+    if cells.is_cell(span.low) { span.low.extend(next[0].low) }
+    if span.high.strip_suffix([cells.past_tags]) is some(cell) and cells.is_cell(cell) {
+      span.high = concat([cell, next[next.size - 1].high])
+    }
+  }
 }
 
 // The number of columns up to the last one that has a condition.

@@ -26,13 +26,16 @@ pub unique type Scan<V: Owned> {
   pub readonly seeks: Size,  // The seeks made so far.
 }
 
-// Starts at one end of the map. With no plan nothing can match, so there's no seek to make.
+// Seeks the first key that could match. With no plan nothing can match, so there's no seek to make.
 pub fn start<V: Owned>(all: Entries<V>, take plan: Plan?, direction: Direction) -> Scan<V> {
   from all
 
   rest = facing(all, direction)
   match take plan {
-    some(possible) => Scan { rest, plan: possible, direction, seeks: 1 }
+    some(possible) => {
+      first = seek(rest, leap.first_target(possible, direction), direction)
+      Scan { rest: first, plan: possible, direction, seeks: 1 }
+    }
     none => Scan { rest: emptied(rest), plan: Plan.everything(), direction, seeks: 0 }
   }
 }
