@@ -77,6 +77,15 @@ pub fn cell_size(bytes: [u8]) -> Size {
 // Whether these bytes are one whole cell, and no more.
 pub fn is_cell(bytes: [u8]) -> Bool { not bytes.is_empty() and cell_size(bytes) == bytes.size }
 
+// Returns the cell that's `step` places after a number's cell in key order. Returns none for any
+// other cell, or if the numbers end first.
+pub fn neighbor(cell: [u8], step: Int) -> List<u8>? {
+  if cell[0] != int_ascending and cell[0] != int_descending { return none }
+  var moved: List<u8> = [cell[0]]
+  moved.put_be64(try u64.of(i128(cell.load_be64(1)) + step))
+  moved
+}
+
 pub fn decode_key(bytes: [u8]) -> List<Value> {
   var key = List<Value>(), rest = bytes
   while not rest.is_empty() {

@@ -67,6 +67,11 @@ fn test_spans(column: Column, test: Test) -> List<Span> {
       range_spans(column, low, :above, is_included: true),
       range_spans(column, high, :below, is_included: true),
     )
+    // A jump can aim for an end that's included, so "over 3" becomes "at least 4".
+    :greater_than(:int(n)) if n < Int.max_value() =>
+      range_spans(column, :int(n + 1), :above, is_included: true)
+    :less_than(:int(n)) if n > Int.min_value() =>
+      range_spans(column, :int(n - 1), :below, is_included: true)
     :at_least(bound) => range_spans(column, bound, :above, is_included: true)
     :greater_than(bound) => range_spans(column, bound, :above, is_included: false)
     :at_most(bound) => range_spans(column, bound, :below, is_included: true)

@@ -1,12 +1,12 @@
 // Counts the seeks that typical queries make. Each count is worked out from the shape of the data.
 import skipscan { Column, CompoundMap, Condition, Direction, Order, Value, on }
 
-// 4 regions, each with the days 1 to 20, each with the products 1 to 10. The columns go either way.
-fn full_sales() -> CompoundMap<()> {
+// 4 regions, each with the days 1 to 20, each with the products 1 to 10.
+fn full_sales(orders: [Order]) -> CompoundMap<()> {
   var sales = CompoundMap<()>.new([
-    Column { name: "region", kind: :text, order: each(Order.all) },
-    Column { name: "day", kind: :int, order: each(Order.all) },
-    Column { name: "product", kind: :int, order: each(Order.all) },
+    Column { name: "region", kind: :text, order: orders[0] },
+    Column { name: "day", kind: :int, order: orders[1] },
+    Column { name: "product", kind: :int, order: orders[2] },
   ])
 
   for region in ["east", "north", "south", "west"] {
@@ -18,11 +18,19 @@ fn full_sales() -> CompoundMap<()> {
   sales
 }
 
-// The numbers of rows and of seeks, in either direction.
+// The numbers of rows and of seeks, which have to be the same however the columns and the scan go.
 fn cost(wanted: [Condition]) -> (Int, Int) {
-  sales = full_sales()
-  found = sales.query(wanted, each(Direction.all))
-  (found.items.size, found.seeks)
+  var costs = Set<(Int, Int)>()
+  for bits in 0..8 {
+    sales = full_sales(List.filled_by(3, at => Order.all[(bits >> at) & 1]))
+    for direction in Direction.all {
+      found = sales.query(wanted, direction)
+      costs.add((found.items.size, found.seeks))
+    }
+  }
+
+  expect costs.size == 1
+  costs.keys()[0]
 }
 
 fn north() -> Condition { on("region", :equals(:text("north"))) }
@@ -52,4 +60,18 @@ test "lists take one seek for each combination" {
 test "a day alone takes two seeks for each region, and one to find that there are no more" {
   expect cost([on("day", :equals(:int(5)))]) == (40, 9)
   expect cost([on("day", :equals(:int(5))), on("product", :equals(:int(5)))]) == (4, 9)
+}
+
+test "a run of numbers takes one seek for each, since the next is known" {
+  product = on("product", :equals(:int(5)))
+  expect cost([north(), on("day", :between(:int(5), :int(14))), product]) == (10, 10)
+  expect cost([
+    north(),
+    on("day", :greater_than(:int(4))),
+    on("day", :less_than(:int(15))),
+    product,
+  ]) == (10, 10)
+
+  // In each region, one more seek looks for a 21st day, and lands on the next region.
+  expect cost([product]) == (80, 1 + 4 * (20 + 1))
 }
