@@ -12,3 +12,9 @@
 4. Keys are in the order that I declared: column by column, each ascending or descending, with missing values first or last.
 5. What I put under a key is what I get back, with the same key, until I replace or remove it. No other key is touched.
 6. A key or a condition that doesn't fit the columns is refused, and changes nothing.
+
+## Other rules
+- Two missing values are the same value, so two keys that are missing in the same columns, and agree in the rest, are one key. `:missing` counts among the leading column's distinct values.
+- Listing the leading values of an empty map takes one seek.
+- A query whose conditions on some column leave no value, such as an empty list or a range whose ends are the wrong way round, returns nothing and usually makes no seek.
+- Column names have to match exactly, including their case.
