@@ -8,7 +8,10 @@
 //     a text         its bytes, shifted or flipped to leave room for a final 0 or 0xff
 //
 // No cell begins with another, so the first cell in which two keys differ decides their order.
+part proofs/cells
+
 import ./columns { Column, Value }
+import ./proofs/byte_order
 
 const missing_first: u8 = 0
 const int_ascending: u8 = 1
@@ -24,21 +27,31 @@ pub const past_tags: u8 = 0xff
 
 const int_cell_size = 9
 
-pub fn encode_key(columns: [Column], key: [Value]) -> List<u8> {
-  require key.size == columns.size
+pub fn encode_key(key_columns: [Column], key: [Value]) -> List<u8> {
+  require key.size == key_columns.size
+  claim result == bytes_of(key_columns, key)
 
   var bytes = List<u8>()
-  for at, value in key { add_cell(edit bytes, columns[at], value) }
+  for at, value in key {
+    invariant bytes + bytes_of(key_columns[at..], key[at..]) == bytes_of(key_columns, key)
+
+    add_cell(edit bytes, key_columns[at], value)
+  }
+
   bytes
 }
 
 pub fn encode_cell(column: Column, value: Value) -> List<u8> {
+  claim result == cell_of(column, value)
+
   var cell = List<u8>()
   add_cell(edit cell, column, value)
   cell
 }
 
 fn add_cell(edit bytes: List<u8>, column: Column, value: Value) {
+  claim bytes == old bytes + cell_of(column, value)
+
   match value {
     :missing => bytes.push(if column.missing == :first { missing_first } else { missing_last })
     :int(number) => if column.order == :ascending {
@@ -66,6 +79,8 @@ pub fn past(prefix: [u8]) -> List<u8> { concat([prefix, [past_tags]]) }
 
 // The size of the cell that `bytes` begin with.
 pub fn cell_size(bytes: [u8]) -> Size {
+  claim result == cell_end(bytes)
+
   match bytes[0] {
     cells.int_ascending | cells.int_descending => int_cell_size
     cells.text_ascending => bytes.find_or_end(0) + 1
@@ -110,3 +125,43 @@ pub fn decode_cell(cell: [u8]) -> Value {
 fn text_value(take bytes: List<u8>) -> Value {
   :text(bytes.into_text() else panic("a text's cell is made from valid UTF-8"))
 }
+
+// The same format, for claims.
+
+pub spec fn cell_of(column: Column, value: Value) -> [u8] {
+  match value {
+    :missing => [if column.missing == :first { missing_first } else { missing_last }]
+    :int(number) => if column.order == :ascending {
+      [int_ascending] + big_endian_bytes(number - Int.min_value(), 8)
+    } else {
+      [int_descending] + big_endian_bytes(Int.max_value() - number, 8)
+    }
+    :text(text) => if column.order == :ascending {
+      [text_ascending] + (shifted(text.bytes) + [0])
+    } else {
+      [text_descending] + (flipped(text.bytes) + [0xff])
+    }
+  }
+}
+
+spec fn shifted(text: [u8]) -> [u8] { text.map(byte => byte +% 1) }
+spec fn flipped(text: [u8]) -> [u8] { text.map(byte => 0xfe -% byte) }
+
+pub spec fn bytes_of(key_columns: [Column], key: [Value]) -> [u8] {
+  if key_columns.size == 0 or key.size == 0 { return [] }
+  cell_of(key_columns[0], key[0]) + bytes_of(key_columns[1..], key[1..])
+}
+
+// Where the first cell ends, which is past the end of the bytes if it's cut short.
+pub spec fn cell_end(bytes: [u8]) -> Int {
+  claim result >= 1
+
+  if bytes.size == 0 { return 1 }
+  if bytes[0] == int_ascending or bytes[0] == int_descending { return int_cell_size }
+  if bytes[0] == text_ascending { return bytes.find_or_end(0) + 1 }
+  if bytes[0] == text_descending { return bytes.find_or_end(0xff) + 1 }
+  1
+}
+
+// Whether the bytes begin with a whole cell.
+pub spec fn has_cell(bytes: [u8]) -> Bool { cell_end(bytes) <= bytes.size and bytes[0] < past_tags }

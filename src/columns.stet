@@ -14,7 +14,7 @@ pub type Missing = first | last
 pub data Column { name: Text, kind: Kind, order: Order = :ascending, missing: Missing = :last }
 
 // Any column may have a missing value.
-fn Column.can_hold(self, value: Value) -> Bool {
+pub fn Column.can_hold(self, value: Value) -> Bool {
   match value {
     :missing => true
     :int(_) => @kind == :int
@@ -32,6 +32,8 @@ pub fn check_columns(columns: [Column]) fails Problem {
 }
 
 pub fn check_key(columns: [Column], key: [Value]) fails Problem {
+  claim succeeds == fits(columns, key)
+
   if key.size != columns.size {
     fail :wrong_key_size(expected: columns.size, given: key.size)
   }
@@ -41,4 +43,32 @@ pub fn check_key(columns: [Column], key: [Value]) fails Problem {
 
 internal fn Column.check_value(self, value: Value) fails Problem {
   if not @can_hold(value) { fail :wrong_kind(@name) }
+}
+
+// The declared order, for claims.
+
+pub spec fn fits(columns: [Column], key: [Value]) -> Bool {
+  key.size == columns.size and every at, column in columns { column.can_hold(key[at]) }
+}
+
+// False if either value is missing.
+pub spec fn is_less(a: Value, b: Value) -> Bool {
+  (a is :int(m) and b is :int(n) and m < n)
+    or (a is :text(s) and b is :text(t) and s.bytes.less(t.bytes))
+}
+
+pub spec fn Column.precedes(self, a: Value, b: Value) -> Bool {
+  if a is :missing { return b is not :missing and @missing == :first }
+  if b is :missing { return @missing == :last }
+  if @order == :ascending { is_less(a, b) } else { is_less(b, a) }
+}
+
+// The first column in which two keys differ decides their order.
+pub spec fn key_precedes(columns: [Column], a: [Value], b: [Value]) -> Bool {
+  if columns.size == 0 or a.size == 0 or b.size == 0 { return false }
+  if a[0] == b[0] {
+    key_precedes(columns[1..], a[1..], b[1..])
+  } else {
+    columns[0].precedes(a[0], b[0])
+  }
 }

@@ -1,0 +1,132 @@
+// Why cells sort as their values do, and read back.
+part of cells
+
+proof fn utf8_lacks_0xff(text: [u8]) {
+  require is_utf8(text)
+  claim every byte in text { byte < 0xff }
+}
+
+// A cell's end doesn't depend on what follows it.
+pub proof fn cell_end_stays(bytes: [u8], rest: [u8]) {
+  require has_cell(bytes)
+  claim has_cell(bytes[..cell_end(bytes)] + rest)
+  claim cell_end(bytes[..cell_end(bytes)] + rest) == cell_end(bytes)
+}
+
+pub proof fn cell_is_whole(column: Column, value: Value, rest: [u8]) {
+  claim has_cell(cell_of(column, value) + rest)
+  claim cell_end(cell_of(column, value) + rest) == cell_of(column, value).size
+
+  if value is :text(text) { utf8_lacks_0xff(text.bytes) }
+}
+
+proof fn shifted_texts_sort(a: [u8], b: [u8]) {
+  require (every byte in a { byte < 0xff }), every byte in b { byte < 0xff }
+  decreases a.size
+  claim (shifted(a) + [0]).less(shifted(b) + [0]) == a.less(b)
+
+  if a.size > 0 and b.size > 0 {
+    shifted_texts_sort(a[1..], b[1..])
+    prove (shifted(a) + [0])[1..] == shifted(a[1..]) + [0]
+    prove (shifted(b) + [0])[1..] == shifted(b[1..]) + [0]
+  }
+}
+
+proof fn flipped_texts_sort(a: [u8], b: [u8]) {
+  require (every byte in a { byte < 0xff }), every byte in b { byte < 0xff }
+  decreases a.size
+  claim (flipped(a) + [0xff]).less(flipped(b) + [0xff]) == b.less(a)
+
+  if a.size > 0 and b.size > 0 {
+    flipped_texts_sort(a[1..], b[1..])
+    prove (flipped(a) + [0xff])[1..] == flipped(a[1..]) + [0xff]
+    prove (flipped(b) + [0xff])[1..] == flipped(b[1..]) + [0xff]
+  }
+}
+
+proof fn words_sort(tag: u8, a: Int, b: Int) {
+  require 0 <= a < 1 << 64, 0 <= b < 1 << 64
+  claim ([tag] + big_endian_bytes(a, 8)).less([tag] + big_endian_bytes(b, 8)) == (a < b)
+
+  prove pow256(8) == 1 << 64
+
+  big_endian_order(big_endian_bytes(a, 8), big_endian_bytes(b, 8))
+  byte_order.shared_prefix_is_ignored([tag], big_endian_bytes(a, 8), big_endian_bytes(b, 8))
+}
+
+pub proof fn cells_sort(column: Column, a: Value, b: Value) {
+  require column.can_hold(a), column.can_hold(b)
+  claim cell_of(column, a).less(cell_of(column, b)) == column.precedes(a, b)
+
+  if a is :int(x) and b is :int(y) {
+    words_sort(int_ascending, x - Int.min_value(), y - Int.min_value())
+    words_sort(int_descending, Int.max_value() - x, Int.max_value() - y)
+  }
+
+  if a is :text(x) and b is :text(y) {
+    utf8_lacks_0xff(x.bytes)
+    utf8_lacks_0xff(y.bytes)
+    shifted_texts_sort(x.bytes, y.bytes)
+    flipped_texts_sort(x.bytes, y.bytes)
+    byte_order.shared_prefix_is_ignored(
+      [text_ascending],
+      shifted(x.bytes) + [0],
+      shifted(y.bytes) + [0],
+    )
+    byte_order.shared_prefix_is_ignored(
+      [text_descending],
+      flipped(x.bytes) + [0xff],
+      flipped(y.bytes) + [0xff],
+    )
+  }
+}
+
+// The cells of two different values decide the order, whatever follows them.
+pub proof fn cells_decide(column: Column, a: Value, after_a: [u8], b: Value, after_b: [u8]) {
+  require column.can_hold(a), column.can_hold(b), a != b
+  claim (cell_of(column, a) + after_a).less(cell_of(column, b) + after_b) == column.precedes(a, b)
+  claim (cell_of(column, b) + after_b).less(cell_of(column, a) + after_a)
+    == not column.precedes(a, b)
+
+  first = cell_of(column, a)
+  second = cell_of(column, b)
+  cells_sort(column, a, b)
+  cells_sort(column, b, a)
+  prove column.precedes(a, b) != column.precedes(b, a)
+  cell_is_whole(column, a, after_a)
+  cell_is_whole(column, b, after_b)
+  cell_is_whole(column, a, [])
+  prove if first.is_prefix_of(second + after_b) { false } by {
+    cell_is_whole(column, a, (second + after_b)[first.size..])
+    prove first + (second + after_b)[first.size..] == second + after_b
+  }
+
+  prove if second.is_prefix_of(first) { false } by {
+    cell_is_whole(column, b, first[second.size..])
+    prove second + first[second.size..] == first + []
+  }
+
+  byte_order.prefix_decides(first, after_a, second + after_b)
+  byte_order.prefix_decides(second, after_b, first)
+}
+
+// Encoded keys sort in the declared order, and different keys have different bytes.
+pub proof fn keys_sort_as_declared(key_columns: [Column], a: [Value], b: [Value]) {
+  require columns.fits(key_columns, a), columns.fits(key_columns, b)
+  decreases a.size
+  claim bytes_of(key_columns, a).less(bytes_of(key_columns, b))
+    == columns.key_precedes(key_columns, a, b)
+  claim (bytes_of(key_columns, a) == bytes_of(key_columns, b)) == (a == b)
+
+  if a.size > 0 {
+    rest_a = bytes_of(key_columns[1..], a[1..])
+    rest_b = bytes_of(key_columns[1..], b[1..])
+    if a[0] == b[0] {
+      keys_sort_as_declared(key_columns[1..], a[1..], b[1..])
+      byte_order.shared_prefix_is_ignored(cell_of(key_columns[0], a[0]), rest_a, rest_b)
+      byte_order.shared_prefix_is_ignored(cell_of(key_columns[0], a[0]), rest_b, rest_a)
+    } else {
+      cells_decide(key_columns[0], a[0], rest_a, b[0], rest_b)
+    }
+  }
+}
