@@ -102,10 +102,33 @@ pub fn neighbor(cell: [u8], step: Int) -> List<u8>? {
 }
 
 pub fn decode_key(bytes: [u8]) -> List<Value> {
+  claim every key_columns: List<Column> {
+    every original: List<Value> {
+      if spells(key_columns, bytes, original) { result == original }
+    }
+  }
+
   var key = List<Value>(), rest = bytes
   while not rest.is_empty() {
+    invariant every key_columns: List<Column> {
+      every original: List<Value> {
+        if spells(key_columns, bytes, original) { is_partly_read(key_columns, original, key, rest) }
+      }
+    }
+
     size = cell_size(rest)
-    key.push(decode_cell(rest[..size]))
+    value = decode_cell(rest[..size])
+    prove every key_columns: List<Column> {
+      every original: List<Value> {
+        if spells(key_columns, bytes, original) {
+          is_partly_read(key_columns, original, key + [value], rest[size..])
+        }
+      }
+    } by {
+      one_more_is_read(key_columns, original, key, rest)
+    }
+
+    key.push(value)
     rest = rest[size..]
   }
 
@@ -113,6 +136,14 @@ pub fn decode_key(bytes: [u8]) -> List<Value> {
 }
 
 pub fn decode_cell(cell: [u8]) -> Value {
+  claim every column: Column {
+    every value: Value {
+      if cell == cell_of(column, value) { result == value }
+    }
+  } by {
+    cell_reads_back(column, value)
+  }
+
   match cell[0] {
     cells.int_ascending => :int(Int(i128(cell.load_be64(1)) + Int.min_value()))
     cells.int_descending => :int(Int(Int.max_value() - i128(cell.load_be64(1))))
@@ -150,6 +181,11 @@ spec fn flipped(text: [u8]) -> [u8] { text.map(byte => 0xfe -% byte) }
 pub spec fn bytes_of(key_columns: [Column], key: [Value]) -> [u8] {
   if key_columns.size == 0 or key.size == 0 { return [] }
   cell_of(key_columns[0], key[0]) + bytes_of(key_columns[1..], key[1..])
+}
+
+// Whether these bytes are the encoding of this key.
+pub spec fn spells(key_columns: [Column], bytes: [u8], key: [Value]) -> Bool {
+  columns.fits(key_columns, key) and bytes == bytes_of(key_columns, key)
 }
 
 // Where the first cell ends, which is past the end of the bytes if it's cut short.

@@ -130,3 +130,44 @@ pub proof fn keys_sort_as_declared(key_columns: [Column], a: [Value], b: [Value]
     }
   }
 }
+
+proof fn cell_reads_back(column: Column, value: Value) {
+  spec cell = cell_of(column, value)
+  claim if value is :int(number) {
+    cell.size == 9
+      and big_endian(cell[1..9])
+        == if column.order == :ascending {
+          number - Int.min_value()
+        } else {
+          Int.max_value() - number
+        }
+  }
+
+  claim if value is :text(text) and column.order == :ascending {
+    cell[1..cell.size - 1].map(byte => byte -% 1) == text.bytes
+  }
+
+  claim if value is :text(text) and column.order == :descending {
+    cell[1..cell.size - 1].map(byte => 0xfe -% byte) == text.bytes
+  }
+
+  prove pow256(8) == 1 << 64
+}
+
+// Whether `done` is the start of a key, and `rest` is the bytes of its other values.
+spec fn is_partly_read(key_columns: [Column], key: [Value], done: [Value], rest: [u8]) -> Bool {
+  done.size <= key.size == key_columns.size
+    and done == key[..done.size]
+    and rest == bytes_of(key_columns[done.size..], key[done.size..])
+}
+
+proof fn one_more_is_read(key_columns: [Column], key: [Value], done: [Value], rest: [u8]) {
+  require is_partly_read(key_columns, key, done, rest), rest.size > 0
+  claim done.size < key.size and has_cell(rest)
+  claim rest[..cell_end(rest)] == cell_of(key_columns[done.size], key[done.size])
+  claim is_partly_read(key_columns, key, done + [key[done.size]], rest[cell_end(rest)..])
+
+  next = done.size + 1
+  prove done.size < key.size
+  cell_is_whole(key_columns[done.size], key[done.size], bytes_of(key_columns[next..], key[next..]))
+}
