@@ -33,6 +33,7 @@ pub type CompoundMap<V: Owned> {
   pub readonly columns: List<Column>,
   encoded: SortedMap<List<u8>, V>,
 }
+  claim @columns.size > 0 and columns.have_distinct_names(@columns)
 
 // Returns an empty map. It needs at least one column, and each needs a name of its own.
 pub fn CompoundMap.new(take key_columns: List<Column>) -> CompoundMap<V> fails Problem {

@@ -75,7 +75,11 @@ fn add_cell(edit bytes: List<u8>, column: Column, value: Value) {
 }
 
 // Returns bytes that sort after each key that begins with these cells, and before all later keys.
-pub fn past(prefix: [u8]) -> List<u8> { concat([prefix, [past_tags]]) }
+pub fn past(prefix: [u8]) -> List<u8> {
+  claim result == prefix + [past_tags]
+
+  concat([prefix, [past_tags]])
+}
 
 // The size of the cell that `bytes` begin with.
 pub fn cell_size(bytes: [u8]) -> Size {

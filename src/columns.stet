@@ -23,6 +23,8 @@ pub fn Column.can_hold(self, value: Value) -> Bool {
 }
 
 pub fn check_columns(columns: [Column]) fails Problem {
+  claim succeeds == (columns.size > 0 and have_distinct_names(columns))
+
   if columns.is_empty() { fail :no_columns }
   for at, column in columns {
     if columns[..at].any(earlier => earlier.name == column.name) {
@@ -46,6 +48,12 @@ internal fn Column.check_value(self, value: Value) fails Problem {
 }
 
 // The declared order, for claims.
+
+pub spec fn have_distinct_names(columns: [Column]) -> Bool {
+  every j in 0..columns.size {
+    every i in 0..j { columns[i].name != columns[j].name }
+  }
+}
 
 pub spec fn fits(columns: [Column], key: [Value]) -> Bool {
   key.size == columns.size and every at, column in columns { column.can_hold(key[at]) }

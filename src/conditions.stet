@@ -1,4 +1,6 @@
 // What a query may ask of a column, and how that becomes spans of encoded keys.
+part proofs/conditions
+
 import ./cells
 import ./columns { Column, Value }
 import ./problems { Problem }
@@ -19,6 +21,9 @@ pub type Test =
 pub data Condition { column: Text, test: Test }
 
 pub fn check_conditions(key_columns: [Column], conditions: [Condition]) fails Problem {
+  proved require columns.have_distinct_names(key_columns)
+  claim succeeds == all_fit(key_columns, conditions)
+
   for condition in conditions {
     column = key_columns.first_where(column => column.name == condition.column)
       else fail :unknown_column(condition.column)
@@ -27,6 +32,8 @@ pub fn check_conditions(key_columns: [Column], conditions: [Condition]) fails Pr
 }
 
 fn check_test(column: Column, test: Test) fails Problem {
+  claim succeeds == test.fits(column)
+
   match test {
     :equals(value) => column.check_value(value)
     :one_of(values) => for value in values { column.check_value(value) }
@@ -49,8 +56,30 @@ fn check_bound(column: Column, bound: Value) fails Problem {
 // Returns the spans that a key's bytes, from this column's cell on, are in exactly when its value
 // passes every condition on the column.
 pub fn column_spans(column: Column, conditions: [Condition]) -> List<Span> {
+  proved require every condition in conditions {
+    if condition.column == column.name { condition.test.fits(column) }
+  }
+
+  claim spans.is_ordered(result)
+  claim every value: Value {
+    every bytes: List<u8> {
+      if begins_with(bytes, column, value) {
+        spans.covers(result, bytes) == value_passes(column, conditions, value)
+      }
+    }
+  }
+
   var allowed = spans.between([], [cells.past_tags])
-  for condition in conditions {
+  for at, condition in conditions {
+    invariant spans.is_ordered(allowed)
+    invariant every value: Value {
+      every bytes: List<u8> {
+        if begins_with(bytes, column, value) {
+          spans.covers(allowed, bytes) == value_passes(column, conditions[..at], value)
+        }
+      }
+    }
+
     if condition.column == column.name {
       allowed = spans.intersect(allowed, test_spans(column, condition.test))
     }
@@ -60,8 +89,16 @@ pub fn column_spans(column: Column, conditions: [Condition]) -> List<Span> {
 }
 
 fn test_spans(column: Column, test: Test) -> List<Span> {
+  proved require test.fits(column)
+  claim spans.is_ordered(result)
+  claim every value: Value {
+    every bytes: List<u8> {
+      if begins_with(bytes, column, value) { spans.covers(result, bytes) == test.passes(value) }
+    }
+  }
+
   match test {
-    :equals(value) => [span_of(cells.encode_cell(column, value))]
+    :equals(value) => list_spans(column, [value])
     :one_of(values) => list_spans(column, values)
     :between(low, high) => spans.intersect(
       range_spans(column, low, :above, is_included: true),
@@ -84,20 +121,108 @@ fn test_spans(column: Column, test: Test) -> List<Span> {
 fn span_of(cell: [u8]) -> Span { Span { low: cell, high: cells.past(cell) } }
 
 fn list_spans(column: Column, values: [Value]) -> List<Span> {
+  proved require every value in values { column.can_hold(value) }
+  claim spans.is_ordered(result)
+  claim every value: Value {
+    every bytes: List<u8> {
+      if begins_with(bytes, column, value) { spans.covers(result, bytes) == values.has(value) }
+    }
+  }
+
   var listed = values.map(value => cells.encode_cell(column, value))
   listed.sort()
   listed.dedup()
-  listed.map(cell => span_of(cell))
+  prove every cell in listed {
+    any value in values { cell == cells.cell_of(column, value) }
+  }
+
+  prove every value in values { listed.has(cells.cell_of(column, value)) }
+  allowed = listed.map(cell => span_of(cell))
+  proof listed_spans_are_right(column, values, listed, allowed)
+  allowed
 }
 
 type Side = above | below
 
 // The values that are present, and on one side of `bound`.
 fn range_spans(column: Column, bound: Value, side: Side, is_included: Bool) -> List<Span> {
+  proved require can_bound(column, bound)
+  claim spans.is_ordered(result)
+  claim every value: Value {
+    every bytes: List<u8> {
+      if begins_with(bytes, column, value) {
+        spans.covers(result, bytes)
+          == ((is_included and value == bound)
+            or if side == :above {
+              columns.is_less(bound, value)
+            } else {
+              columns.is_less(value, bound)
+            })
+      }
+    }
+  } by {
+    bound_splits(bytes, column, value, bound)
+    tag_tells_presence(bytes, column, value)
+  }
+
   own = span_of(cells.encode_cell(column, bound))
   if (side == :above) == (column.order == :ascending) {
     spans.between(if is_included { own.low } else { own.high }, [cells.missing_last])
   } else {
     spans.between([cells.first_present_tag], if is_included { own.high } else { own.low })
   }
+}
+
+// What the conditions mean, for claims.
+
+pub spec fn Test.passes(self, value: Value) -> Bool {
+  match self {
+    :equals(wanted) => value == wanted
+    :one_of(wanted) => wanted.has(value)
+    :between(low, high) => (value == low or columns.is_less(low, value))
+      and (value == high or columns.is_less(value, high))
+    :at_least(low) => value == low or columns.is_less(low, value)
+    :greater_than(low) => columns.is_less(low, value)
+    :at_most(high) => value == high or columns.is_less(value, high)
+    :less_than(high) => columns.is_less(value, high)
+    :is_present => value is not :missing
+  }
+}
+
+pub spec fn value_passes(column: Column, conditions: [Condition], value: Value) -> Bool {
+  every condition in conditions {
+    if condition.column == column.name { condition.test.passes(value) }
+  }
+}
+
+pub spec fn Test.fits(self, column: Column) -> Bool {
+  match self {
+    :equals(value) => column.can_hold(value)
+    :one_of(values) => every value in values { column.can_hold(value) }
+    :between(low, high) => can_bound(column, low) and can_bound(column, high)
+    :at_least(bound) | :greater_than(bound) | :at_most(bound) | :less_than(bound) =>
+      can_bound(column, bound)
+    :is_present => true
+  }
+}
+
+spec fn can_bound(column: Column, bound: Value) -> Bool {
+  bound is not :missing and column.can_hold(bound)
+}
+
+// Whether each condition names a column, and suits it.
+pub spec fn all_fit(key_columns: [Column], conditions: [Condition]) -> Bool {
+  every condition in conditions {
+    any column in key_columns {
+      column.name == condition.column and condition.test.fits(column)
+    }
+  }
+}
+
+// Whether the bytes are a value's cell, followed by nothing or by other cells.
+pub spec fn begins_with(bytes: [u8], column: Column, value: Value) -> Bool {
+  cell = cells.cell_of(column, value)
+  column.can_hold(value)
+    and cell.is_prefix_of(bytes)
+    and (bytes.size == cell.size or bytes[cell.size] < cells.past_tags)
 }

@@ -12,6 +12,9 @@ pub fn Plan.everything() -> Plan { Plan { levels: [] } }
 
 // Returns none if some column's conditions rule out every value.
 pub fn Plan.of(key_columns: [Column], wanted: [Condition]) -> Plan? {
+  proved require columns.have_distinct_names(key_columns)
+    and conditions.all_fit(key_columns, wanted)
+
   var levels = List<List<Span>>()
   for column in key_columns[..depth(key_columns, wanted)] {
     allowed = conditions.column_spans(column, wanted)
