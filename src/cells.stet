@@ -94,7 +94,11 @@ pub fn cell_size(bytes: [u8]) -> Size {
 }
 
 // Whether these bytes are one whole cell, and no more.
-pub fn is_cell(bytes: [u8]) -> Bool { not bytes.is_empty() and cell_size(bytes) == bytes.size }
+pub fn is_cell(bytes: [u8]) -> Bool {
+  claim result == (cell_end(bytes) == bytes.size)
+
+  not bytes.is_empty() and cell_size(bytes) == bytes.size
+}
 
 // Returns the cell that's `step` places after a number's cell in key order. Returns none for any
 // other cell, or if the numbers end first.

@@ -60,7 +60,7 @@ pub fn column_spans(column: Column, conditions: [Condition]) -> List<Span> {
     if condition.column == column.name { condition.test.fits(column) }
   }
 
-  claim spans.is_ordered(result)
+  claim spans.is_ordered(result) and end_at_cells(result)
   claim every value: Value {
     every bytes: List<u8> {
       if begins_with(bytes, column, value) {
@@ -71,7 +71,7 @@ pub fn column_spans(column: Column, conditions: [Condition]) -> List<Span> {
 
   var allowed = spans.between([], [cells.past_tags])
   for at, condition in conditions {
-    invariant spans.is_ordered(allowed)
+    invariant spans.is_ordered(allowed) and end_at_cells(allowed)
     invariant every value: Value {
       every bytes: List<u8> {
         if begins_with(bytes, column, value) {
@@ -90,7 +90,7 @@ pub fn column_spans(column: Column, conditions: [Condition]) -> List<Span> {
 
 fn test_spans(column: Column, test: Test) -> List<Span> {
   proved require test.fits(column)
-  claim spans.is_ordered(result)
+  claim spans.is_ordered(result) and end_at_cells(result)
   claim every value: Value {
     every bytes: List<u8> {
       if begins_with(bytes, column, value) { spans.covers(result, bytes) == test.passes(value) }
@@ -122,7 +122,7 @@ fn span_of(cell: [u8]) -> Span { Span { low: cell, high: cells.past(cell) } }
 
 fn list_spans(column: Column, values: [Value]) -> List<Span> {
   proved require every value in values { column.can_hold(value) }
-  claim spans.is_ordered(result)
+  claim spans.is_ordered(result) and end_at_cells(result)
   claim every value: Value {
     every bytes: List<u8> {
       if begins_with(bytes, column, value) { spans.covers(result, bytes) == values.has(value) }
@@ -147,7 +147,7 @@ type Side = above | below
 // The values that are present, and on one side of `bound`.
 fn range_spans(column: Column, bound: Value, side: Side, is_included: Bool) -> List<Span> {
   proved require can_bound(column, bound)
-  claim spans.is_ordered(result)
+  claim spans.is_ordered(result) and end_at_cells(result)
   claim every value: Value {
     every bytes: List<u8> {
       if begins_with(bytes, column, value) {
@@ -166,6 +166,7 @@ fn range_spans(column: Column, bound: Value, side: Side, is_included: Bool) -> L
   }
 
   own = span_of(cells.encode_cell(column, bound))
+  proof cell_makes_edges(column, bound)
   if (side == :above) == (column.order == :ascending) {
     spans.between(if is_included { own.low } else { own.high }, [cells.missing_last])
   } else {
@@ -193,6 +194,11 @@ pub spec fn value_passes(column: Column, conditions: [Condition], value: Value) 
   every condition in conditions {
     if condition.column == column.name { condition.test.passes(value) }
   }
+}
+
+pub spec fn key_passes(key_columns: [Column], conditions: [Condition], key: [Value]) -> Bool {
+  key.size == key_columns.size
+    and every at, column in key_columns { value_passes(column, conditions, key[at]) }
 }
 
 pub spec fn Test.fits(self, column: Column) -> Bool {
@@ -225,4 +231,15 @@ pub spec fn begins_with(bytes: [u8], column: Column, value: Value) -> Bool {
   column.can_hold(value)
     and cell.is_prefix_of(bytes)
     and (bytes.size == cell.size or bytes[cell.size] < cells.past_tags)
+}
+
+// Whether no span ends partway through the keys that begin with one cell.
+pub spec fn end_at_cells(allowed: [Span]) -> Bool {
+  every span in allowed { is_edge(span.low) and is_edge(span.high) }
+}
+
+pub spec fn is_edge(bytes: [u8]) -> Bool {
+  if [cells.past_tags].less(bytes) { return false }
+  if not cells.has_cell(bytes) { return true }
+  bytes.size == cells.cell_end(bytes) or bytes[cells.cell_end(bytes)..] == [cells.past_tags]
 }

@@ -6,6 +6,7 @@ pub data Span { low: List<u8>, high: List<u8> }
 // The set of one span, which is empty unless `low` is below `high`.
 pub fn between(low: [u8], high: [u8]) -> List<Span> {
   claim is_ordered(result)
+  claim every span in result { span.low == low and span.high == high }
   claim every bytes: List<u8> {
     covers(result, bytes) == (not bytes.less(low) and bytes.less(high))
   }
@@ -16,6 +17,7 @@ pub fn between(low: [u8], high: [u8]) -> List<Span> {
 pub fn intersect(a: [Span], b: [Span]) -> List<Span> {
   proved require is_ordered(a) and is_ordered(b)
   claim is_ordered(result)
+  claim every span in result { has_ends_of(span, a, b) }
   claim every bytes: List<u8> {
     covers(result, bytes) == (covers(a, bytes) and covers(b, bytes))
   }
@@ -23,6 +25,7 @@ pub fn intersect(a: [Span], b: [Span]) -> List<Span> {
   var both = List<Span>(), i: Size = 0, j: Size = 0
   while i < a.size and j < b.size {
     invariant i <= a.size and j <= b.size and is_ordered(both)
+    invariant every span in both { has_ends_of(span, a, b) }
     invariant every span in both {
       (every k in i..a.size { not a[k].low.less(span.high) })
         or every k in j..b.size { not b[k].low.less(span.high) }
@@ -58,4 +61,15 @@ pub spec fn is_ordered(spans: [Span]) -> Bool {
   (every span in spans { span.low.less(span.high) }) and every j in 0..spans.size {
     every i in 0..j { not spans[j].low.less(spans[i].high) }
   }
+}
+
+// Whether each end of a span is an end of a span in one of two lists.
+pub spec fn has_ends_of(span: Span, a: [Span], b: [Span]) -> Bool {
+  ((any each in a { each.low == span.low }) or any each in b { each.low == span.low })
+    and ((any each in a { each.high == span.high }) or any each in b { each.high == span.high })
+}
+
+pub proof fn covered_bytes_are_between_ends(spans: [Span], bytes: [u8]) {
+  require is_ordered(spans), covers(spans, bytes)
+  claim spans.size > 0 and not bytes.less(spans[0].low) and bytes.less(spans[spans.size - 1].high)
 }

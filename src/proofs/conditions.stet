@@ -33,6 +33,15 @@ proof fn tag_tells_presence(bytes: [u8], column: Column, value: Value) {
   claim bytes.less([cells.missing_last]) == not (value is :missing and column.missing == :last)
 }
 
+proof fn cell_makes_edges(column: Column, value: Value) {
+  spec cell = cells.cell_of(column, value)
+
+  claim is_edge(cell) and is_edge(cell + [cells.past_tags])
+
+  cells.cell_is_whole(column, value, [])
+  cells.cell_is_whole(column, value, [cells.past_tags])
+}
+
 proof fn cell_spans_are_apart(column: Column, values: [Value], low: [u8], high: [u8]) {
   require every value in values { column.can_hold(value) }
   require any value in values { low == cells.cell_of(column, value) }
@@ -70,7 +79,7 @@ proof fn listed_spans_are_right(
     span.low == listed[at] and span.high == listed[at] + [cells.past_tags]
   }
 
-  claim spans.is_ordered(allowed)
+  claim spans.is_ordered(allowed) and end_at_cells(allowed)
   claim every value: Value {
     every bytes: List<u8> {
       if begins_with(bytes, column, value) { spans.covers(allowed, bytes) == values.has(value) }
@@ -95,6 +104,13 @@ proof fn listed_spans_are_right(
     } by {
       prove any bound in values { listed[at] == cells.cell_of(column, bound) }
     }
+  }
+
+  prove every value in values {
+    is_edge(cells.cell_of(column, value))
+      and is_edge(cells.cell_of(column, value) + [cells.past_tags])
+  } by {
+    cell_makes_edges(column, value)
   }
 
   prove every span in allowed { span.low.less(span.high) } by {
