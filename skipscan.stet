@@ -34,6 +34,8 @@ pub type CompoundMap<V: Owned> {
   encoded: SortedMap<List<u8>, V>,
 }
   claim @columns.size > 0 and columns.have_distinct_names(@columns)
+  claim @encoded.is_valid()
+  claim every entry in @encoded.entries() { cells.is_key(@columns, entry.key) }
 
 // Returns an empty map. It needs at least one column, and each needs a name of its own.
 pub fn CompoundMap.new(take key_columns: List<Column>) -> CompoundMap<V> fails Problem {
@@ -77,7 +79,20 @@ pub fn CompoundMap.scan(self, wanted: [Condition], direction: Direction = :forwa
   from self
 
   conditions.check_conditions(@columns, wanted)
-  scan.start(@encoded.iter(), Plan.of(@columns, wanted), direction)
+  plan = Plan.of(@columns, wanted)
+  prove if plan is some(possible) {
+    every entry in @encoded.entries() { cells.has_cells(entry.key, possible.levels.size) }
+  } by {
+    if plan is some(possible) {
+      prove every entry in @encoded.entries() {
+        cells.has_cells(entry.key, possible.levels.size)
+      } by {
+        cells.keys_have_cells(@columns, entry.key, possible.levels.size)
+      }
+    }
+  }
+
+  scan.start(@encoded.iter(), plan, direction)
 }
 
 // Returns the distinct values of the first column, in key order or its reverse. That takes one seek
@@ -87,6 +102,11 @@ pub fn CompoundMap.leading_values(self, direction: Direction = :forward) -> Resu
 }
 
 fn CompoundMap.encode(self, key: [Value]) -> List<u8> fails Problem {
+  claim succeeds == columns.fits(@columns, key)
+  claim if succeeds {
+    result == cells.bytes_of(@columns, key) and cells.is_key(@columns, result)
+  }
+
   columns.check_key(@columns, key)
   cells.encode_key(@columns, key)
 }

@@ -103,6 +103,10 @@ pub fn is_cell(bytes: [u8]) -> Bool {
 // Returns the cell that's `step` places after a number's cell in key order. Returns none for any
 // other cell, or if the numbers end first.
 pub fn neighbor(cell: [u8], step: Int) -> List<u8>? {
+  proved require cell_end(cell) == cell.size
+  claim if result is some(next) and step == 1 { are_adjacent(cell, next) }
+  claim if result is some(next) and step == -1 { are_adjacent(next, cell) }
+
   if cell[0] != int_ascending and cell[0] != int_descending { return none }
   var moved: List<u8> = [cell[0]]
   moved.put_be64(try u64.of(i128(cell.load_be64(1)) + step))
@@ -196,6 +200,10 @@ pub spec fn spells(key_columns: [Column], bytes: [u8], key: [Value]) -> Bool {
   columns.fits(key_columns, key) and bytes == bytes_of(key_columns, key)
 }
 
+pub spec fn is_key(key_columns: [Column], bytes: [u8]) -> Bool {
+  any key: List<Value> { spells(key_columns, bytes, key) }
+}
+
 // Where the first cell ends, which is past the end of the bytes if it's cut short.
 pub spec fn cell_end(bytes: [u8]) -> Int {
   claim result >= 1
@@ -209,3 +217,17 @@ pub spec fn cell_end(bytes: [u8]) -> Int {
 
 // Whether the bytes begin with a whole cell.
 pub spec fn has_cell(bytes: [u8]) -> Bool { cell_end(bytes) <= bytes.size and bytes[0] < past_tags }
+
+// Whether the bytes begin with at least this many whole cells.
+pub spec fn has_cells(bytes: [u8], count: Int) -> Bool {
+  count <= 0 or (has_cell(bytes) and has_cells(bytes[cell_end(bytes)..], count - 1))
+}
+
+// Whether these are the cells of two numbers, and the second comes straight after the first.
+pub spec fn are_adjacent(low: [u8], high: [u8]) -> Bool {
+  low.size == int_cell_size
+    and high.size == int_cell_size
+    and (low[0] == int_ascending or low[0] == int_descending)
+    and high[0] == low[0]
+    and big_endian(high[1..]) == big_endian(low[1..]) + 1
+}

@@ -25,10 +25,13 @@ pub unique type Scan<V: Owned> {
   direction: Direction,
   pub readonly seeks: Size,  // The seeks made so far.
 }
+  claim @rest.is_valid() and have_cells(@rest, @plan.levels.size)
 
 // Seeks the first key that could match. With no plan nothing can match, so there's no seek to make.
 pub fn start<V: Owned>(all: Entries<V>, take plan: Plan?, direction: Direction) -> Scan<V> {
   from all
+  proved require all.is_valid()
+  proved require if plan is some(possible) { have_cells(all, possible.levels.size) }
 
   rest = facing(all, direction)
   match take plan {
@@ -82,3 +85,7 @@ fn seek<V: Owned>(rest: Entries<V>, target: List<u8>, direction: Direction) -> E
 
 // No key is below the empty one.
 fn emptied<V: Owned>(rest: Entries<V>) -> Entries<V> { rest.less_than([]) }
+
+pub spec fn have_cells<V: Owned>(keys: Entries<V>, count: Int) -> Bool {
+  every entry in keys.entries() { cells.has_cells(entry.key, count) }
+}

@@ -47,6 +47,9 @@ pub fn intersect(a: [Span], b: [Span]) -> List<Span> {
 
 // The number of spans that lie wholly below `bytes`.
 pub fn count_below(spans: [Span], bytes: [u8]) -> Size {
+  proved require is_ordered(spans)
+  claim are_below(spans, result, bytes)
+
   spans.partition_point(span => span.high <= bytes)
 }
 
@@ -61,6 +64,11 @@ pub spec fn is_ordered(spans: [Span]) -> Bool {
   (every span in spans { span.low.less(span.high) }) and every j in 0..spans.size {
     every i in 0..j { not spans[j].low.less(spans[i].high) }
   }
+}
+
+// Whether exactly the first `count` spans lie wholly below the bytes.
+pub spec fn are_below(spans: [Span], count: Int, bytes: [u8]) -> Bool {
+  0 <= count <= spans.size and every at, span in spans { (at < count) == not bytes.less(span.high) }
 }
 
 // Whether each end of a span is an end of a span in one of two lists.

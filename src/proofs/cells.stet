@@ -13,6 +13,14 @@ pub proof fn cell_end_stays(bytes: [u8], rest: [u8]) {
   claim cell_end(bytes[..cell_end(bytes)] + rest) == cell_end(bytes)
 }
 
+// Bytes that begin with a whole cell have that as their first cell.
+pub proof fn cell_is_first(cell: [u8], bytes: [u8]) {
+  require cell_end(cell) == cell.size, cell.is_prefix_of(bytes)
+  claim cell_end(bytes) == cell.size and bytes == cell + bytes[cell.size..]
+
+  if cell[0] < past_tags { cell_end_stays(cell, bytes[cell.size..]) }
+}
+
 pub proof fn cell_is_whole(column: Column, value: Value, rest: [u8]) {
   claim has_cell(cell_of(column, value) + rest)
   claim cell_end(cell_of(column, value) + rest) == cell_of(column, value).size
@@ -170,4 +178,52 @@ proof fn one_more_is_read(key_columns: [Column], key: [Value], done: [Value], re
   next = done.size + 1
   prove done.size < key.size
   cell_is_whole(key_columns[done.size], key[done.size], bytes_of(key_columns[next..], key[next..]))
+}
+
+pub proof fn adjacent_cells_sort(low: [u8], after_low: [u8], high: [u8], after_high: [u8]) {
+  require are_adjacent(low, high)
+  claim (low + after_low).less(high + after_high)
+
+  big_endian_order(low[1..], high[1..])
+  less_before(low + after_low, high + after_high, int_cell_size)
+}
+
+// No cell comes between two adjacent ones.
+pub proof fn nothing_is_between(low: [u8], high: [u8], bytes: [u8]) {
+  require are_adjacent(low, high), has_cell(bytes)
+  require not low.is_prefix_of(bytes), not high.is_prefix_of(bytes)
+  claim bytes.less(low) == bytes.less(high)
+
+  if bytes[0] == low[0] {
+    cell = bytes[..int_cell_size]
+    less_before(bytes, low, int_cell_size)
+    less_before(bytes, high, int_cell_size)
+    big_endian_order(cell[1..], low[1..])
+    big_endian_order(cell[1..], high[1..])
+    prove cell.less(low) == cell[1..].less(low[1..])
+      and cell.less(high) == cell[1..].less(high[1..])
+    prove cell[1..] != low[1..]
+  }
+}
+
+proof fn each_value_has_a_cell(key_columns: [Column], key: [Value], count: Int) {
+  require count <= key.size == key_columns.size
+  decreases key.size
+  claim has_cells(bytes_of(key_columns, key), count)
+
+  if count > 0 {
+    cell_is_whole(key_columns[0], key[0], bytes_of(key_columns[1..], key[1..]))
+    each_value_has_a_cell(key_columns[1..], key[1..], count - 1)
+  }
+}
+
+pub proof fn keys_have_cells(key_columns: [Column], bytes: [u8], count: Int) {
+  require is_key(key_columns, bytes), count <= key_columns.size
+  claim has_cells(bytes, count)
+
+  prove every key: List<Value> {
+    if spells(key_columns, bytes, key) { has_cells(bytes, count) }
+  } by {
+    each_value_has_a_cell(key_columns, key, count)
+  }
 }

@@ -90,14 +90,6 @@ spec fn high_with(high: [u8], end: [u8]) -> [u8] {
   if cells.cell_end(cell) == cell.size { cell + end } else { high }
 }
 
-// Bytes that begin with a whole cell have that as their first cell.
-proof fn cell_is_first(cell: [u8], bytes: [u8]) {
-  require cells.cell_end(cell) == cell.size, cell.is_prefix_of(bytes)
-  claim cells.cell_end(bytes) == cell.size and bytes == cell + bytes[cell.size..]
-
-  if cell[0] < cells.past_tags { cells.cell_end_stays(cell, bytes[cell.size..]) }
-}
-
 proof fn tight_ends_agree(span: Span, start: [u8], end: [u8], bytes: [u8]) {
   require cells.has_cell(bytes), not [cells.past_tags].less(end)
   require not bytes[cells.cell_end(bytes)..].less(start), bytes[cells.cell_end(bytes)..].less(end)
@@ -107,7 +99,7 @@ proof fn tight_ends_agree(span: Span, start: [u8], end: [u8], bytes: [u8]) {
   rest = bytes[cells.cell_end(bytes)..]
   if cells.cell_end(span.low) == span.low.size {
     if span.low.is_prefix_of(bytes) {
-      cell_is_first(span.low, bytes)
+      cells.cell_is_first(span.low, bytes)
       byte_order.shared_prefix_is_ignored(span.low, rest, start)
       byte_order.prefix_comes_first(span.low, rest)
     } else {
@@ -119,7 +111,7 @@ proof fn tight_ends_agree(span: Span, start: [u8], end: [u8], bytes: [u8]) {
     cell = span.high[..span.high.size - 1]
     prove span.high == cell + [cells.past_tags]
     if cell.is_prefix_of(bytes) {
-      cell_is_first(cell, bytes)
+      cells.cell_is_first(cell, bytes)
       byte_order.shared_prefix_is_ignored(cell, rest, end)
       byte_order.shared_prefix_is_ignored(cell, rest, [cells.past_tags])
     } else {
@@ -137,7 +129,7 @@ proof fn tight_span_is_inside(low: [u8], high: [u8], start: [u8], end: [u8]) {
 
   byte_order.prefix_comes_first(low, start)
   if cells.cell_end(low) == low.size and low.is_prefix_of(high) {
-    cell_is_first(low, high)
+    cells.cell_is_first(low, high)
     prove high == low + [cells.past_tags]
     prove high[..high.size - 1] == low
     byte_order.shared_prefix_is_ignored(low, start, end)
@@ -152,11 +144,11 @@ proof fn tight_span_is_inside(low: [u8], high: [u8], start: [u8], end: [u8]) {
     prove high == cell + [cells.past_tags]
     byte_order.shared_prefix_is_ignored(cell, [cells.past_tags], end)
     if cell.is_prefix_of(low_with(low, start)) {
-      cell_is_first(cell, low_with(low, start))
+      cells.cell_is_first(cell, low_with(low, start))
       if cells.cell_end(low) == low.size {
-        cell_is_first(low, low + start)
+        cells.cell_is_first(low, low + start)
       } else {
-        cell_is_first(cell, low)
+        cells.cell_is_first(cell, low)
       }
 
       prove false
