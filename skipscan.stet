@@ -67,9 +67,19 @@ pub fn CompoundMap.query(
   direction: Direction = :forward,
 ) -> Results<Row<V>> fails Problem {
   from self
+  claim succeeds == conditions.all_fit(@columns, wanted)
+  claim if succeeds { scan.are_rows_of(result.items, @filtered(wanted, direction)) }
 
   var rows = @scan(wanted, direction), items = List<Row<V>>()
-  while rows.next() is some(row) { items.push(row) }
+  spec all = rows.remaining()
+  while rows.next() is some(row) {
+    invariant items.size <= all.size and identical(rows.remaining(), all[items.size..])
+    invariant scan.are_rows_of(items, all[..items.size])
+    decreases all.size - items.size
+
+    items.push(row)
+  }
+
   Results { items, seeks: rows.seeks }
 }
 
@@ -77,22 +87,28 @@ pub fn CompoundMap.query(
 pub fn CompoundMap.scan(self, wanted: [Condition], direction: Direction = :forward) -> Scan<V>
     fails Problem {
   from self
+  claim succeeds == conditions.all_fit(@columns, wanted)
+  claim if succeeds { identical(result.remaining(), @filtered(wanted, direction)) }
 
   conditions.check_conditions(@columns, wanted)
-  plan = Plan.of(@columns, wanted)
-  prove if plan is some(possible) {
-    every entry in @encoded.entries() { cells.has_cells(entry.key, possible.levels.size) }
-  } by {
-    if plan is some(possible) {
-      prove every entry in @encoded.entries() {
-        cells.has_cells(entry.key, possible.levels.size)
-      } by {
-        cells.keys_have_cells(@columns, entry.key, possible.levels.size)
-      }
-    }
+  spec entries = scan.in_direction(@encoded.entries(), direction)
+  query = Plan.of(@columns, wanted) else {
+    prove every entry in entries { not matches(@columns, wanted, entry.key) }
+    return scan.empty(@encoded.iter())
   }
 
-  scan.start(@encoded.iter(), plan, direction)
+  prove every entry in @encoded.entries() {
+    cells.has_cells(entry.key, query.levels.size) and cells.has_cells(entry.key, 1)
+  } by {
+    cells.keys_have_cells(@columns, entry.key, query.levels.size)
+    cells.keys_have_cells(@columns, entry.key, 1)
+  }
+
+  prove every entry in entries {
+    plan.accepts(query.levels, entry.key) == matches(@columns, wanted, entry.key)
+  }
+
+  scan.start(@encoded.iter(), query, direction)
 }
 
 // Returns the distinct values of the first column, in key order or its reverse. That takes one seek
@@ -109,4 +125,21 @@ fn CompoundMap.encode(self, key: [Value]) -> List<u8> fails Problem {
 
   columns.check_key(@columns, key)
   cells.encode_key(@columns, key)
+}
+
+// What filtering every entry would give.
+pub spec fn CompoundMap.filtered(
+  self,
+  wanted: [Condition],
+  direction: Direction,
+) -> List<scan.Stored<V>> {
+  scan.in_direction(@encoded.entries(), direction)
+    .filter(entry => matches(@columns, wanted, entry.key))
+}
+
+// Whether the key that these bytes stand for passes every condition.
+spec fn matches(key_columns: [Column], wanted: [Condition], bytes: [u8]) -> Bool {
+  any key: List<Value> {
+    cells.spells(key_columns, bytes, key) and conditions.key_passes(key_columns, wanted, key)
+  }
 }

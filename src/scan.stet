@@ -1,11 +1,14 @@
 // Walks a map's entries by a plan, and counts its seeks.
-import sorted { Iter }
+part proofs/scan
+
+import sorted { Entry, Iter }
 import ./cells
-import ./columns { Value }
+import ./columns { Column, Value }
 import ./leap { Direction }
 import ./plan { Plan }
 
-// Some of a map's entries, with their keys encoded.
+// One of a map's entries, and a range of them. Their keys are encoded.
+pub type Stored<V: Owned> = Entry<List<u8>, V>
 pub type Entries<V: Owned> = Iter<List<u8>, V>
 
 // What a query found, and how many seeks that took.
@@ -15,7 +18,15 @@ pub data Results<T> { items: List<T>, seeks: Size }
 pub type Row<V: Owned> { encoded_key: [u8], pub readonly value: read V }
 
 // Returns the row's key, with a Value for each column. Each call builds it anew.
-pub fn Row.key(self) -> List<Value> { cells.decode_key(@encoded_key) }
+pub fn Row.key(self) -> List<Value> {
+  claim every key_columns: List<Column> {
+    every key: List<Value> {
+      if cells.spells(key_columns, @encoded_key, key) { result == key }
+    }
+  }
+
+  cells.decode_key(@encoded_key)
+}
 
 // A query in progress, which finds each row when it's asked for. It can't be copied, since a loop
 // over a copy would leave this one's `seeks` behind.
@@ -25,36 +36,70 @@ pub unique type Scan<V: Owned> {
   direction: Direction,
   pub readonly seeks: Size,  // The seeks made so far.
 }
-  claim @rest.is_valid() and have_cells(@rest, @plan.levels.size)
+  claim faces(@rest, @direction) and have_cells(@rest.remaining(), @plan.levels.size)
 
-// Seeks the first key that could match. With no plan nothing can match, so there's no seek to make.
-pub fn start<V: Owned>(all: Entries<V>, take plan: Plan?, direction: Direction) -> Scan<V> {
+// Seeks the first key that could match.
+pub fn start<V: Owned>(all: Entries<V>, take query: Plan, direction: Direction) -> Scan<V> {
   from all
-  proved require all.is_valid()
-  proved require if plan is some(possible) { have_cells(all, possible.levels.size) }
+  proved require faces(all, :forward)
+    and have_cells(all.entries(), query.levels.size)
+    and have_cells(all.entries(), 1)
+  claim identical(result.remaining(), accepted(query, in_direction(all.entries(), direction)))
+  claim result.seeks == 1
 
-  rest = facing(all, direction)
-  match take plan {
-    some(possible) => {
-      first = seek(rest, leap.first_target(possible, direction), direction)
-      Scan { rest: first, plan: possible, direction, seeks: 1 }
-    }
-    none => Scan { rest: emptied(rest), plan: Plan.everything(), direction, seeks: 0 }
-  }
+  whole = facing(all, direction)
+  target = leap.first_target(query, direction)
+  rest = seek(whole, target, direction)
+  proof seek_keeps_matches(query, whole.remaining(), rest.remaining(), target, direction)
+  Scan { rest, plan: query, direction, seeks: 1 }
+}
+
+// A scan for conditions that nothing can match, which has no seek to make.
+pub fn empty<V: Owned>(all: Entries<V>) -> Scan<V> {
+  from all
+  proved require faces(all, :forward)
+  claim result.remaining().size == 0
+
+  Scan { rest: emptied(all), plan: Plan.everything(), direction: :forward, seeks: 0 }
 }
 
 pub Scan<V> is Iterator {
   // Returns the next row that matches, or none if there are no more.
   fn next(edit self) -> Row<V>? {
+    spec was = (old self).remaining()
+
+    claim (result is none) == (was.size == 0)
+    claim if result is some(row) {
+      row.shows(was[0]) and identical(@remaining(), was[1..])
+    } else {
+      @remaining().size == 0
+    }
+
+    claim terminates
+
     loop {
+      invariant faces(@rest, @direction) and have_cells(@rest.remaining(), @plan.levels.size)
+      invariant identical(@remaining(), (old self).remaining())
+      decreases @rest.remaining().size
+
+      spec before = @rest.remaining()
+      proof keys_come_in_order(@rest, @direction)
       entry = try @rest.next()
+      prove identical(before, [entry] + @rest.remaining())
+      spec after = @rest.remaining()
+      prove every other in after { leap.is_later(other.key, entry.key, @direction) }
+      proof accepted_step(@plan, entry, after)
       match leap.next_move(@plan, entry.key, @direction) {
         :accept => return Row { encoded_key: entry.key, value: entry.value }
         :jump(target) => {
           @rest = seek(@rest, target, @direction)
           @seeks += 1
+          proof seek_keeps_matches(@plan, after, @rest.remaining(), target, @direction)
         }
-        :stop => @rest = emptied(@rest)
+        :stop => {
+          prove accepted(@plan, after).size == 0
+          @rest = emptied(@rest)
+        }
       }
     }
   }
@@ -62,8 +107,12 @@ pub Scan<V> is Iterator {
 
 // Reads one key for each value of the first column, and jumps over the rest that have that value.
 pub fn leading_values<V: Owned>(all: Entries<V>, direction: Direction) -> Results<Value> {
+  proved require faces(all, :forward)
+
   var rest = facing(all, direction), items = List<Value>(), seeks: Size = 1
   while rest.next() is some(entry) {
+    invariant faces(rest, direction)
+
     cell = entry.key[..cells.cell_size(entry.key)]
     items.push(cells.decode_cell(cell))
     rest = seek(rest, leap.beyond(cell, direction), direction)
@@ -74,18 +123,56 @@ pub fn leading_values<V: Owned>(all: Entries<V>, direction: Direction) -> Result
 }
 
 fn facing<V: Owned>(all: Entries<V>, direction: Direction) -> Entries<V> {
+  proved require faces(all, :forward)
+  claim faces(result, direction)
+    and identical(result.remaining(), in_direction(all.entries(), direction))
+
   if direction == :forward { all } else { all.descending() }
 }
 
 fn seek<V: Owned>(rest: Entries<V>, target: List<u8>, direction: Direction) -> Entries<V> {
   from rest
+  proved require faces(rest, direction)
+  claim faces(result, direction) and lands(rest.remaining(), result.remaining(), target, direction)
 
+  proof ranges_split(rest, target)
   if direction == :forward { rest.at_least(target) } else { rest.less_than(target) }
 }
 
 // No key is below the empty one.
-fn emptied<V: Owned>(rest: Entries<V>) -> Entries<V> { rest.less_than([]) }
+fn emptied<V: Owned>(rest: Entries<V>) -> Entries<V> {
+  proved require rest.is_valid()
+  claim result.is_valid()
+    and result.is_reversed() == rest.is_reversed()
+    and result.remaining().size == 0
 
-pub spec fn have_cells<V: Owned>(keys: Entries<V>, count: Int) -> Bool {
-  every entry in keys.entries() { cells.has_cells(entry.key, count) }
+  rest.less_than([])
+}
+
+// The entries that a scan has yet to return, in the order that it will.
+pub spec fn Scan.remaining(self) -> List<Stored<V>> { accepted(@plan, @rest.remaining()) }
+
+pub spec fn accepted<V: Owned>(query: Plan, entries: [Stored<V>]) -> List<Stored<V>> {
+  entries.filter(entry => plan.accepts(query.levels, entry.key))
+}
+
+pub spec fn in_direction<V: Owned>(entries: [Stored<V>], direction: Direction) -> List<Stored<V>> {
+  if direction == :forward { entries } else { entries.reversed() }
+}
+
+pub spec fn Row.shows(self, entry: Stored<V>) -> Bool {
+  @encoded_key == entry.key and identical(@value, entry.value)
+}
+
+// Whether the rows are these entries, in this order.
+pub spec fn are_rows_of<V: Owned>(rows: [Row<V>], entries: [Stored<V>]) -> Bool {
+  rows.size == entries.size and every at, row in rows { row.shows(entries[at]) }
+}
+
+pub spec fn faces<V: Owned>(rest: Entries<V>, direction: Direction) -> Bool {
+  rest.is_valid() and rest.is_reversed() == (direction == :backward)
+}
+
+pub spec fn have_cells<V: Owned>(entries: [Stored<V>], count: Int) -> Bool {
+  every entry in entries { cells.has_cells(entry.key, count) }
 }
