@@ -114,7 +114,17 @@ pub fn CompoundMap.scan(self, wanted: [Condition], direction: Direction = :forwa
 // Returns the distinct values of the first column, in key order or its reverse. That takes one seek
 // for each value, and one more. `:missing` counts as a value.
 pub fn CompoundMap.leading_values(self, direction: Direction = :forward) -> Results<Value> {
-  scan.leading_values(@encoded.iter(), direction)
+  claim result.seeks == result.items.size + 1
+  claim scan.are_leading(result.items, @encoded.entries(), @columns[0])
+  claim scan.are_in_order(result.items, @columns[0], direction)
+
+  prove every entry in @encoded.entries() {
+    any value: Value { conditions.begins_with(entry.key, @columns[0], value) }
+  } by {
+    plan.keys_begin_with_values(@columns, entry.key)
+  }
+
+  scan.leading_values(@encoded.iter(), direction, proof_only(@columns[0]))
 }
 
 fn CompoundMap.encode(self, key: [Value]) -> List<u8> fails Problem {

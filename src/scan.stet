@@ -4,6 +4,7 @@ part proofs/scan
 import sorted { Entry, Iter }
 import ./cells
 import ./columns { Column, Value }
+import ./conditions
 import ./leap { Direction }
 import ./plan { Plan }
 
@@ -106,16 +107,41 @@ pub Scan<V> is Iterator {
 }
 
 // Reads one key for each value of the first column, and jumps over the rest that have that value.
-pub fn leading_values<V: Owned>(all: Entries<V>, direction: Direction) -> Results<Value> {
-  proved require faces(all, :forward)
+pub fn leading_values<V: Owned>(
+  all: Entries<V>,
+  direction: Direction,
+  column: ProofOnly<Column>,
+) -> Results<Value> {
+  proved require faces(all, :forward) and begin_with_values(all.entries(), column)
+  claim are_leading(result.items, all.entries(), column)
+    and are_in_order(result.items, column, direction)
+  claim result.seeks == result.items.size + 1 and seek.calls.size == result.items.size
+  claim terminates
 
   var rest = facing(all, direction), items = List<Value>(), seeks: Size = 1
-  while rest.next() is some(entry) {
-    invariant faces(rest, direction)
+  spec whole = rest.remaining()
+  loop {
+    invariant faces(rest, direction) and seeks == items.size + 1 and seek.calls.size == items.size
+    invariant have_listed(items, whole, rest.remaining(), column, direction)
+    decreases rest.remaining().size
 
+    spec before = rest.remaining()
+    proof keys_come_in_order(rest, direction)
+    entry = rest.next() else break
+    prove identical(before, [entry] + rest.remaining())
     cell = entry.key[..cells.cell_size(entry.key)]
-    items.push(cells.decode_cell(cell))
+    value = cells.decode_cell(cell)
+    prove any first: Value { conditions.begins_with(entry.key, column, first) }
+    prove every first: Value {
+      if conditions.begins_with(entry.key, column, first) { cell == cells.cell_of(column, first) }
+    } by {
+      cells.cell_is_whole(column, first, entry.key[cells.cell_of(column, first).size..])
+    }
+
+    prove conditions.begins_with(entry.key, column, value)
     rest = seek(rest, leap.beyond(cell, direction), direction)
+    proof one_more_is_listed(items, whole, before, rest.remaining(), column, direction, value)
+    items.push(value)
     seeks += 1
   }
 
@@ -175,4 +201,31 @@ pub spec fn faces<V: Owned>(rest: Entries<V>, direction: Direction) -> Bool {
 
 pub spec fn have_cells<V: Owned>(entries: [Stored<V>], count: Int) -> Bool {
   every entry in entries { cells.has_cells(entry.key, count) }
+}
+
+pub spec fn begin_with_values<V: Owned>(entries: [Stored<V>], column: Column) -> Bool {
+  every entry in entries {
+    any value: Value { conditions.begins_with(entry.key, column, value) }
+  }
+}
+
+// Whether each value begins some entry's key, and each entry's key begins with one of the values.
+pub spec fn are_leading<V: Owned>(values: [Value], entries: [Stored<V>], column: Column) -> Bool {
+  (every value in values {
+    any entry in entries { conditions.begins_with(entry.key, column, value) }
+  })
+    and every entry in entries {
+      any value in values { conditions.begins_with(entry.key, column, value) }
+    }
+}
+
+// Whether the values are in the column's order, or its reverse, with no repeats.
+pub spec fn are_in_order(values: [Value], column: Column, direction: Direction) -> Bool {
+  every j in 0..values.size {
+    every i in 0..j { comes_before(values[i], values[j], column, direction) }
+  }
+}
+
+spec fn comes_before(a: Value, b: Value, column: Column, direction: Direction) -> Bool {
+  if direction == :forward { column.precedes(a, b) } else { column.precedes(b, a) }
 }

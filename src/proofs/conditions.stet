@@ -3,7 +3,7 @@ part of conditions
 
 import ./byte_order
 
-proof fn bound_splits(bytes: [u8], column: Column, value: Value, bound: Value) {
+pub proof fn bound_splits(bytes: [u8], column: Column, value: Value, bound: Value) {
   spec cell = cells.cell_of(column, bound)
 
   require begins_with(bytes, column, value), column.can_hold(bound)

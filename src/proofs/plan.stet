@@ -24,6 +24,19 @@ proof fn first_value_begins_key(key_columns: [Column], bytes: [u8], key: [Value]
   }
 }
 
+pub proof fn keys_begin_with_values(key_columns: [Column], bytes: [u8]) {
+  require cells.is_key(key_columns, bytes), key_columns.size > 0
+  claim any value: Value { conditions.begins_with(bytes, key_columns[0], value) }
+
+  prove every key: List<Value> {
+    if cells.spells(key_columns, bytes, key) {
+      conditions.begins_with(bytes, key_columns[0], key[0])
+    }
+  } by {
+    first_value_begins_key(key_columns, bytes, key)
+  }
+}
+
 proof fn each_value_begins_a_tail(key_columns: [Column], bytes: [u8], key: [Value], at: Int) {
   require cells.spells(key_columns, bytes, key), 0 <= at < key.size, bytes.size <= Size.max_items()
   decreases at

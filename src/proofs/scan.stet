@@ -70,3 +70,87 @@ proof fn seek_keeps_matches<V: Owned>(
   filter_join(dropped, after, entry => plan.accepts(query.levels, entry.key))
   filter_none(dropped, entry => plan.accepts(query.levels, entry.key))
 }
+
+// Whether the values are those of the entries before `rest`, and come before those of `rest`.
+spec fn have_listed<V: Owned>(
+  values: [Value],
+  whole: [Stored<V>],
+  rest: [Stored<V>],
+  column: Column,
+  direction: Direction,
+) -> Bool {
+  done = whole.size - rest.size
+  done >= 0
+    and identical(rest, whole[done..])
+    and are_leading(values, whole[..done], column)
+    and are_in_order(values, column, direction)
+    and every entry in rest {
+      every later: Value {
+        if conditions.begins_with(entry.key, column, later) {
+          every value in values { comes_before(value, later, column, direction) }
+        }
+      }
+    }
+}
+
+// Of the keys after one that has some value, a jump beyond it passes just those that have it too.
+proof fn jump_passes_one_value(
+  key: [u8],
+  value: Value,
+  other: [u8],
+  later: Value,
+  column: Column,
+  direction: Direction,
+) {
+  spec cell = cells.cell_of(column, value)
+  spec target = if direction == :forward { cell + [cells.past_tags] } else { cell }
+
+  require conditions.begins_with(key, column, value), conditions.begins_with(other, column, later)
+  require leap.is_later(other, key, direction)
+
+  claim if leap.is_passed(other, target, direction) {
+    later == value
+  } else {
+    comes_before(value, later, column, direction)
+  }
+
+  conditions.bound_splits(key, column, value, value)
+  conditions.bound_splits(other, column, later, value)
+}
+
+proof fn one_more_is_listed<V: Owned>(
+  values: [Value],
+  whole: [Stored<V>],
+  before: [Stored<V>],
+  after: [Stored<V>],
+  column: Column,
+  direction: Direction,
+  value: Value,
+) {
+  spec cell = cells.cell_of(column, value)
+  spec target = if direction == :forward { cell + [cells.past_tags] } else { cell }
+
+  require have_listed(values, whole, before, column, direction), begin_with_values(whole, column)
+  require before.size > 0, conditions.begins_with(before[0].key, column, value)
+  require every entry in before[1..] { leap.is_later(entry.key, before[0].key, direction) }
+  require lands(before[1..], after, target, direction)
+
+  claim have_listed(values + [value], whole, after, column, direction)
+
+  was_done = whole.size - before.size
+  done = whole.size - after.size
+  prove every at in was_done + 1..whole.size {
+    every later: Value {
+      if conditions.begins_with(whole[at].key, column, later) {
+        if at < done { later == value } else { comes_before(value, later, column, direction) }
+      }
+    }
+  } by {
+    prove identical(whole[at], before[1..][at - was_done - 1])
+    jump_passes_one_value(before[0].key, value, whole[at].key, later, column, direction)
+  }
+
+  prove every at in was_done..done { conditions.begins_with(whole[at].key, column, value) }
+  prove are_leading(values + [value], whole[..done], column)
+  prove are_in_order(values + [value], column, direction)
+}
