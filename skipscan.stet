@@ -39,6 +39,9 @@ pub type CompoundMap<V: Owned> {
 
 // Returns an empty map. It needs at least one column, and each needs a name of its own.
 pub fn CompoundMap.new(take key_columns: List<Column>) -> CompoundMap<V> fails Problem {
+  claim succeeds == (old key_columns.size > 0 and columns.have_distinct_names(old key_columns))
+  claim if succeeds { result.columns == old key_columns and result.size() == 0 }
+
   columns.check_columns(key_columns)
   CompoundMap { columns: key_columns, encoded: SortedMap.new() }
 }
@@ -48,6 +51,24 @@ pub fn CompoundMap.size(self) -> Size { @encoded.size }
 
 // Sets the value of a key. Returns the value that it replaces, or none if the key is new.
 pub fn CompoundMap.put(edit self, key: [Value], take value: V) -> V? fails Problem {
+  claim succeeds == columns.fits(@columns, key)
+  claim if fails { identical(self, old self) }
+  claim if succeeds {
+    identical(@get(key), some(old value)) and identical(result, (old self).get(key))
+  }
+
+  claim if succeeds {
+    @size() == old @size() + if result is none { 1 } else { 0 }
+  }
+
+  claim every other: List<Value> {
+    if succeeds and other != key and @get(other) returns now and (old self).get(other) returns was {
+      identical(now, was)
+    }
+  } by {
+    cells.keys_sort_as_declared(@columns, key, other)
+  }
+
   @encoded.put(@encode(key), value)
 }
 
@@ -56,6 +77,21 @@ pub fn CompoundMap.get(self, key: [Value]) -> edit V? fails Problem { @encoded.g
 
 // Removes a key and returns its value, or returns none if the key isn't in the map.
 pub fn CompoundMap.remove(edit self, key: [Value]) -> V? fails Problem {
+  claim succeeds == columns.fits(@columns, key)
+  claim if fails { identical(self, old self) }
+  claim if succeeds { @get(key) is none and identical(result, (old self).get(key)) }
+  claim if succeeds {
+    @size() == old @size() - if result is none { 0 } else { 1 }
+  }
+
+  claim every other: List<Value> {
+    if succeeds and other != key and @get(other) returns now and (old self).get(other) returns was {
+      identical(now, was)
+    }
+  } by {
+    cells.keys_sort_as_declared(@columns, key, other)
+  }
+
   @encoded.remove(@encode(key))
 }
 
