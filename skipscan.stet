@@ -3,6 +3,8 @@
 
 pub module
 
+part src/proofs/laws
+
 import sorted { SortedMap }
 import ./src/cells
 import ./src/columns
