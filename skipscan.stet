@@ -3,6 +3,9 @@
 
 pub module
 
+// No key or condition may crash a caller, so each index and sum has to be proved safe.
+must only panic explicitly
+
 part src/proofs/laws
 
 import sorted { SortedMap }
@@ -136,7 +139,9 @@ pub fn CompoundMap.scan(self, wanted: [Condition], direction: Direction = :forwa
   }
 
   prove every entry in @encoded.entries() {
-    cells.has_cells(entry.key, query.levels.size) and cells.has_cells(entry.key, 1)
+    cells.has_cells(entry.key, query.levels.size)
+      and cells.has_cells(entry.key, 1)
+      and cells.are_cells(entry.key)
   } by {
     cells.keys_have_cells(@columns, entry.key, query.levels.size)
     cells.keys_have_cells(@columns, entry.key, 1)

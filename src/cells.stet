@@ -52,6 +52,7 @@ pub fn encode_cell(column: Column, value: Value) -> List<u8> {
 fn add_cell(edit bytes: List<u8>, column: Column, value: Value) {
   claim bytes == old bytes + cell_of(column, value)
 
+  proof if value is :text(text) { utf8_lacks_0xff(text.bytes) }
   match value {
     :missing => bytes.push(if column.missing == :first { missing_first } else { missing_last })
     :int(number) => if column.order == :ascending {
@@ -83,6 +84,7 @@ pub fn past(prefix: [u8]) -> List<u8> {
 
 // The size of the cell that `bytes` begin with.
 pub fn cell_size(bytes: [u8]) -> Size {
+  proved require bytes.size > 0
   claim result == cell_end(bytes)
 
   match bytes[0] {
@@ -114,6 +116,8 @@ pub fn neighbor(cell: [u8], step: Int) -> List<u8>? {
 }
 
 pub fn decode_key(bytes: [u8]) -> List<Value> {
+  proved require are_cells(bytes)
+  claim terminates
   claim every key_columns: List<Column> {
     every original: List<Value> {
       if spells(key_columns, bytes, original) { result == original }
@@ -122,6 +126,7 @@ pub fn decode_key(bytes: [u8]) -> List<Value> {
 
   var key = List<Value>(), rest = bytes
   while not rest.is_empty() {
+    invariant are_cells(rest)
     invariant every key_columns: List<Column> {
       every original: List<Value> {
         if spells(key_columns, bytes, original) { is_partly_read(key_columns, original, key, rest) }
@@ -129,6 +134,7 @@ pub fn decode_key(bytes: [u8]) -> List<Value> {
     }
 
     size = cell_size(rest)
+    proof cell_end_stays(rest, [])
     value = decode_cell(rest[..size])
     prove every key_columns: List<Column> {
       every original: List<Value> {
@@ -148,6 +154,7 @@ pub fn decode_key(bytes: [u8]) -> List<Value> {
 }
 
 pub fn decode_cell(cell: [u8]) -> Value {
+  proved require cell_end(cell) == cell.size
   claim every column: Column {
     every value: Value {
       if cell == cell_of(column, value) { result == value }
@@ -221,6 +228,11 @@ pub spec fn has_cell(bytes: [u8]) -> Bool { cell_end(bytes) <= bytes.size and by
 // Whether the bytes begin with at least this many whole cells.
 pub spec fn has_cells(bytes: [u8], count: Int) -> Bool {
   count <= 0 or (has_cell(bytes) and has_cells(bytes[cell_end(bytes)..], count - 1))
+}
+
+// Whether the bytes are whole cells, with nothing left over.
+pub spec fn are_cells(bytes: [u8]) -> Bool {
+  bytes.size == 0 or (has_cell(bytes) and are_cells(bytes[cell_end(bytes)..]))
 }
 
 // Whether these are the cells of two numbers, and the second comes straight after the first.

@@ -15,6 +15,8 @@ pub data Column { name: Text, kind: Kind, order: Order = :ascending, missing: Mi
 
 // Any column may have a missing value.
 pub fn Column.can_hold(self, value: Value) -> Bool {
+  claim result == (value is :missing or (value is :int(_)) == (@kind == :int))
+
   match value {
     :missing => true
     :int(_) => @kind == :int

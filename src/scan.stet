@@ -17,6 +17,7 @@ pub data Results<T> { items: List<T>, seeks: Size }
 
 // An entry that a query found. It borrows from the map.
 pub type Row<V: Owned> { encoded_key: [u8], pub readonly value: read V }
+  claim cells.are_cells(@encoded_key)
 
 // Returns the row's key, with a Value for each column. Each call builds it anew.
 pub fn Row.key(self) -> List<Value> {
@@ -129,15 +130,19 @@ pub fn leading_values<V: Owned>(
     proof keys_come_in_order(rest, direction)
     entry = rest.next() else break
     prove identical(before, [entry] + rest.remaining())
-    cell = entry.key[..cells.cell_size(entry.key)]
-    value = cells.decode_cell(cell)
     prove any first: Value { conditions.begins_with(entry.key, column, first) }
     prove every first: Value {
-      if conditions.begins_with(entry.key, column, first) { cell == cells.cell_of(column, first) }
+      if conditions.begins_with(entry.key, column, first) {
+        cells.has_cell(entry.key)
+          and entry.key[..cells.cell_end(entry.key)] == cells.cell_of(column, first)
+      }
     } by {
       cells.cell_is_whole(column, first, entry.key[cells.cell_of(column, first).size..])
     }
 
+    proof cells.cell_end_stays(entry.key, [])
+    cell = entry.key[..cells.cell_size(entry.key)]
+    value = cells.decode_cell(cell)
     prove conditions.begins_with(entry.key, column, value)
     rest = seek(rest, leap.beyond(cell, direction), direction)
     proof one_more_is_listed(items, whole, before, rest.remaining(), column, direction, value)
@@ -200,7 +205,9 @@ pub spec fn faces<V: Owned>(rest: Entries<V>, direction: Direction) -> Bool {
 }
 
 pub spec fn have_cells<V: Owned>(entries: [Stored<V>], count: Int) -> Bool {
-  every entry in entries { cells.has_cells(entry.key, count) }
+  every entry in entries {
+    cells.has_cells(entry.key, count) and cells.are_cells(entry.key)
+  }
 }
 
 pub spec fn begin_with_values<V: Owned>(entries: [Stored<V>], column: Column) -> Bool {

@@ -209,9 +209,9 @@ pub proof fn nothing_is_between(low: [u8], high: [u8], bytes: [u8]) {
 proof fn each_value_has_a_cell(key_columns: [Column], key: [Value], count: Int) {
   require count <= key.size == key_columns.size
   decreases key.size
-  claim has_cells(bytes_of(key_columns, key), count)
+  claim has_cells(bytes_of(key_columns, key), count) and are_cells(bytes_of(key_columns, key))
 
-  if count > 0 {
+  if key.size > 0 {
     cell_is_whole(key_columns[0], key[0], bytes_of(key_columns[1..], key[1..]))
     each_value_has_a_cell(key_columns[1..], key[1..], count - 1)
   }
@@ -219,10 +219,10 @@ proof fn each_value_has_a_cell(key_columns: [Column], key: [Value], count: Int) 
 
 pub proof fn keys_have_cells(key_columns: [Column], bytes: [u8], count: Int) {
   require is_key(key_columns, bytes), count <= key_columns.size
-  claim has_cells(bytes, count)
+  claim has_cells(bytes, count) and are_cells(bytes)
 
   prove every key: List<Value> {
-    if spells(key_columns, bytes, key) { has_cells(bytes, count) }
+    if spells(key_columns, bytes, key) { has_cells(bytes, count) and are_cells(bytes) }
   } by {
     each_value_has_a_cell(key_columns, key, count)
   }
