@@ -115,7 +115,6 @@ pub fn CompoundMap.query(
   spec all = rows.remaining()
   while rows.next() is some(row) {
     invariant items.size <= all.size and identical(rows.remaining(), all[items.size..])
-    invariant scan.are_rows_of(items, all[..items.size])
     decreases all.size - items.size
 
     items.push(row)
@@ -133,10 +132,7 @@ pub fn CompoundMap.scan(self, wanted: [Condition], direction: Direction = :forwa
 
   conditions.check_conditions(@columns, wanted)
   spec entries = scan.in_direction(@encoded.entries(), direction)
-  query = Plan.of(@columns, wanted) else {
-    prove every entry in entries { not matches(@columns, wanted, entry.key) }
-    return scan.empty(@encoded.iter())
-  }
+  query = Plan.of(@columns, wanted) else return scan.empty(@encoded.iter())
 
   prove every entry in @encoded.entries() {
     cells.has_cells(entry.key, query.levels.size)
@@ -144,7 +140,6 @@ pub fn CompoundMap.scan(self, wanted: [Condition], direction: Direction = :forwa
       and cells.are_cells(entry.key)
   } by {
     cells.keys_have_cells(@columns, entry.key, query.levels.size)
-    cells.keys_have_cells(@columns, entry.key, 1)
   }
 
   prove every entry in entries {
@@ -160,12 +155,6 @@ pub fn CompoundMap.leading_values(self, direction: Direction = :forward) -> Resu
   claim result.seeks == result.items.size + 1
   claim scan.are_leading(result.items, @encoded.entries(), @columns[0])
   claim scan.are_in_order(result.items, @columns[0], direction)
-
-  prove every entry in @encoded.entries() {
-    any value: Value { conditions.begins_with(entry.key, @columns[0], value) }
-  } by {
-    plan.keys_begin_with_values(@columns, entry.key)
-  }
 
   scan.leading_values(@encoded.iter(), direction, proof_only(@columns[0]))
 }

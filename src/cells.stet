@@ -126,7 +126,6 @@ pub fn decode_key(bytes: [u8]) -> List<Value> {
 
   var key = List<Value>(), rest = bytes
   while not rest.is_empty() {
-    invariant are_cells(rest)
     invariant every key_columns: List<Column> {
       every original: List<Value> {
         if spells(key_columns, bytes, original) { is_partly_read(key_columns, original, key, rest) }
@@ -134,7 +133,6 @@ pub fn decode_key(bytes: [u8]) -> List<Value> {
     }
 
     size = cell_size(rest)
-    proof cell_end_stays(rest, [])
     value = decode_cell(rest[..size])
     prove every key_columns: List<Column> {
       every original: List<Value> {
@@ -159,8 +157,6 @@ pub fn decode_cell(cell: [u8]) -> Value {
     every value: Value {
       if cell == cell_of(column, value) { result == value }
     }
-  } by {
-    cell_reads_back(column, value)
   }
 
   match cell[0] {

@@ -70,16 +70,7 @@ pub fn column_spans(column: Column, conditions: [Condition]) -> List<Span> {
   }
 
   var allowed = spans.between([], [cells.past_tags])
-  for at, condition in conditions {
-    invariant spans.is_ordered(allowed) and end_at_cells(allowed)
-    invariant every value: Value {
-      every bytes: List<u8> {
-        if begins_with(bytes, column, value) {
-          spans.covers(allowed, bytes) == value_passes(column, conditions[..at], value)
-        }
-      }
-    }
-
+  for condition in conditions {
     if condition.column == column.name {
       allowed = spans.intersect(allowed, test_spans(column, condition.test))
     }
@@ -162,7 +153,6 @@ fn range_spans(column: Column, bound: Value, side: Side, is_included: Bool) -> L
     }
   } by {
     bound_splits(bytes, column, value, bound)
-    tag_tells_presence(bytes, column, value)
   }
 
   own = span_of(cells.encode_cell(column, bound))

@@ -58,6 +58,8 @@ fn first_miss(query: Plan, key: [u8]) -> Miss? {
   for level, allowed in query.levels {
     invariant at <= key.size and cells.has_cells(key[at..], query.levels.size - level)
     invariant plan.accepts(query.levels, key) == plan.accepts(query.levels[level..], key[at..])
+
+    // Any matching key that shares the cells so far has to match from this level on.
     invariant is_position(query.levels, key, level, at, previous_at)
 
     rest = key[at..]

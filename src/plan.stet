@@ -31,7 +31,6 @@ pub fn Plan.of(key_columns: [Column], wanted: [Condition]) -> Plan? {
 
   var levels = List<List<Span>>()
   for at, column in key_columns[..depth(key_columns, wanted)] {
-    invariant levels.size == at
     invariant every i, level in levels {
       is_level(level) and conditions.end_at_cells(level) and decides(level, key_columns[i], wanted)
     }
@@ -66,9 +65,10 @@ pub fn Plan.of(key_columns: [Column], wanted: [Condition]) -> Plan? {
   }
 
   for at in reverse 1..levels.size {
-    invariant levels.size == loose.size
     invariant every i in 0..at - 1 { conditions.end_at_cells(levels[i]) }
     invariant every level in levels { is_level(level) }
+
+    // Tightening changes where jumps land, and never what matches.
     invariant every bytes: List<u8> { accepts(levels, bytes) == accepts(loose, bytes) }
 
     tight = tightened(levels[at - 1], levels[at])

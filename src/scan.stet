@@ -84,10 +84,7 @@ pub Scan<V> is Iterator {
       invariant identical(@remaining(), (old self).remaining())
       decreases @rest.remaining().size
 
-      spec before = @rest.remaining()
-      proof keys_come_in_order(@rest, @direction)
       entry = try @rest.next()
-      prove identical(before, [entry] + @rest.remaining())
       spec after = @rest.remaining()
       prove every other in after { leap.is_later(other.key, entry.key, @direction) }
       proof accepted_step(@plan, entry, after)
@@ -122,14 +119,12 @@ pub fn leading_values<V: Owned>(
   var rest = facing(all, direction), items = List<Value>(), seeks: Size = 1
   spec whole = rest.remaining()
   loop {
-    invariant faces(rest, direction) and seeks == items.size + 1 and seek.calls.size == items.size
     invariant have_listed(items, whole, rest.remaining(), column, direction)
     decreases rest.remaining().size
 
     spec before = rest.remaining()
     proof keys_come_in_order(rest, direction)
     entry = rest.next() else break
-    prove identical(before, [entry] + rest.remaining())
     prove any first: Value { conditions.begins_with(entry.key, column, first) }
     prove every first: Value {
       if conditions.begins_with(entry.key, column, first) {
@@ -143,7 +138,6 @@ pub fn leading_values<V: Owned>(
     proof cells.cell_end_stays(entry.key, [])
     cell = entry.key[..cells.cell_size(entry.key)]
     value = cells.decode_cell(cell)
-    prove conditions.begins_with(entry.key, column, value)
     rest = seek(rest, leap.beyond(cell, direction), direction)
     proof one_more_is_listed(items, whole, before, rest.remaining(), column, direction, value)
     items.push(value)

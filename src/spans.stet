@@ -24,8 +24,6 @@ pub fn intersect(a: [Span], b: [Span]) -> List<Span> {
 
   var both = List<Span>(), i: Size = 0, j: Size = 0
   while i < a.size and j < b.size {
-    invariant i <= a.size and j <= b.size and is_ordered(both)
-    invariant every span in both { has_ends_of(span, a, b) }
     invariant every span in both {
       (every k in i..a.size { not a[k].low.less(span.high) })
         or every k in j..b.size { not b[k].low.less(span.high) }

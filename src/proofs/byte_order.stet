@@ -2,15 +2,9 @@
 
 pub proof fn shared_prefix_is_ignored(prefix: [u8], a: [u8], b: [u8]) {
   claim (prefix + a).less(prefix + b) == a.less(b)
-
-  less_past(prefix + a, prefix + b, prefix.size)
 }
 
-pub proof fn prefix_comes_first(prefix: [u8], rest: [u8]) {
-  claim not (prefix + rest).less(prefix)
-
-  less_past(prefix + rest, prefix, prefix.size)
-}
+pub proof fn prefix_comes_first(prefix: [u8], rest: [u8]) { claim not (prefix + rest).less(prefix) }
 
 // Bytes that don't begin with a prefix are on the same side of everything that does.
 pub proof fn prefix_decides(prefix: [u8], rest: [u8], other: [u8]) {
@@ -19,8 +13,5 @@ pub proof fn prefix_decides(prefix: [u8], rest: [u8], other: [u8]) {
   claim other.less(prefix + rest) == other.less(prefix)
   claim (prefix + rest).less(other) == prefix.less(other)
 
-  if other.size > 0 and prefix[0] == other[0] {
-    prefix_decides(prefix[1..], rest, other[1..])
-    prove (prefix + rest)[1..] == prefix[1..] + rest
-  }
+  if other.size > 0 and prefix[0] == other[0] { prefix_decides(prefix[1..], rest, other[1..]) }
 }

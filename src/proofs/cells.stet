@@ -17,8 +17,6 @@ pub proof fn cell_end_stays(bytes: [u8], rest: [u8]) {
 pub proof fn cell_is_first(cell: [u8], bytes: [u8]) {
   require cell_end(cell) == cell.size, cell.is_prefix_of(bytes)
   claim cell_end(bytes) == cell.size and bytes == cell + bytes[cell.size..]
-
-  if cell[0] < past_tags { cell_end_stays(cell, bytes[cell.size..]) }
 }
 
 pub proof fn cell_is_whole(column: Column, value: Value, rest: [u8]) {
@@ -33,11 +31,7 @@ proof fn shifted_texts_sort(a: [u8], b: [u8]) {
   decreases a.size
   claim (shifted(a) + [0]).less(shifted(b) + [0]) == a.less(b)
 
-  if a.size > 0 and b.size > 0 {
-    shifted_texts_sort(a[1..], b[1..])
-    prove (shifted(a) + [0])[1..] == shifted(a[1..]) + [0]
-    prove (shifted(b) + [0])[1..] == shifted(b[1..]) + [0]
-  }
+  if a.size > 0 and b.size > 0 { shifted_texts_sort(a[1..], b[1..]) }
 }
 
 proof fn flipped_texts_sort(a: [u8], b: [u8]) {
@@ -45,11 +39,7 @@ proof fn flipped_texts_sort(a: [u8], b: [u8]) {
   decreases a.size
   claim (flipped(a) + [0xff]).less(flipped(b) + [0xff]) == b.less(a)
 
-  if a.size > 0 and b.size > 0 {
-    flipped_texts_sort(a[1..], b[1..])
-    prove (flipped(a) + [0xff])[1..] == flipped(a[1..]) + [0xff]
-    prove (flipped(b) + [0xff])[1..] == flipped(b[1..]) + [0xff]
-  }
+  if a.size > 0 and b.size > 0 { flipped_texts_sort(a[1..], b[1..]) }
 }
 
 proof fn words_sort(tag: u8, a: Int, b: Int) {
@@ -104,18 +94,10 @@ pub proof fn cells_decide(column: Column, a: Value, after_a: [u8], b: Value, aft
   cell_is_whole(column, a, after_a)
   cell_is_whole(column, b, after_b)
   cell_is_whole(column, a, [])
-  prove if first.is_prefix_of(second + after_b) { false } by {
-    cell_is_whole(column, a, (second + after_b)[first.size..])
-    prove first + (second + after_b)[first.size..] == second + after_b
-  }
 
-  prove if second.is_prefix_of(first) { false } by {
-    cell_is_whole(column, b, first[second.size..])
-    prove second + first[second.size..] == first + []
-  }
+  prove if second.is_prefix_of(first) { false }
 
   byte_order.prefix_decides(first, after_a, second + after_b)
-  byte_order.prefix_decides(second, after_b, first)
 }
 
 // Encoded keys sort in the declared order, and different keys have different bytes.
@@ -131,35 +113,10 @@ pub proof fn keys_sort_as_declared(key_columns: [Column], a: [Value], b: [Value]
     rest_b = bytes_of(key_columns[1..], b[1..])
     if a[0] == b[0] {
       keys_sort_as_declared(key_columns[1..], a[1..], b[1..])
-      byte_order.shared_prefix_is_ignored(cell_of(key_columns[0], a[0]), rest_a, rest_b)
-      byte_order.shared_prefix_is_ignored(cell_of(key_columns[0], a[0]), rest_b, rest_a)
     } else {
       cells_decide(key_columns[0], a[0], rest_a, b[0], rest_b)
     }
   }
-}
-
-proof fn cell_reads_back(column: Column, value: Value) {
-  spec cell = cell_of(column, value)
-  claim if value is :int(number) {
-    cell.size == 9
-      and big_endian(cell[1..9])
-        == if column.order == :ascending {
-          number - Int.min_value()
-        } else {
-          Int.max_value() - number
-        }
-  }
-
-  claim if value is :text(text) and column.order == :ascending {
-    cell[1..cell.size - 1].map(byte => byte -% 1) == text.bytes
-  }
-
-  claim if value is :text(text) and column.order == :descending {
-    cell[1..cell.size - 1].map(byte => 0xfe -% byte) == text.bytes
-  }
-
-  prove pow256(8) == 1 << 64
 }
 
 // Whether `done` is the start of a key, and `rest` is the bytes of its other values.
@@ -176,7 +133,6 @@ proof fn one_more_is_read(key_columns: [Column], key: [Value], done: [Value], re
   claim is_partly_read(key_columns, key, done + [key[done.size]], rest[cell_end(rest)..])
 
   next = done.size + 1
-  prove done.size < key.size
   cell_is_whole(key_columns[done.size], key[done.size], bytes_of(key_columns[next..], key[next..]))
 }
 
@@ -185,7 +141,6 @@ pub proof fn adjacent_cells_sort(low: [u8], after_low: [u8], high: [u8], after_h
   claim (low + after_low).less(high + after_high)
 
   big_endian_order(low[1..], high[1..])
-  less_before(low + after_low, high + after_high, int_cell_size)
 }
 
 // No cell comes between two adjacent ones.
@@ -202,7 +157,6 @@ pub proof fn nothing_is_between(low: [u8], high: [u8], bytes: [u8]) {
     big_endian_order(cell[1..], high[1..])
     prove cell.less(low) == cell[1..].less(low[1..])
       and cell.less(high) == cell[1..].less(high[1..])
-    prove cell[1..] != low[1..]
   }
 }
 

@@ -13,11 +13,7 @@ pub proof fn bound_splits(bytes: [u8], column: Column, value: Value, bound: Valu
   claim value == bound or column.precedes(value, bound) != column.precedes(bound, value)
 
   rest = bytes[cells.cell_of(column, value).size..]
-  prove bytes == cells.cell_of(column, value) + rest
-  if value == bound {
-    byte_order.prefix_comes_first(cell, rest)
-    byte_order.shared_prefix_is_ignored(cell, rest, [cells.past_tags])
-  } else {
+  if value != bound {
     cells.cells_decide(column, value, rest, bound, [])
     cells.cells_decide(column, value, rest, bound, [cells.past_tags])
   }
@@ -111,10 +107,6 @@ proof fn listed_spans_are_right(
       and is_edge(cells.cell_of(column, value) + [cells.past_tags])
   } by {
     cell_makes_edges(column, value)
-  }
-
-  prove every span in allowed { span.low.less(span.high) } by {
-    byte_order.shared_prefix_is_ignored(span.low, [], [cells.past_tags])
   }
 
   prove every j in 0..listed.size {

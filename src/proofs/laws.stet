@@ -30,8 +30,6 @@ fn keys_found(
   prove every at, key in keys {
     cells.spells(map.columns, found[at].key, key)
       and conditions.key_passes(map.columns, wanted, key)
-  } by {
-    prove matches(map.columns, wanted, found[at].key)
   }
 
   proof map.encoded.is_ascending_when_valid()
@@ -56,15 +54,7 @@ fn keys_found(
       }
     }
   } by {
-    prove matches(map.columns, wanted, entry.key)
     prove any each in found { each.key == entry.key }
-    if found.find_where(each => each.key == entry.key) is some(at) {
-      cells.keys_sort_as_declared(map.columns, keys[at], key)
-    }
-  }
-
-  prove every each in found {
-    any entry in map.encoded.entries() { entry.key == each.key }
   }
 
   keys
@@ -101,8 +91,6 @@ proof fn filter_keeps_order(
     earlier = entries[..entries.size - 1]
     last = entries[entries.size - 1]
     filter_keeps_order(key_columns, wanted, earlier, direction)
-    prove identical(entries, earlier + [last])
-    filter_join(earlier, [last], entry => matches(key_columns, wanted, entry.key))
     prove every kept in earlier.filter(entry => matches(key_columns, wanted, entry.key)) {
       leap.is_later(last.key, kept.key, direction)
     }

@@ -38,21 +38,6 @@ spec fn Miss.is_right(self, levels: [List<Span>], key: [u8]) -> Bool {
     and (@spans_below == levels[@level].size or key[@at..].less(levels[@level][@spans_below].low))
 }
 
-proof fn cell_leads_on(levels: [List<Span>], prefix: [u8], level: Int, cell: [u8]) {
-  require leads_to(levels, prefix, level), level < levels.size, cells.cell_end(cell) == cell.size
-  claim leads_to(levels, prefix + cell, level + 1)
-
-  prove every other: List<u8> {
-    if (prefix + cell).is_prefix_of(other) and plan.accepts(levels, other) {
-      plan.accepts(levels[level + 1..], other[prefix.size + cell.size..])
-    }
-  } by {
-    prove prefix.is_prefix_of(other)
-    cells.cell_is_first(cell, other[prefix.size..])
-    prove plan.accepts(levels[level..], other[prefix.size..])
-  }
-}
-
 proof fn next_position(levels: [List<Span>], key: [u8], level: Int, at: Int) {
   require 0 <= at <= key.size,
     leads_to(levels, key[..at], level),
@@ -60,10 +45,7 @@ proof fn next_position(levels: [List<Span>], key: [u8], level: Int, at: Int) {
     cells.has_cell(key[at..])
   claim is_position(levels, key, level + 1, at + cells.cell_end(key[at..]), at)
 
-  end = at + cells.cell_end(key[at..])
   cells.cell_end_stays(key[at..], [])
-  cell_leads_on(levels, key[..at], level, key[at..end])
-  prove key[..at] + key[at..end] == key[..end]
 }
 
 // The key is in a gap between spans. A matching key with the same prefix is on one side of that
@@ -89,16 +71,6 @@ proof fn matches_avoid_the_gap(levels: [List<Span>], key: [u8], miss: Miss, othe
     rest = other[miss.at..]
     prove other == prefix + rest
     prove plan.accepts(levels[miss.level..], rest)
-    prove spans.covers(allowed, rest)
-    byte_order.shared_prefix_is_ignored(prefix, rest, key[miss.at..])
-    byte_order.shared_prefix_is_ignored(prefix, key[miss.at..], rest)
-    if below < allowed.size {
-      byte_order.shared_prefix_is_ignored(prefix, rest, allowed[below].low)
-    }
-
-    if below > 0 {
-      byte_order.shared_prefix_is_ignored(prefix, rest, allowed[below - 1].high)
-    }
 
     prove (below > 0 and rest.less(allowed[below - 1].high))
       or (below < allowed.size and not rest.less(allowed[below].low))
@@ -106,9 +78,6 @@ proof fn matches_avoid_the_gap(levels: [List<Span>], key: [u8], miss: Miss, othe
     byte_order.prefix_decides(prefix, key[miss.at..], other)
     byte_order.prefix_decides(prefix, [cells.past_tags], other)
     if below < allowed.size { byte_order.prefix_decides(prefix, allowed[below].low, other) }
-    if below > 0 {
-      byte_order.prefix_decides(prefix, allowed[below - 1].high, other)
-    }
   }
 }
 
@@ -132,7 +101,6 @@ proof fn forward_leaps_are_safe(levels: [List<Span>], key: [u8], miss: Miss) {
     [cells.past_tags]
   }
 
-  byte_order.shared_prefix_is_ignored(prefix, key[miss.at..], target)
   prove every other: List<u8> {
     if key.less(other) and plan.accepts(levels, other) {
       not other.less(prefix + target) and (miss.spans_below < allowed.size or miss.level > 0)
@@ -157,7 +125,6 @@ proof fn backward_leaps_are_safe(levels: [List<Span>], key: [u8], miss: Miss) {
 
   prove key == prefix + key[miss.at..]
   target = if miss.spans_below > 0 { allowed[miss.spans_below - 1].high } else { [] }
-  byte_order.shared_prefix_is_ignored(prefix, key[miss.at..], target)
   prove every other: List<u8> {
     if other.less(key) and plan.accepts(levels, other) {
       other.less(prefix + target) and (miss.spans_below > 0 or miss.level > 0)
@@ -193,28 +160,16 @@ proof fn matches_around_neighbor(
   if (prefix + next).is_prefix_of(other) {
     rest = other[prefix.size + next.size..]
     prove other == prefix + next + rest
-    cell_leads_on(levels, prefix, level, next)
-    prove plan.accepts(levels[level + 1..], rest)
     spans.covered_bytes_are_between_ends(allowed, rest)
-    byte_order.shared_prefix_is_ignored(prefix + next, rest, allowed[0].low)
-    byte_order.shared_prefix_is_ignored(prefix + next, rest, allowed[allowed.size - 1].high)
     return
   }
 
   byte_order.prefix_decides(prefix + next, allowed[0].low, other)
-  byte_order.prefix_decides(prefix + next, allowed[allowed.size - 1].high, other)
   if prefix.is_prefix_of(other) {
     rest = other[prefix.size..]
     prove other == prefix + rest
     prove plan.accepts(levels[level..], rest)
-    if cells.are_adjacent(own, next) {
-      cells.nothing_is_between(own, next, rest)
-    } else {
-      cells.nothing_is_between(next, own, rest)
-    }
-
-    byte_order.shared_prefix_is_ignored(prefix, rest, own)
-    byte_order.shared_prefix_is_ignored(prefix, rest, next)
+    if cells.are_adjacent(own, next) { cells.nothing_is_between(own, next, rest) }
   } else {
     byte_order.prefix_decides(prefix, own, other)
     byte_order.prefix_decides(prefix, next, other)
@@ -233,7 +188,6 @@ proof fn next_number_is_safe(levels: [List<Span>], key: [u8], miss: Miss, next: 
 
   prove key == prefix + (own + key[miss.at..]) and key[..miss.at] == prefix + own
   cells.adjacent_cells_sort(own, key[miss.at..], next, start)
-  byte_order.shared_prefix_is_ignored(prefix, own + key[miss.at..], next + start)
   prove every other: List<u8> {
     if key.less(other) and plan.accepts(levels, other) { not other.less(prefix + next + start) }
   } by {
@@ -254,7 +208,6 @@ proof fn previous_number_is_safe(levels: [List<Span>], key: [u8], miss: Miss, ne
 
   prove key == prefix + (own + key[miss.at..]) and key[..miss.at] == prefix + own
   cells.adjacent_cells_sort(next, end, own, key[miss.at..])
-  byte_order.shared_prefix_is_ignored(prefix, next + end, own + key[miss.at..])
   prove every other: List<u8> {
     if other.less(key) and plan.accepts(levels, other) { other.less(prefix + next + end) }
   } by {

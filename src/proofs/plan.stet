@@ -19,22 +19,11 @@ proof fn first_value_begins_key(key_columns: [Column], bytes: [u8], key: [Value]
   claim cells.spells(key_columns[1..], bytes[cells.cell_end(bytes)..], key[1..])
 
   cells.cell_is_whole(key_columns[0], key[0], cells.bytes_of(key_columns[1..], key[1..]))
-  if key.size > 1 {
-    cells.cell_is_whole(key_columns[1], key[1], cells.bytes_of(key_columns[2..], key[2..]))
-  }
 }
 
 pub proof fn keys_begin_with_values(key_columns: [Column], bytes: [u8]) {
   require cells.is_key(key_columns, bytes), key_columns.size > 0
   claim any value: Value { conditions.begins_with(bytes, key_columns[0], value) }
-
-  prove every key: List<Value> {
-    if cells.spells(key_columns, bytes, key) {
-      conditions.begins_with(bytes, key_columns[0], key[0])
-    }
-  } by {
-    first_value_begins_key(key_columns, bytes, key)
-  }
 }
 
 proof fn each_value_begins_a_tail(key_columns: [Column], bytes: [u8], key: [Value], at: Int) {
@@ -85,11 +74,8 @@ proof fn level_can_be_replaced(levels: [List<Span>], at: Int, other: [Span], byt
   decreases at
   claim accepts(levels.with_item_at(at, other), bytes) == accepts(levels, bytes)
 
-  if at == 0 {
-    prove levels.with_item_at(at, other)[1..] == levels[1..]
-  } else if cells.has_cell(bytes) {
+  if at > 0 and cells.has_cell(bytes) {
     level_can_be_replaced(levels[1..], at - 1, other, bytes[cells.cell_end(bytes)..])
-    prove levels.with_item_at(at, other)[1..] == levels[1..].with_item_at(at - 1, other)
   }
 }
 
@@ -113,8 +99,6 @@ proof fn tight_ends_agree(span: Span, start: [u8], end: [u8], bytes: [u8]) {
   if cells.cell_end(span.low) == span.low.size {
     if span.low.is_prefix_of(bytes) {
       cells.cell_is_first(span.low, bytes)
-      byte_order.shared_prefix_is_ignored(span.low, rest, start)
-      byte_order.prefix_comes_first(span.low, rest)
     } else {
       byte_order.prefix_decides(span.low, start, bytes)
     }
@@ -124,12 +108,9 @@ proof fn tight_ends_agree(span: Span, start: [u8], end: [u8], bytes: [u8]) {
     cell = span.high[..span.high.size - 1]
     prove span.high == cell + [cells.past_tags]
     if cell.is_prefix_of(bytes) {
-      cells.cell_is_first(cell, bytes)
-      byte_order.shared_prefix_is_ignored(cell, rest, end)
       byte_order.shared_prefix_is_ignored(cell, rest, [cells.past_tags])
     } else {
       byte_order.prefix_decides(cell, end, bytes)
-      byte_order.prefix_decides(cell, [cells.past_tags], bytes)
     }
   }
 }
@@ -140,22 +121,14 @@ proof fn tight_span_is_inside(low: [u8], high: [u8], start: [u8], end: [u8]) {
   claim not low_with(low, start).less(low) and not high.less(high_with(high, end))
   claim low_with(low, start).less(high_with(high, end))
 
-  byte_order.prefix_comes_first(low, start)
   if cells.cell_end(low) == low.size and low.is_prefix_of(high) {
-    cells.cell_is_first(low, high)
-    prove high == low + [cells.past_tags]
     prove high[..high.size - 1] == low
-    byte_order.shared_prefix_is_ignored(low, start, end)
-    byte_order.shared_prefix_is_ignored(low, [cells.past_tags], end)
     return
   }
 
   if cells.cell_end(low) == low.size { byte_order.prefix_decides(low, start, high) }
-  prove low_with(low, start).less(high)
   if high_with(high, end) != high {
     cell = high[..high.size - 1]
-    prove high == cell + [cells.past_tags]
-    byte_order.shared_prefix_is_ignored(cell, [cells.past_tags], end)
     if cell.is_prefix_of(low_with(low, start)) {
       cells.cell_is_first(cell, low_with(low, start))
       if cells.cell_end(low) == low.size {
@@ -167,7 +140,6 @@ proof fn tight_span_is_inside(low: [u8], high: [u8], start: [u8], end: [u8]) {
       prove false
     }
 
-    byte_order.prefix_decides(cell, end, low_with(low, start))
     byte_order.prefix_decides(cell, [cells.past_tags], low_with(low, start))
   }
 }
@@ -183,7 +155,6 @@ proof fn tightening_is_safe(level: [Span], tight: [Span], next: [Span]) {
 
   start = next[0].low
   end = next[next.size - 1].high
-  prove start.less(end)
   prove every at, span in level {
     not tight[at].low.less(span.low)
       and not span.high.less(tight[at].high)
@@ -195,7 +166,6 @@ proof fn tightening_is_safe(level: [Span], tight: [Span], next: [Span]) {
   prove every bytes: List<u8> {
     if is_followed_by(bytes, next) { spans.covers(level, bytes) == spans.covers(tight, bytes) }
   } by {
-    spans.covered_bytes_are_between_ends(next, bytes[cells.cell_end(bytes)..])
     prove every at, span in level { span.has(bytes) == tight[at].has(bytes) } by {
       tight_ends_agree(span, start, end, bytes)
     }

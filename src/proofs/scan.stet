@@ -23,8 +23,6 @@ proof fn ranges_split<V: Owned>(rest: Entries<V>, target: List<u8>) {
   claim identical(below + sorted.entries_from(all, target), all)
   claim every at, entry in all { entry.key.less(target) == (at < below.size) }
 
-  rest.is_ascending_when_valid()
-  sorted.keys_are_ordered(sorted.keys_of(all) + [sorted.WrappedKey<List<u8>> { key: target }])
   sorted.ranges_split_at_key(all, sorted.WrappedKey<List<u8>> { key: target })
 }
 
@@ -66,9 +64,7 @@ proof fn seek_keeps_matches<V: Owned>(
   claim identical(accepted(query, after), accepted(query, before))
 
   dropped = before[..before.size - after.size]
-  prove identical(before, dropped + after)
   filter_join(dropped, after, entry => plan.accepts(query.levels, entry.key))
-  filter_none(dropped, entry => plan.accepts(query.levels, entry.key))
 }
 
 // Whether the values are those of the entries before `rest`, and come before those of `rest`.
@@ -146,11 +142,6 @@ proof fn one_more_is_listed<V: Owned>(
       }
     }
   } by {
-    prove identical(whole[at], before[1..][at - was_done - 1])
     jump_passes_one_value(before[0].key, value, whole[at].key, later, column, direction)
   }
-
-  prove every at in was_done..done { conditions.begins_with(whole[at].key, column, value) }
-  prove are_leading(values + [value], whole[..done], column)
-  prove are_in_order(values + [value], column, direction)
 }
