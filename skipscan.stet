@@ -41,6 +41,7 @@ pub type CompoundMap<V: Owned> {
   claim @columns.size > 0 and columns.have_distinct_names(@columns)
   claim @encoded.is_valid()
   claim every entry in @encoded.entries() { cells.is_key(@columns, entry.key) }
+  claim every pub method except [get] { @columns == old @columns }
 
 // Returns an empty map. It needs at least one column, and each needs a name of its own.
 pub fn CompoundMap.new(take key_columns: List<Column>) -> CompoundMap<V> fails Problem {
@@ -133,7 +134,6 @@ pub fn CompoundMap.scan(self, wanted: [Condition], direction: Direction = :forwa
   conditions.check_conditions(@columns, wanted)
   spec entries = scan.in_direction(@encoded.entries(), direction)
   query = Plan.of(@columns, wanted) else return scan.empty(@encoded.iter())
-
   prove every entry in @encoded.entries() {
     cells.has_cells(entry.key, query.levels.size)
       and cells.has_cells(entry.key, 1)

@@ -47,7 +47,7 @@ pub fn start<V: Owned>(all: Entries<V>, take query: Plan, direction: Direction) 
     and have_cells(all.entries(), query.levels.size)
     and have_cells(all.entries(), 1)
   claim identical(result.remaining(), accepted(query, in_direction(all.entries(), direction)))
-  claim result.seeks == 1
+  claim result.seeks == 1 and seek.calls.size == 1
 
   whole = facing(all, direction)
   target = leap.first_target(query, direction)
@@ -77,6 +77,7 @@ pub Scan<V> is Iterator {
       @remaining().size == 0
     }
 
+    claim @seeks == old @seeks + seek.calls.size
     claim terminates
 
     loop {
