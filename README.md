@@ -24,8 +24,8 @@ fn main() {
 }
 ```
 ```text
-[text("north"), int(200), text("tea")] sold 2
-[text("south"), int(200), text("tea")] sold 2
+[north, 200, tea] sold 2
+[south, 200, tea] sold 2
 5 seeks
 ```
 demo/main.stet is a longer example.

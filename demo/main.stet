@@ -1,5 +1,5 @@
 // A program that uses the package. Sales are keyed by region, day and product, and wanted by day.
-import skipscan { Column, CompoundMap, Results, Row, Value, on }
+import skipscan { Column, CompoundMap, Results, Row, on }
 
 fn year_of_sales() -> CompoundMap<Int> {
   var sales = CompoundMap<Int>.new([
@@ -22,27 +22,15 @@ fn year_of_sales() -> CompoundMap<Int> {
   sales
 }
 
-fn shown(value: Value) -> Text {
-  match value {
-    :missing => "?"
-    :int(number) => "{number}"
-    :text(text) => text
-  }
-}
-
 fn print_rows(title: Str, found: Results<Row<Int>>) {
   Console.print("{title} ({found.seeks.with_noun("seek", "seeks")}):")
-  for row in found.items {
-    Console.print("  {row.key().map(shown).join(" ")}: {row.value}")
-  }
+  for row in found.items { Console.print("  {row.key()}: {row.value}") }
 }
 
 fn main() {
   sales = year_of_sales()
   regions = sales.leading_values()
-  Console.print(
-    "{sales.size()} sales in {regions.items.map(shown).join(", ")} ({regions.seeks} seeks)"
-  )
+  Console.print("{sales.size()} sales in {regions.items} ({regions.seeks} seeks)")
 
   print_rows("Tea or unknown on day 200", sales.query([
     on("day", :equals(:int(200))),
@@ -60,8 +48,6 @@ fn main() {
   // A scan does only the work for the rows that are read.
   var scan = sales.scan([on("region", :at_least(:text("m"))), on("day", :at_most(:int(31)))])
   if scan.next() is some(row) {
-    Console.print(
-      "First from m on, in January: {row.key().map(shown).join(" ")} ({scan.seeks} seeks)"
-    )
+    Console.print("First from m on, in January: {row.key()} ({scan.seeks} seeks)")
   }
 }

@@ -5,6 +5,17 @@ import ./problems { Problem }
 // bytes.
 pub type Value = missing | int(Int) | text(Text)
 
+// Without this, other packages couldn't print a key.
+Value is Shown {
+  fn text(self) -> Text {
+    match self {
+      :missing => "(missing)"
+      :int(number) => "{number}"
+      :text(text) => text
+    }
+  }
+}
+
 pub type Kind = int | text
 pub type Order = ascending | descending
 
