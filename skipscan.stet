@@ -111,6 +111,7 @@ pub fn CompoundMap.query(
   from self
   claim succeeds == conditions.all_fit(@columns, wanted)
   claim if succeeds { scan.are_rows_of(result.items, @filtered(wanted, direction)) }
+  claim terminates
 
   var rows = @scan(wanted, direction), items = List<Row<V>>()
   spec all = rows.remaining()
