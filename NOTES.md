@@ -16,5 +16,5 @@
 ## Other rules
 - Two missing values are the same value, so two keys that are missing in the same columns, and agree in the rest, are one key. `:missing` counts among the leading column's distinct values.
 - Listing the leading values of an empty map takes one seek.
-- A query whose conditions on some column leave no value, such as an empty list or a range whose ends are the wrong way round, returns nothing and usually makes no seek.
+- An empty list, or a `:between` whose ends are the wrong way round, isn't an error. The query returns nothing, and makes no seek.
 - Column names have to match exactly, including their case.

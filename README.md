@@ -33,7 +33,7 @@ demo/main.stet is a longer example.
 ## Columns and keys
 A column's `kind` is `:int` or `:text`. Its `order` is `:ascending` (the default) or `:descending`. Its `missing` values go `:first` or `:last` (the default) in key order, whichever way it runs. Texts go in the order of their UTF-8 bytes.
 
-A key is a list with a value for each column: `:int(n)`, `:text(s)` or `:missing`.
+A key is a list with a value for each column: `:int(n)`, `:text(s)` or `:missing`, which prints as `(missing)`.
 
 | Call | What it does |
 |-|-|
@@ -64,4 +64,18 @@ A range means the same in a descending column. It never matches a missing value,
 Finding where to start is one seek, and each jump is another. Skipping pays when the columns before the one that you ask about have few values. Among a million entries of 20 regions, 500 days and 100 products, one day takes 41 seeks and about 0.3 ms. One product takes 10,021 seeks and about 10 ms, which is slower than filtering a plain list. test/million.stet measures these.
 
 ## What's proved, and what's tested
-Nothing is proved yet. Keys, queries and seeks are tested against a plain model, which sorts and filters every entry.
+These are proved for all columns, keys and conditions, in both directions:
+- A query or a scan returns exactly the entries that filtering every entry would, in the same order, and each row gives back the key that was put.
+- A jump never passes a matching key, and a scan never stops before one.
+- `leading_values` returns each value of the first column once, in order, with one seek for each, plus one.
+- Keys are in the declared order.
+- `put` and `remove` do what the table says, and change no other key's value.
+- `new`, `put`, `remove`, `query` and `scan` fail exactly when what they're given doesn't fit, and then change nothing.
+- A query ends, and no index or sum can fail, apart from a count of seeks passing 2^56.
+
+The proofs are checked for maps whose values are Ints, and they rely on the claims of Stet's own libraries, including `sorted`, which stores the entries. That a stored text is still valid UTF-8 is checked each time that it's read back.
+
+These are only tested: how few seeks a query makes, which `Problem` is reported, `get`'s refusals and edits made through it, and the time that things take. The tests also compare the package with a plain model, which sorts and filters every entry.
+
+## How it works
+src/cells.stet encodes a key as bytes that sort in the declared order. src/conditions.stet and src/plan.stet turn the conditions into spans of those bytes, src/leap.stet works out each jump, and src/scan.stet makes the seeks. The lemmas are in src/proofs/.
