@@ -6,16 +6,16 @@ pub module
 // No key or condition may crash a caller, so each index and sum has to be proved safe.
 must only panic explicitly
 
-part src/proofs/laws
+part plain/proofs/laws
 
 import sorted { SortedMap }
-import ./src/cells
+import ./plain/cells
 import ./src/columns
 import ./src/conditions
-import ./src/leap
-import ./src/plan { Plan }
+import ./plain/leap
+import ./plain/plan { Plan }
 import ./src/problems
-import ./src/scan
+import ./plain/scan
 
 pub type Column = columns.Column
 pub type Kind = columns.Kind

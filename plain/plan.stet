@@ -1,9 +1,10 @@
 // A query's conditions, in the form that a scan tests keys against.
 part proofs/plan
 
+import ./bounds
 import ./cells
-import ./columns { Column, Value }
-import ./conditions { Condition }
+import ../src/columns { Column, Value }
+import ../src/conditions { Condition }
 import ./spans { Span }
 
 // A key matches if, for each of the first `levels.size` columns, its bytes from that column's cell
@@ -32,10 +33,10 @@ pub fn Plan.of(key_columns: [Column], wanted: [Condition]) -> Plan? {
   var levels = List<List<Span>>()
   for at, column in key_columns[..depth(key_columns, wanted)] {
     invariant every i, level in levels {
-      is_level(level) and conditions.end_at_cells(level) and decides(level, key_columns[i], wanted)
+      is_level(level) and bounds.end_at_cells(level) and decides(level, key_columns[i], wanted)
     }
 
-    allowed = conditions.column_spans(column, wanted)
+    allowed = bounds.column_spans(column, wanted)
     if allowed.is_empty() {
       prove every key: List<Value> {
         every bytes: List<u8> {
@@ -65,7 +66,7 @@ pub fn Plan.of(key_columns: [Column], wanted: [Condition]) -> Plan? {
   }
 
   for at in reverse 1..levels.size {
-    invariant every i in 0..at - 1 { conditions.end_at_cells(levels[i]) }
+    invariant every i in 0..at - 1 { bounds.end_at_cells(levels[i]) }
     invariant every level in levels { is_level(level) }
 
     // Tightening changes where jumps land, and never what matches.
@@ -99,7 +100,7 @@ fn depth(key_columns: [Column], wanted: [Condition]) -> Size {
 // starts or finishes. A jump then lands on all the columns at once, and a scan that has used up a
 // span's last value goes straight to the next span, or stops.
 fn tightened(level: [Span], next: [Span]) -> List<Span> {
-  proved require is_level(level) and conditions.end_at_cells(level) and is_level(next)
+  proved require is_level(level) and bounds.end_at_cells(level) and is_level(next)
   claim is_level(result) and are_interchangeable(level, result, next)
 
   start = next[0].low

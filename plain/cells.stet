@@ -10,7 +10,7 @@
 // No cell begins with another, so the first cell in which two keys differ decides their order.
 part proofs/cells
 
-import ./columns { Column, Value }
+import ../src/columns { Column, Value }
 import ./proofs/byte_order
 
 const missing_first: u8 = 0

@@ -3,8 +3,8 @@ part proofs/scan
 
 import sorted { Entry, Iter }
 import ./cells
-import ./columns { Column, Value }
-import ./conditions
+import ../src/columns { Column, Value }
+import ./bounds
 import ./leap { Direction }
 import ./plan { Plan }
 
@@ -126,9 +126,9 @@ pub fn leading_values<V: Owned>(
     spec before = rest.remaining()
     proof keys_come_in_order(rest, direction)
     entry = rest.next() else break
-    prove any first: Value { conditions.begins_with(entry.key, column, first) }
+    prove any first: Value { bounds.begins_with(entry.key, column, first) }
     prove every first: Value {
-      if conditions.begins_with(entry.key, column, first) {
+      if bounds.begins_with(entry.key, column, first) {
         cells.has_cell(entry.key)
           and entry.key[..cells.cell_end(entry.key)] == cells.cell_of(column, first)
       }
@@ -207,17 +207,17 @@ pub spec fn have_cells<V: Owned>(entries: [Stored<V>], count: Int) -> Bool {
 
 pub spec fn begin_with_values<V: Owned>(entries: [Stored<V>], column: Column) -> Bool {
   every entry in entries {
-    any value: Value { conditions.begins_with(entry.key, column, value) }
+    any value: Value { bounds.begins_with(entry.key, column, value) }
   }
 }
 
 // Whether each value begins some entry's key, and each entry's key begins with one of the values.
 pub spec fn are_leading<V: Owned>(values: [Value], entries: [Stored<V>], column: Column) -> Bool {
   (every value in values {
-    any entry in entries { conditions.begins_with(entry.key, column, value) }
+    any entry in entries { bounds.begins_with(entry.key, column, value) }
   })
     and every entry in entries {
-      any value in values { conditions.begins_with(entry.key, column, value) }
+      any value in values { bounds.begins_with(entry.key, column, value) }
     }
 }
 

@@ -1,5 +1,5 @@
 // Why comparing a key's bytes with a span's ends compares the values.
-part of conditions
+part of bounds
 
 import ./byte_order
 

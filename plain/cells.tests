@@ -1,6 +1,6 @@
 import ../tests/model
 import ../tests/samples
-import ./columns { Missing, Order }
+import ../src/columns { Missing, Order }
 
 fn check_pair(key_columns: [Column], a: [Value], b: [Value]) {
   expect (encode_key(key_columns, a) < encode_key(key_columns, b))

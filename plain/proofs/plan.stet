@@ -6,7 +6,7 @@ import ./byte_order
 spec fn decides(level: [Span], column: Column, wanted: [Condition]) -> Bool {
   every value: Value {
     every bytes: List<u8> {
-      if conditions.begins_with(bytes, column, value) {
+      if bounds.begins_with(bytes, column, value) {
         spans.covers(level, bytes) == conditions.value_passes(column, wanted, value)
       }
     }
@@ -15,7 +15,7 @@ spec fn decides(level: [Span], column: Column, wanted: [Condition]) -> Bool {
 
 proof fn first_value_begins_key(key_columns: [Column], bytes: [u8], key: [Value]) {
   require cells.spells(key_columns, bytes, key), key.size > 0
-  claim conditions.begins_with(bytes, key_columns[0], key[0]) and cells.has_cell(bytes)
+  claim bounds.begins_with(bytes, key_columns[0], key[0]) and cells.has_cell(bytes)
   claim cells.spells(key_columns[1..], bytes[cells.cell_end(bytes)..], key[1..])
 
   cells.cell_is_whole(key_columns[0], key[0], cells.bytes_of(key_columns[1..], key[1..]))
@@ -23,13 +23,13 @@ proof fn first_value_begins_key(key_columns: [Column], bytes: [u8], key: [Value]
 
 pub proof fn keys_begin_with_values(key_columns: [Column], bytes: [u8]) {
   require cells.is_key(key_columns, bytes), key_columns.size > 0
-  claim any value: Value { conditions.begins_with(bytes, key_columns[0], value) }
+  claim any value: Value { bounds.begins_with(bytes, key_columns[0], value) }
 }
 
 proof fn each_value_begins_a_tail(key_columns: [Column], bytes: [u8], key: [Value], at: Int) {
   require cells.spells(key_columns, bytes, key), 0 <= at < key.size, bytes.size <= Size.max_items()
   decreases at
-  claim any tail: List<u8> { conditions.begins_with(tail, key_columns[at], key[at]) }
+  claim any tail: List<u8> { bounds.begins_with(tail, key_columns[at], key[at]) }
 
   first_value_begins_key(key_columns, bytes, key)
   if at > 0 {
@@ -116,7 +116,7 @@ proof fn tight_ends_agree(span: Span, start: [u8], end: [u8], bytes: [u8]) {
 }
 
 proof fn tight_span_is_inside(low: [u8], high: [u8], start: [u8], end: [u8]) {
-  require low.less(high), conditions.is_edge(low), conditions.is_edge(high)
+  require low.less(high), bounds.is_edge(low), bounds.is_edge(high)
   require start.less(end), not [cells.past_tags].less(end)
   claim not low_with(low, start).less(low) and not high.less(high_with(high, end))
   claim low_with(low, start).less(high_with(high, end))
@@ -145,7 +145,7 @@ proof fn tight_span_is_inside(low: [u8], high: [u8], start: [u8], end: [u8]) {
 }
 
 proof fn tightening_is_safe(level: [Span], tight: [Span], next: [Span]) {
-  require is_level(level), conditions.end_at_cells(level), is_level(next), tight.size == level.size
+  require is_level(level), bounds.end_at_cells(level), is_level(next), tight.size == level.size
   require every at, span in level {
     tight[at].low == low_with(span.low, next[0].low)
       and tight[at].high == high_with(span.high, next[next.size - 1].high)

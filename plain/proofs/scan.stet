@@ -82,7 +82,7 @@ spec fn have_listed<V: Owned>(
     and are_in_order(values, column, direction)
     and every entry in rest {
       every later: Value {
-        if conditions.begins_with(entry.key, column, later) {
+        if bounds.begins_with(entry.key, column, later) {
           every value in values { comes_before(value, later, column, direction) }
         }
       }
@@ -101,7 +101,7 @@ proof fn jump_passes_one_value(
   spec cell = cells.cell_of(column, value)
   spec target = if direction == :forward { cell + [cells.past_tags] } else { cell }
 
-  require conditions.begins_with(key, column, value), conditions.begins_with(other, column, later)
+  require bounds.begins_with(key, column, value), bounds.begins_with(other, column, later)
   require leap.is_later(other, key, direction)
 
   claim if leap.is_passed(other, target, direction) {
@@ -110,8 +110,8 @@ proof fn jump_passes_one_value(
     comes_before(value, later, column, direction)
   }
 
-  conditions.bound_splits(key, column, value, value)
-  conditions.bound_splits(other, column, later, value)
+  bounds.bound_splits(key, column, value, value)
+  bounds.bound_splits(other, column, later, value)
 }
 
 proof fn one_more_is_listed<V: Owned>(
@@ -127,7 +127,7 @@ proof fn one_more_is_listed<V: Owned>(
   spec target = if direction == :forward { cell + [cells.past_tags] } else { cell }
 
   require have_listed(values, whole, before, column, direction), begin_with_values(whole, column)
-  require before.size > 0, conditions.begins_with(before[0].key, column, value)
+  require before.size > 0, bounds.begins_with(before[0].key, column, value)
   require every entry in before[1..] { leap.is_later(entry.key, before[0].key, direction) }
   require lands(before[1..], after, target, direction)
 
@@ -137,7 +137,7 @@ proof fn one_more_is_listed<V: Owned>(
   done = whole.size - after.size
   prove every at in was_done + 1..whole.size {
     every later: Value {
-      if conditions.begins_with(whole[at].key, column, later) {
+      if bounds.begins_with(whole[at].key, column, later) {
         if at < done { later == value } else { comes_before(value, later, column, direction) }
       }
     }
