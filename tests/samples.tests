@@ -22,6 +22,22 @@ pub fn present_values(column: Column) -> List<Value> {
 
 pub fn all_values(column: Column) -> List<Value> { [Value.missing] + present_values(column) }
 
+// Values at the edges of how the map ranks and stores them: texts of around 15 bytes, and numbers
+// around a multiple of 2^16 or the lowest that stands for itself.
+pub fn awkward_values(column: Column) -> List<Value> {
+  match column.kind {
+    :int => [
+      65_536,
+      Int.min_value() + (1 << 56),
+      Int.max_value() - 1,
+      Int.min_value() + 2,
+    ].flat_map(number => [Value.int(number - 1), :int(number)])
+    :text => ["", "\0", "n", "n\0", "no", "nop", "nq", "é", "\u{10ffff}"].map(
+      end => Value.text("fourteen bytes{end}")
+    ) + [Value.text("\u{10ffff}".repeat(4)), :text("\0".repeat(16))]
+  }
+}
+
 // Each kind of test, with each of these values. Some of the lists are out of order or have repeats.
 pub fn all_tests(present: [Value]) -> List<Test> {
   var tests: List<Test> = [:is_present, :equals(:missing), :one_of([]), :one_of(present)]
