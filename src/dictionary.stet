@@ -1,0 +1,117 @@
+// Gives each value of a column a number, its code, so that keys are stored as a few numbers and
+// each text is kept only once.
+import hint
+import ./columns { Column, Value }
+import ./ranks { LongText, Point, Rank }
+
+// Two values of a column are the same exactly when their codes are. Nearly every number is its own
+// code. The lowest codes stand for the values that a Dictionary lists: texts, the missing value and
+// the numbers that those codes displace.
+pub type Code = Int
+
+const first_listed: Code = Int.min_value()
+pub const first_number: Code = first_listed + (1 << 56)
+
+// A listed value's code is `first_listed` plus its position in `uses` and `ranks`.
+pub type Dictionary {
+  column: Column,
+  uses: Map<Value, Size> = Map(),  // How many keys have each value.
+  ranks: List<Rank> = [],
+  vacant: List<Size> = [],  // The positions that hold a placeholder.
+}
+
+pub fn Dictionary.new(column: Column) -> Dictionary { Dictionary { column } }
+
+// Returns none only for a value that no key has.
+pub inline fn Dictionary.code_of(self, value: Value) -> Code? {
+  if value is :int(number) and number >= first_number { return number }
+  first_listed + try @uses.position(value)
+}
+
+// Counts one more key that has this value, and returns its code.
+pub inline fn Dictionary.acquire(edit self, value: Value) -> Code {
+  if value is :int(number) and number >= first_number { return number }
+  position = @uses.position(value) else @list(value)
+  @uses.value_at(position) += 1
+  first_listed + position
+}
+
+// Counts one key fewer, and forgets a value that's no longer used.
+pub inline fn Dictionary.release(edit self, code: Code) {
+  if code >= first_number { return }
+  edit count = @uses.value_at(code - first_listed)
+  count -= 1
+  if count == 0 { @forget(code - first_listed) }
+}
+
+// A Map fills the gap that a removal leaves with its last entry. So to change the value at one
+// position, and move no other, these add the new one and then remove the old.
+fn Dictionary.list(edit self, value: Value) -> Size {
+  hint.no_inline()
+  @uses[value] = 0
+  rank = ranks.rank_of(@column, value)
+  if @vacant.pop() is some(position) {
+    @uses.swap_remove(placeholder(position))
+    @ranks[position] = rank
+    position
+  } else {
+    @ranks.push(rank)
+    @ranks.size - 1
+  }
+}
+
+fn Dictionary.forget(edit self, position: Size) {
+  hint.no_inline()
+  unused = copy @uses.key_at(position)
+  @uses[placeholder(position)] = 0
+  @uses.swap_remove(unused)
+  @vacant.push(position)
+}
+
+// This number is its own code, so no real value is listed under it.
+fn placeholder(position: Size) -> Value { :int(position) }
+
+pub inline fn Dictionary.value(self, code: Code) -> Value {
+  if code >= first_number { :int(code) } else { copy @uses.key_at(code - first_listed) }
+}
+
+// Returns none for a text or the missing value.
+pub fn Dictionary.number(self, code: Code) -> Int? {
+  if code >= first_number { return code }
+  if @uses.key_at(code - first_listed) is :int(number) { number } else { none }
+}
+
+pub inline fn Dictionary.rank(self, code: Code) -> Rank {
+  if code >= first_number {
+    ranks.number_rank(@column.order, code)
+  } else {
+    @ranks[code - first_listed]
+  }
+}
+
+// Whether one value comes before another in key order.
+pub inline fn Dictionary.precedes(self, a: Code, b: Code) -> Bool {
+  (a_rank, b_rank) = (@rank(a), @rank(b))
+  if a_rank == b_rank and a != b { @compare_long(a, @long_text(b)) < 0 } else { a_rank < b_rank }
+}
+
+// Returns -1 if the value comes before the point, 0 if it's at the point, and otherwise 1.
+pub inline fn Dictionary.compare(self, code: Code, point: Point) -> Int {
+  rank = @rank(code)
+  if point.long is some(long) and rank == point.rank {
+    order = @compare_long(code, long.text)
+    return if order == 0 { -long.side } else { order }
+  }
+
+  Int(rank > point.rank) - Int(rank < point.rank)
+}
+
+fn Dictionary.compare_long(self, code: Code, text: Str) -> Int {
+  hint.no_inline()
+  ranks.compare_texts(@column.order, @long_text(code), text)
+}
+
+fn Dictionary.long_text(self, code: Code) -> Str {
+  :text(text) = @uses.key_at(code - first_listed) else panic("only long texts share a rank")
+  text
+}
