@@ -95,6 +95,18 @@ pub inline fn Dictionary.precedes(self, a: Code, b: Code) -> Bool {
   if a_rank == b_rank and a != b { @compare_long(a, @long_text(b)) < 0 } else { a_rank < b_rank }
 }
 
+// Of the values whose codes are `base` plus each offset, which are in key order, counts those that
+// come before this one.
+pub inline fn Dictionary.count_before(self, code: Code, base: Code, offsets: [u16]) -> Size {
+  rank = @rank(code)
+  if base >= first_number or ranks.may_be_shared(rank) {
+    return offsets.partition_point(offset => @precedes(base + offset, code))
+  }
+
+  listed = @ranks[base - first_listed..]
+  offsets.partition_point(offset => listed[offset] < rank)
+}
+
 // Returns -1 if the value comes before the point, 0 if it's at the point, and otherwise 1.
 pub inline fn Dictionary.compare(self, code: Code, point: Point) -> Int {
   rank = @rank(code)

@@ -32,6 +32,9 @@ fn text_rank(text: [u8]) -> Rank {
   (number << 6) + 2 * min(text.size, ranked_bytes + 1)
 }
 
+// True of a long text's rank, and of no other text's.
+pub fn may_be_shared(rank: Rank) -> Bool { rank & 63 == 2 * (ranked_bytes + 1) }
+
 // The order of two texts in a column, as -1, 0 or 1.
 pub fn compare_texts(order: Order, a: Str, b: Str) -> Int {
   if a == b { 0 } else if (a < b) == (order == :ascending) { -1 } else { 1 }

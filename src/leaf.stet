@@ -1,0 +1,208 @@
+// A short run of a map's entries, in key order. Here a key is a code for each column.
+import hint
+import ./dictionary { Code, Dictionary }
+
+// An entry's position in its leaf is its slot.
+pub type Leaf<V: Owned> { pub readonly keys: Keys, pub values: List<V> = [], room: Size = 0 }
+
+// If the keys differ only in the low 16 bits of their last code, a leaf is narrow, and stores the
+// rest once, as their stem. A wide leaf has each whole key in turn.
+pub type Keys = narrow(stem: List<Code>, offsets: List<u16>) | wide(width: Size, codes: List<Code>)
+
+// A leaf is split when it has more entries than this. A put moves half of them, on average.
+pub const max_narrow_size = 512
+const max_wide_size = 128
+
+// A narrow leaf with fewer entries than this isn't worth keeping narrow.
+const min_narrow_size = 32
+
+// Room is added in steps of this many entries at most, since doubling would waste a third of it.
+const max_growth = 32
+
+// An empty leaf, for keys like this one.
+pub fn Leaf.new(key: [Code]) -> Leaf<V> { Leaf { keys: :narrow(stem: stem_of(key), offsets: []) } }
+
+fn stem_of(key: [Code]) -> List<Code> {
+  var stem = copy key
+  stem[key.size - 1] = base_of(key[key.size - 1])
+  stem
+}
+
+pub inline fn base_of(code: Code) -> Code { code & ~0xffff }
+
+inline fn offset_of(key: [Code]) -> u16 { u16(key[key.size - 1] & 0xffff) }
+
+inline fn have_same_stem(a: [Code], b: [Code]) -> Bool {
+  last = a.size - 1
+  for column in 0..last {
+    if a[column] != b[column] { return false }
+  }
+
+  base_of(a[last]) == base_of(b[last])
+}
+
+pub inline fn Leaf.size(self) -> Size { @values.size }
+
+pub inline fn Leaf.code(self, slot: Int, column: Int) -> Code {
+  match @keys {
+    :narrow(stem, offsets) => if column == stem.size - 1 {
+      stem[column] + offsets[slot]
+    } else {
+      stem[column]
+    }
+    :wide(width, codes) => codes[slot * width + column]
+  }
+}
+
+pub inline fn Leaf.has_stem_of(self, key: [Code]) -> Bool {
+  @keys is :narrow(stem, _) and have_same_stem(stem, key)
+}
+
+// Whether a key with another stem should go here, and not in a new leaf next to this one.
+pub fn Leaf.takes_any_key(self) -> Bool { @keys is :wide(_, _) or @size() < min_narrow_size }
+
+pub fn Leaf.is_overfull(self) -> Bool {
+  @size() > if @keys is :wide(_, _) { max_wide_size } else { max_narrow_size }
+}
+
+// Whether a slot's key comes before this one.
+pub inline fn Leaf.precedes(self, slot: Int, key: [Code], columns: [Dictionary]) -> Bool {
+  for column, code in key {
+    stored = @code(slot, column)
+    if stored != code { return columns[column].precedes(stored, code) }
+  }
+
+  false
+}
+
+// Returns the slot that a key has or would have, and whether it's there.
+pub inline fn Leaf.search(self, key: [Code], columns: [Dictionary]) -> (Size, Bool) {
+  if @keys is :narrow(stem, offsets) and have_same_stem(stem, key) {
+    last = key.size - 1
+    slot = columns[last].count_before(key[last], stem[last], offsets)
+    (slot, slot < offsets.size and offsets[slot] == offset_of(key))
+  } else {
+    @search_whole_keys(key, columns)
+  }
+}
+
+fn Leaf.search_whole_keys(self, key: [Code], columns: [Dictionary]) -> (Size, Bool) {
+  hint.no_inline()
+  slot = first_failing(0, @size(), at => @precedes(at, key, columns))
+  if slot == @size() { return (slot, false) }
+  for column, code in key {
+    if @code(slot, column) != code { return (slot, false) }
+  }
+
+  (slot, true)
+}
+
+// A binary search. The numbers that pass have to come first, and if all do, it returns `end`.
+pub inline fn first_failing(start: Int, end: Int, passes: fn(Int) -> Bool) -> Int {
+  var at = start, count = end - start
+  while count > 0 {
+    half = count >> 1
+    at = if passes(at + half) { at + count - half } else { at }
+    count = half
+  }
+
+  at
+}
+
+pub inline fn Leaf.insert(edit self, slot: Size, key: [Code], take value: V) {
+  if @keys is :narrow(stem, _) and not have_same_stem(stem, key) { @widen(key.size) }
+  if @size() == @room { @make_room() }
+  match edit @keys {
+    :narrow(_, offsets) => offsets.insert(slot, offset_of(key))
+    :wide(width, codes) => {
+      (start, end) = (slot * width, codes.size)
+      codes.extend(key)
+      codes.copy_items(start, start + width, end - start)
+      codes[start..start + width].copy_from(key)
+    }
+  }
+
+  @values.insert(slot, value)
+}
+
+pub fn Leaf.remove(edit self, slot: Size) -> V {
+  match edit @keys {
+    :narrow(_, offsets) => offsets.remove(slot)
+    :wide(width, codes) => codes.remove_range(slot * width, (slot + 1) * width)
+  }
+
+  value = @values.remove(slot)
+  if @size() < @room / 4 { @trim() }
+  value
+}
+
+// Moves the later entries to a new leaf, and returns it. A wide leaf is cut between two stems if it
+// can be, so that a long run of one stem ends up in a narrow leaf.
+pub fn Leaf.split(edit self) -> Leaf<V> {
+  var slot = @size() / 2
+  keys: Keys = match edit @keys {
+    :narrow(stem, offsets) => :narrow(stem: stem, offsets: offsets.split_off(slot))
+    :wide(width, codes) => {
+      slot = new_stem_near(slot, width, codes) else slot
+      :wide(width: width, codes: codes.split_off(slot * width))
+    }
+  }
+
+  var later = Leaf { keys, values: @values.split_off(slot) }
+  @trim()
+  later.trim()
+  later
+}
+
+// The nearest slot whose stem differs from the one before it.
+fn new_stem_near(middle: Size, width: Size, codes: [Code]) -> Size? {
+  for distance in 0..middle {
+    for slot in [middle - distance, middle + distance] {
+      if not have_same_stem(codes.chunk(slot - 1, width), codes.chunk(slot, width)) { return slot }
+    }
+  }
+
+  none
+}
+
+fn Leaf.widen(edit self, width: Size) {
+  hint.no_inline()
+  var codes = List<Code>()
+  codes.reserve_exact(@room * width)
+  for slot in 0..@size() {
+    for column in 0..width { codes.push(@code(slot, column)) }
+  }
+
+  @keys = :wide(width: width, codes: codes)
+}
+
+fn Leaf.make_room(edit self) {
+  hint.no_inline()
+  more = @size().clamp(4, max_growth)
+  match edit @keys {
+    :narrow(_, offsets) => offsets.reserve_exact(more)
+    :wide(width, codes) => codes.reserve_exact(more * width)
+  }
+
+  @values.reserve_exact(more)
+  @room = @size() + more
+}
+
+// Frees the spare room, and makes the leaf narrow if it can be.
+fn Leaf.trim(edit self) {
+  hint.no_inline()
+  if @keys is :wide(width, codes) and @size() > 0 {
+    keys = codes.chunks(width).list()
+    if keys.all(key => have_same_stem(keys[0], key)) {
+      @keys = :narrow(stem: stem_of(keys[0]), offsets: keys.map(key => offset_of(key)))
+    }
+  }
+
+  match edit @keys {
+    :narrow(_, offsets) => offsets.shrink_to_fit()
+    :wide(_, codes) => codes.shrink_to_fit()
+  }
+
+  @values.shrink_to_fit()
+  @room = @size()
+}
