@@ -28,7 +28,7 @@ fn stem_of(key: [Code]) -> List<Code> {
   stem
 }
 
-pub inline fn base_of(code: Code) -> Code { code & ~0xffff }
+inline fn base_of(code: Code) -> Code { code & ~0xffff }
 
 inline fn offset_of(key: [Code]) -> u16 { u16(key[key.size - 1] & 0xffff) }
 
@@ -39,6 +39,16 @@ inline fn have_same_stem(a: [Code], b: [Code]) -> Bool {
   }
 
   base_of(a[last]) == base_of(b[last])
+}
+
+// The same for all keys that have one stem, and for the stem itself.
+pub inline fn stem_hash(key: [Code]) -> Int {
+  var hash = base_of(key[key.size - 1])
+  for code in key[..key.size - 1] {
+    hash = (hash ^ (hash >> 32)) *% 0x2545_f491_4f6c_dd1d +% code
+  }
+
+  hash
 }
 
 pub inline fn Leaf.size(self) -> Size { @values.size }
@@ -65,36 +75,32 @@ pub fn Leaf.is_overfull(self) -> Bool {
   @size() > if @keys is :wide(_, _) { max_wide_size } else { max_narrow_size }
 }
 
-// Whether a slot's key comes before this one.
-pub inline fn Leaf.precedes(self, slot: Int, key: [Code], columns: [Dictionary]) -> Bool {
+// Returns -1 if a slot's key comes before this one, 0 if they're the same, and otherwise 1.
+pub inline fn Leaf.compare(self, slot: Int, key: [Code], columns: [Dictionary]) -> Int {
   for column, code in key {
     stored = @code(slot, column)
-    if stored != code { return columns[column].precedes(stored, code) }
+    if stored != code {
+      return if columns[column].precedes(stored, code) { -1 } else { 1 }
+    }
   }
 
-  false
+  0
 }
 
 // Returns the slot that a key has or would have, and whether it's there.
-pub inline fn Leaf.search(self, key: [Code], columns: [Dictionary]) -> (Size, Bool) {
-  if @keys is :narrow(stem, offsets) and have_same_stem(stem, key) {
-    last = key.size - 1
-    slot = columns[last].count_before(key[last], stem[last], offsets)
-    (slot, slot < offsets.size and offsets[slot] == offset_of(key))
-  } else {
-    @search_whole_keys(key, columns)
-  }
+pub fn Leaf.search(self, key: [Code], columns: [Dictionary]) -> (Size, Bool) {
+  if @search_stem(key, columns) is some(found) { return found }
+  slot = first_failing(0, @size(), at => @compare(at, key, columns) < 0)
+  (slot, slot < @size() and @compare(slot, key, columns) == 0)
 }
 
-fn Leaf.search_whole_keys(self, key: [Code], columns: [Dictionary]) -> (Size, Bool) {
-  hint.no_inline()
-  slot = first_failing(0, @size(), at => @precedes(at, key, columns))
-  if slot == @size() { return (slot, false) }
-  for column, code in key {
-    if @code(slot, column) != code { return (slot, false) }
-  }
-
-  (slot, true)
+// The same, but returns none unless this is a narrow leaf of the key's stem.
+pub inline fn Leaf.search_stem(self, key: [Code], columns: [Dictionary]) -> (Size, Bool)? {
+  :narrow(stem, offsets) = @keys else return none
+  if not have_same_stem(stem, key) { return none }
+  last = key.size - 1
+  slot = columns[last].count_before(key[last], stem[last], offsets)
+  (slot, slot < offsets.size and offsets[slot] == offset_of(key))
 }
 
 // A binary search. The numbers that pass have to come first, and if all do, it returns `end`.

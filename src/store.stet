@@ -1,0 +1,183 @@
+// A map's entries, in key order. The keys that it's given have to fit its columns.
+import hint
+import ./columns { Column, Value }
+import ./dictionary { Code, Dictionary }
+import ./index { Gap, Index, LeafId }
+import ./leaf { Leaf }
+
+pub type Store<V: Owned> {
+  pub readonly columns: List<Dictionary>,
+  pub readonly leaves: List<Leaf<V>> = [],  // By id. Those that are in the index aren't empty.
+  pub readonly index: Index = Index.new(),
+  pub readonly size: Size = 0,
+
+  // A narrow leaf for the hash of each stem, which usually saves a search of the index. It's only
+  // a guess, since a stem may have several leaves, or none that's listed here.
+  by_stem: Map<Int, LeafId> = Map(),
+}
+
+// Where a key is, or where it would go.
+data Place { leaf: LeafId, slot: Size, is_taken: Bool }
+
+// A key's codes need no allocation if it has up to this many columns.
+const few_columns = 8
+
+pub fn Store.new(key_columns: [Column]) -> Store<V> {
+  Store { columns: key_columns.map(column => Dictionary.new(column)) }
+}
+
+pub fn Store.get(self, key: [Value]) -> edit V? {
+  place = try with_codes(key.size, (edit codes) => @find(key, edit codes))
+  @leaves[place.leaf].values[place.slot]
+}
+
+pub fn Store.put(edit self, key: [Value], take value: V) -> V? {
+  var few = [0; few_columns], many = List<Code>()
+  if key.size > few_columns { many.grow_to(key.size, 0) }
+  edit codes = if key.size > few_columns { many[..] } else { few[..key.size] }
+  for column, part in key { codes[column] = @columns[column].acquire(part) }
+
+  place = @guess_place(codes) else @make_place(codes)
+  if place.is_taken {
+    @release(codes)
+    return replace(edit @leaves[place.leaf].values[place.slot], value)
+  }
+
+  @leaves[place.leaf].insert(place.slot, codes, value)
+  @size += 1
+  if @leaves[place.leaf].is_overfull() { @split(place.leaf, codes) }
+  none
+}
+
+pub fn Store.remove(edit self, key: [Value]) -> V? {
+  with_codes(key.size, (edit codes) => {
+    place = try @find(key, edit codes)
+    if @leaves[place.leaf].size() == 1 {
+      @forget_stem(place.leaf)
+      @index.remove_before(@gap_after(codes))
+    }
+
+    @release(codes)
+    @size -= 1
+    some(@leaves[place.leaf].remove(place.slot))
+  })
+}
+
+inline fn with_codes<R: Any>(width: Size, work: fn(edit [Code]) -> R) -> R {
+  var few = [0; few_columns], many = List<Code>()
+  if width > few_columns { many.grow_to(width, 0) }
+  edit codes = if width > few_columns { many[..] } else { few[..width] }
+  work(edit codes)
+}
+
+inline fn Store.release(edit self, codes: [Code]) {
+  for column, code in codes { @columns[column].release(code) }
+}
+
+// Returns none unless the key is in the store, and then fills in its codes.
+inline fn Store.find(self, key: [Value], edit codes: [Code]) -> Place? {
+  for column, part in key { codes[column] = try @columns[column].code_of(part) }
+  place = @guess_place(codes) else try @search(codes)
+  if place.is_taken { place } else { none }
+}
+
+// Returns none unless the key belongs in the leaf that's listed for its stem.
+inline fn Store.guess_place(self, key: [Code]) -> Place? {
+  id = try @by_stem.get(leaf.stem_hash(key))
+  guess = @leaves[id]
+  (slot, is_taken) = try guess.search_stem(key, @columns)
+  if (slot == 0 or slot == guess.size()) and not is_taken and not @is_between_neighbors(id, key) {
+    return none
+  }
+
+  Place { leaf: id, slot, is_taken }
+}
+
+fn Store.is_between_neighbors(self, id: LeafId, key: [Code]) -> Bool {
+  hint.no_inline()
+  if @index.next(id) is some(next) and @leaves[next].compare(0, key, @columns) <= 0 { return false }
+  previous = @leaves[@index.previous(id) else return true]
+  previous.compare(previous.size() - 1, key, @columns) < 0
+}
+
+// The gap after the last leaf that begins at or before this key.
+fn Store.gap_after(self, key: [Code]) -> Gap {
+  hint.no_inline()
+  @index.gap_after(id => @leaves[id].compare(0, key, @columns) <= 0)
+}
+
+// Returns none if the key comes before every leaf.
+fn Store.search(self, key: [Code]) -> Place? {
+  hint.no_inline()
+  @place_in(try @index.before(@gap_after(key)), key)
+}
+
+fn Store.place_in(self, id: LeafId, key: [Code]) -> Place {
+  (slot, is_taken) = @leaves[id].search(key, @columns)
+  Place { leaf: id, slot, is_taken }
+}
+
+// Finds the key, or else a place for it, which may be in a new leaf.
+fn Store.make_place(edit self, key: [Code]) -> Place {
+  hint.no_inline()
+  gap = @gap_after(key)
+  place = match @index.before(gap).map(id => @place_in(id, key)) {
+    some(inside) if inside.slot < @leaves[inside.leaf].size() => inside
+    else => @place_between(gap, key)
+  }
+
+  if @leaves[place.leaf].has_stem_of(key) {
+    @list_stem(place.leaf)
+  } else {
+    @forget_stem(place.leaf)  // The key is about to make it wide, if it isn't already.
+  }
+
+  place
+}
+
+// For a key that falls between two leaves, prefers one that it leaves narrow.
+fn Store.place_between(edit self, gap: Gap, key: [Code]) -> Place {
+  (before, after) = (@index.before(gap), @index.after(gap))
+  if before is some(id) and @leaves[id].has_stem_of(key) { return @end_of(id) }
+  if after is some(id) and @leaves[id].has_stem_of(key) { return start_of(id) }
+  if before is some(id) and @leaves[id].takes_any_key() { return @end_of(id) }
+  if after is some(id) and @leaves[id].takes_any_key() { return start_of(id) }
+  start_of(@add_leaf(gap, Leaf.new(key)))
+}
+
+fn start_of(id: LeafId) -> Place { Place { leaf: id, slot: 0, is_taken: false } }
+
+fn Store.end_of(self, id: LeafId) -> Place {
+  Place { leaf: id, slot: @leaves[id].size(), is_taken: false }
+}
+
+fn Store.add_leaf(edit self, gap: Gap, take added: Leaf<V>) -> LeafId {
+  id = @index.insert(gap)
+  if id == @leaves.size { @leaves.push(added) } else { @leaves[id] = added }
+  id
+}
+
+// `key` is one of the leaf's keys.
+fn Store.split(edit self, id: LeafId, key: [Code]) {
+  hint.no_inline()
+  gap = @gap_after(key)
+  later = @leaves[id].split()
+  later_id = @add_leaf(gap, later)
+  @list_stem(id)
+  @list_stem(later_id)
+}
+
+fn Store.list_stem(edit self, id: LeafId) {
+  if @leaves[id].keys is :narrow(stem, _) { @by_stem[leaf.stem_hash(stem)] = id }
+}
+
+fn Store.forget_stem(edit self, id: LeafId) {
+  :narrow(stem, _) = @leaves[id].keys else return
+  hash = leaf.stem_hash(stem)
+  if @by_stem.get(hash) == id { @by_stem.swap_remove(hash) }
+}
+
+pub inline fn Store.key_at(self, id: LeafId, slot: Size) -> List<Value> {
+  found = @leaves[id]
+  List.filled_by(@columns.size, column => @columns[column].value(found.code(slot, column)))
+}
