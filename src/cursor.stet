@@ -1,0 +1,134 @@
+// A position in a store, which moves in one direction, by steps or by seeks.
+import ./dictionary { Code, Dictionary }
+import ./index { LeafId }
+import ./leaf { Leaf }
+import ./plan { Direction, Level }
+import ./store { Store }
+
+// `at` counts the entries of the leaf that are behind the cursor. `leaf` is none past the end.
+pub type Cursor<V: Owned> {
+  pub readonly store: read Store<V>,
+  pub readonly direction: Direction,
+  pub readonly leaf: LeafId?,
+  pub at: Size = 0,
+}
+
+// Where a seek goes. It begins with the first `kept` values of the key in one slot of one leaf.
+pub data Target { leaf: LeafId = 0, slot: Size = 0, kept: Size = 0, aim: Aim }
+
+pub type Aim =
+  | span(Size)   // The start of this span of the next level, and of each later level's first.
+  | next_number  // The number after the last kept value, and the start of each later level.
+  | beyond       // Past all the keys that begin with the kept values.
+
+// A cursor at the first entry.
+pub fn Cursor.new(store: Store<V>, direction: Direction) -> Cursor<V> {
+  leaf = if direction == :forward { store.index.first() } else { store.index.last() }
+  Cursor { store, direction, leaf }
+}
+
+// The slot of the entry that a scan meets after `at` others, in a leaf of this size.
+pub inline fn slot_of(at: Int, size: Size, direction: Direction) -> Int {
+  if direction == :forward { at } else { size - 1 - at }
+}
+
+// Turns the result of a comparison in key order into one in the order of the scan.
+pub inline fn in_direction(order: Int, direction: Direction) -> Int {
+  if direction == :forward { order } else { -order }
+}
+
+// Returns the leaf that has the next entry, after stepping out of one that's used up.
+pub inline fn Cursor.current_leaf(edit self) -> LeafId? {
+  id = try @leaf
+  if @at == @store.leaves[id].size() { @leave(id) }
+  @leaf
+}
+
+inline fn Cursor.leave(edit self, id: LeafId) {
+  @leaf = if @direction == :forward { @store.index.next(id) } else { @store.index.previous(id) }
+  @at = 0
+}
+
+pub fn Cursor.finish(edit self) { @leaf = none }
+
+// Moves on to the first entry that the target doesn't pass. That's usually near, so this leaf and
+// the next are tried before the index.
+pub fn Cursor.seek(edit self, target: Target, levels: [Level]) {
+  for _ in 0..2 {
+    id = @leaf else return
+    @at = @count_passed(id, target, levels)
+    if @at < @store.leaves[id].size() { return }
+    @leave(id)
+  }
+
+  if @leaf is not none { @seek_far(target, levels) }
+}
+
+pub fn Cursor.seek_far(edit self, target: Target, levels: [Level]) {
+  gap = @store.index.gap_after(id => {
+    @is_passed(@store.leaves[id], 0, target, levels) == (@direction == :forward)
+  })
+
+  @leaf = @store.index.before(gap)
+  if @direction == :forward and @leaf is none { @leaf = @store.index.first() }
+  @at = 0
+  if @leaf is some(id) { @at = @count_passed(id, target, levels) }
+}
+
+// The number of a leaf's entries that a target passes, given that it passes the first `at`.
+fn Cursor.count_passed(self, id: LeafId, target: Target, levels: [Level]) -> Size {
+  here = @store.leaves[id]
+  size = here.size()
+  :narrow(stem, _) = here.keys else return leaf.first_failing(@at, size, at => {
+    @is_passed(here, slot_of(at, size, @direction), target, levels)
+  })
+
+  last = stem.size - 1
+  for column in 0..last {
+    if @decide(column, stem[column], target, levels) is some(is_passed) {
+      return if is_passed { size } else { @at }
+    }
+  }
+
+  leaf.first_failing(@at, size, at => {
+    code = here.code(slot_of(at, size, @direction), last)
+    @decide(last, code, target, levels) else (target.aim is :beyond)
+  })
+}
+
+fn Cursor.is_passed(self, here: Leaf<V>, slot: Int, target: Target, levels: [Level]) -> Bool {
+  for column in 0..@store.columns.size {
+    if @decide(column, here.code(slot, column), target, levels) is some(is_passed) {
+      return is_passed
+    }
+  }
+
+  target.aim is :beyond
+}
+
+// Whether a target passes a key that agrees with it before this column, and has this code there.
+// Returns none if they still agree.
+inline fn Cursor.decide(self, column: Size, code: Code, target: Target, levels: [Level]) -> Bool? {
+  values = @store.columns[column]
+  if column < target.kept {
+    own = @store.leaves[target.leaf].code(target.slot, column)
+    if column == target.kept - 1 and target.aim is :next_number {
+      return decide_by_next(values, code, own, @direction)
+    }
+
+    if code == own { return none }
+    return values.precedes(code, own) == (@direction == :forward)
+  }
+
+  if target.aim is :beyond { return true }
+  if column >= levels.size { return false }
+  span = if target.aim is :span(at) and column == target.kept { at } else { 0 }
+  order = in_direction(values.compare(code, levels[column][span].start), @direction)
+  if order == 0 { none } else { order < 0 }
+}
+
+// The ranks of two numbers in a row differ by 2. Where the numbers run out, nothing has that rank.
+inline fn decide_by_next(values: Dictionary, code: Code, own: Code, direction: Direction) -> Bool? {
+  (rank, next) = (values.rank(code), values.rank(own) + in_direction(2, direction))
+  if rank == next { none } else { (rank < next) == (direction == :forward) }
+}
