@@ -68,6 +68,15 @@ pub inline fn Leaf.has_stem_of(self, key: [Code]) -> Bool {
   @keys is :narrow(stem, _) and have_same_stem(stem, key)
 }
 
+// Whether two slots' keys are the same in their first `count` columns.
+pub inline fn Leaf.agree(self, a: Int, b: Int, count: Size) -> Bool {
+  for column in 0..count {
+    if @code(a, column) != @code(b, column) { return false }
+  }
+
+  true
+}
+
 // Whether a key with another stem should go here, and not in a new leaf next to this one.
 pub fn Leaf.takes_any_key(self) -> Bool { @keys is :wide(_, _) or @size() < min_narrow_size }
 

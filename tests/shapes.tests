@@ -1,6 +1,7 @@
 // Maps that are large enough to have many leaves, in shapes that make different kinds of leaf.
 import random
 import ../src/columns { Column, Missing, Order, Value }
+import ../src/conditions { Condition, Test }
 import ./samples
 
 // A column's values, from which keys are drawn.
@@ -57,4 +58,27 @@ pub fn Shape.any_value(self, column: Int, edit rng: random.Rng) -> Value {
 
 pub fn Shape.any_key(self, edit rng: random.Rng) -> List<Value> {
   List.filled_by(@columns.size, column => @any_value(column, edit rng))
+}
+
+// Up to three conditions, on any columns.
+pub fn Shape.any_conditions(self, edit rng: random.Rng) -> List<Condition> {
+  List.filled_by(rng.below(4), _ => {
+    column = rng.below(@columns.size)
+    Condition { column: @columns[column].name, test: @any_test(column, edit rng) }
+  })
+}
+
+fn Shape.any_test(self, column: Int, edit rng: random.Rng) -> Test {
+  bound = @present_value(column, edit rng)
+  match rng.below(11) {
+    0 => :equals(@any_value(column, edit rng))
+    1 => :between(bound, @present_value(column, edit rng))
+    2 => :at_least(bound)
+    3 => :greater_than(bound)
+    4 => :at_most(bound)
+    5 => :less_than(bound)
+    6 => :is_present
+    7 => :one_of([bound, :missing])
+    else => :one_of(List.filled_by(1 << rng.below(9), _ => @any_value(column, edit rng)))
+  }
 }

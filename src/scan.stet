@@ -1,0 +1,247 @@
+// The skip scan. It walks a store by a plan's levels, jumps over the keys that can't match, and
+// counts its seeks.
+//
+// It works a group at a time, which is the entries of one leaf that agree in every column before
+// the last level's. Within a group it finds each run, which is a stretch of entries that all match.
+import ./columns { Value }
+import ./cursor { Aim, Cursor, Target, in_direction, slot_of }
+import ./index { LeafId }
+import ./leaf { Leaf }
+import ./plan { Direction, Level }
+import ./store { Store }
+
+// What a query found, and how many seeks that took.
+pub data Results<T> { items: List<T>, seeks: Size }
+
+// An entry that a query found. It borrows from the map.
+pub type Row<V: Owned> { store: read Store<V>, address: Address, pub readonly value: read V }
+
+// A leaf's id and a slot, in one number to keep a Row small.
+type Address = Size
+
+const slots_per_leaf = 2 * leaf.max_narrow_size
+
+// Returns the row's key, with a Value for each column. Each call builds it anew.
+pub fn Row.key(self) -> List<Value> {
+  @store.key_at(@address / slots_per_leaf, @address % slots_per_leaf)
+}
+
+// A query in progress, which finds each row when it's asked for. It can't be copied, since a loop
+// over a copy would leave this one's `seeks` behind.
+pub unique type Scan<V: Owned> {
+  cursor: Cursor<V>,
+  levels: List<Level>,
+  spans: List<Size>,         // The span that each level has reached.
+  group_end: Size = 0,       // The cursor is in a group that passes while its `at` is below this.
+  run_left: Size = 0,        // How many entries from the cursor on are known to match.
+  pub readonly seeks: Size,  // The seeks made so far.
+}
+
+// Seeks the first key that could match.
+pub fn start<V: Owned>(store: Store<V>, take levels: List<Level>, direction: Direction) -> Scan<V> {
+  from store
+
+  var cursor = Cursor.new(store, direction)
+  cursor.seek(Target { aim: :span(0) }, levels)
+  Scan { cursor, spans: List.filled(levels.size, 0), levels, seeks: 1 }
+}
+
+// A scan for conditions that nothing can match, which has no seek to make.
+pub fn empty<V: Owned>(store: Store<V>) -> Scan<V> {
+  var cursor = Cursor.new(store, :forward)
+  cursor.finish()
+  Scan { cursor, levels: [], spans: [], seeks: 0 }
+}
+
+pub Scan<V> is Iterator {
+  // Returns the next row that matches, or none if there are no more.
+  fn next(edit self) -> Row<V>? {
+    if @run_left == 0 { @run_left = @find_run() }
+    id = try @cursor.leaf
+    here = @cursor.store.leaves[id]
+    slot = slot_of(@cursor.at, here.size(), @cursor.direction)
+    @cursor.at += 1
+    @run_left -= 1
+    Row { store: @cursor.store, address: id * slots_per_leaf + slot, value: here.values[slot] }
+  }
+}
+
+// The first entry of a run that a scan meets, and how many it has.
+data Run { first: Address, size: Size }
+
+// Reads all of a new scan. The rows are counted first, so that their list is never moved.
+pub fn read_all<V: Owned>(take scan: Scan<V>) -> Results<Row<V>> {
+  var rows = scan, runs = List<Run>(), count: Size = 0
+  (store, direction) = (rows.cursor.store, rows.cursor.direction)
+  loop {
+    size = rows.find_run()
+    id = rows.cursor.leaf else break
+    slot = slot_of(rows.cursor.at, store.leaves[id].size(), direction)
+    runs.push(Run { first: id * slots_per_leaf + slot, size })
+    rows.cursor.at += size
+    count += size
+  }
+
+  var items = List<Row<V>>()
+  items.reserve_exact(count)
+  step = in_direction(1, direction)
+  for run in runs {
+    values = store.leaves[run.first / slots_per_leaf].values
+    for n in 0..run.size {
+      address = run.first + n * step
+      items.push(Row { store, address, value: values[address % slots_per_leaf] })
+    }
+  }
+
+  Results { items, seeks: rows.seeks }
+}
+
+// Moves the cursor to the next entry that matches, and returns the size of its run. If there's
+// none, the cursor ends with no leaf.
+fn Scan.find_run(edit self) -> Size {
+  loop {
+    if @cursor.at >= @group_end { @group_end = 0 }
+    id = @cursor.current_leaf() else return 0
+    here = @cursor.store.leaves[id]
+    if @levels.is_empty() { return here.size() - @cursor.at }
+    if @group_end == 0 and not @enter_group(id, here) { continue }
+    if @find_run_in_group(id, here) is some(size) { return size }
+  }
+}
+
+// Tests the next key against every level but the last. If it fails, this jumps and returns false.
+fn Scan.enter_group(edit self, id: LeafId, here: Leaf<V>) -> Bool {
+  (direction, size, last) = (@cursor.direction, here.size(), @levels.size - 1)
+  slot = slot_of(@cursor.at, size, direction)
+  for level in 0..last {
+    code = here.code(slot, level)
+    values = @cursor.store.columns[level]
+    spans = @levels[level]
+    span =
+      spans.partition_point(each => in_direction(values.compare(code, each.end), direction) > 0)
+    if span == spans.size {
+      @carry(id, slot, level)
+      return false
+    }
+
+    if in_direction(values.compare(code, spans[span].start), direction) < 0 {
+      @jump(id, slot, level, :span(span))
+      return false
+    }
+
+    @spans[level] = span
+  }
+
+  @spans[last] = 0
+  @group_end = if here.keys is :narrow(_, _) {
+    size
+  } else {
+    gallop(@cursor.at + 1, size, at => here.agree(slot, slot_of(at, size, direction), last))
+  }
+
+  true
+}
+
+// Leaps between the last level's spans and the group's entries until the two meet. Returns none if
+// the cursor leaves the group first.
+fn Scan.find_run_in_group(edit self, id: LeafId, here: Leaf<V>) -> Size? {
+  (direction, size, last) = (@cursor.direction, here.size(), @levels.size - 1)
+  values = @cursor.store.columns[last]
+  spans = @levels[last]
+  var at = @cursor.at, span = @spans[last]
+  while at < @group_end {
+    code = here.code(slot_of(at, size, direction), last)
+    span =
+      gallop(span, spans.size, n => in_direction(values.compare(code, spans[n].end), direction) > 0)
+    if span == spans.size {
+      @cursor.at = at
+      @carry(id, slot_of(at, size, direction), last)
+      return none
+    }
+
+    if in_direction(values.compare(code, spans[span].start), direction) >= 0 {
+      @cursor.at = at
+      @spans[last] = span
+      return gallop(at + 1, @group_end, n => {
+        in_direction(
+          values.compare(here.code(slot_of(n, size, direction), last), spans[span].end),
+          direction,
+        ) <= 0
+      }) - at
+    }
+
+    @seeks += 1
+    at = gallop(at + 1, @group_end, n => {
+      in_direction(
+        values.compare(here.code(slot_of(n, size, direction), last), spans[span].start),
+        direction,
+      ) < 0
+    })
+  }
+
+  // The last jump passed the rest of the group. If that was the leaf's end, it may pass more.
+  @cursor.at = at
+  @group_end = 0
+  if at == size {
+    @cursor.seek(
+      Target { leaf: id, slot: slot_of(at - 1, size, direction), kept: last, aim: :span(span) },
+      @levels,
+    )
+  }
+
+  none
+}
+
+// The key in this slot is past a level's last span, so an earlier column has to move on. One that's
+// at the end of its span goes to its next span. Otherwise a number has a next value to aim for, but
+// the next text is only known once a seek has found it.
+fn Scan.carry(edit self, id: LeafId, slot: Size, used_up: Size) {
+  for level in reverse 0..used_up {
+    code = @cursor.store.leaves[id].code(slot, level)
+    values = @cursor.store.columns[level]
+    span = @spans[level]
+    if values.compare(code, @levels[level][span].end) != 0 {
+      return @jump(
+        id,
+        slot,
+        level + 1,
+        if values.number(code) is none { :beyond } else { :next_number },
+      )
+    }
+
+    if span + 1 < @levels[level].size { return @jump(id, slot, level, :span(span + 1)) }
+  }
+
+  @cursor.finish()
+}
+
+fn Scan.jump(edit self, id: LeafId, slot: Size, kept: Size, aim: Aim) {
+  @cursor.seek(Target { leaf: id, slot, kept, aim }, @levels)
+  @group_end = 0
+  @seeks += 1
+}
+
+// Like `first_failing`, but quicker when the answer is near the start.
+inline fn gallop(start: Int, end: Int, passes: fn(Int) -> Bool) -> Int {
+  var at = start, step = 1
+  while at + step <= end and passes(at + step - 1) {
+    at += step
+    step *= 2
+  }
+
+  leaf.first_failing(at, min(at + step - 1, end), n => passes(n))
+}
+
+// Reads one key for each value of the first column, and jumps over the rest that have that value.
+pub fn leading_values<V: Owned>(store: Store<V>, direction: Direction) -> Results<Value> {
+  var cursor = Cursor.new(store, direction), items = List<Value>(), seeks: Size = 1
+  while cursor.current_leaf() is some(id) {
+    here = store.leaves[id]
+    slot = slot_of(cursor.at, here.size(), direction)
+    items.push(store.columns[0].value(here.code(slot, 0)))
+    cursor.seek(Target { leaf: id, slot, kept: 1, aim: :beyond }, [])
+    seeks += 1
+  }
+
+  Results { items, seeks }
+}
