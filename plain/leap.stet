@@ -1,11 +1,10 @@
 // Decides what a scan does at a key: return it, jump to the next key that could match, or stop.
 part proofs/leap
 
+import ../src/conditions { Direction }
 import ./cells
 import ./plan { Plan }
 import ./spans { Span }
-
-pub type Direction = forward | backward
 
 // A forward jump goes to the first key at or above its target, and a backward jump goes to the
 // last key below its target.

@@ -4,8 +4,9 @@ part proofs/scan
 import sorted { Entry, Iter }
 import ./cells
 import ../src/columns { Column, Value }
+import ../src/conditions { Direction }
 import ./bounds
-import ./leap { Direction }
+import ./leap
 import ./plan { Plan }
 
 // One of a map's entries, and a range of them. Their keys are encoded.

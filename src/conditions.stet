@@ -16,6 +16,8 @@ pub type Test =
 
 pub data Condition { column: Text, test: Test }
 
+pub type Direction = forward | backward
+
 pub fn check_conditions(key_columns: [Column], conditions: [Condition]) fails Problem {
   proved require columns.have_distinct_names(key_columns)
   claim succeeds == all_fit(key_columns, conditions)

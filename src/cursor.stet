@@ -1,9 +1,10 @@
 // A position in a store, which moves in one direction, by steps or by seeks.
+import ./conditions { Direction }
 import ./dictionary { Code, Dictionary }
 import ./index { LeafId }
 import ./leaf { Leaf }
-import ./plan { Direction, Level }
-import ./store { Store }
+import ./plan { Level }
+import ./store { Entry, Store }
 
 // `at` counts the entries of the leaf that are behind the cursor. `leaf` is none past the end.
 pub type Cursor<V: Owned> {
@@ -131,4 +132,18 @@ inline fn Cursor.decide(self, column: Size, code: Code, target: Target, levels: 
 inline fn decide_by_next(values: Dictionary, code: Code, own: Code, direction: Direction) -> Bool? {
   (rank, next) = (values.rank(code), values.rank(own) + in_direction(2, direction))
   if rank == next { none } else { (rank < next) == (direction == :forward) }
+}
+
+// The entries from the cursor on, in the order that it meets them.
+pub spec fn Cursor.remaining(self) -> List<Entry<V>> {
+  ids = @store.index.ids()
+  id = @leaf else return []
+  place = ids.find(id) else return []
+  ahead = if @direction == :forward {
+    ids[place..].flat_map(each => @store.entries_of(each))
+  } else {
+    ids[..place + 1].flat_map(each => @store.entries_of(each)).reversed()
+  }
+
+  ahead[@at..]
 }

@@ -127,3 +127,24 @@ fn Dictionary.long_text(self, code: Code) -> Str {
   :text(text) = @uses.key_at(code - first_listed) else panic("only long texts share a rank")
   text
 }
+
+// It lists just the values of these codes, with their ranks and counts, and placeholders.
+pub spec fn Dictionary.is_valid(self, column: Column, codes: [Code]) -> Bool {
+  @column == column
+    and @ranks.size == @uses.size
+    and (every code in codes {
+      if code >= first_number { column.kind == :int } else { code - first_listed < @uses.size }
+    })
+    and @vacant.sorted() == range_list(0, @uses.size).filter(at => @uses.value_at(at) == 0)
+    and every at in 0..@uses.size {
+      value = @uses.key_at(at)
+      @uses.value_at(at) == codes.count(code => code == first_listed + at)
+        and if @vacant.has(at) {
+          value == placeholder(at)
+        } else {
+          column.can_hold(value)
+            and @code_of(value) == first_listed + at
+            and @ranks[at] == ranks.rank_of(column, value)
+        }
+    }
+}

@@ -66,3 +66,16 @@ pub fn Index.remove_before(edit self, gap: Gap) {
   if link.next is some(next) { @links[next].previous = link.previous }
   @vacant.push(id)
 }
+
+pub spec fn Index.ids(self) -> List<LeafId> { @blocks.flatten() }
+
+// Each id is either listed once or vacant, and the links follow the blocks.
+pub spec fn Index.is_valid(self, id_count: Size) -> Bool {
+  ids = @ids()
+  @links.size == id_count
+    and (ids + @vacant).sorted() == range_list(0, id_count)
+    and (every block in @blocks { block.size > 0 })
+    and every at, id in ids {
+      @previous(id) == ids.get(at - 1) and @next(id) == ids.get(at + 1)
+    }
+}

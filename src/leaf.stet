@@ -221,3 +221,12 @@ fn Leaf.trim(edit self) {
   @values.shrink_to_fit()
   @room = @size()
 }
+
+// There's a key of this many codes for each value.
+pub spec fn Leaf.is_valid(self, key_size: Size) -> Bool {
+  @size() <= @room <= 2 * max_narrow_size and match @keys {
+    :narrow(stem, offsets) =>
+      stem.size == key_size and stem == stem_of(stem) and offsets.size == @size()
+    :wide(width, codes) => width == key_size and codes.size == width * @size()
+  }
+}

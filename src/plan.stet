@@ -1,9 +1,7 @@
 // A query's conditions, in the form that a scan tests keys against.
 import ./columns { Column, Order, Value }
-import ./conditions { Condition, Test }
+import ./conditions { Condition, Direction, Test }
 import ./ranks { Point }
-
-pub type Direction = forward | backward
 
 // The values from `start` to `end`, with both included. An end that excludes a value is a point
 // beside it.

@@ -3,12 +3,13 @@
 //
 // It works a group at a time, which is the entries of one leaf that agree in every column before
 // the last level's. Within a group it finds each run, which is a stretch of entries that all match.
-import ./columns { Value }
+import ./columns { Column, Value }
+import ./conditions { Direction }
 import ./cursor { Aim, Cursor, Target, in_direction, slot_of }
 import ./index { LeafId }
 import ./leaf { Leaf }
-import ./plan { Direction, Level }
-import ./store { Store }
+import ./plan { Level }
+import ./store { Entry, Store }
 
 // What a query found, and how many seeks that took.
 pub data Results<T> { items: List<T>, seeks: Size }
@@ -244,4 +245,44 @@ pub fn leading_values<V: Owned>(store: Store<V>, direction: Direction) -> Result
   }
 
   Results { items, seeks }
+}
+
+// What the answers mean, for claims.
+
+// The entries that a scan has yet to return, in the order that it will.
+pub spec fn Scan.remaining(self) -> List<Entry<V>> {
+  @cursor.remaining().filter(entry => @accepts(entry.key))
+}
+
+spec fn Scan.accepts(self, key: [Value]) -> Bool {
+  every at, spans in @levels {
+    values = @cursor.store.columns[at]
+    values.code_of(key[at]) is some(code) and any span in spans {
+      values.compare(code, span.start) * values.compare(code, span.end) <= 0
+    }
+  }
+}
+
+pub spec fn Row.shows(self, entry: Entry<V>) -> Bool {
+  @key() == entry.key and identical(@value, entry.value)
+}
+
+// Whether the rows are these entries, in this order.
+pub spec fn are_rows_of<V: Owned>(rows: [Row<V>], entries: [Entry<V>]) -> Bool {
+  rows.size == entries.size and every at, row in rows { row.shows(entries[at]) }
+}
+
+// Whether each value begins some entry's key, and each entry's key begins with one of the values.
+pub spec fn are_leading<V: Owned>(values: [Value], entries: [Entry<V>]) -> Bool {
+  (every value in values {
+    any entry in entries { entry.key[0] == value }
+  }) and every entry in entries { values.has(entry.key[0]) }
+}
+
+// Whether the values are in the column's order, or its reverse, with no repeats.
+pub spec fn are_in_order(values: [Value], column: Column, direction: Direction) -> Bool {
+  every at in 1..values.size {
+    (a, b) = (values[at - 1], values[at])
+    if direction == :forward { column.precedes(a, b) } else { column.precedes(b, a) }
+  }
 }

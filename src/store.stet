@@ -181,3 +181,38 @@ pub inline fn Store.key_at(self, id: LeafId, slot: Size) -> List<Value> {
   found = @leaves[id]
   List.filled_by(@columns.size, column => @columns[column].value(found.code(slot, column)))
 }
+
+// The same entries, for claims.
+
+pub type Entry<V: Owned> = MapEntry<List<Value>, V>
+
+pub spec fn Store.entries(self) -> List<Entry<V>> { @index.ids().flat_map(id => @entries_of(id)) }
+
+pub spec fn Store.entries_of(self, id: LeafId) -> List<Entry<V>> {
+  values = @leaves[id].values
+  range_list(0, values.size).map(slot => MapEntry { key: @key_at(id, slot), value: values[slot] })
+}
+
+// What all of the store's code relies on.
+pub spec fn Store.is_valid(self, key_columns: [Column]) -> Bool {
+  ids = @index.ids()
+  key_columns.size == @columns.size > 0
+    and @index.is_valid(@leaves.size)
+    and (every id, each in @leaves {
+      each.is_valid(@columns.size) and (each.size() > 0) == ids.has(id)
+    })
+    and (every id in @by_stem.values() { ids.has(id) })
+    and (every at, column in key_columns { @columns[at].is_valid(column, @codes_in(at)) })
+    and @size == @entries().size
+    and are_in_key_order(@entries(), key_columns)
+}
+
+spec fn Store.codes_in(self, column: Size) -> List<Code> {
+  @leaves.flat_map(each => range_list(0, each.size()).map(slot => each.code(slot, column)))
+}
+
+spec fn are_in_key_order<V: Owned>(entries: [Entry<V>], key_columns: [Column]) -> Bool {
+  every at in 1..entries.size {
+    columns.key_precedes(key_columns, entries[at - 1].key, entries[at].key)
+  }
+}

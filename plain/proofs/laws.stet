@@ -1,6 +1,6 @@
 // What a query promises, in the caller's own terms and with no mention of bytes. Nothing calls this
 // code, which is only here for its proof.
-part of skipscan
+part of plain_map
 
 fn keys_found(
   map: CompoundMap<Int>,
