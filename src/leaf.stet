@@ -42,13 +42,15 @@ inline fn have_same_stem(a: [Code], b: [Code]) -> Bool {
 }
 
 // The same for all keys that have one stem, and for the stem itself.
-pub inline fn stem_hash(key: [Code]) -> Int {
-  var hash = base_of(key[key.size - 1])
-  for code in key[..key.size - 1] {
-    hash = (hash ^ (hash >> 32)) *% 0x2545_f491_4f6c_dd1d +% code
-  }
-
+pub inline fn stem_hash(key: [Code]) -> u64 {
+  var hash = mixed(u64.wrap(key[key.size - 1] >> 16))
+  for code in key[..key.size - 1] { hash = mixed(hash +% u64.wrap(code)) }
   hash
+}
+
+inline fn mixed(number: u64) -> u64 {
+  factor: u64 = 0x9e37_79b9_7f4a_7c15
+  number.mul_high(factor) ^ (number *% factor)
 }
 
 pub inline fn Leaf.size(self) -> Size { @values.size }
@@ -106,10 +108,16 @@ pub fn Leaf.search(self, key: [Code], columns: [Dictionary]) -> (Size, Bool) {
 // The same, but returns none unless this is a narrow leaf of the key's stem.
 pub inline fn Leaf.search_stem(self, key: [Code], columns: [Dictionary]) -> (Size, Bool)? {
   :narrow(stem, offsets) = @keys else return none
+  prefetch_all(offsets)
   if not have_same_stem(stem, key) { return none }
   last = key.size - 1
   slot = columns[last].count_before(key[last], stem[last], offsets)
   (slot, slot < offsets.size and offsets[slot] == offset_of(key))
+}
+
+// A search of cold memory would otherwise wait for one cache line after another.
+inline fn prefetch_all(offsets: [u16]) {
+  for at in 0..offsets.size by 32 { offsets.prefetch(at) }
 }
 
 // A binary search. The numbers that pass have to come first, and if all do, it returns `end`.

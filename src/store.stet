@@ -4,16 +4,14 @@ import ./columns { Column, Value }
 import ./dictionary { Code, Dictionary }
 import ./index { Gap, Index, LeafId }
 import ./leaf { Leaf }
+import ./stems { StemCache }
 
 pub type Store<V: Owned> {
   pub readonly columns: List<Dictionary>,
   pub readonly leaves: List<Leaf<V>> = [],  // By id. Those that are in the index aren't empty.
   pub readonly index: Index = Index.new(),
   pub readonly size: Size = 0,
-
-  // A narrow leaf for the hash of each stem, which usually saves a search of the index. It's only
-  // a guess, since a stem may have several leaves, or none that's listed here.
-  by_stem: Map<Int, LeafId> = Map(),
+  stems: StemCache = StemCache.new(0),
 }
 
 // Where a key is, or where it would go.
@@ -52,10 +50,7 @@ pub fn Store.put(edit self, key: [Value], take value: V) -> V? {
 pub fn Store.remove(edit self, key: [Value]) -> V? {
   with_codes(key.size, (edit codes) => {
     place = try @find(key, edit codes)
-    if @leaves[place.leaf].size() == 1 {
-      @forget_stem(place.leaf)
-      @index.remove_before(@gap_after(codes))
-    }
+    if @leaves[place.leaf].size() == 1 { @index.remove_before(@gap_after(codes)) }
 
     @release(codes)
     @size -= 1
@@ -81,10 +76,11 @@ inline fn Store.find(self, key: [Value], edit codes: [Code]) -> Place? {
   if place.is_taken { place } else { none }
 }
 
-// Returns none unless the key belongs in the leaf that's listed for its stem.
+// Returns none unless the key belongs in the leaf that's noted for its stem.
 inline fn Store.guess_place(self, key: [Code]) -> Place? {
-  id = try @by_stem.get(leaf.stem_hash(key))
+  id = try @stems.guess(leaf.stem_hash(key))
   guess = @leaves[id]
+  if guess.size() == 0 { return none }
   (slot, is_taken) = try guess.search_stem(key, @columns)
   if (slot == 0 or slot == guess.size()) and not is_taken and not @is_between_neighbors(id, key) {
     return none
@@ -126,12 +122,7 @@ fn Store.make_place(edit self, key: [Code]) -> Place {
     else => @place_between(gap, key)
   }
 
-  if @leaves[place.leaf].has_stem_of(key) {
-    @list_stem(place.leaf)
-  } else {
-    @forget_stem(place.leaf)  // The key is about to make it wide, if it isn't already.
-  }
-
+  @note_stem(place.leaf)
   place
 }
 
@@ -154,6 +145,11 @@ fn Store.end_of(self, id: LeafId) -> Place {
 fn Store.add_leaf(edit self, gap: Gap, take added: Leaf<V>) -> LeafId {
   id = @index.insert(gap)
   if id == @leaves.size { @leaves.push(added) } else { @leaves[id] = added }
+  if not @stems.suits(@leaves.size) {
+    @stems = StemCache.new(@leaves.size)
+    for each in 0..@leaves.size { @note_stem(each) }
+  }
+
   id
 }
 
@@ -163,18 +159,12 @@ fn Store.split(edit self, id: LeafId, key: [Code]) {
   gap = @gap_after(key)
   later = @leaves[id].split()
   later_id = @add_leaf(gap, later)
-  @list_stem(id)
-  @list_stem(later_id)
+  @note_stem(id)
+  @note_stem(later_id)
 }
 
-fn Store.list_stem(edit self, id: LeafId) {
-  if @leaves[id].keys is :narrow(stem, _) { @by_stem[leaf.stem_hash(stem)] = id }
-}
-
-fn Store.forget_stem(edit self, id: LeafId) {
-  :narrow(stem, _) = @leaves[id].keys else return
-  hash = leaf.stem_hash(stem)
-  if @by_stem.get(hash) == id { @by_stem.swap_remove(hash) }
+fn Store.note_stem(edit self, id: LeafId) {
+  if @leaves[id].keys is :narrow(stem, _) { @stems.note(leaf.stem_hash(stem), id) }
 }
 
 pub inline fn Store.key_at(self, id: LeafId, slot: Size) -> List<Value> {
@@ -201,7 +191,7 @@ pub spec fn Store.is_valid(self, key_columns: [Column]) -> Bool {
     and (every id, each in @leaves {
       each.is_valid(@columns.size) and (each.size() > 0) == ids.has(id)
     })
-    and (every id in @by_stem.values() { ids.has(id) })
+    and @stems.is_valid(@leaves.size)
     and (every at, column in key_columns { @columns[at].is_valid(column, @codes_in(at)) })
     and @size == @entries().size
     and are_in_key_order(@entries(), key_columns)

@@ -16,10 +16,6 @@ fn all_entries(store: Store<Int>) -> List<(List<Value>, Int)> {
 fn check_holds(store: Store<Int>, key_columns: [Column], entries: Map<List<Value>, Int>) {
   expect store.size == entries.size and all_entries(store) == model.query(key_columns, entries, [])
   for key, value in entries { expect store.get(key) == value }
-  for hash, id in store.by_stem {
-    expect store.leaves[id].size() > 0
-    expect store.leaves[id].keys is :narrow(stem, _) and leaf.stem_hash(stem) == hash
-  }
 }
 
 type Arrival = shuffled | in_order | reversed
