@@ -108,16 +108,45 @@ pub fn Leaf.search(self, key: [Code], columns: [Dictionary]) -> (Size, Bool) {
 // The same, but returns none unless this is a narrow leaf of the key's stem.
 pub inline fn Leaf.search_stem(self, key: [Code], columns: [Dictionary]) -> (Size, Bool)? {
   :narrow(stem, offsets) = @keys else return none
-  prefetch_all(offsets)
   if not have_same_stem(stem, key) { return none }
   last = key.size - 1
   slot = columns[last].count_before(key[last], stem[last], offsets)
   (slot, slot < offsets.size and offsets[slot] == offset_of(key))
 }
 
-// A search of cold memory would otherwise wait for one cache line after another.
-inline fn prefetch_all(offsets: [u16]) {
-  for at in 0..offsets.size by 32 { offsets.prefetch(at) }
+// What a narrow leaf can tell about a key without a search.
+pub type Sighting = at(Size) | absent | unknown
+
+pub inline fn Leaf.look_for(self, key: [Code], columns: [Dictionary]) -> Sighting {
+  :narrow(stem, offsets) = @keys else return :unknown
+  @values.prefetch(offsets.size / 2)
+  slot = find_offset(offsets, offset_of(key))
+  if not have_same_stem(stem, key) or offsets.is_empty() { return :unknown }
+  if slot >= 0 { return :at(slot) }
+
+  last = key.size - 1
+  is_inside = columns[last].precedes(stem[last] + offsets[0], key[last])
+    and columns[last].precedes(key[last], stem[last] + offsets[offsets.size - 1])
+  if is_inside { :absent } else { :unknown }
+}
+
+// Returns -1 if it isn't there. Reading every offset is quicker than a binary search, which waits
+// for one cache line after another.
+simd fn find_offset(offsets: [u16], wanted: u16) -> Int {
+  if offsets.size < 16 { return offsets.find(wanted) else -1 }
+
+  // Each lane has 1 more than the slot of its match, or else 0.
+  var found = [u16(0); 16]
+  for block in 0..offsets.size.ceil_div(16) {
+    start = min(block * 16, offsets.size - 16)
+    lanes = offsets[start..start + 16]
+    first = u16(start + 1)
+    for k in 0..16 { found[k] = if lanes[k] == wanted { first +% u16(k) } else { found[k] } }
+  }
+
+  var highest: u16 = 0
+  for k in 0..16 { highest = max(highest, found[k]) }
+  Int(highest) - 1
 }
 
 // A binary search. The numbers that pass have to come first, and if all do, it returns `end`.

@@ -72,8 +72,15 @@ inline fn Store.release(edit self, codes: [Code]) {
 // Returns none unless the key is in the store, and then fills in its codes.
 inline fn Store.find(self, key: [Value], edit codes: [Code]) -> Place? {
   for column, part in key { codes[column] = try @columns[column].code_of(part) }
-  place = @guess_place(codes) else try @search(codes)
-  if place.is_taken { place } else { none }
+  if @stems.guess(leaf.stem_hash(codes)) is some(id) {
+    match @leaves[id].look_for(codes, @columns) {
+      :at(slot) => return Place { leaf: id, slot, is_taken: true }
+      :absent => return none
+      :unknown => {}
+    }
+  }
+
+  @search(codes)
 }
 
 // Returns none unless the key belongs in the leaf that's noted for its stem.
@@ -102,10 +109,10 @@ fn Store.gap_after(self, key: [Code]) -> Gap {
   @index.gap_after(id => @leaves[id].compare(0, key, @columns) <= 0)
 }
 
-// Returns none if the key comes before every leaf.
 fn Store.search(self, key: [Code]) -> Place? {
   hint.no_inline()
-  @place_in(try @index.before(@gap_after(key)), key)
+  place = @place_in(try @index.before(@gap_after(key)), key)
+  if place.is_taken { place } else { none }
 }
 
 fn Store.place_in(self, id: LeafId, key: [Code]) -> Place {
