@@ -4,6 +4,7 @@ import ./dictionary { Code, Dictionary }
 import ./index { LeafId }
 import ./leaf { Leaf }
 import ./plan { Level }
+import ./ranks { Point }
 import ./store { Entry, Store }
 
 // `at` counts the entries of the leaf that are behind the cursor. `leaf` is none past the end.
@@ -21,6 +22,12 @@ pub type Aim =
   | span(Size)   // The start of this span of the next level, and of each later level's first.
   | next_number  // The number after the last kept value, and the start of each later level.
   | beyond       // Past all the keys that begin with the kept values.
+
+// The start of the span that the target aims for in this column, if it does.
+inline fn Target.start_in(self, column: Size, levels: [Level]) -> read Point? {
+  if column < @kept or column >= levels.size or @aim is :beyond { return none }
+  levels[column][if @aim is :span(at) and column == @kept { at } else { 0 }].start
+}
 
 // A cursor at the first entry.
 pub fn Cursor.new(store: Store<V>, direction: Direction) -> Cursor<V> {
@@ -46,8 +53,20 @@ pub inline fn Cursor.current_leaf(edit self) -> LeafId? {
 }
 
 inline fn Cursor.leave(edit self, id: LeafId) {
-  @leaf = if @direction == :forward { @store.index.next(id) } else { @store.index.previous(id) }
+  @leaf = @following(id)
   @at = 0
+}
+
+inline fn Cursor.following(self, id: LeafId) -> LeafId? {
+  if @direction == :forward { @store.index.next(id) } else { @store.index.previous(id) }
+}
+
+// A scan that leaps from each leaf to the next would spend most of its time waiting for memory. So
+// this fetches the keys of a leaf that's a little ahead, and the record of one that's further on.
+fn Cursor.prefetch_ahead(self) {
+  near = @following(@following(@leaf else return) else return) else return
+  @store.leaves[near].prefetch_keys()
+  @store.leaves.prefetch(@following(@following(near) else return) else return)
 }
 
 pub fn Cursor.finish(edit self) { @leaf = none }
@@ -60,6 +79,7 @@ pub fn Cursor.seek(edit self, target: Target, levels: [Level]) {
     @at = @count_passed(id, target, levels)
     if @at < @store.leaves[id].size() { return }
     @leave(id)
+    @prefetch_ahead()
   }
 
   if @leaf is not none { @seek_far(target, levels) }
@@ -80,7 +100,7 @@ pub fn Cursor.seek_far(edit self, target: Target, levels: [Level]) {
 fn Cursor.count_passed(self, id: LeafId, target: Target, levels: [Level]) -> Size {
   here = @store.leaves[id]
   size = here.size()
-  :narrow(stem, _) = here.keys else return leaf.first_failing(@at, size, at => {
+  :narrow(stem, offsets) = here.keys else return leaf.first_failing(@at, size, at => {
     @is_passed(here, slot_of(at, size, @direction), target, levels)
   })
 
@@ -89,6 +109,18 @@ fn Cursor.count_passed(self, id: LeafId, target: Target, levels: [Level]) -> Siz
     if @decide(column, stem[column], target, levels) is some(is_passed) {
       return if is_passed { size } else { @at }
     }
+  }
+
+  if target.start_in(last, levels) is some(point) and point.long is none {
+    values = @store.columns[last]
+    return max(
+      @at,
+      if @direction == :forward {
+        values.count_below(point.rank, stem[last], offsets)
+      } else {
+        size - values.count_below(point.rank + 1, stem[last], offsets)
+      },
+    )
   }
 
   leaf.first_failing(@at, size, at => {
@@ -121,10 +153,8 @@ inline fn Cursor.decide(self, column: Size, code: Code, target: Target, levels: 
     return values.precedes(code, own) == (@direction == :forward)
   }
 
-  if target.aim is :beyond { return true }
-  if column >= levels.size { return false }
-  span = if target.aim is :span(at) and column == target.kept { at } else { 0 }
-  order = in_direction(values.compare(code, levels[column][span].start), @direction)
+  point = target.start_in(column, levels) else return target.aim is :beyond
+  order = in_direction(values.compare(code, point), @direction)
   if order == 0 { none } else { order < 0 }
 }
 

@@ -99,8 +99,17 @@ pub inline fn Dictionary.precedes(self, a: Code, b: Code) -> Bool {
 // come before this one.
 pub inline fn Dictionary.count_before(self, code: Code, base: Code, offsets: [u16]) -> Size {
   rank = @rank(code)
-  if base >= first_number or ranks.may_be_shared(rank) {
-    return offsets.partition_point(offset => @precedes(base + offset, code))
+  if ranks.may_be_shared(rank) {
+    offsets.partition_point(offset => @precedes(base + offset, code))
+  } else {
+    @count_below(rank, base, offsets)
+  }
+}
+
+// The same, but counts those whose ranks are below this one.
+pub inline fn Dictionary.count_below(self, rank: Rank, base: Code, offsets: [u16]) -> Size {
+  if base >= first_number {
+    return offsets.partition_point(offset => ranks.number_rank(@column.order, base + offset) < rank)
   }
 
   listed = @ranks[base - first_listed..]

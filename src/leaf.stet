@@ -70,6 +70,12 @@ pub inline fn Leaf.has_stem_of(self, key: [Code]) -> Bool {
   @keys is :narrow(stem, _) and have_same_stem(stem, key)
 }
 
+pub inline fn Leaf.prefetch_keys(self) {
+  :narrow(stem, offsets) = @keys else return
+  stem.prefetch(0)
+  for at in 0..offsets.size by 32 { offsets.prefetch(at) }
+}
+
 // Whether two slots' keys are the same in their first `count` columns.
 pub inline fn Leaf.agree(self, a: Int, b: Int, count: Size) -> Bool {
   for column in 0..count {
@@ -141,7 +147,9 @@ simd fn find_offset(offsets: [u16], wanted: u16) -> Int {
     start = min(block * 16, offsets.size - 16)
     lanes = offsets[start..start + 16]
     first = u16(start + 1)
-    for k in 0..16 { found[k] = if lanes[k] == wanted { first +% u16(k) } else { found[k] } }
+    for k in 0..16 {
+      found[k] = if lanes[k] == wanted { first +% u16(k) } else { found[k] }
+    }
   }
 
   var highest: u16 = 0
