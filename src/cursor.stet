@@ -3,8 +3,9 @@ import ./conditions { Direction }
 import ./dictionary { Code, Dictionary }
 import ./index { LeafId }
 import ./leaf { Leaf }
-import ./plan { Level }
+import ./plan { Level, in_direction }
 import ./ranks { Point }
+import ./search { first_failing }
 import ./store { Entry, Store }
 
 // `at` counts the entries of the leaf that are behind the cursor. `leaf` is none past the end.
@@ -38,11 +39,6 @@ pub fn Cursor.new(store: Store<V>, direction: Direction) -> Cursor<V> {
 // The slot of the entry that a scan meets after `at` others, in a leaf of this size.
 pub inline fn slot_of(at: Int, size: Size, direction: Direction) -> Int {
   if direction == :forward { at } else { size - 1 - at }
-}
-
-// Turns the result of a comparison in key order into one in the order of the scan.
-pub inline fn in_direction(order: Int, direction: Direction) -> Int {
-  if direction == :forward { order } else { -order }
 }
 
 // Returns the leaf that has the next entry, after stepping out of one that's used up.
@@ -100,7 +96,7 @@ pub fn Cursor.seek_far(edit self, target: Target, levels: [Level]) {
 fn Cursor.count_passed(self, id: LeafId, target: Target, levels: [Level]) -> Size {
   here = @store.leaves[id]
   size = here.size()
-  :narrow(stem, offsets) = here.keys else return leaf.first_failing(@at, size, at => {
+  :narrow(stem, offsets) = here.keys else return first_failing(@at, size, at => {
     @is_passed(here, slot_of(at, size, @direction), target, levels)
   })
 
@@ -123,7 +119,7 @@ fn Cursor.count_passed(self, id: LeafId, target: Target, levels: [Level]) -> Siz
     )
   }
 
-  leaf.first_failing(@at, size, at => {
+  first_failing(@at, size, at => {
     code = here.code(slot_of(at, size, @direction), last)
     @decide(last, code, target, levels) else (target.aim is :beyond)
   })

@@ -22,6 +22,16 @@ pub type Dictionary {
 
 pub fn Dictionary.new(column: Column) -> Dictionary { Dictionary { column } }
 
+// This counts placeholders too.
+pub fn Dictionary.listed_count(self) -> Size { @ranks.size }
+
+pub fn listed_code(position: Size) -> Code { first_listed + position }
+
+// Returns none for a number that's its own code.
+pub fn position_of(code: Code) -> Size? {
+  if code < first_number { code - first_listed } else { none }
+}
+
 // Returns none only for a value that no key has.
 pub inline fn Dictionary.code_of(self, value: Value) -> Code? {
   if value is :int(number) and number >= first_number { return number }
@@ -65,6 +75,7 @@ fn Dictionary.forget(edit self, position: Size) {
   unused = copy @uses.key_at(position)
   @uses[placeholder(position)] = 0
   @uses.swap_remove(unused)
+  @ranks[position] = 0  // With a long text's rank, a comparison would look for the text.
   @vacant.push(position)
 }
 
@@ -149,7 +160,7 @@ pub spec fn Dictionary.is_valid(self, column: Column, codes: [Code]) -> Bool {
       value = @uses.key_at(at)
       @uses.value_at(at) == codes.count(code => code == first_listed + at)
         and if @vacant.has(at) {
-          value == placeholder(at)
+          value == placeholder(at) and @ranks[at] == 0
         } else {
           column.can_hold(value)
             and @code_of(value) == first_listed + at

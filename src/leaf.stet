@@ -1,6 +1,7 @@
 // A short run of a map's entries, in key order. Here a key is a code for each column.
 import hint
 import ./dictionary { Code, Dictionary }
+import ./search { first_failing }
 
 // An entry's position in its leaf is its slot.
 pub type Leaf<V: Owned> { pub readonly keys: Keys, pub values: List<V> = [], room: Size = 0 }
@@ -155,18 +156,6 @@ simd fn find_offset(offsets: [u16], wanted: u16) -> Int {
   var highest: u16 = 0
   for k in 0..16 { highest = max(highest, found[k]) }
   Int(highest) - 1
-}
-
-// A binary search. The numbers that pass have to come first, and if all do, it returns `end`.
-pub inline fn first_failing(start: Int, end: Int, passes: fn(Int) -> Bool) -> Int {
-  var at = start, count = end - start
-  while count > 0 {
-    half = count >> 1
-    at = if passes(at + half) { at + count - half } else { at }
-    count = half
-  }
-
-  at
 }
 
 pub inline fn Leaf.insert(edit self, slot: Size, key: [Code], take value: V) {

@@ -98,3 +98,8 @@ fn intersect(a: [Span], b: [Span], order: Order) -> List<Span> {
 
   both
 }
+
+// Turns the result of a comparison in key order into one in the order of the scan.
+pub inline fn in_direction(order: Int, direction: Direction) -> Int {
+  if direction == :forward { order } else { -order }
+}

@@ -1,14 +1,16 @@
 // The skip scan. It walks a store by a plan's levels, jumps over the keys that can't match, and
 // counts its seeks.
 //
-// It works a group at a time, which is the entries of one leaf that agree in every column before
-// the last level's. Within a group it finds each run, which is a stretch of entries that all match.
+// It works a group at a time, as group.stet describes. A run is a stretch of one leaf's entries
+// that all match.
 import ./columns { Column, Value }
 import ./conditions { Direction }
-import ./cursor { Aim, Cursor, Target, in_direction, slot_of }
+import ./cursor { Aim, Cursor, Target, slot_of }
+import ./group { Crossing, Zone, Zoning }
 import ./index { LeafId }
 import ./leaf { Leaf }
-import ./plan { Level }
+import ./plan { Level, in_direction }
+import ./search { gallop }
 import ./store { Entry, Store }
 
 // What a query found, and how many seeks that took.
@@ -33,6 +35,7 @@ pub unique type Scan<V: Owned> {
   cursor: Cursor<V>,
   levels: List<Level>,
   spans: List<Size>,         // The span that each level has reached.
+  zones: List<Zone> = [],    // The table of the last level's zones, once it's worth making.
   group_end: Size = 0,       // The cursor is in a group that passes while its `at` is below this.
   run_left: Size = 0,        // How many entries from the cursor on are known to match.
   pub readonly seeks: Size,  // The seeks made so far.
@@ -57,7 +60,7 @@ pub fn empty<V: Owned>(store: Store<V>) -> Scan<V> {
 pub Scan<V> is Iterator {
   // Returns the next row that matches, or none if there are no more.
   fn next(edit self) -> Row<V>? {
-    if @run_left == 0 { @run_left = @find_run() }
+    if @run_left == 0 { @find_runs((_, _, _) => false) }
     id = try @cursor.leaf
     here = @cursor.store.leaves[id]
     slot = slot_of(@cursor.at, here.size(), @cursor.direction)
@@ -74,14 +77,11 @@ data Run { first: Address, size: Size }
 pub fn read_all<V: Owned>(take scan: Scan<V>) -> Results<Row<V>> {
   var rows = scan, runs = List<Run>(), count: Size = 0
   (store, direction) = (rows.cursor.store, rows.cursor.direction)
-  loop {
-    size = rows.find_run()
-    id = rows.cursor.leaf else break
-    slot = slot_of(rows.cursor.at, store.leaves[id].size(), direction)
+  rows.find_runs((id, slot, size) => {
     runs.push(Run { first: id * slots_per_leaf + slot, size })
-    rows.cursor.at += size
     count += size
-  }
+    true
+  })
 
   var items = List<Row<V>>()
   items.reserve_exact(count)
@@ -97,16 +97,21 @@ pub fn read_all<V: Owned>(take scan: Scan<V>) -> Results<Row<V>> {
   Results { items, seeks: rows.seeks }
 }
 
-// Moves the cursor to the next entry that matches, and returns the size of its run. If there's
-// none, the cursor ends with no leaf.
-fn Scan.find_run(edit self) -> Size {
-  loop {
+// Passes each run to `take_run`, as its leaf, first slot and size. If that returns false, the
+// cursor stays at the run, and `run_left` is its size. Otherwise the cursor ends with no leaf.
+inline fn Scan.find_runs(edit self, take_run: fn(LeafId, Size, Size) -> Bool) {
+  direction = @cursor.direction
+  while @run_left == 0 {
     if @cursor.at >= @group_end { @group_end = 0 }
-    id = @cursor.current_leaf() else return 0
+    id = @cursor.current_leaf() else return
     here = @cursor.store.leaves[id]
-    if @levels.is_empty() { return here.size() - @cursor.at }
-    if @group_end == 0 and not @enter_group(id, here) { continue }
-    if @find_run_in_group(id, here) is some(size) { return size }
+    if @levels.is_empty() {
+      size = here.size() - @cursor.at
+      slot = slot_of(@cursor.at, here.size(), direction)
+      if take_run(id, slot, size) { @cursor.at += size } else { @run_left = size }
+    } else if @group_end > 0 or @enter_group(id, here) {
+      @cross_group(id, here, (at, size) => take_run(id, slot_of(at, here.size(), direction), size))
+    }
   }
 }
 
@@ -143,54 +148,32 @@ fn Scan.enter_group(edit self, id: LeafId, here: Leaf<V>) -> Bool {
   true
 }
 
-// Leaps between the last level's spans and the group's entries until the two meet. Returns none if
-// the cursor leaves the group first.
-fn Scan.find_run_in_group(edit self, id: LeafId, here: Leaf<V>) -> Size? {
-  (direction, size, last) = (@cursor.direction, here.size(), @levels.size - 1)
+// Goes on through the cursor's group, and jumps when nothing more in it can match.
+inline fn Scan.cross_group(edit self, id: LeafId, here: Leaf<V>, take_run: fn(Size, Size) -> Bool) {
+  (direction, last) = (@cursor.direction, @levels.size - 1)
   values = @cursor.store.columns[last]
-  spans = @levels[last]
-  var at = @cursor.at, span = @spans[last]
-  while at < @group_end {
-    code = here.code(slot_of(at, size, direction), last)
-    span =
-      gallop(span, spans.size, n => in_direction(values.compare(code, spans[n].end), direction) > 0)
-    if span == spans.size {
-      @cursor.at = at
-      @carry(id, slot_of(at, size, direction), last)
-      return none
-    }
+  zoning = Zoning { column: last, values, spans: @levels[last], direction }
 
-    if in_direction(values.compare(code, spans[span].start), direction) >= 0 {
-      @cursor.at = at
-      @spans[last] = span
-      return gallop(at + 1, @group_end, n => {
-        in_direction(
-          values.compare(here.code(slot_of(n, size, direction), last), spans[span].end),
-          direction,
-        ) <= 0
-      }) - at
-    }
+  // Making the table costs about a seek for each value, so it waits until there have been that
+  // many.
+  if @zones.size < values.listed_count() <= @seeks { @zones = zoning.table() }
 
-    @seeks += 1
-    at = gallop(at + 1, @group_end, n => {
-      in_direction(
-        values.compare(here.code(slot_of(n, size, direction), last), spans[span].start),
-        direction,
-      ) < 0
-    })
+  var crossing = Crossing { at: @cursor.at, end: @group_end, zone: 2 * @spans[last] }
+  crossing.cross(here, zoning, @zones, take_run)
+  is_past_spans = crossing.zone == zoning.last_zone()
+  @cursor.at = crossing.at
+  @spans[last] = crossing.zone / 2
+  @seeks += crossing.seeks
+  @run_left = crossing.run_left
+
+  if is_past_spans {
+    @carry(id, slot_of(crossing.at, here.size(), direction), last)
+  } else if crossing.at == here.size() and crossing.zone % 2 == 0 {
+    // The last jump passed the rest of the leaf, so it may pass more. It has been counted.
+    slot = slot_of(here.size() - 1, here.size(), direction)
+    @cursor.seek(Target { leaf: id, slot, kept: last, aim: :span(@spans[last]) }, @levels)
+    @group_end = 0
   }
-
-  // The last jump passed the rest of the group. If that was the leaf's end, it may pass more.
-  @cursor.at = at
-  @group_end = 0
-  if at == size {
-    @cursor.seek(
-      Target { leaf: id, slot: slot_of(at - 1, size, direction), kept: last, aim: :span(span) },
-      @levels,
-    )
-  }
-
-  none
 }
 
 // The key in this slot is past a level's last span, so an earlier column has to move on. One that's
@@ -220,17 +203,6 @@ fn Scan.jump(edit self, id: LeafId, slot: Size, kept: Size, aim: Aim) {
   @cursor.seek(Target { leaf: id, slot, kept, aim }, @levels)
   @group_end = 0
   @seeks += 1
-}
-
-// Like `first_failing`, but quicker when the answer is near the start.
-inline fn gallop(start: Int, end: Int, passes: fn(Int) -> Bool) -> Int {
-  var at = start, step = 1
-  while at + step <= end and passes(at + step - 1) {
-    at += step
-    step *= 2
-  }
-
-  leaf.first_failing(at, min(at + step - 1, end), n => passes(n))
 }
 
 // Reads one key for each value of the first column, and jumps over the rest that have that value.

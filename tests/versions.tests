@@ -58,6 +58,17 @@ test "the versions agree on maps of every shape, as they fill and empty" {
   }
 }
 
+test "the versions agree on a list that has a long text which was removed" {
+  var pair = Pair.new([Column { name: "day", kind: :int }, Column { name: "product", kind: :text }])
+  products = List.filled_by(60, n => Value.text("a product with a long name, {n}"))
+  for day in 0..10 {
+    for product in products { pair.put([:int(day), product], day) }
+  }
+
+  for day in 0..10 { pair.remove([:int(day), products[20]]) }
+  pair.check_query([on("product", :one_of(List.filled_by(15, n => products[4 * n])))])
+}
+
 test "the versions agree on every pair of tests, at the edges of the encodings" {
   columns = [each(samples.all_columns("a")), each(samples.all_columns("b"))]
   values = columns.map(column => {
