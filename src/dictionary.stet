@@ -83,7 +83,14 @@ fn Dictionary.forget(edit self, position: Size) {
 fn placeholder(position: Size) -> Value { :int(position) }
 
 pub inline fn Dictionary.value(self, code: Code) -> Value {
-  if code >= first_number { :int(code) } else { copy @uses.key_at(code - first_listed) }
+  if code >= first_number { return :int(code) }
+
+  // Copying the whole Value would take a call, which this avoids.
+  match @uses.key_at(code - first_listed) {
+    :text(text) => :text(copy text[..])
+    :int(number) => :int(number)
+    :missing => :missing
+  }
 }
 
 // Returns none for a text or the missing value.

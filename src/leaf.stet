@@ -77,6 +77,11 @@ pub inline fn Leaf.prefetch_keys(self) {
   for at in 0..offsets.size by 32 { offsets.prefetch(at) }
 }
 
+pub inline fn Leaf.prefetch_entry(self, slot: Int) {
+  if @keys is :narrow(_, offsets) { offsets.prefetch(slot) }
+  @values.prefetch(slot)
+}
+
 // Whether two slots' keys are the same in their first `count` columns.
 pub inline fn Leaf.agree(self, a: Int, b: Int, count: Size) -> Bool {
   for column in 0..count {

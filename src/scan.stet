@@ -11,22 +11,19 @@ import ./index { LeafId }
 import ./leaf { Leaf }
 import ./plan { Level, in_direction }
 import ./search { gallop }
-import ./store { Entry, Store }
+import ./store { Entry, Handle, Store, handle_of }
 
 // What a query found, and how many seeks that took.
 pub data Results<T> { items: List<T>, seeks: Size }
 
 // An entry that a query found. It borrows from the map.
-pub type Row<V: Owned> { store: read Store<V>, address: Address, pub readonly value: read V }
-
-// A leaf's id and a slot, in one number to keep a Row small.
-type Address = Size
-
-const slots_per_leaf = 2 * leaf.max_narrow_size
+pub type Row<V: Owned> { store: read Store<V>, handle: Handle, pub readonly value: read V }
 
 // Returns the row's key, with a Value for each column. Each call builds it anew.
-pub fn Row.key(self) -> List<Value> {
-  @store.key_at(@address / slots_per_leaf, @address % slots_per_leaf)
+pub fn Row.key(self) -> List<Value> { @store.key_of(@handle) }
+
+inline fn row_at<V: Owned>(store: Store<V>, id: LeafId, here: Leaf<V>, slot: Int) -> Row<V> {
+  Row { store, handle: handle_of(id, here, slot), value: here.values[slot] }
 }
 
 // A query in progress, which finds each row when it's asked for. It can't be copied, since a loop
@@ -66,19 +63,22 @@ pub Scan<V> is Iterator {
     slot = slot_of(@cursor.at, here.size(), @cursor.direction)
     @cursor.at += 1
     @run_left -= 1
-    Row { store: @cursor.store, address: id * slots_per_leaf + slot, value: here.values[slot] }
+    row_at(@cursor.store, id, here, slot)
   }
 }
 
-// The first entry of a run that a scan meets, and how many it has.
-data Run { first: Address, size: Size }
+// `first` is the slot of the entry that a scan meets first.
+data Run { leaf: LeafId, first: u16, size: u16 }
+
+// While the rows of one run are made, the memory of the one that's this far ahead is fetched.
+const runs_ahead = 16
 
 // Reads all of a new scan. The rows are counted first, so that their list is never moved.
 pub fn read_all<V: Owned>(take scan: Scan<V>) -> Results<Row<V>> {
   var rows = scan, runs = List<Run>(), count: Size = 0
   (store, direction) = (rows.cursor.store, rows.cursor.direction)
-  rows.find_runs((id, slot, size) => {
-    runs.push(Run { first: id * slots_per_leaf + slot, size })
+  rows.find_runs((leaf, first, size) => {
+    runs.push(Run { leaf, first: u16(first), size: u16(size) })
     count += size
     true
   })
@@ -86,11 +86,14 @@ pub fn read_all<V: Owned>(take scan: Scan<V>) -> Results<Row<V>> {
   var items = List<Row<V>>()
   items.reserve_exact(count)
   step = in_direction(1, direction)
-  for run in runs {
-    values = store.leaves[run.first / slots_per_leaf].values
-    for n in 0..run.size {
-      address = run.first + n * step
-      items.push(Row { store, address, value: values[address % slots_per_leaf] })
+  for at, run in runs {
+    if runs.get(at + runs_ahead) is some(later) {
+      store.leaves[later.leaf].prefetch_entry(later.first)
+    }
+
+    here = store.leaves[run.leaf]
+    for n in 0..Int(run.size) {
+      items.push(row_at(store, run.leaf, here, run.first + n * step))
     }
   }
 

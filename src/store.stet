@@ -174,9 +174,41 @@ fn Store.note_stem(edit self, id: LeafId) {
   if @leaves[id].keys is :narrow(stem, _) { @stems.note(leaf.stem_hash(stem), id) }
 }
 
-pub inline fn Store.key_at(self, id: LeafId, slot: Size) -> List<Value> {
-  found = @leaves[id]
-  List.filled_by(@columns.size, column => @columns[column].value(found.code(slot, column)))
+pub fn Store.key_at(self, id: LeafId, slot: Size) -> List<Value> {
+  @key_of(handle_of(id, @leaves[id], slot))
+}
+
+// Enough to rebuild a key, in one number. That's its leaf's id, and then 16 bits that are its
+// offset in a narrow leaf, or its slot in a wide one.
+pub type Handle = Int
+
+pub inline fn handle_of<V: Owned>(id: LeafId, here: Leaf<V>, slot: Int) -> Handle {
+  (id << 16) | if here.keys is :narrow(_, offsets) { Int(offsets[slot]) } else { slot }
+}
+
+// This is most of what a query costs its caller, and a list that's written out is quicker to build.
+pub inline fn Store.key_of(self, handle: Handle) -> List<Value> {
+  low = handle & 0xffff
+  match @leaves[handle >> 16].keys {
+    :narrow(stem, _) => match (@columns[..], stem[..]) {
+      ([a], [x]) => [a.value(x | low)]
+      ([a, b], [x, y]) => [a.value(x), b.value(y | low)]
+      ([a, b, c], [x, y, z]) => [a.value(x), b.value(y), c.value(z | low)]
+      ([a, b, c, d], [w, x, y, z]) => [a.value(w), b.value(x), c.value(y), d.value(z | low)]
+      else => @decode(stem, low)
+    }
+    :wide(width, codes) => @decode(codes.chunk(low, width), 0)
+  }
+}
+
+// `offset` is added to the last code.
+fn Store.decode(self, codes: [Code], offset: Int) -> List<Value> {
+  hint.no_inline()
+  last = codes.size - 1
+  List.filled_by(
+    codes.size,
+    at => @columns[at].value(codes[at] + if at == last { offset } else { 0 }),
+  )
 }
 
 // The same entries, for claims.
