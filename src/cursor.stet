@@ -72,8 +72,9 @@ pub fn Cursor.finish(edit self) { @leaf = none }
 pub fn Cursor.seek(edit self, target: Target, levels: [Level]) {
   for _ in 0..2 {
     id = @leaf else return
-    @at = @count_passed(id, target, levels)
-    if @at < @store.leaves[id].size() { return }
+    size = @store.leaves[id].size()
+    if @at < size { @at = @count_passed(id, target, levels) }
+    if @at < size { return }
     @leave(id)
     @prefetch_ahead()
   }

@@ -12,6 +12,9 @@ const ranked_bytes = 15
 // Every value that's present lies between minus this and this.
 const present_limit: Rank = 1 << 126
 
+// The same for every value, including the missing one.
+const outer_limit: Rank = present_limit + 3
+
 pub fn rank_of(column: Column, value: Value) -> Rank {
   match value {
     :missing => if column.missing == :first { -present_limit - 2 } else { present_limit + 2 }
@@ -21,7 +24,7 @@ pub fn rank_of(column: Column, value: Value) -> Rank {
 }
 
 pub fn number_rank(order: Order, number: Int) -> Rank {
-  if order == :ascending { 2 * i128(number) } else { -2 * i128(number) }
+  if order == :ascending { i128(number) << 1 } else { -(i128(number) << 1) }
 }
 
 fn text_rank(text: [u8]) -> Rank {
@@ -59,9 +62,11 @@ pub fn Point.beside(column: Column, value: Value, side: Int) -> Point {
 }
 
 // Before every value if `side` is -1, and after every value if it's 1.
-pub fn Point.outside_all(side: Int) -> Point { Point { rank: (present_limit + 3) * side } }
+pub fn Point.outside_all(side: Int) -> Point { Point { rank: outer_limit * side } }
 
-// The same for the values that are present. A missing value lies further out.
+pub fn Point.is_outside_all(self) -> Bool { @rank == outer_limit or @rank == -outer_limit }
+
+// Like `outside_all`, for the values that are present. A missing value lies further out.
 pub fn Point.outside_present(side: Int) -> Point { Point { rank: present_limit * side } }
 
 // Returns -1 if this point comes before the other, 0 if they're the same, and otherwise 1.

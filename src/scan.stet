@@ -123,9 +123,10 @@ fn Scan.enter_group(edit self, id: LeafId, here: Leaf<V>) -> Bool {
   (direction, size, last) = (@cursor.direction, here.size(), @levels.size - 1)
   slot = slot_of(@cursor.at, size, direction)
   for level in 0..last {
+    spans = @levels[level]
+    if spans[0].start.is_outside_all() { continue }  // The column has no condition.
     code = here.code(slot, level)
     values = @cursor.store.columns[level]
-    spans = @levels[level]
     span =
       spans.partition_point(each => in_direction(values.compare(code, each.end), direction) > 0)
     if span == spans.size {
@@ -170,6 +171,7 @@ inline fn Scan.cross_group(edit self, id: LeafId, here: Leaf<V>, take_run: fn(Si
   @run_left = crossing.run_left
 
   if is_past_spans {
+    @cursor.at = @group_end
     @carry(id, slot_of(crossing.at, here.size(), direction), last)
   } else if crossing.at == here.size() and crossing.zone % 2 == 0 {
     // The last jump passed the rest of the leaf, so it may pass more. It has been counted.
