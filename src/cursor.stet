@@ -5,7 +5,7 @@ import ./index { LeafId }
 import ./leaf { Leaf }
 import ./plan { Level, in_direction }
 import ./ranks { Point }
-import ./search { first_failing }
+import ./search { first_failing, gallop }
 import ./store { Entry, Store }
 
 // `at` counts the entries of the leaf that are behind the cursor. `leaf` is none past the end.
@@ -97,10 +97,7 @@ pub fn Cursor.seek_far(edit self, target: Target, levels: [Level]) {
 fn Cursor.count_passed(self, id: LeafId, target: Target, levels: [Level]) -> Size {
   here = @store.leaves[id]
   size = here.size()
-  :narrow(stem, offsets) = here.keys else return first_failing(@at, size, at => {
-    @is_passed(here, slot_of(at, size, @direction), target, levels)
-  })
-
+  :narrow(stem, offsets) = here.keys else return @count_whole_keys_passed(here, target, levels)
   last = stem.size - 1
   for column in 0..last {
     if @decide(column, stem[column], target, levels) is some(is_passed) {
@@ -124,6 +121,16 @@ fn Cursor.count_passed(self, id: LeafId, target: Target, levels: [Level]) -> Siz
     code = here.code(slot_of(at, size, @direction), last)
     @decide(last, code, target, levels) else (target.aim is :beyond)
   })
+}
+
+// A jump from within a wide leaf usually passes few keys, since few share their first values.
+fn Cursor.count_whole_keys_passed(self, here: Leaf<V>, target: Target, levels: [Level]) -> Size {
+  size = here.size()
+  if @at > 0 {
+    gallop(@at, size, at => @is_passed(here, slot_of(at, size, @direction), target, levels))
+  } else {
+    first_failing(0, size, at => @is_passed(here, slot_of(at, size, @direction), target, levels))
+  }
 }
 
 fn Cursor.is_passed(self, here: Leaf<V>, slot: Int, target: Target, levels: [Level]) -> Bool {

@@ -107,6 +107,16 @@ pub inline fn Dictionary.rank(self, code: Code) -> Rank {
   }
 }
 
+// Starts to fetch what comparing one value with several others will read.
+pub inline fn Dictionary.prefetch_for(self, code: Code, count: Int, other: fn(Int) -> Code) {
+  needs_texts = code < first_number and ranks.may_be_shared(@rank(code))
+  for n in 0..count {
+    position = position_of(other(n)) else continue
+    @ranks.prefetch(position)
+    if needs_texts and @uses.key_at(position) is :text(text) { text.bytes.prefetch(0) }
+  }
+}
+
 // Whether one value comes before another in key order.
 pub inline fn Dictionary.precedes(self, a: Code, b: Code) -> Bool {
   (a_rank, b_rank) = (@rank(a), @rank(b))

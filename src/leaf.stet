@@ -113,8 +113,41 @@ pub inline fn Leaf.compare(self, slot: Int, key: [Code], columns: [Dictionary]) 
 // Returns the slot that a key has or would have, and whether it's there.
 pub fn Leaf.search(self, key: [Code], columns: [Dictionary]) -> (Size, Bool) {
   if @search_stem(key, columns) is some(found) { return found }
-  slot = first_failing(0, @size(), at => @compare(at, key, columns) < 0)
-  (slot, slot < @size() and @compare(slot, key, columns) == 0)
+
+  // A comparison may have to wait for a rank or a text. So the search narrows to an eighth of the
+  // leaf and then to a slot, and fetches all that a stage may need before it starts.
+  (size, step) = (@size(), @size() / 8 + 1)
+  column = first_failing(0, key.size - 1, at => size > 0 and @agree(0, size - 1, at + 1))
+  columns[column].prefetch_for(key[column], size / step, n => @code((n + 1) * step - 1, column))
+  start = step * first_failing(0, size / step, n => @compare((n + 1) * step - 1, key, columns) < 0)
+
+  end = min(start + step - 1, size)
+  columns[column].prefetch_for(key[column], end - start, n => @code(start + n, column))
+  slot = first_failing(start, end, at => @compare(at, key, columns) < 0)
+  (slot, slot < size and @compare(slot, key, columns) == 0)
+}
+
+// Returns a key's slot, if it's here. This only tests codes for equality, so it needs no
+// dictionary.
+pub fn Leaf.find(self, key: [Code]) -> Size? {
+  match @keys {
+    :narrow(stem, offsets) => if have_same_stem(stem, key) {
+      Size.of(find_offset(offsets, offset_of(key)))
+    } else {
+      none
+    }
+    :wide(width, codes) => {
+      for slot in 0..@size() {
+        at = slot * width
+        if (codes[at] == key[0]) & (codes[at + width - 1] == key[width - 1])
+            and codes[at..at + width] == key {
+          return slot
+        }
+      }
+
+      none
+    }
+  }
 }
 
 // The same, but returns none unless this is a narrow leaf of the key's stem.

@@ -40,7 +40,8 @@ pub fn may_be_shared(rank: Rank) -> Bool { rank & 63 == 2 * (ranked_bytes + 1) }
 
 // The order of two texts in a column, as -1, 0 or 1.
 pub fn compare_texts(order: Order, a: Str, b: Str) -> Int {
-  if a == b { 0 } else if (a < b) == (order == :ascending) { -1 } else { 1 }
+  ascending = if a < b { -1 } else { Int(a != b) }
+  if order == :ascending { ascending } else { -ascending }
 }
 
 // A place in a column's order, which is at a value or between two.

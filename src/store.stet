@@ -111,8 +111,8 @@ fn Store.gap_after(self, key: [Code]) -> Gap {
 
 fn Store.search(self, key: [Code]) -> Place? {
   hint.no_inline()
-  place = @place_in(try @index.before(@gap_after(key)), key)
-  if place.is_taken { place } else { none }
+  id = try @index.before(@gap_after(key))
+  Place { leaf: id, slot: try @leaves[id].find(key), is_taken: true }
 }
 
 fn Store.place_in(self, id: LeafId, key: [Code]) -> Place {
