@@ -28,15 +28,15 @@ pub fn on(column: Str, take test: Test) -> Condition { Condition { column, test 
 
 // A map from keys to values of type V. A key is a list with one Value for each column.
 pub type CompoundMap<V: Owned> { pub readonly columns: List<Column>, store: Store<V> }
-  tested claim @columns.size > 0 and columns.have_distinct_names(@columns)
+  claim @columns.size > 0 and columns.have_distinct_names(@columns)
   tested claim @store.is_valid(@columns)
   claim every pub method except [get] { @columns == old @columns }
 
 // Returns an empty map. It needs at least one column, and each needs a name of its own.
 pub fn CompoundMap.new(take key_columns: List<Column>) -> CompoundMap<V> fails Problem {
-  tested claim succeeds
+  claim succeeds
     == (old key_columns.size > 0 and columns.have_distinct_names(old key_columns))
-  tested claim if succeeds { result.columns == old key_columns and result.size() == 0 }
+  claim if succeeds { result.columns == old key_columns and result.size() == 0 }
 
   columns.check_columns(key_columns)
   CompoundMap { store: Store.new(key_columns), columns: key_columns }
@@ -47,13 +47,13 @@ pub fn CompoundMap.size(self) -> Size { @store.size }
 
 // Sets the value of a key. Returns the value that it replaces, or none if the key is new.
 pub fn CompoundMap.put(edit self, key: [Value], take value: V) -> V? fails Problem {
-  tested claim succeeds == columns.fits(@columns, key)
-  tested claim if fails { identical(self, old self) }
+  claim succeeds == columns.fits(@columns, key)
+  claim if fails { identical(self, old self) }
   tested claim if succeeds {
     identical(@get(key), some(old value)) and identical(result, (old self).get(key))
   }
 
-  tested claim if succeeds {
+  claim if succeeds {
     @size() == old @size() + if result is none { 1 } else { 0 }
   }
 
@@ -75,10 +75,10 @@ pub fn CompoundMap.get(self, key: [Value]) -> edit V? fails Problem {
 
 // Removes a key and returns its value, or returns none if the key isn't in the map.
 pub fn CompoundMap.remove(edit self, key: [Value]) -> V? fails Problem {
-  tested claim succeeds == columns.fits(@columns, key)
-  tested claim if fails { identical(self, old self) }
+  claim succeeds == columns.fits(@columns, key)
+  claim if fails { identical(self, old self) }
   tested claim if succeeds { @get(key) is none and identical(result, (old self).get(key)) }
-  tested claim if succeeds {
+  claim if succeeds {
     @size() == old @size() - if result is none { 0 } else { 1 }
   }
 
@@ -100,7 +100,7 @@ pub fn CompoundMap.query(
   direction: Direction = :forward,
 ) -> Results<Row<V>> fails Problem {
   from self
-  tested claim succeeds == conditions.all_fit(@columns, wanted)
+  claim succeeds == conditions.all_fit(@columns, wanted)
   tested claim if succeeds { scan.are_rows_of(result.items, @filtered(wanted, direction)) }
 
   scan.read_all(@scan(wanted, direction))
@@ -110,7 +110,7 @@ pub fn CompoundMap.query(
 pub fn CompoundMap.scan(self, wanted: [Condition], direction: Direction = :forward) -> Scan<V>
     fails Problem {
   from self
-  tested claim succeeds == conditions.all_fit(@columns, wanted)
+  claim succeeds == conditions.all_fit(@columns, wanted)
   tested claim if succeeds { identical(result.remaining(), @filtered(wanted, direction)) }
 
   conditions.check_conditions(@columns, wanted)
@@ -121,7 +121,7 @@ pub fn CompoundMap.scan(self, wanted: [Condition], direction: Direction = :forwa
 // Returns the distinct values of the first column, in key order or its reverse. That takes one seek
 // for each value, and one more. `:missing` counts as a value.
 pub fn CompoundMap.leading_values(self, direction: Direction = :forward) -> Results<Value> {
-  tested claim result.seeks == result.items.size + 1
+  claim result.seeks == result.items.size + 1
   tested claim scan.are_leading(result.items, @store.entries())
   tested claim scan.are_in_order(result.items, @columns[0], direction)
 

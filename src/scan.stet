@@ -212,6 +212,8 @@ fn Scan.jump(edit self, id: LeafId, slot: Size, kept: Size, aim: Aim) {
 
 // Reads one key for each value of the first column, and jumps over the rest that have that value.
 pub fn leading_values<V: Owned>(store: Store<V>, direction: Direction) -> Results<Value> {
+  claim result.seeks == result.items.size + 1 and Cursor.seek.calls.size == result.items.size
+
   var cursor = Cursor.new(store, direction), items = List<Value>(), seeks: Size = 1
   while cursor.current_leaf() is some(id) {
     here = store.leaves[id]
