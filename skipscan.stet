@@ -34,8 +34,7 @@ pub type CompoundMap<V: Owned> { pub readonly columns: List<Column>, store: Stor
 
 // Returns an empty map. It needs at least one column, and each needs a name of its own.
 pub fn CompoundMap.new(take key_columns: List<Column>) -> CompoundMap<V> fails Problem {
-  claim succeeds
-    == (old key_columns.size > 0 and columns.have_distinct_names(old key_columns))
+  claim succeeds == (old key_columns.size > 0 and columns.have_distinct_names(old key_columns))
   claim if succeeds { result.columns == old key_columns and result.size() == 0 }
 
   columns.check_columns(key_columns)

@@ -82,13 +82,13 @@ pub fn Cursor.seek(edit self, target: Target, levels: [Level]) {
   if @leaf is not none { @seek_far(target, levels) }
 }
 
-pub fn Cursor.seek_far(edit self, target: Target, levels: [Level]) {
+// The target has passed a leaf, so a forward seek always finds one that begins before it.
+fn Cursor.seek_far(edit self, target: Target, levels: [Level]) {
   gap = @store.index.gap_after(id => {
     @is_passed(@store.leaves[id], 0, target, levels) == (@direction == :forward)
   })
 
   @leaf = @store.index.before(gap)
-  if @direction == :forward and @leaf is none { @leaf = @store.index.first() }
   @at = 0
   if @leaf is some(id) { @at = @count_passed(id, target, levels) }
 }

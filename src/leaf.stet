@@ -11,7 +11,7 @@ pub type Leaf<V: Owned> { pub readonly keys: Keys, pub values: List<V> = [], roo
 pub type Keys = narrow(stem: List<Code>, offsets: List<u16>) | wide(width: Size, codes: List<Code>)
 
 // A leaf is split when it has more entries than this. A put moves half of them, on average.
-pub const max_narrow_size = 512
+const max_narrow_size = 512
 const max_wide_size = 128
 
 // A narrow leaf with fewer entries than this isn't worth keeping narrow.
@@ -150,7 +150,7 @@ pub fn Leaf.find(self, key: [Code]) -> Size? {
   }
 }
 
-// The same, but returns none unless this is a narrow leaf of the key's stem.
+// Like `search`, but returns none unless this is a narrow leaf of the key's stem.
 pub inline fn Leaf.search_stem(self, key: [Code], columns: [Dictionary]) -> (Size, Bool)? {
   :narrow(stem, offsets) = @keys else return none
   if not have_same_stem(stem, key) { return none }

@@ -30,6 +30,7 @@ pub fn Store.get(self, key: [Value]) -> edit V? {
 }
 
 pub fn Store.put(edit self, key: [Value], take value: V) -> V? {
+  // This can't use `with_codes`, since a closure can't move the value.
   var few = [0; few_columns], many = List<Code>()
   if key.size > few_columns { many.grow_to(key.size, 0) }
   edit codes = if key.size > few_columns { many[..] } else { few[..key.size] }
@@ -69,7 +70,7 @@ inline fn Store.release(edit self, codes: [Code]) {
   for column, code in codes { @columns[column].release(code) }
 }
 
-// Returns none unless the key is in the store, and then fills in its codes.
+// Fills in the key's codes, and returns none unless it's in the store.
 inline fn Store.find(self, key: [Value], edit codes: [Code]) -> Place? {
   for column, part in key { codes[column] = try @columns[column].code_of(part) }
   if @stems.guess(leaf.stem_hash(codes)) is some(id) {

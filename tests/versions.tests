@@ -46,6 +46,7 @@ fn Pair.check_leading_values(self) {
 }
 
 test "the versions agree on maps of every shape, as they fill and empty" {
+  set_time_limit(120s)  // Nearly all of its time goes to checking the `tested` claims.
   var rng = random.new(each(0..4))
   shape = Shape.new(each(0..shapes.count), edit rng)
   keys = List.filled_by(2500, _ => shape.any_key(edit rng))
@@ -70,6 +71,7 @@ test "the versions agree on a list that has a long text which was removed" {
 }
 
 test "the versions agree on every pair of tests, at the edges of the encodings" {
+  set_time_limit(120s)
   columns = [each(samples.all_columns("a")), each(samples.all_columns("b"))]
   values = columns.map(column => {
     samples.present_values(column)[7..] + samples.awkward_values(column)[3..4]
