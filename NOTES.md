@@ -17,4 +17,5 @@
 - Two missing values are the same value, so two keys that are missing in the same columns, and agree in the rest, are one key. `:missing` counts among the leading column's distinct values.
 - Listing the leading values of an empty map takes one seek.
 - An empty list, or a `:between` whose ends are the wrong way round, isn't an error. The query returns nothing, and makes no seek.
+- Removing keys frees their texts and values. The places that they had in the map's tables are kept, and reused by later keys.
 - Column names have to match exactly, including their case.

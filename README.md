@@ -61,21 +61,36 @@ A condition is `on(column, test)`. A row has to pass all of them, and a column m
 A range means the same in a descending column. It never matches a missing value, and can't end at one.
 
 ## Seeks
-Finding where to start is one seek, and each jump is another. Skipping pays when the columns before the one that you ask about have few values. Among a million entries of 20 regions, 500 days and 100 products, one day takes 41 seeks and about 0.3 ms. One product takes 10,021 seeks and about 10 ms, which is slower than filtering a plain list. test/million.stet measures these.
+Finding where to start is one seek, and each jump is another. Skipping pays when the columns before the one that you ask about have few values. Among a million entries of 20 regions, 500 days and 100 products, one day takes 41 seeks and under 0.3 ms. One product takes 10,021 seeks and about 5 ms, which is as long as filtering a plain list. test/million.stet measures these.
+
+## Speed and memory
+The map is fastest and smallest when values repeat, and many keys differ only in their last column. bench/sales.stet has 2.9 million such entries, with Int values. There a put takes about 0.2 µs, a lookup 0.4 µs, and a row with its key 40 ns. An entry takes about 11 bytes, and each row that `query` returns takes 24 more, so use `scan` for a large result.
+
+`key()` builds a new list and copies each text, which is most of a row's cost, so call it once for a row. Each distinct text is stored once, at about 100 bytes, and a column whose texts are nearly all different is the worst case. bench/shapes.stet times that and other shapes. Time either with `stet build`.
 
 ## What's proved, and what's tested
-These are proved for all columns, keys and conditions, in both directions:
-- A query or a scan returns exactly the entries that filtering every entry would, in the same order, and each row gives back the key that was put.
-- A jump never passes a matching key, and a scan never stops before one.
-- `leading_values` returns each value of the first column once, in order, with one seek for each, plus one.
-- Keys are in the declared order.
-- `put` and `remove` do what the table says, and change no other key's value.
+These are proved of the package, for maps whose values are Ints and for calls that return:
 - `new`, `put`, `remove`, `query` and `scan` fail exactly when what they're given doesn't fit, and then change nothing.
-- A query ends, and no index or sum can fail, apart from a count of seeks passing 2^56.
+- The size goes up by one when `put` returns none, goes down by one when `remove` returns a value, and is otherwise left alone by them. Neither changes the columns.
+- `leading_values` reports one seek for each value that it returns, plus one.
 
-The proofs are checked for maps whose values are Ints, and they rely on the claims of Stet's own libraries, including `sorted`, which stores the entries. That a stored text is still valid UTF-8 is checked each time that it's read back.
+The rest is only tested:
+- A query or a scan returns exactly the entries that filtering every entry would, in the declared order or its reverse, so no jump passes a matching key.
+- `leading_values` returns each value of the first column once, in order.
+- `put`, `get` and `remove` do what the table says, and change no other key's value.
+- Every call ends, and none panics. Indexes and sums are checked as the code runs.
+- How few seeks a query makes, and which `Problem` is reported.
 
-These are only tested: how few seeks a query makes, which `Problem` is reported, `get`'s refusals and edits made through it, and the time that things take. The tests also compare the package with a plain model, which sorts and filters every entry.
+The tests compare the package with a model that sorts and filters every entry. They also compare it, row by row and seek by seek, with the slower version in plain/, which the package doesn't use. That version is proved to return what a filter would, in the declared order, and never to jump past a match, given the claims of Stet's own libraries.
 
 ## How it works
-src/cells.stet encodes a key as bytes that sort in the declared order. src/conditions.stet and src/plan.stet turn the conditions into spans of those bytes, src/leap.stet works out each jump, and src/scan.stet makes the seeks. The lemmas are in src/proofs/.
+| File in src/ | Its job |
+|-|-|
+| ranks.stet | Places a value in its column's order by one number. |
+| dictionary.stet | Gives each value of a column a code, so that a key is a few numbers. |
+| leaf.stet | Holds a few hundred entries in order, with two bytes for each key if they share the rest. |
+| index.stet, stems.stet | Keep the leaves in order, and guess a key's leaf. |
+| store.stet | Puts, finds and removes keys. |
+| plan.stet | Turns the conditions into spans of values for each column. |
+| scan.stet, group.stet | Work out each jump, and count the seeks. |
+| cursor.stet | Makes the seeks. |
