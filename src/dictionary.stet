@@ -1,6 +1,5 @@
 // Gives each value of a column a number, its code, so that keys are stored as a few numbers and
 // each text is kept only once.
-import hint
 import ./columns { Column, Value }
 import ./ranks { LongText, Point, Rank }
 
@@ -57,7 +56,6 @@ pub inline fn Dictionary.release(edit self, code: Code) {
 // A Map fills the gap that a removal leaves with its last entry. So to change the value at one
 // position, and move no other, these add the new one and then remove the old.
 fn Dictionary.list(edit self, value: Value) -> Size {
-  hint.no_inline()
   @uses[value] = 0
   rank = ranks.rank_of(@column, value)
   if @vacant.pop() is some(position) {
@@ -71,7 +69,6 @@ fn Dictionary.list(edit self, value: Value) -> Size {
 }
 
 fn Dictionary.forget(edit self, position: Size) {
-  hint.no_inline()
   unused = copy @uses.key_at(position)
   @uses[placeholder(position)] = 0
   @uses.swap_remove(unused)
@@ -156,7 +153,6 @@ pub inline fn Dictionary.compare(self, code: Code, point: Point) -> Int {
 }
 
 fn Dictionary.compare_long(self, code: Code, text: Str) -> Int {
-  hint.no_inline()
   ranks.compare_texts(@column.order, @long_text(code), text)
 }
 

@@ -1,5 +1,4 @@
 // A short run of a map's entries, in key order. Here a key is a code for each column.
-import hint
 import ./dictionary { Code, Dictionary }
 import ./search { first_failing }
 
@@ -253,7 +252,6 @@ fn new_stem_near(middle: Size, width: Size, codes: [Code]) -> Size? {
 }
 
 fn Leaf.widen(edit self, width: Size) {
-  hint.no_inline()
   var codes = List<Code>()
   codes.reserve_exact(@room * width)
   for slot in 0..@size() {
@@ -264,7 +262,6 @@ fn Leaf.widen(edit self, width: Size) {
 }
 
 fn Leaf.make_room(edit self) {
-  hint.no_inline()
   more = @size().clamp(4, max_growth)
   match edit @keys {
     :narrow(_, offsets) => offsets.reserve_exact(more)
@@ -277,7 +274,6 @@ fn Leaf.make_room(edit self) {
 
 // Frees the spare room, and makes the leaf narrow if it can be.
 fn Leaf.trim(edit self) {
-  hint.no_inline()
   if @keys is :wide(width, codes) and @size() > 0 {
     keys = codes.chunks(width).list()
     if keys.all(key => have_same_stem(keys[0], key)) {

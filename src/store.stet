@@ -1,5 +1,4 @@
 // A map's entries, in key order. The keys that it's given have to fit its columns.
-import hint
 import ./columns { Column, Value }
 import ./dictionary { Code, Dictionary }
 import ./index { Gap, Index, LeafId }
@@ -98,7 +97,6 @@ inline fn Store.guess_place(self, key: [Code]) -> Place? {
 }
 
 fn Store.is_between_neighbors(self, id: LeafId, key: [Code]) -> Bool {
-  hint.no_inline()
   if @index.next(id) is some(next) and @leaves[next].compare(0, key, @columns) <= 0 { return false }
   previous = @leaves[@index.previous(id) else return true]
   previous.compare(previous.size() - 1, key, @columns) < 0
@@ -106,12 +104,10 @@ fn Store.is_between_neighbors(self, id: LeafId, key: [Code]) -> Bool {
 
 // The gap after the last leaf that begins at or before this key.
 fn Store.gap_after(self, key: [Code]) -> Gap {
-  hint.no_inline()
   @index.gap_after(id => @leaves[id].compare(0, key, @columns) <= 0)
 }
 
 fn Store.search(self, key: [Code]) -> Place? {
-  hint.no_inline()
   id = try @index.before(@gap_after(key))
   Place { leaf: id, slot: try @leaves[id].find(key), is_taken: true }
 }
@@ -123,7 +119,6 @@ fn Store.place_in(self, id: LeafId, key: [Code]) -> Place {
 
 // Finds the key, or else a place for it, which may be in a new leaf.
 fn Store.make_place(edit self, key: [Code]) -> Place {
-  hint.no_inline()
   gap = @gap_after(key)
   place = match @index.before(gap).map(id => @place_in(id, key)) {
     some(inside) if inside.slot < @leaves[inside.leaf].size() => inside
@@ -163,7 +158,6 @@ fn Store.add_leaf(edit self, gap: Gap, take added: Leaf<V>) -> LeafId {
 
 // `key` is one of the leaf's keys.
 fn Store.split(edit self, id: LeafId, key: [Code]) {
-  hint.no_inline()
   gap = @gap_after(key)
   later = @leaves[id].split()
   later_id = @add_leaf(gap, later)
@@ -204,7 +198,6 @@ pub inline fn Store.key_of(self, handle: Handle) -> List<Value> {
 
 // `offset` is added to the last code.
 fn Store.decode(self, codes: [Code], offset: Int) -> List<Value> {
-  hint.no_inline()
   last = codes.size - 1
   List.filled_by(
     codes.size,
