@@ -1,5 +1,7 @@
 // A query's conditions, in the form that a scan tests keys against.
-import ./columns { Column, Order, Value }
+part proofs/plan
+
+import ./columns { Column, Value }
 import ./conditions { Condition, Direction, Test }
 import ./ranks { Point }
 
@@ -14,41 +16,112 @@ pub type Level = List<Span>
 // Returns a level for each column, up to the last one that has a condition. Returns none if some
 // column's conditions rule out every value. The conditions have to fit the columns.
 pub fn levels(key_columns: [Column], wanted: [Condition], direction: Direction) -> List<Level>? {
+  proved require columns.have_distinct_names(key_columns)
+    and conditions.all_fit(key_columns, wanted)
+  claim if result is some(all) { are_levels(all, key_columns, direction) }
+  claim every key: List<Value> {
+    if columns.fits(key_columns, key) {
+      conditions.key_passes(key_columns, wanted, key)
+        == (result is some(all) and allow(all, key_columns, direction, key))
+    }
+  }
+
   last = key_columns.find_last_where(column => wanted.any(each => each.column == column.name))
   var all = List<Level>()
-  for column in key_columns[..(last else -1) + 1] {
-    var spans = column_spans(column, wanted)
-    if spans.is_empty() { return none }
-    if direction == :backward {
-      spans.reverse()
-      for edit span in spans { swap(edit span.start, edit span.end) }
-    }
+  for at, column in key_columns[..(last else -1) + 1] {
+    invariant all.size == at and are_levels(all, key_columns, direction)
+    invariant every n in 0..at { stands_for(all[n], key_columns[n], direction, wanted) }
 
-    all.push(spans)
+    spans = column_spans(column, wanted)
+    if spans.is_empty() { return none }
+    all.push(
+      if direction == :forward {
+        spans
+      } else {
+        turned(spans, proof_only(column), proof_only(wanted))
+      }
+    )
   }
 
   all
 }
 
+// The same spans, for a scan that goes backward.
+fn turned(
+  take spans: List<Span>,
+  column: ProofOnly<Column>,
+  wanted: ProofOnly<List<Condition>>,
+) -> List<Span> {
+  proved require is_level(spans, column, :forward) and stands_for(spans, column, :forward, wanted)
+  claim is_level(result, column, :backward) and stands_for(result, column, :backward, wanted)
+
+  var back = spans
+  back.reverse()
+  spec reversed = back
+  for at in 0..back.size {
+    invariant back.size == reversed.size
+    invariant every n in 0..back.size {
+      back[n]
+        == if n < at {
+          Span { start: reversed[n].end, end: reversed[n].start }
+        } else {
+          reversed[n]
+        }
+    }
+
+    edit span = back[at]
+    swap(edit span.start, edit span.end)
+  }
+
+  prove every n, span in old spans {
+    back[back.size - 1 - n] == Span { start: span.end, end: span.start }
+  }
+
+  back
+}
+
 fn column_spans(column: Column, wanted: [Condition]) -> List<Span> {
+  proved require every condition in wanted {
+    if condition.column == column.name { condition.test.fits(column) }
+  }
+
+  claim result.is_empty() or is_level(result, column, :forward)
+  claim stands_for(result, column, :forward, wanted)
+
   var allowed: List<Span>? = none
-  for condition in wanted {
+  for at, condition in wanted {
+    invariant if allowed is some(spans) {
+      are_bounded(spans, column) and stands_for(spans, column, :forward, wanted[..at])
+    } else {
+      every earlier in wanted[..at] { earlier.column != column.name }
+    }
+
     if condition.column != column.name { continue }
     spans = test_spans(column, condition.test)
-    allowed = if allowed is some(earlier) { intersect(earlier, spans, column.order) } else { spans }
+    allowed = if allowed is some(earlier) { intersect(earlier, spans, column) } else { spans }
   }
 
   allowed else [Span { start: Point.outside_all(-1), end: Point.outside_all(1) }]
 }
 
 fn test_spans(column: Column, test: Test) -> List<Span> {
+  proved require test.fits(column)
+  claim are_bounded(result, column)
+  claim every value: Value {
+    if column.can_hold(value) {
+      covers(result, column, :forward, value) == test.passes(value)
+    }
+  } by {
+    if test is :equals(wanted) { ranks.values_have_their_places(column, value, wanted) }
+  }
+
   match test {
     :equals(value) => [span_of(Point.at(column, value))]
     :one_of(values) => list_spans(column, values)
     :between(low, high) => intersect(
       [range_span(column, low, :above, is_included: true)],
       [range_span(column, high, :below, is_included: true)],
-      column.order,
+      column,
     )
     // A jump can aim for an end that's included, so "over 3" becomes "at least 4".
     :greater_than(:int(n)) if n < Int.max_value() => [
@@ -68,16 +141,96 @@ fn test_spans(column: Column, test: Test) -> List<Span> {
 fn span_of(point: Point) -> Span { Span { start: point, end: point } }
 
 fn list_spans(column: Column, values: [Value]) -> List<Span> {
+  proved require every value in values { column.can_hold(value) }
+  claim are_bounded(result, column)
+  claim every value: Value {
+    if column.can_hold(value) { covers(result, column, :forward, value) == values.has(value) }
+  }
+
+  points = distinct_points(column, values)
+  spans = points.map(point => span_of(point))
+  prove every at, point in points { spans[at].start == point and spans[at].end == point }
+  prove every value: Value {
+    if column.can_hold(value) and values.has(value) { covers(spans, column, :forward, value) }
+  } by {
+    if points.find_where(point => point.place(column.order) == ranks.place(column, value))
+        is some(at) {
+      prove spans[at].has(column, :forward, value)
+    }
+  }
+
+  spans
+}
+
+// The points of the values, in order.
+fn distinct_points(column: Column, values: [Value]) -> List<Point> {
+  proved require every value in values { column.can_hold(value) }
+  claim every point in result { point.fits(column) and not point.is_outside_all() }
+  claim every j in 0..result.size {
+    every i in 0..j {
+      result[i].place(column.order) < result[j].place(column.order)
+    }
+  }
+
+  claim every value: Value {
+    if column.can_hold(value) {
+      values.has(value)
+        == any point in result { point.place(column.order) == ranks.place(column, value) }
+    }
+  }
+
   var points = values.map(value => Point.at(column, value))
-  points.sort_with((a, b) => a.compare(b, column.order) < 0)
+  prove every point in points { point.fits(column) and not point.is_outside_all() }
+  points.sort_with((a, b) => a.compare(b, column) < 0)
+  spec sorted = points
+  prove every point in points { point.fits(column) and not point.is_outside_all() }
+  prove every j in 0..points.size {
+    every i in 0..j {
+      points[i].place(column.order) <= points[j].place(column.order)
+    }
+  }
+
   points.dedup()
-  points.map(point => span_of(point))
+  proof repeats_are_dropped(sorted, column)
+  prove every value: Value {
+    if column.can_hold(value) {
+      values.has(value)
+        == any point in sorted { point.place(column.order) == ranks.place(column, value) }
+    }
+  } by {
+    prove every other in values {
+      (other == value) == (ranks.place(column, other) == ranks.place(column, value))
+    } by {
+      ranks.values_have_their_places(column, other, value)
+    }
+  }
+
+  prove every point in sorted { points.has(point) }
+  points
 }
 
 type Side = above | below
 
 // The values that are present, and on one side of `bound`.
 fn range_span(column: Column, bound: Value, side: Side, is_included: Bool) -> Span {
+  proved require conditions.can_bound(column, bound)
+  claim are_bounded([result], column)
+  claim every value: Value {
+    if column.can_hold(value) {
+      result.has(column, :forward, value)
+        == if value == bound {
+          is_included
+        } else if side == :above {
+          columns.is_less(bound, value)
+        } else {
+          columns.is_less(value, bound)
+        }
+    }
+  } by {
+    ranks.values_have_their_places(column, value, bound)
+    ranks.values_have_their_places(column, bound, value)
+  }
+
   inward = if is_included { 0 } else { 1 }
   if (side == :above) == (column.order == :ascending) {
     Span { start: Point.beside(column, bound, inward), end: Point.outside_present(1) }
@@ -86,13 +239,32 @@ fn range_span(column: Column, bound: Value, side: Side, is_included: Bool) -> Sp
   }
 }
 
-fn intersect(a: [Span], b: [Span], order: Order) -> List<Span> {
+fn intersect(a: [Span], b: [Span], column: Column) -> List<Span> {
+  proved require are_bounded(a, column) and are_bounded(b, column)
+  claim are_bounded(result, column)
+  claim every value: Value {
+    covers(result, column, :forward, value)
+      == (covers(a, column, :forward, value) and covers(b, column, :forward, value))
+  }
+
   var both = List<Span>(), i: Size = 0, j: Size = 0
   while i < a.size and j < b.size {
-    a_ends_first = a[i].end.compare(b[j].end, order) < 0
-    start = if a[i].start.compare(b[j].start, order) < 0 { b[j].start } else { a[i].start }
+    invariant are_bounded(both, column)
+    invariant every span in both {
+      (every k in i..a.size { span.high(column, :forward) < a[k].low(column, :forward) })
+        or every k in j..b.size { span.high(column, :forward) < b[k].low(column, :forward) }
+    }
+
+    invariant every value: Value {
+      (covers(a, column, :forward, value) and covers(b, column, :forward, value))
+        == (covers(both, column, :forward, value)
+          or (covers(a[i..], column, :forward, value) and covers(b[j..], column, :forward, value)))
+    }
+
+    a_ends_first = a[i].end.compare(b[j].end, column) < 0
+    start = if a[i].start.compare(b[j].start, column) < 0 { b[j].start } else { a[i].start }
     end = if a_ends_first { a[i].end } else { b[j].end }
-    if start.compare(end, order) <= 0 { both.push(Span { start, end }) }
+    if start.compare(end, column) <= 0 { both.push(Span { start, end }) }
     if a_ends_first { i += 1 } else { j += 1 }
   }
 
@@ -102,4 +274,85 @@ fn intersect(a: [Span], b: [Span], order: Order) -> List<Span> {
 // Turns the result of a comparison in key order into one in the order of the scan.
 pub inline fn in_direction(order: Int, direction: Direction) -> Int {
   if direction == :forward { order } else { -order }
+}
+
+// What a plan means, for claims. A value's spot is its place, negated in a backward scan, so that
+// a scan always meets lower spots first.
+
+pub spec fn facing(place: Int, direction: Direction) -> Int {
+  if direction == :forward { place } else { -place }
+}
+
+pub spec fn spot(column: Column, direction: Direction, value: Value) -> Int {
+  facing(ranks.place(column, value), direction)
+}
+
+pub spec fn Span.low(self, column: Column, direction: Direction) -> Int {
+  facing(@start.place(column.order), direction)
+}
+
+pub spec fn Span.high(self, column: Column, direction: Direction) -> Int {
+  facing(@end.place(column.order), direction)
+}
+
+pub spec fn Span.has(self, column: Column, direction: Direction, value: Value) -> Bool {
+  @low(column, direction) <= spot(column, direction, value) <= @high(column, direction)
+}
+
+pub spec fn covers(spans: [Span], column: Column, direction: Direction, value: Value) -> Bool {
+  any span in spans { span.has(column, direction, value) }
+}
+
+// Whether a key's value is in a span at every level.
+pub spec fn allow(all: [Level], key_columns: [Column], direction: Direction, key: [Value]) -> Bool {
+  all.size <= min(key_columns.size, key.size)
+    and every at, level in all { covers(level, key_columns[at], direction, key[at]) }
+}
+
+pub spec fn are_levels(all: [Level], key_columns: [Column], direction: Direction) -> Bool {
+  all.size <= key_columns.size
+    and every at, level in all { is_level(level, key_columns[at], direction) }
+}
+
+// A level that starts outside all values is one span, which has them all.
+pub spec fn is_level(spans: [Span], column: Column, direction: Direction) -> Bool {
+  spans.size > 0
+    and are_in_order(spans, column, direction)
+    and ((every span in spans { span.is_bounded() })
+      or (spans.size == 1
+        and spans[0].low(column, direction) == -ranks.outer_edge()
+        and spans[0].high(column, direction) == ranks.outer_edge()))
+}
+
+pub spec fn are_in_order(spans: [Span], column: Column, direction: Direction) -> Bool {
+  (every span in spans {
+    span.start.fits(column)
+      and span.end.fits(column)
+      and span.low(column, direction) <= span.high(column, direction)
+  })
+    and every j in 0..spans.size {
+      every i in 0..j {
+        spans[i].high(column, direction) < spans[j].low(column, direction)
+      }
+    }
+}
+
+spec fn Span.is_bounded(self) -> Bool { not @start.is_outside_all() and not @end.is_outside_all() }
+
+spec fn are_bounded(spans: [Span], column: Column) -> Bool {
+  are_in_order(spans, column, :forward) and every span in spans { span.is_bounded() }
+}
+
+// Whether the spans have just the values that pass the column's conditions.
+spec fn stands_for(
+  spans: [Span],
+  column: Column,
+  direction: Direction,
+  wanted: [Condition],
+) -> Bool {
+  every value: Value {
+    if column.can_hold(value) {
+      covers(spans, column, direction, value) == conditions.value_passes(column, wanted, value)
+    }
+  }
 }

@@ -15,16 +15,14 @@ test "a value is in a column's spans exactly when it passes both of two tests" {
       ]
 
       allowed = column_spans(column, wanted)
-      expect every i in 1..allowed.size {
-        allowed[i - 1].end.compare(allowed[i].start, column.order) < 0
-      }
+      expect every i in 1..allowed.size { allowed[i - 1].end.compare(allowed[i].start, column) < 0 }
 
       // Even a span that no value is in can cost a seek, so the plain version has to have it too.
       expect allowed.size == bounds.column_spans(column, wanted).size
       for value in values {
         point = Point.at(column, value)
         expect allowed.any(span => {
-          span.start.compare(point, column.order) <= 0 <= span.end.compare(point, column.order)
+          span.start.compare(point, column) <= 0 <= span.end.compare(point, column)
         }) == (model.passes(first, value) and model.passes(second, value))
       }
     }

@@ -5,7 +5,7 @@ fn check_pair(column: Column, a: Value, b: Value) {
   expected = if a == b { 0 } else if model.key_precedes([column], [a], [b]) { -1 } else { 1 }
   for a_side in -1..=1 {
     for b_side in -1..=1 {
-      found = Point.beside(column, a, a_side).compare(Point.beside(column, b, b_side), column.order)
+      found = Point.beside(column, a, a_side).compare(Point.beside(column, b, b_side), column)
 
       // Just after one value may be the same place as just before the next.
       if a == b {
@@ -25,9 +25,9 @@ test "points are in the declared order" {
 
     point = Point.at(column, a)
     for side in [-1, 1] {
-      expect Point.outside_all(side).compare(point, column.order) == side
+      expect Point.outside_all(side).compare(point, column) == side
       is_further_out = a is :missing and (column.missing == :first) == (side == -1)
-      expect (Point.outside_present(side).compare(point, column.order) == side) != is_further_out
+      expect (Point.outside_present(side).compare(point, column) == side) != is_further_out
     }
   }
 }
