@@ -1,7 +1,7 @@
 // Gives each value of a column a number, its code, so that keys are stored as a few numbers and
 // each text is kept only once.
 import ./columns { Column, Value }
-import ./ranks { LongText, Point, Rank }
+import ./ranks { Point, Rank }
 
 // Two values of a column are the same exactly when their codes are. Nearly every number is its own
 // code. The lowest codes stand for the values that a Dictionary lists: texts, the missing value and
@@ -13,13 +13,24 @@ pub const first_number: Code = first_listed + (1 << 56)
 
 // A listed value's code is `first_listed` plus its position in `uses` and `ranks`.
 pub type Dictionary {
-  column: Column,
+  pub readonly column: Column,
   uses: Map<Value, Size> = Map(),  // How many keys have each value.
   ranks: List<Rank> = [],
   vacant: List<Size> = [],  // The positions that hold a placeholder.
 }
+  claim @ranks.size == @uses.size
+  claim every at in 0..@uses.size { is_listing(@column, at, @uses.key_at(at), @ranks[at]) }
+  claim every at in @vacant { at < @uses.size and is_own_code(@uses.key_at(at)) }
+  claim every j in 0..@vacant.size {
+    every i in 0..j { @vacant[i] != @vacant[j] }
+  }
 
-pub fn Dictionary.new(column: Column) -> Dictionary { Dictionary { column } }
+pub fn Dictionary.new(column: Column) -> Dictionary {
+  claim result.column == column
+  claim every value: Value { result.uses_of(value) == 0 }
+
+  Dictionary { column }
+}
 
 // This counts placeholders too.
 pub fn Dictionary.listed_count(self) -> Size { @ranks.size }
@@ -33,12 +44,28 @@ pub fn position_of(code: Code) -> Size? {
 
 // Returns none only for a value that no key has.
 pub inline fn Dictionary.code_of(self, value: Value) -> Code? {
+  proved require @column.can_hold(value)
+  claim if result is some(code) { @stands_for(code, value) }
+  claim every code: Code {
+    if @stands_for(code, value) { result == code }
+  }
+
   if value is :int(number) and number >= first_number { return number }
   first_listed + try @uses.position(value)
 }
 
 // Counts one more key that has this value, and returns its code.
 pub inline fn Dictionary.acquire(edit self, value: Value) -> Code {
+  proved require @column.can_hold(value)
+  claim @stands_for(result, value) and @column == old @column
+  claim every other: Value {
+    is_own_code(other) or @uses_of(other) == (old self).uses_of(other) + Int(other == value)
+  }
+
+  claim every code: Code {
+    if (old self).knows(code) { @stands_for(code, (old self).value_of(code)) }
+  }
+
   if value is :int(number) and number >= first_number { return number }
   position = @uses.position(value) else @list(value)
   @uses.value_at(position) += 1
@@ -47,6 +74,20 @@ pub inline fn Dictionary.acquire(edit self, value: Value) -> Code {
 
 // Counts one key fewer, and forgets a value that's no longer used.
 pub inline fn Dictionary.release(edit self, code: Code) {
+  spec value = (old self).value_of(code)
+
+  proved require @knows(code) and (is_own_code(value) or @uses_of(value) > 0)
+  claim @column == old @column
+  claim every other: Value {
+    is_own_code(other) or @uses_of(other) == (old self).uses_of(other) - Int(other == value)
+  }
+
+  claim every other: Code {
+    if (old self).knows(other) and (other != code or is_own_code(value) or @uses_of(value) > 0) {
+      @stands_for(other, (old self).value_of(other))
+    }
+  }
+
   if code >= first_number { return }
   edit count = @uses.value_at(code - first_listed)
   count -= 1
@@ -56,8 +97,18 @@ pub inline fn Dictionary.release(edit self, code: Code) {
 // A Map fills the gap that a removal leaves with its last entry. So to change the value at one
 // position, and move no other, these add the new one and then remove the old.
 fn Dictionary.list(edit self, value: Value) -> Size {
-  @uses[value] = 0
+  proved require @column.can_hold(value) and not is_own_code(value) and not @uses.has(value)
+  claim result < @uses.size and @uses.key_at(result) == value and @column == old @column
+  claim every other: Value {
+    is_own_code(other) or @uses_of(other) == (old self).uses_of(other)
+  }
+
+  claim @uses.size >= old @uses.size and every at in 0..old @uses.size {
+    is_own_code((old @uses).key_at(at)) or @uses.key_at(at) == (old @uses).key_at(at)
+  }
+
   rank = ranks.rank_of(@column, value)
+  @uses[value] = 0
   if @vacant.pop() is some(position) {
     @uses.swap_remove(placeholder(position))
     @ranks[position] = rank
@@ -69,6 +120,16 @@ fn Dictionary.list(edit self, value: Value) -> Size {
 }
 
 fn Dictionary.forget(edit self, position: Size) {
+  proved require position < @uses.size and not is_own_code(@uses.key_at(position))
+  proved require @uses.value_at(position) == 0
+  claim @column == old @column
+  claim every other: Value {
+    is_own_code(other) or @uses_of(other) == (old self).uses_of(other)
+  }
+
+  claim @uses.size == old @uses.size
+    and every at in 0..@uses.size { at == position or @uses.key_at(at) == (old @uses).key_at(at) }
+
   unused = copy @uses.key_at(position)
   @uses[placeholder(position)] = 0
   @uses.swap_remove(unused)
@@ -80,6 +141,9 @@ fn Dictionary.forget(edit self, position: Size) {
 fn placeholder(position: Size) -> Value { :int(position) }
 
 pub inline fn Dictionary.value(self, code: Code) -> Value {
+  proved require @knows(code)
+  claim result == @value_of(code)
+
   if code >= first_number { return :int(code) }
 
   // Copying the whole Value would take a call, which this avoids.
@@ -92,11 +156,17 @@ pub inline fn Dictionary.value(self, code: Code) -> Value {
 
 // Returns none for a text or the missing value.
 pub fn Dictionary.number(self, code: Code) -> Int? {
+  proved require @knows(code)
+  claim (result is not none) == (@value_of(code) is :int(_))
+
   if code >= first_number { return code }
   if @uses.key_at(code - first_listed) is :int(number) { number } else { none }
 }
 
 pub inline fn Dictionary.rank(self, code: Code) -> Rank {
+  proved require @has_given(code)
+  claim result == if @knows(code) { ranks.exact_rank(@column, @value_of(code)) } else { 0 }
+
   if code >= first_number {
     ranks.number_rank(@column.order, code)
   } else {
@@ -116,6 +186,11 @@ pub inline fn Dictionary.prefetch_for(self, code: Code, count: Int, other: fn(In
 
 // Whether one value comes before another in key order.
 pub inline fn Dictionary.precedes(self, a: Code, b: Code) -> Bool {
+  proved require @knows(a) and @knows(b)
+  claim result == (@place(a) < @place(b))
+
+  proof @codes_are_distinct(a, b)
+  proof ranks.ranks_decide(@column, @value_of(a), @value_of(b))
   (a_rank, b_rank) = (@rank(a), @rank(b))
   if a_rank == b_rank and a != b { @compare_long(a, @long_text(b)) < 0 } else { a_rank < b_rank }
 }
@@ -123,7 +198,19 @@ pub inline fn Dictionary.precedes(self, a: Code, b: Code) -> Bool {
 // Of the values whose codes are `base` plus each offset, which are in key order, counts those that
 // come before this one.
 pub inline fn Dictionary.count_before(self, code: Code, base: Code, offsets: [u16]) -> Size {
+  proved require @knows(code) and @knows_all(base, offsets)
+  claim result <= offsets.size
+  claim result == 0 or @place(base + offsets[result - 1]) < @place(code)
+  claim result == offsets.size or @place(base + offsets[result]) >= @place(code)
+
   rank = @rank(code)
+  prove every offset in offsets {
+    ranks.may_be_shared(rank)
+      or (@place(base + offset) < @place(code)) == (@exact_rank(base + offset) < rank)
+  } by {
+    ranks.ranks_decide(@column, @value_of(base + offset), @value_of(code))
+  }
+
   if ranks.may_be_shared(rank) {
     offsets.partition_point(offset => @precedes(base + offset, code))
   } else {
@@ -133,6 +220,11 @@ pub inline fn Dictionary.count_before(self, code: Code, base: Code, offsets: [u1
 
 // The same, but counts those whose ranks are below this one.
 pub inline fn Dictionary.count_below(self, rank: Rank, base: Code, offsets: [u16]) -> Size {
+  proved require @knows_all(base, offsets)
+  claim result <= offsets.size
+  claim result == 0 or @exact_rank(base + offsets[result - 1]) < rank
+  claim result == offsets.size or @exact_rank(base + offsets[result]) >= rank
+
   if base >= first_number {
     return offsets.partition_point(offset => ranks.number_rank(@column.order, base + offset) < rank)
   }
@@ -143,6 +235,15 @@ pub inline fn Dictionary.count_below(self, rank: Rank, base: Code, offsets: [u16
 
 // Returns -1 if the value comes before the point, 0 if it's at the point, and otherwise 1.
 pub inline fn Dictionary.compare(self, code: Code, point: Point) -> Int {
+  proved require @has_given(code) and point.fits(@column)
+  claim result == ranks.order_of(@place(code), point.place(@column.order))
+
+  proof if @knows(code) {
+    ranks.points_split_values(@column, point, @value_of(code))
+  } else {
+    ranks.points_split_at_zero(@column, point)
+  }
+
   rank = @rank(code)
   if point.long is some(long) and rank == point.rank {
     order = @compare_long(code, long.text)
@@ -153,31 +254,91 @@ pub inline fn Dictionary.compare(self, code: Code, point: Point) -> Int {
 }
 
 fn Dictionary.compare_long(self, code: Code, text: Str) -> Int {
+  proved require @knows(code) and @value_of(code) is :text(_)
+  claim @value_of(code) is :text(own)
+    and result
+      == ranks.order_of(ranks.text_place(@column.order, own), ranks.text_place(@column.order, text))
+
   ranks.compare_texts(@column.order, @long_text(code), text)
 }
 
 fn Dictionary.long_text(self, code: Code) -> Str {
-  :text(text) = @uses.key_at(code - first_listed) else panic("only long texts share a rank")
+  proved require @knows(code) and @value_of(code) is :text(_)
+  claim @value_of(code) is :text(text) and result == text
+
+  :text(text) = @uses.key_at(code - first_listed) else never
   text
 }
 
-// It lists just the values of these codes, with their ranks and counts, and placeholders.
-pub spec fn Dictionary.is_valid(self, column: Column, codes: [Code]) -> Bool {
-  @column == column
-    and @ranks.size == @uses.size
-    and (every code in codes {
-      if code >= first_number { column.kind == :int } else { code - first_listed < @uses.size }
-    })
-    and @vacant.sorted() == range_list(0, @uses.size).filter(at => @uses.value_at(at) == 0)
-    and every at in 0..@uses.size {
-      value = @uses.key_at(at)
-      @uses.value_at(at) == codes.count(code => code == first_listed + at)
-        and if @vacant.has(at) {
-          value == placeholder(at) and @ranks[at] == 0
-        } else {
-          column.can_hold(value)
-            and @code_of(value) == first_listed + at
-            and @ranks[at] == ranks.rank_of(column, value)
-        }
-    }
+// What codes mean, for claims.
+
+pub spec fn is_own_code(value: Value) -> Bool { value is :int(number) and number >= first_number }
+
+// A position has a placeholder, or else a value with its rank.
+spec fn is_listing(column: Column, position: Int, value: Value, rank: Int) -> Bool {
+  if is_own_code(value) {
+    value is :int(number) and number == position and rank == 0
+  } else {
+    column.can_hold(value) and rank == ranks.exact_rank(column, value)
+  }
+}
+
+// Whether a code stands for a value, or did until that was forgotten.
+pub spec fn Dictionary.has_given(self, code: Int) -> Bool {
+  if code >= first_number {
+    @column.kind == :int and code <= Int.max_value()
+  } else {
+    0 <= code - first_listed < @ranks.size
+  }
+}
+
+// Whether a code stands for a value.
+pub spec fn Dictionary.knows(self, code: Int) -> Bool {
+  opaque
+
+  claim if result { @has_given(code) and @column.can_hold(@value_of(code)) }
+
+  @has_given(code) and (code >= first_number or not is_own_code(@uses.key_at(code - first_listed)))
+}
+
+// Whether these are some known codes that differ only in their low 16 bits.
+pub spec fn Dictionary.knows_all(self, base: Code, offsets: [u16]) -> Bool {
+  base.floor_mod(1 << 16) == 0
+    and offsets.size > 0
+    and every offset in offsets { @knows(base + offset) }
+}
+
+pub spec fn Dictionary.value_of(self, code: Int) -> Value {
+  opaque
+
+  if not @has_given(code) { return :missing }
+  if code >= first_number { :int(code) } else { @uses.key_at(code - first_listed) }
+}
+
+pub spec fn Dictionary.stands_for(self, code: Int, value: Value) -> Bool {
+  @knows(code) and @value_of(code) == value
+}
+
+// How many keys have a value, unless it's its own code.
+pub spec fn Dictionary.uses_of(self, value: Value) -> Int {
+  opaque
+
+  @uses.get(value) else 0
+}
+
+// A placeholder has the rank 0, and compares as if that were its place.
+pub spec fn Dictionary.place(self, code: Int) -> Int {
+  if @knows(code) { ranks.place(@column, @value_of(code)) } else { 0 }
+}
+
+pub spec fn Dictionary.exact_rank(self, code: Int) -> Int {
+  ranks.exact_rank(@column, @value_of(code))
+}
+
+pub proof fn Dictionary.codes_are_distinct(self, a: Int, b: Int) {
+  require @knows(a), @knows(b)
+  claim (a == b) == (@value_of(a) == @value_of(b))
+  claim (a == b) == (@place(a) == @place(b))
+
+  ranks.values_have_their_places(@column, @value_of(a), @value_of(b))
 }

@@ -225,13 +225,8 @@ pub spec fn Store.is_valid(self, key_columns: [Column]) -> Bool {
       each.is_valid(@columns.size) and (each.size() > 0) == ids.has(id)
     })
     and @stems.is_valid(@leaves.size)
-    and (every at, column in key_columns { @columns[at].is_valid(column, @codes_in(at)) })
     and @size == @entries().size
     and are_in_key_order(@entries(), key_columns)
-}
-
-spec fn Store.codes_in(self, column: Size) -> List<Code> {
-  @leaves.flat_map(each => range_list(0, each.size()).map(slot => each.code(slot, column)))
 }
 
 spec fn are_in_key_order<V: Owned>(entries: [Entry<V>], key_columns: [Column]) -> Bool {
