@@ -1,5 +1,7 @@
 // Keeps the ids of a map's leaves in order. It knows nothing of keys, so a search is given a test.
 
+part proofs/index
+
 // An id is a small number, and a removed one is given out again.
 pub type LeafId = Size
 
@@ -9,6 +11,10 @@ pub type Index {
   links: List<Link> = [],
   vacant: List<LeafId> = [],
 }
+  claim every block in @blocks { block.size > 0 }
+  claim are_linked(joined(@blocks), @links) and are_distinct(joined(@blocks))
+  claim are_distinct(@vacant)
+    and every id in @vacant { id < @links.size and not joined(@blocks).has(id) }
 
 data Link { previous: LeafId?, next: LeafId? }
 
@@ -17,65 +23,170 @@ pub data Gap { block: Size, at: Size }
 
 const max_block_size = 512
 
-pub fn Index.new() -> Index { Index {} }
+pub fn Index.new() -> Index {
+  claim result.ids().size == 0 and result.id_count() == 0
+
+  Index {}
+}
 
 // The gap after the ids that pass, which have to come first.
 pub inline fn Index.gap_after(self, passes: fn(LeafId) -> Bool) -> Gap {
   count = @blocks.partition_point(block => passes(block[0]))
-  if count == 0 { return Gap { block: 0, at: 0 } }
-  Gap { block: count - 1, at: 1 + @blocks[count - 1][1..].partition_point(id => passes(id)) }
+  if count == 0 { return @gap_at(0, 0) }
+  @gap_at(count - 1, 1 + @blocks[count - 1][1..].partition_point(id => passes(id)))
+}
+
+inline fn Index.gap_at(self, block: Size, at: Size) -> Gap {
+  spec ids = @ids()
+  spec position = @position(result)
+
+  proved require @is_gap(Gap { block, at })
+  claim @is_gap(result)
+  claim if at == 0 {
+    position == 0
+  } else {
+    position > 0 and ids[position - 1] == @blocks[block][at - 1]
+  }
+
+  claim if position < ids.size {
+    if at < @blocks[block].size {
+      ids[position] == @blocks[block][at]
+    } else {
+      block + 1 < @blocks.size and ids[position] == @blocks[block + 1][0]
+    }
+  }
+
+  proof if block < @blocks.size { blocks_split(@blocks, block) }
+  proof if block + 1 < @blocks.size { blocks_split(@blocks, block + 1) }
+  Gap { block, at }
 }
 
 pub fn Index.before(self, gap: Gap) -> LeafId? {
+  proved require @is_gap(gap)
+  claim result == @ids().get(@position(gap) - 1)
+
+  proof if gap.at > 0 { blocks_split(@blocks, gap.block) }
   if gap.at == 0 { none } else { @blocks[gap.block][gap.at - 1] }
 }
 
 pub fn Index.after(self, gap: Gap) -> LeafId? {
+  proved require @is_gap(gap)
+  claim result == @ids().get(@position(gap))
+
   if @before(gap) is some(id) { @next(id) } else { @first() }
 }
 
-pub fn Index.first(self) -> LeafId? { (try @blocks.first()).first() }
-pub fn Index.last(self) -> LeafId? { (try @blocks.last()).last() }
-pub fn Index.next(self, id: LeafId) -> LeafId? { @links[id].next }
-pub fn Index.previous(self, id: LeafId) -> LeafId? { @links[id].previous }
+pub fn Index.first(self) -> LeafId? {
+  claim result == @ids().first()
+
+  proof if @blocks.size > 0 { blocks_split(@blocks, 0) }
+  (try @blocks.first()).first()
+}
+
+pub fn Index.last(self) -> LeafId? {
+  claim result == @ids().last()
+
+  proof if @blocks.size > 0 { blocks_split(@blocks, @blocks.size - 1) }
+  (try @blocks.last()).last()
+}
+
+pub fn Index.next(self, id: LeafId) -> LeafId? {
+  proved require @ids().has(id)
+  claim every at, each in @ids() {
+    if each == id { result == @ids().get(at + 1) }
+  }
+
+  @links[id].next
+}
+
+pub fn Index.previous(self, id: LeafId) -> LeafId? {
+  proved require @ids().has(id)
+  claim every at, each in @ids() {
+    if each == id { result == @ids().get(at - 1) }
+  }
+
+  @links[id].previous
+}
 
 // Returns the new id, which is one that was removed or else the next unused number.
 pub fn Index.insert(edit self, gap: Gap) -> LeafId {
+  spec ids = (old self).ids()
+  spec position = (old self).position(gap)
+
+  proved require @is_gap(gap)
+  claim @ids() == ids[..position] + [result] + ids[position..] and not ids.has(result)
+  claim result <= (old self).id_count() and @id_count() == max((old self).id_count(), result + 1)
+
   link = Link { previous: @before(gap), next: @after(gap) }
   id = @vacant.pop() else @links.size
   if id == @links.size { @links.push(link) } else { @links[id] = link }
   if link.previous is some(previous) { @links[previous].next = id }
   if link.next is some(next) { @links[next].previous = id }
-
-  if @blocks.is_empty() { @blocks.push([]) }
-  @blocks[gap.block].insert(gap.at, id)
-  if @blocks[gap.block].size > max_block_size {
-    later = @blocks[gap.block].split_off(max_block_size / 2)
-    @blocks.insert(gap.block + 1, later)
-  }
-
+  insert_id(edit @blocks, gap, id)
   id
 }
 
-pub fn Index.remove_before(edit self, gap: Gap) {
-  id = @blocks[gap.block].remove(gap.at - 1)
-  if @blocks[gap.block].is_empty() { @blocks.remove(gap.block) }
+fn insert_id(edit blocks: List<List<LeafId>>, gap: Gap, id: LeafId) {
+  spec ids = joined(old blocks)
+  spec position = position_in(old blocks, gap)
 
+  proved require is_gap_in(blocks, gap) and every block in blocks { block.size > 0 }
+  claim joined(blocks) == ids[..position] + [id] + ids[position..]
+  claim every block in blocks { block.size > 0 }
+
+  if blocks.is_empty() { blocks.push([]) }
+  proof blocks_split(blocks, gap.block)
+  blocks[gap.block].insert(gap.at, id)
+  proof blocks_split(blocks, gap.block)
+  prove joined(blocks) == ids[..position] + [id] + ids[position..]
+  if blocks[gap.block].size > max_block_size {
+    later = blocks[gap.block].split_off(max_block_size / 2)
+    blocks.insert(gap.block + 1, later)
+    proof blocks_split(blocks, gap.block)
+    proof blocks_split(blocks, gap.block + 1)
+  }
+}
+
+pub fn Index.remove_before(edit self, gap: Gap) {
+  spec ids = (old self).ids()
+  spec position = (old self).position(gap)
+
+  proved require @is_gap(gap) and position > 0
+  claim @ids() == ids[..position - 1] + ids[position..] and @id_count() == (old self).id_count()
+
+  id = remove_id(edit @blocks, gap)
   link = @links[id]
   if link.previous is some(previous) { @links[previous].next = link.next }
   if link.next is some(next) { @links[next].previous = link.previous }
   @vacant.push(id)
 }
 
-pub spec fn Index.ids(self) -> List<LeafId> { @blocks.flatten() }
+fn remove_id(edit blocks: List<List<LeafId>>, gap: Gap) -> LeafId {
+  spec ids = joined(old blocks)
+  spec position = position_in(old blocks, gap)
 
-// Each id is either listed once or vacant, and the links follow the blocks.
-pub spec fn Index.is_valid(self, id_count: Size) -> Bool {
-  ids = @ids()
-  @links.size == id_count
-    and (ids + @vacant).sorted() == range_list(0, id_count)
-    and (every block in @blocks { block.size > 0 })
-    and every at, id in ids {
-      @previous(id) == ids.get(at - 1) and @next(id) == ids.get(at + 1)
-    }
+  proved require is_gap_in(blocks, gap)
+    and position > 0
+    and every block in blocks { block.size > 0 }
+  claim joined(blocks) == ids[..position - 1] + ids[position..] and result == ids[position - 1]
+  claim every block in blocks { block.size > 0 }
+
+  proof blocks_split(blocks, gap.block)
+  id = blocks[gap.block].remove(gap.at - 1)
+  proof blocks_split(blocks, gap.block)
+  if blocks[gap.block].is_empty() { blocks.remove(gap.block) }
+  id
 }
+
+// For claims.
+
+// The ids, in order.
+pub spec fn Index.ids(self) -> List<LeafId> { joined(@blocks) }
+
+// Every id that has been given out is below this.
+pub spec fn Index.id_count(self) -> Int { @links.size }
+
+pub spec fn Index.is_gap(self, gap: Gap) -> Bool { is_gap_in(@blocks, gap) }
+
+// The number of ids before a gap.
+pub spec fn Index.position(self, gap: Gap) -> Int { position_in(@blocks, gap) }

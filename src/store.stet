@@ -220,7 +220,7 @@ pub spec fn Store.entries_of(self, id: LeafId) -> List<Entry<V>> {
 pub spec fn Store.is_valid(self, key_columns: [Column]) -> Bool {
   ids = @index.ids()
   key_columns.size == @columns.size > 0
-    and @index.is_valid(@leaves.size)
+    and @index.id_count() == @leaves.size
     and (every id, each in @leaves {
       each.is_valid(@columns.size) and (each.size() > 0) == ids.has(id)
     })

@@ -1,0 +1,48 @@
+// The blocks, seen as one list of ids.
+part of index
+
+spec fn joined(blocks: [List<LeafId>]) -> List<LeafId> {
+  opaque
+
+  claim every block in blocks {
+    every id in block { result.has(id) }
+  }
+
+  blocks.flat_map(block => block)
+}
+
+spec fn is_gap_in(blocks: [List<LeafId>], gap: Gap) -> Bool {
+  if gap.at == 0 {
+    gap.block == 0
+  } else {
+    gap.block < blocks.size and gap.at <= blocks[gap.block].size
+  }
+}
+
+spec fn position_in(blocks: [List<LeafId>], gap: Gap) -> Int {
+  opaque
+
+  claim 0 <= result <= joined(blocks).size
+
+  if gap.at == 0 or not is_gap_in(blocks, gap) { return 0 }
+  blocks_split(blocks, gap.block)
+  joined(blocks[..gap.block]).size + gap.at
+}
+
+proof fn blocks_split(blocks: [List<LeafId>], at: Int) {
+  require 0 <= at < blocks.size
+  claim joined(blocks) == joined(blocks[..at]) + blocks[at] + joined(blocks[at + 1..])
+  claim joined(blocks[..at + 1]) == joined(blocks[..at]) + blocks[at]
+}
+
+spec fn are_linked(ids: [LeafId], links: [Link]) -> Bool {
+  every at, id in ids {
+    id < links.size and links[id].previous == ids.get(at - 1) and links[id].next == ids.get(at + 1)
+  }
+}
+
+pub spec fn are_distinct(ids: [LeafId]) -> Bool {
+  every j in 0..ids.size {
+    every i in 0..j { ids[i] != ids[j] }
+  }
+}
