@@ -117,7 +117,7 @@ fn Cursor.count_passed(self, id: LeafId, target: Target, levels: [Level]) -> Siz
     )
   }
 
-  first_failing(@at, size, at => {
+  first_failing(@at, size, proof_only(@at), at => {
     code = here.code(slot_of(at, size, @direction), last)
     @decide(last, code, target, levels) else (target.aim is :beyond)
   })
@@ -127,9 +127,19 @@ fn Cursor.count_passed(self, id: LeafId, target: Target, levels: [Level]) -> Siz
 fn Cursor.count_whole_keys_passed(self, here: Leaf<V>, target: Target, levels: [Level]) -> Size {
   size = here.size()
   if @at > 0 {
-    gallop(@at, size, at => @is_passed(here, slot_of(at, size, @direction), target, levels))
+    gallop(
+      @at,
+      size,
+      proof_only(@at),
+      at => @is_passed(here, slot_of(at, size, @direction), target, levels),
+    )
   } else {
-    first_failing(0, size, at => @is_passed(here, slot_of(at, size, @direction), target, levels))
+    first_failing(
+      0,
+      size,
+      proof_only(0),
+      at => @is_passed(here, slot_of(at, size, @direction), target, levels),
+    )
   }
 }
 

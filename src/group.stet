@@ -28,7 +28,12 @@ inline fn Zoning.is_within(self, code: Code, zone: Zone) -> Bool {
 
 // The value can't be in a zone before `earliest`.
 inline fn Zoning.zone_of(self, code: Code, earliest: Zone) -> Zone {
-  gap = 2 * gallop(earliest / 2, @spans.size, span => not @is_within(code, 2 * span + 1))
+  gap = 2 * gallop(
+    earliest / 2,
+    @spans.size,
+    proof_only(earliest / 2),
+    span => not @is_within(code, 2 * span + 1),
+  )
   if gap == @last_zone() or @is_within(code, gap) { gap } else { gap + 1 }
 }
 
@@ -71,11 +76,19 @@ pub inline fn Crossing.cross<V: Owned>(
     @leap(
       last_zone,
       (at, earliest) => zoning.zone_of(code_at(here, zoning, at), earliest),
-      (at, zone) => gallop(at + 1, end, n => zoning.is_within(code_at(here, zoning, n), zone)),
+      (at, zone) => gallop(
+        at + 1,
+        end,
+        unproved(),
+        n => zoning.is_within(code_at(here, zoning, n), zone),
+      ),
       take_run,
     )
   }
 }
+
+// A placeholder for a search's answer, until this module is proved.
+fn unproved() -> ProofOnly<Int> { proof_only(0) }
 
 inline fn code_at<V: Owned>(here: Leaf<V>, zoning: Zoning, at: Int) -> Code {
   here.code(slot_of(at, here.size(), zoning.direction), zoning.column)
@@ -127,7 +140,11 @@ inline fn Crossing.leap_by_table(
 
       near = min(at + short_jump, end)
       while next < near and zone_at(next) == zone { next += 1 }
-      if next < near { next } else { first_failing(next, end, n => zone_at(n) == zone) }
+      if next < near {
+        next
+      } else {
+        first_failing(next, end, unproved(), n => zone_at(n) == zone)
+      }
     },
     take_run,
   )

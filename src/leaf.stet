@@ -1,9 +1,19 @@
 // A short run of a map's entries, in key order. Here a key is a code for each column.
+part proofs/leaf
+
 import ./dictionary { Code, Dictionary }
+import ./ranks
 import ./search { first_failing }
 
 // An entry's position in its leaf is its slot.
-pub type Leaf<V: Owned> { pub readonly keys: Keys, pub values: List<V> = [], room: Size = 0 }
+pub type Leaf<V: Owned> {
+  pub readonly keys: Keys,
+  pub readonly values: List<V> = [],
+  room: Size = 0,
+  pub readonly rows: ProofOnly<List<List<Code>>> = proof_only([]),  // Each slot's whole key.
+}
+  claim @values.size == @rows.size <= max_size + 1 and @room <= 2 * max_size
+  claim @keys.width() > 0 and are_of_width(@rows, @keys.width()) and @keys.hold(@rows)
 
 // If the keys differ only in the low 16 bits of their last code, a leaf is narrow, and stores the
 // rest once, as their stem. A wide leaf has each whole key in turn.
@@ -12,6 +22,7 @@ pub type Keys = narrow(stem: List<Code>, offsets: List<u16>) | wide(width: Size,
 // A leaf is split when it has more entries than this. A put moves half of them, on average.
 const max_narrow_size = 512
 const max_wide_size = 128
+pub const max_size = max_narrow_size
 
 // A narrow leaf with fewer entries than this isn't worth keeping narrow.
 const min_narrow_size = 32
@@ -20,19 +31,39 @@ const min_narrow_size = 32
 const max_growth = 32
 
 // An empty leaf, for keys like this one.
-pub fn Leaf.new(key: [Code]) -> Leaf<V> { Leaf { keys: :narrow(stem: stem_of(key), offsets: []) } }
+pub fn Leaf.new(key: [Code]) -> Leaf<V> {
+  proved require key.size > 0
+  claim result.rows.size == 0 and result.width() == key.size
+
+  Leaf { keys: :narrow(stem: stem_of(key), offsets: []) }
+}
 
 fn stem_of(key: [Code]) -> List<Code> {
+  proved require key.size > 0
+  claim is_stem(result) and share_stem(result, key)
+
   var stem = copy key
   stem[key.size - 1] = base_of(key[key.size - 1])
   stem
 }
 
-inline fn base_of(code: Code) -> Code { code & ~0xffff }
+inline fn base_of(code: Code) -> Code {
+  claim result == code - code.floor_mod(1 << 16)
 
-inline fn offset_of(key: [Code]) -> u16 { u16(key[key.size - 1] & 0xffff) }
+  code & ~0xffff
+}
+
+inline fn offset_of(key: [Code]) -> u16 {
+  proved require key.size > 0
+  claim result == key[key.size - 1].floor_mod(1 << 16)
+
+  u16(key[key.size - 1] & 0xffff)
+}
 
 inline fn have_same_stem(a: [Code], b: [Code]) -> Bool {
+  proved require a.size == b.size > 0
+  claim result == share_stem(a, b)
+
   last = a.size - 1
   for column in 0..last {
     if a[column] != b[column] { return false }
@@ -43,6 +74,8 @@ inline fn have_same_stem(a: [Code], b: [Code]) -> Bool {
 
 // The same for all keys that have one stem, and for the stem itself.
 pub inline fn stem_hash(key: [Code]) -> u64 {
+  proved require key.size > 0
+
   var hash = mixed(u64.wrap(key[key.size - 1] >> 16))
   for code in key[..key.size - 1] { hash = mixed(hash +% u64.wrap(code)) }
   hash
@@ -56,6 +89,10 @@ inline fn mixed(number: u64) -> u64 {
 pub inline fn Leaf.size(self) -> Size { @values.size }
 
 pub inline fn Leaf.code(self, slot: Int, column: Int) -> Code {
+  proved require 0 <= slot < @size() and 0 <= column < @width()
+  claim result == @rows[slot][column]
+
+  proof if @keys is :wide(width, _) { rows_split(@rows, width, slot) }
   match @keys {
     :narrow(stem, offsets) => if column == stem.size - 1 {
       stem[column] + offsets[slot]
@@ -66,7 +103,11 @@ pub inline fn Leaf.code(self, slot: Int, column: Int) -> Code {
   }
 }
 
+pub inline fn Leaf.value_at(self, slot: Size) -> edit V { @values[slot] }
+
 pub inline fn Leaf.has_stem_of(self, key: [Code]) -> Bool {
+  proved require key.size == @width()
+
   @keys is :narrow(stem, _) and have_same_stem(stem, key)
 }
 
@@ -83,6 +124,9 @@ pub inline fn Leaf.prefetch_entry(self, slot: Int) {
 
 // Whether two slots' keys are the same in their first `count` columns.
 pub inline fn Leaf.agree(self, a: Int, b: Int, count: Size) -> Bool {
+  proved require 0 <= a < @size() and 0 <= b < @size() and count <= @width()
+  claim result == (count <= first_difference(@rows[a], @rows[b]))
+
   for column in 0..count {
     if @code(a, column) != @code(b, column) { return false }
   }
@@ -94,12 +138,19 @@ pub inline fn Leaf.agree(self, a: Int, b: Int, count: Size) -> Bool {
 pub fn Leaf.takes_any_key(self) -> Bool { @keys is :wide(_, _) or @size() < min_narrow_size }
 
 pub fn Leaf.is_overfull(self) -> Bool {
+  claim if result { @size() > 1 } else { @size() <= max_size }
+
   @size() > if @keys is :wide(_, _) { max_wide_size } else { max_narrow_size }
 }
 
 // Returns -1 if a slot's key comes before this one, 0 if they're the same, and otherwise 1.
 pub inline fn Leaf.compare(self, slot: Int, key: [Code], columns: [Dictionary]) -> Int {
+  proved require 0 <= slot < @size() and are_known(@rows[slot], columns) and are_known(key, columns)
+  claim result == key_order(@rows[slot], key, columns)
+
   for column, code in key {
+    invariant column <= first_difference(@rows[slot], key)
+
     stored = @code(slot, column)
     if stored != code {
       return if columns[column].precedes(stored, code) { -1 } else { 1 }
@@ -111,24 +162,52 @@ pub inline fn Leaf.compare(self, slot: Int, key: [Code], columns: [Dictionary]) 
 
 // Returns the slot that a key has or would have, and whether it's there.
 pub fn Leaf.search(self, key: [Code], columns: [Dictionary]) -> (Size, Bool) {
+  proved require @size() > 0 and can_place(@rows, key, columns)
+  claim is_place(@rows, result.0, result.1, key, columns)
+
   if @search_stem(key, columns) is some(found) { return found }
 
   // A comparison may have to wait for a rank or a text. So the search narrows to an eighth of the
   // leaf and then to a slot, and fetches all that a stage may need before it starts.
   (size, step) = (@size(), @size() / 8 + 1)
-  column = first_failing(0, key.size - 1, at => size > 0 and @agree(0, size - 1, at + 1))
+  spec found = slot_for(@rows, key, columns)
+  spec varying = if size > 0 {
+    min(first_difference(@rows[0], @rows[size - 1]), key.size - 1)
+  } else {
+    0
+  }
+
+  column = first_failing(
+    0,
+    key.size - 1,
+    proof_only(varying),
+    at => size > 0 and @agree(0, size - 1, at + 1),
+  )
   columns[column].prefetch_for(key[column], size / step, n => @code((n + 1) * step - 1, column))
-  start = step * first_failing(0, size / step, n => @compare((n + 1) * step - 1, key, columns) < 0)
+  start = step * first_failing(
+    0,
+    size / step,
+    proof_only(found / step),
+    n => @compare((n + 1) * step - 1, key, columns) < 0,
+  )
 
   end = min(start + step - 1, size)
   columns[column].prefetch_for(key[column], end - start, n => @code(start + n, column))
-  slot = first_failing(start, end, at => @compare(at, key, columns) < 0)
+  slot = first_failing(start, end, proof_only(found), at => @compare(at, key, columns) < 0)
   (slot, slot < size and @compare(slot, key, columns) == 0)
 }
 
 // Returns a key's slot, if it's here. This only tests codes for equality, so it needs no
 // dictionary.
 pub fn Leaf.find(self, key: [Code]) -> Size? {
+  proved require key.size == @width()
+  claim if result is some(slot) {
+    slot < @size() and @rows[slot] == key
+  } else {
+    not @rows.has(key)
+  }
+
+  proof @stems_decide(key)
   match @keys {
     :narrow(stem, offsets) => if have_same_stem(stem, key) {
       Size.of(find_offset(offsets, offset_of(key)))
@@ -137,6 +216,9 @@ pub fn Leaf.find(self, key: [Code]) -> Size? {
     }
     :wide(width, codes) => {
       for slot in 0..@size() {
+        invariant every earlier in 0..slot { @rows[earlier] != key }
+
+        proof rows_split(@rows, width, slot)
         at = slot * width
         if (codes[at] == key[0]) & (codes[at + width - 1] == key[width - 1])
             and codes[at..at + width] == key {
@@ -151,9 +233,14 @@ pub fn Leaf.find(self, key: [Code]) -> Size? {
 
 // Like `search`, but returns none unless this is a narrow leaf of the key's stem.
 pub inline fn Leaf.search_stem(self, key: [Code], columns: [Dictionary]) -> (Size, Bool)? {
+  proved require @size() > 0 and can_place(@rows, key, columns)
+  claim if result is some(found) { is_place(@rows, found.0, found.1, key, columns) }
+
   :narrow(stem, offsets) = @keys else return none
   if not have_same_stem(stem, key) { return none }
   last = key.size - 1
+  proof @stems_decide(key)
+  proof @last_codes_decide(key, columns)
   slot = columns[last].count_before(key[last], stem[last], offsets)
   (slot, slot < offsets.size and offsets[slot] == offset_of(key))
 }
@@ -162,6 +249,17 @@ pub inline fn Leaf.search_stem(self, key: [Code], columns: [Dictionary]) -> (Siz
 pub type Sighting = at(Size) | absent | unknown
 
 pub inline fn Leaf.look_for(self, key: [Code], columns: [Dictionary]) -> Sighting {
+  proved require key.size == @width() and are_known(key, columns)
+  proved require every row in @rows { are_known(row, columns) }
+  claim if result is :at(slot) { slot < @size() and @rows[slot] == key }
+  claim if result is :absent {
+    @size() > 0
+      and not @rows.has(key)
+      and key_order(@rows[0], key, columns) < 0 < key_order(@rows[@size() - 1], key, columns)
+  }
+
+  proof @stems_decide(key)
+  proof @last_codes_decide(key, columns)
   :narrow(stem, offsets) = @keys else return :unknown
   @values.prefetch(offsets.size / 2)
   slot = find_offset(offsets, offset_of(key))
@@ -177,27 +275,58 @@ pub inline fn Leaf.look_for(self, key: [Code], columns: [Dictionary]) -> Sightin
 // Returns -1 if it isn't there. Reading every offset is quicker than a binary search, which waits
 // for one cache line after another.
 simd fn find_offset(offsets: [u16], wanted: u16) -> Int {
+  proved require offsets.size <= max_size + 1
+  claim if result == -1 {
+    not offsets.has(wanted)
+  } else {
+    0 <= result < offsets.size and offsets[result] == wanted
+  }
+
   if offsets.size < 16 { return offsets.find(wanted) else -1 }
 
   // Each lane has 1 more than the slot of its match, or else 0.
   var found = [u16(0); 16]
   for block in 0..offsets.size.ceil_div(16) {
+    invariant every lane in found {
+      lane == 0 or (lane <= offsets.size and offsets[lane - 1] == wanted)
+    }
+
+    invariant (any lane in found { lane > 0 })
+      or every at in 0..min(block * 16, offsets.size) { offsets[at] != wanted }
+
     start = min(block * 16, offsets.size - 16)
+    spec before = found
     lanes = offsets[start..start + 16]
     first = u16(start + 1)
     for k in 0..16 {
+      invariant every n in 0..16 {
+        found[n] == if n < k and offsets[start + n] == wanted { start + 1 + n } else { before[n] }
+      }
+
       found[k] = if lanes[k] == wanted { first +% u16(k) } else { found[k] }
     }
   }
 
   var highest: u16 = 0
-  for k in 0..16 { highest = max(highest, found[k]) }
+  for k in 0..16 {
+    invariant (highest == 0 or found.has(highest)) and every n in 0..k { found[n] <= highest }
+
+    highest = max(highest, found[k])
+  }
+
   Int(highest) - 1
 }
 
 pub inline fn Leaf.insert(edit self, slot: Size, key: [Code], take value: V) {
+  proved require slot <= @size() <= max_size and key.size == @width()
+  claim @rows == (old @rows)[..slot] + [key] + (old @rows)[slot..]
+    and @width() == (old self).width()
+  claim identical(@values, (old @values)[..slot] + [old value] + (old @values)[slot..])
+
   if @keys is :narrow(stem, _) and not have_same_stem(stem, key) { @widen(key.size) }
   if @size() == @room { @make_room() }
+  proof rows_cut(@rows, key.size, slot)
+  proof rows_join(@rows[..slot], [key], @rows[slot..])
   match edit @keys {
     :narrow(_, offsets) => offsets.insert(slot, offset_of(key))
     :wide(width, codes) => {
@@ -209,15 +338,24 @@ pub inline fn Leaf.insert(edit self, slot: Size, key: [Code], take value: V) {
   }
 
   @values.insert(slot, value)
+  @rows = proof_only(@rows[..slot] + [key] + @rows[slot..])
 }
 
 pub fn Leaf.remove(edit self, slot: Size) -> V {
+  proved require slot < @size()
+  claim @rows == (old @rows).without(slot) and @width() == (old self).width()
+  claim identical(@values, (old @values).without(slot)) and identical(result, (old @values)[slot])
+
+  proof rows_cut(@rows, @width(), slot)
+  proof rows_cut(@rows, @width(), slot + 1)
+  proof rows_join(@rows[..slot], [], @rows[slot + 1..])
   match edit @keys {
     :narrow(_, offsets) => offsets.remove(slot)
     :wide(width, codes) => codes.remove_range(slot * width, (slot + 1) * width)
   }
 
   value = @values.remove(slot)
+  @rows = proof_only(@rows.without(slot))
   if @size() < @room / 4 { @trim() }
   value
 }
@@ -225,16 +363,26 @@ pub fn Leaf.remove(edit self, slot: Size) -> V {
 // Moves the later entries to a new leaf, and returns it. A wide leaf is cut between two stems if it
 // can be, so that a long run of one stem ends up in a narrow leaf.
 pub fn Leaf.split(edit self) -> Leaf<V> {
+  proved require @size() > 1
+  claim 0 < @size() < (old self).size() and @width() == result.width() == (old self).width()
+  claim @rows == (old @rows)[..@size()] and result.rows == (old @rows)[@size()..]
+  claim identical(@values, (old @values)[..@size()])
+    and identical(result.values, (old @values)[@size()..])
+
+  spec rows = @rows
   var slot = @size() / 2
+  proof rows_cut(rows, @width(), rows.size)
   keys: Keys = match edit @keys {
     :narrow(stem, offsets) => :narrow(stem: stem, offsets: offsets.split_off(slot))
     :wide(width, codes) => {
       slot = new_stem_near(slot, width, codes) else slot
+      proof rows_cut(rows, width, slot)
       :wide(width: width, codes: codes.split_off(slot * width))
     }
   }
 
-  var later = Leaf { keys, values: @values.split_off(slot) }
+  var later = Leaf { keys, values: @values.split_off(slot), rows: proof_only(rows[slot..]) }
+  @rows = proof_only(rows[..slot])
   @trim()
   later.trim()
   later
@@ -242,6 +390,9 @@ pub fn Leaf.split(edit self) -> Leaf<V> {
 
 // The nearest slot whose stem differs from the one before it.
 fn new_stem_near(middle: Size, width: Size, codes: [Code]) -> Size? {
+  proved require width > 0 and 2 * middle * width <= codes.size
+  claim if result is some(slot) { 0 < slot < 2 * middle }
+
   for distance in 0..middle {
     for slot in [middle - distance, middle + distance] {
       if not have_same_stem(codes.chunk(slot - 1, width), codes.chunk(slot, width)) { return slot }
@@ -252,16 +403,30 @@ fn new_stem_near(middle: Size, width: Size, codes: [Code]) -> Size? {
 }
 
 fn Leaf.widen(edit self, width: Size) {
+  proved require width == @width() and @keys is :narrow(_, _)
+  claim @keys is :wide(_, _) and @is_same_as(old self)
+
   var codes = List<Code>()
+  prove width <= 1 << 48
   codes.reserve_exact(@room * width)
   for slot in 0..@size() {
-    for column in 0..width { codes.push(@code(slot, column)) }
+    invariant codes == joined(@rows[..slot])
+
+    for column in 0..width {
+      invariant codes == joined(@rows[..slot]) + @rows[slot][..column]
+
+      codes.push(@code(slot, column))
+    }
+
+    proof rows_join(@rows[..slot], [@rows[slot]], [])
   }
 
   @keys = :wide(width: width, codes: codes)
 }
 
 fn Leaf.make_room(edit self) {
+  claim @is_same_as(old self) and @keys == old @keys
+
   more = @size().clamp(4, max_growth)
   match edit @keys {
     :narrow(_, offsets) => offsets.reserve_exact(more)
@@ -274,13 +439,9 @@ fn Leaf.make_room(edit self) {
 
 // Frees the spare room, and makes the leaf narrow if it can be.
 fn Leaf.trim(edit self) {
-  if @keys is :wide(width, codes) and @size() > 0 {
-    keys = codes.chunks(width).list()
-    if keys.all(key => have_same_stem(keys[0], key)) {
-      @keys = :narrow(stem: stem_of(keys[0]), offsets: keys.map(key => offset_of(key)))
-    }
-  }
+  claim @is_same_as(old self)
 
+  if @narrowed_keys() is some(keys) { @keys = keys }
   match edit @keys {
     :narrow(_, offsets) => offsets.shrink_to_fit()
     :wide(_, codes) => codes.shrink_to_fit()
@@ -290,11 +451,81 @@ fn Leaf.trim(edit self) {
   @room = @size()
 }
 
-// There's a key of this many codes for each value.
-pub spec fn Leaf.is_valid(self, key_size: Size) -> Bool {
-  @size() <= @room <= 2 * max_narrow_size and match @keys {
-    :narrow(stem, offsets) =>
-      stem.size == key_size and stem == stem_of(stem) and offsets.size == @size()
-    :wide(width, codes) => width == key_size and codes.size == width * @size()
+// Returns none unless the leaf is wide, and its keys have one stem.
+fn Leaf.narrowed_keys(self) -> Keys? {
+  claim if result is some(keys) { keys.width() == @width() and keys.hold(@rows) }
+
+  :wide(width, codes) = @keys else return none
+  if @size() == 0 { return none }
+  proof rows_split(@rows, width, 0)
+  stem = stem_of(codes[..width])
+  var offsets = List<u16>()
+  for slot in 0..@size() {
+    invariant are_offsets(offsets, stem, @rows[..slot])
+
+    proof rows_split(@rows, width, slot)
+    key = codes.chunk(slot, width)
+    if not have_same_stem(stem, key) { return none }
+    offsets.push(offset_of(key))
+  }
+
+  :narrow(stem: stem, offsets: offsets)
+}
+
+// For claims.
+
+// The number of codes in each key.
+pub spec fn Leaf.width(self) -> Int { @keys.width() }
+
+pub spec fn are_known(key: [Code], columns: [Dictionary]) -> Bool {
+  key.size == columns.size and every at, values in columns { values.knows(key[at]) }
+}
+
+// The first column in which two keys differ, or else their size.
+pub spec fn first_difference<T: Exact + Equal>(a: [T], b: [T]) -> Int {
+  opaque
+
+  claim 0 <= result <= min(a.size, b.size)
+  claim every at in 0..result { a[at] == b[at] }
+  claim result == min(a.size, b.size) or a[result] != b[result]
+
+  range_list(0, min(a.size, b.size)).find_where(at => a[at] != b[at]) else min(a.size, b.size)
+}
+
+// What `Leaf.compare` returns.
+pub spec fn key_order(a: [Code], b: [Code], columns: [Dictionary]) -> Int {
+  opaque
+
+  claim -1 <= result <= 1
+  claim if a.size == b.size == columns.size { (result == 0) == (a == b) }
+
+  at = first_difference(a, b)
+  if at >= min(columns.size, min(a.size, b.size)) { return 0 }
+  if columns[at].place(a[at]) < columns[at].place(b[at]) { -1 } else { 1 }
+}
+
+// Whether the rows and the key are known, and the rows that come before the key are first.
+pub spec fn can_place(rows: [List<Code>], key: [Code], columns: [Dictionary]) -> Bool {
+  slot = slot_for(rows, key, columns)
+  are_known(key, columns)
+    and (every row in rows { are_known(row, columns) })
+    and is_place(rows, slot, rows.get(slot) == key, key, columns)
+}
+
+pub spec fn slot_for(rows: [List<Code>], key: [Code], columns: [Dictionary]) -> Int {
+  rows.find_where(row => key_order(row, key, columns) >= 0) else rows.size
+}
+
+// Whether a key belongs in this slot, and is already there if the slot `is_taken`.
+pub spec fn is_place(
+  rows: [List<Code>],
+  slot: Int,
+  is_taken: Bool,
+  key: [Code],
+  columns: [Dictionary],
+) -> Bool {
+  0 <= slot <= rows.size - Int(is_taken) and every at, row in rows {
+    key_order(row, key, columns)
+      == if at < slot { -1 } else if at == slot and is_taken { 0 } else { 1 }
   }
 }

@@ -146,7 +146,12 @@ fn Scan.enter_group(edit self, id: LeafId, here: Leaf<V>) -> Bool {
   @group_end = if here.keys is :narrow(_, _) {
     size
   } else {
-    gallop(@cursor.at + 1, size, at => here.agree(slot, slot_of(at, size, direction), last))
+    gallop(
+      @cursor.at + 1,
+      size,
+      proof_only(@cursor.at + 1),
+      at => here.agree(slot, slot_of(at, size, direction), last),
+    )
   }
 
   true

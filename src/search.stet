@@ -1,24 +1,54 @@
-// Searches over a range of numbers, of which those that pass a test come first.
+// Searches over a range of numbers, of which those that pass a test come first. For the proof, the
+// caller says what the answer will be.
+//
+// A function with claims has to be right for whatever its closure captures. So the searches have
+// none, and each caller's proof follows them.
 
 // A binary search, which returns `end` if they all pass.
-pub inline fn first_failing(start: Int, end: Int, passes: fn(Int) -> Bool) -> Int {
-  var at = start, count = end - start
-  while count > 0 {
-    half = count >> 1
-    at = if passes(at + half) { at + count - half } else { at }
-    count = half
-  }
-
-  at
+pub inline fn first_failing(
+  start: Int,
+  end: Int,
+  answer: ProofOnly<Int>,
+  passes: fn(Int) -> Bool,
+) -> Int {
+  var range = Range.new(start, end, answer)
+  while range.count > 0 { range.halve(passes(range.middle())) }
+  range.at
 }
 
 // The same, but quicker when the answer is near the start.
-pub inline fn gallop(start: Int, end: Int, passes: fn(Int) -> Bool) -> Int {
+pub inline fn gallop(start: Int, end: Int, answer: ProofOnly<Int>, passes: fn(Int) -> Bool) -> Int {
   var at = start, step = 1
   while at + step <= end and passes(at + step - 1) {
     at += step
     step *= 2
   }
 
-  first_failing(at, min(at + step - 1, end), n => passes(n))
+  first_failing(at, min(at + step - 1, end), answer, n => passes(n))
+}
+
+// The part of a range that's left to search, which always has the answer.
+type Range {
+  at: Int,
+  count: Int,
+  start: ProofOnly<Int>,
+  answer: ProofOnly<Int>,
+  end: ProofOnly<Int>,
+}
+  claim 0 <= @start <= @at <= @answer <= @at + @count <= @end <= 1 << 56
+
+inline fn Range.new(start: Int, end: Int, answer: ProofOnly<Int>) -> Range {
+  proved require 0 <= start <= answer <= end <= 1 << 56
+
+  Range { at: start, count: end - start, start: proof_only(start), answer, end: proof_only(end) }
+}
+
+inline fn Range.middle(self) -> Int { @at + (@count >> 1) }
+
+inline fn Range.halve(edit self, does_middle_pass: Bool) {
+  proved require @count > 0 and does_middle_pass == (@middle() < @answer)
+
+  half = @count >> 1
+  @at = if does_middle_pass { @at + @count - half } else { @at }
+  @count = half
 }

@@ -25,7 +25,7 @@ pub fn Store.new(key_columns: [Column]) -> Store<V> {
 
 pub fn Store.get(self, key: [Value]) -> edit V? {
   place = try with_codes(key.size, (edit codes) => @find(key, edit codes))
-  @leaves[place.leaf].values[place.slot]
+  @leaves[place.leaf].value_at(place.slot)
 }
 
 pub fn Store.put(edit self, key: [Value], take value: V) -> V? {
@@ -38,7 +38,7 @@ pub fn Store.put(edit self, key: [Value], take value: V) -> V? {
   place = @guess_place(codes) else @make_place(codes)
   if place.is_taken {
     @release(codes)
-    return replace(edit @leaves[place.leaf].values[place.slot], value)
+    return replace(edit @leaves[place.leaf].value_at(place.slot), value)
   }
 
   @leaves[place.leaf].insert(place.slot, codes, value)
@@ -222,7 +222,7 @@ pub spec fn Store.is_valid(self, key_columns: [Column]) -> Bool {
   key_columns.size == @columns.size > 0
     and @index.id_count() == @leaves.size
     and (every id, each in @leaves {
-      each.is_valid(@columns.size) and (each.size() > 0) == ids.has(id)
+      each.width() == @columns.size and (each.size() > 0) == ids.has(id)
     })
     and @stems.is_valid(@leaves.size)
     and @size == @entries().size
