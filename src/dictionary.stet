@@ -57,14 +57,7 @@ pub inline fn Dictionary.code_of(self, value: Value) -> Code? {
 // Counts one more key that has this value, and returns its code.
 pub inline fn Dictionary.acquire(edit self, value: Value) -> Code {
   proved require @column.can_hold(value)
-  claim @stands_for(result, value) and @column == old @column
-  claim every other: Value {
-    is_own_code(other) or @uses_of(other) == (old self).uses_of(other) + Int(other == value)
-  }
-
-  claim every code: Code {
-    if (old self).knows(code) { @stands_for(code, (old self).value_of(code)) }
-  }
+  claim @stands_for(result, value) and @has_gained(old self, value)
 
   if value is :int(number) and number >= first_number { return number }
   position = @uses.position(value) else @list(value)
@@ -77,16 +70,7 @@ pub inline fn Dictionary.release(edit self, code: Code) {
   spec value = (old self).value_of(code)
 
   proved require @knows(code) and (is_own_code(value) or @uses_of(value) > 0)
-  claim @column == old @column
-  claim every other: Value {
-    is_own_code(other) or @uses_of(other) == (old self).uses_of(other) - Int(other == value)
-  }
-
-  claim every other: Code {
-    if (old self).knows(other) and (other != code or is_own_code(value) or @uses_of(value) > 0) {
-      @stands_for(other, (old self).value_of(other))
-    }
-  }
+  claim @has_lost(old self, value)
 
   if code >= first_number { return }
   edit count = @uses.value_at(code - first_listed)
@@ -341,4 +325,29 @@ pub proof fn Dictionary.codes_are_distinct(self, a: Int, b: Int) {
   claim (a == b) == (@place(a) == @place(b))
 
   ranks.values_have_their_places(@column, @value_of(a), @value_of(b))
+}
+
+// Whether this is what a dictionary became when one more key had a value.
+pub spec fn Dictionary.has_gained(self, before: Dictionary, value: Value) -> Bool {
+  @column == before.column
+    and (every other: Value {
+      is_own_code(other) or @uses_of(other) == before.uses_of(other) + Int(other == value)
+    })
+    and every code: Code {
+      if before.knows(code) { @stands_for(code, before.value_of(code)) }
+    }
+}
+
+// The same for one key fewer. Only a value that's no longer used can lose its code.
+pub spec fn Dictionary.has_lost(self, before: Dictionary, value: Value) -> Bool {
+  @column == before.column
+    and (every other: Value {
+      is_own_code(other) or @uses_of(other) == before.uses_of(other) - Int(other == value)
+    })
+    and every code: Code {
+      if before.knows(code)
+          and (before.value_of(code) != value or is_own_code(value) or @uses_of(value) > 0) {
+        @stands_for(code, before.value_of(code))
+      }
+    }
 }

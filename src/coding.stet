@@ -1,0 +1,284 @@
+// How the dictionaries of a store's columns turn its keys into codes.
+import ./columns { Column, Value }
+import ./dictionary { Code, Dictionary, is_own_code }
+import ./leaf { can_place, first_difference, is_place, key_order, slot_for }
+import ./ranks
+
+// Counts one more key, and fills in its codes.
+pub inline fn acquire(edit dictionaries: [Dictionary], key: [Value], edit codes: [Code]) {
+  proved require key.size == codes.size == dictionaries.size
+  proved require every at, each in dictionaries { each.column.can_hold(key[at]) }
+  claim spells(dictionaries, codes, key)
+  claim every at, each in dictionaries { each.has_gained((old dictionaries)[at], key[at]) }
+
+  for column, part in key {
+    invariant every at, each in dictionaries {
+      if at < column {
+        each.stands_for(codes[at], key[at]) and each.has_gained((old dictionaries)[at], key[at])
+      } else {
+        identical(each, (old dictionaries)[at])
+      }
+    }
+
+    codes[column] = dictionaries[column].acquire(part)
+  }
+}
+
+// Counts one key fewer.
+pub inline fn release(edit dictionaries: [Dictionary], codes: [Code], key: ProofOnly<List<Value>>) {
+  proved require spells(dictionaries, codes, key)
+  proved require every at, each in dictionaries {
+    is_own_code(key[at]) or each.uses_of(key[at]) > 0
+  }
+
+  claim every at, each in dictionaries { each.has_lost((old dictionaries)[at], key[at]) }
+
+  for column, code in codes {
+    invariant every at, each in dictionaries {
+      if at < column {
+        each.has_lost((old dictionaries)[at], key[at])
+      } else {
+        identical(each, (old dictionaries)[at])
+      }
+    }
+
+    dictionaries[column].release(code)
+  }
+}
+
+// Fills in a key's codes. Returns false only if it has a value that no key has.
+pub inline fn look_up(dictionaries: [Dictionary], key: [Value], edit codes: [Code]) -> Bool {
+  proved require key.size == codes.size == dictionaries.size
+  proved require every at, each in dictionaries { each.column.can_hold(key[at]) }
+  claim if result { spells(dictionaries, codes, key) }
+  claim every row: List<Code> {
+    if spells(dictionaries, row, key) { result }
+  }
+
+  for column, part in key {
+    invariant every at in 0..column { dictionaries[at].stands_for(codes[at], key[at]) }
+
+    codes[column] = dictionaries[column].code_of(part) else return false
+  }
+
+  true
+}
+
+// For claims.
+
+pub spec fn spells(dictionaries: [Dictionary], codes: [Code], key: [Value]) -> Bool {
+  codes.size == key.size == dictionaries.size
+    and every at, each in dictionaries { each.stands_for(codes[at], key[at]) }
+}
+
+pub spec fn are_for(dictionaries: [Dictionary], key_columns: [Column]) -> Bool {
+  dictionaries.size == key_columns.size
+    and every at, each in dictionaries { each.column == key_columns[at] }
+}
+
+// Whether the rows are the keys' codes, and the dictionaries count just these keys.
+pub spec fn code_all(dictionaries: [Dictionary], rows: [List<Code>], keys: [List<Value>]) -> Bool {
+  opaque
+
+  claim if result {
+    rows.size == keys.size and every at, row in rows { spells(dictionaries, row, keys[at]) }
+  }
+
+  rows.size == keys.size
+    and (every at, row in rows { spells(dictionaries, row, keys[at]) })
+    and every column, each in dictionaries {
+      every value: Value {
+        is_own_code(value) or each.uses_of(value) == count_with(keys, column, value)
+      }
+    }
+}
+
+spec fn count_with(keys: [List<Value>], column: Int, value: Value) -> Int {
+  opaque
+
+  claim result >= 0
+
+  keys.count(key => 0 <= column < key.size and key[column] == value)
+}
+
+pub spec fn are_sorted(key_columns: [Column], keys: [List<Value>]) -> Bool {
+  every j in 0..keys.size {
+    every i in 0..j { columns.key_precedes(key_columns, keys[i], keys[j]) }
+  }
+}
+
+pub proof fn nothing_is_coded(dictionaries: [Dictionary]) {
+  require every each in dictionaries {
+    every value: Value { each.uses_of(value) == 0 }
+  }
+
+  claim code_all(dictionaries, [], [])
+}
+
+// A key that has been acquired may go anywhere in the list.
+pub proof fn one_more_is_coded(
+  before: [Dictionary],
+  after: [Dictionary],
+  rows: [List<Code>],
+  keys: [List<Value>],
+  at: Int,
+  row: [Code],
+  key: [Value],
+) {
+  require code_all(before, rows, keys), 0 <= at <= rows.size, before.size == after.size
+  require spells(after, row, key),
+    every column, each in after { each.has_gained(before[column], key[column]) }
+  claim every n, other in rows { spells(after, other, keys[n]) }
+  claim code_all(after, rows[..at] + [row] + rows[at..], keys[..at] + [key] + keys[at..])
+
+  prove every column in 0..after.size {
+    every value: Value {
+      count_with(keys[..at] + [key] + keys[at..], column, value)
+        == count_with(keys, column, value) + Int(key[column] == value)
+    }
+  }
+}
+
+pub proof fn keys_are_counted(
+  dictionaries: [Dictionary],
+  rows: [List<Code>],
+  keys: [List<Value>],
+  at: Int,
+) {
+  require code_all(dictionaries, rows, keys), 0 <= at < rows.size
+  claim every column, each in dictionaries {
+    is_own_code(keys[at][column]) or each.uses_of(keys[at][column]) > 0
+  } by {
+    prove count_with(keys, column, keys[at][column]) > 0
+  }
+}
+
+pub proof fn one_fewer_is_coded(
+  before: [Dictionary],
+  after: [Dictionary],
+  rows: [List<Code>],
+  keys: [List<Value>],
+  at: Int,
+) {
+  spec (fewer_rows, fewer_keys) = (rows.without(at), keys.without(at))
+
+  require code_all(before, rows, keys), 0 <= at < rows.size, before.size == after.size
+  require every column, each in after { each.has_lost(before[column], keys[at][column]) }
+
+  claim code_all(after, fewer_rows, fewer_keys)
+
+  prove every column in 0..after.size {
+    every value: Value {
+      count_with(fewer_keys, column, value)
+        == count_with(keys, column, value) - Int(keys[at][column] == value)
+    }
+  }
+
+  prove every column, each in after {
+    every value: Value {
+      is_own_code(value) or each.uses_of(value) == count_with(fewer_keys, column, value)
+    }
+  }
+
+  prove every n, row in fewer_rows {
+    every column, each in after { each.stands_for(row[column], fewer_keys[n][column]) }
+  } by {
+    prove spells(before, row, fewer_keys[n])
+    prove count_with(fewer_keys, column, fewer_keys[n][column]) > 0
+  }
+}
+
+// The first column in which two keys differ decides their order.
+pub proof fn first_difference_decides(key_columns: [Column], a: [Value], b: [Value]) {
+  spec at = first_difference(a, b)
+
+  require columns.fits(key_columns, a), columns.fits(key_columns, b)
+  decreases a.size
+
+  claim columns.key_precedes(key_columns, a, b)
+    == (at < a.size and ranks.place(key_columns[at], a[at]) < ranks.place(key_columns[at], b[at]))
+  claim at == a.size or ranks.place(key_columns[at], a[at]) != ranks.place(key_columns[at], b[at])
+
+  if at < a.size {
+    ranks.values_have_their_places(key_columns[at], a[at], b[at])
+  }
+
+  if at > 0 {
+    first_difference_decides(key_columns[1..], a[1..], b[1..])
+    prove first_difference(a[1..], b[1..]) == at - 1
+  }
+}
+
+pub proof fn order_is_transitive(key_columns: [Column], a: [Value], b: [Value], c: [Value]) {
+  require columns.fits(key_columns, a), columns.fits(key_columns, b), columns.fits(key_columns, c)
+  claim if columns.key_precedes(key_columns, a, b) and columns.key_precedes(key_columns, b, c) {
+    columns.key_precedes(key_columns, a, c)
+  }
+
+  first_difference_decides(key_columns, a, b)
+  first_difference_decides(key_columns, b, c)
+  first_difference_decides(key_columns, a, c)
+}
+
+// Codes compare as their keys do.
+pub proof fn codes_sort_as_keys(
+  dictionaries: [Dictionary],
+  key_columns: [Column],
+  a_codes: [Code],
+  a: [Value],
+  b_codes: [Code],
+  b: [Value],
+) {
+  spec order = key_order(a_codes, b_codes, dictionaries)
+
+  require are_for(dictionaries, key_columns),
+    spells(dictionaries, a_codes, a),
+    spells(dictionaries, b_codes, b)
+
+  claim (order < 0) == columns.key_precedes(key_columns, a, b)
+  claim (order > 0) == columns.key_precedes(key_columns, b, a)
+  claim (order == 0) == (a == b)
+
+  prove every at in 0..a.size { (a_codes[at] == b_codes[at]) == (a[at] == b[at]) } by {
+    dictionaries[at].codes_are_distinct(a_codes[at], b_codes[at])
+  }
+
+  prove first_difference(a_codes, b_codes) == first_difference(a, b) == first_difference(b, a)
+  first_difference_decides(key_columns, a, b)
+  first_difference_decides(key_columns, b, a)
+  unfold key_order(a_codes, b_codes, dictionaries)
+}
+
+// Any key has a place among sorted ones, and its codes tell where.
+pub proof fn key_has_a_place(
+  dictionaries: [Dictionary],
+  key_columns: [Column],
+  rows: [List<Code>],
+  keys: [List<Value>],
+  row: [Code],
+  key: [Value],
+) {
+  spec slot = slot_for(rows, row, dictionaries)
+
+  require are_for(dictionaries, key_columns),
+    are_sorted(key_columns, keys),
+    spells(dictionaries, row, key)
+  require rows.size == keys.size, every at, other in rows { spells(dictionaries, other, keys[at]) }
+
+  claim can_place(rows, row, dictionaries)
+  claim every at in 0..rows.size { (keys[at] == key) == (rows[at] == row) }
+  claim if rows.get(slot) != row { are_sorted(key_columns, keys[..slot] + [key] + keys[slot..]) }
+
+  prove every at, other in rows {
+    order = key_order(other, row, dictionaries)
+    (order < 0) == columns.key_precedes(key_columns, keys[at], key)
+      and (order > 0) == columns.key_precedes(key_columns, key, keys[at])
+      and (order == 0) == (keys[at] == key)
+  } by {
+    codes_sort_as_keys(dictionaries, key_columns, other, keys[at], row, key)
+  }
+
+  prove every at in slot + 1..rows.size { columns.key_precedes(key_columns, key, keys[at]) } by {
+    order_is_transitive(key_columns, key, keys[slot], keys[at])
+  }
+}
