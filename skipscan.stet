@@ -29,7 +29,7 @@ pub fn on(column: Str, take test: Test) -> Condition { Condition { column, test 
 // A map from keys to values of type V. A key is a list with one Value for each column.
 pub type CompoundMap<V: Owned> { pub readonly columns: List<Column>, store: Store<V> }
   claim @columns.size > 0 and columns.have_distinct_names(@columns)
-  tested claim @store.is_valid(@columns)
+  claim @store.is_valid() and @store.key_columns == @columns
   claim every pub method except [get] { @columns == old @columns }
 
 // Returns an empty map. It needs at least one column, and each needs a name of its own.
@@ -48,7 +48,7 @@ pub fn CompoundMap.size(self) -> Size { @store.size }
 pub fn CompoundMap.put(edit self, key: [Value], take value: V) -> V? fails Problem {
   claim succeeds == columns.fits(@columns, key)
   claim if fails { identical(self, old self) }
-  tested claim if succeeds {
+  claim if succeeds {
     identical(@get(key), some(old value)) and identical(result, (old self).get(key))
   }
 
@@ -56,7 +56,7 @@ pub fn CompoundMap.put(edit self, key: [Value], take value: V) -> V? fails Probl
     @size() == old @size() + if result is none { 1 } else { 0 }
   }
 
-  tested claim every other: List<Value> {
+  claim every other: List<Value> {
     if succeeds and other != key and @get(other) returns now and (old self).get(other) returns was {
       identical(now, was)
     }
@@ -76,12 +76,12 @@ pub fn CompoundMap.get(self, key: [Value]) -> edit V? fails Problem {
 pub fn CompoundMap.remove(edit self, key: [Value]) -> V? fails Problem {
   claim succeeds == columns.fits(@columns, key)
   claim if fails { identical(self, old self) }
-  tested claim if succeeds { @get(key) is none and identical(result, (old self).get(key)) }
+  claim if succeeds { @get(key) is none and identical(result, (old self).get(key)) }
   claim if succeeds {
     @size() == old @size() - if result is none { 0 } else { 1 }
   }
 
-  tested claim every other: List<Value> {
+  claim every other: List<Value> {
     if succeeds and other != key and @get(other) returns now and (old self).get(other) returns was {
       identical(now, was)
     }

@@ -180,14 +180,11 @@ inline fn decide_by_next(values: Dictionary, code: Code, own: Code, direction: D
 
 // The entries from the cursor on, in the order that it meets them.
 pub spec fn Cursor.remaining(self) -> List<Entry<V>> {
-  ids = @store.index.ids()
   id = @leaf else return []
-  place = ids.find(id) else return []
-  ahead = if @direction == :forward {
-    ids[place..].flat_map(each => @store.entries_of(each))
+  (entries, layout) = (@store.entries(), @store.layout)
+  if @direction == :forward {
+    entries[layout.starts[id] + @at..]
   } else {
-    ids[..place + 1].flat_map(each => @store.entries_of(each)).reversed()
+    entries[..layout.ends[id] - @at].reversed()
   }
-
-  ahead[@at..]
 }

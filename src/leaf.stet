@@ -53,6 +53,14 @@ inline fn base_of(code: Code) -> Code {
   code & ~0xffff
 }
 
+// The code that has this base and this offset.
+pub inline fn code_of(base: Code, offset: u16) -> Code {
+  proved require base.floor_mod(1 << 16) == 0
+  claim result == base + offset
+
+  base | Int(offset)
+}
+
 inline fn offset_of(key: [Code]) -> u16 {
   proved require key.size > 0
   claim result == key[key.size - 1].floor_mod(1 << 16)
@@ -104,6 +112,14 @@ pub inline fn Leaf.code(self, slot: Int, column: Int) -> Code {
 }
 
 pub inline fn Leaf.value_at(self, slot: Size) -> edit V { @values[slot] }
+
+pub inline fn Leaf.replace_value(edit self, slot: Size, take value: V) -> V {
+  proved require slot < @size()
+  claim identical(@values, (old @values).with_item_at(slot, old value))
+  claim identical(result, (old @values)[slot])
+
+  replace(edit @values[slot], value)
+}
 
 pub inline fn Leaf.has_stem_of(self, key: [Code]) -> Bool {
   proved require key.size == @width()

@@ -11,7 +11,7 @@ import ./index { LeafId }
 import ./leaf { Leaf }
 import ./plan { Level, in_direction }
 import ./search { gallop }
-import ./store { Entry, Handle, Store, handle_of }
+import ./store { Entry, Handle, Store }
 
 // What a query found, and how many seeks that took.
 pub data Results<T> { items: List<T>, seeks: Size }
@@ -23,7 +23,7 @@ pub type Row<V: Owned> { store: read Store<V>, handle: Handle, pub readonly valu
 pub fn Row.key(self) -> List<Value> { @store.key_of(@handle) }
 
 inline fn row_at<V: Owned>(store: Store<V>, id: LeafId, here: Leaf<V>, slot: Int) -> Row<V> {
-  Row { store, handle: handle_of(id, here, slot), value: here.values[slot] }
+  Row { store, handle: store.handle_of(id, here, slot), value: here.values[slot] }
 }
 
 // A query in progress, which finds each row when it's asked for. It can't be copied, since a loop

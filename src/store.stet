@@ -1,7 +1,11 @@
 // A map's entries, in key order. The keys that it's given have to fit its columns.
+part proofs/store
+
+import ./coding
 import ./columns { Column, Value }
 import ./dictionary { Code, Dictionary }
 import ./index { Gap, Index, LeafId }
+import ./layout { Layout }
 import ./leaf { Leaf }
 import ./stems { StemCache }
 
@@ -11,6 +15,12 @@ pub type Store<V: Owned> {
   pub readonly index: Index = Index.new(),
   pub readonly size: Size = 0,
   stems: StemCache = StemCache.new(0),
+
+  // For proofs: every key in order, the same keys as codes, and which leaf has each.
+  pub readonly key_columns: ProofOnly<List<Column>>,
+  pub readonly keys: ProofOnly<List<List<Value>>> = proof_only([]),
+  pub readonly rows: ProofOnly<List<List<Code>>> = proof_only([]),
+  pub readonly layout: ProofOnly<Layout> = proof_only(Layout {}),
 }
 
 // Where a key is, or where it would go.
@@ -20,42 +30,176 @@ data Place { leaf: LeafId, slot: Size, is_taken: Bool }
 const few_columns = 8
 
 pub fn Store.new(key_columns: [Column]) -> Store<V> {
-  Store { columns: key_columns.map(column => Dictionary.new(column)) }
+  proved require key_columns.size > 0
+  claim result.is_valid() and result.key_columns == key_columns and result.size == 0
+
+  dictionaries = key_columns.map(column => Dictionary.new(column))
+  proof coding.nothing_is_coded(dictionaries)
+  Store { columns: dictionaries, key_columns: proof_only(key_columns) }
 }
 
 pub fn Store.get(self, key: [Value]) -> edit V? {
-  place = try with_codes(key.size, (edit codes) => @find(key, edit codes))
+  place = try @place_of(key)
   @leaves[place.leaf].value_at(place.slot)
 }
 
+inline fn Store.place_of(self, key: [Value]) -> Place? {
+  proved require @is_valid() and columns.fits(@key_columns, key)
+  claim @is_place_of(result, key)
+
+  with_codes(key.size, (edit codes) => @find(key, edit codes))
+}
+
 pub fn Store.put(edit self, key: [Value], take value: V) -> V? {
+  proved require @is_valid() and columns.fits(@key_columns, key)
+  claim @is_valid() and identical(result, (old self).value_of(key))
+  claim @size == old @size + Int(result is none)
+  claim every other: List<Value> {
+    identical(
+      @value_of(other),
+      if other == key { some(old value) } else { (old self).value_of(other) },
+    )
+  }
+
   // This can't use `with_codes`, since a closure can't move the value.
   var few = [0; few_columns], many = List<Code>()
   if key.size > few_columns { many.grow_to(key.size, 0) }
   edit codes = if key.size > few_columns { many[..] } else { few[..key.size] }
-  for column, part in key { codes[column] = @columns[column].acquire(part) }
+  @put_by_codes(key, edit codes, value)
+}
+
+inline fn Store.put_by_codes(edit self, key: [Value], edit codes: [Code], take value: V) -> V? {
+  proved require @is_valid() and columns.fits(@key_columns, key) and codes.size == key.size
+  claim @is_valid() and identical(result, (old self).value_of(key))
+  claim @size == old @size + Int(result is none)
+  claim every other: List<Value> {
+    identical(
+      @value_of(other),
+      if other == key { some(old value) } else { (old self).value_of(other) },
+    )
+  }
+
+  spec before = self
+  spec added = value
+  coding.acquire(edit @columns, key, edit codes)
+  spec at = @position(codes)
+  proof coding.one_more_is_coded(before.columns, @columns, @rows, @keys, at, codes, key)
+  proof coding.key_has_a_place(@columns, @key_columns, @rows, @keys, codes, key)
 
   place = @guess_place(codes) else @make_place(codes)
   if place.is_taken {
-    @release(codes)
-    return replace(edit @leaves[place.leaf].value_at(place.slot), value)
+    spec acquired = @columns
+    spec more_rows = @rows[..at] + [codes] + @rows[at..]
+    spec more_keys = @keys[..at] + [key] + @keys[at..]
+    proof coding.keys_are_counted(@columns, more_rows, more_keys, at)
+    coding.release(edit @columns, codes, proof_only(key))
+    proof coding.one_fewer_is_coded(acquired, @columns, more_rows, more_keys, at)
+    prove more_rows.without(at) == @rows and more_keys.without(at) == @keys
+    proof one_value_changes(@key_columns, @keys, before.values(), at, added)
+    return @replace_at(place, value)
   }
 
-  @leaves[place.leaf].insert(place.slot, codes, value)
-  @size += 1
+  prove not @keys.has(key)
+  proof one_key_is_added(@keys, before.values(), at, key, added)
+  @insert_at(place, codes, value)
+  @keys = proof_only(@keys[..at] + [key] + @keys[at..])
+  proof coding.key_has_a_place(@columns, @key_columns, @rows, @keys, codes, key)
   if @leaves[place.leaf].is_overfull() { @split(place.leaf, codes) }
   none
 }
 
-pub fn Store.remove(edit self, key: [Value]) -> V? {
-  with_codes(key.size, (edit codes) => {
-    place = try @find(key, edit codes)
-    if @leaves[place.leaf].size() == 1 { @index.remove_before(@gap_after(codes)) }
+inline fn Store.replace_at(edit self, place: Place, take value: V) -> V {
+  spec at = (old self).position_of(place)
 
-    @release(codes)
-    @size -= 1
-    some(@leaves[place.leaf].remove(place.slot))
-  })
+  proved require @is_stored() and @has_slot(place) and place.is_taken
+  claim @is_stored() and identical(result, (old self).values()[at])
+  claim identical(@values(), (old self).values().with_item_at(at, old value))
+
+  spec expected = @values().with_item_at(at, value)
+  replaced = @leaves[place.leaf].replace_value(place.slot, value)
+  proof @values_are(expected)
+  replaced
+}
+
+inline fn Store.insert_at(edit self, place: Place, key: [Code], take value: V) {
+  spec at = (old self).position_of(place)
+  spec values = (old self).values()
+
+  proved require @is_stored() and @has_slot(place) and key.size == @columns.size
+  proved require @is_filled(place.leaf) and @is_small(-1)
+  claim @rows == (old @rows)[..at] + [key] + (old @rows)[at..]
+  claim @is_stored() and @is_filled(-1) and @is_small(place.leaf) and @size == old @size + 1
+  claim identical(@values(), values[..at] + [old value] + values[at..])
+  claim @index.ids().has(place.leaf) and @layout.starts[place.leaf] <= at < @layout.ends[place.leaf]
+
+  spec expected = values[..at] + [value] + values[at..]
+  @leaves[place.leaf].insert(place.slot, key, value)
+  @size += 1
+  @layout = proof_only(@layout.grown(@index.ids(), place.leaf, at))
+  @rows = proof_only(@rows[..at] + [key] + @rows[at..])
+  proof @values_are(expected)
+}
+
+pub fn Store.remove(edit self, key: [Value]) -> V? {
+  proved require @is_valid() and columns.fits(@key_columns, key)
+  claim @is_valid() and identical(result, (old self).value_of(key))
+  claim @size == old @size - Int(result is not none)
+  claim every other: List<Value> {
+    identical(@value_of(other), if other == key { none } else { (old self).value_of(other) })
+  }
+
+  with_codes(key.size, (edit codes) => @remove_by_codes(key, edit codes))
+}
+
+inline fn Store.remove_by_codes(edit self, key: [Value], edit codes: [Code]) -> V? {
+  proved require @is_valid() and columns.fits(@key_columns, key) and codes.size == key.size
+  claim @is_valid() and identical(result, (old self).value_of(key))
+  claim @size == old @size - Int(result is not none)
+  claim every other: List<Value> {
+    identical(@value_of(other), if other == key { none } else { (old self).value_of(other) })
+  }
+
+  place = try @find(key, edit codes)
+  spec before = self
+  spec at = @position_of(place)
+  proof coding.key_has_a_place(@columns, @key_columns, @rows, @keys, codes, key)
+  proof coding.keys_are_counted(@columns, @rows, @keys, at)
+  proof one_key_is_removed(@key_columns, @keys, @values(), at)
+
+  value = @remove_at(place, codes)
+  coding.release(edit @columns, codes, proof_only(key))
+  @keys = proof_only(@keys.without(at))
+  proof coding.one_fewer_is_coded(before.columns, @columns, before.rows, before.keys, at)
+  some(value)
+}
+
+// `key` is the one that's there.
+inline fn Store.remove_at(edit self, place: Place, key: [Code]) -> V {
+  spec at = (old self).position_of(place)
+
+  proved require @is_searchable(key) and @is_small(-1) and @has_slot(place) and place.is_taken
+  proved require @rows[at] == key
+  claim @rows == (old @rows).without(at) and @size == old @size - 1
+  claim @is_stored() and @is_filled(-1) and @is_small(-1)
+  claim identical(@values(), (old self).values().without(at))
+    and identical(result, (old self).values()[at])
+
+  spec expected = @values().without(at)
+  spec ids = @index.ids()
+  spec shrunk = @layout.shrunk(ids, place.leaf, at)
+  proof @layout.leaves_are_apart(place.leaf)
+  if @leaves[place.leaf].size() == 1 {
+    gap = @gap_after_leaf(proof_only(place.leaf), key)
+    proof shrunk.empty_leaf_can_go(ids, @index.position(gap) - 1)
+    @index.remove_before(gap)
+  }
+
+  value = @leaves[place.leaf].remove(place.slot)
+  @size -= 1
+  @layout = proof_only(shrunk)
+  @rows = proof_only(@rows.without(at))
+  proof @values_are(expected)
+  value
 }
 
 inline fn with_codes<R: Any>(width: Size, work: fn(edit [Code]) -> R) -> R {
@@ -65,30 +209,56 @@ inline fn with_codes<R: Any>(width: Size, work: fn(edit [Code]) -> R) -> R {
   work(edit codes)
 }
 
-inline fn Store.release(edit self, codes: [Code]) {
-  for column, code in codes { @columns[column].release(code) }
-}
-
 // Fills in the key's codes, and returns none unless it's in the store.
 inline fn Store.find(self, key: [Value], edit codes: [Code]) -> Place? {
-  for column, part in key { codes[column] = try @columns[column].code_of(part) }
-  if @stems.guess(leaf.stem_hash(codes)) is some(id) {
-    match @leaves[id].look_for(codes, @columns) {
+  proved require @is_valid() and columns.fits(@key_columns, key) and codes.size == key.size
+  claim @is_place_of(result, key)
+  claim if result is not none { coding.spells(@columns, codes, key) }
+
+  if not coding.look_up(@columns, key, edit codes) {
+    prove every at, other in @keys { other != key } by {
+      prove coding.spells(@columns, @rows[at], other)
+    }
+
+    return none
+  }
+
+  proof coding.key_has_a_place(@columns, @key_columns, @rows, @keys, codes, key)
+  found = @find_codes(codes)
+  proof if found is some(place) {
+    values_are_found(@key_columns, @keys, @values(), @position_of(place))
+  }
+
+  found
+}
+
+inline fn Store.find_codes(self, key: [Code]) -> Place? {
+  proved require @is_searchable(key)
+  claim @is_found(result, key)
+
+  if @stems.guess(leaf.stem_hash(key)) is some(id) {
+    proof @leaf_can_place(id, key)
+    match @leaves[id].look_for(key, @columns) {
       :at(slot) => return Place { leaf: id, slot, is_taken: true }
       :absent => return none
       :unknown => {}
     }
   }
 
-  @search(codes)
+  @search(key)
 }
 
 // Returns none unless the key belongs in the leaf that's noted for its stem.
 inline fn Store.guess_place(self, key: [Code]) -> Place? {
+  proved require @is_searchable(key)
+  claim if result is some(place) { @is_place(place, key) }
+
   id = try @stems.guess(leaf.stem_hash(key))
   guess = @leaves[id]
   if guess.size() == 0 { return none }
+  proof @leaf_can_place(id, key)
   (slot, is_taken) = try guess.search_stem(key, @columns)
+  proof @leaf_place_is_near(id, slot, is_taken, key)
   if (slot == 0 or slot == guess.size()) and not is_taken and not @is_between_neighbors(id, key) {
     return none
   }
@@ -97,140 +267,356 @@ inline fn Store.guess_place(self, key: [Code]) -> Place? {
 }
 
 fn Store.is_between_neighbors(self, id: LeafId, key: [Code]) -> Bool {
-  if @index.next(id) is some(next) and @leaves[next].compare(0, key, @columns) <= 0 { return false }
-  previous = @leaves[@index.previous(id) else return true]
-  previous.compare(previous.size() - 1, key, @columns) < 0
+  proved require @is_searchable(key) and @index.ids().has(id)
+  claim if result {
+    @layout.starts[id] <= @position(key) and @position_after(key) <= @layout.ends[id]
+  }
+
+  if @next_leaf(id) is some(next) and @compare_at(next, 0, key) <= 0 { return false }
+  previous = @previous_leaf(id) else return true
+  @compare_at(previous, @leaves[previous].size() - 1, key) < 0
+}
+
+// Like `Leaf.compare`.
+inline fn Store.compare_at(self, id: LeafId, slot: Int, key: [Code]) -> Int {
+  spec at = @layout.starts[id] + slot
+
+  proved require @is_searchable(key) and id < @leaves.size and 0 <= slot < @leaves[id].size()
+  claim (result < 0) == (at < @position(key)) and (result <= 0) == (at < @position_after(key))
+
+  @leaves[id].compare(slot, key, @columns)
+}
+
+pub inline fn Store.next_leaf(self, id: LeafId) -> LeafId? {
+  proved require @is_stored() and @is_filled(-1) and @index.ids().has(id)
+  claim if result is some(next) {
+    @is_listed(next) and @layout.starts[next] == @layout.ends[id]
+  } else {
+    @layout.ends[id] == @size
+  }
+
+  proof if @index.ids().find(id) is some(at) { @layout.leaves_adjoin(@index.ids(), at + 1) }
+  @index.next(id)
+}
+
+pub inline fn Store.previous_leaf(self, id: LeafId) -> LeafId? {
+  proved require @is_stored() and @is_filled(-1) and @index.ids().has(id)
+  claim if result is some(previous) {
+    @is_listed(previous) and @layout.ends[previous] == @layout.starts[id]
+  } else {
+    @layout.starts[id] == 0
+  }
+
+  proof if @index.ids().find(id) is some(at) { @layout.leaves_adjoin(@index.ids(), at) }
+  @index.previous(id)
 }
 
 // The gap after the last leaf that begins at or before this key.
 fn Store.gap_after(self, key: [Code]) -> Gap {
-  @index.gap_after(id => @leaves[id].compare(0, key, @columns) <= 0)
+  proved require @is_searchable(key)
+  claim @is_gap_at(result, @position_after(key))
+
+  prove every id in @index.ids() { @is_listed(id) }
+  prove every id in @index.ids() { @begins_by(id, key) returns _ }
+  gap = @index.gap_after(id => @begins_by(id, key))
+  proof @layout.leaves_adjoin(@index.ids(), @index.position(gap))
+  gap
+}
+
+// Whether a leaf begins at or before this key.
+inline fn Store.begins_by(self, id: LeafId, key: [Code]) -> Bool {
+  proved require @is_searchable(key) and @is_listed(id)
+  claim result == (@layout.starts[id] < @position_after(key))
+  claim never panics
+  claim terminates
+
+  @compare_at(id, 0, key) <= 0
+}
+
+// `key` is one of the leaf's keys.
+inline fn Store.gap_after_leaf(self, id: ProofOnly<LeafId>, key: [Code]) -> Gap {
+  proved require @is_searchable(key) and id < @leaves.size and @rows.get(@position(key)) == key
+  proved require @layout.starts[id] <= @position(key) < @layout.ends[id]
+  claim @index.is_gap(result) and @index.ids().get(@index.position(result) - 1) == id
+
+  prove @layout.owners[@position(key)] == id
+  @gap_after(key)
 }
 
 fn Store.search(self, key: [Code]) -> Place? {
-  id = try @index.before(@gap_after(key))
-  Place { leaf: id, slot: try @leaves[id].find(key), is_taken: true }
-}
+  proved require @is_searchable(key)
+  claim @is_found(result, key)
 
-fn Store.place_in(self, id: LeafId, key: [Code]) -> Place {
-  (slot, is_taken) = @leaves[id].search(key, @columns)
-  Place { leaf: id, slot, is_taken }
+  id = try @index.before(@gap_after(key))
+  proof @leaf_can_place(id, key)
+  Place { leaf: id, slot: try @leaves[id].find(key), is_taken: true }
 }
 
 // Finds the key, or else a place for it, which may be in a new leaf.
 fn Store.make_place(edit self, key: [Code]) -> Place {
-  gap = @gap_after(key)
-  place = match @index.before(gap).map(id => @place_in(id, key)) {
-    some(inside) if inside.slot < @leaves[inside.leaf].size() => inside
-    else => @place_between(gap, key)
-  }
+  proved require @is_searchable(key) and @is_small(-1)
+  claim @is_stored() and @is_small(-1) and @is_place(result, key)
+  claim @is_filled(if result.is_taken { -1 } else { result.leaf })
+  claim identical(@values(), (old self).values())
 
+  gap = @gap_after(key)
+  place = @place_before(gap, key) else @place_between(gap, key)
   @note_stem(place.leaf)
   place
 }
 
+// Returns none if the key comes after all of the leaf that's before its gap.
+inline fn Store.place_before(self, gap: Gap, key: [Code]) -> Place? {
+  proved require @is_searchable(key) and @is_gap_at(gap, @position_after(key))
+  claim if result is some(place) { @is_place(place, key) } else { @falls_in(gap, key) }
+
+  id = try @index.before(gap)
+  proof @leaf_can_place(id, key)
+  (slot, is_taken) = @leaves[id].search(key, @columns)
+  proof @leaf_place_is_near(id, slot, is_taken, key)
+  if slot < @leaves[id].size() { Place { leaf: id, slot, is_taken } } else { none }
+}
+
 // For a key that falls between two leaves, prefers one that it leaves narrow.
 fn Store.place_between(edit self, gap: Gap, key: [Code]) -> Place {
+  proved require @is_searchable(key) and @is_small(-1) and @falls_in(gap, key)
+  claim @is_stored() and @is_small(-1) and @is_place(result, key) and not result.is_taken
+  claim @is_filled(result.leaf) and identical(@values(), (old self).values())
+
+  proof @layout.leaves_adjoin(@index.ids(), @index.position(gap))
   (before, after) = (@index.before(gap), @index.after(gap))
   if before is some(id) and @leaves[id].has_stem_of(key) { return @end_of(id) }
   if after is some(id) and @leaves[id].has_stem_of(key) { return start_of(id) }
   if before is some(id) and @leaves[id].takes_any_key() { return @end_of(id) }
   if after is some(id) and @leaves[id].takes_any_key() { return start_of(id) }
-  start_of(@add_leaf(gap, Leaf.new(key)))
+  start_of(@add_empty_leaf(gap, key))
 }
 
 fn start_of(id: LeafId) -> Place { Place { leaf: id, slot: 0, is_taken: false } }
 
 fn Store.end_of(self, id: LeafId) -> Place {
+  proved require id < @leaves.size
+
   Place { leaf: id, slot: @leaves[id].size(), is_taken: false }
 }
 
-fn Store.add_leaf(edit self, gap: Gap, take added: Leaf<V>) -> LeafId {
-  id = @index.insert(gap)
-  if id == @leaves.size { @leaves.push(added) } else { @leaves[id] = added }
-  if not @stems.suits(@leaves.size) {
-    @stems = StemCache.new(@leaves.size)
-    for each in 0..@leaves.size { @note_stem(each) }
-  }
+inline fn Store.add_empty_leaf(edit self, gap: Gap, key: [Code]) -> LeafId {
+  spec ids = (old @index).ids()
+  spec count = (old @index).position(gap)
 
+  proved require @is_stored() and @is_filled(-1) and @is_small(-1)
+  proved require @index.is_gap(gap) and key.size == @columns.size
+  claim @is_stored() and @is_filled(result) and @is_small(-1) and @index.ids().has(result)
+  claim @layout.starts[result] == (old @layout).cut(ids, count)
+  claim identical(@values(), (old self).values())
+
+  spec expected = @values()
+  id = @add_leaf(gap, Leaf.new(key))
+  proof if id < @layout.starts.size { @layout.filled_leaves_are_listed(ids, id) }
+  @layout = proof_only(@layout.with_leaf(ids, count, id, @layout.cut(ids, count)))
+  proof @values_are(expected)
   id
 }
 
 // `key` is one of the leaf's keys.
 fn Store.split(edit self, id: LeafId, key: [Code]) {
-  gap = @gap_after(key)
+  proved require @is_searchable(key)
+    and @is_small(id)
+    and id < @leaves.size
+    and @leaves[id].size() > 1
+  proved require @rows.get(@position(key)) == key
+    and @layout.starts[id] <= @position(key) < @layout.ends[id]
+  claim @is_stored() and @is_filled(-1) and @is_small(-1)
+  claim identical(@values(), (old self).values())
+
+  gap = @gap_after_leaf(proof_only(id), key)
+  spec expected = @values()
+  spec ids = @index.ids()
+  spec count = @index.position(gap)
   later = @leaves[id].split()
   later_id = @add_leaf(gap, later)
+  proof if later_id < @layout.starts.size { @layout.filled_leaves_are_listed(ids, later_id) }
+  @layout =
+    proof_only(@layout.with_leaf(ids, count, later_id, @layout.starts[id] + @leaves[id].size()))
+  proof @values_are(expected)
   @note_stem(id)
   @note_stem(later_id)
 }
 
+fn Store.add_leaf(edit self, gap: Gap, take added: Leaf<V>) -> LeafId {
+  spec ids = (old @index).ids()
+  spec count = (old @index).position(gap)
+
+  proved require @index.is_gap(gap) and @has_tables()
+  claim @index.ids() == ids[..count] + [result] + ids[count..] and not ids.has(result)
+  claim @has_tables()
+    and result <= old @leaves.size
+    and @leaves.size == max(old @leaves.size, result + 1)
+  claim every id, each in @leaves {
+    identical(each, if id == result { old added } else { (old @leaves)[id] })
+  }
+
+  id = @index.insert(gap)
+  if id == @leaves.size { @leaves.push(added) } else { @leaves[id] = added }
+  if not @stems.suits(@leaves.size) {
+    @stems = StemCache.new(@leaves.size)
+    for each in 0..@leaves.size {
+      invariant @stems.is_valid(@leaves.size)
+
+      @note_stem(each)
+    }
+  }
+
+  id
+}
+
 fn Store.note_stem(edit self, id: LeafId) {
+  proved require id < @leaves.size and @stems.is_valid(@leaves.size)
+  claim @stems.is_valid(@leaves.size)
+
   if @leaves[id].keys is :narrow(stem, _) { @stems.note(leaf.stem_hash(stem), id) }
 }
 
 pub fn Store.key_at(self, id: LeafId, slot: Size) -> List<Value> {
-  @key_of(handle_of(id, @leaves[id], slot))
+  proved require @is_valid() and id < @leaves.size and slot < @leaves[id].size()
+
+  @key_of(@handle_of(id, @leaves[id], slot))
 }
 
 // Enough to rebuild a key, in one number. That's its leaf's id, and then 16 bits that are its
 // offset in a narrow leaf, or its slot in a wide one.
-pub type Handle = Int
+pub type Handle { bits: u64, pub readonly position: ProofOnly<Int> }
 
-pub inline fn handle_of<V: Owned>(id: LeafId, here: Leaf<V>, slot: Int) -> Handle {
-  (id << 16) | if here.keys is :narrow(_, offsets) { Int(offsets[slot]) } else { slot }
+// `here` is the leaf with this id.
+pub inline fn Store.handle_of(self, id: LeafId, here: Leaf<V>, slot: Int) -> Handle {
+  proved require @is_valid()
+    and id < @leaves.size
+    and identical(here, @leaves[id])
+    and 0 <= slot < here.size()
+  claim @gave(result) and result.position == @layout.starts[id] + slot
+
+  low = if here.keys is :narrow(_, offsets) { offsets[slot] } else { u16(slot) }
+  prove @layout.owners[@layout.starts[id] + slot] == id
+  Handle { bits: handle_bits(id, low), position: proof_only(@layout.starts[id] + slot) }
+}
+
+inline fn handle_bits(id: LeafId, low: u16) -> u64 {
+  proved require id < 1 << 48
+  claim result >> 16 == id and result & 0xffff == low
+
+  (u64(id) << 16) | u64(low)
 }
 
 // This is most of what a query costs its caller, and a list that's written out is quicker to build.
 pub inline fn Store.key_of(self, handle: Handle) -> List<Value> {
-  low = handle & 0xffff
-  match @leaves[handle >> 16].keys {
+  proved require @is_valid() and @gave(handle)
+  claim result == @keys[handle.position]
+
+  (id, low) = (Int(handle.bits >> 16), u16(handle.bits & 0xffff))
+  spec slot = handle.position - @layout.starts[id]
+  spec row = @leaves[id].rows[slot]
+  prove coding.spells(@columns, row, @keys[handle.position])
+  proof @leaves[id].row_is_held(slot)
+  match @leaves[id].keys {
     :narrow(stem, _) => match (@columns[..], stem[..]) {
-      ([a], [x]) => [a.value(x | low)]
-      ([a, b], [x, y]) => [a.value(x), b.value(y | low)]
-      ([a, b, c], [x, y, z]) => [a.value(x), b.value(y), c.value(z | low)]
-      ([a, b, c, d], [w, x, y, z]) => [a.value(w), b.value(x), c.value(y), d.value(z | low)]
-      else => @decode(stem, low)
+      ([a], [x]) => [a.value(leaf.code_of(x, low))]
+      ([a, b], [x, y]) => [a.value(x), b.value(leaf.code_of(y, low))]
+      ([a, b, c], [x, y, z]) => [a.value(x), b.value(y), c.value(leaf.code_of(z, low))]
+      ([a, b, c, d], [w, x, y, z]) => [
+        a.value(w),
+        b.value(x),
+        c.value(y),
+        d.value(leaf.code_of(z, low)),
+      ]
+      else => @decode(stem, low, proof_only(@keys[handle.position]))
     }
-    :wide(width, codes) => @decode(codes.chunk(low, width), 0)
+    :wide(width, codes) => @decode(codes.chunk(low, width), 0, proof_only(@keys[handle.position]))
   }
 }
 
 // `offset` is added to the last code.
-fn Store.decode(self, codes: [Code], offset: Int) -> List<Value> {
-  last = codes.size - 1
-  List.filled_by(
-    codes.size,
-    at => @columns[at].value(codes[at] + if at == last { offset } else { 0 }),
-  )
+fn Store.decode(self, codes: [Code], offset: Int, key: ProofOnly<List<Value>>) -> List<Value> {
+  proved require codes.size == key.size == @columns.size
+  proved require every at, code in codes {
+    @columns[at].stands_for(code + if at == codes.size - 1 { offset } else { 0 }, key[at])
+  }
+
+  claim result == key
+
+  var values = List<Value>()
+  values.reserve_exact(codes.size)
+  for at, code in codes {
+    invariant values == key[..at]
+
+    values.push(@columns[at].value(code + if at == codes.size - 1 { offset } else { 0 }))
+  }
+
+  values
 }
 
 // The same entries, for claims.
 
 pub type Entry<V: Owned> = MapEntry<List<Value>, V>
 
-pub spec fn Store.entries(self) -> List<Entry<V>> { @index.ids().flat_map(id => @entries_of(id)) }
+// Every entry, in key order.
+pub spec fn Store.entries(self) -> List<Entry<V>> {
+  opaque
 
-pub spec fn Store.entries_of(self, id: LeafId) -> List<Entry<V>> {
-  values = @leaves[id].values
-  range_list(0, values.size).map(slot => MapEntry { key: @key_at(id, slot), value: values[slot] })
+  require @is_valid()
+  claim result.size == @size
+  claim every at, entry in result {
+    entry.key == @keys[at] and identical(entry.value, @values()[at])
+  }
+
+  range_list(0, @size).map(at => MapEntry { key: @keys[at], value: @values()[at] })
+}
+
+// Each key's value, in key order.
+pub spec fn Store.values(self) -> List<V> {
+  require hold(@leaves, @layout, @rows)
+
+  values_in(@leaves, @layout, @rows)
+}
+
+pub spec fn Store.value_of(self, key: [Value]) -> V? {
+  require @is_valid()
+
+  value_in(@keys, @values(), key)
 }
 
 // What all of the store's code relies on.
-pub spec fn Store.is_valid(self, key_columns: [Column]) -> Bool {
-  ids = @index.ids()
-  key_columns.size == @columns.size > 0
-    and @index.id_count() == @leaves.size
-    and (every id, each in @leaves {
-      each.width() == @columns.size and (each.size() > 0) == ids.has(id)
-    })
-    and @stems.is_valid(@leaves.size)
-    and @size == @entries().size
-    and are_in_key_order(@entries(), key_columns)
+pub spec fn Store.is_valid(self) -> Bool {
+  @is_stored()
+    and @is_filled(-1)
+    and @is_small(-1)
+    and coding.are_for(@columns, @key_columns)
+    and coding.code_all(@columns, @rows, @keys)
+    and coding.are_sorted(@key_columns, @keys)
 }
 
-spec fn are_in_key_order<V: Owned>(entries: [Entry<V>], key_columns: [Column]) -> Bool {
-  every at in 1..entries.size {
-    columns.key_precedes(key_columns, entries[at - 1].key, entries[at].key)
-  }
+// Whether a leaf is in the index, and so has entries.
+pub spec fn Store.is_listed(self, id: LeafId) -> Bool {
+  @index.ids().has(id) and id < @leaves.size and @leaves[id].size() > 0
+}
+
+// Whether this is the gap after the leaves that begin before a position.
+pub spec fn Store.is_gap_at(self, gap: Gap, position: Int) -> Bool {
+  require @is_stored()
+
+  (ids, count) = (@index.ids(), @index.position(gap))
+  @index.is_gap(gap)
+    and (count == 0 or @layout.starts[ids[count - 1]] < position)
+    and position <= @layout.cut(ids, count)
+}
+
+// Whether a handle is that of the entry at its position.
+pub spec fn Store.gave(self, handle: Handle) -> Bool {
+  require @is_valid()
+
+  if not (0 <= handle.position < @size) { return false }
+  id = @layout.owners[handle.position]
+  slot = handle.position - @layout.starts[id]
+  handle.bits >> 16 == id
+    and handle.bits & 0xffff
+      == if @leaves[id].keys is :narrow(_, offsets) { offsets[slot] } else { slot }
 }

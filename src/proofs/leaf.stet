@@ -121,3 +121,15 @@ proof fn rows_split(rows: [List<Code>], width: Int, slot: Int) {
   rows_join(rows[..slot], [rows[slot]], rows[slot + 1..])
   prove rows == rows[..slot] + [rows[slot]] + rows[slot + 1..]
 }
+
+pub proof fn Leaf.row_is_held(self, slot: Int) {
+  require 0 <= slot < @rows.size
+  claim match @keys {
+    :narrow(stem, offsets) => is_stem(stem) and is_row(@rows[slot], stem, offsets[slot])
+    :wide(width, codes) => 0 <= slot * width
+      and slot * width + width <= codes.size
+      and codes[slot * width..slot * width + width] == @rows[slot]
+  }
+
+  rows_split(@rows, @width(), slot)
+}

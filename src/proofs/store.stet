@@ -1,0 +1,235 @@
+// The parts of a store's validity, and how a change keeps them.
+part of store
+
+// Whether the leaves hold the rows, in the order of the index.
+pub spec fn Store.is_stored(self) -> Bool {
+  @has_tables()
+    and @layout.fits(@index.ids())
+    and hold(@leaves, @layout, @rows)
+    and @size == @rows.size
+    and @columns.size > 0
+    and every each in @leaves { each.width() == @columns.size }
+}
+
+spec fn Store.has_tables(self) -> Bool {
+  @index.id_count() == @leaves.size and @stems.is_valid(@leaves.size)
+}
+
+spec fn hold<V: Owned>(leaves: [Leaf<V>], layout: Layout, rows: [List<Code>]) -> Bool {
+  layout.is_sound()
+    and layout.starts.size == leaves.size
+    and layout.size() == rows.size
+    and every id, each in leaves {
+      each.rows.size == layout.ends[id] - layout.starts[id]
+        and every slot, row in each.rows { row == rows[layout.starts[id] + slot] }
+    }
+}
+
+// Partway through a put, one leaf may be empty, or have an entry too many.
+
+pub spec fn Store.is_filled(self, except: Int) -> Bool { @layout.is_filled(@index.ids(), except) }
+
+spec fn Store.is_small(self, except: Int) -> Bool {
+  every id in 0..@layout.starts.size {
+    id == except or (@layout.ends.get(id) else 0) - @layout.starts[id] <= leaf.max_size
+  }
+}
+
+// Where a key's codes belong among the rows.
+
+spec fn Store.is_searchable(self, key: [Code]) -> Bool {
+  @is_stored() and @is_filled(-1) and leaf.can_place(@rows, key, @columns)
+}
+
+spec fn Store.position(self, key: [Code]) -> Int { leaf.slot_for(@rows, key, @columns) }
+
+spec fn Store.position_after(self, key: [Code]) -> Int {
+  @position(key) + Int(@rows.get(@position(key)) == key)
+}
+
+spec fn Store.position_of(self, place: Place) -> Int {
+  (@layout.starts.get(place.leaf) else 0) + place.slot
+}
+
+spec fn Store.has_slot(self, place: Place) -> Bool {
+  @index.ids().has(place.leaf)
+    and place.leaf < @leaves.size
+    and place.slot + Int(place.is_taken) <= @leaves[place.leaf].size()
+}
+
+spec fn Store.is_place(self, place: Place, key: [Code]) -> Bool {
+  @has_slot(place)
+    and @position_of(place) == @position(key)
+    and place.is_taken == (@rows.get(@position(key)) == key)
+}
+
+spec fn Store.is_found(self, found: Place?, key: [Code]) -> Bool {
+  if found is some(place) {
+    place.is_taken and @is_place(place, key)
+  } else {
+    @rows.get(@position(key)) != key
+  }
+}
+
+spec fn Store.is_place_of(self, found: Place?, key: [Value]) -> Bool {
+  require @is_valid()
+
+  place = found else return @value_of(key) is none
+  place.is_taken
+    and @has_slot(place)
+    and @keys[@position_of(place)] == key
+    and identical(@value_of(key), some(@leaves[place.leaf].values[place.slot]))
+}
+
+// Whether a key is new, and belongs just at this gap.
+spec fn Store.falls_in(self, gap: Gap, key: [Code]) -> Bool {
+  @index.is_gap(gap)
+    and @position(key) == @layout.cut(@index.ids(), @index.position(gap))
+    and @rows.get(@position(key)) != key
+}
+
+proof fn Store.leaf_can_place(self, id: LeafId, key: [Code]) {
+  spec rows = @leaves[id].rows
+  spec start = @layout.starts[id]
+
+  require @is_searchable(key), id < @leaves.size
+
+  claim rows.size == 0 or @index.ids().has(id)
+  claim every slot, row in rows {
+    leaf.are_known(row, @columns)
+      and (leaf.key_order(row, key, @columns) < 0) == (start + slot < @position(key))
+      and (leaf.key_order(row, key, @columns) <= 0) == (start + slot < @position_after(key))
+  }
+
+  claim rows.has(key)
+    == (@rows.get(@position(key)) == key and start <= @position(key) < start + rows.size)
+  claim leaf.slot_for(rows, key, @columns) == max(0, min(@position(key) - start, rows.size))
+  claim leaf.can_place(rows, key, @columns)
+
+  @layout.filled_leaves_are_listed(@index.ids(), id)
+}
+
+// A key's slot in any leaf is the one that's nearest to its position.
+proof fn Store.leaf_place_is_near(self, id: LeafId, slot: Int, is_taken: Bool, key: [Code]) {
+  spec rows = @leaves[id].rows
+  spec start = @layout.starts[id]
+
+  require @is_searchable(key), id < @leaves.size, leaf.is_place(rows, slot, is_taken, key, @columns)
+
+  claim slot == max(0, min(@position(key) - start, rows.size))
+  claim is_taken
+    == (@rows.get(@position(key)) == key and start <= @position(key) < start + rows.size)
+
+  @leaf_can_place(id, key)
+}
+
+// The values.
+
+spec fn values_in<V: Owned>(leaves: [Leaf<V>], layout: Layout, rows: [List<Code>]) -> List<V> {
+  opaque
+
+  require hold(leaves, layout, rows)
+  claim result.size == rows.size
+  claim every id, each in leaves {
+    every slot, value in each.values { identical(value, result[layout.starts[id] + slot]) }
+  }
+
+  range_list(0, rows.size)
+    .map(at => leaves[layout.owners[at]].values[at - layout.starts[layout.owners[at]]])
+}
+
+proof fn Store.values_are(self, expected: [V]) {
+  require hold(@leaves, @layout, @rows), expected.size == @rows.size
+  require every id, each in @leaves {
+    every slot, value in each.values { identical(value, expected[@layout.starts[id] + slot]) }
+  }
+
+  claim identical(@values(), expected)
+
+  prove every at, value in expected { identical(@values()[at], value) } by {
+    id = @layout.owners[at]
+    prove identical(@leaves[id].values[at - @layout.starts[id]], value)
+  }
+}
+
+spec fn value_in<V: Owned>(keys: [List<Value>], values: [V], key: [Value]) -> V? {
+  opaque
+
+  require keys.size == values.size
+  claim (result is none) == every other in keys { other != key }
+
+  values[try keys.find_where(other => other == key)]
+}
+
+proof fn no_key_precedes_itself(key_columns: [Column], key: [Value]) {
+  decreases key.size
+  claim not columns.key_precedes(key_columns, key, key)
+
+  if key.size > 0 and key_columns.size > 0 { no_key_precedes_itself(key_columns[1..], key[1..]) }
+}
+
+proof fn values_are_found<V: Owned>(
+  key_columns: [Column],
+  keys: [List<Value>],
+  values: [V],
+  at: Int,
+) {
+  require coding.are_sorted(key_columns, keys), keys.size == values.size, 0 <= at < keys.size
+  claim every n, key in keys { n == at or key != keys[at] }
+  claim identical(value_in(keys, values, keys[at]), some(values[at]))
+
+  no_key_precedes_itself(key_columns, keys[at])
+}
+
+proof fn one_value_changes<V: Owned>(
+  key_columns: [Column],
+  keys: [List<Value>],
+  values: [V],
+  at: Int,
+  value: V,
+) {
+  require coding.are_sorted(key_columns, keys), keys.size == values.size, 0 <= at < keys.size
+  claim identical(value_in(keys, values, keys[at]), some(values[at]))
+  claim every key: List<Value> {
+    identical(
+      value_in(keys, values.with_item_at(at, value), key),
+      if key == keys[at] { some(value) } else { value_in(keys, values, key) },
+    )
+  }
+
+  values_are_found(key_columns, keys, values, at)
+}
+
+proof fn one_key_is_added<V: Owned>(
+  keys: [List<Value>],
+  values: [V],
+  at: Int,
+  added: [Value],
+  value: V,
+) {
+  require keys.size == values.size, 0 <= at <= keys.size, every key in keys { key != added }
+  claim every key: List<Value> {
+    identical(
+      value_in(keys[..at] + [added] + keys[at..], values[..at] + [value] + values[at..], key),
+      if key == added { some(value) } else { value_in(keys, values, key) },
+    )
+  }
+}
+
+proof fn one_key_is_removed<V: Owned>(
+  key_columns: [Column],
+  keys: [List<Value>],
+  values: [V],
+  at: Int,
+) {
+  require coding.are_sorted(key_columns, keys), keys.size == values.size, 0 <= at < keys.size
+  claim coding.are_sorted(key_columns, keys.without(at))
+  claim every key: List<Value> {
+    identical(
+      value_in(keys.without(at), values.without(at), key),
+      if key == keys[at] { none } else { value_in(keys, values, key) },
+    )
+  }
+
+  values_are_found(key_columns, keys, values, at)
+}
