@@ -7,6 +7,7 @@ import ./plan { Level, in_direction }
 import ./ranks { Point }
 import ./search { first_failing, gallop }
 import ./store { Entry, Store }
+import ./walk { Aim }
 
 // `at` counts the entries of the leaf that are behind the cursor. `leaf` is none past the end.
 pub type Cursor<V: Owned> {
@@ -18,11 +19,6 @@ pub type Cursor<V: Owned> {
 
 // Where a seek goes. It begins with the first `kept` values of the key in one slot of one leaf.
 pub data Target { leaf: LeafId = 0, slot: Size = 0, kept: Size = 0, aim: Aim }
-
-pub type Aim =
-  | span(Size)   // The start of this span of the next level, and of each later level's first.
-  | next_number  // The number after the last kept value, and the start of each later level.
-  | beyond       // Past all the keys that begin with the kept values.
 
 // The start of the span that the target aims for in this column, if it does.
 inline fn Target.start_in(self, column: Size, levels: [Level]) -> read Point? {

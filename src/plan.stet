@@ -316,7 +316,7 @@ pub spec fn are_levels(all: [Level], key_columns: [Column], direction: Direction
 
 // A level that starts outside all values is one span, which has them all.
 pub spec fn is_level(spans: [Span], column: Column, direction: Direction) -> Bool {
-  spans.size > 0
+  0 < spans.size <= 1 << 48
     and are_in_order(spans, column, direction)
     and ((every span in spans { span.is_bounded() })
       or (spans.size == 1

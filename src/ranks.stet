@@ -174,6 +174,9 @@ pub spec fn Point.place(self, order: Order) -> Int {
 pub spec fn outer_edge() -> Int { outer_limit * rank_width() }
 pub spec fn present_edge() -> Int { present_limit * rank_width() }
 
+// How far apart the places of two numbers in a row are.
+pub spec fn number_width() -> Int { 2 * rank_width() }
+
 // A point has a text exactly when its rank is a long text's.
 pub spec fn Point.fits(self, column: Column) -> Bool {
   -outer_limit <= @rank <= outer_limit

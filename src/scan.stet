@@ -5,13 +5,14 @@
 // that all match.
 import ./columns { Column, Value }
 import ./conditions { Direction }
-import ./cursor { Aim, Cursor, Target, slot_of }
+import ./cursor { Cursor, Target, slot_of }
 import ./group { Crossing, Zone, Zoning }
 import ./index { LeafId }
 import ./leaf { Leaf }
 import ./plan { Level, in_direction }
 import ./search { gallop }
 import ./store { Entry, Handle, Store }
+import ./walk { Aim }
 
 // What a query found, and how many seeks that took.
 pub data Results<T> { items: List<T>, seeks: Size }

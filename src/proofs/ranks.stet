@@ -224,3 +224,18 @@ proof fn text_numbers_sort(a: [u8], b: [u8], room: Int) {
   unfold text_number(b, room)
   if a.size > 0 and b.size > 0 and a[0] == b[0] { text_numbers_sort(a[1..], b[1..], room - 1) }
 }
+
+// In a column of numbers, places are as evenly spaced as ranks are.
+pub proof fn numbers_are_spaced(column: Column, a: Value, b: Value) {
+  spec distance = place(column, a) - place(column, b)
+  spec rank_distance = exact_rank(column, a) - exact_rank(column, b)
+
+  require column.kind == :int, column.can_hold(a), column.can_hold(b)
+
+  claim distance == 0 or distance >= number_width() or distance <= -number_width()
+  claim order_of(distance, number_width()) == order_of(rank_distance, 2)
+  claim order_of(distance, -number_width()) == order_of(rank_distance, -2)
+
+  unfold place(column, a)
+  unfold place(column, b)
+}
