@@ -62,7 +62,7 @@ pub Scan<V> is Iterator {
     id = try @cursor.leaf
     here = @cursor.store.leaves[id]
     slot = slot_of(@cursor.at, here.size(), @cursor.direction)
-    @cursor.at += 1
+    @cursor.move_to(@cursor.at + 1)
     @run_left -= 1
     row_at(@cursor.store, id, here, slot)
   }
@@ -112,7 +112,7 @@ inline fn Scan.find_runs(edit self, take_run: fn(LeafId, Size, Size) -> Bool) {
     if @levels.is_empty() {
       size = here.size() - @cursor.at
       slot = slot_of(@cursor.at, here.size(), direction)
-      if take_run(id, slot, size) { @cursor.at += size } else { @run_left = size }
+      if take_run(id, slot, size) { @cursor.move_to(@cursor.at + size) } else { @run_left = size }
     } else if @group_end > 0 or @enter_group(id, here) {
       @cross_group(id, here, (at, size) => take_run(id, slot_of(at, here.size(), direction), size))
     }
@@ -171,13 +171,13 @@ inline fn Scan.cross_group(edit self, id: LeafId, here: Leaf<V>, take_run: fn(Si
   var crossing = Crossing { at: @cursor.at, end: @group_end, zone: 2 * @spans[last] }
   crossing.cross(here, zoning, @zones, take_run)
   is_past_spans = crossing.zone == zoning.last_zone()
-  @cursor.at = crossing.at
+  @cursor.move_to(crossing.at)
   @spans[last] = crossing.zone / 2
   @seeks += crossing.seeks
   @run_left = crossing.run_left
 
   if is_past_spans {
-    @cursor.at = @group_end
+    @cursor.move_to(@group_end)
     @carry(id, slot_of(crossing.at, here.size(), direction), last)
   } else if crossing.at == here.size() and crossing.zone % 2 == 0 {
     // The last jump passed the rest of the leaf, so it may pass more. It has been counted.
@@ -236,7 +236,9 @@ pub fn leading_values<V: Owned>(store: Store<V>, direction: Direction) -> Result
 
 // The entries that a scan has yet to return, in the order that it will.
 pub spec fn Scan.remaining(self) -> List<Entry<V>> {
-  @cursor.remaining().filter(entry => @accepts(entry.key))
+  entries = @cursor.store.entries()
+  ahead = if @cursor.direction == :forward { entries } else { entries.reversed() }
+  ahead[@cursor.turn()..].filter(entry => @accepts(entry.key))
 }
 
 spec fn Scan.accepts(self, key: [Value]) -> Bool {
