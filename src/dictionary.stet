@@ -8,7 +8,7 @@ import ./ranks { Point, Rank }
 // the numbers that those codes displace.
 pub type Code = Int
 
-const first_listed: Code = Int.min_value()
+pub const first_listed: Code = Int.min_value()
 pub const first_number: Code = first_listed + (1 << 56)
 
 // A listed value's code is `first_listed` plus its position in `uses` and `ranks`.

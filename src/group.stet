@@ -1,11 +1,16 @@
 // The inner loop of a scan. A group is the entries of one leaf that agree in every column before
 // the last level's, so within it only one column decides what matches and where a jump lands.
+part proofs/group
+
 import ./conditions { Direction }
-import ./cursor { slot_of }
+import ./cursor { first_turn, flipped, slot_of }
 import ./dictionary { Code, Dictionary }
+import ./index { LeafId }
 import ./leaf { Leaf }
-import ./plan { Span, in_direction }
+import ./plan { Span, facing, in_direction }
+import ./runs { Runs, leaf_size }
 import ./search { first_failing, gallop }
+import ./walk { Walk }
 
 // A level cuts a column's values into zones. Zone 2n is the gap before span n, and zone 2n + 1 is
 // that span. So a value passes if its zone is odd, and the last zone is past every span.
@@ -14,10 +19,17 @@ pub type Zone = Size
 // The last level of a plan, with the column that it tests.
 pub data Zoning { column: Size, values: read Dictionary, spans: [Span], direction: Direction }
 
-pub fn Zoning.last_zone(self) -> Zone { 2 * @spans.size }
+pub fn Zoning.last_zone(self) -> Zone {
+  proved require @is_valid()
+
+  2 * @spans.size
+}
 
 // Whether a value is in this zone, which can't be the last, or in an earlier one.
 inline fn Zoning.is_within(self, code: Code, zone: Zone) -> Bool {
+  proved require @is_valid() and @values.has_given(code) and zone < 2 * @spans.size
+  claim result == (@zone(code) <= zone)
+
   span = @spans[zone / 2]
   if zone % 2 == 0 {
     in_direction(@values.compare(code, span.start), @direction) < 0
@@ -28,124 +40,193 @@ inline fn Zoning.is_within(self, code: Code, zone: Zone) -> Bool {
 
 // The value can't be in a zone before `earliest`.
 inline fn Zoning.zone_of(self, code: Code, earliest: Zone) -> Zone {
-  gap = 2 * gallop(
-    earliest / 2,
-    @spans.size,
-    proof_only(earliest / 2),
-    span => not @is_within(code, 2 * span + 1),
-  )
+  proved require @is_valid() and @values.has_given(code) and earliest <= @zone(code)
+  claim result == @zone(code)
+
+  answer: ProofOnly<Int> = proof_only(@zone(code) / 2)
+  gap = 2 * gallop(earliest / 2, @spans.size, answer, span => not @is_within(code, 2 * span + 1))
   if gap == @last_zone() or @is_within(code, gap) { gap } else { gap + 1 }
 }
 
 // The zone of each value that the column's dictionary lists, by its position.
 pub fn Zoning.table(self) -> List<Zone> {
-  List.filled_by(@values.listed_count(), at => @zone_of(dictionary.listed_code(at), 0))
+  proved require @is_valid()
+  claim @is_table(result)
+
+  var zones = List<Zone>()
+  zones.reserve_exact(@values.listed_count())
+  for at in 0..@values.listed_count() {
+    invariant zones.size == at
+      and every n, zone in zones { zone == @zone(dictionary.first_listed + n) }
+
+    zones.push(@zone_of(dictionary.listed_code(at), 0))
+  }
+
+  zones
 }
 
 // A scan's progress through a group. `at` and `end` count a leaf's entries, as a Cursor does.
 pub data Crossing {
+  leaf: LeafId,
   at: Size,
   end: Size,
   zone: Zone,  // That of the last entry that was tested.
-  seeks: Size = 0,
+  seeks: Size,
   run_left: Size = 0,
+  walk: ProofOnly<Walk>,
+  first: ProofOnly<Int>,  // The turn of the leaf's first entry.
 }
 
-// Jumps out of each gap, and passes the start and size of each run of matches to `take_run`. It
-// stops at the group's end, at an entry in the last zone, or at a run that isn't taken, whose size
-// is then `run_left`. `table` is the zoning's table, or is empty.
+// Jumps out of each gap, and adds each run of matches to `found`. It stops at the group's end, at
+// an entry in the last zone, or at a run that isn't wanted, whose size is then `run_left`. `table`
+// is the zoning's table, or is empty.
 pub inline fn Crossing.cross<V: Owned>(
   edit self,
   here: Leaf<V>,
   zoning: Zoning,
   table: [Zone],
-  take_run: fn(Size, Size) -> Bool,
+  edit found: Runs,
 ) {
-  (size, end, last_zone) = (here.size(), @end, zoning.last_zone())
+  proved require @can_start(found)
+    and @shows(here, zoning)
+    and (table.is_empty() or zoning.is_table(table))
+  claim @follows(old self, found, old found) and @has_stopped()
+
+  last_zone = zoning.last_zone()
   if not table.is_empty()
       and here.keys is :narrow(stem, offsets)
       and zoning.column == stem.size - 1
       and dictionary.position_of(stem[zoning.column]) is some(base) {
+    proof @table_shows(here, zoning, table)
     zones = table[base..]
+
+    // Each direction gets a loop of its own.
     if zoning.direction == :forward {
-      @leap_by_table(last_zone, at => zones[offsets[at]], take_run)
+      @leap_by_table(Lookup { zones, offsets, direction: :forward }, last_zone, edit found)
     } else {
-      @leap_by_table(last_zone, at => zones[offsets[size - 1 - at]], take_run)
+      @leap_by_table(Lookup { zones, offsets, direction: :backward }, last_zone, edit found)
     }
   } else {
-    @leap(
-      last_zone,
-      (at, earliest) => zoning.zone_of(code_at(here, zoning, at), earliest),
-      (at, zone) => gallop(
-        at + 1,
-        end,
-        unproved(),
-        n => zoning.is_within(code_at(here, zoning, n), zone),
-      ),
-      take_run,
-    )
+    @leap(here, zoning, edit found)
   }
 }
 
-// A placeholder for a search's answer, until this module is proved.
-fn unproved() -> ProofOnly<Int> { proof_only(0) }
+inline fn Crossing.leap<V: Owned>(edit self, here: Leaf<V>, zoning: Zoning, edit found: Runs) {
+  proved require @can_start(found) and @shows(here, zoning)
+  claim @follows(old self, found, old found) and @has_stopped()
 
-inline fn code_at<V: Owned>(here: Leaf<V>, zoning: Zoning, at: Int) -> Code {
+  while @at < @end {
+    invariant @follows(old self, found, old found) and @run_left == 0
+    decreases @end - @at
+
+    zone = zoning.zone_of(@code_at(here, zoning, @at), @zone)
+    if zone == zoning.last_zone() { return @stop_in(zone, found) }
+    answer: ProofOnly<Int> = proof_only(@zone_end(zone))
+    next = gallop(@at + 1, @end, answer, n => zoning.is_within(@code_at(here, zoning, n), zone))
+    if not @pass(zone, next, edit found) { return }
+  }
+}
+
+inline fn Crossing.code_at<V: Owned>(self, here: Leaf<V>, zoning: Zoning, at: Int) -> Code {
+  proved require @shows(here, zoning) and 0 <= at < here.size()
+  claim zoning.values.knows(result) and zoning.zone(result) == @zone_at(at)
+
   here.code(slot_of(at, here.size(), zoning.direction), zoning.column)
 }
 
-// `next_from` returns where the run or the gap that an entry is in ends.
-inline fn Crossing.leap(
-  edit self,
-  last_zone: Zone,
-  zone_at: readonly fn(Size, Zone) -> Zone,
-  next_from: readonly fn(Size, Zone) -> Size,
-  take_run: fn(Size, Size) -> Bool,
-) {
-  while @at < @end {
-    @zone = zone_at(@at, @zone)
-    if @zone == last_zone { return }
-    next = next_from(@at, @zone)
-    if @zone % 2 == 0 {
-      @seeks += 1
-    } else if not take_run(@at, next - @at) {
-      @run_left = next - @at
-      return
-    }
+// The zones of a narrow leaf's entries, by their offsets.
+data Lookup { zones: [Zone], offsets: [u16], direction: Direction }
 
-    @at = next
+inline fn Crossing.look_up(self, lookup: Lookup, at: Int) -> Zone {
+  proved require @is_shown_by(lookup) and 0 <= at < @end
+  claim result == @zone_at(at)
+
+  lookup.zones[lookup.offsets[slot_of(at, lookup.offsets.size, lookup.direction)]]
+}
+
+inline fn Crossing.leap_by_table(edit self, lookup: Lookup, last_zone: Zone, edit found: Runs) {
+  proved require @can_start(found) and @is_shown_by(lookup) and last_zone == @walk.last_zone()
+  claim @follows(old self, found, old found) and @has_stopped()
+
+  while @at < @end {
+    invariant @follows(old self, found, old found) and @run_left == 0
+    decreases @end - @at
+
+    zone = @look_up(lookup, @at)
+    if zone == last_zone { return @stop_in(zone, found) }
+    next = if zone % 2 == 1 { @run_end(lookup) } else { @gap_end(lookup, zone) }
+    if not @pass(zone, next, edit found) { return }
   }
+}
+
+inline fn Crossing.run_end(self, lookup: Lookup) -> Size {
+  proved require @is_shown_by(lookup) and @at < @end and @zone_at(@at) % 2 == 1
+  claim @at < result <= @end and every at in @at..result { @zone_at(at) % 2 == 1 }
+
+  var next = @at + 1
+  while next < @end and @look_up(lookup, next) % 2 == 1 { next += 1 }
+  next
 }
 
 // A jump looks at this many entries in turn, which is quicker than a binary search if it lands
 // there.
 const short_jump = 16
 
-inline fn Crossing.leap_by_table(
-  edit self,
-  last_zone: Zone,
-  zone_at: readonly fn(Int) -> Zone,
-  take_run: fn(Size, Size) -> Bool,
-) {
-  end = @end
-  @leap(
-    last_zone,
-    (at, _) => zone_at(at),
-    (at, zone) => {
-      var next = at + 1
-      if zone % 2 == 1 {
-        while next < end and zone_at(next) % 2 == 1 { next += 1 }
-        return next
-      }
+inline fn Crossing.gap_end(self, lookup: Lookup, zone: Zone) -> Size {
+  proved require @is_valid() and @is_shown_by(lookup) and @at < @end and zone == @zone_at(@at)
+  claim result == @zone_end(zone)
 
-      near = min(at + short_jump, end)
-      while next < near and zone_at(next) == zone { next += 1 }
-      if next < near {
-        next
-      } else {
-        first_failing(next, end, unproved(), n => zone_at(n) == zone)
-      }
-    },
-    take_run,
-  )
+  answer: ProofOnly<Int> = proof_only(@zone_end(zone))
+  near = min(@at + short_jump, @end)
+  var next = @at + 1
+  while next < near and @look_up(lookup, next) == zone {
+    invariant @at < next <= answer
+
+    next += 1
+  }
+
+  if next < near {
+    next
+  } else {
+    first_failing(next, @end, answer, n => @look_up(lookup, n) == zone)
+  }
+}
+
+// Jumps over a gap, or takes a run, that ends at `next`. Returns false if the run isn't wanted.
+inline fn Crossing.pass(edit self, zone: Zone, next: Size, edit found: Runs) -> Bool {
+  proved require @can_start(found) and zone == @zone_at(@at) and zone < @walk.last_zone()
+  proved require if zone % 2 == 0 {
+    next == @zone_end(zone)
+  } else {
+    @at < next <= @end and every at in @at..next { @zone_at(at) % 2 == 1 }
+  }
+
+  claim @follows(old self, found, old found)
+  claim if result { @at > old @at and @run_left == 0 } else { @run_left > 0 }
+
+  proof @walk.group_is_in_order(@first + @at, @first + @end)
+  proof if zone % 2 == 0 {
+    @walk.gap_takes_one_jump(@first + @at, @first + next)
+  } else {
+    @walk.run_is_found(@first + @at, @first + next)
+  }
+
+  @zone = zone
+  if zone % 2 == 0 {
+    @seeks += 1
+  } else if not found.add(@leaf, @at, next - @at) {
+    @run_left = next - @at
+    return false
+  }
+
+  @at = next
+  true
+}
+
+inline fn Crossing.stop_in(edit self, last_zone: Zone, found: Runs) {
+  proved require @can_start(found) and last_zone == @zone_at(@at) == @walk.last_zone()
+  claim @follows(old self, found, found) and @has_stopped()
+
+  proof @walk.group_is_in_order(@first + @at, @first + @end)
+  @zone = last_zone
 }

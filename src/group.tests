@@ -1,15 +1,22 @@
 import ./columns { Column, Value }
 import ./conditions { Condition }
+import ./layout { Layout }
 
 // The runs that a crossing of the whole leaf finds, and its count of seeks.
 fn crossed(here: Leaf<()>, zoning: Zoning, table: [Zone]) -> (List<(Int, Int)>, Int) {
-  var crossing = Crossing { at: 0, end: here.size(), zone: 0 }, runs = List<(Int, Int)>()
-  crossing.cross(here, zoning, table, (at, size) => {
-    runs.push((at, size))
-    true
-  })
+  var crossing = Crossing {
+    leaf: 0,
+    at: 0,
+    end: here.size(),
+    zone: 0,
+    seeks: 0,
+    walk: proof_only(Walk {}),
+    first: proof_only(0),
+  }
 
-  (runs, crossing.seeks)
+  var found = Runs.new(true, proof_only(Layout {}), proof_only(zoning.direction))
+  crossing.cross(here, zoning, table, edit found)
+  (found.list.map(run => (Int(run.at), Int(run.size))), crossing.seeks)
 }
 
 fn word(n: Int) -> Value { :text(n.zero_pad(3)) }

@@ -1,8 +1,7 @@
 // The skip scan. It walks a store by a plan's levels, jumps over the keys that can't match, and
 // counts its seeks.
 //
-// It works a group at a time, as group.stet describes. A run is a stretch of one leaf's entries
-// that all match.
+// It works a group at a time, as group.stet describes.
 import ./columns { Column, Value }
 import ./conditions { Direction }
 import ./cursor { Cursor, Target, slot_of }
@@ -10,6 +9,7 @@ import ./group { Crossing, Zone, Zoning }
 import ./index { LeafId }
 import ./leaf { Leaf }
 import ./plan { Level, in_direction }
+import ./runs { Runs }
 import ./search { gallop }
 import ./store { Entry, Handle, Store }
 import ./walk { Aim }
@@ -58,7 +58,11 @@ pub fn empty<V: Owned>(store: Store<V>) -> Scan<V> {
 pub Scan<V> is Iterator {
   // Returns the next row that matches, or none if there are no more.
   fn next(edit self) -> Row<V>? {
-    if @run_left == 0 { @find_runs((_, _, _) => false) }
+    if @run_left == 0 {
+      var unwanted = @new_runs(are_wanted: false)
+      @find_runs(edit unwanted)
+    }
+
     id = try @cursor.leaf
     here = @cursor.store.leaves[id]
     slot = slot_of(@cursor.at, here.size(), @cursor.direction)
@@ -68,55 +72,54 @@ pub Scan<V> is Iterator {
   }
 }
 
-// `first` is the slot of the entry that a scan meets first.
-data Run { leaf: LeafId, first: u16, size: u16 }
-
 // While the rows of one run are made, the memory of the one that's this far ahead is fetched.
 const runs_ahead = 16
 
 // Reads all of a new scan. The rows are counted first, so that their list is never moved.
 pub fn read_all<V: Owned>(take scan: Scan<V>) -> Results<Row<V>> {
-  var rows = scan, runs = List<Run>(), count: Size = 0
-  (store, direction) = (rows.cursor.store, rows.cursor.direction)
-  rows.find_runs((leaf, first, size) => {
-    runs.push(Run { leaf, first: u16(first), size: u16(size) })
-    count += size
-    true
-  })
+  var rows = scan, found = rows.new_runs(are_wanted: true)
+  rows.find_runs(edit found)
+  Results { items: rows_of(rows.cursor.store, found, rows.cursor.direction), seeks: rows.seeks }
+}
+
+fn rows_of<V: Owned>(store: Store<V>, found: Runs, direction: Direction) -> List<Row<V>> {
+  from store
 
   var items = List<Row<V>>()
-  items.reserve_exact(count)
-  step = in_direction(1, direction)
-  for at, run in runs {
-    if runs.get(at + runs_ahead) is some(later) {
-      store.leaves[later.leaf].prefetch_entry(later.first)
+  items.reserve_exact(found.count)
+  for at, run in found.list {
+    if found.list.get(at + runs_ahead) is some(later) {
+      ahead = store.leaves[later.leaf]
+      ahead.prefetch_entry(slot_of(later.at, ahead.size(), direction))
     }
 
     here = store.leaves[run.leaf]
-    for n in 0..Int(run.size) {
-      items.push(row_at(store, run.leaf, here, run.first + n * step))
+    for n in Int(run.at)..Int(run.at) + run.size {
+      items.push(row_at(store, run.leaf, here, slot_of(n, here.size(), direction)))
     }
   }
 
-  Results { items, seeks: rows.seeks }
+  items
 }
 
-// Passes each run to `take_run`, as its leaf, first slot and size. If that returns false, the
-// cursor stays at the run, and `run_left` is its size. Otherwise the cursor ends with no leaf.
-inline fn Scan.find_runs(edit self, take_run: fn(LeafId, Size, Size) -> Bool) {
-  direction = @cursor.direction
+// Adds each run to `found`, and leaves the cursor with no leaf. But if runs aren't wanted, the
+// cursor stays at the first, and `run_left` is its size.
+inline fn Scan.find_runs(edit self, edit found: Runs) {
   while @run_left == 0 {
     if @cursor.at >= @group_end { @group_end = 0 }
     id = @cursor.current_leaf() else return
     here = @cursor.store.leaves[id]
     if @levels.is_empty() {
       size = here.size() - @cursor.at
-      slot = slot_of(@cursor.at, here.size(), direction)
-      if take_run(id, slot, size) { @cursor.move_to(@cursor.at + size) } else { @run_left = size }
+      if found.add(id, @cursor.at, size) { @cursor.move_to(here.size()) } else { @run_left = size }
     } else if @group_end > 0 or @enter_group(id, here) {
-      @cross_group(id, here, (at, size) => take_run(id, slot_of(at, here.size(), direction), size))
+      @cross_group(id, here, edit found)
     }
   }
+}
+
+inline fn Scan.new_runs(self, are_wanted: Bool) -> Runs {
+  Runs.new(are_wanted, proof_only(@cursor.store.layout), proof_only(@cursor.direction))
 }
 
 // Tests the next key against every level but the last. If it fails, this jumps and returns false.
@@ -159,7 +162,7 @@ fn Scan.enter_group(edit self, id: LeafId, here: Leaf<V>) -> Bool {
 }
 
 // Goes on through the cursor's group, and jumps when nothing more in it can match.
-inline fn Scan.cross_group(edit self, id: LeafId, here: Leaf<V>, take_run: fn(Size, Size) -> Bool) {
+inline fn Scan.cross_group(edit self, id: LeafId, here: Leaf<V>, edit found: Runs) {
   (direction, last) = (@cursor.direction, @levels.size - 1)
   values = @cursor.store.columns[last]
   zoning = Zoning { column: last, values, spans: @levels[last], direction }
@@ -168,12 +171,21 @@ inline fn Scan.cross_group(edit self, id: LeafId, here: Leaf<V>, take_run: fn(Si
   // many.
   if @zones.size < values.listed_count() <= @seeks { @zones = zoning.table() }
 
-  var crossing = Crossing { at: @cursor.at, end: @group_end, zone: 2 * @spans[last] }
-  crossing.cross(here, zoning, @zones, take_run)
+  var crossing = Crossing {
+    leaf: id,
+    at: @cursor.at,
+    end: @group_end,
+    zone: 2 * @spans[last],
+    seeks: @seeks,
+    walk: proof_only(@cursor.walk(@levels)),
+    first: proof_only(@cursor.first_turn(id)),
+  }
+
+  crossing.cross(here, zoning, @zones, edit found)
   is_past_spans = crossing.zone == zoning.last_zone()
   @cursor.move_to(crossing.at)
   @spans[last] = crossing.zone / 2
-  @seeks += crossing.seeks
+  @seeks = crossing.seeks
   @run_left = crossing.run_left
 
   if is_past_spans {

@@ -231,3 +231,126 @@ pub proof fn Walk.matching_is_allowed(self, turn: Int) {
     }
   }
 }
+
+// Groups.
+
+// Whether these keys agree at every level but the last, and pass those levels.
+pub spec fn Walk.is_group(self, start: Int, end: Int) -> Bool {
+  0 <= start < end <= @keys.size
+    and 0 <= @levels.size - 1 <= @failing(end - 1)
+    and every turn in start..end { @agree(turn, end - 1, @levels.size - 1) }
+}
+
+pub spec fn Walk.last_zone(self) -> Int {
+  if @levels.last() is some(spans) { 2 * spans.size } else { 0 }
+}
+
+pub proof fn Walk.group_is_in_order(self, start: Int, end: Int) {
+  spec last = @levels.size - 1
+
+  require @is_valid(), @is_group(start, end)
+
+  claim every turn in start..end {
+    @failing(turn) >= last and @matches(turn) == (@zone(turn, last) % 2 == 1)
+  } by {
+    prove every level in 0..last { @zone(turn, level) == @zone(end - 1, level) }
+  }
+
+  claim every later in start..end {
+    every turn in start..later { @zone(turn, last) <= @zone(later, last) }
+  } by {
+    @zones_are_in_order(turn, later, last)
+  }
+}
+
+// Every key in a gap gives the same jump, which lands just after them unless the gap goes on.
+pub proof fn Walk.gap_takes_one_jump(self, start: Int, end: Int) {
+  spec last = @levels.size - 1
+  spec zone = @zone(start, last)
+
+  require @is_valid(), @is_group(start, end), zone % 2 == 0, zone < @last_zone()
+  require every turn in start..end { @zone(turn, last) == zone }
+
+  claim not @matches(start) and not @matches(end - 1)
+  claim @jump_from(end - 1) == Jump { from: end - 1, kept: last, aim: :span(Size(zone / 2)) }
+  claim @found_from(start) == @found_from(@after(end - 1))
+  claim @jumps_from(start) == 1 + @jumps_from(@after(end - 1))
+  claim @after(end - 1) == end
+    or (end < @keys.size and @agree(end, end - 1, last) and @zone(end, last) == zone)
+
+  @group_is_in_order(start, end)
+  first = Jump { from: start, kept: last, aim: :span(Size(zone / 2)) }
+  final = Jump { ..first, from: end - 1 }
+  prove @jump_from(start) == first by { unfold @jump_from(start) }
+  prove @jump_from(end - 1) == final by { unfold @jump_from(end - 1) }
+  @jumps_land_together(first, final)
+  @jump_is_counted(start)
+  @passed_keys_come_first(final)
+  if end < @keys.size and @passes(final, end) {
+    @keys_are_in_order(end - 1, end)
+    prove @agree(end, end - 1, last)
+    @zones_are_in_order(end - 1, end, last)
+    prove @spot(end, last) < @low(last, zone / 2)
+  }
+}
+
+proof fn Walk.jumps_land_together(self, a: Jump, b: Jump) {
+  require @is_valid(), a.kept == b.kept, a.aim == b.aim, @agree(a.from, b.from, a.kept)
+  claim @landing(a) == @landing(b)
+
+  @passed_keys_come_first(a)
+  @passed_keys_come_first(b)
+  turn = min(@landing(a), @landing(b))
+  prove every column in 0..@columns.size { @bound(a, column) == @bound(b, column) }
+  prove @deciding(a, turn) == @deciding(b, turn) and @passes(a, turn) == @passes(b, turn)
+}
+
+// A carry passes all the keys that share the values which are used up.
+pub proof fn Walk.carry_passes(self, turn: Int, used_up: Int, later: Int) {
+  require @is_valid(), 0 <= turn <= later < @keys.size, 0 <= used_up <= @failing(turn)
+  require @agree(turn, later, used_up)
+  decreases used_up
+  claim later < @after_jump(@carried(turn, used_up))
+
+  unfold @carried(turn, used_up)
+  if used_up > 0 { @carry_passes(turn, used_up - 1, later) }
+  if @carried(turn, used_up) is some(jump) { @passed_keys_come_first(jump) }
+}
+
+// A jump beyond a key's first value lands on the next value of that column.
+pub proof fn Walk.next_value_follows(self, turn: Int) {
+  spec jump = Jump { from: turn, kept: 1, aim: :beyond }
+  spec landing = @landing(jump)
+
+  require @is_valid(), 0 <= turn < @keys.size, @columns.size > 0
+
+  claim turn < landing and (landing == @keys.size or @spot(turn, 0) < @spot(landing, 0))
+  claim every passed in turn..landing { @value(passed, 0) == @value(turn, 0) } by {
+    @keys_are_in_order(turn, passed)
+    prove @passes(jump, passed) and @spot(turn, 0) == @spot(passed, 0)
+    @spots_are_in_order(turn, passed, 0)
+  }
+
+  @passed_keys_come_first(jump)
+  prove @passes(jump, turn)
+  if landing < @keys.size { prove not @passes(jump, landing) }
+}
+
+pub proof fn Walk.spots_are_in_order(self, a: Int, b: Int, column: Int) {
+  spec (first, second) = (@value(a, column), @value(b, column))
+
+  require @is_valid(), 0 <= a < @keys.size, 0 <= b < @keys.size, 0 <= column < @columns.size
+
+  claim (@spot(a, column) == @spot(b, column)) == (first == second)
+  claim (@spot(a, column) < @spot(b, column))
+    == if @direction == :forward {
+      @columns[column].precedes(first, second)
+    } else {
+      @columns[column].precedes(second, first)
+    }
+
+  unfold @spot(a, column)
+  unfold @spot(b, column)
+  ranks.values_have_their_places(@columns[column], first, second)
+  ranks.values_have_their_places(@columns[column], second, first)
+}
