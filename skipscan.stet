@@ -21,6 +21,7 @@ pub type Direction = conditions.Direction
 pub type Row<V: Owned> = scan.Row<V>
 pub type Scan<V: Owned> = scan.Scan<V>
 pub type Results<T> = scan.Results<T>
+pub type Entry<V: Owned> = store.Entry<V>  // Only claims can use this.
 pub type Problem = problems.Problem
 
 // A condition on the column with this name, as in `on("day", :at_least(:int(3)))`.
@@ -69,7 +70,7 @@ pub fn CompoundMap.put(edit self, key: [Value], take value: V) -> V? fails Probl
 // Returns the value of a key, to read or to edit in place, or none if the key isn't in the map.
 pub fn CompoundMap.get(self, key: [Value]) -> edit V? fails Problem {
   columns.check_key(@columns, key)
-  @store.get(key)
+  @store.value_at(try @store.place_of(key))
 }
 
 // Removes a key and returns its value, or returns none if the key isn't in the map.
@@ -100,7 +101,7 @@ pub fn CompoundMap.query(
 ) -> Results<Row<V>> fails Problem {
   from self
   claim succeeds == conditions.all_fit(@columns, wanted)
-  tested claim if succeeds { scan.are_rows_of(result.items, @filtered(wanted, direction)) }
+  claim if succeeds { scan.are_rows_of(result.items, @filtered(wanted, direction)) }
 
   scan.read_all(@scan(wanted, direction))
 }
@@ -110,10 +111,18 @@ pub fn CompoundMap.scan(self, wanted: [Condition], direction: Direction = :forwa
     fails Problem {
   from self
   claim succeeds == conditions.all_fit(@columns, wanted)
-  tested claim if succeeds { identical(result.remaining(), @filtered(wanted, direction)) }
+  claim if succeeds {
+    identical(result.remaining(), @filtered(wanted, direction)) and result.is_new()
+  }
 
   conditions.check_conditions(@columns, wanted)
+  proof @store.keys_fit()
   levels = plan.levels(@columns, wanted, direction) else return scan.empty(@store)
+  proof filter_same(
+    scan.entries_of(@store, direction),
+    entry => plan.allow(levels, @columns, direction, entry.key),
+    entry => conditions.key_passes(@columns, wanted, entry.key),
+  )
   scan.start(@store, levels, direction)
 }
 
@@ -121,8 +130,8 @@ pub fn CompoundMap.scan(self, wanted: [Condition], direction: Direction = :forwa
 // for each value, and one more. `:missing` counts as a value.
 pub fn CompoundMap.leading_values(self, direction: Direction = :forward) -> Results<Value> {
   claim result.seeks == result.items.size + 1
-  tested claim scan.are_leading(result.items, @store.entries())
-  tested claim scan.are_in_order(result.items, @columns[0], direction)
+  claim scan.are_leading(result.items, @store.entries())
+  claim scan.are_in_order(result.items, @columns[0], direction)
 
   scan.leading_values(@store, direction)
 }
@@ -132,7 +141,7 @@ pub spec fn CompoundMap.filtered(
   self,
   wanted: [Condition],
   direction: Direction,
-) -> List<store.Entry<V>> {
-  entries = if direction == :forward { @store.entries() } else { @store.entries().reversed() }
-  entries.filter(entry => conditions.key_passes(@columns, wanted, entry.key))
+) -> List<Entry<V>> {
+  scan.entries_of(@store, direction)
+    .filter(entry => conditions.key_passes(@columns, wanted, entry.key))
 }

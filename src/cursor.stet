@@ -98,6 +98,54 @@ fn Cursor.prefetch_ahead(self) {
   @store.leaves.prefetch(@following(@following(near) else return) else return)
 }
 
+// Where the keys of this leaf that share the next one's first `count` values end.
+pub inline fn Cursor.end_of_group(
+  self,
+  id: LeafId,
+  here: Leaf<V>,
+  count: Size,
+  levels: ProofOnly<List<Level>>,
+) -> Size {
+  proved require @walk(levels).is_valid()
+    and @leaf == id
+    and @is_leaf(id, here)
+    and @at < here.size()
+  proved require count < @store.columns.size
+  claim result == min(here.size(), @walk(levels).agreeing_end(@turn(), count) - @first_turn(id))
+
+  size = here.size()
+  if here.keys is :narrow(_, _) {
+    proof @stem_is_walked(id, levels)
+    prove @walk(levels).agree(@first_turn(id) + size - 1, @turn(), count)
+    return size
+  }
+
+  answer: ProofOnly<Int> =
+    proof_only(min(size, @walk(levels).agreeing_end(@turn(), count) - @first_turn(id)))
+  gallop(@at + 1, size, answer, at => @is_in_group(id, here, at, count, levels))
+}
+
+inline fn Cursor.is_in_group(
+  self,
+  id: LeafId,
+  here: Leaf<V>,
+  at: Int,
+  count: Size,
+  levels: ProofOnly<List<Level>>,
+) -> Bool {
+  proved require @walk(levels).is_valid()
+    and @leaf == id
+    and @is_leaf(id, here)
+    and @at <= at < here.size()
+  proved require count < @store.columns.size
+  claim result == (@first_turn(id) + at < @walk(levels).agreeing_end(@turn(), count))
+
+  (own, other) = (slot_of(@at, here.size(), @direction), slot_of(at, here.size(), @direction))
+  proof @slots_agree(id, own, other, count, levels)
+  prove @turn_of(id, own) == @turn() and @turn_of(id, other) == @first_turn(id) + at
+  here.agree(own, other, count)
+}
+
 pub fn Cursor.finish(edit self) {
   claim @leaf is none
 

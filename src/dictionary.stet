@@ -159,7 +159,7 @@ pub inline fn Dictionary.rank(self, code: Code) -> Rank {
 }
 
 // Starts to fetch what comparing one value with several others will read.
-pub inline fn Dictionary.prefetch_for(self, code: Code, count: Int, other: fn(Int) -> Code) {
+internal inline fn Dictionary.prefetch_for(self, code: Code, count: Int, other: fn(Int) -> Code) {
   needs_texts = code < first_number and ranks.may_be_shared(@rank(code))
   for n in 0..count {
     position = position_of(other(n)) else continue

@@ -44,7 +44,26 @@ inline fn Zoning.zone_of(self, code: Code, earliest: Zone) -> Zone {
   claim result == @zone(code)
 
   answer: ProofOnly<Int> = proof_only(@zone(code) / 2)
-  gap = 2 * gallop(earliest / 2, @spans.size, answer, span => not @is_within(code, 2 * span + 1))
+  span = gallop(earliest / 2, @spans.size, answer, at => not @is_within(code, 2 * at + 1))
+  @zone_by(code, span)
+}
+
+// The same, for a value that could be anywhere.
+pub inline fn Zoning.search(self, code: Code) -> Zone {
+  proved require @is_valid() and @values.has_given(code)
+  claim result == @zone(code)
+
+  answer: ProofOnly<Int> = proof_only(@zone(code) / 2)
+  span = first_failing(0, @spans.size, answer, at => not @is_within(code, 2 * at + 1))
+  @zone_by(code, span)
+}
+
+// The value is in this span, or in the gap before it.
+inline fn Zoning.zone_by(self, code: Code, span: Int) -> Zone {
+  proved require @is_valid() and @values.has_given(code) and span == @zone(code) / 2
+  claim result == @zone(code)
+
+  gap = 2 * span
   if gap == @last_zone() or @is_within(code, gap) { gap } else { gap + 1 }
 }
 

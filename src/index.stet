@@ -30,7 +30,7 @@ pub fn Index.new() -> Index {
 }
 
 // The gap after the ids that pass, which have to come first.
-pub inline fn Index.gap_after(self, passes: fn(LeafId) -> Bool) -> Gap {
+internal inline fn Index.gap_after(self, passes: fn(LeafId) -> Bool) -> Gap {
   count = @blocks.partition_point(block => passes(block[0]))
   if count == 0 { return @gap_at(0, 0) }
   @gap_at(count - 1, 1 + @blocks[count - 1][1..].partition_point(id => passes(id)))

@@ -1,29 +1,49 @@
 // The skip scan. It walks a store by a plan's levels, jumps over the keys that can't match, and
 // counts its seeks.
 //
-// It works a group at a time, as group.stet describes.
+// It works a group at a time, as group.stet describes. walk.stet has the model that it follows.
+part proofs/scan
+
 import ./columns { Column, Value }
 import ./conditions { Direction }
-import ./cursor { Cursor, Target, slot_of }
+import ./cursor { Cursor, Target, flipped, slot_of }
 import ./group { Crossing, Zone, Zoning }
 import ./index { LeafId }
 import ./leaf { Leaf }
-import ./plan { Level, in_direction }
+import ./plan { Level }
 import ./runs { Runs }
-import ./search { gallop }
 import ./store { Entry, Handle, Store }
-import ./walk { Aim }
+import ./walk { Aim, Walk }
 
 // What a query found, and how many seeks that took.
 pub data Results<T> { items: List<T>, seeks: Size }
 
 // An entry that a query found. It borrows from the map.
 pub type Row<V: Owned> { store: read Store<V>, handle: Handle, pub readonly value: read V }
+  claim @store.is_valid() and @store.gave(@handle)
 
 // Returns the row's key, with a Value for each column. Each call builds it anew.
-pub fn Row.key(self) -> List<Value> { @store.key_of(@handle) }
+pub fn Row.key(self) -> List<Value> {
+  claim result == @stored_key()
+  claim terminates
 
-inline fn row_at<V: Owned>(store: Store<V>, id: LeafId, here: Leaf<V>, slot: Int) -> Row<V> {
+  @store.key_of(@handle)
+}
+
+inline fn row_at<V: Owned>(
+  store: Store<V>,
+  id: LeafId,
+  here: Leaf<V>,
+  at: Int,
+  direction: Direction,
+) -> Row<V> {
+  proved require store.is_valid() and id < store.leaves.size and identical(here, store.leaves[id])
+  proved require 0 <= at < here.size()
+  claim result.shows(
+    entries_of(store, direction)[cursor.first_turn(store.layout, id, direction) + at]
+  )
+
+  slot = slot_of(at, here.size(), direction)
   Row { store, handle: store.handle_of(id, here, slot), value: here.values[slot] }
 }
 
@@ -38,37 +58,78 @@ pub unique type Scan<V: Owned> {
   run_left: Size = 0,        // How many entries from the cursor on are known to match.
   pub readonly seeks: Size,  // The seeks made so far.
 }
+  claim @cursor.walk(@levels).is_valid() and are_spans_of(@spans, @levels)
+  claim @seeks <= @cursor.turn() + 1
+  claim @zones.is_empty() or is_table(@zones, @cursor, @levels)
+  claim @cursor.at >= @group_end or is_in_group(@cursor, @levels, @spans, @group_end)
+  claim @run_left == 0 or is_in_run(@cursor, @levels, @run_left)
 
 // Seeks the first key that could match.
 pub fn start<V: Owned>(store: Store<V>, take levels: List<Level>, direction: Direction) -> Scan<V> {
   from store
+  spec all = old levels
+
+  proved require store.is_valid() and plan.are_levels(levels, store.key_columns, direction)
+  claim identical(
+    result.remaining(),
+    entries_of(store, direction)
+      .filter(entry => plan.allow(all, store.key_columns, direction, entry.key)),
+  )
+
+  claim result.seeks == 1 and Cursor.seek.calls.size == 1 and result.is_new()
 
   var cursor = Cursor.new(store, direction)
-  cursor.seek(Target { aim: :span(0) }, levels)
+  spec model = cursor.walk(levels)
+  proof cursor.walk_is_valid(levels)
+  proof model.first_jump_is_safe()
+  target = Target { aim: :span(0) }
+  proof model.jumps_land_together(cursor.jump_to(target), walk.first_jump())
+  cursor.seek(target, levels)
+  proof found_entries_are_allowed(model, entries_of(store, direction), 0)
   Scan { cursor, spans: List.filled(levels.size, 0), levels, seeks: 1 }
 }
 
 // A scan for conditions that nothing can match, which has no seek to make.
 pub fn empty<V: Owned>(store: Store<V>) -> Scan<V> {
+  proved require store.is_valid()
+  claim result.remaining().size == 0 and result.seeks_in_all() == 0 and result.is_new()
+
   var cursor = Cursor.new(store, :forward)
   cursor.finish()
+  proof cursor.walk_is_valid([])
   Scan { cursor, levels: [], spans: [], seeks: 0 }
 }
 
 pub Scan<V> is Iterator {
   // Returns the next row that matches, or none if there are no more.
   fn next(edit self) -> Row<V>? {
+    spec was = (old self).remaining()
+
+    claim (result is none) == (was.size == 0)
+    claim if result is some(row) {
+      row.shows(was[0]) and identical(@remaining(), was[1..])
+    } else {
+      @remaining().size == 0
+    }
+
+    // It counts each jump that the model makes, and has counted them all by the end.
+    claim @seeks_in_all() == (old self).seeks_in_all()
+    claim if result is none { @seeks == @seeks_in_all() }
+    claim terminates
+
     if @run_left == 0 {
       var unwanted = @new_runs(are_wanted: false)
       @find_runs(edit unwanted)
     }
 
     id = try @cursor.leaf
-    here = @cursor.store.leaves[id]
-    slot = slot_of(@cursor.at, here.size(), @cursor.direction)
-    @cursor.move_to(@cursor.at + 1)
+    at = @cursor.at
+    proof @model().run_is_found(@cursor.turn(), @cursor.turn() + 1)
+    spec turns = @turns_left()
+    @cursor.move_to(at + 1)
     @run_left -= 1
-    row_at(@cursor.store, id, here, slot)
+    prove @turns_left() == turns[1..]
+    row_at(@cursor.store, id, @cursor.store.leaves[id], at, @cursor.direction)
   }
 }
 
@@ -77,6 +138,10 @@ const runs_ahead = 16
 
 // Reads all of a new scan. The rows are counted first, so that their list is never moved.
 pub fn read_all<V: Owned>(take scan: Scan<V>) -> Results<Row<V>> {
+  proved require scan.is_new()
+  claim are_rows_of(result.items, (old scan).remaining())
+    and result.seeks == (old scan).seeks_in_all()
+
   var rows = scan, found = rows.new_runs(are_wanted: true)
   rows.find_runs(edit found)
   Results { items: rows_of(rows.cursor.store, found, rows.cursor.direction), seeks: rows.seeks }
@@ -84,88 +149,158 @@ pub fn read_all<V: Owned>(take scan: Scan<V>) -> Results<Row<V>> {
 
 fn rows_of<V: Owned>(store: Store<V>, found: Runs, direction: Direction) -> List<Row<V>> {
   from store
+  spec entries = entries_of(store, direction)
+
+  proved require store.is_valid() and found.layout == store.layout and found.direction == direction
+  claim show_turns(result, entries, found.turns())
 
   var items = List<Row<V>>()
   items.reserve_exact(found.count)
   for at, run in found.list {
+    invariant show_turns(items, entries, runs.turns_of(found.list[..at], store.layout, direction))
+
     if found.list.get(at + runs_ahead) is some(later) {
       ahead = store.leaves[later.leaf]
       ahead.prefetch_entry(slot_of(later.at, ahead.size(), direction))
     }
 
+    spec done = runs.turns_of(found.list[..at], store.layout, direction)
+    spec first = cursor.first_turn(store.layout, run.leaf, direction)
     here = store.leaves[run.leaf]
     for n in Int(run.at)..Int(run.at) + run.size {
-      items.push(row_at(store, run.leaf, here, slot_of(n, here.size(), direction)))
+      invariant show_turns(items, entries, done + range_list(first + run.at, first + n))
+
+      items.push(row_at(store, run.leaf, here, n, direction))
     }
+
+    prove runs.turns_of(found.list[..at + 1], store.layout, direction)
+      == done + run.turns(store.layout, direction)
   }
 
   items
 }
 
+inline fn Scan.new_runs(self, are_wanted: Bool) -> Runs {
+  claim @suits(result) and result.are_wanted == are_wanted and result.turns().size == 0
+
+  Runs.new(are_wanted, proof_only(@cursor.store.layout), proof_only(@cursor.direction))
+}
+
 // Adds each run to `found`, and leaves the cursor with no leaf. But if runs aren't wanted, the
 // cursor stays at the first, and `run_left` is its size.
 inline fn Scan.find_runs(edit self, edit found: Runs) {
+  proved require @suits(found) and @run_left == 0
+  claim @follows(old self, found, old found)
+  claim @run_left > 0 or @cursor.leaf is none
+
   while @run_left == 0 {
+    invariant @follows(old self, found, old found)
+    decreases 2 * (@cursor.store.size - @cursor.turn()) + Int(@run_left == 0)
+
     if @cursor.at >= @group_end { @group_end = 0 }
     id = @cursor.current_leaf() else return
     here = @cursor.store.leaves[id]
     if @levels.is_empty() {
-      size = here.size() - @cursor.at
-      if found.add(id, @cursor.at, size) { @cursor.move_to(here.size()) } else { @run_left = size }
+      @take_leaf(id, here, edit found)
     } else if @group_end > 0 or @enter_group(id, here) {
       @cross_group(id, here, edit found)
     }
   }
 }
 
-inline fn Scan.new_runs(self, are_wanted: Bool) -> Runs {
-  Runs.new(are_wanted, proof_only(@cursor.store.layout), proof_only(@cursor.direction))
+// With no conditions, the rest of a leaf is one run.
+inline fn Scan.take_leaf(edit self, id: LeafId, here: Leaf<V>, edit found: Runs) {
+  proved require @is_at(id, here) and @suits(found) and @levels.is_empty()
+  claim @follows(old self, found, old found)
+    and (@run_left > 0 or @cursor.turn() > (old @cursor).turn())
+
+  size = here.size() - @cursor.at
+  proof @model().run_is_found(@cursor.turn(), @cursor.turn() + size)
+  if found.add(id, @cursor.at, size) { @cursor.move_to(here.size()) } else { @run_left = size }
 }
 
 // Tests the next key against every level but the last. If it fails, this jumps and returns false.
 fn Scan.enter_group(edit self, id: LeafId, here: Leaf<V>) -> Bool {
-  (direction, size, last) = (@cursor.direction, here.size(), @levels.size - 1)
-  slot = slot_of(@cursor.at, size, direction)
-  for level in 0..last {
-    spans = @levels[level]
-    if spans[0].start.is_outside_all() { continue }  // The column has no condition.
-    code = here.code(slot, level)
-    values = @cursor.store.columns[level]
-    span =
-      spans.partition_point(each => in_direction(values.compare(code, each.end), direction) > 0)
-    if span == spans.size {
-      @carry(id, slot, level)
-      return false
-    }
-
-    if in_direction(values.compare(code, spans[span].start), direction) < 0 {
-      @jump(id, slot, level, :span(span))
-      return false
-    }
-
-    @spans[level] = span
+  proved require @is_at(id, here) and @group_end == 0 and @levels.size > 0
+  claim @has_skipped(old self)
+  claim if result {
+    identical(@cursor, old @cursor) and @cursor.at < @group_end
+  } else {
+    @cursor.turn() > (old @cursor).turn()
   }
 
+  last = @levels.size - 1
+  slot = slot_of(@cursor.at, here.size(), @cursor.direction)
+  spec model = @model()
+  spec turn = @cursor.turn()
+  for level in 0..last {
+    invariant are_spans_of(@spans, @levels) and level <= model.failing(turn)
+    invariant every earlier in 0..level { @spans[earlier] == model.zone(turn, earlier) / 2 }
+
+    zone = @zone_at(id, here, slot, level)
+    if zone % 2 == 0 {
+      @leave_gap(id, slot, level, zone)
+      return false
+    }
+
+    @spans[level] = zone / 2
+  }
+
+  end = @cursor.end_of_group(id, here, last, proof_only(@levels))
   @spans[last] = 0
-  @group_end = if here.keys is :narrow(_, _) {
-    size
-  } else {
-    gallop(
-      @cursor.at + 1,
-      size,
-      proof_only(@cursor.at + 1),
-      at => here.agree(slot, slot_of(at, size, direction), last),
-    )
+  @group_end = end
+  prove every level in 0..last {
+    model.zone(@cursor.first_turn(id) + end - 1, level) == model.zone(turn, level)
   }
 
   true
 }
 
+inline fn Scan.zone_at(self, id: LeafId, here: Leaf<V>, slot: Int, level: Size) -> Zone {
+  proved require @cursor.is_leaf(id, here) and 0 <= slot < here.size() and level < @levels.size
+  claim result == @model().zone(@cursor.turn_of(id, slot), level)
+
+  spans = @levels[level]
+  if spans[0].start.is_outside_all() { return 1 }  // The column has no condition.
+  proof @cursor.entry_is_walked(id, slot, @levels)
+  zoning = Zoning {
+    column: level,
+    values: @cursor.store.columns[level],
+    spans,
+    direction: @cursor.direction,
+  }
+
+  zoning.search(here.code(slot, level))
+}
+
+// The next key, which is in this slot, passes the earlier levels and is in a gap at this one.
+inline fn Scan.leave_gap(edit self, id: LeafId, slot: Size, level: Size, zone: Zone) {
+  spec turn = (old @cursor).turn()
+
+  proved require @can_jump_from(id, slot) and @cursor.turn_of(id, slot) == turn
+  proved require level == @model().failing(turn) < @levels.size
+    and zone == @model().zone(turn, level)
+  proved require @has_spans_of(turn, level)
+  claim @has_skipped(old self) and @cursor.turn() > turn
+
+  proof @model().jump_is_counted(turn)
+  proof unfold @model().jump_from(turn)
+  if zone / 2 < @levels[level].size {
+    @jump(id, slot, level, :span(zone / 2))
+  } else {
+    @carry(id, slot, level)
+  }
+}
+
 // Goes on through the cursor's group, and jumps when nothing more in it can match.
 inline fn Scan.cross_group(edit self, id: LeafId, here: Leaf<V>, edit found: Runs) {
-  (direction, last) = (@cursor.direction, @levels.size - 1)
+  proved require @is_at(id, here) and @suits(found) and @cursor.at < @group_end
+  claim @follows(old self, found, old found)
+    and (@run_left > 0 or @cursor.turn() > (old @cursor).turn())
+
+  last = @levels.size - 1
   values = @cursor.store.columns[last]
-  zoning = Zoning { column: last, values, spans: @levels[last], direction }
+  zoning = Zoning { column: last, values, spans: @levels[last], direction: @cursor.direction }
 
   // Making the table costs about a seek for each value, so it waits until there have been that
   // many.
@@ -177,33 +312,77 @@ inline fn Scan.cross_group(edit self, id: LeafId, here: Leaf<V>, edit found: Run
     end: @group_end,
     zone: 2 * @spans[last],
     seeks: @seeks,
-    walk: proof_only(@cursor.walk(@levels)),
+    walk: proof_only(@model()),
     first: proof_only(@cursor.first_turn(id)),
   }
 
+  proof leaf_is_shown(@cursor, @levels, here, zoning, crossing)
+  prove crossing.can_start(found) and crossing.turn() == @cursor.turn()
   crossing.cross(here, zoning, @zones, edit found)
-  is_past_spans = crossing.zone == zoning.last_zone()
-  @cursor.move_to(crossing.at)
-  @spans[last] = crossing.zone / 2
-  @seeks = crossing.seeks
-  @run_left = crossing.run_left
+  @catch_up(id, here, crossing)
+}
 
-  if is_past_spans {
+// Moves to where a crossing of the cursor's group stopped, and makes any jump that it calls for.
+inline fn Scan.catch_up(edit self, id: LeafId, here: Leaf<V>, crossing: Crossing) {
+  spec model = (old self).model()
+  spec turn = crossing.turn()
+
+  proved require @is_at(id, here)
+    and @cursor.at < @group_end
+    and crossing.is_valid()
+    and crossing.has_stopped()
+  proved require crossing.walk == model and crossing.first == @cursor.first_turn(id)
+  proved require @cursor.at <= crossing.at and crossing.end == @group_end
+  claim @is_like(old self) and @run_left == crossing.run_left
+  claim @seeks_in_all() == crossing.seeks + model.jumps_from(turn)
+    and @turns_left() == model.found_from(turn)
+  claim @cursor.turn() >= turn and (@run_left > 0 or @cursor.turn() > (old @cursor).turn())
+
+  (direction, last) = (@cursor.direction, @levels.size - 1)
+  spec end = crossing.first + crossing.end
+  @seeks = crossing.seeks
+  if crossing.zone == 2 * @levels[last].size {
+    proof model.rest_of_group_is_passed(turn, end)
     @cursor.move_to(@group_end)
-    @carry(id, slot_of(crossing.at, here.size(), direction), last)
-  } else if crossing.at == here.size() and crossing.zone % 2 == 0 {
+    @group_end = 0
+    return @carry(id, slot_of(crossing.at, here.size(), direction), last)
+  }
+
+  proof if crossing.is_jumping() { model.gap_takes_one_jump(end - 1, end) }
+  if crossing.at == here.size() and crossing.zone % 2 == 0 {
     // The last jump passed the rest of the leaf, so it may pass more. It has been counted.
     slot = slot_of(here.size() - 1, here.size(), direction)
-    @cursor.seek(Target { leaf: id, slot, kept: last, aim: :span(@spans[last]) }, @levels)
     @group_end = 0
+    @cursor.move_to(crossing.at)
+    @cursor.seek(Target { leaf: id, slot, kept: last, aim: :span(crossing.zone / 2) }, @levels)
+    return
   }
+
+  @cursor.move_to(crossing.at)
+  @spans[last] = crossing.zone / 2
+  @run_left = crossing.run_left
+  prove @cursor.turn() == turn
 }
 
 // The key in this slot is past a level's last span, so an earlier column has to move on. One that's
 // at the end of its span goes to its next span. Otherwise a number has a next value to aim for, but
 // the next text is only known once a seek has found it.
 fn Scan.carry(edit self, id: LeafId, slot: Size, used_up: Size) {
+  spec model = (old self).model()
+  spec turn = (old @cursor).turn_of(id, slot)
+
+  proved require @can_jump_from(id, slot)
+    and used_up <= model.failing(turn)
+    and used_up < @levels.size
+  proved require @has_spans_of(turn, used_up)
+    and @seeks <= model.after_jump(model.carried(turn, used_up))
+  claim @has_made(old self, model.carried(turn, used_up))
+
+  proof @cursor.entry_is_walked(id, slot, @levels)
   for level in reverse 0..used_up {
+    invariant model.carried(turn, level) == model.carried(turn, used_up)
+
+    proof unfold model.carried(turn, level + 1)
     code = @cursor.store.leaves[id].code(slot, level)
     values = @cursor.store.columns[level]
     span = @spans[level]
@@ -223,47 +402,67 @@ fn Scan.carry(edit self, id: LeafId, slot: Size, used_up: Size) {
 }
 
 fn Scan.jump(edit self, id: LeafId, slot: Size, kept: Size, aim: Aim) {
+  spec jump = (old @cursor).jump_to(Target { leaf: id, slot, kept, aim })
+
+  proved require @can_jump_from(id, slot)
+    and @model().can_make(jump)
+    and @seeks <= @model().landing(jump)
+  claim @has_made(old self, jump)
+
   @cursor.seek(Target { leaf: id, slot, kept, aim }, @levels)
-  @group_end = 0
   @seeks += 1
 }
 
 // Reads one key for each value of the first column, and jumps over the rest that have that value.
 pub fn leading_values<V: Owned>(store: Store<V>, direction: Direction) -> Results<Value> {
+  proved require store.is_valid()
+  claim are_leading(result.items, store.entries())
+  claim are_in_order(result.items, store.key_columns[0], direction)
   claim result.seeks == result.items.size + 1 and Cursor.seek.calls.size == result.items.size
 
   var cursor = Cursor.new(store, direction), items = List<Value>(), seeks: Size = 1
+  spec model = cursor.walk([])
+  proof cursor.walk_is_valid([])
   while cursor.current_leaf() is some(id) {
+    invariant identical(cursor.store, store) and cursor.direction == direction
+    invariant have_listed(items, model, cursor.turn()) and items.size <= cursor.turn()
+    decreases store.size - cursor.turn()
+
     here = store.leaves[id]
     slot = slot_of(cursor.at, here.size(), direction)
+    proof cursor.entry_is_walked(id, slot, [])
+    proof one_more_is_listed(items, model, cursor.turn())
     items.push(store.columns[0].value(here.code(slot, 0)))
     cursor.seek(Target { leaf: id, slot, kept: 1, aim: :beyond }, [])
     seeks += 1
   }
 
+  proof all_are_listed(items, store, direction)
   Results { items, seeks }
 }
 
 // What the answers mean, for claims.
 
+// Every entry, in the order that a scan meets them.
+pub spec fn entries_of<V: Owned>(store: Store<V>, direction: Direction) -> List<Entry<V>> {
+  require store.is_valid()
+
+  if direction == :forward { store.entries() } else { store.entries().reversed() }
+}
+
 // The entries that a scan has yet to return, in the order that it will.
 pub spec fn Scan.remaining(self) -> List<Entry<V>> {
-  entries = @cursor.store.entries()
-  ahead = if @cursor.direction == :forward { entries } else { entries.reversed() }
-  ahead[@cursor.turn()..].filter(entry => @accepts(entry.key))
+  entries_at(entries_of(@cursor.store, @cursor.direction), @turns_left())
 }
 
-spec fn Scan.accepts(self, key: [Value]) -> Bool {
-  every at, spans in @levels {
-    values = @cursor.store.columns[at]
-    values.code_of(key[at]) is some(code) and any span in spans {
-      values.compare(code, span.start) * values.compare(code, span.end) <= 0
-    }
-  }
-}
+// The seeks that a scan has made, and the jumps that the model has yet to make.
+pub spec fn Scan.seeks_in_all(self) -> Int { @seeks + @model().jumps_from(@cursor.turn()) }
+
+// What `key` returns.
+pub spec fn Row.stored_key(self) -> List<Value> { @store.keys[@handle.position] }
 
 pub spec fn Row.shows(self, entry: Entry<V>) -> Bool {
-  @key() == entry.key and identical(@value, entry.value)
+  @stored_key() == entry.key and identical(@value, entry.value)
 }
 
 // Whether the rows are these entries, in this order.
@@ -274,14 +473,19 @@ pub spec fn are_rows_of<V: Owned>(rows: [Row<V>], entries: [Entry<V>]) -> Bool {
 // Whether each value begins some entry's key, and each entry's key begins with one of the values.
 pub spec fn are_leading<V: Owned>(values: [Value], entries: [Entry<V>]) -> Bool {
   (every value in values {
-    any entry in entries { entry.key[0] == value }
-  }) and every entry in entries { values.has(entry.key[0]) }
+    any entry in entries { entry.key.first() == value }
+  }) and every entry in entries { entry.key.size > 0 and values.has(entry.key[0]) }
 }
 
 // Whether the values are in the column's order, or its reverse, with no repeats.
 pub spec fn are_in_order(values: [Value], column: Column, direction: Direction) -> Bool {
-  every at in 1..values.size {
-    (a, b) = (values[at - 1], values[at])
-    if direction == :forward { column.precedes(a, b) } else { column.precedes(b, a) }
+  every j in 0..values.size {
+    every i in 0..j {
+      if direction == :forward {
+        column.precedes(values[i], values[j])
+      } else {
+        column.precedes(values[j], values[i])
+      }
+    }
   }
 }

@@ -5,7 +5,7 @@
 // none, and each caller's proof follows them.
 
 // A binary search, which returns `end` if they all pass.
-pub inline fn first_failing(
+internal inline fn first_failing(
   start: Int,
   end: Int,
   answer: ProofOnly<Int>,
@@ -17,14 +17,16 @@ pub inline fn first_failing(
 }
 
 // The same, but quicker when the answer is near the start.
-pub inline fn gallop(start: Int, end: Int, answer: ProofOnly<Int>, passes: fn(Int) -> Bool) -> Int {
-  var at = start, step = 1
-  while at + step <= end and passes(at + step - 1) {
-    at += step
-    step *= 2
-  }
-
-  first_failing(at, min(at + step - 1, end), answer, n => passes(n))
+internal inline fn gallop(
+  start: Int,
+  end: Int,
+  answer: ProofOnly<Int>,
+  passes: fn(Int) -> Bool,
+) -> Int {
+  var range = Range.new(start, end, answer), step = 1
+  while step <= range.count and range.skip(step, passes(range.at + step - 1)) { step *= 2 }
+  while range.count > 0 { range.halve(passes(range.middle())) }
+  range.at
 }
 
 // The part of a range that's left to search, which always has the answer.
@@ -51,4 +53,18 @@ inline fn Range.halve(edit self, does_middle_pass: Bool) {
   half = @count >> 1
   @at = if does_middle_pass { @at + @count - half } else { @at }
   @count = half
+}
+
+// Drops the first `step` numbers if the last of them passes, and otherwise drops the rest.
+inline fn Range.skip(edit self, step: Int, does_last_pass: Bool) -> Bool {
+  proved require 0 < step <= @count and does_last_pass == (@at + step <= @answer)
+
+  if does_last_pass {
+    @at += step
+    @count -= step
+  } else {
+    @count = step - 1
+  }
+
+  does_last_pass
 }

@@ -9,11 +9,14 @@ import ./layout { Layout }
 import ./leaf { Leaf }
 import ./stems { StemCache }
 
+// A query may have to return every entry in one list.
+pub type EntryCount = Int where 0 <= it <= Size.max_items()
+
 pub type Store<V: Owned> {
   pub readonly columns: List<Dictionary>,
   pub readonly leaves: List<Leaf<V>> = [],  // By id. Those that are in the index aren't empty.
   pub readonly index: Index = Index.new(),
-  pub readonly size: Size = 0,
+  pub readonly size: EntryCount = 0,
   stems: StemCache = StemCache.new(0),
 
   // For proofs: every key in order, the same keys as codes, and which leaf has each.
@@ -24,7 +27,7 @@ pub type Store<V: Owned> {
 }
 
 // Where a key is, or where it would go.
-data Place { leaf: LeafId, slot: Size, is_taken: Bool }
+pub data Place { leaf: LeafId, slot: Size, is_taken: Bool }
 
 // A key's codes need no allocation if it has up to this many columns.
 const few_columns = 8
@@ -38,12 +41,12 @@ pub fn Store.new(key_columns: [Column]) -> Store<V> {
   Store { columns: dictionaries, key_columns: proof_only(key_columns) }
 }
 
-pub fn Store.get(self, key: [Value]) -> edit V? {
-  place = try @place_of(key)
+pub inline fn Store.value_at(self, place: Place) -> edit V {
   @leaves[place.leaf].value_at(place.slot)
 }
 
-inline fn Store.place_of(self, key: [Value]) -> Place? {
+// Returns none unless the key is in the store.
+pub inline fn Store.place_of(self, key: [Value]) -> Place? {
   proved require @is_valid() and columns.fits(@key_columns, key)
   claim @is_place_of(result, key)
 
@@ -556,7 +559,7 @@ fn Store.decode(self, codes: [Code], offset: Int, key: ProofOnly<List<Value>>) -
 
 // The same entries, for claims.
 
-pub type Entry<V: Owned> = MapEntry<List<Value>, V>
+pub spec data Entry<V: Owned> { key: List<Value>, value: V }
 
 // Every entry, in key order.
 pub spec fn Store.entries(self) -> List<Entry<V>> {
@@ -568,7 +571,7 @@ pub spec fn Store.entries(self) -> List<Entry<V>> {
     entry.key == @keys[at] and identical(entry.value, @values()[at])
   }
 
-  range_list(0, @size).map(at => MapEntry { key: @keys[at], value: @values()[at] })
+  range_list(0, @size).map(at => Entry { key: @keys[at], value: @values()[at] })
 }
 
 // Each key's value, in key order.

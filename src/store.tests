@@ -13,6 +13,8 @@ fn all_entries(store: Store<Int>) -> List<(List<Value>, Int)> {
   all
 }
 
+fn Store.get(self, key: [Value]) -> read V? { @value_at(try @place_of(key)) }
+
 fn check_holds(store: Store<Int>, key_columns: [Column], entries: Map<List<Value>, Int>) {
   expect store.size == entries.size and all_entries(store) == model.query(key_columns, entries, [])
   for key, value in entries { expect store.get(key) == value }

@@ -23,10 +23,7 @@ pub proof fn Cursor.walk_is_valid(self, levels: [Level]) {
 
   claim model.is_valid()
 
-  prove every at, key in @store.keys { columns.fits(@store.key_columns, key) } by {
-    prove coding.spells(@store.columns, @store.rows[at], key)
-  }
-
+  @store.keys_fit()
   prove every later in 0..model.keys.size {
     every turn in 0..later { model.is_ahead(turn, later) }
   } by {
@@ -89,6 +86,29 @@ pub proof fn Cursor.entry_is_walked(self, id: LeafId, slot: Int, levels: [Level]
   }
 
   prove coding.spells(@store.columns, row, @store.keys[@store.layout.starts[id] + slot])
+}
+
+// Two keys have the same first codes exactly when they have the same first values.
+proof fn Cursor.slots_agree(self, id: LeafId, a: Int, b: Int, count: Int, levels: [Level]) {
+  spec rows = @store.leaves[id].rows
+  spec model = @walk(levels)
+
+  require id < @store.leaves.size,
+    0 <= a < rows.size,
+    0 <= b < rows.size,
+    count <= @store.columns.size
+
+  claim (count <= leaf.first_difference(rows[a], rows[b]))
+    == model.agree(@turn_of(id, b), @turn_of(id, a), count)
+
+  @entry_is_walked(id, a, levels)
+  @entry_is_walked(id, b, levels)
+  prove every column in 0..count {
+    (rows[a][column] == rows[b][column])
+      == (model.spot(@turn_of(id, a), column) == model.spot(@turn_of(id, b), column))
+  } by {
+    @store.columns[column].codes_are_distinct(rows[a][column], rows[b][column])
+  }
 }
 
 // Every key of a narrow leaf begins with the values of its stem.

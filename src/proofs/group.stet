@@ -8,8 +8,23 @@ pub spec fn Zoning.zone(self, code: Int) -> Int {
 }
 
 pub spec fn Zoning.is_table(self, table: [Zone]) -> Bool {
-  table.size == @values.listed_count()
-    and every at, zone in table { zone == @zone(dictionary.first_listed + at) }
+  is_table(table, @values, @spans, @direction)
+}
+
+pub spec fn is_table(
+  table: [Zone],
+  values: Dictionary,
+  spans: [Span],
+  direction: Direction,
+) -> Bool {
+  table.size == values.listed_count() and every at, zone in table {
+    zone == walk.zone_of(
+      spans,
+      values.column,
+      direction,
+      facing(values.place(dictionary.first_listed + at), direction),
+    )
+  }
 }
 
 pub spec fn Crossing.zone_at(self, at: Int) -> Int {
@@ -60,9 +75,10 @@ proof fn Crossing.table_shows<V: Owned>(self, here: Leaf<V>, zoning: Zoning, tab
 pub spec fn Crossing.is_valid(self) -> Bool {
   @walk.is_valid()
     and @first >= 0
+    and @seeks <= 1 + @first + @at
     and 0 < @end
     and @at + @run_left <= @end
-    and @first + @end <= @walk.keys.size <= 1 << 56
+    and @first + @end <= @walk.keys.size <= Size.max_items()
     and @walk.is_group(@first + min(@at, @end - 1), @first + @end)
     and (every at in @at..@end { @zone <= @zone_at(at) })
     and (every at in @at..@at + @run_left { @walk.matches(@first + at) })

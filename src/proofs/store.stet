@@ -71,7 +71,7 @@ spec fn Store.is_found(self, found: Place?, key: [Code]) -> Bool {
   }
 }
 
-spec fn Store.is_place_of(self, found: Place?, key: [Value]) -> Bool {
+pub spec fn Store.is_place_of(self, found: Place?, key: [Value]) -> Bool {
   require @is_valid()
 
   place = found else return @value_of(key) is none
@@ -232,4 +232,11 @@ proof fn one_key_is_removed<V: Owned>(
   }
 
   values_are_found(key_columns, keys, values, at)
+}
+
+pub proof fn Store.keys_fit(self) {
+  require @is_valid()
+  claim every at, key in @keys { columns.fits(@key_columns, key) } by {
+    prove coding.spells(@columns, @rows[at], key)
+  }
 }

@@ -294,7 +294,7 @@ pub proof fn Walk.gap_takes_one_jump(self, start: Int, end: Int) {
   }
 }
 
-proof fn Walk.jumps_land_together(self, a: Jump, b: Jump) {
+pub proof fn Walk.jumps_land_together(self, a: Jump, b: Jump) {
   require @is_valid(), a.kept == b.kept, a.aim == b.aim, @agree(a.from, b.from, a.kept)
   claim @landing(a) == @landing(b)
 
@@ -305,8 +305,47 @@ proof fn Walk.jumps_land_together(self, a: Jump, b: Jump) {
   prove @deciding(a, turn) == @deciding(b, turn) and @passes(a, turn) == @passes(b, turn)
 }
 
+// Once a key is past the last level's spans, its jump passes the rest of its group.
+pub proof fn Walk.rest_of_group_is_passed(self, turn: Int, end: Int) {
+  spec last = @levels.size - 1
+
+  require @is_valid(), @is_group(turn, end), @zone(turn, last) == @last_zone()
+
+  claim @failing(turn) == last
+    and every level in 0..last { @zone(turn, level) == @zone(end - 1, level) }
+  claim end <= @after_jump(@carried(turn, last))
+  claim @found_from(turn) == @found_from(@after_jump(@carried(turn, last)))
+  claim @jumps_from(turn)
+    == Int(@carried(turn, last) is not none) + @jumps_from(@after_jump(@carried(turn, last)))
+
+  @group_is_in_order(turn, end)
+  unfold @jump_from(turn)
+  @jump_is_counted(turn)
+  @carry_passes(turn, last, end - 1)
+}
+
+// The keys that share their first values are together.
+pub spec fn Walk.agreeing_end(self, turn: Int, count: Int) -> Int {
+  opaque
+
+  require @is_valid(), 0 <= turn < @keys.size, count <= @columns.size
+  claim turn < result <= @keys.size
+  claim every later in turn..@keys.size { @agree(later, turn, count) == (later < result) }
+
+  end = range_list(0, @keys.size)
+      .find_where(later => later >= turn and not @agree(later, turn, count))
+    else @keys.size
+  prove every later in turn..end { @agree(later, turn, count) }
+  prove every later in end..@keys.size { not @agree(later, turn, count) } by {
+    @keys_are_in_order(turn, end)
+    @keys_are_in_order(end, later)
+  }
+
+  end
+}
+
 // A carry passes all the keys that share the values which are used up.
-pub proof fn Walk.carry_passes(self, turn: Int, used_up: Int, later: Int) {
+proof fn Walk.carry_passes(self, turn: Int, used_up: Int, later: Int) {
   require @is_valid(), 0 <= turn <= later < @keys.size, 0 <= used_up <= @failing(turn)
   require @agree(turn, later, used_up)
   decreases used_up
