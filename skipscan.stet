@@ -3,6 +3,8 @@
 
 pub module
 
+part proofs/laws
+
 import ./src/columns
 import ./src/conditions
 import ./src/plan
@@ -102,6 +104,7 @@ pub fn CompoundMap.query(
   from self
   claim succeeds == conditions.all_fit(@columns, wanted)
   claim if succeeds { scan.are_rows_of(result.items, @filtered(wanted, direction)) }
+  claim if succeeds { result.seeks == @seeks_for(wanted, direction) }
 
   scan.read_all(@scan(wanted, direction))
 }
@@ -114,6 +117,8 @@ pub fn CompoundMap.scan(self, wanted: [Condition], direction: Direction = :forwa
   claim if succeeds {
     identical(result.remaining(), @filtered(wanted, direction)) and result.is_new()
   }
+
+  claim if succeeds { result.seeks_in_all() == @seeks_for(wanted, direction) }
 
   conditions.check_conditions(@columns, wanted)
   proof @store.keys_fit()
@@ -144,4 +149,13 @@ pub spec fn CompoundMap.filtered(
 ) -> List<Entry<V>> {
   scan.entries_of(@store, direction)
     .filter(entry => conditions.key_passes(@columns, wanted, entry.key))
+}
+
+// One seek to start, and one for each jump that the model in src/walk.stet makes. But conditions
+// that nothing can match take none.
+pub spec fn CompoundMap.seeks_for(self, wanted: [Condition], direction: Direction) -> Int {
+  require conditions.all_fit(@columns, wanted)
+
+  levels = plan.levels(@columns, wanted, direction) else return 0
+  scan.seeks_for(@store, levels, direction)
 }

@@ -77,6 +77,7 @@ pub fn start<V: Owned>(store: Store<V>, take levels: List<Level>, direction: Dir
   )
 
   claim result.seeks == 1 and Cursor.seek.calls.size == 1 and result.is_new()
+  claim result.seeks_in_all() == seeks_for(store, all, direction)
 
   var cursor = Cursor.new(store, direction)
   spec model = cursor.walk(levels)
@@ -457,6 +458,12 @@ pub spec fn Scan.remaining(self) -> List<Entry<V>> {
 
 // The seeks that a scan has made, and the jumps that the model has yet to make.
 pub spec fn Scan.seeks_in_all(self) -> Int { @seeks + @model().jumps_from(@cursor.turn()) }
+
+// The seeks that a whole scan makes.
+pub spec fn seeks_for<V: Owned>(store: Store<V>, levels: [Level], direction: Direction) -> Int {
+  model = cursor.walk_of(store, levels, direction)
+  if model.is_valid() { 1 + model.jumps_from(model.landing(walk.first_jump())) } else { 0 }
+}
 
 // What `key` returns.
 pub spec fn Row.stored_key(self) -> List<Value> { @store.keys[@handle.position] }

@@ -240,3 +240,31 @@ pub proof fn Store.keys_fit(self) {
     prove coding.spells(@columns, @rows[at], key)
   }
 }
+
+pub proof fn Store.entries_are_found(self) {
+  require @is_valid()
+  claim every at, entry in @entries() { identical(@value_of(entry.key), some(entry.value)) } by {
+    values_are_found(@key_columns, @keys, @values(), at)
+  }
+}
+
+// A write to one slot of one leaf changes only the value of the key that's there.
+pub proof fn Store.only_one_value_differs(self, before: Store<V>, place: Place, key: [Value]) {
+  spec value = @leaves[place.leaf].values[place.slot]
+
+  require @is_valid(), before.is_valid(), before.is_place_of(place, key)
+  require @layout == before.layout, @keys == before.keys
+  require every id, each in @leaves {
+    every slot, now in each.values {
+      (id == place.leaf and slot == place.slot) or identical(now, before.leaves[id].values[slot])
+    }
+  }
+
+  claim every other: List<Value> {
+    identical(@value_of(other), if other == key { some(value) } else { before.value_of(other) })
+  }
+
+  at = before.position_of(place)
+  @values_are(before.values().with_item_at(at, value))
+  one_value_changes(before.key_columns, @keys, before.values(), at, value)
+}
