@@ -3,6 +3,9 @@
 
 pub module
 
+// No key or condition may crash a caller, so each index and sum has to be proved safe.
+must only panic explicitly
+
 part proofs/laws
 
 import ./src/columns
@@ -39,6 +42,8 @@ pub type CompoundMap<V: Owned> { pub readonly columns: List<Column>, store: Stor
 pub fn CompoundMap.new(take key_columns: List<Column>) -> CompoundMap<V> fails Problem {
   claim succeeds == (old key_columns.size > 0 and columns.have_distinct_names(old key_columns))
   claim if succeeds { result.columns == old key_columns and result.size() == 0 }
+  claim never panics
+  claim terminates
 
   columns.check_columns(key_columns)
   CompoundMap { store: Store.new(key_columns), columns: key_columns }
@@ -65,6 +70,8 @@ pub fn CompoundMap.put(edit self, key: [Value], take value: V) -> V? fails Probl
     }
   }
 
+  claim terminates
+
   columns.check_key(@columns, key)
   @store.put(key, value)
 }
@@ -90,6 +97,9 @@ pub fn CompoundMap.remove(edit self, key: [Value]) -> V? fails Problem {
     }
   }
 
+  claim never panics
+  claim terminates
+
   columns.check_key(@columns, key)
   @store.remove(key)
 }
@@ -105,6 +115,8 @@ pub fn CompoundMap.query(
   claim succeeds == conditions.all_fit(@columns, wanted)
   claim if succeeds { scan.are_rows_of(result.items, @filtered(wanted, direction)) }
   claim if succeeds { result.seeks == @seeks_for(wanted, direction) }
+  claim never panics
+  claim terminates
 
   scan.read_all(@scan(wanted, direction))
 }
@@ -119,6 +131,8 @@ pub fn CompoundMap.scan(self, wanted: [Condition], direction: Direction = :forwa
   }
 
   claim if succeeds { result.seeks_in_all() == @seeks_for(wanted, direction) }
+  claim never panics
+  claim terminates
 
   conditions.check_conditions(@columns, wanted)
   proof @store.keys_fit()
@@ -137,6 +151,8 @@ pub fn CompoundMap.leading_values(self, direction: Direction = :forward) -> Resu
   claim result.seeks == result.items.size + 1
   claim scan.are_leading(result.items, @store.entries())
   claim scan.are_in_order(result.items, @columns[0], direction)
+  claim never panics
+  claim terminates
 
   scan.leading_values(@store, direction)
 }

@@ -161,11 +161,15 @@ pub inline fn Dictionary.rank(self, code: Code) -> Rank {
 // Starts to fetch what comparing one value with several others will read.
 internal inline fn Dictionary.prefetch_for(self, code: Code, count: Int, other: fn(Int) -> Code) {
   needs_texts = code < first_number and ranks.may_be_shared(@rank(code))
-  for n in 0..count {
-    position = position_of(other(n)) else continue
-    @ranks.prefetch(position)
-    if needs_texts and @uses.key_at(position) is :text(text) { text.bytes.prefetch(0) }
-  }
+  for n in 0..count { @prefetch(other(n), needs_texts) }
+}
+
+inline fn Dictionary.prefetch(self, code: Code, needs_text: Bool) {
+  proved require @has_given(code)
+
+  position = position_of(code) else return
+  @ranks.prefetch(position)
+  if needs_text and @uses.key_at(position) is :text(text) { text.bytes.prefetch(0) }
 }
 
 // Whether one value comes before another in key order.

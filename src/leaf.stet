@@ -111,7 +111,9 @@ pub inline fn Leaf.code(self, slot: Int, column: Int) -> Code {
   }
 }
 
-pub inline fn Leaf.value_at(self, slot: Size) -> edit V { @values[slot] }
+pub inline fn Leaf.value_at(self, slot: Size) -> edit V {
+  @values.get(slot) else panic("a key's slot is in its leaf")
+}
 
 pub inline fn Leaf.replace_value(edit self, slot: Size, take value: V) -> V {
   proved require slot < @size()

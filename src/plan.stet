@@ -273,6 +273,8 @@ fn intersect(a: [Span], b: [Span], column: Column) -> List<Span> {
 
 // Turns the result of a comparison in key order into one in the order of the scan.
 pub inline fn in_direction(order: Int, direction: Direction) -> Int {
+  proved require order > Int.min_value()
+
   if direction == :forward { order } else { -order }
 }
 

@@ -25,6 +25,7 @@ pub type Row<V: Owned> { store: read Store<V>, handle: Handle, pub readonly valu
 // Returns the row's key, with a Value for each column. Each call builds it anew.
 pub fn Row.key(self) -> List<Value> {
   claim result == @stored_key()
+  claim never panics
   claim terminates
 
   @store.key_of(@handle)
@@ -116,6 +117,10 @@ pub Scan<V> is Iterator {
     // It counts each jump that the model makes, and has counted them all by the end.
     claim @seeks_in_all() == (old self).seeks_in_all()
     claim if result is none { @seeks == @seeks_in_all() }
+
+    // No seek through the store goes uncounted. A jump within a group needs none.
+    claim old @seeks + Cursor.seek.calls.size <= @seeks
+    claim never panics
     claim terminates
 
     if @run_left == 0 {
@@ -193,9 +198,11 @@ inline fn Scan.find_runs(edit self, edit found: Runs) {
   proved require @suits(found) and @run_left == 0
   claim @follows(old self, found, old found)
   claim @run_left > 0 or @cursor.leaf is none
+  claim old @seeks + Cursor.seek.calls.size <= @seeks
 
   while @run_left == 0 {
     invariant @follows(old self, found, old found)
+    invariant old @seeks + Cursor.seek.calls.size <= @seeks
     decreases 2 * (@cursor.store.size - @cursor.turn()) + Int(@run_left == 0)
 
     if @cursor.at >= @group_end { @group_end = 0 }
@@ -224,6 +231,7 @@ inline fn Scan.take_leaf(edit self, id: LeafId, here: Leaf<V>, edit found: Runs)
 fn Scan.enter_group(edit self, id: LeafId, here: Leaf<V>) -> Bool {
   proved require @is_at(id, here) and @group_end == 0 and @levels.size > 0
   claim @has_skipped(old self)
+  claim old @seeks + Cursor.seek.calls.size <= @seeks
   claim if result {
     identical(@cursor, old @cursor) and @cursor.at < @group_end
   } else {
@@ -283,6 +291,7 @@ inline fn Scan.leave_gap(edit self, id: LeafId, slot: Size, level: Size, zone: Z
     and zone == @model().zone(turn, level)
   proved require @has_spans_of(turn, level)
   claim @has_skipped(old self) and @cursor.turn() > turn
+  claim old @seeks + Cursor.seek.calls.size <= @seeks
 
   proof @model().jump_is_counted(turn)
   proof unfold @model().jump_from(turn)
@@ -298,6 +307,7 @@ inline fn Scan.cross_group(edit self, id: LeafId, here: Leaf<V>, edit found: Run
   proved require @is_at(id, here) and @suits(found) and @cursor.at < @group_end
   claim @follows(old self, found, old found)
     and (@run_left > 0 or @cursor.turn() > (old @cursor).turn())
+  claim old @seeks + Cursor.seek.calls.size <= @seeks
 
   last = @levels.size - 1
   values = @cursor.store.columns[last]
@@ -338,6 +348,7 @@ inline fn Scan.catch_up(edit self, id: LeafId, here: Leaf<V>, crossing: Crossing
   claim @seeks_in_all() == crossing.seeks + model.jumps_from(turn)
     and @turns_left() == model.found_from(turn)
   claim @cursor.turn() >= turn and (@run_left > 0 or @cursor.turn() > (old @cursor).turn())
+  claim crossing.seeks + Cursor.seek.calls.size <= @seeks + Int(crossing.is_jumping())
 
   (direction, last) = (@cursor.direction, @levels.size - 1)
   spec end = crossing.first + crossing.end
@@ -378,6 +389,7 @@ fn Scan.carry(edit self, id: LeafId, slot: Size, used_up: Size) {
   proved require @has_spans_of(turn, used_up)
     and @seeks <= model.after_jump(model.carried(turn, used_up))
   claim @has_made(old self, model.carried(turn, used_up))
+  claim old @seeks + Cursor.seek.calls.size <= @seeks
 
   proof @cursor.entry_is_walked(id, slot, @levels)
   for level in reverse 0..used_up {
@@ -409,6 +421,7 @@ fn Scan.jump(edit self, id: LeafId, slot: Size, kept: Size, aim: Aim) {
     and @model().can_make(jump)
     and @seeks <= @model().landing(jump)
   claim @has_made(old self, jump)
+  claim old @seeks + Cursor.seek.calls.size <= @seeks
 
   @cursor.seek(Target { leaf: id, slot, kept, aim }, @levels)
   @seeks += 1

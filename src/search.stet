@@ -23,8 +23,11 @@ internal inline fn gallop(
   answer: ProofOnly<Int>,
   passes: fn(Int) -> Bool,
 ) -> Int {
-  var range = Range.new(start, end, answer), step = 1
-  while step <= range.count and range.skip(step, passes(range.at + step - 1)) { step *= 2 }
+  var range = Range.new(start, end, answer)
+  while range.step <= range.count {
+    if not range.skip(passes(range.end_of_step())) { break }
+  }
+
   while range.count > 0 { range.halve(passes(range.middle())) }
   range.at
 }
@@ -33,11 +36,12 @@ internal inline fn gallop(
 type Range {
   at: Int,
   count: Int,
+  step: Int = 1,  // How many numbers a gallop tries to skip next.
   start: ProofOnly<Int>,
   answer: ProofOnly<Int>,
   end: ProofOnly<Int>,
 }
-  claim 0 <= @start <= @at <= @answer <= @at + @count <= @end <= 1 << 56
+  claim 0 <= @start <= @at <= @answer <= @at + @count <= @end <= 1 << 56 and @step > 0
 
 inline fn Range.new(start: Int, end: Int, answer: ProofOnly<Int>) -> Range {
   proved require 0 <= start <= answer <= end <= 1 << 56
@@ -55,15 +59,22 @@ inline fn Range.halve(edit self, does_middle_pass: Bool) {
   @count = half
 }
 
+inline fn Range.end_of_step(self) -> Int {
+  proved require @step <= @count
+
+  @at + @step - 1
+}
+
 // Drops the first `step` numbers if the last of them passes, and otherwise drops the rest.
-inline fn Range.skip(edit self, step: Int, does_last_pass: Bool) -> Bool {
-  proved require 0 < step <= @count and does_last_pass == (@at + step <= @answer)
+inline fn Range.skip(edit self, does_last_pass: Bool) -> Bool {
+  proved require @step <= @count and does_last_pass == (@end_of_step() < @answer)
 
   if does_last_pass {
-    @at += step
-    @count -= step
+    @at += @step
+    @count -= @step
+    @step *= 2
   } else {
-    @count = step - 1
+    @count = @step - 1
   }
 
   does_last_pass

@@ -137,7 +137,7 @@ inline fn Store.insert_at(edit self, place: Place, key: [Code], take value: V) {
 
   spec expected = values[..at] + [value] + values[at..]
   @leaves[place.leaf].insert(place.slot, key, value)
-  @size += 1
+  @size = EntryCount.of(@size + 1) else panic("a map has room for 2^48 entries")
   @layout = proof_only(@layout.grown(@index.ids(), place.leaf, at))
   @rows = proof_only(@rows[..at] + [key] + @rows[at..])
   proof @values_are(expected)

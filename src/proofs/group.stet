@@ -122,6 +122,7 @@ pub spec fn Crossing.follows(self, before: Crossing, found: Runs, found_before: 
     and @walk == before.walk
     and @first == before.first
     and @at >= before.at
+    and @seeks >= before.seeks + Int(@is_jumping())
     and found.is_like(found_before)
     and @suits(found)
     and (@run_left == 0 or not found.are_wanted)
