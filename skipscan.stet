@@ -3,18 +3,14 @@
 
 pub module
 
-// No key or condition may crash a caller, so each index and sum has to be proved safe.
-must only panic explicitly
-
-part proofs/laws
-
 import ./src/columns
+import ./src/compound_map
 import ./src/conditions
-import ./src/plan
 import ./src/problems
 import ./src/scan
-import ./src/store { Store }
+import ./src/store
 
+pub type CompoundMap<V: Owned> = compound_map.CompoundMap<V>
 pub type Column = columns.Column
 pub type Kind = columns.Kind
 pub type Order = columns.Order
@@ -31,147 +27,3 @@ pub type Problem = problems.Problem
 
 // A condition on the column with this name, as in `on("day", :at_least(:int(3)))`.
 pub fn on(column: Str, take test: Test) -> Condition { Condition { column, test } }
-
-// A map from keys to values of type V. A key is a list with one Value for each column.
-pub type CompoundMap<V: Owned> { pub readonly columns: List<Column>, store: Store<V> }
-  claim @columns.size > 0 and columns.have_distinct_names(@columns)
-  claim @store.is_valid() and @store.key_columns == @columns
-  claim every pub method except [get] { @columns == old @columns }
-
-// Returns an empty map. It needs at least one column, and each needs a name of its own.
-pub fn CompoundMap.new(take key_columns: List<Column>) -> CompoundMap<V> fails Problem {
-  claim succeeds == (old key_columns.size > 0 and columns.have_distinct_names(old key_columns))
-  claim if succeeds { result.columns == old key_columns and result.size() == 0 }
-  claim never panics
-  claim terminates
-
-  columns.check_columns(key_columns)
-  CompoundMap { store: Store.new(key_columns), columns: key_columns }
-}
-
-// The number of entries.
-pub fn CompoundMap.size(self) -> Size { @store.size }
-
-// Sets the value of a key. Returns the value that it replaces, or none if the key is new.
-pub fn CompoundMap.put(edit self, key: [Value], take value: V) -> V? fails Problem {
-  claim succeeds == columns.fits(@columns, key)
-  claim if fails { identical(self, old self) }
-  claim if succeeds {
-    identical(@get(key), some(old value)) and identical(result, (old self).get(key))
-  }
-
-  claim if succeeds {
-    @size() == old @size() + if result is none { 1 } else { 0 }
-  }
-
-  claim every other: List<Value> {
-    if succeeds and other != key and @get(other) returns now and (old self).get(other) returns was {
-      identical(now, was)
-    }
-  }
-
-  claim terminates
-
-  columns.check_key(@columns, key)
-  @store.put(key, value)
-}
-
-// Returns the value of a key, to read or to edit in place, or none if the key isn't in the map.
-pub fn CompoundMap.get(self, key: [Value]) -> edit V? fails Problem {
-  columns.check_key(@columns, key)
-  @store.value_at(try @store.place_of(key))
-}
-
-// Removes a key and returns its value, or returns none if the key isn't in the map.
-pub fn CompoundMap.remove(edit self, key: [Value]) -> V? fails Problem {
-  claim succeeds == columns.fits(@columns, key)
-  claim if fails { identical(self, old self) }
-  claim if succeeds { @get(key) is none and identical(result, (old self).get(key)) }
-  claim if succeeds {
-    @size() == old @size() - if result is none { 0 } else { 1 }
-  }
-
-  claim every other: List<Value> {
-    if succeeds and other != key and @get(other) returns now and (old self).get(other) returns was {
-      identical(now, was)
-    }
-  }
-
-  claim never panics
-  claim terminates
-
-  columns.check_key(@columns, key)
-  @store.remove(key)
-}
-
-// Returns the entries whose keys pass all of the conditions, in key order or its reverse. A column
-// may have any number of conditions.
-pub fn CompoundMap.query(
-  self,
-  wanted: [Condition],
-  direction: Direction = :forward,
-) -> Results<Row<V>> fails Problem {
-  from self
-  claim succeeds == conditions.all_fit(@columns, wanted)
-  claim if succeeds { scan.are_rows_of(result.items, @filtered(wanted, direction)) }
-  claim if succeeds { result.seeks == @seeks_for(wanted, direction) }
-  claim never panics
-  claim terminates
-
-  scan.read_all(@scan(wanted, direction))
-}
-
-// Like `query`, but finds each row only when it's asked for, so that the caller can stop early.
-pub fn CompoundMap.scan(self, wanted: [Condition], direction: Direction = :forward) -> Scan<V>
-    fails Problem {
-  from self
-  claim succeeds == conditions.all_fit(@columns, wanted)
-  claim if succeeds {
-    identical(result.remaining(), @filtered(wanted, direction)) and result.is_new()
-  }
-
-  claim if succeeds { result.seeks_in_all() == @seeks_for(wanted, direction) }
-  claim never panics
-  claim terminates
-
-  conditions.check_conditions(@columns, wanted)
-  proof @store.keys_fit()
-  levels = plan.levels(@columns, wanted, direction) else return scan.empty(@store)
-  proof filter_same(
-    scan.entries_of(@store, direction),
-    entry => plan.allow(levels, @columns, direction, entry.key),
-    entry => conditions.key_passes(@columns, wanted, entry.key),
-  )
-  scan.start(@store, levels, direction)
-}
-
-// Returns the distinct values of the first column, in key order or its reverse. That takes one seek
-// for each value, and one more. `:missing` counts as a value.
-pub fn CompoundMap.leading_values(self, direction: Direction = :forward) -> Results<Value> {
-  claim result.seeks == result.items.size + 1
-  claim scan.are_leading(result.items, @store.entries())
-  claim scan.are_in_order(result.items, @columns[0], direction)
-  claim never panics
-  claim terminates
-
-  scan.leading_values(@store, direction)
-}
-
-// What filtering every entry would give.
-pub spec fn CompoundMap.filtered(
-  self,
-  wanted: [Condition],
-  direction: Direction,
-) -> List<Entry<V>> {
-  scan.entries_of(@store, direction)
-    .filter(entry => conditions.key_passes(@columns, wanted, entry.key))
-}
-
-// One seek to start, and one for each jump that the model in src/walk.stet makes. But conditions
-// that nothing can match take none.
-pub spec fn CompoundMap.seeks_for(self, wanted: [Condition], direction: Direction) -> Int {
-  require conditions.all_fit(@columns, wanted)
-
-  levels = plan.levels(@columns, wanted, direction) else return 0
-  scan.seeks_for(@store, levels, direction)
-}

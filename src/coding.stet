@@ -5,7 +5,7 @@ import ./leaf { can_place, first_difference, is_place, key_order, slot_for }
 import ./ranks
 
 // Counts one more key, and fills in its codes.
-pub inline fn acquire(edit dictionaries: [Dictionary], key: [Value], edit codes: [Code]) {
+internal inline fn acquire(edit dictionaries: [Dictionary], key: [Value], edit codes: [Code]) {
   proved require key.size == codes.size == dictionaries.size
   proved require every at, each in dictionaries { each.column.can_hold(key[at]) }
   claim spells(dictionaries, codes, key)
@@ -25,7 +25,11 @@ pub inline fn acquire(edit dictionaries: [Dictionary], key: [Value], edit codes:
 }
 
 // Counts one key fewer.
-pub inline fn release(edit dictionaries: [Dictionary], codes: [Code], key: ProofOnly<List<Value>>) {
+internal inline fn release(
+  edit dictionaries: [Dictionary],
+  codes: [Code],
+  key: ProofOnly<List<Value>>,
+) {
   proved require spells(dictionaries, codes, key)
   proved require every at, each in dictionaries {
     is_own_code(key[at]) or each.uses_of(key[at]) > 0
@@ -47,7 +51,7 @@ pub inline fn release(edit dictionaries: [Dictionary], codes: [Code], key: Proof
 }
 
 // Fills in a key's codes. Returns false only if it has a value that no key has.
-pub inline fn look_up(dictionaries: [Dictionary], key: [Value], edit codes: [Code]) -> Bool {
+internal inline fn look_up(dictionaries: [Dictionary], key: [Value], edit codes: [Code]) -> Bool {
   proved require key.size == codes.size == dictionaries.size
   proved require every at, each in dictionaries { each.column.can_hold(key[at]) }
   claim if result { spells(dictionaries, codes, key) }

@@ -19,8 +19,7 @@ pub data Condition { column: Text, test: Test }
 pub type Direction = forward | backward
 
 pub fn check_conditions(key_columns: [Column], conditions: [Condition]) fails Problem {
-  proved require columns.have_distinct_names(key_columns)
-  claim succeeds == all_fit(key_columns, conditions)
+  claim if columns.have_distinct_names(key_columns) { succeeds == all_fit(key_columns, conditions) }
 
   for condition in conditions {
     column = key_columns.first_where(column => column.name == condition.column)

@@ -34,7 +34,7 @@ inline fn Target.start_in(self, column: Size, levels: [Level]) -> read Point? {
 }
 
 // A cursor at the first entry.
-pub fn Cursor.new(store: Store<V>, direction: Direction) -> Cursor<V> {
+internal fn Cursor.new(store: Store<V>, direction: Direction) -> Cursor<V> {
   proved require store.is_valid()
   claim identical(result.store, store) and result.direction == direction and result.turn() == 0
 
@@ -45,7 +45,7 @@ pub fn Cursor.new(store: Store<V>, direction: Direction) -> Cursor<V> {
 }
 
 // The slot of the entry that a scan meets after `at` others, in a leaf of this size.
-pub inline fn slot_of(at: Int, size: Size, direction: Direction) -> Int {
+internal inline fn slot_of(at: Int, size: Size, direction: Direction) -> Int {
   proved require 0 <= at < size
 
   if direction == :forward { at } else { size - 1 - at }
@@ -67,7 +67,7 @@ pub inline fn Cursor.current_leaf(edit self) -> LeafId? {
 }
 
 // Moves within the leaf.
-pub inline fn Cursor.move_to(edit self, at: Size) {
+internal inline fn Cursor.move_to(edit self, at: Size) {
   proved require @leaf is some(id) and at <= @store.leaves[id].size()
   claim @at == at
 
@@ -99,7 +99,7 @@ fn Cursor.prefetch_ahead(self) {
 }
 
 // Where the keys of this leaf that share the next one's first `count` values end.
-pub inline fn Cursor.end_of_group(
+internal inline fn Cursor.end_of_group(
   self,
   id: LeafId,
   here: Leaf<V>,
@@ -154,7 +154,7 @@ pub fn Cursor.finish(edit self) {
 
 // Moves on to the first entry that the target doesn't pass. That's usually near, so this leaf and
 // the next are tried before the index.
-pub fn Cursor.seek(edit self, target: Target, levels: [Level]) {
+internal fn Cursor.seek(edit self, target: Target, levels: [Level]) {
   spec landing = (old self).landing(target, levels)
 
   proved require @can_seek(target, levels)

@@ -43,7 +43,7 @@ pub fn position_of(code: Code) -> Size? {
 }
 
 // Returns none only for a value that no key has.
-pub inline fn Dictionary.code_of(self, value: Value) -> Code? {
+internal inline fn Dictionary.code_of(self, value: Value) -> Code? {
   proved require @column.can_hold(value)
   claim if result is some(code) { @stands_for(code, value) }
   claim every code: Code {
@@ -55,7 +55,7 @@ pub inline fn Dictionary.code_of(self, value: Value) -> Code? {
 }
 
 // Counts one more key that has this value, and returns its code.
-pub inline fn Dictionary.acquire(edit self, value: Value) -> Code {
+internal inline fn Dictionary.acquire(edit self, value: Value) -> Code {
   proved require @column.can_hold(value)
   claim @stands_for(result, value) and @has_gained(old self, value)
 
@@ -66,7 +66,7 @@ pub inline fn Dictionary.acquire(edit self, value: Value) -> Code {
 }
 
 // Counts one key fewer, and forgets a value that's no longer used.
-pub inline fn Dictionary.release(edit self, code: Code) {
+internal inline fn Dictionary.release(edit self, code: Code) {
   spec value = (old self).value_of(code)
 
   proved require @knows(code) and (is_own_code(value) or @uses_of(value) > 0)
@@ -124,7 +124,7 @@ fn Dictionary.forget(edit self, position: Size) {
 // This number is its own code, so no real value is listed under it.
 fn placeholder(position: Size) -> Value { :int(position) }
 
-pub inline fn Dictionary.value(self, code: Code) -> Value {
+internal inline fn Dictionary.value(self, code: Code) -> Value {
   proved require @knows(code)
   claim result == @value_of(code)
 
@@ -139,7 +139,7 @@ pub inline fn Dictionary.value(self, code: Code) -> Value {
 }
 
 // Returns none for a text or the missing value.
-pub fn Dictionary.number(self, code: Code) -> Int? {
+internal fn Dictionary.number(self, code: Code) -> Int? {
   proved require @knows(code)
   claim (result is not none) == (@value_of(code) is :int(_))
 
@@ -147,7 +147,7 @@ pub fn Dictionary.number(self, code: Code) -> Int? {
   if @uses.key_at(code - first_listed) is :int(number) { number } else { none }
 }
 
-pub inline fn Dictionary.rank(self, code: Code) -> Rank {
+internal inline fn Dictionary.rank(self, code: Code) -> Rank {
   proved require @has_given(code)
   claim result == if @knows(code) { ranks.exact_rank(@column, @value_of(code)) } else { 0 }
 
@@ -173,7 +173,7 @@ inline fn Dictionary.prefetch(self, code: Code, needs_text: Bool) {
 }
 
 // Whether one value comes before another in key order.
-pub inline fn Dictionary.precedes(self, a: Code, b: Code) -> Bool {
+internal inline fn Dictionary.precedes(self, a: Code, b: Code) -> Bool {
   proved require @knows(a) and @knows(b)
   claim result == (@place(a) < @place(b))
 
@@ -185,7 +185,7 @@ pub inline fn Dictionary.precedes(self, a: Code, b: Code) -> Bool {
 
 // Of the values whose codes are `base` plus each offset, which are in key order, counts those that
 // come before this one.
-pub inline fn Dictionary.count_before(self, code: Code, base: Code, offsets: [u16]) -> Size {
+internal inline fn Dictionary.count_before(self, code: Code, base: Code, offsets: [u16]) -> Size {
   proved require @knows(code) and @knows_all(base, offsets)
   claim result <= offsets.size
   claim result == 0 or @place(base + offsets[result - 1]) < @place(code)
@@ -207,7 +207,7 @@ pub inline fn Dictionary.count_before(self, code: Code, base: Code, offsets: [u1
 }
 
 // The same, but counts those whose ranks are below this one.
-pub inline fn Dictionary.count_below(self, rank: Rank, base: Code, offsets: [u16]) -> Size {
+internal inline fn Dictionary.count_below(self, rank: Rank, base: Code, offsets: [u16]) -> Size {
   proved require @knows_all(base, offsets)
   claim result <= offsets.size
   claim result == 0 or @exact_rank(base + offsets[result - 1]) < rank
@@ -222,7 +222,7 @@ pub inline fn Dictionary.count_below(self, rank: Rank, base: Code, offsets: [u16
 }
 
 // Returns -1 if the value comes before the point, 0 if it's at the point, and otherwise 1.
-pub inline fn Dictionary.compare(self, code: Code, point: Point) -> Int {
+internal inline fn Dictionary.compare(self, code: Code, point: Point) -> Int {
   proved require @has_given(code) and point.fits(@column)
   claim result == ranks.order_of(@place(code), point.place(@column.order))
 

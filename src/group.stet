@@ -19,7 +19,7 @@ pub type Zone = Size
 // The last level of a plan, with the column that it tests.
 pub data Zoning { column: Size, values: read Dictionary, spans: [Span], direction: Direction }
 
-pub fn Zoning.last_zone(self) -> Zone {
+internal fn Zoning.last_zone(self) -> Zone {
   proved require @is_valid()
 
   2 * @spans.size
@@ -49,7 +49,7 @@ inline fn Zoning.zone_of(self, code: Code, earliest: Zone) -> Zone {
 }
 
 // The same, for a value that could be anywhere.
-pub inline fn Zoning.search(self, code: Code) -> Zone {
+internal inline fn Zoning.search(self, code: Code) -> Zone {
   proved require @is_valid() and @values.has_given(code)
   claim result == @zone(code)
 
@@ -68,7 +68,7 @@ inline fn Zoning.zone_by(self, code: Code, span: Int) -> Zone {
 }
 
 // The zone of each value that the column's dictionary lists, by its position.
-pub fn Zoning.table(self) -> List<Zone> {
+internal fn Zoning.table(self) -> List<Zone> {
   proved require @is_valid()
   claim @is_table(result)
 
@@ -99,7 +99,7 @@ pub data Crossing {
 // Jumps out of each gap, and adds each run of matches to `found`. It stops at the group's end, at
 // an entry in the last zone, or at a run that isn't wanted, whose size is then `run_left`. `table`
 // is the zoning's table, or is empty.
-pub inline fn Crossing.cross<V: Owned>(
+internal inline fn Crossing.cross<V: Owned>(
   edit self,
   here: Leaf<V>,
   zoning: Zoning,

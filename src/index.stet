@@ -33,7 +33,14 @@ pub fn Index.new() -> Index {
 internal inline fn Index.gap_after(self, passes: fn(LeafId) -> Bool) -> Gap {
   count = @blocks.partition_point(block => passes(block[0]))
   if count == 0 { return @gap_at(0, 0) }
-  @gap_at(count - 1, 1 + @blocks[count - 1][1..].partition_point(id => passes(id)))
+  @gap_at(count - 1, 1 + @after_first(count - 1).partition_point(id => passes(id)))
+}
+
+inline fn Index.after_first(self, block: Size) -> [LeafId] {
+  proved require block < @blocks.size
+  claim @blocks[block].size > 0 and result == @blocks[block][1..]
+
+  @blocks[block][1..]
 }
 
 inline fn Index.gap_at(self, block: Size, at: Size) -> Gap {
@@ -61,7 +68,7 @@ inline fn Index.gap_at(self, block: Size, at: Size) -> Gap {
   Gap { block, at }
 }
 
-pub fn Index.before(self, gap: Gap) -> LeafId? {
+internal fn Index.before(self, gap: Gap) -> LeafId? {
   proved require @is_gap(gap)
   claim result == @ids().get(@position(gap) - 1)
 
@@ -69,7 +76,7 @@ pub fn Index.before(self, gap: Gap) -> LeafId? {
   if gap.at == 0 { none } else { @blocks[gap.block][gap.at - 1] }
 }
 
-pub fn Index.after(self, gap: Gap) -> LeafId? {
+internal fn Index.after(self, gap: Gap) -> LeafId? {
   proved require @is_gap(gap)
   claim result == @ids().get(@position(gap))
 
@@ -90,7 +97,7 @@ pub fn Index.last(self) -> LeafId? {
   (try @blocks.last()).last()
 }
 
-pub fn Index.next(self, id: LeafId) -> LeafId? {
+internal fn Index.next(self, id: LeafId) -> LeafId? {
   proved require @ids().has(id)
   claim every at, each in @ids() {
     if each == id { result == @ids().get(at + 1) }
@@ -99,7 +106,7 @@ pub fn Index.next(self, id: LeafId) -> LeafId? {
   @links[id].next
 }
 
-pub fn Index.previous(self, id: LeafId) -> LeafId? {
+internal fn Index.previous(self, id: LeafId) -> LeafId? {
   proved require @ids().has(id)
   claim every at, each in @ids() {
     if each == id { result == @ids().get(at - 1) }
@@ -109,7 +116,7 @@ pub fn Index.previous(self, id: LeafId) -> LeafId? {
 }
 
 // Returns the new id, which is one that was removed or else the next unused number.
-pub fn Index.insert(edit self, gap: Gap) -> LeafId {
+internal fn Index.insert(edit self, gap: Gap) -> LeafId {
   spec ids = (old self).ids()
   spec position = (old self).position(gap)
 
@@ -147,7 +154,7 @@ fn insert_id(edit blocks: List<List<LeafId>>, gap: Gap, id: LeafId) {
   }
 }
 
-pub fn Index.remove_before(edit self, gap: Gap) {
+internal fn Index.remove_before(edit self, gap: Gap) {
   spec ids = (old self).ids()
   spec position = (old self).position(gap)
 

@@ -35,6 +35,8 @@ pub spec fn Layout.is_sound(self) -> Bool {
     }
 }
 
+spec fn Layout.has_leaf(self, id: LeafId) -> Bool { id < @starts.size and id < @ends.size }
+
 // The number of entries in the first `count` leaves.
 pub spec fn Layout.cut(self, ids: [LeafId], count: Int) -> Int {
   if 0 < count <= ids.size { @ends.get(ids[count - 1]) else 0 } else { 0 }
@@ -74,7 +76,11 @@ pub spec fn Layout.is_filled(self, ids: [LeafId], except: Int) -> Bool {
 pub spec fn Layout.grown(self, ids: [LeafId], id: LeafId, at: Int) -> Layout {
   opaque
 
-  require @fits(ids), @is_filled(ids, id), ids.has(id), @starts[id] <= at <= @ends[id]
+  require @fits(ids),
+    @is_filled(ids, id),
+    ids.has(id),
+    @has_leaf(id),
+    @starts[id] <= at <= @ends[id]
   claim result.size() == @size() + 1 and result.is_shifted(self, id, 1)
   claim every other in 0..@starts.size {
     if other != id and @starts[other] < @ends[other] {
@@ -92,7 +98,7 @@ pub spec fn Layout.grown(self, ids: [LeafId], id: LeafId, at: Int) -> Layout {
 pub spec fn Layout.shrunk(self, ids: [LeafId], id: LeafId, at: Int) -> Layout {
   opaque
 
-  require @fits(ids), @is_filled(ids, -1), ids.has(id), @starts[id] <= at < @ends[id]
+  require @fits(ids), @is_filled(ids, -1), ids.has(id), @has_leaf(id), @starts[id] <= at < @ends[id]
   claim result.size() == @size() - 1 and result.is_shifted(self, id, -1)
   claim result.is_sound()
   claim result.fits(ids) and result.is_filled(ids, id)
@@ -141,6 +147,7 @@ pub spec fn Layout.with_leaf(self, ids: [LeafId], count: Int, id: LeafId, start:
   opaque
 
   require @fits(ids), 0 <= count <= ids.size, not ids.has(id), id <= @starts.size
+  require count == 0 or @has_leaf(ids[count - 1])
   require if count == 0 { start == 0 } else { @starts[ids[count - 1]] < start <= @cut(ids, count) }
   claim result.size() == @size()
     and result.starts.size == result.ends.size == max(@starts.size, id + 1)

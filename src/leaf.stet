@@ -31,7 +31,7 @@ const min_narrow_size = 32
 const max_growth = 32
 
 // An empty leaf, for keys like this one.
-pub fn Leaf.new(key: [Code]) -> Leaf<V> {
+internal fn Leaf.new(key: [Code]) -> Leaf<V> {
   proved require key.size > 0
   claim result.rows.size == 0 and result.width() == key.size
 
@@ -54,7 +54,7 @@ inline fn base_of(code: Code) -> Code {
 }
 
 // The code that has this base and this offset.
-pub inline fn code_of(base: Code, offset: u16) -> Code {
+internal inline fn code_of(base: Code, offset: u16) -> Code {
   proved require base.floor_mod(1 << 16) == 0
   claim result == base + offset
 
@@ -81,7 +81,7 @@ inline fn have_same_stem(a: [Code], b: [Code]) -> Bool {
 }
 
 // The same for all keys that have one stem, and for the stem itself.
-pub inline fn stem_hash(key: [Code]) -> u64 {
+internal inline fn stem_hash(key: [Code]) -> u64 {
   proved require key.size > 0
 
   var hash = mixed(u64.wrap(key[key.size - 1] >> 16))
@@ -96,7 +96,7 @@ inline fn mixed(number: u64) -> u64 {
 
 pub inline fn Leaf.size(self) -> Size { @values.size }
 
-pub inline fn Leaf.code(self, slot: Int, column: Int) -> Code {
+internal inline fn Leaf.code(self, slot: Int, column: Int) -> Code {
   proved require 0 <= slot < @size() and 0 <= column < @width()
   claim result == @rows[slot][column]
 
@@ -115,7 +115,7 @@ pub inline fn Leaf.value_at(self, slot: Size) -> edit V {
   @values.get(slot) else panic("a key's slot is in its leaf")
 }
 
-pub inline fn Leaf.replace_value(edit self, slot: Size, take value: V) -> V {
+internal inline fn Leaf.replace_value(edit self, slot: Size, take value: V) -> V {
   proved require slot < @size()
   claim identical(@values, (old @values).with_item_at(slot, old value))
   claim identical(result, (old @values)[slot])
@@ -123,7 +123,7 @@ pub inline fn Leaf.replace_value(edit self, slot: Size, take value: V) -> V {
   replace(edit @values[slot], value)
 }
 
-pub inline fn Leaf.has_stem_of(self, key: [Code]) -> Bool {
+internal inline fn Leaf.has_stem_of(self, key: [Code]) -> Bool {
   proved require key.size == @width()
 
   @keys is :narrow(stem, _) and have_same_stem(stem, key)
@@ -141,7 +141,7 @@ pub inline fn Leaf.prefetch_entry(self, slot: Int) {
 }
 
 // Whether two slots' keys are the same in their first `count` columns.
-pub inline fn Leaf.agree(self, a: Int, b: Int, count: Size) -> Bool {
+internal inline fn Leaf.agree(self, a: Int, b: Int, count: Size) -> Bool {
   proved require 0 <= a < @size() and 0 <= b < @size() and count <= @width()
   claim result == (count <= first_difference(@rows[a], @rows[b]))
 
@@ -162,7 +162,7 @@ pub fn Leaf.is_overfull(self) -> Bool {
 }
 
 // Returns -1 if a slot's key comes before this one, 0 if they're the same, and otherwise 1.
-pub inline fn Leaf.compare(self, slot: Int, key: [Code], columns: [Dictionary]) -> Int {
+internal inline fn Leaf.compare(self, slot: Int, key: [Code], columns: [Dictionary]) -> Int {
   proved require 0 <= slot < @size() and are_known(@rows[slot], columns) and are_known(key, columns)
   claim result == key_order(@rows[slot], key, columns)
 
@@ -179,7 +179,7 @@ pub inline fn Leaf.compare(self, slot: Int, key: [Code], columns: [Dictionary]) 
 }
 
 // Returns the slot that a key has or would have, and whether it's there.
-pub fn Leaf.search(self, key: [Code], columns: [Dictionary]) -> (Size, Bool) {
+internal fn Leaf.search(self, key: [Code], columns: [Dictionary]) -> (Size, Bool) {
   proved require @size() > 0 and can_place(@rows, key, columns)
   claim is_place(@rows, result.0, result.1, key, columns)
 
@@ -217,7 +217,7 @@ pub fn Leaf.search(self, key: [Code], columns: [Dictionary]) -> (Size, Bool) {
 
 // Returns a key's slot, if it's here. This only tests codes for equality, so it needs no
 // dictionary.
-pub fn Leaf.find(self, key: [Code]) -> Size? {
+internal fn Leaf.find(self, key: [Code]) -> Size? {
   proved require key.size == @width()
   claim if result is some(slot) {
     slot < @size() and @rows[slot] == key
@@ -250,7 +250,7 @@ pub fn Leaf.find(self, key: [Code]) -> Size? {
 }
 
 // Like `search`, but returns none unless this is a narrow leaf of the key's stem.
-pub inline fn Leaf.search_stem(self, key: [Code], columns: [Dictionary]) -> (Size, Bool)? {
+internal inline fn Leaf.search_stem(self, key: [Code], columns: [Dictionary]) -> (Size, Bool)? {
   proved require @size() > 0 and can_place(@rows, key, columns)
   claim if result is some(found) { is_place(@rows, found.0, found.1, key, columns) }
 
@@ -266,7 +266,7 @@ pub inline fn Leaf.search_stem(self, key: [Code], columns: [Dictionary]) -> (Siz
 // What a narrow leaf can tell about a key without a search.
 pub type Sighting = at(Size) | absent | unknown
 
-pub inline fn Leaf.look_for(self, key: [Code], columns: [Dictionary]) -> Sighting {
+internal inline fn Leaf.look_for(self, key: [Code], columns: [Dictionary]) -> Sighting {
   proved require key.size == @width() and are_known(key, columns)
   proved require every row in @rows { are_known(row, columns) }
   claim if result is :at(slot) { slot < @size() and @rows[slot] == key }
@@ -335,7 +335,7 @@ simd fn find_offset(offsets: [u16], wanted: u16) -> Int {
   Int(highest) - 1
 }
 
-pub inline fn Leaf.insert(edit self, slot: Size, key: [Code], take value: V) {
+internal inline fn Leaf.insert(edit self, slot: Size, key: [Code], take value: V) {
   proved require slot <= @size() <= max_size and key.size == @width()
   claim @rows == (old @rows)[..slot] + [key] + (old @rows)[slot..]
     and @width() == (old self).width()
@@ -359,7 +359,7 @@ pub inline fn Leaf.insert(edit self, slot: Size, key: [Code], take value: V) {
   @rows = proof_only(@rows[..slot] + [key] + @rows[slot..])
 }
 
-pub fn Leaf.remove(edit self, slot: Size) -> V {
+internal fn Leaf.remove(edit self, slot: Size) -> V {
   proved require slot < @size()
   claim @rows == (old @rows).without(slot) and @width() == (old self).width()
   claim identical(@values, (old @values).without(slot)) and identical(result, (old @values)[slot])
@@ -380,7 +380,7 @@ pub fn Leaf.remove(edit self, slot: Size) -> V {
 
 // Moves the later entries to a new leaf, and returns it. A wide leaf is cut between two stems if it
 // can be, so that a long run of one stem ends up in a narrow leaf.
-pub fn Leaf.split(edit self) -> Leaf<V> {
+internal fn Leaf.split(edit self) -> Leaf<V> {
   proved require @size() > 1
   claim 0 < @size() < (old self).size() and @width() == result.width() == (old self).width()
   claim @rows == (old @rows)[..@size()] and result.rows == (old @rows)[@size()..]

@@ -15,7 +15,11 @@ pub type Level = List<Span>
 
 // Returns a level for each column, up to the last one that has a condition. Returns none if some
 // column's conditions rule out every value. The conditions have to fit the columns.
-pub fn levels(key_columns: [Column], wanted: [Condition], direction: Direction) -> List<Level>? {
+internal fn levels(
+  key_columns: [Column],
+  wanted: [Condition],
+  direction: Direction,
+) -> List<Level>? {
   proved require columns.have_distinct_names(key_columns)
     and conditions.all_fit(key_columns, wanted)
   claim if result is some(all) { are_levels(all, key_columns, direction) }
@@ -272,7 +276,7 @@ fn intersect(a: [Span], b: [Span], column: Column) -> List<Span> {
 }
 
 // Turns the result of a comparison in key order into one in the order of the scan.
-pub inline fn in_direction(order: Int, direction: Direction) -> Int {
+internal inline fn in_direction(order: Int, direction: Direction) -> Int {
   proved require order > Int.min_value()
 
   if direction == :forward { order } else { -order }

@@ -74,7 +74,7 @@ pub fn Point.at(column: Column, value: Value) -> Point {
   Point.beside(column, value, 0)
 }
 
-pub fn Point.beside(column: Column, value: Value, side: Int) -> Point {
+internal fn Point.beside(column: Column, value: Value, side: Int) -> Point {
   proved require -1 <= side <= 1
   claim if column.can_hold(value) { result.fits(column) }
   claim if side == 0 or value is not :missing { not result.is_outside_all() }
@@ -100,7 +100,7 @@ pub fn Point.beside(column: Column, value: Value, side: Int) -> Point {
 }
 
 // Before every value if `side` is -1, and after every value if it's 1.
-pub fn Point.outside_all(side: Int) -> Point {
+internal fn Point.outside_all(side: Int) -> Point {
   proved require side == -1 or side == 1
   claim result.is_outside_all()
   claim every column: Column { result.fits(column) }
@@ -114,7 +114,7 @@ pub fn Point.outside_all(side: Int) -> Point {
 pub fn Point.is_outside_all(self) -> Bool { @rank == outer_limit or @rank == -outer_limit }
 
 // Like `outside_all`, for the values that are present. A missing value lies further out.
-pub fn Point.outside_present(side: Int) -> Point {
+internal fn Point.outside_present(side: Int) -> Point {
   proved require side == -1 or side == 1
   claim not result.is_outside_all()
   claim every column: Column { result.fits(column) }

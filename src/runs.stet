@@ -34,7 +34,7 @@ pub inline fn Runs.new(
 }
 
 // Returns false if runs aren't wanted.
-pub inline fn Runs.add(edit self, id: LeafId, at: Size, size: Size) -> Bool {
+internal inline fn Runs.add(edit self, id: LeafId, at: Size, size: Size) -> Bool {
   spec start = first_turn(old @layout, id, old @direction) + at
 
   proved require size > 0

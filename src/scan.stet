@@ -66,7 +66,11 @@ pub unique type Scan<V: Owned> {
   claim @run_left == 0 or is_in_run(@cursor, @levels, @run_left)
 
 // Seeks the first key that could match.
-pub fn start<V: Owned>(store: Store<V>, take levels: List<Level>, direction: Direction) -> Scan<V> {
+internal fn start<V: Owned>(
+  store: Store<V>,
+  take levels: List<Level>,
+  direction: Direction,
+) -> Scan<V> {
   from store
   spec all = old levels
 
@@ -92,7 +96,7 @@ pub fn start<V: Owned>(store: Store<V>, take levels: List<Level>, direction: Dir
 }
 
 // A scan for conditions that nothing can match, which has no seek to make.
-pub fn empty<V: Owned>(store: Store<V>) -> Scan<V> {
+internal fn empty<V: Owned>(store: Store<V>) -> Scan<V> {
   proved require store.is_valid()
   claim result.remaining().size == 0 and result.seeks_in_all() == 0 and result.is_new()
 
@@ -143,7 +147,7 @@ pub Scan<V> is Iterator {
 const runs_ahead = 16
 
 // Reads all of a new scan. The rows are counted first, so that their list is never moved.
-pub fn read_all<V: Owned>(take scan: Scan<V>) -> Results<Row<V>> {
+internal fn read_all<V: Owned>(take scan: Scan<V>) -> Results<Row<V>> {
   proved require scan.is_new()
   claim are_rows_of(result.items, (old scan).remaining())
     and result.seeks == (old scan).seeks_in_all()
@@ -428,7 +432,7 @@ fn Scan.jump(edit self, id: LeafId, slot: Size, kept: Size, aim: Aim) {
 }
 
 // Reads one key for each value of the first column, and jumps over the rest that have that value.
-pub fn leading_values<V: Owned>(store: Store<V>, direction: Direction) -> Results<Value> {
+internal fn leading_values<V: Owned>(store: Store<V>, direction: Direction) -> Results<Value> {
   proved require store.is_valid()
   claim are_leading(result.items, store.entries())
   claim are_in_order(result.items, store.key_columns[0], direction)

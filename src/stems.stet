@@ -12,7 +12,7 @@ data Note { tag: u32 = 0, leaf: u32 = 0 }
 const ways = 4
 
 // Makes an empty cache that's too big to forget many of this many stems.
-pub fn StemCache.new(stem_count: Size) -> StemCache {
+internal fn StemCache.new(stem_count: Size) -> StemCache {
   proved require stem_count <= 1 << 48
   claim result.is_valid(0)
 

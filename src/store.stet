@@ -32,7 +32,7 @@ pub data Place { leaf: LeafId, slot: Size, is_taken: Bool }
 // A key's codes need no allocation if it has up to this many columns.
 const few_columns = 8
 
-pub fn Store.new(key_columns: [Column]) -> Store<V> {
+internal fn Store.new(key_columns: [Column]) -> Store<V> {
   proved require key_columns.size > 0
   claim result.is_valid() and result.key_columns == key_columns and result.size == 0
 
@@ -46,14 +46,14 @@ pub inline fn Store.value_at(self, place: Place) -> edit V {
 }
 
 // Returns none unless the key is in the store.
-pub inline fn Store.place_of(self, key: [Value]) -> Place? {
+internal inline fn Store.place_of(self, key: [Value]) -> Place? {
   proved require @is_valid() and columns.fits(@key_columns, key)
   claim @is_place_of(result, key)
 
   with_codes(key.size, (edit codes) => @find(key, edit codes))
 }
 
-pub fn Store.put(edit self, key: [Value], take value: V) -> V? {
+internal fn Store.put(edit self, key: [Value], take value: V) -> V? {
   proved require @is_valid() and columns.fits(@key_columns, key)
   claim @is_valid() and identical(result, (old self).value_of(key))
   claim @size == old @size + Int(result is none)
@@ -143,7 +143,7 @@ inline fn Store.insert_at(edit self, place: Place, key: [Code], take value: V) {
   proof @values_are(expected)
 }
 
-pub fn Store.remove(edit self, key: [Value]) -> V? {
+internal fn Store.remove(edit self, key: [Value]) -> V? {
   proved require @is_valid() and columns.fits(@key_columns, key)
   claim @is_valid() and identical(result, (old self).value_of(key))
   claim @size == old @size - Int(result is not none)
@@ -290,7 +290,7 @@ inline fn Store.compare_at(self, id: LeafId, slot: Int, key: [Code]) -> Int {
   @leaves[id].compare(slot, key, @columns)
 }
 
-pub inline fn Store.next_leaf(self, id: LeafId) -> LeafId? {
+internal inline fn Store.next_leaf(self, id: LeafId) -> LeafId? {
   proved require @is_stored() and @is_filled(-1) and @index.ids().has(id)
   claim if result is some(next) {
     @is_listed(next) and @layout.starts[next] == @layout.ends[id]
@@ -302,7 +302,7 @@ pub inline fn Store.next_leaf(self, id: LeafId) -> LeafId? {
   @index.next(id)
 }
 
-pub inline fn Store.previous_leaf(self, id: LeafId) -> LeafId? {
+internal inline fn Store.previous_leaf(self, id: LeafId) -> LeafId? {
   proved require @is_stored() and @is_filled(-1) and @index.ids().has(id)
   claim if result is some(previous) {
     @is_listed(previous) and @layout.ends[previous] == @layout.starts[id]
@@ -480,7 +480,7 @@ fn Store.note_stem(edit self, id: LeafId) {
   if @leaves[id].keys is :narrow(stem, _) { @stems.note(leaf.stem_hash(stem), id) }
 }
 
-pub fn Store.key_at(self, id: LeafId, slot: Size) -> List<Value> {
+internal fn Store.key_at(self, id: LeafId, slot: Size) -> List<Value> {
   proved require @is_valid() and id < @leaves.size and slot < @leaves[id].size()
 
   @key_of(@handle_of(id, @leaves[id], slot))
@@ -491,7 +491,7 @@ pub fn Store.key_at(self, id: LeafId, slot: Size) -> List<Value> {
 pub type Handle { bits: u64, pub readonly position: ProofOnly<Int> }
 
 // `here` is the leaf with this id.
-pub inline fn Store.handle_of(self, id: LeafId, here: Leaf<V>, slot: Int) -> Handle {
+internal inline fn Store.handle_of(self, id: LeafId, here: Leaf<V>, slot: Int) -> Handle {
   proved require @is_valid()
     and id < @leaves.size
     and identical(here, @leaves[id])
@@ -511,7 +511,7 @@ inline fn handle_bits(id: LeafId, low: u16) -> u64 {
 }
 
 // This is most of what a query costs its caller, and a list that's written out is quicker to build.
-pub inline fn Store.key_of(self, handle: Handle) -> List<Value> {
+internal inline fn Store.key_of(self, handle: Handle) -> List<Value> {
   proved require @is_valid() and @gave(handle)
   claim result == @keys[handle.position]
 

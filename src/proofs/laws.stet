@@ -1,6 +1,6 @@
 // What the map promises, in the caller's own terms. A function that lends a place can't have
 // claims, so those of `get` are here too. Nothing calls this code, which is only for its proofs.
-part of skipscan
+part of compound_map
 
 // A new map has nothing under any key.
 fn new_map(key_columns: List<Column>) -> CompoundMap<Int> {
