@@ -194,8 +194,9 @@ inline fn Cursor.gap_for(self, target: Target, levels: [Level]) -> Gap {
   claim @store.is_gap_at(result, @landing_in_store(target, levels))
 
   prove every id in @store.index.ids() { @store.is_listed(id) }
-  prove every id in @store.index.ids() { @begins_before(id, target, levels) returns _ }
-  gap = @store.index.gap_after(id => @begins_before(id, target, levels))
+  count: ProofOnly<Int> =
+    proof_only(@store.layout.count_before(@store.index.ids(), @landing_in_store(target, levels)))
+  gap = @store.index.gap_after(count, id => @begins_before(id, target, levels))
   proof @store.layout.leaves_adjoin(@store.index.ids(), @store.index.position(gap))
   gap
 }
@@ -203,8 +204,6 @@ inline fn Cursor.gap_for(self, target: Target, levels: [Level]) -> Gap {
 inline fn Cursor.begins_before(self, id: LeafId, target: Target, levels: [Level]) -> Bool {
   proved require @can_seek(target, levels) and @store.is_listed(id)
   claim result == (@store.layout.starts[id] < @landing_in_store(target, levels))
-  claim never panics
-  claim terminates
 
   @is_passed(proof_only(id), @store.leaves[id], 0, target, levels) == (@direction == :forward)
 }

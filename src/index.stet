@@ -2,6 +2,8 @@
 
 part proofs/index
 
+import ./search { first_failing }
+
 // An id is a small number, and a removed one is given out again.
 pub type LeafId = Size
 
@@ -12,6 +14,7 @@ pub type Index {
   vacant: List<LeafId> = [],
 }
   claim every block in @blocks { block.size > 0 }
+  claim joined(@blocks).size + @vacant.size == @links.size
   claim are_linked(joined(@blocks), @links) and are_distinct(joined(@blocks))
   claim are_distinct(@vacant)
     and every id in @vacant { id < @links.size and not joined(@blocks).has(id) }
@@ -29,42 +32,28 @@ pub fn Index.new() -> Index {
   Index {}
 }
 
-// The gap after the ids that pass, which have to come first.
-internal inline fn Index.gap_after(self, passes: fn(LeafId) -> Bool) -> Gap {
-  count = @blocks.partition_point(block => passes(block[0]))
-  if count == 0 { return @gap_at(0, 0) }
-  @gap_at(count - 1, 1 + @after_first(count - 1).partition_point(id => passes(id)))
+// The gap after the ids that pass, which have to come first. `count` is how many do.
+internal inline fn Index.gap_after(self, count: ProofOnly<Int>, passes: fn(LeafId) -> Bool) -> Gap {
+  blocks = first_failing(0, @blocks.size, @blocks_before(count), block => passes(@id_at(block, 0)))
+  if blocks == 0 { return @gap_at(0, 0) }
+  block = blocks - 1
+  at = first_failing(1, @blocks[block].size, @ids_in(block, count), n => passes(@id_at(block, n)))
+  @gap_at(block, at)
 }
 
-inline fn Index.after_first(self, block: Size) -> [LeafId] {
-  proved require block < @blocks.size
-  claim @blocks[block].size > 0 and result == @blocks[block][1..]
+inline fn Index.id_at(self, block: Int, at: Int) -> LeafId {
+  proved require 0 <= block < @blocks.size and 0 <= at < @blocks[block].size
+  claim @ids().get(start_of(@blocks, block) + at) == result
 
-  @blocks[block][1..]
+  proof blocks_split(@blocks, block)
+  @blocks[block][at]
 }
 
 inline fn Index.gap_at(self, block: Size, at: Size) -> Gap {
-  spec ids = @ids()
-  spec position = @position(result)
-
   proved require @is_gap(Gap { block, at })
   claim @is_gap(result)
-  claim if at == 0 {
-    position == 0
-  } else {
-    position > 0 and ids[position - 1] == @blocks[block][at - 1]
-  }
+    and @position(result) == if at == 0 { 0 } else { start_of(@blocks, block) + at }
 
-  claim if position < ids.size {
-    if at < @blocks[block].size {
-      ids[position] == @blocks[block][at]
-    } else {
-      block + 1 < @blocks.size and ids[position] == @blocks[block + 1][0]
-    }
-  }
-
-  proof if block < @blocks.size { blocks_split(@blocks, block) }
-  proof if block + 1 < @blocks.size { blocks_split(@blocks, block + 1) }
   Gap { block, at }
 }
 

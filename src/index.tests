@@ -17,7 +17,7 @@ test "ids stay in order as several blocks fill and empty" {
     is_growing = turn / 2000 != 1
     weight = if is_growing { rng.below(100_000) } else { weights[ids[rng.below(ids.size)]] }
     at = ids.partition_point(id => weights[id] <= weight)
-    gap = index.gap_after(id => weights[id] <= weight)
+    gap = index.gap_after(proof_only(at), id => weights[id] <= weight)
     expect index.before(gap) == ids.get(at - 1) and index.after(gap) == ids.get(at)
     if is_growing {
       id = index.insert(gap)

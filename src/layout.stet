@@ -35,8 +35,6 @@ pub spec fn Layout.is_sound(self) -> Bool {
     }
 }
 
-spec fn Layout.has_leaf(self, id: LeafId) -> Bool { id < @starts.size and id < @ends.size }
-
 // The number of entries in the first `count` leaves.
 pub spec fn Layout.cut(self, ids: [LeafId], count: Int) -> Int {
   if 0 < count <= ids.size { @ends.get(ids[count - 1]) else 0 } else { 0 }
@@ -75,36 +73,46 @@ pub spec fn Layout.is_filled(self, ids: [LeafId], except: Int) -> Bool {
 
 pub spec fn Layout.grown(self, ids: [LeafId], id: LeafId, at: Int) -> Layout {
   opaque
+  spec can_grow = @fits(ids) and @is_filled(ids, id) and ids.has(id) and @has_positions(id, at, at)
 
-  require @fits(ids),
-    @is_filled(ids, id),
-    ids.has(id),
-    @has_leaf(id),
-    @starts[id] <= at <= @ends[id]
-  claim result.size() == @size() + 1 and result.is_shifted(self, id, 1)
-  claim every other in 0..@starts.size {
-    if other != id and @starts[other] < @ends[other] {
+  claim if can_grow {
+    result.size() == @size() + 1 and result.is_shifted(self, id, 1)
+  }
+
+  claim every other in 0..min(@starts.size, @ends.size) {
+    if can_grow and other != id and @starts[other] < @ends[other] {
       @ends[other] <= @starts[id] or @ends[id] <= @starts[other]
     }
   }
 
-  claim result.is_sound()
-  claim result.fits(ids) and result.is_filled(ids, -1)
+  claim if can_grow { result.is_sound() }
+  claim if can_grow { result.fits(ids) and result.is_filled(ids, -1) }
 
+  if not (@is_sound() and @has_positions(id, at, at)) { return self }
   @leaves_are_apart(id)
   @shifted(id, 1, @owners[..at] + [id] + @owners[at..])
 }
 
 pub spec fn Layout.shrunk(self, ids: [LeafId], id: LeafId, at: Int) -> Layout {
   opaque
+  spec can_shrink =
+    @fits(ids) and @is_filled(ids, -1) and ids.has(id) and @has_positions(id, at, at + 1)
 
-  require @fits(ids), @is_filled(ids, -1), ids.has(id), @has_leaf(id), @starts[id] <= at < @ends[id]
-  claim result.size() == @size() - 1 and result.is_shifted(self, id, -1)
-  claim result.is_sound()
-  claim result.fits(ids) and result.is_filled(ids, id)
+  claim if can_shrink {
+    result.size() == @size() - 1 and result.is_shifted(self, id, -1)
+  }
 
+  claim if can_shrink { result.is_sound() }
+  claim if can_shrink { result.fits(ids) and result.is_filled(ids, id) }
+
+  if not (@is_sound() and @has_positions(id, at, at + 1)) { return self }
   @leaves_are_apart(id)
   @shifted(id, -1, @owners.without(at))
+}
+
+// Whether the positions from `start` up to `end` are in a leaf.
+spec fn Layout.has_positions(self, id: LeafId, start: Int, end: Int) -> Bool {
+  id < min(@starts.size, @ends.size) and @starts[id] <= start and end <= @ends[id]
 }
 
 spec fn Layout.shifted(self, id: LeafId, change: Int, owners: [Int]) -> Layout {
@@ -145,23 +153,27 @@ pub proof fn Layout.empty_leaf_can_go(self, ids: [LeafId], at: Int) {
 // out of the leaf before it, and so may be empty.
 pub spec fn Layout.with_leaf(self, ids: [LeafId], count: Int, id: LeafId, start: Int) -> Layout {
   opaque
+  spec can_add = @can_add(ids, count, id, start)
 
-  require @fits(ids), 0 <= count <= ids.size, not ids.has(id), id <= @starts.size
-  require count == 0 or @has_leaf(ids[count - 1])
-  require if count == 0 { start == 0 } else { @starts[ids[count - 1]] < start <= @cut(ids, count) }
-  claim result.size() == @size()
-    and result.starts.size == result.ends.size == max(@starts.size, id + 1)
-  claim result.starts[id] == start and result.ends[id] == @cut(ids, count)
-  claim every other in 0..@starts.size {
-    other == id
-      or (result.starts[other] == @starts[other]
-        and result.ends[other]
-          == if count > 0 and other == ids[count - 1] { start } else { @ends[other] })
+  claim if can_add {
+    result.size() == @size()
+      and result.starts.size == result.ends.size == max(@starts.size, id + 1)
+      and result.starts[id] == start
+      and result.ends[id] == @cut(ids, count)
   }
 
-  claim result.is_sound()
-  claim result.fits(ids[..count] + [id] + ids[count..])
+  claim every other in 0..@starts.size {
+    if can_add and other != id {
+      result.starts[other] == @starts[other]
+        and result.ends[other]
+          == if count > 0 and other == ids[count - 1] { start } else { @ends[other] }
+    }
+  }
 
+  claim if can_add { result.is_sound() }
+  claim if can_add { result.fits(ids[..count] + [id] + ids[count..]) }
+
+  if not @can_add(ids, count, id, start) { return self }
   end = @cut(ids, count)
   all = range_list(0, max(@starts.size, id + 1))
   Layout {
@@ -176,5 +188,39 @@ pub spec fn Layout.with_leaf(self, ids: [LeafId], count: Int, id: LeafId, start:
       }
     }),
     owners: range_list(0, @size()).map(at => if start <= at < end { id } else { @owners[at] }),
+  }
+}
+
+spec fn Layout.can_add(self, ids: [LeafId], count: Int, id: LeafId, start: Int) -> Bool {
+  @fits(ids)
+    and @starts.size == @ends.size
+    and 0 <= count <= ids.size
+    and not ids.has(id)
+    and id <= @starts.size
+    and if count == 0 { start == 0 } else { @has_positions(ids[count - 1], start - 1, start) }
+}
+
+// The number of leaves that begin before a position.
+pub spec fn Layout.count_before(self, ids: [LeafId], position: Int) -> Int {
+  opaque
+
+  claim 0 <= result <= ids.size
+  claim every at, id in ids {
+    if @fits(ids) { (at < result) == (@starts[id] < position) }
+  } by {
+    if result < at and @fits(ids) { @leaves_are_in_order(ids, result, at) }
+  }
+
+  ids.find_where(id => (@starts.get(id) else 0) >= position) else ids.size
+}
+
+proof fn Layout.leaves_are_in_order(self, ids: [LeafId], earlier: Int, later: Int) {
+  require @fits(ids), 0 <= earlier <= later < ids.size
+  decreases later
+  claim @starts[ids[earlier]] <= @starts[ids[later]]
+
+  if earlier < later {
+    @leaves_are_in_order(ids, earlier, later - 1)
+    @leaves_adjoin(ids, later)
   }
 }

@@ -49,6 +49,8 @@ pub inline fn Store.value_at(self, place: Place) -> edit V {
 internal inline fn Store.place_of(self, key: [Value]) -> Place? {
   proved require @is_valid() and columns.fits(@key_columns, key)
   claim @is_place_of(result, key)
+  claim never panics
+  claim terminates
 
   with_codes(key.size, (edit codes) => @find(key, edit codes))
 }
@@ -319,21 +321,11 @@ fn Store.gap_after(self, key: [Code]) -> Gap {
   proved require @is_searchable(key)
   claim @is_gap_at(result, @position_after(key))
 
+  count: ProofOnly<Int> = proof_only(@layout.count_before(@index.ids(), @position_after(key)))
   prove every id in @index.ids() { @is_listed(id) }
-  prove every id in @index.ids() { @begins_by(id, key) returns _ }
-  gap = @index.gap_after(id => @begins_by(id, key))
+  gap = @index.gap_after(count, id => @compare_at(id, 0, key) <= 0)
   proof @layout.leaves_adjoin(@index.ids(), @index.position(gap))
   gap
-}
-
-// Whether a leaf begins at or before this key.
-inline fn Store.begins_by(self, id: LeafId, key: [Code]) -> Bool {
-  proved require @is_searchable(key) and @is_listed(id)
-  claim result == (@layout.starts[id] < @position_after(key))
-  claim never panics
-  claim terminates
-
-  @compare_at(id, 0, key) <= 0
 }
 
 // `key` is one of the leaf's keys.
