@@ -41,7 +41,15 @@ test "a key that doesn't fit the columns is refused, and changes nothing" {
   expect sales.size() == 1 and sales.get([:text("north"), :int(3)]) == 1
 }
 
-expect "{Problem.wrong_key_size(expected: 2, given: 3)}" == "a key needs 2 values, not 3"
+test "each problem says what's wrong" {
+  expect "{Problem.no_columns}" == "a key needs at least one column"
+  expect "{Problem.repeated_column("day")}" == "two columns are named day"
+  expect "{Problem.wrong_key_size(expected: 2, given: 3)}" == "a key needs 2 values, not 3"
+  expect "{Problem.wrong_kind("day")}" == "the column day can't hold that kind of value"
+  expect "{Problem.unknown_column("week")}" == "no column is named week"
+  expect "{Problem.missing_bound("day")}"
+    == "a range on the column day can't end at a missing value"
+}
 
 test "a query refuses a condition that doesn't fit" {
   sales = empty_sales()
@@ -81,4 +89,15 @@ test "an edit through `get` changes one value, which a query then shows" {
   if edit sales.get([:text("north"), :int(2)]) is some(units) { units = 20 }
   expect sales.query([]).items.map(row => copy row.value) == [3, 20, 1]
   expect sales.get([:int(1), :int(2)]) fails :wrong_kind("region")
+}
+
+test "a row gives back its key, however many columns share a narrow leaf" {
+  width = each(1..=10)
+  var map = CompoundMap<Int>.new(List.filled_by(width, at => Column { name: "c{at}", kind: :int }))
+  keys = [-7, -1].map(last => List.filled_by(width, at => {
+    Value.int(if at == width - 1 { last } else { at })
+  }))
+
+  for key in keys { _ = map.put(key, 0) }
+  expect map.query([]).items.map(row => row.key()) == keys
 }

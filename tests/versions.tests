@@ -46,7 +46,7 @@ fn Pair.check_leading_values(self) {
 }
 
 test "the versions agree on maps of every shape, as they fill and empty" {
-  set_time_limit(120s)  // Nearly all of its time goes to checking the `tested` claims.
+  set_time_limit(120s)
   var rng = random.new(each(0..4))
   shape = Shape.new(each(0..shapes.count), edit rng)
   keys = List.filled_by(2500, _ => shape.any_key(edit rng))
