@@ -11,17 +11,7 @@ internal inline fn acquire(edit dictionaries: [Dictionary], key: [Value], edit c
   claim spells(dictionaries, codes, key)
   claim every at, each in dictionaries { each.has_gained((old dictionaries)[at], key[at]) }
 
-  for column, part in key {
-    invariant every at, each in dictionaries {
-      if at < column {
-        each.stands_for(codes[at], key[at]) and each.has_gained((old dictionaries)[at], key[at])
-      } else {
-        identical(each, (old dictionaries)[at])
-      }
-    }
-
-    codes[column] = dictionaries[column].acquire(part)
-  }
+  for column, part in key { codes[column] = dictionaries[column].acquire(part) }
 }
 
 // Counts one key fewer.
@@ -37,17 +27,7 @@ internal inline fn release(
 
   claim every at, each in dictionaries { each.has_lost((old dictionaries)[at], key[at]) }
 
-  for column, code in codes {
-    invariant every at, each in dictionaries {
-      if at < column {
-        each.has_lost((old dictionaries)[at], key[at])
-      } else {
-        identical(each, (old dictionaries)[at])
-      }
-    }
-
-    dictionaries[column].release(code)
-  }
+  for column, code in codes { dictionaries[column].release(code) }
 }
 
 // Fills in a key's codes. Returns false only if it has a value that no key has.
@@ -60,8 +40,6 @@ internal inline fn look_up(dictionaries: [Dictionary], key: [Value], edit codes:
   }
 
   for column, part in key {
-    invariant every at in 0..column { dictionaries[at].stands_for(codes[at], key[at]) }
-
     codes[column] = dictionaries[column].code_of(part) else return false
   }
 
@@ -111,14 +89,6 @@ pub spec fn are_sorted(key_columns: [Column], keys: [List<Value>]) -> Bool {
   }
 }
 
-pub proof fn nothing_is_coded(dictionaries: [Dictionary]) {
-  require every each in dictionaries {
-    every value: Value { each.uses_of(value) == 0 }
-  }
-
-  claim code_all(dictionaries, [], [])
-}
-
 // A key that has been acquired may go anywhere in the list.
 pub proof fn one_more_is_coded(
   before: [Dictionary],
@@ -134,13 +104,6 @@ pub proof fn one_more_is_coded(
     every column, each in after { each.has_gained(before[column], key[column]) }
   claim every n, other in rows { spells(after, other, keys[n]) }
   claim code_all(after, rows[..at] + [row] + rows[at..], keys[..at] + [key] + keys[at..])
-
-  prove every column in 0..after.size {
-    every value: Value {
-      count_with(keys[..at] + [key] + keys[at..], column, value)
-        == count_with(keys, column, value) + Int(key[column] == value)
-    }
-  }
 }
 
 pub proof fn keys_are_counted(
@@ -152,8 +115,6 @@ pub proof fn keys_are_counted(
   require code_all(dictionaries, rows, keys), 0 <= at < rows.size
   claim every column, each in dictionaries {
     is_own_code(keys[at][column]) or each.uses_of(keys[at][column]) > 0
-  } by {
-    prove count_with(keys, column, keys[at][column]) > 0
   }
 }
 
@@ -170,26 +131,6 @@ pub proof fn one_fewer_is_coded(
   require every column, each in after { each.has_lost(before[column], keys[at][column]) }
 
   claim code_all(after, fewer_rows, fewer_keys)
-
-  prove every column in 0..after.size {
-    every value: Value {
-      count_with(fewer_keys, column, value)
-        == count_with(keys, column, value) - Int(keys[at][column] == value)
-    }
-  }
-
-  prove every column, each in after {
-    every value: Value {
-      is_own_code(value) or each.uses_of(value) == count_with(fewer_keys, column, value)
-    }
-  }
-
-  prove every n, row in fewer_rows {
-    every column, each in after { each.stands_for(row[column], fewer_keys[n][column]) }
-  } by {
-    prove spells(before, row, fewer_keys[n])
-    prove count_with(fewer_keys, column, fewer_keys[n][column]) > 0
-  }
 }
 
 // The first column in which two keys differ decides their order.
@@ -207,10 +148,7 @@ pub proof fn first_difference_decides(key_columns: [Column], a: [Value], b: [Val
     ranks.values_have_their_places(key_columns[at], a[at], b[at])
   }
 
-  if at > 0 {
-    first_difference_decides(key_columns[1..], a[1..], b[1..])
-    prove first_difference(a[1..], b[1..]) == at - 1
-  }
+  if at > 0 { first_difference_decides(key_columns[1..], a[1..], b[1..]) }
 }
 
 pub proof fn order_is_transitive(key_columns: [Column], a: [Value], b: [Value], c: [Value]) {
@@ -218,10 +156,6 @@ pub proof fn order_is_transitive(key_columns: [Column], a: [Value], b: [Value], 
   claim if columns.key_precedes(key_columns, a, b) and columns.key_precedes(key_columns, b, c) {
     columns.key_precedes(key_columns, a, c)
   }
-
-  first_difference_decides(key_columns, a, b)
-  first_difference_decides(key_columns, b, c)
-  first_difference_decides(key_columns, a, c)
 }
 
 // Codes compare as their keys do.
@@ -250,7 +184,6 @@ pub proof fn codes_sort_as_keys(
   prove first_difference(a_codes, b_codes) == first_difference(a, b) == first_difference(b, a)
   first_difference_decides(key_columns, a, b)
   first_difference_decides(key_columns, b, a)
-  unfold key_order(a_codes, b_codes, dictionaries)
 }
 
 // Any key has a place among sorted ones, and its codes tell where.

@@ -38,8 +38,6 @@ internal fn Cursor.new(store: Store<V>, direction: Direction) -> Cursor<V> {
   proved require store.is_valid()
   claim identical(result.store, store) and result.direction == direction and result.turn() == 0
 
-  proof store.layout.leaves_adjoin(store.index.ids(), 0)
-  proof store.layout.leaves_adjoin(store.index.ids(), store.index.ids().size)
   leaf = if direction == :forward { store.index.first() } else { store.index.last() }
   Cursor { store, direction, leaf }
 }
@@ -116,7 +114,6 @@ internal inline fn Cursor.end_of_group(
   size = here.size()
   if here.keys is :narrow(_, _) {
     proof @stem_is_walked(id, levels)
-    prove @walk(levels).agree(@first_turn(id) + size - 1, @turn(), count)
     return size
   }
 
@@ -142,7 +139,6 @@ inline fn Cursor.is_in_group(
 
   (own, other) = (slot_of(@at, here.size(), @direction), slot_of(at, here.size(), @direction))
   proof @slots_agree(id, own, other, count, levels)
-  prove @turn_of(id, own) == @turn() and @turn_of(id, other) == @first_turn(id) + at
   here.agree(own, other, count)
 }
 
@@ -226,10 +222,6 @@ fn Cursor.count_passed(self, id: LeafId, target: Target, levels: [Level]) -> Siz
     invariant @stem_ties(id, column, target, levels)
 
     if @decide(column, stem[column], target, levels) is some(is_passed) {
-      prove every turn in @first_turn(id)..@first_turn(id) + size {
-        model.deciding(jump, turn) == column
-      }
-
       prove model.passes(jump, @first_turn(id)) == is_passed
       prove model.passes(jump, @first_turn(id) + size - 1) == is_passed
       return if is_passed { size } else { @at }
@@ -352,8 +344,6 @@ fn Cursor.is_passed(
   spec model = @walk(levels)
   proof @entry_is_walked(id, slot, levels)
   proof model.passed_keys_come_first(@jump_to(target))
-  prove model.passes(@jump_to(target), @turn_of(id, slot))
-    == (@turn_of(id, slot) < @landing(target, levels))
   for column in 0..@store.columns.size {
     invariant column <= model.deciding(@jump_to(target), @turn_of(id, slot))
 

@@ -226,11 +226,7 @@ internal inline fn Dictionary.compare(self, code: Code, point: Point) -> Int {
   proved require @has_given(code) and point.fits(@column)
   claim result == ranks.order_of(@place(code), point.place(@column.order))
 
-  proof if @knows(code) {
-    ranks.points_split_values(@column, point, @value_of(code))
-  } else {
-    ranks.points_split_at_zero(@column, point)
-  }
+  proof if @knows(code) { ranks.points_split_values(@column, point, @value_of(code)) }
 
   rank = @rank(code)
   if point.long is some(long) and rank == point.rank {

@@ -198,11 +198,7 @@ inline fn Crossing.gap_end(self, lookup: Lookup, zone: Zone) -> Size {
   answer: ProofOnly<Int> = proof_only(@zone_end(zone))
   near = min(@at + short_jump, @end)
   var next = @at + 1
-  while next < near and @look_up(lookup, next) == zone {
-    invariant @at < next <= answer
-
-    next += 1
-  }
+  while next < near and @look_up(lookup, next) == zone { next += 1 }
 
   if next < near {
     next
@@ -246,6 +242,5 @@ inline fn Crossing.stop_in(edit self, last_zone: Zone, found: Runs) {
   proved require @can_start(found) and last_zone == @zone_at(@at) == @walk.last_zone()
   claim @follows(old self, found, found) and @has_stopped()
 
-  proof @walk.group_is_in_order(@first + @at, @first + @end)
   @zone = last_zone
 }

@@ -45,7 +45,6 @@ inline fn Index.id_at(self, block: Int, at: Int) -> LeafId {
   proved require 0 <= block < @blocks.size and 0 <= at < @blocks[block].size
   claim @ids().get(start_of(@blocks, block) + at) == result
 
-  proof blocks_split(@blocks, block)
   @blocks[block][at]
 }
 
@@ -61,7 +60,6 @@ internal fn Index.before(self, gap: Gap) -> LeafId? {
   proved require @is_gap(gap)
   claim result == @ids().get(@position(gap) - 1)
 
-  proof if gap.at > 0 { blocks_split(@blocks, gap.block) }
   if gap.at == 0 { none } else { @blocks[gap.block][gap.at - 1] }
 }
 
@@ -82,7 +80,6 @@ pub fn Index.first(self) -> LeafId? {
 pub fn Index.last(self) -> LeafId? {
   claim result == @ids().last()
 
-  proof if @blocks.size > 0 { blocks_split(@blocks, @blocks.size - 1) }
   (try @blocks.last()).last()
 }
 

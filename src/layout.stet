@@ -45,11 +45,6 @@ pub proof fn Layout.leaves_adjoin(self, ids: [LeafId], at: Int) {
   claim @cut(ids, at) == if at < ids.size { @starts[ids[at]] } else { @size() }
 }
 
-pub proof fn Layout.filled_leaves_are_listed(self, ids: [LeafId], id: Int) {
-  require @fits(ids), 0 <= id < @starts.size
-  claim @starts[id] == @ends[id] or any each in ids { each == id }
-}
-
 // Two leaves that aren't empty don't overlap.
 pub proof fn Layout.leaves_are_apart(self, id: Int) {
   require @is_sound(), 0 <= id < @starts.size
@@ -57,8 +52,6 @@ pub proof fn Layout.leaves_are_apart(self, id: Int) {
     if other != id and @starts[other] < @ends[other] and @starts[id] < @ends[id] {
       @ends[other] <= @starts[id] or @ends[id] <= @starts[other]
     }
-  } by {
-    prove @owners[@starts[other]] == other and @owners[@starts[id]] == id
   }
 }
 
@@ -219,8 +212,5 @@ proof fn Layout.leaves_are_in_order(self, ids: [LeafId], earlier: Int, later: In
   decreases later
   claim @starts[ids[earlier]] <= @starts[ids[later]]
 
-  if earlier < later {
-    @leaves_are_in_order(ids, earlier, later - 1)
-    @leaves_adjoin(ids, later)
-  }
+  if earlier < later { @leaves_are_in_order(ids, earlier, later - 1) }
 }

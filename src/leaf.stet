@@ -167,8 +167,6 @@ internal inline fn Leaf.compare(self, slot: Int, key: [Code], columns: [Dictiona
   claim result == key_order(@rows[slot], key, columns)
 
   for column, code in key {
-    invariant column <= first_difference(@rows[slot], key)
-
     stored = @code(slot, column)
     if stored != code {
       return if columns[column].precedes(stored, code) { -1 } else { 1 }
@@ -225,7 +223,6 @@ internal fn Leaf.find(self, key: [Code]) -> Size? {
     not @rows.has(key)
   }
 
-  proof @stems_decide(key)
   match @keys {
     :narrow(stem, offsets) => if have_same_stem(stem, key) {
       Size.of(find_offset(offsets, offset_of(key)))
@@ -234,8 +231,6 @@ internal fn Leaf.find(self, key: [Code]) -> Size? {
     }
     :wide(width, codes) => {
       for slot in 0..@size() {
-        invariant every earlier in 0..slot { @rows[earlier] != key }
-
         proof rows_split(@rows, width, slot)
         at = slot * width
         if (codes[at] == key[0]) & (codes[at + width - 1] == key[width - 1])
@@ -257,7 +252,6 @@ internal inline fn Leaf.search_stem(self, key: [Code], columns: [Dictionary]) ->
   :narrow(stem, offsets) = @keys else return none
   if not have_same_stem(stem, key) { return none }
   last = key.size - 1
-  proof @stems_decide(key)
   proof @last_codes_decide(key, columns)
   slot = columns[last].count_before(key[last], stem[last], offsets)
   (slot, slot < offsets.size and offsets[slot] == offset_of(key))
@@ -276,8 +270,6 @@ internal inline fn Leaf.look_for(self, key: [Code], columns: [Dictionary]) -> Si
       and key_order(@rows[0], key, columns) < 0 < key_order(@rows[@size() - 1], key, columns)
   }
 
-  proof @stems_decide(key)
-  proof @last_codes_decide(key, columns)
   :narrow(stem, offsets) = @keys else return :unknown
   @values.prefetch(offsets.size / 2)
   slot = find_offset(offsets, offset_of(key))
@@ -313,14 +305,9 @@ simd fn find_offset(offsets: [u16], wanted: u16) -> Int {
       or every at in 0..min(block * 16, offsets.size) { offsets[at] != wanted }
 
     start = min(block * 16, offsets.size - 16)
-    spec before = found
     lanes = offsets[start..start + 16]
     first = u16(start + 1)
     for k in 0..16 {
-      invariant every n in 0..16 {
-        found[n] == if n < k and offsets[start + n] == wanted { start + 1 + n } else { before[n] }
-      }
-
       found[k] = if lanes[k] == wanted { first +% u16(k) } else { found[k] }
     }
   }
@@ -425,18 +412,13 @@ fn Leaf.widen(edit self, width: Size) {
   claim @keys is :wide(_, _) and @is_same_as(old self)
 
   var codes = List<Code>()
-  prove width <= 1 << 48
   codes.reserve_exact(@room * width)
   for slot in 0..@size() {
-    invariant codes == joined(@rows[..slot])
-
     for column in 0..width {
       invariant codes == joined(@rows[..slot]) + @rows[slot][..column]
 
       codes.push(@code(slot, column))
     }
-
-    proof rows_join(@rows[..slot], [@rows[slot]], [])
   }
 
   @keys = :wide(width: width, codes: codes)
@@ -475,12 +457,9 @@ fn Leaf.narrowed_keys(self) -> Keys? {
 
   :wide(width, codes) = @keys else return none
   if @size() == 0 { return none }
-  proof rows_split(@rows, width, 0)
   stem = stem_of(codes[..width])
   var offsets = List<u16>()
   for slot in 0..@size() {
-    invariant are_offsets(offsets, stem, @rows[..slot])
-
     proof rows_split(@rows, width, slot)
     key = codes.chunk(slot, width)
     if not have_same_stem(stem, key) { return none }

@@ -63,7 +63,6 @@ fn turned(
   back.reverse()
   spec reversed = back
   for at in 0..back.size {
-    invariant back.size == reversed.size
     invariant every n in 0..back.size {
       back[n]
         == if n < at {
@@ -151,19 +150,7 @@ fn list_spans(column: Column, values: [Value]) -> List<Span> {
     if column.can_hold(value) { covers(result, column, :forward, value) == values.has(value) }
   }
 
-  points = distinct_points(column, values)
-  spans = points.map(point => span_of(point))
-  prove every at, point in points { spans[at].start == point and spans[at].end == point }
-  prove every value: Value {
-    if column.can_hold(value) and values.has(value) { covers(spans, column, :forward, value) }
-  } by {
-    if points.find_where(point => point.place(column.order) == ranks.place(column, value))
-        is some(at) {
-      prove spans[at].has(column, :forward, value)
-    }
-  }
-
-  spans
+  distinct_points(column, values).map(point => span_of(point))
 }
 
 // The points of the values, in order.
@@ -232,7 +219,6 @@ fn range_span(column: Column, bound: Value, side: Side, is_included: Bool) -> Sp
     }
   } by {
     ranks.values_have_their_places(column, value, bound)
-    ranks.values_have_their_places(column, bound, value)
   }
 
   inward = if is_included { 0 } else { 1 }
@@ -253,7 +239,6 @@ fn intersect(a: [Span], b: [Span], column: Column) -> List<Span> {
 
   var both = List<Span>(), i: Size = 0, j: Size = 0
   while i < a.size and j < b.size {
-    invariant are_bounded(both, column)
     invariant every span in both {
       (every k in i..a.size { span.high(column, :forward) < a[k].low(column, :forward) })
         or every k in j..b.size { span.high(column, :forward) < b[k].low(column, :forward) }

@@ -37,7 +37,6 @@ fn text_rank(text: [u8]) -> Rank {
   var head = [u8(0); 16]
   size = min(text.size, ranked_bytes)
   head[1..size + 1].copy_from(text[..size])
-  prove head[1..] == head_of(text)
   proof halves_join(head)
   number = (i128(head.load_be64(0)) << 64) + i128(head.load_be64(8))
   (number << 6) + 2 * min(text.size, ranked_bytes + 1)
@@ -88,7 +87,6 @@ internal fn Point.beside(column: Column, value: Value, side: Int) -> Point {
     points_split_values(column, result, other)
     values_have_their_places(column, other, value)
     ranks_decide(column, other, value)
-    if value is :text(s) and other is :text(t) { texts_have_their_places(column.order, s, t) }
   }
 
   rank = rank_of(column, value)
@@ -129,8 +127,6 @@ internal fn Point.outside_present(side: Int) -> Point {
 pub fn Point.compare(self, other: Point, column: Column) -> Int {
   claim if @fits(column) and other.fits(column) {
     result == order_of(@place(column.order), other.place(column.order))
-  } by {
-    points_have_their_places(column, self, other)
   }
 
   if @rank != other.rank {

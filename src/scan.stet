@@ -167,6 +167,7 @@ fn rows_of<V: Owned>(store: Store<V>, found: Runs, direction: Direction) -> List
   var items = List<Row<V>>()
   items.reserve_exact(found.count)
   for at, run in found.list {
+    // The rows so far are those of the runs so far.
     invariant show_turns(items, entries, runs.turns_of(found.list[..at], store.layout, direction))
 
     if found.list.get(at + runs_ahead) is some(later) {
@@ -182,9 +183,6 @@ fn rows_of<V: Owned>(store: Store<V>, found: Runs, direction: Direction) -> List
 
       items.push(row_at(store, run.leaf, here, n, direction))
     }
-
-    prove runs.turns_of(found.list[..at + 1], store.layout, direction)
-      == done + run.turns(store.layout, direction)
   }
 
   items
@@ -205,6 +203,7 @@ inline fn Scan.find_runs(edit self, edit found: Runs) {
   claim old @seeks + Cursor.seek.calls.size <= @seeks
 
   while @run_left == 0 {
+    // Each round keeps step with the model, and counts the seeks that it makes.
     invariant @follows(old self, found, old found)
     invariant old @seeks + Cursor.seek.calls.size <= @seeks
     decreases 2 * (@cursor.store.size - @cursor.turn()) + Int(@run_left == 0)
@@ -298,7 +297,6 @@ inline fn Scan.leave_gap(edit self, id: LeafId, slot: Size, level: Size, zone: Z
   claim old @seeks + Cursor.seek.calls.size <= @seeks
 
   proof @model().jump_is_counted(turn)
-  proof unfold @model().jump_from(turn)
   if zone / 2 < @levels[level].size {
     @jump(id, slot, level, :span(zone / 2))
   } else {
@@ -332,7 +330,6 @@ inline fn Scan.cross_group(edit self, id: LeafId, here: Leaf<V>, edit found: Run
   }
 
   proof leaf_is_shown(@cursor, @levels, here, zoning, crossing)
-  prove crossing.can_start(found) and crossing.turn() == @cursor.turn()
   crossing.cross(here, zoning, @zones, edit found)
   @catch_up(id, here, crossing)
 }
@@ -377,7 +374,6 @@ inline fn Scan.catch_up(edit self, id: LeafId, here: Leaf<V>, crossing: Crossing
   @cursor.move_to(crossing.at)
   @spans[last] = crossing.zone / 2
   @run_left = crossing.run_left
-  prove @cursor.turn() == turn
 }
 
 // The key in this slot is past a level's last span, so an earlier column has to move on. One that's
@@ -399,7 +395,6 @@ fn Scan.carry(edit self, id: LeafId, slot: Size, used_up: Size) {
   for level in reverse 0..used_up {
     invariant model.carried(turn, level) == model.carried(turn, used_up)
 
-    proof unfold model.carried(turn, level + 1)
     code = @cursor.store.leaves[id].code(slot, level)
     values = @cursor.store.columns[level]
     span = @spans[level]
@@ -442,7 +437,6 @@ internal fn leading_values<V: Owned>(store: Store<V>, direction: Direction) -> R
   spec model = cursor.walk([])
   proof cursor.walk_is_valid([])
   while cursor.current_leaf() is some(id) {
-    invariant identical(cursor.store, store) and cursor.direction == direction
     invariant have_listed(items, model, cursor.turn()) and items.size <= cursor.turn()
     decreases store.size - cursor.turn()
 

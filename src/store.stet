@@ -37,7 +37,6 @@ internal fn Store.new(key_columns: [Column]) -> Store<V> {
   claim result.is_valid() and result.key_columns == key_columns and result.size == 0
 
   dictionaries = key_columns.map(column => Dictionary.new(column))
-  proof coding.nothing_is_coded(dictionaries)
   Store { columns: dictionaries, key_columns: proof_only(key_columns) }
 }
 
@@ -96,7 +95,6 @@ inline fn Store.put_by_codes(edit self, key: [Value], edit codes: [Code], take v
     spec acquired = @columns
     spec more_rows = @rows[..at] + [codes] + @rows[at..]
     spec more_keys = @keys[..at] + [key] + @keys[at..]
-    proof coding.keys_are_counted(@columns, more_rows, more_keys, at)
     coding.release(edit @columns, codes, proof_only(key))
     proof coding.one_fewer_is_coded(acquired, @columns, more_rows, more_keys, at)
     prove more_rows.without(at) == @rows and more_keys.without(at) == @keys
@@ -104,7 +102,6 @@ inline fn Store.put_by_codes(edit self, key: [Value], edit codes: [Code], take v
     return @replace_at(place, value)
   }
 
-  prove not @keys.has(key)
   proof one_key_is_added(@keys, before.values(), at, key, added)
   @insert_at(place, codes, value)
   @keys = proof_only(@keys[..at] + [key] + @keys[at..])
@@ -220,13 +217,7 @@ inline fn Store.find(self, key: [Value], edit codes: [Code]) -> Place? {
   claim @is_place_of(result, key)
   claim if result is not none { coding.spells(@columns, codes, key) }
 
-  if not coding.look_up(@columns, key, edit codes) {
-    prove every at, other in @keys { other != key } by {
-      prove coding.spells(@columns, @rows[at], other)
-    }
-
-    return none
-  }
+  if not coding.look_up(@columns, key, edit codes) { return none }
 
   proof coding.key_has_a_place(@columns, @key_columns, @rows, @keys, codes, key)
   found = @find_codes(codes)
@@ -300,7 +291,6 @@ internal inline fn Store.next_leaf(self, id: LeafId) -> LeafId? {
     @layout.ends[id] == @size
   }
 
-  proof if @index.ids().find(id) is some(at) { @layout.leaves_adjoin(@index.ids(), at + 1) }
   @index.next(id)
 }
 
@@ -312,7 +302,6 @@ internal inline fn Store.previous_leaf(self, id: LeafId) -> LeafId? {
     @layout.starts[id] == 0
   }
 
-  proof if @index.ids().find(id) is some(at) { @layout.leaves_adjoin(@index.ids(), at) }
   @index.previous(id)
 }
 
@@ -323,9 +312,7 @@ fn Store.gap_after(self, key: [Code]) -> Gap {
 
   count: ProofOnly<Int> = proof_only(@layout.count_before(@index.ids(), @position_after(key)))
   prove every id in @index.ids() { @is_listed(id) }
-  gap = @index.gap_after(count, id => @compare_at(id, 0, key) <= 0)
-  proof @layout.leaves_adjoin(@index.ids(), @index.position(gap))
-  gap
+  @index.gap_after(count, id => @compare_at(id, 0, key) <= 0)
 }
 
 // `key` is one of the leaf's keys.
@@ -343,7 +330,6 @@ fn Store.search(self, key: [Code]) -> Place? {
   claim @is_found(result, key)
 
   id = try @index.before(@gap_after(key))
-  proof @leaf_can_place(id, key)
   Place { leaf: id, slot: try @leaves[id].find(key), is_taken: true }
 }
 
@@ -378,7 +364,6 @@ fn Store.place_between(edit self, gap: Gap, key: [Code]) -> Place {
   claim @is_stored() and @is_small(-1) and @is_place(result, key) and not result.is_taken
   claim @is_filled(result.leaf) and identical(@values(), (old self).values())
 
-  proof @layout.leaves_adjoin(@index.ids(), @index.position(gap))
   (before, after) = (@index.before(gap), @index.after(gap))
   if before is some(id) and @leaves[id].has_stem_of(key) { return @end_of(id) }
   if after is some(id) and @leaves[id].has_stem_of(key) { return start_of(id) }
@@ -407,7 +392,6 @@ inline fn Store.add_empty_leaf(edit self, gap: Gap, key: [Code]) -> LeafId {
 
   spec expected = @values()
   id = @add_leaf(gap, Leaf.new(key))
-  proof if id < @layout.starts.size { @layout.filled_leaves_are_listed(ids, id) }
   @layout = proof_only(@layout.with_leaf(ids, count, id, @layout.cut(ids, count)))
   proof @values_are(expected)
   id
@@ -430,7 +414,6 @@ fn Store.split(edit self, id: LeafId, key: [Code]) {
   spec count = @index.position(gap)
   later = @leaves[id].split()
   later_id = @add_leaf(gap, later)
-  proof if later_id < @layout.starts.size { @layout.filled_leaves_are_listed(ids, later_id) }
   @layout =
     proof_only(@layout.with_leaf(ids, count, later_id, @layout.starts[id] + @leaves[id].size()))
   proof @values_are(expected)
@@ -455,11 +438,7 @@ fn Store.add_leaf(edit self, gap: Gap, take added: Leaf<V>) -> LeafId {
   if id == @leaves.size { @leaves.push(added) } else { @leaves[id] = added }
   if not @stems.suits(@leaves.size) {
     @stems = StemCache.new(@leaves.size)
-    for each in 0..@leaves.size {
-      invariant @stems.is_valid(@leaves.size)
-
-      @note_stem(each)
-    }
+    for each in 0..@leaves.size { @note_stem(each) }
   }
 
   id
@@ -491,7 +470,6 @@ internal inline fn Store.handle_of(self, id: LeafId, here: Leaf<V>, slot: Int) -
   claim @gave(result) and result.position == @layout.starts[id] + slot
 
   low = if here.keys is :narrow(_, offsets) { offsets[slot] } else { u16(slot) }
-  prove @layout.owners[@layout.starts[id] + slot] == id
   Handle { bits: handle_bits(id, low), position: proof_only(@layout.starts[id] + slot) }
 }
 
@@ -541,8 +519,6 @@ fn Store.decode(self, codes: [Code], offset: Int, key: ProofOnly<List<Value>>) -
   var values = List<Value>()
   values.reserve_exact(codes.size)
   for at, code in codes {
-    invariant values == key[..at]
-
     values.push(@columns[at].value(code + if at == codes.size - 1 { offset } else { 0 }))
   }
 

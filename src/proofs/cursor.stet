@@ -29,8 +29,6 @@ pub proof fn Cursor.walk_is_valid(self, levels: [Level]) {
   } by {
     sorted_keys_are_ahead(model, turn, later)
   }
-
-  unfold model.is_valid()
 }
 
 proof fn sorted_keys_are_ahead(model: Walk, turn: Int, later: Int) {
@@ -53,8 +51,6 @@ proof fn sorted_keys_are_ahead(model: Walk, turn: Int, later: Int) {
     model.spot(turn, at) == plan.spot(column, model.direction, a[at])
       and model.spot(later, at) == plan.spot(column, model.direction, b[at])
   }
-
-  prove model.parting(turn, later) == leaf.first_difference(a, b) == leaf.first_difference(b, a)
 }
 
 pub spec fn Cursor.is_leaf(self, id: LeafId, here: Leaf<V>) -> Bool {
@@ -81,11 +77,7 @@ pub proof fn Cursor.entry_is_walked(self, id: LeafId, slot: Int, levels: [Level]
   claim every column, values in @store.columns {
     values.stands_for(row[column], model.value(turn, column))
       and model.spot(turn, column) == @spot_of(column, row[column])
-  } by {
-    unfold model.spot(turn, column)
   }
-
-  prove coding.spells(@store.columns, row, @store.keys[@store.layout.starts[id] + slot])
 }
 
 // Two keys have the same first codes exactly when they have the same first values.
@@ -127,14 +119,10 @@ pub proof fn Cursor.stem_is_walked(self, id: LeafId, levels: [Level]) {
   } by {
     slot = flipped(turn - @first_turn(id), here.size(), @direction)
     @entry_is_walked(id, slot, levels)
-    here.row_is_held(slot)
   }
 
   claim if here.keys is :narrow(stem, _) {
     every column in 0..stem.size - 1 { @store.columns[column].knows(stem[column]) }
-  } by {
-    @entry_is_walked(id, 0, levels)
-    here.row_is_held(0)
   }
 }
 

@@ -59,9 +59,6 @@ proof fn Crossing.table_shows<V: Owned>(self, here: Leaf<V>, zoning: Zoning, tab
       position < table.size
         and table[position] == @zone_at(flipped(slot, here.size(), zoning.direction))
     }
-  } by {
-    here.row_is_held(slot)
-    prove zoning.values.knows(here.rows[slot][zoning.column])
   }
 
   claim if here.size() > 0

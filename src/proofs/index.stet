@@ -52,17 +52,6 @@ spec fn start_of(blocks: [List<LeafId>], block: Int) -> Int {
   if 0 <= block <= blocks.size { joined(blocks[..block]).size } else { 0 }
 }
 
-proof fn starts_are_in_order(blocks: [List<LeafId>], earlier: Int, later: Int) {
-  require 0 <= earlier <= later <= blocks.size
-  decreases later
-  claim start_of(blocks, earlier) <= start_of(blocks, later)
-
-  if earlier < later {
-    starts_are_in_order(blocks, earlier, later - 1)
-    blocks_split(blocks, later - 1)
-  }
-}
-
 // What the two searches for a gap will find. The first is for the blocks that begin before it.
 
 inline fn Index.blocks_before(self, count: ProofOnly<Int>) -> ProofOnly<Int> {
@@ -77,11 +66,7 @@ inline fn Index.blocks_before(self, count: ProofOnly<Int>) -> ProofOnly<Int> {
 
   spec found = range_list(0, @blocks.size).find_where(block => start_of(@blocks, block) >= count)
     else @blocks.size
-  prove every block in found..@blocks.size { start_of(@blocks, block) >= count } by {
-    starts_are_in_order(@blocks, found, block)
-  }
 
-  proof if found > 0 { blocks_split(@blocks, found - 1) }
   proof_only(found)
 }
 

@@ -99,7 +99,7 @@ fn scan_agrees_with_query(
   spec entries = map.filtered(wanted, direction)
   loop {
     invariant 0 <= count <= entries.size and identical(rows.remaining(), entries[count..])
-    invariant rows.seeks_in_all() == found.seeks
+    invariant rows.seeks_in_all() == found.seeks  // Those made so far, and those still to come.
     decreases entries.size - count
 
     row = rows.next() else return count == found.items.size and rows.seeks == found.seeks
@@ -194,12 +194,6 @@ proof fn filter_keeps_order(
 
   if entries.size > 0 {
     earlier = entries[..entries.size - 1]
-    last = entries[entries.size - 1]
     filter_keeps_order(key_columns, wanted, earlier, direction)
-    prove every kept in earlier.filter(
-      entry => conditions.key_passes(key_columns, wanted, entry.key)
-    ) {
-      is_ahead(key_columns, kept.key, last.key, direction)
-    }
   }
 }

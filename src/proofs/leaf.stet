@@ -47,17 +47,6 @@ spec fn is_row(row: [Code], stem: [Code], offset: Int) -> Bool {
     and every at in 0..last { row[at] == stem[at] }
 }
 
-// A key is in a narrow leaf's slot exactly when its stem and its offset are.
-proof fn Leaf.stems_decide(self, key: [Code]) {
-  require key.size == @width()
-  claim if @keys is :narrow(stem, offsets) {
-    every slot, row in @rows {
-      (row == key)
-        == (share_stem(stem, key) and offsets[slot] == key[key.size - 1].floor_mod(1 << 16))
-    }
-  }
-}
-
 // Keys of one stem are in the order of their last codes.
 proof fn Leaf.last_codes_decide(self, key: [Code], columns: [Dictionary]) {
   spec last = key.size - 1
@@ -74,7 +63,6 @@ proof fn Leaf.last_codes_decide(self, key: [Code], columns: [Dictionary]) {
           == ranks.order_of(columns[last].place(code), columns[last].place(key[last]))
     }
   } by {
-    prove are_known(row, columns)
     columns[last].codes_are_distinct(row[last], key[last])
     unfold key_order(row, key, columns)
   }
@@ -106,10 +94,7 @@ proof fn joined_size(rows: [List<Code>], width: Int) {
   decreases rows.size
   claim joined(rows).size == rows.size * width
 
-  if rows.size > 0 {
-    joined_size(rows[..rows.size - 1], width)
-    rows_join(rows[..rows.size - 1], [rows[rows.size - 1]], [])
-  }
+  if rows.size > 0 { joined_size(rows[..rows.size - 1], width) }
 }
 
 proof fn rows_split(rows: [List<Code>], width: Int, slot: Int) {
@@ -119,7 +104,6 @@ proof fn rows_split(rows: [List<Code>], width: Int, slot: Int) {
 
   joined_size(rows[..slot], width)
   rows_join(rows[..slot], [rows[slot]], rows[slot + 1..])
-  prove rows == rows[..slot] + [rows[slot]] + rows[slot + 1..]
 }
 
 pub proof fn Leaf.row_is_held(self, slot: Int) {

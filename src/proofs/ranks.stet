@@ -8,7 +8,6 @@ pub proof fn values_have_their_places(column: Column, a: Value, b: Value) {
   claim (a == b) == (place(column, a) == place(column, b))
 
   ranks_follow_the_order(column, a, b)
-  ranks_follow_the_order(column, b, a)
   ranks_decide(column, a, b)
 }
 
@@ -28,7 +27,6 @@ pub proof fn ranks_decide(column: Column, a: Value, b: Value) {
   ranks_follow_the_order(column, a, b)
   ranks_follow_the_order(column, b, a)
   unfold place(column, a)
-  unfold place(column, b)
 }
 
 // Where a value lies from a point is decided by their ranks, or else by their texts.
@@ -48,16 +46,6 @@ pub proof fn points_split_values(column: Column, point: Point, value: Value) {
       distance == 0
     }
   }
-
-  unfold place(column, value)
-  unfold point.place(column.order)
-}
-
-pub proof fn points_split_at_zero(column: Column, point: Point) {
-  require point.fits(column)
-  claim order_of(0, point.place(column.order)) == order_of(0, point.rank)
-
-  unfold point.place(column.order)
 }
 
 pub proof fn points_have_their_places(column: Column, a: Point, b: Point) {
@@ -84,9 +72,6 @@ pub proof fn points_have_their_places(column: Column, a: Point, b: Point) {
   if a.long is some(mine) and b.long is some(theirs) {
     texts_have_their_places(column.order, mine.text, theirs.text)
   }
-
-  unfold a.place(column.order)
-  unfold b.place(column.order)
 }
 
 proof fn ranks_follow_the_order(column: Column, a: Value, b: Value) {
@@ -102,11 +87,8 @@ proof fn ranks_follow_the_order(column: Column, a: Value, b: Value) {
 
   claim a == b or column.precedes(a, b) or column.precedes(b, a)
 
-  unfold exact_rank(column, a)
-  unfold exact_rank(column, b)
   if a is :text(s) and b is :text(t) {
     text_ranks_sort(s, t)
-    text_ranks_sort(t, s)
     texts_have_their_places(column.order, s, t)
   }
 }
@@ -124,11 +106,6 @@ spec fn exact_text_rank(text: [u8]) -> Int {
 proof fn halves_join(head: [u8; 16]) {
   require head[0] == 0
   claim (Int(head.load_be64(0)) << 64) + Int(head.load_be64(8)) == big_endian(head[1..])
-
-  loads_64(head, 0)
-  loads_64(head, 8)
-  big_endian_join(head[..8], head[8..])
-  big_endian_join(head[..1], head[1..])
 }
 
 proof fn text_ranks_sort(a: [u8], b: [u8]) {
@@ -191,8 +168,6 @@ pub proof fn texts_have_their_places(order: Order, a: Str, b: Str) {
     == if order == :ascending { a.bytes.less(b.bytes) } else { b.bytes.less(a.bytes) }
   claim (text_place(order, a) == text_place(order, b)) == (a == b)
 
-  unfold text_place(order, a)
-  unfold text_place(order, b)
   text_numbers_sort(a, b, max_text_size)
   text_numbers_sort(b, a, max_text_size)
 }
@@ -220,8 +195,6 @@ proof fn text_numbers_sort(a: [u8], b: [u8], room: Int) {
   decreases room
   claim if a.less(b) { text_number(a, room) < text_number(b, room) }
 
-  unfold text_number(a, room)
-  unfold text_number(b, room)
   if a.size > 0 and b.size > 0 and a[0] == b[0] { text_numbers_sort(a[1..], b[1..], room - 1) }
 }
 
@@ -235,7 +208,4 @@ pub proof fn numbers_are_spaced(column: Column, a: Value, b: Value) {
   claim distance == 0 or distance >= number_width() or distance <= -number_width()
   claim order_of(distance, number_width()) == order_of(rank_distance, 2)
   claim order_of(distance, -number_width()) == order_of(rank_distance, -2)
-
-  unfold place(column, a)
-  unfold place(column, b)
 }

@@ -153,11 +153,9 @@ proof fn found_entries_are_allowed<V: Owned>(model: Walk, entries: [Entry<V>], t
     ),
   )
 
-  unfold model.found_from(turn)
   if turn < entries.size {
     found_entries_are_allowed(model, entries, turn + 1)
     model.matching_is_allowed(turn)
-    prove identical(entries[turn..], [entries[turn]] + entries[turn + 1..])
   }
 }
 
@@ -203,9 +201,5 @@ proof fn all_are_listed<V: Owned>(values: [Value], store: Store<V>, direction: D
 
   prove every at, entry in store.entries() {
     entry.key.size > 0 and entry.key[0] == model.value(flipped(at, store.size, direction), 0)
-  }
-
-  prove every turn in 0..store.size {
-    store.entries()[flipped(turn, store.size, direction)].key.first() == model.value(turn, 0)
   }
 }

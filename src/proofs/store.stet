@@ -105,8 +105,6 @@ proof fn Store.leaf_can_place(self, id: LeafId, key: [Code]) {
     == (@rows.get(@position(key)) == key and start <= @position(key) < start + rows.size)
   claim leaf.slot_for(rows, key, @columns) == max(0, min(@position(key) - start, rows.size))
   claim leaf.can_place(rows, key, @columns)
-
-  @layout.filled_leaves_are_listed(@index.ids(), id)
 }
 
 // A key's slot in any leaf is the one that's nearest to its position.
@@ -145,11 +143,6 @@ proof fn Store.values_are(self, expected: [V]) {
   }
 
   claim identical(@values(), expected)
-
-  prove every at, value in expected { identical(@values()[at], value) } by {
-    id = @layout.owners[at]
-    prove identical(@leaves[id].values[at - @layout.starts[id]], value)
-  }
 }
 
 spec fn value_in<V: Owned>(keys: [List<Value>], values: [V], key: [Value]) -> V? {

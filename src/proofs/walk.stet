@@ -13,7 +13,6 @@ pub proof fn Walk.passed_keys_come_first(self, jump: Jump) {
   require @is_valid()
 
   claim every turn in 0..@keys.size { @passes(jump, turn) == (turn < landing) } by {
-    unfold @landing(jump)
     if turn > landing { @passing_is_in_order(jump, landing, turn) }
   }
 }
@@ -21,12 +20,6 @@ pub proof fn Walk.passed_keys_come_first(self, jump: Jump) {
 proof fn Walk.passing_is_in_order(self, jump: Jump, turn: Int, later: Int) {
   require @is_ahead(turn, later), @passes(jump, later)
   claim @passes(jump, turn)
-}
-
-// A key that matches is in a span at every level, so it's at or after the start of the first.
-proof fn Walk.match_is_in_spans(self, turn: Int) {
-  require @is_valid(), @matches(turn)
-  claim every column in 0..@columns.size { @spot(turn, column) >= @low(column, 0) }
 }
 
 // Whether nothing matches from this key on, among those that share its first values.
@@ -47,14 +40,12 @@ proof fn Walk.jump_is_safe(self, turn: Int) {
 
   claim @is_safe(turn, @jump_from(turn))
 
-  unfold @jump_from(turn)
   span = @zone(turn, level) / 2
   prove every later in turn..@keys.size {
     if @agree(turn, later, level) and @matches(later) {
       span < @levels[level].size and @spot(later, level) >= @low(level, span)
     }
   } by {
-    @keys_are_in_order(turn, later)
     @zones_are_in_order(turn, later, level)
   }
 
@@ -72,13 +63,6 @@ pub proof fn Walk.zones_are_in_order(self, turn: Int, later: Int, level: Int) {
     @agree(turn, later, level)
   claim @spot(turn, level) <= @spot(later, level)
   claim @zone(turn, level) <= @zone(later, level)
-
-  @keys_are_in_order(turn, later)
-  spans = @levels[level]
-  if @zone(later, level) < 2 * spans.size {
-    span = spans[@zone(later, level) / 2]
-    prove span.low(@columns[level], @direction) <= span.high(@columns[level], @direction)
-  }
 }
 
 proof fn Walk.jump_to_span_is_safe(self, turn: Int, level: Int, span: Size) {
@@ -93,11 +77,8 @@ proof fn Walk.jump_to_span_is_safe(self, turn: Int, level: Int, span: Size) {
   claim @is_safe(turn, jump)
 
   @passed_keys_come_first(jump)
-  prove @deciding(jump, turn) == level and @passes(jump, turn)
   prove every later in turn..@keys.size { not (@matches(later) and @passes(jump, later)) } by {
     @keys_are_in_order(turn, later)
-    @match_is_in_spans(later)
-    cases @agree(turn, later, level)
   }
 }
 
@@ -113,8 +94,6 @@ proof fn Walk.jump_past_value_is_safe(self, turn: Int, kept: Int, aim: Aim) {
   prove @passes(jump, turn)
   prove every later in turn..@keys.size { not (@matches(later) and @passes(jump, later)) } by {
     @keys_are_in_order(turn, later)
-    @match_is_in_spans(later)
-    prove @parting(turn, later) < kept
     if aim is :next_number { @no_number_is_between(turn, later, kept - 1) }
   }
 }
@@ -126,8 +105,6 @@ proof fn Walk.no_number_is_between(self, turn: Int, later: Int, column: Int) {
     < @spot(later, column)
     < @spot(turn, column) + ranks.number_width())
 
-  unfold @spot(turn, column)
-  unfold @spot(later, column)
   ranks.numbers_are_spaced(@columns[column], @value(later, column), @value(turn, column))
 }
 
@@ -139,7 +116,6 @@ proof fn Walk.carry_is_safe(self, turn: Int, used_up: Int) {
   decreases used_up
   claim @is_safe(turn, @carried(turn, used_up))
 
-  unfold @carried(turn, used_up)
   if used_up == 0 { return }
   level = used_up - 1
   (spans, span) = (@levels[level], @zone(turn, level) / 2)
@@ -158,8 +134,6 @@ proof fn Walk.carry_is_safe(self, turn: Int, used_up: Int) {
     }
   } by {
     @zones_are_in_order(turn, later, level)
-    prove @spot(turn, level) < @spot(later, level)
-    prove @zone(later, level) % 2 == 1 and @zone(later, level) > 2 * span + 1
   }
 
   if span + 1 < spans.size {
@@ -178,11 +152,6 @@ pub proof fn Walk.first_jump_is_safe(self) {
 
   claim @can_make(first_jump()) and @found_from(landing) == @found_from(0)
 
-  @passed_keys_come_first(first_jump())
-  prove every turn in 0..landing { not @matches(turn) } by {
-    if @matches(turn) { @match_is_in_spans(turn) }
-  }
-
   @nothing_is_found(0, landing)
 }
 
@@ -191,7 +160,6 @@ proof fn Walk.nothing_is_found(self, start: Int, end: Int) {
   decreases end - start
   claim @found_from(start) == @found_from(end)
 
-  unfold @found_from(start)
   if start < end { @nothing_is_found(start + 1, end) }
 }
 
@@ -201,7 +169,6 @@ pub proof fn Walk.jump_is_counted(self, turn: Int) {
   claim @jumps_from(turn) == Int(@jump_from(turn) is not none) + @jumps_from(@after(turn))
   claim if @jump_from(turn) is some(jump) { @can_make(jump) }
 
-  unfold @jumps_from(turn)
   @jump_is_safe(turn)
   @nothing_is_found(turn, @after(turn))
 }
@@ -212,24 +179,12 @@ pub proof fn Walk.run_is_found(self, start: Int, end: Int) {
   claim @found_from(start) == range_list(start, end) + @found_from(end)
   claim @jumps_from(start) == @jumps_from(end)
 
-  unfold @found_from(start)
-  unfold @jumps_from(start)
   if start < end { @run_is_found(start + 1, end) }
 }
 
 pub proof fn Walk.matching_is_allowed(self, turn: Int) {
   require @is_valid(), 0 <= turn < @keys.size
   claim @matches(turn) == plan.allow(@levels, @columns, @direction, @keys[turn])
-
-  prove every level, spans in @levels {
-    (@zone(turn, level) % 2 == 1)
-      == plan.covers(spans, @columns[level], @direction, @keys[turn][level])
-  } by {
-    unfold @spot(turn, level)
-    if @zone(turn, level) % 2 == 1 {
-      prove spans[@zone(turn, level) / 2].has(@columns[level], @direction, @keys[turn][level])
-    }
-  }
 }
 
 // Groups.
@@ -252,8 +207,6 @@ pub proof fn Walk.group_is_in_order(self, start: Int, end: Int) {
 
   claim every turn in start..end {
     @failing(turn) >= last and @matches(turn) == (@zone(turn, last) % 2 == 1)
-  } by {
-    prove every level in 0..last { @zone(turn, level) == @zone(end - 1, level) }
   }
 
   claim every later in start..end {
@@ -281,16 +234,13 @@ pub proof fn Walk.gap_takes_one_jump(self, start: Int, end: Int) {
   @group_is_in_order(start, end)
   first = Jump { from: start, kept: last, aim: :span(Size(zone / 2)) }
   final = Jump { ..first, from: end - 1 }
-  prove @jump_from(start) == first by { unfold @jump_from(start) }
-  prove @jump_from(end - 1) == final by { unfold @jump_from(end - 1) }
+  prove @jump_from(start) == first
   @jumps_land_together(first, final)
   @jump_is_counted(start)
   @passed_keys_come_first(final)
   if end < @keys.size and @passes(final, end) {
     @keys_are_in_order(end - 1, end)
     prove @agree(end, end - 1, last)
-    @zones_are_in_order(end - 1, end, last)
-    prove @spot(end, last) < @low(last, zone / 2)
   }
 }
 
@@ -298,8 +248,6 @@ pub proof fn Walk.jumps_land_together(self, a: Jump, b: Jump) {
   require @is_valid(), a.kept == b.kept, a.aim == b.aim, @agree(a.from, b.from, a.kept)
   claim @landing(a) == @landing(b)
 
-  @passed_keys_come_first(a)
-  @passed_keys_come_first(b)
   turn = min(@landing(a), @landing(b))
   prove every column in 0..@columns.size { @bound(a, column) == @bound(b, column) }
   prove @deciding(a, turn) == @deciding(b, turn) and @passes(a, turn) == @passes(b, turn)
@@ -318,8 +266,6 @@ pub proof fn Walk.rest_of_group_is_passed(self, turn: Int, end: Int) {
   claim @jumps_from(turn)
     == Int(@carried(turn, last) is not none) + @jumps_from(@after_jump(@carried(turn, last)))
 
-  @group_is_in_order(turn, end)
-  unfold @jump_from(turn)
   @jump_is_counted(turn)
   @carry_passes(turn, last, end - 1)
 }
@@ -366,13 +312,10 @@ pub proof fn Walk.next_value_follows(self, turn: Int) {
   claim turn < landing and (landing == @keys.size or @spot(turn, 0) < @spot(landing, 0))
   claim every passed in turn..landing { @value(passed, 0) == @value(turn, 0) } by {
     @keys_are_in_order(turn, passed)
-    prove @passes(jump, passed) and @spot(turn, 0) == @spot(passed, 0)
     @spots_are_in_order(turn, passed, 0)
   }
 
   @passed_keys_come_first(jump)
-  prove @passes(jump, turn)
-  if landing < @keys.size { prove not @passes(jump, landing) }
 }
 
 pub proof fn Walk.spots_are_in_order(self, a: Int, b: Int, column: Int) {
@@ -388,8 +331,5 @@ pub proof fn Walk.spots_are_in_order(self, a: Int, b: Int, column: Int) {
       @columns[column].precedes(second, first)
     }
 
-  unfold @spot(a, column)
-  unfold @spot(b, column)
   ranks.values_have_their_places(@columns[column], first, second)
-  ranks.values_have_their_places(@columns[column], second, first)
 }
