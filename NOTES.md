@@ -18,4 +18,5 @@
 - Listing the leading values of an empty map takes one seek.
 - An empty list, or a `:between` whose ends are the wrong way round, isn't an error. The query returns nothing, and makes no seek.
 - Removing keys frees their texts and values. The places that they had in the map's tables are kept, and reused by later keys.
+- A map has room for 2^48 entries, and a `put` of one more panics.
 - Column names have to match exactly, including their case.

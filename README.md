@@ -69,28 +69,40 @@ The map is fastest and smallest when values repeat, and many keys differ only in
 `key()` builds a new list and copies each text, which is most of a row's cost, so call it once for a row. Each distinct text is stored once, at about 100 bytes, and a column whose texts are nearly all different is the worst case. bench/shapes.stet times that and other shapes. Time either with `stet build`.
 
 ## What's proved, and what's tested
-These are proved of the package, for maps whose values are Ints and for calls that return:
-- `new`, `put`, `remove`, `query` and `scan` fail exactly when what they're given doesn't fit, and then change nothing.
-- The size goes up by one when `put` returns none, goes down by one when `remove` returns a value, and is otherwise left alone by them. Neither changes the columns.
-- `leading_values` reports one seek for each value that it returns, plus one.
+These are proved of the code that callers run:
+- `new`, `put`, `get`, `remove`, `query` and `scan` fail exactly when what they're given doesn't fit, and then change nothing.
+- A new map is empty. `put`, `remove` and an edit through `get` do what the table says to their own key, and change no other key's value. `size()` is the number of keys.
+- A query or a scan returns exactly the keys that `get` finds and that pass the conditions, so no jump passes a match. They come once each, in the declared order or its reverse. Each row has the key that was put, and the value that `get` finds under it.
+- `leading_values` returns each value of the first column once, in order, and reports one seek for each, plus one.
+- A scan that's read to its end gives the same rows and the same count of seeks as the query. That count is one, plus one for each jump of the simple skip scan in src/walk.stet, or zero if the conditions rule out every key. It's never less than the number of seeks that the cursor has made.
+- Every call ends, no index is out of range, and no sum overflows. Only `put` can panic, when there's no more room. It checks for that as it runs, and the limit is 2^48 entries.
+
+The claims are in src/compound_map.stet and on `Scan.next`, and src/proofs/laws.stet puts them in a caller's terms. What fits, the order of keys and what passes a condition are defined in src/columns.stet and src/conditions.stet.
+
+The proofs stop here:
+- They're of maps whose values are Ints. The code never looks at a value, and `stet prove deps` proves the map's own claims for the types that your program uses, in about three minutes.
+- They take the claims of Stet's own libraries as given, and that `Map.key_at` returns for a position in the map. Running out of memory isn't covered.
+- `stet add` still counts about 160 unproved guards, and two loops that may not end. It doesn't use the package's claims, which rule those out. proved.stet is where they're proved, and says why it's a separate file.
 
 The rest is only tested:
-- A query or a scan returns exactly the entries that filtering every entry would, in the declared order or its reverse, so no jump passes a matching key.
-- `leading_values` returns each value of the first column once, in order.
-- `put`, `get` and `remove` do what the table says, and change no other key's value.
-- Every call ends, and none panics. Indexes and sums are checked as the code runs.
-- How few seeks a query makes, and which `Problem` is reported.
+- How few seeks a query makes. The proof would still hold if both the scan and src/walk.stet jumped less far than they could.
+- Which `Problem` is reported, and its message.
+- That removing keys frees their texts.
 
-The tests compare the package with a model that sorts and filters every entry. They also compare it, row by row and seek by seek, with the slower version in plain/, which the package doesn't use. That version is proved to return what a filter would, in the declared order, and never to jump past a match, given the claims of Stet's own libraries.
+The tests compare the package with a model that sorts and filters every entry. They also compare it, row by row and seek by seek, with the slower version in plain/, which the package doesn't use and which has proofs of its own. One of them empties and refills several blocks of the index, in a map of over 50,000 keys, and queries it along the way.
 
 ## How it works
 | File in src/ | Its job |
 |-|-|
+| compound_map.stet | Checks what a caller gives, and states what each call promises. |
 | ranks.stet | Places a value in its column's order by one number. |
-| dictionary.stet | Gives each value of a column a code, so that a key is a few numbers. |
+| dictionary.stet, coding.stet | Give each value of a column a code, so that a key is a few numbers. |
 | leaf.stet | Holds a few hundred entries in order, with two bytes for each key if they share the rest. |
 | index.stet, stems.stet | Keep the leaves in order, and guess a key's leaf. |
 | store.stet | Puts, finds and removes keys. |
 | plan.stet | Turns the conditions into spans of values for each column. |
 | scan.stet, group.stet | Work out each jump, and count the seeks. |
-| cursor.stet | Makes the seeks. |
+| runs.stet | Lists the stretches of matching entries that a query has found. |
+| cursor.stet, search.stet | Make the seeks. |
+
+The rest is only for the proofs, and does nothing at run time. To them, the store is one sorted list of keys, and layout.stet says which part of it each leaf holds. walk.stet is a skip scan over such a list, which the real scan is proved to follow. proofs/ has the lemmas.
