@@ -74,7 +74,7 @@ These are proved of the code that callers run:
 - A new map is empty. `put`, `remove` and an edit through `get` do what the table says to their own key, and change no other key's value. `size()` is the number of keys.
 - A query or a scan returns exactly the keys that `get` finds and that pass the conditions, so no jump passes a match. They come once each, in the declared order or its reverse. Each row has the key that was put, and the value that `get` finds under it.
 - `leading_values` returns each value of the first column once, in order, and reports one seek for each, plus one.
-- A scan that's read to its end gives the same rows and the same count of seeks as the query. That count is one, plus one for each jump of the simple skip scan in src/walk.stet, or zero if the conditions rule out every key. It's never less than the number of seeks that the cursor has made.
+- A scan that's read to its end gives the same rows and the same count of seeks as the query. That count is one, plus one for each jump of the simple skip scan in src/walk.stet, or zero when it's seen beforehand that nothing can match. As a scan goes, it counts each seek that its cursor makes.
 - Every call ends, no index is out of range, and no sum overflows. Only `put` can panic, when there's no more room. It checks for that as it runs, and the limit is 2^48 entries.
 
 The claims are in src/compound_map.stet and on `Scan.next`, and src/proofs/laws.stet puts them in a caller's terms. What fits, the order of keys and what passes a condition are defined in src/columns.stet and src/conditions.stet.
