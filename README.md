@@ -80,7 +80,7 @@ These are proved of the code that callers run:
 The claims are in src/compound_map.stet and on `Scan.next`, and src/proofs/laws.stet puts them in a caller's terms. What fits, the order of keys and what passes a condition are defined in src/columns.stet and src/conditions.stet.
 
 The proofs stop here:
-- They're of maps whose values are Ints. The code never looks at a value, and `stet prove deps` proves the map's own claims for the types that your program uses, in about three minutes.
+- They're of maps whose values are Ints. The code never looks at a value, but to have a proof for another type, put a claim on your own function that calls the map. `stet prove deps` checks the package's proofs again, in about three minutes.
 - They take the claims of Stet's own libraries as given, and that `Map.key_at` returns for a position in the map. Running out of memory isn't covered.
 - `stet add` still counts about 160 unproved guards, and two loops that may not end. It doesn't use the package's claims, which rule those out. proved.stet is where they're proved, and says why it's a separate file.
 
