@@ -205,7 +205,11 @@ type Side = above | below
 // The values that are present, and on one side of `bound`.
 fn range_span(column: Column, bound: Value, side: Side, is_included: Bool) -> Span {
   proved require conditions.can_bound(column, bound)
-  claim are_bounded([result], column)
+  claim are_bounded([result], column) by {
+    // The prover can do without this, but then takes most of a minute.
+    ranks.points_have_their_places(column, result.start, result.end)
+  }
+
   claim every value: Value {
     if column.can_hold(value) {
       result.has(column, :forward, value)
