@@ -1,5 +1,5 @@
 // Counts the seeks that typical queries make. Each count is worked out from the shape of the data.
-import skipscan { Column, CompoundMap, Condition, Direction, Order, Value, on }
+import skipscan { Column, CompoundMap, Condition, Direction, Missing, Order, Value, on }
 
 // 4 regions, each with the days 1 to 20, each with the products 1 to 10.
 fn full_sales(orders: [Order]) -> CompoundMap<()> {
@@ -74,4 +74,37 @@ test "a run of numbers takes one seek for each, since the next is known" {
 
   // In each region, one more seek looks for a 21st day, and lands on the next region.
   expect cost([product]) == (80, 1 + 4 * (20 + 1))
+}
+
+// 100 shops, each with the products 1 to 10. No sale has a coupon.
+fn sales_without_coupons() -> CompoundMap<()> {
+  var sales = CompoundMap<()>.new([
+    Column { name: "shop", kind: :int },
+    Column { name: "coupon", kind: :text, missing: each(Missing.all) },
+    Column { name: "product", kind: :int },
+  ])
+
+  for shop in 0..100 {
+    for product in 1..=10 { _ = sales.put([:int(shop), :missing, :int(product)], ()) }
+  }
+
+  sales
+}
+
+// A scan that meets `:missing` first can aim straight for it, and then has to look for a text. One
+// that meets it last has to look for a text first, and then knows that the shop is finished.
+test "a missing value at the end of a column costs no extra seek" {
+  shops = on("shop", :one_of(List.filled_by(10, n => Value.int(10 * n))))
+  wanted = [shops, on("product", :equals(:int(5)))]
+  expect sales_without_coupons().query(wanted, each(Direction.all)).seeks == 2 * 10
+}
+
+test "a range that lies past the end of its column takes no seek" {
+  wanted = each(
+    on("product", :greater_than(:int(Int.max_value()))),
+    on("product", :less_than(:int(Int.min_value()))),
+    on("coupon", :less_than(:text(""))),
+  )
+
+  expect sales_without_coupons().query([wanted], each(Direction.all)).seeks == 0
 }
