@@ -85,7 +85,7 @@ The proofs stop here:
 - `stet add` still counts about 160 unproved guards, and two loops that may not end. It doesn't use the package's claims, which rule those out. proved.stet is where they're proved, and says why it's a separate file.
 
 The rest is only tested:
-- How few seeks a query makes. The proof would still hold if both the scan and src/walk.stet jumped less far than they could.
+- That each jump goes as far as the next key that could succeed. The proof would still hold if both the scan and src/walk.stet jumped less far. tests/jumps.tests checks the count of seeks against a list of the keys that could succeed.
 - Which `Problem` is reported, and its message.
 - That removing keys frees their texts.
 

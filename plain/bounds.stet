@@ -22,7 +22,7 @@ pub fn column_spans(column: Column, conditions: [Condition]) -> List<Span> {
     }
   }
 
-  var allowed = spans.between([], [cells.past_tags])
+  var allowed = all_spans(column)
   for condition in conditions {
     if condition.column == column.name {
       allowed = spans.intersect(allowed, test_spans(column, condition.test))
@@ -30,6 +30,37 @@ pub fn column_spans(column: Column, conditions: [Condition]) -> List<Span> {
   }
 
   allowed
+}
+
+// Every value that a column can hold. The spans end at its first and last values, where it has
+// them, so that a jump can aim for the first, and a scan knows that nothing follows the last.
+fn all_spans(column: Column) -> List<Span> {
+  claim spans.is_ordered(result) and end_at_cells(result)
+  claim every value: Value {
+    every bytes: List<u8> {
+      if begins_with(bytes, column, value) { spans.covers(result, bytes) }
+    }
+  }
+
+  present = match column.kind {
+    :int => spans.intersect(
+      range_spans(column, :int(Int.min_value()), :above, is_included: true),
+      range_spans(column, :int(Int.max_value()), :below, is_included: true),
+    )
+    :text => range_spans(column, :text(""), :above, is_included: true)
+  }
+
+  missing = span_of(cells.encode_cell(column, :missing))
+  prove are_present(present)
+  prove every value: Value {
+    every bytes: List<u8> {
+      if begins_with(bytes, column, value) {
+        if value is :missing { missing.has(bytes) } else { spans.covers(present, bytes) }
+      }
+    }
+  }
+
+  if column.missing == :first { [missing] + present } else { present + [missing] }
 }
 
 fn test_spans(column: Column, test: Test) -> List<Span> {
@@ -91,7 +122,7 @@ type Side = above | below
 // The values that are present, and on one side of `bound`.
 fn range_spans(column: Column, bound: Value, side: Side, is_included: Bool) -> List<Span> {
   proved require can_bound(column, bound)
-  claim spans.is_ordered(result) and end_at_cells(result)
+  claim spans.is_ordered(result) and end_at_cells(result) and are_present(result)
   claim every value: Value {
     every bytes: List<u8> {
       if begins_with(bytes, column, value) {
@@ -123,6 +154,13 @@ pub spec fn begins_with(bytes: [u8], column: Column, value: Value) -> Bool {
   column.can_hold(value)
     and cell.is_prefix_of(bytes)
     and (bytes.size == cell.size or bytes[cell.size] < cells.past_tags)
+}
+
+// Whether the spans lie between the two places that a missing value can have.
+spec fn are_present(allowed: [Span]) -> Bool {
+  every span in allowed {
+    not span.low.less([cells.first_present_tag]) and not [cells.missing_last].less(span.high)
+  }
 }
 
 // Whether no span ends partway through the keys that begin with one cell.

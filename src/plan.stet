@@ -91,25 +91,55 @@ fn column_spans(column: Column, wanted: [Condition]) -> List<Span> {
   claim result.is_empty() or is_level(result, column, :forward)
   claim stands_for(result, column, :forward, wanted)
 
-  var allowed: List<Span>? = none
+  var allowed = all_spans(column)
   for at, condition in wanted {
-    invariant if allowed is some(spans) {
-      are_bounded(spans, column) and stands_for(spans, column, :forward, wanted[..at])
-    } else {
-      every earlier in wanted[..at] { earlier.column != column.name }
-    }
+    invariant are_in_order(allowed, column, :forward)
+      and stands_for(allowed, column, :forward, wanted[..at])
 
-    if condition.column != column.name { continue }
-    spans = test_spans(column, condition.test)
-    allowed = if allowed is some(earlier) { intersect(earlier, spans, column) } else { spans }
+    if condition.column == column.name {
+      allowed = intersect(allowed, test_spans(column, condition.test), column)
+    }
   }
 
-  allowed else [Span { start: Point.outside_all(-1), end: Point.outside_all(1) }]
+  allowed
+}
+
+// Every value that a column can hold. The spans end at its first and last values, where it has
+// them, so that a jump can aim for the first, and a scan knows that nothing follows the last.
+fn all_spans(column: Column) -> List<Span> {
+  claim are_in_order(result, column, :forward)
+  claim every value: Value {
+    if column.can_hold(value) { covers(result, column, :forward, value) }
+  }
+
+  (present, missing) = (present_span(column), span_of(Point.at(column, :missing)))
+  if column.missing == :first { [missing, present] } else { [present, missing] }
+}
+
+fn present_span(column: Column) -> Span {
+  claim are_in_order([result], column, :forward)
+  claim every value: Value {
+    if column.can_hold(value) {
+      result.has(column, :forward, value) == (value is not :missing)
+    }
+  }
+
+  if column.kind == :text {
+    return range_span(column, :text(""), :above, is_included: true)
+  }
+
+  least = Point.at(column, :int(Int.min_value()))
+  greatest = Point.at(column, :int(Int.max_value()))
+  if column.order == :ascending {
+    Span { start: least, end: greatest }
+  } else {
+    Span { start: greatest, end: least }
+  }
 }
 
 fn test_spans(column: Column, test: Test) -> List<Span> {
   proved require test.fits(column)
-  claim are_bounded(result, column)
+  claim are_in_order(result, column, :forward)
   claim every value: Value {
     if column.can_hold(value) {
       covers(result, column, :forward, value) == test.passes(value)
@@ -137,7 +167,7 @@ fn test_spans(column: Column, test: Test) -> List<Span> {
     :greater_than(bound) => [range_span(column, bound, :above, is_included: false)]
     :at_most(bound) => [range_span(column, bound, :below, is_included: true)]
     :less_than(bound) => [range_span(column, bound, :below, is_included: false)]
-    :is_present => [Span { start: Point.outside_present(-1), end: Point.outside_present(1) }]
+    :is_present => [present_span(column)]
   }
 }
 
@@ -145,7 +175,7 @@ fn span_of(point: Point) -> Span { Span { start: point, end: point } }
 
 fn list_spans(column: Column, values: [Value]) -> List<Span> {
   proved require every value in values { column.can_hold(value) }
-  claim are_bounded(result, column)
+  claim are_in_order(result, column, :forward)
   claim every value: Value {
     if column.can_hold(value) { covers(result, column, :forward, value) == values.has(value) }
   }
@@ -156,7 +186,7 @@ fn list_spans(column: Column, values: [Value]) -> List<Span> {
 // The points of the values, in order.
 fn distinct_points(column: Column, values: [Value]) -> List<Point> {
   proved require every value in values { column.can_hold(value) }
-  claim every point in result { point.fits(column) and not point.is_outside_all() }
+  claim every point in result { point.fits(column) }
   claim every j in 0..result.size {
     every i in 0..j {
       result[i].place(column.order) < result[j].place(column.order)
@@ -171,10 +201,10 @@ fn distinct_points(column: Column, values: [Value]) -> List<Point> {
   }
 
   var points = values.map(value => Point.at(column, value))
-  prove every point in points { point.fits(column) and not point.is_outside_all() }
+  prove every point in points { point.fits(column) }
   points.sort_with((a, b) => a.compare(b, column) < 0)
   spec sorted = points
-  prove every point in points { point.fits(column) and not point.is_outside_all() }
+  prove every point in points { point.fits(column) }
   prove every j in 0..points.size {
     every i in 0..j {
       points[i].place(column.order) <= points[j].place(column.order)
@@ -205,7 +235,7 @@ type Side = above | below
 // The values that are present, and on one side of `bound`.
 fn range_span(column: Column, bound: Value, side: Side, is_included: Bool) -> Span {
   proved require conditions.can_bound(column, bound)
-  claim are_bounded([result], column) by {
+  claim are_in_order([result], column, :forward) by {
     // The prover can do without this, but then takes most of a minute.
     ranks.points_have_their_places(column, result.start, result.end)
   }
@@ -234,8 +264,8 @@ fn range_span(column: Column, bound: Value, side: Side, is_included: Bool) -> Sp
 }
 
 fn intersect(a: [Span], b: [Span], column: Column) -> List<Span> {
-  proved require are_bounded(a, column) and are_bounded(b, column)
-  claim are_bounded(result, column)
+  proved require are_in_order(a, column, :forward) and are_in_order(b, column, :forward)
+  claim are_in_order(result, column, :forward)
   claim every value: Value {
     covers(result, column, :forward, value)
       == (covers(a, column, :forward, value) and covers(b, column, :forward, value))
@@ -309,14 +339,8 @@ pub spec fn are_levels(all: [Level], key_columns: [Column], direction: Direction
     and every at, level in all { is_level(level, key_columns[at], direction) }
 }
 
-// A level that starts outside all values is one span, which has them all.
 pub spec fn is_level(spans: [Span], column: Column, direction: Direction) -> Bool {
-  0 < spans.size <= 1 << 48
-    and are_in_order(spans, column, direction)
-    and ((every span in spans { span.is_bounded() })
-      or (spans.size == 1
-        and spans[0].low(column, direction) == -ranks.outer_edge()
-        and spans[0].high(column, direction) == ranks.outer_edge()))
+  0 < spans.size <= 1 << 48 and are_in_order(spans, column, direction)
 }
 
 pub spec fn are_in_order(spans: [Span], column: Column, direction: Direction) -> Bool {
@@ -330,12 +354,6 @@ pub spec fn are_in_order(spans: [Span], column: Column, direction: Direction) ->
         spans[i].high(column, direction) < spans[j].low(column, direction)
       }
     }
-}
-
-spec fn Span.is_bounded(self) -> Bool { not @start.is_outside_all() and not @end.is_outside_all() }
-
-spec fn are_bounded(spans: [Span], column: Column) -> Bool {
-  are_in_order(spans, column, :forward) and every span in spans { span.is_bounded() }
 }
 
 // Whether the spans have just the values that pass the column's conditions.

@@ -67,7 +67,7 @@ pub data Point { rank: Rank, long: Box<LongText>? = none }
 pub data LongText { text: Text, side: Int }
 
 pub fn Point.at(column: Column, value: Value) -> Point {
-  claim if column.can_hold(value) { result.fits(column) and not result.is_outside_all() }
+  claim if column.can_hold(value) { result.fits(column) }
   claim result.place(column.order) == place(column, value)
 
   Point.beside(column, value, 0)
@@ -76,7 +76,6 @@ pub fn Point.at(column: Column, value: Value) -> Point {
 internal fn Point.beside(column: Column, value: Value, side: Int) -> Point {
   proved require -1 <= side <= 1
   claim if column.can_hold(value) { result.fits(column) }
-  claim if side == 0 or value is not :missing { not result.is_outside_all() }
   claim if side == 0 { result.place(column.order) == place(column, value) }
   claim every other: Value {
     if column.can_hold(value) and column.can_hold(other) {
@@ -97,24 +96,10 @@ internal fn Point.beside(column: Column, value: Value, side: Int) -> Point {
   }
 }
 
-// Before every value if `side` is -1, and after every value if it's 1.
-internal fn Point.outside_all(side: Int) -> Point {
-  proved require side == -1 or side == 1
-  claim result.is_outside_all()
-  claim every column: Column { result.fits(column) }
-  claim every order: Order {
-    result.place(order) == if side == 1 { outer_edge() } else { -outer_edge() }
-  }
-
-  Point { rank: outer_limit * side }
-}
-
-pub fn Point.is_outside_all(self) -> Bool { @rank == outer_limit or @rank == -outer_limit }
-
-// Like `outside_all`, for the values that are present. A missing value lies further out.
+// Before every value that's present if `side` is -1, and after every one if it's 1. A missing value
+// lies further out.
 internal fn Point.outside_present(side: Int) -> Point {
   proved require side == -1 or side == 1
-  claim not result.is_outside_all()
   claim every column: Column { result.fits(column) }
   claim every order: Order {
     result.place(order) == if side == 1 { present_edge() } else { -present_edge() }
@@ -166,7 +151,7 @@ pub spec fn Point.place(self, order: Order) -> Int {
   placed(@rank, if @long is some(long) { text_place(order, long.text) + long.side } else { 0 })
 }
 
-// The places of the points that are outside all values, and outside those that are present.
+// Places that are outside all values, and outside those that are present.
 pub spec fn outer_edge() -> Int { outer_limit * rank_width() }
 pub spec fn present_edge() -> Int { present_limit * rank_width() }
 

@@ -25,7 +25,6 @@ test "points are in the declared order" {
 
     point = Point.at(column, a)
     for side in [-1, 1] {
-      expect Point.outside_all(side).compare(point, column) == side
       is_further_out = a is :missing and (column.missing == :first) == (side == -1)
       expect (Point.outside_present(side).compare(point, column) == side) != is_further_out
     }

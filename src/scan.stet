@@ -272,13 +272,11 @@ inline fn Scan.zone_at(self, id: LeafId, here: Leaf<V>, slot: Int, level: Size) 
   proved require @cursor.is_leaf(id, here) and 0 <= slot < here.size() and level < @levels.size
   claim result == @model().zone(@cursor.turn_of(id, slot), level)
 
-  spans = @levels[level]
-  if spans[0].start.is_outside_all() { return 1 }  // The column has no condition.
   proof @cursor.entry_is_walked(id, slot, @levels)
   zoning = Zoning {
     column: level,
     values: @cursor.store.columns[level],
-    spans,
+    spans: @levels[level],
     direction: @cursor.direction,
   }
 
