@@ -19,5 +19,5 @@
 - Listing the leading values of an empty map takes one seek.
 - Conditions that no value could pass aren't an error, such as an empty list, a `:between` whose ends are the wrong way round, or `:less_than` the empty text. The query returns nothing, and makes no seek.
 - Removing keys frees their texts and values. The places that they had in the map's tables are kept, and reused by later keys.
-- A map has room for 2^48 entries, and a `put` of one more panics.
+- A map has room for 2^48 entries, and a `put` of one more panics. A column has room for about 2^32 different texts.
 - Column names have to match exactly, including their case.

@@ -75,13 +75,13 @@ These are proved of the code that callers run:
 - A query or a scan returns exactly the keys that `get` finds and that pass the conditions, so no jump passes a match. They come once each, in the declared order or its reverse. Each row has the key that was put, and the value that `get` finds under it.
 - `leading_values` returns each value of the first column once, in order, and reports one seek for each, plus one.
 - A scan that's read to its end gives the same rows and the same count of seeks as the query. That count is one, plus one for each jump of the simple skip scan in src/walk.stet, or zero when it's seen beforehand that nothing can match. As a scan goes, it counts each seek that its cursor makes.
-- Every call ends, no index is out of range, and no sum overflows. Only `put` can panic, when there's no more room. It checks for that as it runs, and the limit is 2^48 entries.
+- Every call ends, no index is out of range, and no sum overflows. Only `put` can panic, and only when the map already has 2^48 entries.
 
 The claims are in src/compound_map.stet and on `Scan.next`, and src/proofs/laws.stet puts them in a caller's terms. What fits, the order of keys and what passes a condition are defined in src/columns.stet and src/conditions.stet.
 
 The proofs stop here:
 - They're of maps whose values are Ints. The code never looks at a value, but to have a proof for another type, put a claim on your own function that calls the map. `stet prove deps` checks the package's proofs again, in about three minutes.
-- They take the claims of Stet's own libraries as given, and that `Map.key_at` returns for a position in the map. Running out of memory isn't covered.
+- They take the claims of Stet's own libraries as given, and that `Map.key_at` returns for a position in the map. Running out of memory isn't covered, and nor is filling the `Map` of a column's texts, which has room for 2^32 - 1.
 - `stet add` still counts about 160 unproved guards, and two loops that may not end. It doesn't use the package's claims, which rule those out. proved.stet is where they're proved, and says why it's a separate file.
 
 The rest is only tested:

@@ -49,6 +49,7 @@ pub fn CompoundMap.put(edit self, key: [Value], take value: V) -> V? fails Probl
     }
   }
 
+  claim never panics except [store.out_of_room]
   claim terminates
 
   columns.check_key(@columns, key)

@@ -136,10 +136,17 @@ inline fn Store.insert_at(edit self, place: Place, key: [Code], take value: V) {
 
   spec expected = values[..at] + [value] + values[at..]
   @leaves[place.leaf].insert(place.slot, key, value)
-  @size = EntryCount.of(@size + 1) else panic("a map has room for 2^48 entries")
+  @size = EntryCount.of(@size + 1) else out_of_room(@size)
   @layout = proof_only(@layout.grown(@index.ids(), place.leaf, at))
   @rows = proof_only(@rows[..at] + [key] + @rows[at..])
   proof @values_are(expected)
+}
+
+// The one panic that a caller can reach.
+internal fn out_of_room(size: EntryCount) -> never {
+  proved require size == 1 << 48
+
+  panic("a map has room for {size} entries")
 }
 
 internal fn Store.remove(edit self, key: [Value]) -> V? {
