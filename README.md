@@ -70,7 +70,7 @@ The map is fastest and smallest when values repeat, and many keys differ only in
 
 ## What's proved, and what's tested
 These are proved of the code that callers run:
-- `new`, `put`, `get`, `remove`, `query` and `scan` fail exactly when what they're given doesn't fit, and then change nothing.
+- `new`, `put`, `get`, `remove`, `query` and `scan` fail exactly when what they're given doesn't fit, and then change nothing. The `Problem` says something that's really wrong, and names a column or gives the sizes at fault.
 - A new map is empty. `put`, `remove` and an edit through `get` do what the table says to their own key, and change no other key's value. `size()` is the number of keys.
 - A query or a scan returns exactly the keys that `get` finds and that pass the conditions, so no jump passes a match. They come once each, in the declared order or its reverse. Each row has the key that was put, and the value that `get` finds under it.
 - `leading_values` returns each value of the first column once, in order, and reports one seek for each, plus one.
@@ -86,7 +86,7 @@ The proofs stop here:
 
 The rest is only tested:
 - That each jump goes as far as the next key that could succeed. The proof would still hold if both the scan and src/walk.stet jumped less far. tests/jumps.tests checks the count of seeks against a list of the keys that could succeed.
-- Which `Problem` is reported, and its message.
+- Each `Problem`'s message.
 - That removing keys frees their texts.
 
 The tests compare the package with a model that sorts and filters every entry. They also compare it, row by row and seek by seek, with the slower version in plain/, which the package doesn't use and which has proofs of its own. One of them empties and refills several blocks of the index, in a map of over 50,000 keys, and queries it along the way.

@@ -37,6 +37,7 @@ pub fn Column.can_hold(self, value: Value) -> Bool {
 
 pub fn check_columns(columns: [Column]) fails Problem {
   claim succeeds == (columns.size > 0 and have_distinct_names(columns))
+  claim if fails Problem(problem) { is_true_of_columns(problem, columns) }
 
   if columns.is_empty() { fail :no_columns }
   for at, column in columns {
@@ -48,6 +49,7 @@ pub fn check_columns(columns: [Column]) fails Problem {
 
 pub fn check_key(columns: [Column], key: [Value]) fails Problem {
   claim succeeds == fits(columns, key)
+  claim if fails Problem(problem) { is_true_of_key(problem, columns, key) }
 
   if key.size != columns.size {
     fail :wrong_key_size(expected: columns.size, given: key.size)
@@ -58,6 +60,28 @@ pub fn check_key(columns: [Column], key: [Value]) fails Problem {
 
 internal fn Column.check_value(self, value: Value) fails Problem {
   if not @can_hold(value) { fail :wrong_kind(@name) }
+}
+
+// What each problem means, for claims.
+
+pub spec fn is_true_of_columns(problem: Problem, columns: [Column]) -> Bool {
+  match problem {
+    :no_columns => columns.size == 0
+    :repeated_column(name) => any j in 0..columns.size {
+      any i in 0..j { columns[i].name == name and columns[j].name == name }
+    }
+    else => false
+  }
+}
+
+pub spec fn is_true_of_key(problem: Problem, columns: [Column], key: [Value]) -> Bool {
+  match problem {
+    :wrong_key_size(expected, given) =>
+      expected == columns.size and given == key.size and given != expected
+    :wrong_kind(name) => key.size == columns.size
+      and any at, column in columns { column.name == name and not column.can_hold(key[at]) }
+    else => false
+  }
 }
 
 // The declared order, for claims.

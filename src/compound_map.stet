@@ -20,6 +20,7 @@ pub type CompoundMap<V: Owned> { pub readonly columns: List<Column>, store: Stor
 // Returns an empty map. It needs at least one column, and each needs a name of its own.
 pub fn CompoundMap.new(take key_columns: List<Column>) -> CompoundMap<V> fails Problem {
   claim succeeds == (old key_columns.size > 0 and columns.have_distinct_names(old key_columns))
+  claim if fails Problem(problem) { columns.is_true_of_columns(problem, old key_columns) }
   claim if succeeds { result.columns == old key_columns and result.size() == 0 }
   claim never panics
   claim terminates
@@ -34,6 +35,7 @@ pub fn CompoundMap.size(self) -> Size { @store.size }
 // Sets the value of a key. Returns the value that it replaces, or none if the key is new.
 pub fn CompoundMap.put(edit self, key: [Value], take value: V) -> V? fails Problem {
   claim succeeds == columns.fits(@columns, key)
+  claim if fails Problem(problem) { columns.is_true_of_key(problem, @columns, key) }
   claim if fails { identical(self, old self) }
   claim if succeeds {
     identical(@get(key), some(old value)) and identical(result, (old self).get(key))
@@ -65,6 +67,7 @@ pub fn CompoundMap.get(self, key: [Value]) -> edit V? fails Problem {
 // Removes a key and returns its value, or returns none if the key isn't in the map.
 pub fn CompoundMap.remove(edit self, key: [Value]) -> V? fails Problem {
   claim succeeds == columns.fits(@columns, key)
+  claim if fails Problem(problem) { columns.is_true_of_key(problem, @columns, key) }
   claim if fails { identical(self, old self) }
   claim if succeeds { @get(key) is none and identical(result, (old self).get(key)) }
   claim if succeeds {
@@ -93,6 +96,7 @@ pub fn CompoundMap.query(
 ) -> Results<Row<V>> fails Problem {
   from self
   claim succeeds == conditions.all_fit(@columns, wanted)
+  claim if fails Problem(problem) { conditions.is_true_of_conditions(problem, @columns, wanted) }
   claim if succeeds { scan.are_rows_of(result.items, @filtered(wanted, direction)) }
   claim if succeeds { result.seeks == @seeks_for(wanted, direction) }
   claim never panics
@@ -106,6 +110,7 @@ pub fn CompoundMap.scan(self, wanted: [Condition], direction: Direction = :forwa
     fails Problem {
   from self
   claim succeeds == conditions.all_fit(@columns, wanted)
+  claim if fails Problem(problem) { conditions.is_true_of_conditions(problem, @columns, wanted) }
   claim if succeeds {
     identical(result.remaining(), @filtered(wanted, direction)) and result.is_new()
   }

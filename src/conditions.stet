@@ -20,6 +20,7 @@ pub type Direction = forward | backward
 
 pub fn check_conditions(key_columns: [Column], conditions: [Condition]) fails Problem {
   claim if columns.have_distinct_names(key_columns) { succeeds == all_fit(key_columns, conditions) }
+  claim if fails Problem(problem) { is_true_of_conditions(problem, key_columns, conditions) }
 
   for condition in conditions {
     column = key_columns.first_where(column => column.name == condition.column)
@@ -30,6 +31,7 @@ pub fn check_conditions(key_columns: [Column], conditions: [Condition]) fails Pr
 
 fn check_test(column: Column, test: Test) fails Problem {
   claim succeeds == test.fits(column)
+  claim if fails Problem(problem) { is_true_of_test(problem, column, test) }
 
   match test {
     :equals(value) => column.check_value(value)
@@ -98,5 +100,51 @@ pub spec fn all_fit(key_columns: [Column], conditions: [Condition]) -> Bool {
     any column in key_columns {
       column.name == condition.column and condition.test.fits(column)
     }
+  }
+}
+
+// Whether a problem says what's wrong with one of the conditions.
+pub spec fn is_true_of_conditions(
+  problem: Problem,
+  key_columns: [Column],
+  conditions: [Condition],
+) -> Bool {
+  any condition in conditions { is_true_of_condition(problem, key_columns, condition) }
+}
+
+spec fn is_true_of_condition(
+  problem: Problem,
+  key_columns: [Column],
+  condition: Condition,
+) -> Bool {
+  if problem is :unknown_column(name) {
+    name == condition.column and every column in key_columns { column.name != name }
+  } else {
+    any column in key_columns {
+      column.name == condition.column and is_true_of_test(problem, column, condition.test)
+    }
+  }
+}
+
+spec fn is_true_of_test(problem: Problem, column: Column, test: Test) -> Bool {
+  match problem {
+    :wrong_kind(name) => name == column.name
+      and any value in test.values() { not column.can_hold(value) }
+    :missing_bound(name) =>
+      name == column.name and test is not :equals(_) | :one_of(_) and test.values().has(:missing)
+    else => false
+  }
+}
+
+spec fn Test.values(self) -> List<Value> {
+  match self {
+    :one_of(values) => values
+    :between(low, high) => [low, high]
+    :equals(value)
+      | :at_least(value)
+      | :greater_than(value)
+      | :at_most(value)
+      | :less_than(value) => [value]
+    :is_present => []
   }
 }

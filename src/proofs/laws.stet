@@ -14,6 +14,7 @@ fn new_map(key_columns: List<Column>) -> CompoundMap<Int> {
 // `get` refuses exactly the keys that don't fit, and otherwise always answers.
 fn value_found(map: CompoundMap<Int>, key: [Value]) -> Int? {
   claim succeeds == columns.fits(map.columns, key)
+  claim if fails Problem(problem) { columns.is_true_of_key(problem, map.columns, key) }
   claim if succeeds { result == map.store.value_of(key) }
   claim never panics
   claim terminates
