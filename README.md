@@ -88,6 +88,7 @@ The rest is only tested:
 - That each jump goes as far as the next key that could succeed. The proof would still hold if both the scan and src/walk.stet jumped less far. tests/jumps.tests checks the count of seeks against a list of the keys that could succeed.
 - Each `Problem`'s message.
 - That removing keys frees their texts.
+- Maps of other values than Ints, such as optionals, texts and values that can't be copied.
 
 The tests compare the package with a model that sorts and filters every entry. They also compare it, row by row and seek by seek, with the slower version in plain/, which the package doesn't use and which has proofs of its own. One of them empties and refills several blocks of the index, in a map of over 50,000 keys, and queries it along the way.
 
