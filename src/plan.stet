@@ -61,17 +61,7 @@ fn turned(
 
   var back = spans
   back.reverse()
-  spec reversed = back
   for at in 0..back.size {
-    invariant every n in 0..back.size {
-      back[n]
-        == if n < at {
-          Span { start: reversed[n].end, end: reversed[n].start }
-        } else {
-          reversed[n]
-        }
-    }
-
     edit span = back[at]
     swap(edit span.start, edit span.end)
   }
@@ -92,10 +82,7 @@ fn column_spans(column: Column, wanted: [Condition]) -> List<Span> {
   claim stands_for(result, column, :forward, wanted)
 
   var allowed = all_spans(column)
-  for at, condition in wanted {
-    invariant are_in_order(allowed, column, :forward)
-      and stands_for(allowed, column, :forward, wanted[..at])
-
+  for condition in wanted {
     if condition.column == column.name {
       allowed = intersect(allowed, test_spans(column, condition.test), column)
     }

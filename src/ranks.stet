@@ -85,7 +85,6 @@ internal fn Point.beside(column: Column, value: Value, side: Int) -> Point {
   } by {
     points_split_values(column, result, other)
     values_have_their_places(column, other, value)
-    ranks_decide(column, other, value)
   }
 
   rank = rank_of(column, value)

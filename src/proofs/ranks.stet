@@ -26,7 +26,6 @@ pub proof fn ranks_decide(column: Column, a: Value, b: Value) {
 
   ranks_follow_the_order(column, a, b)
   ranks_follow_the_order(column, b, a)
-  unfold place(column, a)
 }
 
 // Where a value lies from a point is decided by their ranks, or else by their texts.

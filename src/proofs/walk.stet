@@ -238,19 +238,14 @@ pub proof fn Walk.gap_takes_one_jump(self, start: Int, end: Int) {
   @jumps_land_together(first, final)
   @jump_is_counted(start)
   @passed_keys_come_first(final)
-  if end < @keys.size and @passes(final, end) {
-    @keys_are_in_order(end - 1, end)
-    prove @agree(end, end - 1, last)
-  }
+  if end < @keys.size and @passes(final, end) { @keys_are_in_order(end - 1, end) }
 }
 
 pub proof fn Walk.jumps_land_together(self, a: Jump, b: Jump) {
   require @is_valid(), a.kept == b.kept, a.aim == b.aim, @agree(a.from, b.from, a.kept)
   claim @landing(a) == @landing(b)
 
-  turn = min(@landing(a), @landing(b))
   prove every column in 0..@columns.size { @bound(a, column) == @bound(b, column) }
-  prove @deciding(a, turn) == @deciding(b, turn) and @passes(a, turn) == @passes(b, turn)
 }
 
 // Once a key is past the last level's spans, its jump passes the rest of its group.
