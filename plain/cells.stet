@@ -115,8 +115,23 @@ pub fn neighbor(cell: [u8], step: Int) -> List<u8>? {
   moved
 }
 
+// Whether these bytes are whole cells, with nothing left over.
+fn are_whole_cells(bytes: [u8]) -> Bool {
+  claim result == are_cells(bytes)
+  claim terminates
+
+  var rest = bytes
+  while not rest.is_empty() {
+    size = cell_size(rest)
+    if size > rest.size or rest[0] == past_tags { return false }
+    rest = rest[size..]
+  }
+
+  true
+}
+
 pub fn decode_key(bytes: [u8]) -> List<Value> {
-  proved require are_cells(bytes)
+  require are_whole_cells(bytes)  // This can run, so a test that damages the bytes keeps to it.
   claim terminates
   claim every key_columns: List<Column> {
     every original: List<Value> {
