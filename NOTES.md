@@ -1,20 +1,25 @@
 # Notes
 
 ## Open questions
-- **What may a column hold?** The spec doesn't say. A column holds whole numbers or text, and any value may be missing. Dates, money and flags fit as one of those.
-- **Does a range match a missing value?** The spec doesn't say. It never does, as in SQL. But unlike in SQL, asking for the value `:missing`, alone or in a list, finds it.
-- **What counts as a seek?** Finding where a scan starts is one, and each jump is one more, even if it lands on the next entry or past the last. Stepping on from a match is none. That's the reading under which the leading column's values take "one seek per value, plus one".
-- **Should a jump guess the next text?** The spec has a scan jump to "the next key that could succeed". Strictly, the text after `"a"` is `"a\0"`, but a scan acts as if there could be another text between any two. That can only cost seeks where the keys and conditions have both a text and the same text with `"\0"` added, and it never changes the rows. Guessing it would take a new kind of jump, with its proofs.
+None.
 
 ## Rules that must always hold
-1. A query returns exactly the entries that filtering every entry would, in the same order, forward or backward.
-2. A jump goes to the next key that could succeed, and never passes a matching key.
+1. A query returns exactly what I'd get by filtering every entry, keeping each group's first rows, dropping those up to the place, and cutting at the limit. It's in the same order, forward or backward, and says exactly whether another row would have followed.
+2. A jump goes to the next key that could succeed. It never passes a matching key, unless that's up to the place or in a group that has given its count.
 3. Listing the distinct values of the leading column takes one seek per value, plus one.
 4. Keys are in the order that I declared: column by column, each ascending or descending, with missing values first or last.
 5. What I put under a key is what I get back, with the same key, until I replace or remove it. No other key is touched.
-6. A key or a condition that doesn't fit the columns is refused, and changes nothing.
+6. A key, a condition or an option that doesn't fit is refused, and changes nothing, even if the map is empty or nothing can match.
+7. Pages of one query, each read after the last row of the page before, join up to its whole answer. If I edit the map between pages, no key comes twice and, without groups, no matching key that stayed throughout is missed.
+8. Starting after a place is one seek, except that the place's own group may be recounted as far as its count. Leaving a group that has given its count is one jump. A query stops once it has its page and knows whether more follow, and every seek is counted.
+9. Time and memory follow the rows returned or recounted and the seeks made, never the rows leapt over or the size of a count or a limit.
 
 ## Other rules
+- Finding where a scan starts is one seek, and each jump is one more, even if it lands on the next entry or past the last. Stepping on from a match is none. So groups by the last column, with a count of 1, take a jump for each row.
+- A jump doesn't guess the next text. Strictly, the text after `"a"` is `"a\0"`, but a scan acts as if there could be another between any two. That can cost a seek, and never a row.
+- If no key after the place could pass the conditions, a query makes no seek. If no key after a group could, leaving that group ends the query with no jump.
+- A scan leaves a group, or recounts the place's, only when it's asked for the next row.
+- If several things are wrong with a query, the problem is about the first of them: the conditions, the groups, the place and then the limit.
 - Two missing values are the same value, so two keys that are missing in the same columns, and agree in the rest, are one key. `:missing` counts among the leading column's distinct values.
 - Listing the leading values of an empty map takes one seek.
 - Conditions that no value could pass aren't an error, such as an empty list, a `:between` whose ends are the wrong way round, or `:less_than` the empty text. The query returns nothing, and makes no seek.
