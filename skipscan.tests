@@ -49,6 +49,7 @@ test "each problem says what's wrong" {
   expect "{Problem.unknown_column("week")}" == "no column is named week"
   expect "{Problem.missing_bound("day")}"
     == "a range on the column day can't end at a missing value"
+  expect "{Problem.limit_below_one(0)}" == "a limit has to be at least 1, not 0"
 }
 
 test "a query refuses a condition that doesn't fit" {

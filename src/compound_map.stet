@@ -6,6 +6,7 @@ part proofs/laws
 
 import ./columns { Column, Value }
 import ./conditions { Condition, Direction }
+import ./options
 import ./plan
 import ./problems { Problem }
 import ./scan { Results, Row, Scan }
@@ -88,11 +89,13 @@ pub fn CompoundMap.remove(edit self, key: [Value]) -> V? fails Problem {
 }
 
 // Returns the entries whose keys pass all of the conditions, in key order or its reverse. A column
-// may have any number of conditions.
+// may have any number of conditions. With a `limit`, at most that many rows come back, and
+// `has_more` says whether another would have followed.
 pub fn CompoundMap.query(
   self,
   wanted: [Condition],
   direction: Direction = :forward,
+  limit: Int? = none,
 ) -> Results<Row<V>> fails Problem {
   from self
   claim succeeds == conditions.all_fit(@columns, wanted)
@@ -102,7 +105,9 @@ pub fn CompoundMap.query(
   claim never panics
   claim terminates
 
-  scan.read_all(@scan(wanted, direction))
+  rows = @scan(wanted, direction)
+  options.check_limit(limit)
+  if limit is some(most) { scan.read_page(rows, most) } else { scan.read_all(rows) }
 }
 
 // Like `query`, but finds each row only when it's asked for, so that the caller can stop early.

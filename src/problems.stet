@@ -1,4 +1,5 @@
-// Why a map refused some columns, a key or a condition. A Text is the name of the column at fault.
+// Why a map refused some columns, a key, a condition or an option. A Text is the name of the column
+// at fault.
 pub type Problem =
   | no_columns
   | repeated_column(Text)
@@ -6,6 +7,7 @@ pub type Problem =
   | wrong_kind(Text)
   | unknown_column(Text)
   | missing_bound(Text)
+  | limit_below_one(Int)
 
 Problem is Shown {
   fn text(self) -> Text {
@@ -17,6 +19,7 @@ Problem is Shown {
       :wrong_kind(name) => "the column {name} can't hold that kind of value"
       :unknown_column(name) => "no column is named {name}"
       :missing_bound(name) => "a range on the column {name} can't end at a missing value"
+      :limit_below_one(limit) => "a limit has to be at least 1, not {limit}"
     }
   }
 }

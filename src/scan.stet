@@ -15,8 +15,8 @@ import ./runs { Runs }
 import ./store { Entry, Handle, Store }
 import ./walk { Aim, Walk }
 
-// What a query found, and how many seeks that took.
-pub data Results<T> { items: List<T>, seeks: Size }
+// What a query found, how many seeks that took, and whether its limit kept back another row.
+pub data Results<T> { items: List<T>, seeks: Size, has_more: Bool = false }
 
 // An entry that a query found. It borrows from the map.
 pub type Row<V: Owned> { store: read Store<V>, handle: Handle, pub readonly value: read V }
@@ -155,6 +155,17 @@ internal fn read_all<V: Owned>(take scan: Scan<V>) -> Results<Row<V>> {
   var rows = scan, found = rows.new_runs(are_wanted: true)
   rows.find_runs(edit found)
   Results { items: rows_of(rows.cursor.store, found, rows.cursor.direction), seeks: rows.seeks }
+}
+
+// Reads as far as the limit, and then looks for one more row.
+internal fn read_page<V: Owned>(take scan: Scan<V>, limit: Int) -> Results<Row<V>> {
+  var rows = scan, items = List<Row<V>>()
+  while rows.next() is some(row) {
+    if items.size == limit { return Results { items, seeks: rows.seeks, has_more: true } }
+    items.push(row)
+  }
+
+  Results { items, seeks: rows.seeks }
 }
 
 fn rows_of<V: Owned>(store: Store<V>, found: Runs, direction: Direction) -> List<Row<V>> {
