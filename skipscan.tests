@@ -49,6 +49,8 @@ test "each problem says what's wrong" {
   expect "{Problem.unknown_column("week")}" == "no column is named week"
   expect "{Problem.missing_bound("day")}"
     == "a range on the column day can't end at a missing value"
+  expect "{Problem.wrong_place_size(most: 3, given: 4)}"
+    == "a place needs at least one value and at most 3, not 4"
   expect "{Problem.limit_below_one(0)}" == "a limit has to be at least 1, not 0"
 }
 

@@ -10,6 +10,7 @@ import ./options
 import ./plan
 import ./problems { Problem }
 import ./scan { Results, Row, Scan }
+import ./start
 import ./store { Entry, Store }
 
 // A map from keys to values of type V. A key is a list with one Value for each column.
@@ -89,12 +90,14 @@ pub fn CompoundMap.remove(edit self, key: [Value]) -> V? fails Problem {
 }
 
 // Returns the entries whose keys pass all of the conditions, in key order or its reverse. A column
-// may have any number of conditions. With a `limit`, at most that many rows come back, and
-// `has_more` says whether another would have followed.
+// may have any number of conditions. The options apply after those, in this order:
+// - `after` keeps only the rows that come after a place, which is a key or its first values.
+// - `limit` keeps at most that many rows, and `has_more` says whether another would have followed.
 pub fn CompoundMap.query(
   self,
   wanted: [Condition],
   direction: Direction = :forward,
+  after: [Value]? = none,
   limit: Int? = none,
 ) -> Results<Row<V>> fails Problem {
   from self
@@ -105,14 +108,18 @@ pub fn CompoundMap.query(
   claim never panics
   claim terminates
 
-  rows = @scan(wanted, direction)
+  rows = @scan(wanted, direction, after)
   options.check_limit(limit)
   if limit is some(most) { scan.read_page(rows, most) } else { scan.read_all(rows) }
 }
 
 // Like `query`, but finds each row only when it's asked for, so that the caller can stop early.
-pub fn CompoundMap.scan(self, wanted: [Condition], direction: Direction = :forward) -> Scan<V>
-    fails Problem {
+pub fn CompoundMap.scan(
+  self,
+  wanted: [Condition],
+  direction: Direction = :forward,
+  after: [Value]? = none,
+) -> Scan<V> fails Problem {
   from self
   claim succeeds == conditions.all_fit(@columns, wanted)
   claim if fails Problem(problem) { conditions.is_true_of_conditions(problem, @columns, wanted) }
@@ -125,6 +132,7 @@ pub fn CompoundMap.scan(self, wanted: [Condition], direction: Direction = :forwa
   claim terminates
 
   conditions.check_conditions(@columns, wanted)
+  options.check_place(@columns, after)
   proof @store.keys_fit()
   levels = plan.levels(@columns, wanted, direction) else return scan.empty(@store)
   proof filter_same(
@@ -132,7 +140,9 @@ pub fn CompoundMap.scan(self, wanted: [Condition], direction: Direction = :forwa
     entry => plan.allow(levels, @columns, direction, entry.key),
     entry => conditions.key_passes(@columns, wanted, entry.key),
   )
-  scan.start(@store, levels, direction)
+  place = after else return scan.start(@store, levels, direction)
+  first = start.after(place, levels, @columns, direction) else return scan.empty(@store)
+  scan.start(@store, levels, direction, first)
 }
 
 // Returns the distinct values of the first column, in key order or its reverse. That takes one seek

@@ -36,18 +36,17 @@ internal fn levels(
     invariant all.size == at and are_levels(all, key_columns, direction)
     invariant every n in 0..at { stands_for(all[n], key_columns[n], direction, wanted) }
 
-    spans = column_spans(column, wanted)
-    if spans.is_empty() { return none }
-    all.push(
-      if direction == :forward {
-        spans
-      } else {
-        turned(spans, proof_only(column), proof_only(wanted))
-      }
-    )
+    all.push(try level_of(column, wanted, direction))
   }
 
   all
+}
+
+// Returns none if the column's conditions rule out every value.
+internal inline fn level_of(column: Column, wanted: [Condition], direction: Direction) -> Level? {
+  spans = column_spans(column, wanted)
+  if spans.is_empty() { return none }
+  if direction == :forward { spans } else { turned(spans, proof_only(column), proof_only(wanted)) }
 }
 
 // The same spans, for a scan that goes backward.
@@ -158,7 +157,7 @@ fn test_spans(column: Column, test: Test) -> List<Span> {
   }
 }
 
-fn span_of(point: Point) -> Span { Span { start: point, end: point } }
+pub fn span_of(point: Point) -> Span { Span { start: point, end: point } }
 
 fn list_spans(column: Column, values: [Value]) -> List<Span> {
   proved require every value in values { column.can_hold(value) }

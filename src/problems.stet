@@ -7,6 +7,7 @@ pub type Problem =
   | wrong_kind(Text)
   | unknown_column(Text)
   | missing_bound(Text)
+  | wrong_place_size(most: Size, given: Size)
   | limit_below_one(Int)
 
 Problem is Shown {
@@ -19,6 +20,8 @@ Problem is Shown {
       :wrong_kind(name) => "the column {name} can't hold that kind of value"
       :unknown_column(name) => "no column is named {name}"
       :missing_bound(name) => "a range on the column {name} can't end at a missing value"
+      :wrong_place_size(most, given) =>
+        "a place needs at least one value and at most {most}, not {given}"
       :limit_below_one(limit) => "a limit has to be at least 1, not {limit}"
     }
   }

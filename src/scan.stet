@@ -12,6 +12,7 @@ import ./index { LeafId }
 import ./leaf { Leaf }
 import ./plan { Level }
 import ./runs { Runs }
+import ./start { Start }
 import ./store { Entry, Handle, Store }
 import ./walk { Aim, Walk }
 
@@ -65,11 +66,13 @@ pub unique type Scan<V: Owned> {
   claim @cursor.at >= @group_end or is_in_group(@cursor, @levels, @spans, @group_end)
   claim @run_left == 0 or is_in_run(@cursor, @levels, @run_left)
 
-// Seeks the first key that could match.
+// Seeks the first key that could match, which is the start of each level unless `first` gives a
+// later one.
 internal fn start<V: Owned>(
   store: Store<V>,
   take levels: List<Level>,
   direction: Direction,
+  first: Start? = none,
 ) -> Scan<V> {
   from store
   spec all = old levels
@@ -90,7 +93,7 @@ internal fn start<V: Owned>(
   proof model.first_jump_is_safe()
   target = Target { aim: :span(0) }
   proof model.jumps_land_together(cursor.jump_to(target), walk.first_jump())
-  cursor.seek(target, levels)
+  cursor.seek(target, first else levels)
   proof found_entries_are_allowed(model, entries_of(store, direction), 0)
   Scan { cursor, spans: List.filled(levels.size, 0), levels, seeks: 1 }
 }

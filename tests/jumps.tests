@@ -2,7 +2,7 @@
 // is worked out by listing such keys, so it shares nothing with the package or with plain/.
 import random
 import skipscan { Column, CompoundMap, Condition, Direction, Value, on }
-import ./model
+import ./model { is_ahead }
 import ./samples
 
 // The keys and the conditions are made of these. None of the texts is another with "\0" added,
@@ -39,14 +39,6 @@ fn candidates(columns: [Column], wanted: [Condition], direction: Direction) -> L
   }))
 
   if direction == :forward { keys } else { keys.reversed() }
-}
-
-fn is_ahead(columns: [Column], a: [Value], b: [Value], direction: Direction) -> Bool {
-  if direction == :forward {
-    model.key_precedes(columns, a, b)
-  } else {
-    model.key_precedes(columns, b, a)
-  }
 }
 
 // `keys` are those of the map, in key order.

@@ -1,6 +1,6 @@
 // The spec's rules, written as plainly as possible. Nothing here calls the package's code.
 import ../src/columns { Column, Value }
-import ../src/conditions { Condition, Test }
+import ../src/conditions { Condition, Direction, Test }
 
 pub fn key_precedes(columns: [Column], a: [Value], b: [Value]) -> Bool {
   for at, column in columns {
@@ -8,6 +8,12 @@ pub fn key_precedes(columns: [Column], a: [Value], b: [Value]) -> Bool {
   }
 
   false
+}
+
+// Whether a scan meets one key before another. Neither is ahead of a place that it begins with.
+pub fn is_ahead(columns: [Column], a: [Value], b: [Value], direction: Direction) -> Bool {
+  shared = columns[..min(a.size, b.size)]
+  if direction == :forward { key_precedes(shared, a, b) } else { key_precedes(shared, b, a) }
 }
 
 // For two values that differ.
@@ -54,4 +60,22 @@ pub fn query(
   var all = entries.map((key, value) => (key, value))
   all.sort_with((a, b) => key_precedes(columns, a.0, b.0))
   all.filter(entry => matches(columns, conditions, entry.0))
+}
+
+pub data Options { after: List<Value>? = none, limit: Int? = none }
+
+// Applies the options to the rows of `query`, and says whether the limit cut any off.
+pub fn page(
+  columns: [Column],
+  matching: [(List<Value>, Int)],
+  direction: Direction,
+  options: Options,
+) -> (List<(List<Value>, Int)>, Bool) {
+  var rows = if direction == :forward { copy matching } else { matching.reversed() }
+  if options.after is some(place) {
+    rows.retain(row => is_ahead(columns, place, row.0, direction))
+  }
+
+  limit = options.limit else rows.size
+  (rows.first_items(limit), rows.size > limit)
 }

@@ -1,8 +1,9 @@
 // Compares queries with the model, through the package's public names.
 import random
-import skipscan { Column, CompoundMap, Condition, Results, Value, on }
-import ./model
+import skipscan { Column, CompoundMap, Condition, Direction, Results, Value, on }
+import ./model { Options }
 import ./samples
+import ./shapes { Shape }
 
 // A map and its model, which are given the same changes.
 type Pair { map: CompoundMap<Int>, entries: Map<List<Value>, Int> = Map() }
@@ -20,6 +21,20 @@ fn Pair.check_query(self, wanted: [Condition]) {
   expect @map.query(wanted).items.map(row => (row.key(), copy row.value)) == expected
   expect @map.query(wanted, :backward).items.map(row => (row.key(), copy row.value))
     == expected.reversed()
+}
+
+// `matching` is what the model gives for the conditions.
+fn Pair.check_page(self, wanted: [Condition], matching: [(List<Value>, Int)], options: Options) {
+  for direction in Direction.all {
+    found = @map.query(wanted, direction, options.after, options.limit)
+    expect (found.items.map(row => (row.key(), copy row.value)), found.has_more)
+      == model.page(@map.columns, matching, direction, options)
+
+    // A scan that's read one row further has made the same seeks.
+    var rows = @map.scan(wanted, direction, options.after)
+    for row in found.items { expect rows.next()?.key() == row.key() }
+    expect (rows.next() is not none) == found.has_more and rows.seeks == found.seeks
+  }
 }
 
 fn Pair.check_leading_values(self) {
@@ -97,5 +112,26 @@ test "queries on a full map of four columns agree with the model" {
     pair.check_query(
       List.filled_by(rng.below(5), _ => picked_condition(columns, rng.below(4), rng.below(10_000)))
     )
+  }
+}
+
+test "pages of maps of every shape agree with the model" {
+  set_time_limit(120s)
+  var rng = random.new(each(0..3))
+  shape = Shape.new(each(0..shapes.count), edit rng)
+  var pair = Pair.new(shape.columns)
+  for n in 0..each(0, 40, 2000) { pair.put(shape.any_key(edit rng), n) }
+  for _ in 0..8 {
+    wanted = shape.any_conditions(edit rng)
+    matching = model.query(shape.columns, pair.entries, wanted)
+    for _ in 0..8 {
+      key = if matching.size > 0 and rng.below(2) == 0 {
+        matching[rng.below(matching.size)].0
+      } else {
+        shape.any_key(edit rng)
+      }
+
+      pair.check_page(wanted, matching, samples.any_options(key, edit rng))
+    }
   }
 }

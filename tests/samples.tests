@@ -1,7 +1,9 @@
 // Columns and values for tests. There are few enough values that keys and conditions often meet,
 // and they sit at the edges of the encoding.
+import random
 import ../src/columns { Column, Kind, Missing, Order, Value }
 import ../src/conditions { Test }
+import ./model { Options }
 
 const numbers = [0, 1, 2, -1, 255, 256, -256, Int.max_value(), Int.min_value()]
 const texts: List<Text> = ["a", "b", "", "a\0", "ab", "\0", "a\u{1}", "é", "\u{10ffff}"]
@@ -58,4 +60,17 @@ pub fn grid(values: [List<Value>]) -> List<List<Value>> {
   }
 
   keys
+}
+
+// Each option is left out a third of the time. The place is this key, or its first values.
+pub fn any_options(key: [Value], edit rng: random.Rng) -> Options {
+  var options = Options {}
+  if rng.below(3) > 0 { options.after = copy key[..1 + rng.below(key.size)] }
+  if rng.below(3) > 0 { options.limit = any_count(edit rng) }
+  options
+}
+
+fn any_count(edit rng: random.Rng) -> Int {
+  counts = [1, 1, 2, 2, 3, 7, 150, Int.max_value()]
+  counts[rng.below(counts.size)]
 }
