@@ -6,7 +6,9 @@ pub module
 import ./src/columns
 import ./src/compound_map
 import ./src/conditions
+import ./src/options
 import ./src/problems
+import ./src/reader
 import ./src/scan
 import ./src/store
 
@@ -19,11 +21,15 @@ pub type Value = columns.Value
 pub type Test = conditions.Test
 pub type Condition = conditions.Condition
 pub type Direction = conditions.Direction
+pub type Groups = options.Groups
 pub type Row<V: Owned> = scan.Row<V>
-pub type Scan<V: Owned> = scan.Scan<V>
+pub type Scan<V: Owned> = reader.Reader<V>
 pub type Results<T> = scan.Results<T>
 pub type Entry<V: Owned> = store.Entry<V>  // Only claims can use this.
 pub type Problem = problems.Problem
 
 // A condition on the column with this name, as in `on("day", :at_least(:int(3)))`.
 pub fn on(column: Str, take test: Test) -> Condition { Condition { column, test } }
+
+// Groups by the column with this name, each of which gives its first `count` rows.
+pub fn first_per(column: Str, count: Int) -> Groups { Groups { column, count } }

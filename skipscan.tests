@@ -51,6 +51,7 @@ test "each problem says what's wrong" {
     == "a range on the column day can't end at a missing value"
   expect "{Problem.wrong_place_size(most: 3, given: 4)}"
     == "a place needs at least one value and at most 3, not 4"
+  expect "{Problem.count_below_one(-2)}" == "a group's count has to be at least 1, not -2"
   expect "{Problem.limit_below_one(0)}" == "a limit has to be at least 1, not 0"
 }
 

@@ -6,11 +6,11 @@ part proofs/laws
 
 import ./columns { Column, Value }
 import ./conditions { Condition, Direction }
-import ./options
+import ./options { Groups }
 import ./plan
 import ./problems { Problem }
-import ./scan { Results, Row, Scan }
-import ./start
+import ./reader { Reader }
+import ./scan { Results, Row }
 import ./store { Entry, Store }
 
 // A map from keys to values of type V. A key is a list with one Value for each column.
@@ -91,12 +91,14 @@ pub fn CompoundMap.remove(edit self, key: [Value]) -> V? fails Problem {
 
 // Returns the entries whose keys pass all of the conditions, in key order or its reverse. A column
 // may have any number of conditions. The options apply after those, in this order:
+// - `groups` keeps only the first rows of each group.
 // - `after` keeps only the rows that come after a place, which is a key or its first values.
 // - `limit` keeps at most that many rows, and `has_more` says whether another would have followed.
 pub fn CompoundMap.query(
   self,
   wanted: [Condition],
   direction: Direction = :forward,
+  groups: Groups? = none,
   after: [Value]? = none,
   limit: Int? = none,
 ) -> Results<Row<V>> fails Problem {
@@ -108,9 +110,9 @@ pub fn CompoundMap.query(
   claim never panics
   claim terminates
 
-  rows = @scan(wanted, direction, after)
+  rows = @scan(wanted, direction, groups, after)
   options.check_limit(limit)
-  if limit is some(most) { scan.read_page(rows, most) } else { scan.read_all(rows) }
+  reader.read_page(rows, limit)
 }
 
 // Like `query`, but finds each row only when it's asked for, so that the caller can stop early.
@@ -118,8 +120,9 @@ pub fn CompoundMap.scan(
   self,
   wanted: [Condition],
   direction: Direction = :forward,
+  groups: Groups? = none,
   after: [Value]? = none,
-) -> Scan<V> fails Problem {
+) -> Reader<V> fails Problem {
   from self
   claim succeeds == conditions.all_fit(@columns, wanted)
   claim if fails Problem(problem) { conditions.is_true_of_conditions(problem, @columns, wanted) }
@@ -132,17 +135,17 @@ pub fn CompoundMap.scan(
   claim terminates
 
   conditions.check_conditions(@columns, wanted)
+  grouping = options.check_groups(@columns, groups)
   options.check_place(@columns, after)
   proof @store.keys_fit()
-  levels = plan.levels(@columns, wanted, direction) else return scan.empty(@store)
+  levels = plan.levels(@columns, wanted, direction, grouping?.depth else 0)
+    else return reader.empty(@store)
   proof filter_same(
     scan.entries_of(@store, direction),
     entry => plan.allow(levels, @columns, direction, entry.key),
     entry => conditions.key_passes(@columns, wanted, entry.key),
   )
-  place = after else return scan.start(@store, levels, direction)
-  first = start.after(place, levels, @columns, direction) else return scan.empty(@store)
-  scan.start(@store, levels, direction, first)
+  reader.open(@store, levels, @columns, direction, grouping, after)
 }
 
 // Returns the distinct values of the first column, in key order or its reverse. That takes one seek

@@ -27,6 +27,9 @@ pub type Cursor<V: Owned> {
 // Where a seek goes. It begins with the first `kept` values of the key in one slot of one leaf.
 pub data Target { leaf: LeafId = 0, slot: Size = 0, kept: Size = 0, aim: Aim }
 
+// Where an entry is.
+pub data Mark { leaf: LeafId = 0, slot: Size = 0 }
+
 // The start of the span that the target aims for in this column, if it does.
 inline fn Target.start_in(self, column: Size, levels: [Level]) -> read Point? {
   if column < @kept or column >= levels.size or @aim is :beyond { return none }
@@ -140,6 +143,29 @@ inline fn Cursor.is_in_group(
   (own, other) = (slot_of(@at, here.size(), @direction), slot_of(at, here.size(), @direction))
   proof @slots_agree(id, own, other, count, levels)
   here.agree(own, other, count)
+}
+
+// The entry that the cursor has just stepped over.
+internal inline fn Cursor.last_met(self) -> Mark {
+  id = @leaf else never
+  Mark { leaf: id, slot: slot_of(@at - 1, @store.leaves[id].size(), @direction) }
+}
+
+// Whether two entries' keys have the same first `count` values.
+internal inline fn Cursor.agree(self, a: Mark, b: Mark, count: Size) -> Bool {
+  for column in 0..count {
+    if @store.leaves[a.leaf].code(a.slot, column) != @store.leaves[b.leaf].code(b.slot, column) {
+      return false
+    }
+  }
+
+  true
+}
+
+// Whether a seek for the start of each level would pass an entry.
+internal inline fn Cursor.is_short_of(self, mark: Mark, levels: [Level]) -> Bool {
+  here = @store.leaves[mark.leaf]
+  @is_passed(proof_only(mark.leaf), here, mark.slot, Target { aim: :span(0) }, levels)
 }
 
 pub fn Cursor.finish(edit self) {

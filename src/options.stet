@@ -2,6 +2,20 @@
 import ./columns { Column, Value }
 import ./problems { Problem }
 
+// Rows that agree in this column and all before it are a group, which gives its first `count`.
+pub data Groups { column: Text, count: Int }
+
+// The same, once it's checked. `depth` is the number of columns that a group's rows agree in.
+pub data Grouping { depth: Size, count: Int }
+
+pub fn check_groups(key_columns: [Column], groups: Groups?) -> Grouping? fails Problem {
+  by = try groups
+  at = key_columns.find_where(column => column.name == by.column)
+    else fail :unknown_column(by.column)
+  if by.count < 1 { fail :count_below_one(by.count) }
+  Grouping { depth: at + 1, count: by.count }
+}
+
 // A place is a whole key, or a key's first values.
 pub fn check_place(key_columns: [Column], after: [Value]?) fails Problem {
   place = after else return

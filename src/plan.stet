@@ -13,12 +13,14 @@ pub data Span { start: Point, end: Point }
 // and their ends are in the order that the scan meets them.
 pub type Level = List<Span>
 
-// Returns a level for each column, up to the last one that has a condition. Returns none if some
-// column's conditions rule out every value. The conditions have to fit the columns.
+// Returns a level for each column, up to the last one that has a condition, and for at least
+// `depth` of them. Returns none if some column's conditions rule out every value. The conditions
+// have to fit the columns.
 internal fn levels(
   key_columns: [Column],
   wanted: [Condition],
   direction: Direction,
+  depth: Size = 0,
 ) -> List<Level>? {
   proved require columns.have_distinct_names(key_columns)
     and conditions.all_fit(key_columns, wanted)
@@ -32,7 +34,7 @@ internal fn levels(
 
   last = key_columns.find_last_where(column => wanted.any(each => each.column == column.name))
   var all = List<Level>()
-  for at, column in key_columns[..(last else -1) + 1] {
+  for at, column in key_columns[..max((last else -1) + 1, depth)] {
     invariant all.size == at and are_levels(all, key_columns, direction)
     invariant every n in 0..at { stands_for(all[n], key_columns[n], direction, wanted) }
 

@@ -8,6 +8,7 @@ pub type Problem =
   | unknown_column(Text)
   | missing_bound(Text)
   | wrong_place_size(most: Size, given: Size)
+  | count_below_one(Int)
   | limit_below_one(Int)
 
 Problem is Shown {
@@ -22,6 +23,7 @@ Problem is Shown {
       :missing_bound(name) => "a range on the column {name} can't end at a missing value"
       :wrong_place_size(most, given) =>
         "a place needs at least one value and at most {most}, not {given}"
+      :count_below_one(count) => "a group's count has to be at least 1, not {count}"
       :limit_below_one(limit) => "a limit has to be at least 1, not {limit}"
     }
   }

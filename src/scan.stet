@@ -49,11 +49,11 @@ inline fn row_at<V: Owned>(
   Row { store, handle: store.handle_of(id, here, slot), value: here.values[slot] }
 }
 
-// A query in progress, which finds each row when it's asked for. It can't be copied, since a loop
-// over a copy would leave this one's `seeks` behind.
+// A search for the rows that match, which finds each one when it's asked for. It can't be copied,
+// since a loop over a copy would leave this one's `seeks` behind.
 pub unique type Scan<V: Owned> {
-  cursor: Cursor<V>,
-  levels: List<Level>,
+  pub readonly cursor: Cursor<V>,
+  pub readonly levels: List<Level>,
   spans: List<Size>,         // The span that each level has reached.
   zones: List<Zone> = [],    // The table of the last level's zones, once it's worth making.
   group_end: Size = 0,       // The cursor is in a group that passes while its `at` is below this.
@@ -146,6 +146,17 @@ pub Scan<V> is Iterator {
   }
 }
 
+// Jumps over the keys that share their first `depth` values with the row that was just returned.
+internal fn Scan.leave_behind(edit self, depth: Size) {
+  mark = @cursor.last_met()
+  (@group_end, @run_left) = (0, 0)
+  for level in 0..depth {
+    @spans[level] = @zone_at(mark.leaf, @cursor.store.leaves[mark.leaf], mark.slot, level) / 2
+  }
+
+  @carry(mark.leaf, mark.slot, depth)
+}
+
 // While the rows of one run are made, the memory of the one that's this far ahead is fetched.
 const runs_ahead = 16
 
@@ -158,17 +169,6 @@ internal fn read_all<V: Owned>(take scan: Scan<V>) -> Results<Row<V>> {
   var rows = scan, found = rows.new_runs(are_wanted: true)
   rows.find_runs(edit found)
   Results { items: rows_of(rows.cursor.store, found, rows.cursor.direction), seeks: rows.seeks }
-}
-
-// Reads as far as the limit, and then looks for one more row.
-internal fn read_page<V: Owned>(take scan: Scan<V>, limit: Int) -> Results<Row<V>> {
-  var rows = scan, items = List<Row<V>>()
-  while rows.next() is some(row) {
-    if items.size == limit { return Results { items, seeks: rows.seeks, has_more: true } }
-    items.push(row)
-  }
-
-  Results { items, seeks: rows.seeks }
 }
 
 fn rows_of<V: Owned>(store: Store<V>, found: Runs, direction: Direction) -> List<Row<V>> {
@@ -388,16 +388,14 @@ inline fn Scan.catch_up(edit self, id: LeafId, here: Leaf<V>, crossing: Crossing
   @run_left = crossing.run_left
 }
 
-// The key in this slot is past a level's last span, so an earlier column has to move on. One that's
-// at the end of its span goes to its next span. Otherwise a number has a next value to aim for, but
-// the next text is only known once a seek has found it.
+// No more keys are wanted that have this slot's first `used_up` values, so one of those columns has
+// to move on. One that's at the end of its span goes to its next span. Otherwise a number has a
+// next value to aim for, but the next text is only known once a seek has found it.
 fn Scan.carry(edit self, id: LeafId, slot: Size, used_up: Size) {
   spec model = (old self).model()
   spec turn = (old @cursor).turn_of(id, slot)
 
-  proved require @can_jump_from(id, slot)
-    and used_up <= model.failing(turn)
-    and used_up < @levels.size
+  proved require @can_jump_from(id, slot) and used_up <= model.failing(turn)
   proved require @has_spans_of(turn, used_up)
     and @seeks <= model.after_jump(model.carried(turn, used_up))
   claim @has_made(old self, model.carried(turn, used_up))

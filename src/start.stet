@@ -35,6 +35,20 @@ internal fn after(
   none
 }
 
+// The same, but the key may also begin with the place.
+internal fn at_or_after(
+  place: [Value],
+  levels: [Level],
+  key_columns: [Column],
+  direction: Direction,
+) -> Start? {
+  if passing_count(place, levels, key_columns, direction) == place.size {
+    completed(points_of(place, key_columns), levels)
+  } else {
+    after(place, levels, key_columns, direction)
+  }
+}
+
 // How many of a place's first values pass their levels.
 fn passing_count(
   place: [Value],

@@ -1,6 +1,7 @@
 // The spec's rules, written as plainly as possible. Nothing here calls the package's code.
 import ../src/columns { Column, Value }
 import ../src/conditions { Condition, Direction, Test }
+import ../src/options { Groups }
 
 pub fn key_precedes(columns: [Column], a: [Value], b: [Value]) -> Bool {
   for at, column in columns {
@@ -62,7 +63,13 @@ pub fn query(
   all.filter(entry => matches(columns, conditions, entry.0))
 }
 
-pub data Options { after: List<Value>? = none, limit: Int? = none }
+pub data Options { groups: Groups? = none, after: List<Value>? = none, limit: Int? = none }
+
+// The values that a key shares with the rest of its group.
+pub fn group_of(columns: [Column], groups: Groups, key: [Value]) -> List<Value> {
+  at = columns.find_where(column => column.name == groups.column) else panic("no such column")
+  key[..at + 1]
+}
 
 // Applies the options to the rows of `query`, and says whether the limit cut any off.
 pub fn page(
@@ -72,6 +79,13 @@ pub fn page(
   options: Options,
 ) -> (List<(List<Value>, Int)>, Bool) {
   var rows = if direction == :forward { copy matching } else { matching.reversed() }
+  if options.groups is some(groups) {
+    rows = rows
+      .group_by(row => group_of(columns, groups, row.0))
+      .values()
+      .flat_map(members => copy members.first_items(groups.count))
+  }
+
   if options.after is some(place) {
     rows.retain(row => is_ahead(columns, place, row.0, direction))
   }

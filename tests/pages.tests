@@ -1,10 +1,11 @@
 // Reads a small map by pages and by groups. Each row is named by its value.
-import skipscan { Column, CompoundMap, Condition, Results, Row, Value, on }
+import skipscan { Column, CompoundMap, Condition, Results, Row, Value, first_per, on }
 
 const east = Value.text("east")
 const north = Value.text("north")
 const jam = Value.text("jam")
 const tea = Value.text("tea")
+const all_ten: List<Int> = [1, 2, 3, 4, 5, 6, 7, 8, 9, 10]
 
 fn no_sales() -> CompoundMap<Int> {
   CompoundMap<Int>.new([
@@ -68,6 +69,52 @@ test "a place may be short, and needn't be in the map" {
   expect page(sales.query([], :backward, after: [:missing], limit: 1)) == ([8], true)
 }
 
+test "each group gives its first matching rows" {
+  sales = ten_sales()
+  (regions, days) = (first_per("region", 1), first_per("day", 1))
+  expect page(sales.query([], groups: regions)) == ([1, 6, 8, 9], false)
+  expect page(sales.query([], :backward, groups: regions)) == ([10, 8, 7, 5], false)
+  expect page(sales.query(only_tea(), groups: regions)) == ([1, 7, 9], false)
+  expect page(sales.query([], groups: days)) == ([1, 2, 5, 6, 7, 8, 9, 10], false)
+  early = [on("day", :at_most(:int(2))), on("product", :is_present)]
+  expect page(sales.query(early, groups: days)) == ([3, 7, 9, 10], false)
+  expect page(sales.query([], groups: first_per("product", 1))) == (all_ten, false)
+}
+
+test "pages of groups join up, and a place gives its group no fresh count" {
+  sales = ten_sales()
+  groups = first_per("region", 2)
+  var place: List<Value>? = none
+  pages: List<(List<Int>, Bool)> = [([1, 2, 6], true), ([7, 8, 9], true), ([10], false)]
+  for expected in pages {
+    found = sales.query([], groups: groups, after: place, limit: 3)
+    expect page(found) == expected
+    place = found.items.last()?.key()
+  }
+
+  expect page(sales.query([], groups: groups, after: [east, :int(3), tea], limit: 3))
+    == ([2, 6, 7], true)
+  expect page(sales.query([], groups: groups, after: [east, :int(2)], limit: 3))
+    == ([6, 7, 8], true)
+  expect page(sales.query([], groups: first_per("day", 1), after: [east]))
+    == ([6, 7, 8, 9, 10], false)
+  expect page(sales.query([], :backward, groups: first_per("region", 1), limit: 4))
+    == ([10, 8, 7, 5], false)
+}
+
+test "a scan leaves a group only when it's asked for the next row" {
+  sales = ten_sales()
+  var rows = sales.scan([], groups: first_per("region", 2), after: [east, :int(3), tea])
+  expect rows.next()?.value == 2 and rows.seeks == 1
+  expect rows.next()?.value == 6 and rows.seeks == 2
+  expect rows.next()?.value == 7 and rows.seeks == 2
+  expect rows.next()?.value == 8 and rows.seeks == 3
+  expect rows.next()?.value == 9 and rows.next()?.value == 10 and rows.seeks == 3
+
+  // Nothing can follow the missing region, so there's no jump to make.
+  expect rows.next() is none and rows.next() is none and rows.seeks == 3
+}
+
 test "a row's key is still a place after the map is edited" {
   var sales = ten_sales()
   first = sales.query([], limit: 4)
@@ -89,11 +136,14 @@ test "options that don't fit are refused, even if the map is empty or nothing ca
   )
   expect sales.query(wanted, after: [east, tea]) fails :wrong_kind("day")
   expect sales.scan(wanted, after: [east, tea]) fails :wrong_kind("day")
+  expect sales.query(wanted, groups: first_per("Day", 1)) fails :unknown_column("Day")
+  expect sales.query(wanted, groups: first_per("day", 0)) fails :count_below_one(0)
+  expect sales.scan(wanted, groups: first_per("day", -1)) fails :count_below_one(-1)
   expect sales.query(wanted, limit: 0) fails :limit_below_one(0)
   expect sales.query(wanted, limit: -1) fails :limit_below_one(-1)
 }
 
-test "the greatest number is fine as a limit" {
-  expect page(ten_sales().query([], limit: Int.max_value()))
-    == ([1, 2, 3, 4, 5, 6, 7, 8, 9, 10], false)
+test "the greatest number is fine as a count and as a limit" {
+  groups = each(none, some(first_per("region", Int.max_value())))
+  expect page(ten_sales().query([], groups: groups, limit: Int.max_value())) == (all_ten, false)
 }

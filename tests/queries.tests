@@ -26,12 +26,12 @@ fn Pair.check_query(self, wanted: [Condition]) {
 // `matching` is what the model gives for the conditions.
 fn Pair.check_page(self, wanted: [Condition], matching: [(List<Value>, Int)], options: Options) {
   for direction in Direction.all {
-    found = @map.query(wanted, direction, options.after, options.limit)
+    found = @map.query(wanted, direction, options.groups, options.after, options.limit)
     expect (found.items.map(row => (row.key(), copy row.value)), found.has_more)
       == model.page(@map.columns, matching, direction, options)
 
     // A scan that's read one row further has made the same seeks.
-    var rows = @map.scan(wanted, direction, options.after)
+    var rows = @map.scan(wanted, direction, options.groups, options.after)
     for row in found.items { expect rows.next()?.key() == row.key() }
     expect (rows.next() is not none) == found.has_more and rows.seeks == found.seeks
   }
@@ -131,7 +131,7 @@ test "pages of maps of every shape agree with the model" {
         shape.any_key(edit rng)
       }
 
-      pair.check_page(wanted, matching, samples.any_options(key, edit rng))
+      pair.check_page(wanted, matching, samples.any_options(shape.columns, key, edit rng))
     }
   }
 }

@@ -3,6 +3,7 @@
 import random
 import ../src/columns { Column, Kind, Missing, Order, Value }
 import ../src/conditions { Test }
+import ../src/options { Groups }
 import ./model { Options }
 
 const numbers = [0, 1, 2, -1, 255, 256, -256, Int.max_value(), Int.min_value()]
@@ -63,8 +64,15 @@ pub fn grid(values: [List<Value>]) -> List<List<Value>> {
 }
 
 // Each option is left out a third of the time. The place is this key, or its first values.
-pub fn any_options(key: [Value], edit rng: random.Rng) -> Options {
+pub fn any_options(columns: [Column], key: [Value], edit rng: random.Rng) -> Options {
   var options = Options {}
+  if rng.below(3) > 0 {
+    options.groups = Groups {
+      column: columns[rng.below(columns.size)].name,
+      count: any_count(edit rng),
+    }
+  }
+
   if rng.below(3) > 0 { options.after = copy key[..1 + rng.below(key.size)] }
   if rng.below(3) > 0 { options.limit = any_count(edit rng) }
   options
