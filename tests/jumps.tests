@@ -2,7 +2,7 @@
 // is worked out by listing such keys, so it shares nothing with the package or with plain/.
 import random
 import skipscan { Column, CompoundMap, Condition, Direction, Value, on }
-import ./model { is_ahead }
+import ./model { Options, is_ahead }
 import ./samples
 
 // The keys and the conditions are made of these. None of the texts is another with "\0" added,
@@ -41,20 +41,54 @@ fn candidates(columns: [Column], wanted: [Condition], direction: Direction) -> L
   if direction == :forward { keys } else { keys.reversed() }
 }
 
+// The first of the possible keys that's after a key or a place.
+fn first_after(
+  columns: [Column],
+  possible: [List<Value>],
+  place: [Value],
+  direction: Direction,
+) -> List<Value>? {
+  possible.get(possible.partition_point(each => not is_ahead(columns, place, each, direction)))
+}
+
+// If the place is inside a group, a scan goes back to that group's first possible key.
+fn first_target(
+  columns: [Column],
+  possible: [List<Value>],
+  direction: Direction,
+  options: Options,
+) -> List<Value>? {
+  place = options.after else return possible.first()
+  next = try first_after(columns, possible, place, direction)
+  depth = model.depth_of(columns, options.groups else return next)
+  if depth >= place.size { return next }
+  possible.first_where(each => not is_ahead(columns, each, place[..depth], direction))
+}
+
 // `keys` are those of the map, in key order.
 fn expected_seeks(
   columns: [Column],
   keys: [List<Value>],
   wanted: [Condition],
   direction: Direction,
+  options: Options = Options {},
 ) -> Int {
   possible = candidates(columns, wanted, direction)
-  var target = possible.first() else return 0
-  var seeks = 1
+  var target = first_target(columns, possible, direction, options) else return 0
+  var seeks = 1, rows = 0, given = Map<List<Value>, Int>()
   for key in if direction == :forward { copy keys } else { keys.reversed() } {
-    if is_ahead(columns, key, target, direction) or model.matches(columns, wanted, key) { continue }
-    target = possible.get(possible.partition_point(each => is_ahead(columns, each, key, direction)))
-      else break
+    if is_ahead(columns, key, target, direction) { continue }
+    var left_behind = key[..]
+    if model.matches(columns, wanted, key) {
+      if options.after is not some(place) or is_ahead(columns, place, key, direction) { rows += 1 }
+      if options.limit is some(limit) and rows > limit { break }
+      groups = options.groups else continue
+      left_behind = key[..model.depth_of(columns, groups)]
+      given.increment(left_behind)
+      if given.get(left_behind) != groups.count { continue }
+    }
+
+    target = first_after(columns, possible, left_behind, direction) else break
     seeks += 1
   }
 
@@ -63,24 +97,49 @@ fn expected_seeks(
 
 fn any_of<T: Copy>(choices: [T], edit rng: random.Rng) -> T { choices[rng.below(choices.size)] }
 
-test "each jump goes to the next key that could succeed" {
-  var rng = random.new(each(0..60))
-  columns = List.filled_by(each(1..=3), at => any_of(samples.all_columns("c{at}"), edit rng))
+// A map of some of the keys that can be made of the known values. `keys` is in key order.
+type Sample { map: CompoundMap<()>, keys: List<List<Value>> }
+
+fn Sample.new(width: Size, edit rng: random.Rng) -> Sample {
+  columns = List.filled_by(width, at => any_of(samples.all_columns("c{at}"), edit rng))
   sparseness = 1 + rng.below(4)
   var keys = samples.grid(columns.map(column => [Value.missing] + known_values(column)))
   keys.retain(_ => rng.below(sparseness) == 0)
   keys.sort_with((a, b) => model.key_precedes(columns, a, b))
   var map = CompoundMap<()>.new(columns)
   for key in keys { _ = map.put(key, ()) }
+  Sample { map, keys }
+}
 
+fn any_conditions(columns: [Column], count: Size, edit rng: random.Rng) -> List<Condition> {
+  List.filled_by(count, _ => {
+    column = any_of(columns, edit rng)
+    on(column.name, any_of(samples.all_tests(known_values(column)), edit rng))
+  })
+}
+
+test "each jump goes to the next key that could succeed" {
+  var rng = random.new(each(0..60))
+  Sample { map, keys } = Sample.new(each(1..=3), edit rng)
   for _ in 0..30 {
-    wanted = List.filled_by(1 + rng.below(3), _ => {
-      column = any_of(columns, edit rng)
-      on(column.name, any_of(samples.all_tests(known_values(column)), edit rng))
-    })
-
+    wanted = any_conditions(map.columns, 1 + rng.below(3), edit rng)
     for direction in Direction.all {
-      expect map.query(wanted, direction).seeks == expected_seeks(columns, keys, wanted, direction)
+      expect map.query(wanted, direction).seeks
+        == expected_seeks(map.columns, keys, wanted, direction)
+    }
+  }
+}
+
+test "so do the seek after a place and the jump out of a group, and a full page stops" {
+  var rng = random.new(each(0..60))
+  Sample { map, keys } = Sample.new(each(1..=3), edit rng)
+  for _ in 0..30 {
+    wanted = any_conditions(map.columns, rng.below(4), edit rng)
+    key = map.columns.map(column => any_of([Value.missing] + known_values(column), edit rng))
+    options = samples.any_options(map.columns, key, edit rng)
+    for direction in Direction.all {
+      expect map.query(wanted, direction, options.groups, options.after, options.limit).seeks
+        == expected_seeks(map.columns, keys, wanted, direction, options)
     }
   }
 }

@@ -65,10 +65,9 @@ pub fn query(
 
 pub data Options { groups: Groups? = none, after: List<Value>? = none, limit: Int? = none }
 
-// The values that a key shares with the rest of its group.
-pub fn group_of(columns: [Column], groups: Groups, key: [Value]) -> List<Value> {
-  at = columns.find_where(column => column.name == groups.column) else panic("no such column")
-  key[..at + 1]
+// The number of columns that a group's rows agree in.
+pub fn depth_of(columns: [Column], groups: Groups) -> Int {
+  1 + (columns.find_where(column => column.name == groups.column) else panic("no such column"))
 }
 
 // Applies the options to the rows of `query`, and says whether the limit cut any off.
@@ -81,7 +80,7 @@ pub fn page(
   var rows = if direction == :forward { copy matching } else { matching.reversed() }
   if options.groups is some(groups) {
     rows = rows
-      .group_by(row => group_of(columns, groups, row.0))
+      .group_by(row => copy row.0[..depth_of(columns, groups)])
       .values()
       .flat_map(members => copy members.first_items(groups.count))
   }
