@@ -54,10 +54,11 @@ inline fn row_at<V: Owned>(
 pub unique type Scan<V: Owned> {
   pub readonly cursor: Cursor<V>,
   pub readonly levels: List<Level>,
-  spans: List<Size>,         // The span that each level has reached.
-  zones: List<Zone> = [],    // The table of the last level's zones, once it's worth making.
-  group_end: Size = 0,       // The cursor is in a group that passes while its `at` is below this.
-  run_left: Size = 0,        // How many entries from the cursor on are known to match.
+  spans: List<Size>,       // The span that each level has reached.
+  zones: List<Zone> = [],  // The table of the last level's zones, once it's worth making.
+  group_end: Size = 0,     // The cursor is in a group that passes while its `at` is below this.
+  run_left: Size = 0,      // How many entries from the cursor on are known to match.
+  wants_zones: Bool = true,
   pub readonly seeks: Size,  // The seeks made so far.
 }
   claim @cursor.walk(@levels).is_valid() and are_spans_of(@spans, @levels)
@@ -150,6 +151,9 @@ pub Scan<V> is Iterator {
 internal fn Scan.leave_behind(edit self, depth: Size) {
   mark = @cursor.last_met()
   (@group_end, @run_left) = (0, 0)
+
+  // With the table, finding a run's end takes a look at each entry, even those that are leapt over.
+  (@zones, @wants_zones) = ([], false)
   for level in 0..depth {
     @spans[level] = @zone_at(mark.leaf, @cursor.store.leaves[mark.leaf], mark.slot, level) / 2
   }
@@ -329,7 +333,7 @@ inline fn Scan.cross_group(edit self, id: LeafId, here: Leaf<V>, edit found: Run
 
   // Making the table costs about a seek for each value, so it waits until there have been that
   // many.
-  if @zones.size < values.listed_count() <= @seeks { @zones = zoning.table() }
+  if @zones.size < values.listed_count() <= @seeks and @wants_zones { @zones = zoning.table() }
 
   var crossing = Crossing {
     leaf: id,
