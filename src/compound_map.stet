@@ -6,7 +6,7 @@ part proofs/laws
 
 import ./columns { Column, Value }
 import ./conditions { Condition, Direction }
-import ./options { Groups }
+import ./options { Groups, is_ahead }
 import ./plan
 import ./problems { Problem }
 import ./reader { Reader }

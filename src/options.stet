@@ -1,5 +1,6 @@
 // The options of a query, which apply after its conditions.
 import ./columns { Column, Value }
+import ./conditions { Direction }
 import ./problems { Problem }
 
 // Rows that agree in this column and all before it are a group, which gives its first `count`.
@@ -9,6 +10,10 @@ pub data Groups { column: Text, count: Int }
 pub data Grouping { depth: Size, count: Int }
 
 pub fn check_groups(key_columns: [Column], groups: Groups?) -> Grouping? fails Problem {
+  claim succeeds == groups_fit(key_columns, groups)
+  claim if fails Problem(problem) { is_true_of_groups(problem, key_columns, groups) }
+  claim if succeeds { result == grouping_of(key_columns, groups) }
+
   by = try groups
   at = key_columns.find_where(column => column.name == by.column)
     else fail :unknown_column(by.column)
@@ -18,6 +23,9 @@ pub fn check_groups(key_columns: [Column], groups: Groups?) -> Grouping? fails P
 
 // A place is a whole key, or a key's first values.
 pub fn check_place(key_columns: [Column], after: [Value]?) fails Problem {
+  claim succeeds == place_fits(key_columns, after)
+  claim if fails Problem(problem) { is_true_of_place(problem, key_columns, after) }
+
   place = after else return
   if not (1 <= place.size <= key_columns.size) {
     fail :wrong_place_size(most: key_columns.size, given: place.size)
@@ -27,5 +35,68 @@ pub fn check_place(key_columns: [Column], after: [Value]?) fails Problem {
 }
 
 pub fn check_limit(limit: Int?) fails Problem {
+  claim succeeds == limit_fits(limit)
+  claim if fails Problem(problem) { is_true_of_limit(problem, limit) }
+
   if limit is some(most) and most < 1 { fail :limit_below_one(most) }
+}
+
+// What fits, and what each problem means, for claims.
+
+pub spec fn groups_fit(key_columns: [Column], groups: Groups?) -> Bool {
+  by = groups else return true
+  by.count >= 1 and any column in key_columns { column.name == by.column }
+}
+
+pub spec fn place_fits(key_columns: [Column], after: [Value]?) -> Bool {
+  place = after else return true
+  1 <= place.size <= key_columns.size
+    and every at, value in place { key_columns[at].can_hold(value) }
+}
+
+pub spec fn limit_fits(limit: Int?) -> Bool { limit is not some(most) or most >= 1 }
+
+pub spec fn is_true_of_groups(problem: Problem, key_columns: [Column], groups: Groups?) -> Bool {
+  by = groups else return false
+  match problem {
+    :unknown_column(name) => name == by.column
+      and every column in key_columns { column.name != name }
+    :count_below_one(count) => count == by.count and count < 1
+    else => false
+  }
+}
+
+pub spec fn is_true_of_place(problem: Problem, key_columns: [Column], after: [Value]?) -> Bool {
+  place = after else return false
+  match problem {
+    :wrong_place_size(most, given) =>
+      most == key_columns.size and given == place.size and not (1 <= given <= most)
+    :wrong_kind(name) => place.size <= key_columns.size and any at, value in place {
+      key_columns[at].name == name and not key_columns[at].can_hold(value)
+    }
+    else => false
+  }
+}
+
+pub spec fn is_true_of_limit(problem: Problem, limit: Int?) -> Bool {
+  problem is :limit_below_one(most) and limit == most and most < 1
+}
+
+// What the options mean, for claims.
+
+pub spec fn grouping_of(key_columns: [Column], groups: Groups?) -> Grouping? {
+  require key_columns.size <= Size.max_items()
+
+  by = try groups
+  at = try key_columns.find_where(column => column.name == by.column)
+  Grouping { depth: Size(at + 1), count: by.count }
+}
+
+// Whether a scan meets one key before another. Neither is ahead of a place that it begins with.
+pub spec fn is_ahead(key_columns: [Column], a: [Value], b: [Value], direction: Direction) -> Bool {
+  if direction == :forward {
+    columns.key_precedes(key_columns, a, b)
+  } else {
+    columns.key_precedes(key_columns, b, a)
+  }
 }

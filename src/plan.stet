@@ -24,7 +24,11 @@ internal fn levels(
 ) -> List<Level>? {
   proved require columns.have_distinct_names(key_columns)
     and conditions.all_fit(key_columns, wanted)
-  claim if result is some(all) { are_levels(all, key_columns, direction) }
+    and depth <= key_columns.size
+  claim if result is some(all) {
+    are_levels(all, key_columns, direction) and all.size >= depth
+  }
+
   claim every key: List<Value> {
     if columns.fits(key_columns, key) {
       conditions.key_passes(key_columns, wanted, key)
@@ -46,6 +50,13 @@ internal fn levels(
 
 // Returns none if the column's conditions rule out every value.
 internal inline fn level_of(column: Column, wanted: [Condition], direction: Direction) -> Level? {
+  proved require every condition in wanted {
+    if condition.column == column.name { condition.test.fits(column) }
+  }
+
+  claim if result is some(spans) { is_level(spans, column, direction) }
+  claim stands_for(result else [], column, direction, wanted)
+
   spans = column_spans(column, wanted)
   if spans.is_empty() { return none }
   if direction == :forward { spans } else { turned(spans, proof_only(column), proof_only(wanted)) }
@@ -345,7 +356,7 @@ pub spec fn are_in_order(spans: [Span], column: Column, direction: Direction) ->
 }
 
 // Whether the spans have just the values that pass the column's conditions.
-spec fn stands_for(
+pub spec fn stands_for(
   spans: [Span],
   column: Column,
   direction: Direction,

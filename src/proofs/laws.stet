@@ -126,14 +126,6 @@ fn leading_values_found(map: CompoundMap<Int>, direction: Direction) -> List<Val
   map.leading_values(direction).items
 }
 
-spec fn is_ahead(key_columns: [Column], a: [Value], b: [Value], direction: Direction) -> Bool {
-  if direction == :forward {
-    columns.key_precedes(key_columns, a, b)
-  } else {
-    columns.key_precedes(key_columns, b, a)
-  }
-}
-
 spec fn are_in_scan_order(
   key_columns: [Column],
   entries: [Entry<Int>],
