@@ -1,10 +1,11 @@
 // The skip scan, as a model for proofs. It meets a list of keys in turn. One that matches is
 // found, and one that doesn't gives a jump, or ends the scan. The real scan is proved to find the
 // same keys, and to count the same jumps.
-part proofs/walk
+part proofs/walk, proofs/groups
 
 import ./columns { Column, Value }
 import ./conditions { Direction }
+import ./options { Grouping }
 import ./plan { Level, Span }
 import ./ranks
 
@@ -260,3 +261,74 @@ pub spec fn Walk.jumps_from(self, turn: Int) -> Int {
 
 // A scan begins with a seek for the start of every level.
 pub spec fn first_jump() -> Jump { Jump { from: 0, kept: 0, aim: :span(0) } }
+
+// A scan by groups. It keeps the first matches of each, and leaves one that has given its count.
+
+pub spec fn Walk.can_group(self, by: Grouping) -> Bool {
+  0 < by.depth <= @levels.size and by.count > 0
+}
+
+// The number of matches before the turn `end` that are in the same group as `member`.
+pub spec fn Walk.given(self, member: Int, depth: Int, end: Int) -> Int {
+  opaque
+
+  decreases end
+  claim 0 <= result <= max(0, end)
+
+  if end <= 0 { return 0 }
+  @given(member, depth, end - 1) + Int(@matches(end - 1) and @agree(end - 1, member, depth))
+}
+
+// The keys before the turn `first` count toward their group, but aren't kept.
+pub spec fn Walk.is_kept(self, turn: Int, grouping: Grouping?, first: Int) -> Bool {
+  @matches(turn)
+    and turn >= first
+    and (grouping is not some(by) or @given(turn, by.depth, turn) < by.count)
+}
+
+// The turns of the keys that are kept, from this one on.
+pub spec fn Walk.kept_from(self, turn: Int, grouping: Grouping?, first: Int) -> List<Int> {
+  opaque
+
+  decreases @keys.size - turn
+  claim every each in result { turn <= each < @keys.size }
+  claim result.size <= max(0, @keys.size - turn)
+
+  if turn >= @keys.size { return [] }
+  later = @kept_from(turn + 1, grouping, first)
+  if @is_kept(turn, grouping, first) { [turn] + later } else { later }
+}
+
+// The turn of the key that's looked at after leaving this one's group.
+pub spec fn Walk.after_group(self, turn: Int, depth: Int) -> Int {
+  opaque
+
+  require @is_valid(), 0 <= turn < @keys.size, @matches(turn), 0 <= depth <= @levels.size
+  claim result == @after_jump(@carried(turn, depth))
+
+  // The jump passes all of the group's matches, and no others.
+  claim turn < result <= @keys.size
+  claim every later in turn..@keys.size {
+    if @matches(later) { (later < result) == @agree(later, turn, depth) }
+  }
+
+  @carry_leaves_just_the_group(turn, depth)
+  @after_jump(@carried(turn, depth))
+}
+
+// Like `jumps_from`, but with a jump out of each group that has given its count.
+pub spec fn Walk.jumps_by(self, turn: Int, by: Grouping) -> Int {
+  opaque
+
+  require @is_valid(), @can_group(by), turn >= 0
+  decreases @keys.size - turn
+  claim result >= 0
+
+  if turn >= @keys.size { return 0 }
+  if not @matches(turn) {
+    return Int(@jump_from(turn) is not none) + @jumps_by(@after(turn), by)
+  }
+
+  if @given(turn, by.depth, turn) + 1 < by.count { return @jumps_by(turn + 1, by) }
+  Int(@carried(turn, by.depth) is not none) + @jumps_by(@after_group(turn, by.depth), by)
+}

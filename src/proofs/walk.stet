@@ -151,6 +151,7 @@ pub proof fn Walk.first_jump_is_safe(self) {
   require @is_valid()
 
   claim @can_make(first_jump()) and @found_from(landing) == @found_from(0)
+  claim every turn in 0..landing { not @matches(turn) }
 
   @nothing_is_found(0, landing)
 }
