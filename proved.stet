@@ -3,15 +3,23 @@
 // importer would have to find them all again, which takes minutes and doesn't always succeed.
 must only panic explicitly
 
-import ./skipscan { Column, CompoundMap, Condition, Direction, Value }
+import ./skipscan { Column, CompoundMap, Condition, Direction, Groups, Value }
 
 // Makes each of the package's calls, so that all of its code is covered.
-pub fn use_everything(columns: [Column], key: [Value], wanted: [Condition], direction: Direction) {
+pub fn use_everything(
+  columns: [Column],
+  key: [Value],
+  wanted: [Condition],
+  direction: Direction,
+  groups: Groups?,
+  after: [Value]?,
+  limit: Int?,
+) {
   var map = CompoundMap<Int>.new(columns)
   _ = map.put(key, 1)
   if edit map.get(key) is some(value) { value = 2 }
-  for row in map.query(wanted, direction).items { _ = row.key() }
-  var rows = map.scan(wanted, direction)
+  for row in map.query(wanted, direction, groups, after, limit).items { _ = row.key() }
+  var rows = map.scan(wanted, direction, groups, after)
   while rows.next() is some(row) { _ = row.key() }
   _ = map.leading_values(direction)
   _ = map.remove(key)

@@ -6,6 +6,7 @@ part proofs/laws
 
 import ./columns { Column, Value }
 import ./conditions { Condition, Direction }
+import ./cursor { Cursor }
 import ./options { Groups, is_ahead }
 import ./plan
 import ./problems { Problem }
@@ -103,10 +104,23 @@ pub fn CompoundMap.query(
   limit: Int? = none,
 ) -> Results<Row<V>> fails Problem {
   from self
-  claim succeeds == conditions.all_fit(@columns, wanted)
-  claim if fails Problem(problem) { conditions.is_true_of_conditions(problem, @columns, wanted) }
-  claim if succeeds { scan.are_rows_of(result.items, @filtered(wanted, direction)) }
-  claim if succeeds { result.seeks == @seeks_for(wanted, direction) }
+  claim succeeds == (@can_read(wanted, groups, after) and options.limit_fits(limit))
+  claim if fails Problem(problem) {
+    @is_true_of_read(problem, wanted, groups, after) or options.is_true_of_limit(problem, limit)
+  }
+
+  claim if succeeds {
+    all = @selected(wanted, direction, groups, after)
+    scan.are_rows_of(result.items, options.cut(all, limit))
+      and result.has_more == (result.items.size < all.size)
+  }
+
+  claim if succeeds {
+    in_all = @seeks_with(wanted, direction, groups, after)
+    if result.has_more { result.seeks <= in_all } else { result.seeks == in_all }
+  }
+
+  claim if succeeds { Cursor.seek.calls.size <= result.seeks }
   claim never panics
   claim terminates
 
@@ -124,13 +138,17 @@ pub fn CompoundMap.scan(
   after: [Value]? = none,
 ) -> Reader<V> fails Problem {
   from self
-  claim succeeds == conditions.all_fit(@columns, wanted)
-  claim if fails Problem(problem) { conditions.is_true_of_conditions(problem, @columns, wanted) }
+  claim succeeds == @can_read(wanted, groups, after)
+  claim if fails Problem(problem) { @is_true_of_read(problem, wanted, groups, after) }
   claim if succeeds {
-    identical(result.remaining(), @filtered(wanted, direction)) and result.is_new()
+    identical(result.remaining(), @selected(wanted, direction, groups, after)) and result.is_new()
   }
 
-  claim if succeeds { result.seeks_in_all() == @seeks_for(wanted, direction) }
+  claim if succeeds {
+    result.seeks_in_all() == @seeks_with(wanted, direction, groups, after)
+  }
+
+  claim if succeeds { Cursor.seek.calls.size == result.seeks <= 1 }
   claim never panics
   claim terminates
 
@@ -170,11 +188,62 @@ pub spec fn CompoundMap.filtered(
     .filter(entry => conditions.key_passes(@columns, wanted, entry.key))
 }
 
-// One seek to start, and one for each jump that the model in src/walk.stet makes. But conditions
-// that nothing can match take none.
+// What's left of that after keeping each group's first rows, and dropping those up to the place.
+pub spec fn CompoundMap.selected(
+  self,
+  wanted: [Condition],
+  direction: Direction,
+  groups: Groups?,
+  after: [Value]?,
+) -> List<Entry<V>> {
+  claim if groups is none and after is none { identical(result, @filtered(wanted, direction)) }
+
+  grouping = options.grouping_of(@columns, groups)
+  options.applied(@filtered(wanted, direction), @columns, direction, grouping, after)
+}
+
+// One seek to start, and one for each jump that the model in src/walk.stet makes. But a read that
+// nothing can match takes none.
+pub spec fn CompoundMap.seeks_with(
+  self,
+  wanted: [Condition],
+  direction: Direction,
+  groups: Groups?,
+  after: [Value]?,
+) -> Int {
+  require @can_read(wanted, groups, after)
+
+  grouping = options.grouping_of(@columns, groups)
+  levels = plan.levels(@columns, wanted, direction, grouping?.depth else 0) else return 0
+  reader.seeks_for(@store, levels, @columns, direction, grouping, after)
+}
+
+// The same, with no options.
 pub spec fn CompoundMap.seeks_for(self, wanted: [Condition], direction: Direction) -> Int {
   require conditions.all_fit(@columns, wanted)
 
-  levels = plan.levels(@columns, wanted, direction) else return 0
-  scan.seeks_for(@store, levels, direction)
+  @seeks_with(wanted, direction, none, none)
+}
+
+pub spec fn CompoundMap.can_read(
+  self,
+  wanted: [Condition],
+  groups: Groups?,
+  after: [Value]?,
+) -> Bool {
+  conditions.all_fit(@columns, wanted)
+    and options.groups_fit(@columns, groups)
+    and options.place_fits(@columns, after)
+}
+
+pub spec fn CompoundMap.is_true_of_read(
+  self,
+  problem: Problem,
+  wanted: [Condition],
+  groups: Groups?,
+  after: [Value]?,
+) -> Bool {
+  conditions.is_true_of_conditions(problem, @columns, wanted)
+    or options.is_true_of_groups(problem, @columns, groups)
+    or options.is_true_of_place(problem, @columns, after)
 }

@@ -147,16 +147,35 @@ inline fn Cursor.is_in_group(
 
 // The entry that the cursor has just stepped over.
 internal inline fn Cursor.last_met(self) -> Mark {
+  proved require @leaf is not none and @at > 0
+  claim @has_entry(result) and @turn_at(result) == @turn() - 1
+
   id = @leaf else never
   Mark { leaf: id, slot: slot_of(@at - 1, @store.leaves[id].size(), @direction) }
 }
 
 // Whether two entries' keys have the same first `count` values.
-internal inline fn Cursor.agree(self, a: Mark, b: Mark, count: Size) -> Bool {
+internal inline fn Cursor.agree(
+  self,
+  a: Mark,
+  b: Mark,
+  count: Size,
+  levels: ProofOnly<List<Level>>,
+) -> Bool {
+  spec model = @walk(levels)
+
+  proved require @has_entry(a) and @has_entry(b) and count <= @store.columns.size
+  claim result == model.agree(@turn_at(a), @turn_at(b), count)
+
+  proof @entry_is_walked(a.leaf, a.slot, levels)
+  proof @entry_is_walked(b.leaf, b.slot, levels)
   for column in 0..count {
-    if @store.leaves[a.leaf].code(a.slot, column) != @store.leaves[b.leaf].code(b.slot, column) {
-      return false
-    }
+    invariant model.agree(@turn_at(a), @turn_at(b), column)
+
+    code = @store.leaves[a.leaf].code(a.slot, column)
+    other = @store.leaves[b.leaf].code(b.slot, column)
+    proof @store.columns[column].codes_are_distinct(code, other)
+    if code != other { return false }
   }
 
   true
@@ -164,6 +183,10 @@ internal inline fn Cursor.agree(self, a: Mark, b: Mark, count: Size) -> Bool {
 
 // Whether a seek for the start of each level would pass an entry.
 internal inline fn Cursor.is_short_of(self, mark: Mark, levels: [Level]) -> Bool {
+  proved require @has_entry(mark) and plan.are_levels(levels, @store.key_columns, @direction)
+  claim result == (@turn_at(mark) < start_turn(@store, levels, @direction))
+
+  proof @start_can_be_sought(levels)
   here = @store.leaves[mark.leaf]
   @is_passed(proof_only(mark.leaf), here, mark.slot, Target { aim: :span(0) }, levels)
 }
@@ -447,6 +470,17 @@ pub spec fn first_turn(layout: Layout, id: LeafId, direction: Direction) -> Int 
 
 pub spec fn Cursor.turn_of(self, id: LeafId, slot: Int) -> Int {
   flipped((@store.layout.starts.get(id) else 0) + slot, @store.size, @direction)
+}
+
+pub spec fn Cursor.has_entry(self, mark: Mark) -> Bool {
+  @store.is_listed(mark.leaf) and mark.slot < @store.leaves[mark.leaf].size()
+}
+
+pub spec fn Cursor.turn_at(self, mark: Mark) -> Int { @turn_of(mark.leaf, mark.slot) }
+
+// Where a seek for the start of each level lands.
+pub spec fn start_turn<V: Owned>(store: Store<V>, levels: [Level], direction: Direction) -> Int {
+  walk_of(store, levels, direction).landing(walk.first_jump())
 }
 
 // Turns a position in key order into a turn, or back.

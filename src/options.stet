@@ -2,6 +2,7 @@
 import ./columns { Column, Value }
 import ./conditions { Direction }
 import ./problems { Problem }
+import ./store { Entry }
 
 // Rows that agree in this column and all before it are a group, which gives its first `count`.
 pub data Groups { column: Text, count: Int }
@@ -83,6 +84,50 @@ pub spec fn is_true_of_limit(problem: Problem, limit: Int?) -> Bool {
 }
 
 // What the options mean, for claims.
+
+// What the groups and the place leave of the entries that match.
+pub spec fn applied<V: Owned>(
+  matching: [Entry<V>],
+  key_columns: [Column],
+  direction: Direction,
+  grouping: Grouping?,
+  after: [Value]?,
+) -> List<Entry<V>> {
+  matching.filter(entry => is_kept(entry.key, matching, key_columns, direction, grouping, after))
+}
+
+// The place has no say in which rows are their group's first.
+pub spec fn is_kept<V: Owned>(
+  key: [Value],
+  matching: [Entry<V>],
+  key_columns: [Column],
+  direction: Direction,
+  grouping: Grouping?,
+  after: [Value]?,
+) -> Bool {
+  (grouping is not some(by)
+      or matching.count(other => leads(other.key, key, key_columns, direction, by.depth))
+        < by.count)
+    and (after is not some(place) or is_ahead(key_columns, place, key, direction))
+}
+
+// Whether one key is in the same group as another, and is met before it.
+pub spec fn leads(
+  a: [Value],
+  b: [Value],
+  key_columns: [Column],
+  direction: Direction,
+  depth: Int,
+) -> Bool {
+  depth <= min(a.size, b.size)
+    and (every at in 0..depth { a[at] == b[at] })
+    and is_ahead(key_columns, a, b, direction)
+}
+
+// The first items, as far as the limit.
+pub spec fn cut<V: Owned>(entries: [Entry<V>], limit: Int?) -> List<Entry<V>> {
+  if limit is some(most) and 0 <= most < entries.size { entries[..most] } else { entries }
+}
 
 pub spec fn grouping_of(key_columns: [Column], groups: Groups?) -> Grouping? {
   require key_columns.size <= Size.max_items()

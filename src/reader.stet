@@ -1,13 +1,16 @@
 // Applies a query's options to a scan. A group here is the caller's: all the rows that agree in
 // their first columns, whichever leaves they're in.
+part proofs/reader
+
 import ./columns { Column, Value }
 import ./conditions { Direction }
-import ./cursor { Mark }
+import ./cursor { Cursor, Mark }
 import ./options { Grouping }
 import ./plan { Level }
 import ./scan { Results, Row, Scan }
 import ./start { Start }
 import ./store { Entry, Store }
+import ./walk { Walk }
 
 // A query in progress, which finds each row when it's asked for. Callers know it as a Scan.
 pub unique type Reader<V: Owned> {
@@ -15,6 +18,7 @@ pub unique type Reader<V: Owned> {
   quota: Quota?,
   pub readonly seeks: Size,  // The seeks made so far.
 }
+  claim @seeks == @matches.seeks and (@quota is not some(quota) or quota.suits(@matches))
 
 // Counts the rows that each group has given.
 type Quota {
@@ -34,22 +38,71 @@ internal fn open<V: Owned>(
   after: [Value]?,
 ) -> Reader<V> {
   from store
+  spec all = old levels
+  spec matching = allowed(store, all, direction)
 
-  place = after else return Reader.of(scan.start(store, levels, direction), grouping, [])
-  first = start.after(place, levels, key_columns, direction) else return empty(store)
+  proved require store.is_valid() and key_columns == store.key_columns
+  proved require plan.are_levels(levels, key_columns, direction)
+    and options.place_fits(key_columns, after)
+  proved require grouping is not some(by) or (0 < by.depth <= levels.size and by.count > 0)
+  claim identical(
+    result.remaining(),
+    options.applied(matching, key_columns, direction, grouping, after),
+  )
+  claim result.seeks_in_all() == seeks_for(store, all, key_columns, direction, grouping, after)
+    and result.is_new()
+  claim result.seeks == Cursor.seek.calls.size <= 1
+
+  place = after else {
+    proof start_of_all_is_right(store, levels, direction, grouping)
+    return Reader.of(scan.start(store, levels, direction), grouping, [])
+  }
+
+  next = start.after(place, levels, key_columns, direction)
+  proof start_after_is_right(store, levels, direction, grouping, place, next)
+  first = next else return empty(store)
   if grouping is some(by) and by.depth < place.size {
     // The place is inside a group, which has to be counted from its beginning.
-    recounted =
-      start.at_or_after(place[..by.depth], levels, key_columns, direction) else return empty(store)
+    beginning = start.at_or_after(place[..by.depth], levels, key_columns, direction)
+    proof recount_is_right(store, levels, direction, by, place, first, beginning)
+    recounted = beginning else return empty(store)
     return Reader.of(scan.start(store, levels, direction, recounted), grouping, first)
   }
 
   Reader.of(scan.start(store, levels, direction, first), grouping, [])
 }
 
-internal fn empty<V: Owned>(store: Store<V>) -> Reader<V> { Reader.of(scan.empty(store), none, []) }
+internal fn empty<V: Owned>(store: Store<V>) -> Reader<V> {
+  proved require store.is_valid()
+  claim result.remaining().size == 0 and result.seeks_in_all() == 0 and result.is_new()
+  claim result.seeks == 0
+
+  Reader { matches: scan.empty(store), quota: none, seeks: 0 }
+}
 
 inline fn Reader.of(take matches: Scan<V>, grouping: Grouping?, take first: Start) -> Reader<V> {
+  spec model = (old matches).model()
+  spec turn = (old matches).cursor.turn()
+  spec store = (old matches).cursor.store
+  spec direction = (old matches).cursor.direction
+
+  proved require plan.are_levels(first, store.key_columns, direction) and matches.is_new()
+  proved require can_begin(model, turn, grouping)
+  claim identical(
+    result.remaining(),
+    scan.entries_at(
+      scan.entries_of(store, direction),
+      model.kept_from(
+        turn,
+        grouping,
+        if grouping is none { 0 } else { cursor.start_turn(store, old first, direction) },
+      ),
+    ),
+  )
+  claim result.seeks == (old matches).seeks and result.is_new()
+  claim result.seeks_in_all() == result.seeks + jumps(model, turn, grouping)
+
+  proof model.every_match_is_kept(turn)
   quota = if grouping is some(by) { Quota { grouping: by, first } } else { none }
   Reader { seeks: matches.seeks, matches, quota }
 }
@@ -57,6 +110,24 @@ inline fn Reader.of(take matches: Scan<V>, grouping: Grouping?, take first: Star
 pub Reader<V> is Iterator {
   // Returns the next row, or none if there are no more.
   fn next(edit self) -> Row<V>? {
+    spec was = (old self).remaining()
+
+    claim (result is none) == (was.size == 0)
+    claim if result is some(row) {
+      row.shows(was[0]) and identical(@remaining(), was[1..])
+    } else {
+      @remaining().size == 0
+    }
+
+    // It counts each jump that the model makes, and has counted them all by the end.
+    claim @seeks_in_all() == (old self).seeks_in_all()
+    claim if result is none { @seeks == @seeks_in_all() }
+
+    // No seek through the store goes uncounted.
+    claim old @seeks + Cursor.seek.calls.size <= @seeks
+    claim never panics
+    claim terminates
+
     row = if edit @quota is some(quota) { quota.next_row(edit @matches) } else { @matches.next() }
     @seeks = @matches.seeks
     row
@@ -64,31 +135,95 @@ pub Reader<V> is Iterator {
 }
 
 fn Quota.next_row<V: Owned>(edit self, edit matches: Scan<V>) -> Row<V>? {
-  loop {
-    if @given == @grouping.count {
-      matches.leave_behind(@grouping.depth)
-      @given = 0
-    }
+  spec was = (old self).turns_left(old matches)
+  spec entries = scan.entries_of((old matches).cursor.store, (old matches).cursor.direction)
 
-    row = try matches.next()
-    mark = matches.cursor.last_met()
-    @given = if @given > 0 and matches.cursor.agree(@last, mark, @grouping.depth) {
-      @given + 1
-    } else {
-      1
-    }
-
-    @last = mark
-    if not matches.cursor.is_short_of(mark, @first) { return row }
+  proved require @suits(matches)
+  claim @follows(matches, old self, old matches)
+  claim if result is some(row) {
+    was.size > 0 and row.shows(entries[was[0]]) and @turns_left(matches) == was[1..]
+  } else {
+    was.size == 0 and @turns_left(matches).size == 0 and @jumps_left(matches) == 0
   }
+
+  claim (old matches).seeks + Cursor.seek.calls.size <= matches.seeks
+
+  loop {
+    invariant @follows(matches, old self, old matches) and @turns_left(matches) == was
+    invariant (old matches).seeks + Cursor.seek.calls.size <= matches.seeks
+    decreases matches.cursor.store.size - matches.cursor.turn()
+
+    if @given == @grouping.count { @leave_group(edit matches) }
+    row = try @count_next(edit matches)
+    if not matches.cursor.is_short_of(@last, @first) { return row }
+  }
+}
+
+inline fn Quota.leave_group<V: Owned>(edit self, edit matches: Scan<V>) {
+  proved require @suits(matches) and @given == @grouping.count
+  claim @follows(matches, old self, old matches) and @given == 0
+  claim @turns_left(matches) == (old self).turns_left(old matches)
+  claim (old matches).seeks + Cursor.seek.calls.size <= matches.seeks
+
+  proof matches.model().group_is_left(matches.cursor.turn() - 1, @grouping, @first_turn(matches))
+  matches.leave_behind(@grouping.depth)
+  @given = 0
+}
+
+// Finds the next match, and counts it toward its group.
+inline fn Quota.count_next<V: Owned>(edit self, edit matches: Scan<V>) -> Row<V>? {
+  spec was = (old self).turns_left(old matches)
+  spec entries = scan.entries_of((old matches).cursor.store, (old matches).cursor.direction)
+  spec model = (old matches).model()
+  spec turn = (old matches).cursor.turn()
+  spec next = model.next_match(turn)
+
+  proved require @suits(matches) and @given < @grouping.count
+  claim @follows(matches, old self, old matches)
+  claim if result is some(row) {
+    turn <= next < entries.size
+      and row.shows(entries[next])
+      and matches.cursor.has_entry(@last)
+      and matches.cursor.turn_at(@last) == next == matches.cursor.turn() - 1
+      and was == (if next < @first_turn(matches) { [] } else { [next] }) + @turns_left(matches)
+  } else {
+    was.size == 0 and @turns_left(matches).size == 0 and @jumps_left(matches) == 0
+  }
+
+  claim (old matches).seeks + Cursor.seek.calls.size <= matches.seeks
+
+  proof model.gap_is_crossed(turn, @grouping, @first_turn(matches))
+  row = try matches.next()
+  (mark, depth) = (matches.cursor.last_met(), @grouping.depth)
+  proof model.match_is_counted(turn, next, depth, matches.cursor.turn_at(@last), @given)
+  is_same = @given > 0 and matches.cursor.agree(mark, @last, depth, proof_only(matches.levels))
+  @given = if is_same { @given + 1 } else { 1 }
+  @last = mark
+  row
 }
 
 // Reads a new reader as far as the limit, and then looks for one more row.
 internal fn read_page<V: Owned>(take reader: Reader<V>, limit: Int?) -> Results<Row<V>> {
+  spec all = (old reader).remaining()
+
+  proved require reader.is_new() and options.limit_fits(limit)
+  claim scan.are_rows_of(result.items, options.cut(all, limit))
+  claim result.has_more == (result.items.size < all.size)
+  claim result.seeks <= (old reader).seeks_in_all()
+  claim result.has_more or result.seeks == (old reader).seeks_in_all()
+  claim (old reader).seeks + Cursor.seek.calls.size <= result.seeks
+
   if reader.quota is none and limit is none { return scan.read_all(take reader.matches) }
 
   var rows = reader, items = List<Row<V>>()
   while rows.next() is some(row) {
+    invariant items.size <= all.size and (limit is not some(most) or items.size <= most)
+    invariant identical(rows.remaining(), all[items.size..])
+      and scan.are_rows_of(items, all[..items.size])
+    invariant rows.seeks_in_all() == (old reader).seeks_in_all()
+    invariant (old reader).seeks + Cursor.seek.calls.size <= rows.seeks
+    decreases all.size - items.size
+
     if items.size == limit { return Results { items, seeks: rows.seeks, has_more: true } }
     items.push(row)
   }
@@ -99,9 +234,42 @@ internal fn read_page<V: Owned>(take reader: Reader<V>, limit: Int?) -> Results<
 // For claims.
 
 // The entries that a reader has yet to return, in the order that it will.
-pub spec fn Reader.remaining(self) -> List<Entry<V>> { @matches.remaining() }
+pub spec fn Reader.remaining(self) -> List<Entry<V>> {
+  quota = @quota else return @matches.remaining()
+  entries = scan.entries_of(@matches.cursor.store, @matches.cursor.direction)
+  scan.entries_at(entries, quota.turns_left(@matches))
+}
 
 // The seeks that a reader has made, and the jumps that the model has yet to make.
-pub spec fn Reader.seeks_in_all(self) -> Int { @matches.seeks_in_all() }
+pub spec fn Reader.seeks_in_all(self) -> Int {
+  if @quota is some(quota) { @seeks + quota.jumps_left(@matches) } else { @matches.seeks_in_all() }
+}
 
+// Whether a reader has no run that it has found but not returned.
 pub spec fn Reader.is_new(self) -> Bool { @matches.is_new() }
+
+// The seeks that a reader makes if it's read to its end.
+pub spec fn seeks_for<V: Owned>(
+  store: Store<V>,
+  levels: [Level],
+  key_columns: [Column],
+  direction: Direction,
+  grouping: Grouping?,
+  after: [Value]?,
+) -> Int {
+  require plan.are_levels(levels, key_columns, direction), options.place_fits(key_columns, after)
+
+  var aim = levels
+  if after is some(place) {
+    aim = start.after(place, levels, key_columns, direction) else return 0
+    if grouping is some(by) and 0 < by.depth < place.size {
+      aim = start.at_or_after(place[..by.depth], levels, key_columns, direction) else return 0
+    }
+  }
+
+  1 + jumps(
+    cursor.walk_of(store, levels, direction),
+    cursor.start_turn(store, aim, direction),
+    grouping,
+  )
+}

@@ -6,7 +6,7 @@ part proofs/scan
 
 import ./columns { Column, Value }
 import ./conditions { Direction }
-import ./cursor { Cursor, Target, flipped, slot_of }
+import ./cursor { Cursor, Target, flipped, slot_of, start_turn, walk_is_valid }
 import ./group { Crossing, Zone, Zoning }
 import ./index { LeafId }
 import ./leaf { Leaf }
@@ -76,26 +76,18 @@ internal fn start<V: Owned>(
   first: Start? = none,
 ) -> Scan<V> {
   from store
-  spec all = old levels
+  spec aim = first else old levels
 
   proved require store.is_valid() and plan.are_levels(levels, store.key_columns, direction)
-  claim identical(
-    result.remaining(),
-    entries_of(store, direction)
-      .filter(entry => plan.allow(all, store.key_columns, direction, entry.key)),
-  )
-
+  proved require first is not some(own) or plan.are_levels(own, store.key_columns, direction)
+  claim identical(result.cursor.store, store) and result.cursor.direction == direction
+  claim result.levels == old levels and result.cursor.turn() == start_turn(store, aim, direction)
   claim result.seeks == 1 and Cursor.seek.calls.size == 1 and result.is_new()
-  claim result.seeks_in_all() == seeks_for(store, all, direction)
 
   var cursor = Cursor.new(store, direction)
-  spec model = cursor.walk(levels)
-  proof cursor.walk_is_valid(levels)
-  proof model.first_jump_is_safe()
-  target = Target { aim: :span(0) }
-  proof model.jumps_land_together(cursor.jump_to(target), walk.first_jump())
-  cursor.seek(target, first else levels)
-  proof found_entries_are_allowed(model, entries_of(store, direction), 0)
+  proof walk_is_valid(store, levels, direction)
+  proof cursor.start_can_be_sought(aim)
+  cursor.seek(Target { aim: :span(0) }, first else levels)
   Scan { cursor, spans: List.filled(levels.size, 0), levels, seeks: 1 }
 }
 
@@ -106,7 +98,7 @@ internal fn empty<V: Owned>(store: Store<V>) -> Scan<V> {
 
   var cursor = Cursor.new(store, :forward)
   cursor.finish()
-  proof cursor.walk_is_valid([])
+  proof walk_is_valid(store, [], :forward)
   Scan { cursor, levels: [], spans: [], seeks: 0 }
 }
 
@@ -120,6 +112,13 @@ pub Scan<V> is Iterator {
       row.shows(was[0]) and identical(@remaining(), was[1..])
     } else {
       @remaining().size == 0
+    }
+
+    claim @is_like(old self)
+    claim if result is none {
+      @cursor.turn() == @cursor.store.size
+    } else {
+      @has_just_matched() and (old self).turns_left() == [@cursor.turn() - 1] + @turns_left()
     }
 
     // It counts each jump that the model makes, and has counted them all by the end.
@@ -149,15 +148,26 @@ pub Scan<V> is Iterator {
 
 // Jumps over the keys that share their first `depth` values with the row that was just returned.
 internal fn Scan.leave_behind(edit self, depth: Size) {
+  spec model = (old self).model()
+  spec turn = (old @cursor).turn() - 1
+
+  proved require @has_just_matched() and depth <= @levels.size
+  claim @is_like(old self) and @cursor.turn() == model.after_group(turn, depth)
+  claim @seeks == old @seeks + Int(model.carried(turn, depth) is not none)
+  claim old @seeks + Cursor.seek.calls.size <= @seeks
+
   mark = @cursor.last_met()
   (@group_end, @run_left) = (0, 0)
 
   // With the table, finding a run's end takes a look at each entry, even those that are leapt over.
   (@zones, @wants_zones) = ([], false)
   for level in 0..depth {
+    invariant are_spans_of(@spans, @levels) and @has_spans_of(turn, level)
+
     @spans[level] = @zone_at(mark.leaf, @cursor.store.leaves[mark.leaf], mark.slot, level) / 2
   }
 
+  prove turn < model.after_group(turn, depth)
   @carry(mark.leaf, mark.slot, depth)
 }
 
@@ -169,6 +179,7 @@ internal fn read_all<V: Owned>(take scan: Scan<V>) -> Results<Row<V>> {
   proved require scan.is_new()
   claim are_rows_of(result.items, (old scan).remaining())
     and result.seeks == (old scan).seeks_in_all()
+  claim not result.has_more and (old scan).seeks + Cursor.seek.calls.size <= result.seeks
 
   var rows = scan, found = rows.new_runs(are_wanted: true)
   rows.find_runs(edit found)
@@ -449,7 +460,7 @@ internal fn leading_values<V: Owned>(store: Store<V>, direction: Direction) -> R
 
   var cursor = Cursor.new(store, direction), items = List<Value>(), seeks: Size = 1
   spec model = cursor.walk([])
-  proof cursor.walk_is_valid([])
+  proof walk_is_valid(store, [], direction)
   while cursor.current_leaf() is some(id) {
     invariant have_listed(items, model, cursor.turn()) and items.size <= cursor.turn()
     decreases store.size - cursor.turn()
@@ -483,12 +494,6 @@ pub spec fn Scan.remaining(self) -> List<Entry<V>> {
 
 // The seeks that a scan has made, and the jumps that the model has yet to make.
 pub spec fn Scan.seeks_in_all(self) -> Int { @seeks + @model().jumps_from(@cursor.turn()) }
-
-// The seeks that a whole scan makes.
-pub spec fn seeks_for<V: Owned>(store: Store<V>, levels: [Level], direction: Direction) -> Int {
-  model = cursor.walk_of(store, levels, direction)
-  if model.is_valid() { 1 + model.jumps_from(model.landing(walk.first_jump())) } else { 0 }
-}
 
 // What `key` returns.
 pub spec fn Row.stored_key(self) -> List<Value> { @store.keys[@handle.position] }

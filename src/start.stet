@@ -20,13 +20,7 @@ internal fn after(
   direction: Direction,
 ) -> Start? {
   proved require can_start(place, levels, key_columns, direction)
-  claim if result is some(first) { plan.are_levels(first, key_columns, direction) }
-  claim every key: List<Value> {
-    if could_match(key, levels, key_columns, direction) {
-      (side_of(key, place, key_columns, direction) > 0)
-        == reaches(key, result, key_columns, direction)
-    }
-  }
+  claim is_start(result, place, 1, levels, key_columns, direction)
 
   // That key shares as many of the place's first values as it can, and they all have to pass.
   shared = min(passing_count(place, levels, key_columns, direction), place.size - 1)
@@ -73,13 +67,7 @@ internal fn at_or_after(
   direction: Direction,
 ) -> Start? {
   proved require can_start(place, levels, key_columns, direction)
-  claim if result is some(first) { plan.are_levels(first, key_columns, direction) }
-  claim every key: List<Value> {
-    if could_match(key, levels, key_columns, direction) {
-      (side_of(key, place, key_columns, direction) >= 0)
-        == reaches(key, result, key_columns, direction)
-    }
-  }
+  claim is_start(result, place, 0, levels, key_columns, direction)
 
   if passing_count(place, levels, key_columns, direction) == place.size {
     points = points_of(place, key_columns)
@@ -247,6 +235,25 @@ pub spec fn side_of(
     spot(key_columns[at], direction, key[at]),
     spot(key_columns[at], direction, place[at]),
   )
+}
+
+// Whether, of the keys that could match, a start is reached by just those whose side of the place
+// is at least this.
+pub spec fn is_start(
+  start: Start?,
+  place: [Value],
+  side: Int,
+  levels: [Level],
+  key_columns: [Column],
+  direction: Direction,
+) -> Bool {
+  (start is not some(first) or plan.are_levels(first, key_columns, direction))
+    and every key: List<Value> {
+      if could_match(key, levels, key_columns, direction) {
+        (side_of(key, place, key_columns, direction) >= side)
+          == reaches(key, start, key_columns, direction)
+      }
+    }
 }
 
 // Whether a seek for a start stops at this key or before it.

@@ -16,19 +16,31 @@ pub spec fn walk_of<V: Owned>(store: Store<V>, levels: [Level], direction: Direc
   Walk { columns: store.key_columns, keys, levels, direction }
 }
 
-pub proof fn Cursor.walk_is_valid(self, levels: [Level]) {
-  spec model = @walk(levels)
+pub proof fn walk_is_valid<V: Owned>(store: Store<V>, levels: [Level], direction: Direction) {
+  spec model = walk_of(store, levels, direction)
 
-  require plan.are_levels(levels, @store.key_columns, @direction)
+  require store.is_valid(), plan.are_levels(levels, store.key_columns, direction)
 
   claim model.is_valid()
 
-  @store.keys_fit()
+  store.keys_fit()
   prove every later in 0..model.keys.size {
     every turn in 0..later { model.is_ahead(turn, later) }
   } by {
     sorted_keys_are_ahead(model, turn, later)
   }
+}
+
+pub proof fn Cursor.start_can_be_sought(self, levels: [Level]) {
+  spec target = Target { aim: :span(0) }
+
+  require plan.are_levels(levels, @store.key_columns, @direction)
+
+  claim @can_seek(target, levels)
+    and @landing(target, levels) == start_turn(@store, levels, @direction)
+
+  walk_is_valid(@store, levels, @direction)
+  @walk(levels).jumps_land_together(@jump_to(target), walk.first_jump())
 }
 
 proof fn sorted_keys_are_ahead(model: Walk, turn: Int, later: Int) {

@@ -1,12 +1,20 @@
 // What a scan's fields mean, and how its steps follow the model.
 part of scan
 
-spec fn Scan.model(self) -> Walk { @cursor.walk(@levels) }
+pub spec fn Scan.model(self) -> Walk { @cursor.walk(@levels) }
 
-spec fn Scan.turns_left(self) -> List<Int> { @model().found_from(@cursor.turn()) }
+pub spec fn Scan.turns_left(self) -> List<Int> { @model().found_from(@cursor.turn()) }
 
 // Whether a scan has no run that it has found but not returned.
 pub spec fn Scan.is_new(self) -> Bool { @run_left == 0 }
+
+// Whether the cursor has just stepped over a match, and has made no jump since.
+pub spec fn Scan.has_just_matched(self) -> Bool {
+  @cursor.leaf is not none
+    and @cursor.at > 0
+    and @model().matches(@cursor.turn() - 1)
+    and @seeks <= @cursor.turn()
+}
 
 spec fn are_spans_of(spans: [Size], levels: [Level]) -> Bool {
   spans.size == levels.size and every level, span in spans { span < levels[level].size }
@@ -66,7 +74,7 @@ spec fn Scan.suits(self, found: Runs) -> Bool {
     and found.count <= @cursor.turn()
 }
 
-spec fn Scan.is_like(self, before: Scan<V>) -> Bool {
+pub spec fn Scan.is_like(self, before: Scan<V>) -> Bool {
   identical(@cursor.store, before.cursor.store)
     and @cursor.direction == before.cursor.direction
     and @levels == before.levels
@@ -127,7 +135,7 @@ proof fn leaf_is_shown<V: Owned>(
 
 // From turns to entries.
 
-spec fn entries_at<V: Owned>(entries: [Entry<V>], turns: [Int]) -> List<Entry<V>> {
+pub spec fn entries_at<V: Owned>(entries: [Entry<V>], turns: [Int]) -> List<Entry<V>> {
   opaque
 
   require every turn in turns { 0 <= turn < entries.size }
@@ -140,23 +148,6 @@ spec fn entries_at<V: Owned>(entries: [Entry<V>], turns: [Int]) -> List<Entry<V>
 spec fn show_turns<V: Owned>(rows: [Row<V>], entries: [Entry<V>], turns: [Int]) -> Bool {
   rows.size == turns.size
     and every at, turn in turns { 0 <= turn < entries.size and rows[at].shows(entries[turn]) }
-}
-
-proof fn found_entries_are_allowed<V: Owned>(model: Walk, entries: [Entry<V>], turn: Int) {
-  require model.is_valid(), 0 <= turn <= entries.size == model.keys.size
-  require every at, entry in entries { entry.key == model.keys[at] }
-  decreases entries.size - turn
-  claim identical(
-    entries_at(entries, model.found_from(turn)),
-    entries[turn..].filter(
-      entry => plan.allow(model.levels, model.columns, model.direction, entry.key)
-    ),
-  )
-
-  if turn < entries.size {
-    found_entries_are_allowed(model, entries, turn + 1)
-    model.matching_is_allowed(turn)
-  }
 }
 
 // The leading values.

@@ -60,6 +60,34 @@ pub proof fn sides_follow_the_order(
   }
 }
 
+pub proof fn sides_agree(
+  a: [Value],
+  b: [Value],
+  place: [Value],
+  key_columns: [Column],
+  direction: Direction,
+) {
+  require place.size <= min(a.size, b.size), every at in 0..place.size { a[at] == b[at] }
+  claim side_of(a, place, key_columns, direction) == side_of(b, place, key_columns, direction)
+
+  prove first_difference(a, place) == first_difference(b, place)
+}
+
+pub proof fn sides_of_a_prefix(
+  key: [Value],
+  place: [Value],
+  size: Int,
+  key_columns: [Column],
+  direction: Direction,
+) {
+  require 0 <= size <= place.size <= key.size
+  claim if side_of(key, place[..size], key_columns, direction) < 0 {
+    side_of(key, place, key_columns, direction) < 0
+  }
+
+  prove first_difference(key, place[..size]) == min(first_difference(key, place), size)
+}
+
 proof fn order_is_decided(key_columns: [Column], a: [Value], b: [Value], at: Int) {
   spec size = min(a.size, b.size)
 
