@@ -2,8 +2,9 @@
 //
 // Whoever imports a package has to prove each `proved require` of its `pub` functions again. So
 // the map is here beside its helpers, and any of those that has one is `internal`.
-part proofs/laws
+part proofs/laws, proofs/pages
 
+import ./coding
 import ./columns { Column, Value }
 import ./conditions { Condition, Direction }
 import ./cursor { Cursor }

@@ -91,13 +91,15 @@ fn scan_agrees_with_query(
   map: CompoundMap<Int>,
   wanted: [Condition],
   direction: Direction,
+  groups: Groups?,
+  after: [Value]?,
 ) -> Bool {
   claim if succeeds { result }
   claim terminates
 
-  found = map.query(wanted, direction)
-  var rows = map.scan(wanted, direction), count = 0
-  spec entries = map.filtered(wanted, direction)
+  found = map.query(wanted, direction, groups, after)
+  var rows = map.scan(wanted, direction, groups, after), count = 0
+  spec entries = map.selected(wanted, direction, groups, after)
   loop {
     invariant 0 <= count <= entries.size and identical(rows.remaining(), entries[count..])
     invariant rows.seeks_in_all() == found.seeks  // Those made so far, and those still to come.
@@ -165,7 +167,12 @@ proof fn filtered_entries_are_the_maps(
 
   map.store.keys_fit()
   map.store.entries_are_found()
-  filter_keeps_order(map.columns, wanted, all, direction)
+  filter_keeps_order(
+    map.columns,
+    all,
+    direction,
+    entry => conditions.key_passes(map.columns, wanted, entry.key),
+  )
   if wanted.is_empty() {
     filter_all(all, entry => conditions.key_passes(map.columns, wanted, entry.key))
   }
@@ -173,20 +180,16 @@ proof fn filtered_entries_are_the_maps(
 
 proof fn filter_keeps_order(
   key_columns: [Column],
-  wanted: [Condition],
   entries: [Entry<Int>],
   direction: Direction,
+  keep: fn(Entry<Int>) -> Bool,
 ) {
   require are_in_scan_order(key_columns, entries, direction)
   decreases entries.size
-  claim are_in_scan_order(
-    key_columns,
-    entries.filter(entry => conditions.key_passes(key_columns, wanted, entry.key)),
-    direction,
-  )
+  claim are_in_scan_order(key_columns, entries.filter(keep), direction)
 
   if entries.size > 0 {
     earlier = entries[..entries.size - 1]
-    filter_keeps_order(key_columns, wanted, earlier, direction)
+    filter_keeps_order(key_columns, earlier, direction, keep)
   }
 }
