@@ -1,5 +1,5 @@
-// What reading by pages promises, in the caller's own terms. Nothing calls this code, which is only
-// for its proofs.
+// What reading by pages and by groups promises, in the caller's own terms. Nothing calls this code,
+// which is only for its proofs.
 part of compound_map
 
 // Pages that are each read after the last row of the one before join up to the whole answer.
@@ -287,4 +287,84 @@ proof fn the_place_applies_last(
   if entries.size > 0 {
     the_place_applies_last(entries[1..], matching, key_columns, direction, grouping, place)
   }
+}
+
+// No group gives more than its count, and none gives less while it has matches left.
+pub proof fn groups_give_their_count(
+  map: CompoundMap<Int>,
+  wanted: [Condition],
+  direction: Direction,
+  groups: Groups,
+  values: [Value],
+) {
+  spec matching = map.filtered(wanted, direction)
+  spec named = map.columns.find_where(column => column.name == groups.column)
+
+  require options.groups_fit(map.columns, groups), values.size > 0, named == values.size - 1
+
+  claim members(map.selected(wanted, direction, groups, none), values)
+    == min(groups.count, members(matching, values))
+
+  filtered_entries_are_the_maps(map, wanted, direction)
+  by = options.Grouping { depth: Size(values.size), count: groups.count }
+  prove options.grouping_of(map.columns, groups) == by
+  first_members_are_kept(matching, map.columns, direction, by, values, matching.size)
+}
+
+// The number of entries whose keys begin with these values.
+spec fn members(entries: [Entry<Int>], values: [Value]) -> Int {
+  entries.count(entry => values.is_prefix_of(entry.key))
+}
+
+proof fn first_members_are_kept(
+  matching: [Entry<Int>],
+  key_columns: [Column],
+  direction: Direction,
+  by: options.Grouping,
+  values: [Value],
+  end: Int,
+) {
+  require are_in_scan_order(key_columns, matching, direction),
+    every entry in matching { columns.fits(key_columns, entry.key) }
+  require 0 <= end <= matching.size, values.size == by.depth, by.count > 0
+  decreases end
+
+  claim members(
+    matching[..end].filter(
+      entry => options.is_kept(entry.key, matching, key_columns, direction, by, none)
+    ),
+    values,
+  ) == min(by.count, members(matching[..end], values))
+
+  if end == 0 { return }
+  first_members_are_kept(matching, key_columns, direction, by, values, end - 1)
+  if values.is_prefix_of(matching[end - 1].key) {
+    earlier_members_lead(matching, key_columns, direction, values, end - 1, matching.size)
+  }
+}
+
+proof fn earlier_members_lead(
+  matching: [Entry<Int>],
+  key_columns: [Column],
+  direction: Direction,
+  values: [Value],
+  at: Int,
+  end: Int,
+) {
+  spec key = matching[at].key
+
+  require are_in_scan_order(key_columns, matching, direction),
+    every entry in matching { columns.fits(key_columns, entry.key) }
+  require 0 <= at < matching.size, 0 <= end <= matching.size, values.is_prefix_of(key)
+  decreases end
+
+  claim matching[..end].count(
+    other => options.leads(other.key, key, key_columns, direction, values.size)
+  ) == members(matching[..min(at, end)], values)
+
+  if end == 0 { return }
+  earlier_members_lead(matching, key_columns, direction, values, at, end - 1)
+  order_is_strict(key_columns, key, matching[end - 1].key)
+  prove options.leads(matching[end - 1].key, key, key_columns, direction, values.size)
+    == (end <= at and values.is_prefix_of(matching[end - 1].key))
 }
