@@ -5,7 +5,7 @@ An ordered map keyed by several columns that answers conditions on any of them b
 Add it to a Stet project with `stet add PATH/TO/skipscan acme/skipscan`.
 
 ```stet
-import acme/skipscan { Column, CompoundMap, on }
+import acme/skipscan { Column, CompoundMap, Value, first_per, on }
 
 fn main() {
   var sales = CompoundMap<Int>.new([
@@ -21,12 +21,31 @@ fn main() {
   found = sales.query([on("day", :equals(:int(200)))])
   for row in found.items { Console.print("{row.key()} sold {row.value}") }
   Console.print("{found.seeks} seeks")
+
+  // A paging loop. Each page starts after the last row of the one before.
+  var place: List<Value>? = none
+  loop {
+    page = sales.query([on("day", :at_most(:int(60)))], after: place, limit: 50)
+    Console.print("a page of {page.items.size} rows")
+    if not page.has_more { break }
+    place = page.items.last()?.key()
+  }
+
+  // A report by groups. Days descend, so a region's first row is its latest sale.
+  for row in sales.query([], groups: first_per("region", 1)).items {
+    Console.print("latest: {row.key()}")
+  }
 }
 ```
 ```text
 [north, 200, tea] sold 2
 [south, 200, tea] sold 2
 5 seeks
+a page of 50 rows
+a page of 50 rows
+a page of 20 rows
+latest: [north, 365, tea]
+latest: [south, 365, tea]
 ```
 demo/main.stet is a longer example.
 
@@ -42,11 +61,11 @@ A key is a list with a value for each column: `:int(n)`, `:text(s)` or `:missing
 | `get(key)` | Returns a key's value, which you can edit in place. |
 | `remove(key)` | Takes a key out, and returns its value. |
 | `size()` | Returns the number of entries. |
-| `query(conditions, direction)` | Returns the matching rows as `items`, and the `seeks` that it made. A row has `key()` and `value`. |
-| `scan(conditions, direction)` | The same, a row at a time, so that you can stop early. Read it with `while rows.next() is some(row)`, and `rows.seeks` has the seeks so far. |
+| `query(conditions, direction, groups, after, limit)` | Returns the matching rows as `items`, the `seeks` that it made, and `has_more`. A row has `key()` and `value`. |
+| `scan(conditions, direction, groups, after)` | The same, a row at a time, so that you can stop early. Read it with `while rows.next() is some(row)`, and `rows.seeks` has the seeks so far. |
 | `leading_values(direction)` | Returns the first column's distinct values as `items`, and the `seeks` that it made. |
 
-The direction is `:forward`, which is the default, or `:backward`. Rows borrow from the map, so `copy row.value` to keep one. A call fails with a `Problem`, and changes nothing, if its key or conditions don't fit the columns.
+The direction is `:forward`, which is the default, or `:backward`. Rows borrow from the map, so `copy row.value` to keep one. A call fails with a `Problem`, and changes nothing, if its key, conditions or options don't fit the columns.
 
 ## Conditions
 A condition is `on(column, test)`. A row has to pass all of them, and a column may have several.
@@ -60,8 +79,25 @@ A condition is `on(column, test)`. A row has to pass all of them, and a column m
 
 A range means the same in a descending column. It never matches a missing value, and can't end at one.
 
+## Pages and groups
+A query has three options, which apply after its conditions, in this order. Give any of them by name, in the same order. A scan has the first two.
+
+| Option | Keeps |
+|-|-|
+| `groups: first_per(column, count)` | Each group's first `count` matching rows, in the direction of reading. Rows that agree in that column and all before it are a group, and missing agrees with missing. |
+| `after: place` | The rows that come after a place, in the direction of reading. A place is a key, or its first one or more values, which pass over every key that begins with them. |
+| `limit: n` | At most `n` rows. `has_more` says whether another would have followed, and is false if there's no limit. |
+
+A place is only values. It needn't be in the map or pass the conditions, so you can keep a row's `key()`, edit the map, and go on from there. No key then comes twice and, without groups, no matching key that stayed throughout is missed. A place inside a group gives it no fresh count: its matching rows up to the place still use the count up.
+
+An unknown group column is refused. So is a count or a limit below 1, and a place that's empty, longer than a key or has a value of the wrong kind.
+
 ## Seeks
 Finding where to start is one seek, and each jump is another. Skipping pays when the columns before the one that you ask about have few values. Among a million entries of 20 regions, 500 days and 100 products, one day takes 41 seeks and under 0.3 ms. One product takes 10,021 seeks and about 5 ms, which is as long as filtering a plain list. test/million.stet measures these.
+
+Starting after a place is the seek that finds where to start, and leaving a group that has given its count is one jump. A query with a limit stops at the first row past its page, and counts the seeks that found it. In a map of the same size, each region's first row takes 21 seeks, each day's takes 10,001 and about 2 ms, and a page of ten from anywhere takes one seek and about a microsecond. test/pages.stet checks these counts, and prints the times.
+
+A place inside a group costs more, since that group is read from its beginning, as far as the place or its count. So pages through a large group with a large count get slower as they go.
 
 ## Speed and memory
 The map is fastest and smallest when values repeat, and many keys differ only in their last column. bench/sales.stet has 2.9 million such entries, with Int values. There a put takes about 0.2 µs, a lookup 0.4 µs, and a row with its key 40 ns. An entry takes about 11 bytes, and each row that `query` returns takes 24 more, so use `scan` for a large result.
@@ -70,27 +106,31 @@ The map is fastest and smallest when values repeat, and many keys differ only in
 
 ## What's proved, and what's tested
 These are proved of the code that callers run:
-- `new`, `put`, `get`, `remove`, `query` and `scan` fail exactly when what they're given doesn't fit, and then change nothing. The `Problem` says something that's really wrong, and names a column or gives the sizes at fault.
+- `new`, `put`, `get`, `remove`, `query` and `scan` fail exactly when what they're given doesn't fit, and then change nothing. The `Problem` says something that's really wrong, and names a column or gives the sizes or the number at fault.
 - A new map is empty. `put`, `remove` and an edit through `get` do what the table says to their own key, and change no other key's value. `size()` is the number of keys.
-- A query or a scan returns exactly the keys that `get` finds and that pass the conditions, so no jump passes a match. They come once each, in the declared order or its reverse. Each row has the key that was put, and the value that `get` finds under it.
+- With no options, a query or a scan returns exactly the keys that `get` finds and that pass the conditions, so no jump passes a match. They come once each, in the declared order or its reverse. Each row has the key that was put, and the value that `get` finds under it.
+- With options, it returns exactly what's left of those rows after keeping each group's first, dropping those up to the place and cutting at the limit. `has_more` is true exactly when the limit cut a row off. Before the place and the limit apply, each group gives its count, or all of its matches if it has fewer.
+- Pages that are each read after the last row of the one before join up to the whole answer. Whatever edits come between them, the keys stay in order and none comes twice. Without groups, no matching key that stayed throughout is missed.
 - `leading_values` returns each value of the first column once, in order, and reports one seek for each, plus one.
-- A scan that's read to its end gives the same rows and the same count of seeks as the query. That count is one, plus one for each jump of the simple skip scan in src/walk.stet, or zero when it's seen beforehand that nothing can match. As a scan goes, it counts each seek that its cursor makes.
+- A scan that's read to its end gives the same rows and the same count of seeks as the query with no limit. That count is one, plus one for each jump of the simple skip scan in src/walk.stet, which has at most one jump out of each group. Or it's zero, when it's seen beforehand that nothing can match. A limit never adds to it. A query or a scan counts each seek that its cursor makes.
 - Every call ends, no index is out of range, and no sum overflows. Only `put` can panic, and only when the map already has 2^48 entries.
 
-The claims are in src/compound_map.stet and on `Scan.next`, and src/proofs/laws.stet puts them in a caller's terms. What fits, the order of keys and what passes a condition are defined in src/columns.stet and src/conditions.stet.
+The claims are in src/compound_map.stet and on `Reader.next`, and laws.stet and pages.stet in src/proofs/ put them in a caller's terms. What fits, the order of keys, what passes a condition and what the options keep are defined in src/columns.stet, src/conditions.stet and src/options.stet.
 
 The proofs stop here:
 - They're of maps whose values are Ints. The code never looks at a value, but to have a proof for another type, put a claim on your own function that calls the map. `stet prove deps` checks the package's proofs again, in about three minutes.
 - They take the claims of Stet's own libraries as given, and that `Map.key_at` returns for a position in the map. Running out of memory isn't covered, and nor is filling the `Map` of a column's texts, which has room for 2^32 - 1.
-- `stet add` still counts about 160 unproved guards, and two loops that may not end. It doesn't use the package's claims, which rule those out. proved.stet is where they're proved, and says why it's a separate file.
+- `stet add` still counts about 170 unproved guards, and five loops that may not end. It doesn't use the package's claims, which rule those out. proved.stet is where they're proved, and says why it's a separate file.
 
 The rest is only tested:
-- That each jump goes as far as the next key that could succeed. The proof would still hold if both the scan and src/walk.stet jumped less far. tests/jumps.tests checks the count of seeks against a list of the keys that could succeed.
+- That each jump, and the seek after a place, goes as far as the next key that could succeed, and that a query stops as soon as it knows whether more follow. The proofs would still hold if both the scan and src/walk.stet jumped less far. tests/jumps.tests checks the count of seeks against a list of the keys that could succeed.
 - Each `Problem`'s message.
 - That removing keys frees their texts.
 - Maps of other values than Ints, such as optionals, texts and values that can't be copied.
 
-The tests compare the package with a model that sorts and filters every entry. They also compare it, row by row and seek by seek, with the slower version in plain/, which the package doesn't use and which has proofs of its own. One of them empties and refills several blocks of the index, in a map of over 50,000 keys, and queries it along the way.
+Time and memory are only measured.
+
+The tests compare the package with a model that sorts and filters every entry, and then applies the options. They also compare reads with no options, row by row and seek by seek, with the slower version in plain/, which the package doesn't use and which has proofs of its own. One of them empties and refills several blocks of the index, in a map of over 50,000 keys, and queries it along the way.
 
 ## How it works
 | File in src/ | Its job |
@@ -102,6 +142,8 @@ The tests compare the package with a model that sorts and filters every entry. T
 | index.stet, stems.stet | Keep the leaves in order, and guess a key's leaf. |
 | store.stet | Puts, finds and removes keys. |
 | plan.stet | Turns the conditions into spans of values for each column. |
+| options.stet, reader.stet | Check the options, count each group's rows and cut at the limit. |
+| start.stet | Works out the first key after a place that could match. |
 | scan.stet, group.stet | Work out each jump, and count the seeks. |
 | runs.stet | Lists the stretches of matching entries that a query has found. |
 | cursor.stet, search.stet | Make the seeks. |

@@ -1,5 +1,20 @@
 // An ordered map keyed by several columns, which answers conditions on any of them by leaping over
-// the keys that can't match.
+// the keys that can't match. With `sales` keyed by region, day (descending) and product, this reads
+// the sales of tea by pages, each after the last row of the one before:
+//
+//     var place: List<Value>? = none
+//     loop {
+//       page = sales.query([on("product", :equals(:text("tea")))], after: place, limit: 50)
+//       for row in page.items { Console.print("{row.key()} sold {row.value}") }
+//       if not page.has_more { break }
+//       place = page.items.last()?.key()
+//     }
+//
+// And this reports the latest sale in each region, with one jump over the rest of each:
+//
+//     for row in sales.query([], groups: first_per("region", 1)).items {
+//       Console.print("{row.key()} sold {row.value}")
+//     }
 
 pub module
 

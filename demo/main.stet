@@ -1,5 +1,5 @@
 // A program that uses the package. Sales are keyed by region, day and product, and wanted by day.
-import skipscan { Column, CompoundMap, Results, Row, on }
+import skipscan { Column, CompoundMap, Results, Row, Value, first_per, on }
 
 fn year_of_sales() -> CompoundMap<Int> {
   var sales = CompoundMap<Int>.new([
@@ -49,5 +49,16 @@ fn main() {
   var scan = sales.scan([on("region", :at_least(:text("m"))), on("day", :at_most(:int(31)))])
   if scan.next() is some(row) {
     Console.print("First from m on, in January: {row.key()} ({scan.seeks} seeks)")
+  }
+
+  print_rows("The latest sale in each region", sales.query([], groups: first_per("region", 1)))
+
+  // A place is only values, so the map could be edited between these pages.
+  var place: List<Value>? = none
+  loop {
+    page = sales.query([on("day", :equals(:int(200)))], after: place, limit: 4)
+    print_rows("A page of day 200", page)
+    if not page.has_more { break }
+    place = page.items.last()?.key()
   }
 }

@@ -54,11 +54,11 @@ inline fn row_at<V: Owned>(
 pub unique type Scan<V: Owned> {
   pub readonly cursor: Cursor<V>,
   pub readonly levels: List<Level>,
-  spans: List<Size>,       // The span that each level has reached.
-  zones: List<Zone> = [],  // The table of the last level's zones, once it's worth making.
-  group_end: Size = 0,     // The cursor is in a group that passes while its `at` is below this.
-  run_left: Size = 0,      // How many entries from the cursor on are known to match.
-  wants_zones: Bool = true,
+  spans: List<Size>,         // The span that each level has reached.
+  zones: List<Zone> = [],    // The table of the last level's zones, once it's worth making.
+  group_end: Size = 0,       // The cursor is in a group that passes while its `at` is below this.
+  run_left: Size = 0,        // How many entries from the cursor on are known to match.
+  wants_zones: Bool = true,  // Not once it has left a run unread.
   pub readonly seeks: Size,  // The seeks made so far.
 }
   claim @cursor.walk(@levels).is_valid() and are_spans_of(@spans, @levels)
