@@ -170,8 +170,6 @@ internal inline fn Cursor.agree(
   proof @entry_is_walked(a.leaf, a.slot, levels)
   proof @entry_is_walked(b.leaf, b.slot, levels)
   for column in 0..count {
-    invariant model.agree(@turn_at(a), @turn_at(b), column)
-
     code = @store.leaves[a.leaf].code(a.slot, column)
     other = @store.leaves[b.leaf].code(b.slot, column)
     proof @store.columns[column].codes_are_distinct(code, other)

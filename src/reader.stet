@@ -149,6 +149,7 @@ fn Quota.next_row<V: Owned>(edit self, edit matches: Scan<V>) -> Row<V>? {
   claim (old matches).seeks + Cursor.seek.calls.size <= matches.seeks
 
   loop {
+    // A row that's only recounted leaves the rows to come as they were.
     invariant @follows(matches, old self, old matches) and @turns_left(matches) == was
     invariant (old matches).seeks + Cursor.seek.calls.size <= matches.seeks
     decreases matches.cursor.store.size - matches.cursor.turn()
@@ -217,11 +218,8 @@ internal fn read_page<V: Owned>(take reader: Reader<V>, limit: Int?) -> Results<
 
   var rows = reader, items = List<Row<V>>()
   while rows.next() is some(row) {
-    invariant items.size <= all.size and (limit is not some(most) or items.size <= most)
     invariant identical(rows.remaining(), all[items.size..])
       and scan.are_rows_of(items, all[..items.size])
-    invariant rows.seeks_in_all() == (old reader).seeks_in_all()
-    invariant (old reader).seeks + Cursor.seek.calls.size <= rows.seeks
     decreases all.size - items.size
 
     if items.size == limit { return Results { items, seeks: rows.seeks, has_more: true } }

@@ -79,7 +79,6 @@ internal fn at_or_after(
       }
     } by {
       sides_follow_the_order(key, place, key_columns, direction)
-      values_decide_first(key, place, place.size, first, points, levels, key_columns, direction)
     }
 
     first
@@ -160,7 +159,6 @@ fn just_after(column: Column, value: Value, direction: Direction) -> Point {
   side = in_direction(1, direction)
   step = if column.order == :ascending { side } else { -side }
   if value is :int(number) and number.checked_add(step) is some(next) {
-    proof ranks.numbers_are_spaced(column, :int(next), value)
     prove every other: Value {
       if column.can_hold(other) {
         not (own < spot(column, direction, other) < own + ranks.number_width())

@@ -10,11 +10,7 @@ pub proof fn Walk.carry_leaves_just_the_group(self, turn: Int, depth: Int) {
   claim every later in turn..@keys.size {
     if @matches(later) { (later < landing) == @agree(later, turn, depth) }
   } by {
-    if @agree(turn, later, depth) {
-      @carry_passes(turn, depth, later)
-    } else {
-      @carry_stops_at(turn, depth, later)
-    }
+    if not @agree(turn, later, depth) { @carry_stops_at(turn, depth, later) }
   }
 
   @carry_passes(turn, depth, turn)
@@ -27,36 +23,20 @@ proof fn Walk.carry_stops_at(self, turn: Int, used_up: Int, later: Int) {
   decreases used_up
   claim @after_jump(@carried(turn, used_up)) <= later
 
-  unfold @carried(turn, used_up)
   @keys_are_in_order(turn, later)
   level = used_up - 1
   if @agree(turn, later, level) { @zones_are_in_order(turn, later, level) }
   (spans, span) = (@levels[level], @zone(turn, level) / 2)
   if @spot(turn, level) != spans[span].high(@columns[level], @direction) {
-    if @value(turn, level) is :int(_) {
-      @no_number_is_between(turn, later, level)
-      prove not @passes(Jump { from: turn, kept: used_up, aim: :next_number }, later)
-    } else {
-      prove not @passes(Jump { from: turn, kept: used_up, aim: :beyond }, later)
-    }
+    if @value(turn, level) is :int(_) { @no_number_is_between(turn, later, level) }
   } else if span + 1 < spans.size {
     prove if @agree(turn, later, level) { @spot(later, level) >= @low(level, span + 1) }
     prove not @passes(Jump { from: turn, kept: level, aim: :span(Size(span + 1)) }, later)
   } else {
-    prove not @agree(turn, later, level)
     @carry_stops_at(turn, level, later)
   }
 
   if @carried(turn, used_up) is some(jump) { @passed_keys_come_first(jump) }
-}
-
-pub proof fn Walk.carry_can_be_made(self, turn: Int, used_up: Int) {
-  require @is_valid(), 0 <= turn < @keys.size, 0 <= used_up <= @failing(turn)
-  decreases used_up
-  claim if @carried(turn, used_up) is some(jump) { @can_make(jump) }
-
-  unfold @carried(turn, used_up)
-  if used_up > 0 { @carry_can_be_made(turn, used_up - 1) }
 }
 
 // Whether the group of the turn `last` has given this many matches before `turn`, and no other
@@ -86,15 +66,6 @@ proof fn Walk.given_grows(self, member: Int, depth: Int, start: Int, end: Int) {
   if start < end { @given_grows(member, depth, start, end - 1) }
 }
 
-proof fn Walk.nothing_is_kept(self, start: Int, end: Int, grouping: Grouping?, first: Int) {
-  require start <= end <= @keys.size,
-    every turn in start..end { not @is_kept(turn, grouping, first) }
-  decreases end - start
-  claim @kept_from(start, grouping, first) == @kept_from(end, grouping, first)
-
-  if start < end { @nothing_is_kept(start + 1, end, grouping, first) }
-}
-
 pub proof fn Walk.every_match_is_kept(self, turn: Int) {
   require turn >= 0
   decreases @keys.size - turn
@@ -118,11 +89,7 @@ pub proof fn Walk.gap_is_crossed(self, turn: Int, by: Grouping, first: Int) {
   claim @kept_from(turn, by, first) == @kept_from(next, by, first)
   claim @jumps_by(turn, by) - @jumps_by(next, by) == @jumps_from(turn) - @jumps_from(next)
 
-  if turn < @keys.size and not @matches(turn) {
-    @jump_is_counted(turn)
-    @nothing_is_kept(turn, @after(turn), by, first)
-    @gap_is_crossed(@after(turn), by, first)
-  }
+  if turn < @keys.size and not @matches(turn) { @gap_is_crossed(@after(turn), by, first) }
 }
 
 // The next match adds one to its group's count, which is 0 unless that's the group of `last`.
@@ -136,18 +103,13 @@ pub proof fn Walk.match_is_counted(self, turn: Int, next: Int, depth: Int, last:
   claim @given(next, depth, next) == earlier
   claim @has_counted(next + 1, depth, next, earlier + 1)
 
-  @none_is_given(next, depth, turn, next)
   prove every later in next + 1..@keys.size {
     if @matches(later) {
       @given(later, depth, next + 1) == if @agree(later, next, depth) { earlier + 1 } else { 0 }
     }
   } by {
     @none_is_given(later, depth, turn, next)
-    unfold @given(later, depth, next + 1)
-    if count != 0 and @agree(later, last, depth) {
-      prove later < @agreeing_end(last, depth)
-      prove @agree(next, last, depth)
-    }
+    if count != 0 and @agree(later, last, depth) { prove later < @agreeing_end(last, depth) }
   }
 }
 
@@ -170,6 +132,4 @@ pub proof fn Walk.group_is_left(self, last: Int, by: Grouping, first: Int) {
   prove every passed in last + 1..landing { not @is_kept(passed, by, first) } by {
     @given_grows(passed, by.depth, last + 1, passed)
   }
-
-  @nothing_is_kept(last + 1, landing, by, first)
 }

@@ -19,7 +19,6 @@ fn pages_joined(
   var found = List<Found>(), place: List<Value>? = none
   loop {
     invariant found.size <= whole.size and are_found(found, whole[..found.size])
-    invariant options.place_fits(map.columns, place)
     invariant identical(map.selected(wanted, direction, groups, place), whole[found.size..])
     decreases whole.size - found.size
 
@@ -75,6 +74,7 @@ fn pages_between_edits(
 
   var pages = Pages {}
   for map in versions {
+    // The keys so far are in order, and any that's still owed comes after them.
     invariant are_in_order(pages.keys, key_columns, direction) and pages.has_more
     invariant every key: List<Value> {
       if groups is none and stays(key, versions, wanted) {
@@ -174,17 +174,12 @@ proof fn pages_stay_in_order(
     every b in later { is_ahead(key_columns, a, b, direction) and a != b }
   } by {
     coding.order_is_transitive(key_columns, a, earlier[earlier.size - 1], b)
-    coding.order_is_transitive(key_columns, b, earlier[earlier.size - 1], a)
-    order_is_strict(key_columns, a, b)
   }
 }
 
 proof fn order_is_strict(key_columns: [Column], a: [Value], b: [Value]) {
   require columns.fits(key_columns, a), columns.fits(key_columns, b)
   claim not (columns.key_precedes(key_columns, a, b) and columns.key_precedes(key_columns, b, a))
-
-  coding.first_difference_decides(key_columns, a, b)
-  coding.first_difference_decides(key_columns, b, a)
 }
 
 proof fn selected_entries_are_the_maps(
@@ -307,7 +302,6 @@ pub proof fn groups_give_their_count(
 
   filtered_entries_are_the_maps(map, wanted, direction)
   by = options.Grouping { depth: Size(values.size), count: groups.count }
-  prove options.grouping_of(map.columns, groups) == by
   first_members_are_kept(matching, map.columns, direction, by, values, matching.size)
 }
 
@@ -365,6 +359,4 @@ proof fn earlier_members_lead(
   if end == 0 { return }
   earlier_members_lead(matching, key_columns, direction, values, at, end - 1)
   order_is_strict(key_columns, key, matching[end - 1].key)
-  prove options.leads(matching[end - 1].key, key, key_columns, direction, values.size)
-    == (end <= at and values.is_prefix_of(matching[end - 1].key))
 }

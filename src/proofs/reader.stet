@@ -1,8 +1,6 @@
 // What a quota's fields mean, and why a reader begins with just the rows that the options leave.
 part of reader
 
-import ../leaf
-
 spec fn Quota.suits<V: Owned>(self, matches: Scan<V>) -> Bool {
   (here, model) = (matches.cursor, matches.model())
   last = here.turn_at(@last)
@@ -173,7 +171,6 @@ proof fn recount_is_right<V: Owned>(
   first: Start,
   beginning: Start?,
 ) {
-  spec model = cursor.walk_of(store, levels, direction)
   spec turn = turn_of(store, beginning, direction)
   spec first_turn = cursor.start_turn(store, first, direction)
 
@@ -188,9 +185,6 @@ proof fn recount_is_right<V: Owned>(
   cursor.walk_is_valid(store, levels, direction)
   start_splits_matches(store, levels, direction, place, 1, first)
   start_splits_matches(store, levels, direction, place[..by.depth], 0, beginning)
-  prove every earlier in 0..turn { not model.matches(earlier) or earlier < first_turn } by {
-    start.sides_of_a_prefix(model.keys[earlier], place, by.depth, model.columns, direction)
-  }
 
   turns_are_right(store, levels, direction, by, place, turn, first_turn)
 }
@@ -205,7 +199,6 @@ proof fn no_start_passes_nothing<V: Owned>(store: Store<V>, direction: Direction
 
   cursor.walk_is_valid(store, [], direction)
   cursor.walk_of(store, [], direction).first_jump_is_safe()
-  prove cursor.walk_of(store, [], direction).matches(0)
 }
 
 // The matches that a seek for a start passes are those on the near side of its place.
@@ -252,10 +245,7 @@ proof fn start_splits_matches<V: Owned>(
         and model.agree(earlier, later, place.size))
     }
   } by {
-    if model.agree(earlier, later, place.size) {
-      values_agree(model, earlier, later, place.size)
-      start.sides_agree(model.keys[earlier], model.keys[later], place, model.columns, direction)
-    }
+    if model.agree(earlier, later, place.size) { values_agree(model, earlier, later, place.size) }
   }
 }
 
@@ -272,9 +262,6 @@ proof fn start_is_reached(model: Walk, turn: Int) {
     start.lead(key, model.levels, model.columns, model.direction, at)
       == model.spot(turn, at) - model.bound(jump, at)
   }
-
-  prove start.deciding(key, model.levels, model.columns, model.direction)
-    == min(model.deciding(jump, turn), model.levels.size)
 }
 
 // From turns to entries.
@@ -301,12 +288,6 @@ proof fn turns_follow_the_order(model: Walk, a: Int, b: Int) {
   model.keys_are_in_order(min(a, b), max(a, b))
   values_agree(model, a, b, model.columns.size)
   start.sides_follow_the_order(model.keys[b], model.keys[a], model.columns, model.direction)
-  at = leaf.first_difference(model.keys[b], model.keys[a])
-  prove at == model.parting(min(a, b), max(a, b))
-  if at < model.columns.size {
-    prove model.spot(a, at) == plan.spot(model.columns[at], model.direction, model.keys[a][at])
-    prove model.spot(b, at) == plan.spot(model.columns[at], model.direction, model.keys[b][at])
-  }
 }
 
 spec fn are_walked<V: Owned>(entries: [Entry<V>], model: Walk) -> Bool {
@@ -347,7 +328,6 @@ proof fn leading_entries_are_given<V: Owned>(
       model.direction,
       depth,
     ) == (end <= member and model.agree(end - 1, member, depth))
-    unfold model.given(member, depth, end)
   }
 }
 
@@ -386,8 +366,6 @@ proof fn turns_are_right<V: Owned>(
 
   claim is_right(store, levels, direction, grouping, after, turn, first)
 
-  prove are_walked(entries, model)
-  prove identical(matching, allowed_in(entries, model))
   if grouping is some(by) {
     prove every later in turn..model.keys.size {
       if model.matches(later) { model.given(later, by.depth, turn) == 0 }

@@ -53,39 +53,9 @@ pub proof fn sides_follow_the_order(
   claim (side_of(key, place, key_columns, direction) == 0) == (at == place.size)
 
   order_is_decided(key_columns, key, place, at)
-  order_is_decided(key_columns, place, key, at)
   if at < place.size {
     ranks.values_have_their_places(key_columns[at], key[at], place[at])
-    ranks.values_have_their_places(key_columns[at], place[at], key[at])
   }
-}
-
-pub proof fn sides_agree(
-  a: [Value],
-  b: [Value],
-  place: [Value],
-  key_columns: [Column],
-  direction: Direction,
-) {
-  require place.size <= min(a.size, b.size), every at in 0..place.size { a[at] == b[at] }
-  claim side_of(a, place, key_columns, direction) == side_of(b, place, key_columns, direction)
-
-  prove first_difference(a, place) == first_difference(b, place)
-}
-
-pub proof fn sides_of_a_prefix(
-  key: [Value],
-  place: [Value],
-  size: Int,
-  key_columns: [Column],
-  direction: Direction,
-) {
-  require 0 <= size <= place.size <= key.size
-  claim if side_of(key, place[..size], key_columns, direction) < 0 {
-    side_of(key, place, key_columns, direction) < 0
-  }
-
-  prove first_difference(key, place[..size]) == min(first_difference(key, place), size)
 }
 
 proof fn order_is_decided(key_columns: [Column], a: [Value], b: [Value], at: Int) {
@@ -171,7 +141,4 @@ proof fn values_decide_first(
 
   sides_follow_the_order(key, place, key_columns, direction)
   only_the_points_decide(key, first, points, levels, key_columns, direction)
-  prove every column in 0..min(at, count) { lead(key, first, key_columns, direction, column) == 0 }
-  prove deciding(key, first, key_columns, direction) >= min(at, count)
-  prove if at < count { deciding(key, first, key_columns, direction) == at }
 }
