@@ -1,18 +1,20 @@
 # Notes
 
 ## Open questions
-None.
+- What should a rename do if a key that it would make is already in the map? The ticket lets the new value be one that the column uses, and doesn't say. In its map, renaming product tea to jam would turn (east, 2, tea), which holds 4, into (east, 2, jam), which holds 3. Keeping either would silently lose the other, against rule 5. So the whole rename is refused, with `:key_taken` and that key, and I can remove or merge one of the two and try again. Should there be a way to overwrite or merge in the same call?
 
 ## Rules that must always hold
 1. A query returns exactly what I'd get by filtering every entry, keeping each group's first rows, dropping those up to the place, and cutting at the limit. It's in the same order, forward or backward, and says exactly whether another row would have followed.
 2. A jump goes to the next key that could succeed. It never passes a matching key, unless that's up to the place or in a group that has given its count.
 3. Listing the distinct values of the leading column takes one seek per value, plus one.
 4. Keys are in the order that I declared: column by column, each ascending or descending, with missing values first or last.
-5. What I put under a key is what I get back, with the same key, until I replace or remove it. No other key is touched.
-6. A key, a condition or an option that doesn't fit is refused, and changes nothing, even if the map is empty or nothing can match.
+5. What I put under a key is what I get back, with the same key, until I replace or remove it. A rename only moves it to its new key, and never replaces what another key holds. No other key is touched.
+6. A key, a condition, an option or a rename that doesn't fit is refused, and changes nothing, even if the map is empty, nothing can match or nothing would change.
 7. Pages of one query, each read after the last row of the page before, join up to its whole answer. If I edit the map between pages, no key comes twice and, without groups, no matching key that stayed throughout is missed.
 8. Starting after a place is one seek, except that the place's own group may be recounted as far as its count. Leaving a group that has given its count is one jump. A query stops once it has its page and knows whether more follow, and every seek is counted.
-9. Time and memory follow the rows returned or recounted and the seeks made, never the rows leapt over or the size of a count or a limit.
+9. Time and memory follow the rows returned or recounted and the seeks made, never the rows leapt over or the size of a count or a limit. A rename's follow the keys that it changes, or would have, and the seeks of a query for its old value.
+10. A rename changes just the keys that have exactly its old value in its column, and answers how many they were. Afterward, lookups, queries, pages, groups and the leading values are just what they'd be if those keys had been put that way from the start.
+11. A rename happens in full or, if it's refused, changes nothing.
 
 ## Other rules
 - Finding where a scan starts is one seek, and each jump is one more, even if it lands on the next entry or past the last. Stepping on from a match is none. So groups by the last column, with a count of 1, take a jump for each row.
@@ -20,6 +22,7 @@ None.
 - If no key after the place could pass the conditions, a query makes no seek. If no key after a group could, leaving that group ends the query with no jump.
 - A scan leaves a group, or recounts the place's, only when it's asked for the next row.
 - If several things are wrong with a query, the problem is about the first of them: the conditions, the groups, the place and then the limit.
+- If several things are wrong with a rename, the problem is about the first of them: the column, the values' kinds and then the first key, in key order, that's taken.
 - Two missing values are the same value, so two keys that are missing in the same columns, and agree in the rest, are one key. `:missing` counts among the leading column's distinct values.
 - Listing the leading values of an empty map takes one seek.
 - Conditions that no value could pass aren't an error, such as an empty list, a `:between` whose ends are the wrong way round, or `:less_than` the empty text. The query returns nothing, and makes no seek.
