@@ -14,6 +14,9 @@ pub fn use_everything(
   groups: Groups?,
   after: [Value]?,
   limit: Int?,
+  column: Str,
+  old_value: Value,
+  new_value: Value,
 ) {
   var map = CompoundMap<Int>.new(columns)
   _ = map.put(key, 1)
@@ -22,5 +25,6 @@ pub fn use_everything(
   var rows = map.scan(wanted, direction, groups, after)
   while rows.next() is some(row) { _ = row.key() }
   _ = map.leading_values(direction)
+  _ = map.rename(column, old_value, new_value)
   _ = map.remove(key)
 }

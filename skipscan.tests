@@ -53,6 +53,8 @@ test "each problem says what's wrong" {
     == "a place needs at least one value and at most 3, not 4"
   expect "{Problem.count_below_one(-2)}" == "a group's count has to be at least 1, not -2"
   expect "{Problem.limit_below_one(0)}" == "a limit has to be at least 1, not 0"
+  expect "{Problem.key_taken([:text("east"), :int(2), :missing])}"
+    == "a rename would make the key [east, 2, (missing)], which is already in the map"
 }
 
 test "a query refuses a condition that doesn't fit" {

@@ -91,6 +91,37 @@ pub fn CompoundMap.remove(edit self, key: [Value]) -> V? fails Problem {
   @store.remove(key)
 }
 
+// Gives each key that has `old_value` in a column `new_value` there instead, and returns how many
+// keys changed. Each keeps what's stored under it. If one would become a key that's already in the
+// map, the whole rename is refused.
+pub fn CompoundMap.rename(edit self, column: Str, old_value: Value, new_value: Value) -> Size
+    fails Problem {
+  at = @columns.find_where(each => each.name == column) else fail :unknown_column(column)
+  @columns[at].check_value(old_value)
+  @columns[at].check_value(new_value)
+  if old_value == new_value { return 0 }
+
+  // A failure undoes nothing, so every new key is checked before any entry moves.
+  keys = @query([Condition { column, test: :equals(old_value) }]).items.map(row => row.key())
+  for key in keys {
+    new_key = renamed(key, at, new_value)
+    if @store.place_of(new_key) is not none { fail :key_taken(new_key) }
+  }
+
+  for key in keys {
+    value = @store.remove(key) else panic("the query found this key")
+    _ = @store.put(renamed(key, at, new_value), value)
+  }
+
+  keys.size
+}
+
+fn renamed(key: [Value], at: Size, value: Value) -> List<Value> {
+  var new_key = copy key
+  new_key[at] = value
+  new_key
+}
+
 // Returns the entries whose keys pass all of the conditions, in key order or its reverse. A column
 // may have any number of conditions. The options apply after those, in this order:
 // - `groups` keeps only the first rows of each group.

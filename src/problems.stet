@@ -1,5 +1,7 @@
-// Why a map refused some columns, a key, a condition or an option. A Text is the name of the column
-// at fault.
+import ./columns { Value }
+
+// Why a map refused some columns, a key, a condition, an option or a rename. A Text is the name of
+// the column at fault.
 pub type Problem =
   | no_columns
   | repeated_column(Text)
@@ -10,6 +12,7 @@ pub type Problem =
   | wrong_place_size(most: Size, given: Size)
   | count_below_one(Int)
   | limit_below_one(Int)
+  | key_taken(List<Value>)  // A rename would make this key, which is already in the map.
 
 Problem is Shown {
   fn text(self) -> Text {
@@ -25,6 +28,7 @@ Problem is Shown {
         "a place needs at least one value and at most {most}, not {given}"
       :count_below_one(count) => "a group's count has to be at least 1, not {count}"
       :limit_below_one(limit) => "a limit has to be at least 1, not {limit}"
+      :key_taken(key) => "a rename would make the key {key}, which is already in the map"
     }
   }
 }

@@ -1,45 +1,8 @@
 // Reads a small map by pages and by groups. Each row is named by its value.
 import skipscan { Column, CompoundMap, Condition, Results, Row, Value, first_per, on }
-
-const east = Value.text("east")
-const north = Value.text("north")
-const jam = Value.text("jam")
-const tea = Value.text("tea")
-const all_ten: List<Int> = [1, 2, 3, 4, 5, 6, 7, 8, 9, 10]
-
-fn no_sales() -> CompoundMap<Int> {
-  CompoundMap<Int>.new([
-    Column { name: "region", kind: :text },
-    Column { name: "day", kind: :int, order: :descending },
-    Column { name: "product", kind: :text, missing: :first },
-  ])
-}
-
-fn ten_sales() -> CompoundMap<Int> {
-  keys: List<List<Value>> = [
-    [east, :int(3), tea],
-    [east, :int(2), :missing],
-    [east, :int(2), jam],
-    [east, :int(2), tea],
-    [east, :missing, tea],
-    [north, :int(5), jam],
-    [north, :int(1), tea],
-    [:text("west"), :int(4), jam],
-    [:missing, :int(2), tea],
-    [:missing, :int(1), tea],
-  ]
-
-  var sales = no_sales()
-  for at, key in keys { _ = sales.put(key, at + 1) }
-  sales
-}
+import ./small_map { all_ten, east, jam, no_sales, north, page, tea, ten_sales }
 
 fn only_tea() -> List<Condition> { [on("product", :equals(tea))] }
-
-// The rows, and whether more follow.
-fn page(found: Results<Row<Int>>) -> (List<Int>, Bool) {
-  (found.items.map(row => copy row.value), found.has_more)
-}
 
 test "a limit cuts the rows, and the answer says whether more follow" {
   sales = ten_sales()
