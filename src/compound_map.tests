@@ -102,3 +102,11 @@ test "queries stay right as several blocks of the index empty and refill" {
   expect trio.leaf_count() >= days
   trio.check_queries()
 }
+
+test "a rename frees the old text, and one that changes nothing doesn't keep the new" {
+  var map = Trio.new().fast
+  for key in keys_of("east", 0, 3) { _ = map.put(key, 0) }
+  expect map.rename("region", :text("east"), :text("south")) == 3 * products
+  expect map.rename("region", :text("east"), :text("west")) == 0
+  expect map.store.columns[0].code_of(:text(each("east", "west"))) is none
+}

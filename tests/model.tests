@@ -92,3 +92,30 @@ pub fn page(
   limit = options.limit else rows.size
   (rows.first_items(limit), rows.size > limit)
 }
+
+pub type Renaming = done(entries: Map<List<Value>, Int>, changed: Int) | key_taken(List<Value>)
+
+// Puts every entry in a new map, under the key that it has after a rename. If two would share a
+// key, gives the first such key in place of the map.
+pub fn rename(
+  columns: [Column],
+  entries: Map<List<Value>, Int>,
+  at: Int,
+  old_value: Value,
+  new_value: Value,
+) -> Renaming {
+  var after = Map<List<Value>, Int>(), changed = 0, shared_keys = List<List<Value>>()
+  for key, value in entries {
+    var new_key = copy key
+    if key[at] == old_value { new_key[at] = new_value }
+    if new_key != key { changed += 1 }
+    if after.put(new_key, value) is not none { shared_keys.push(new_key) }
+  }
+
+  shared_keys.sort_with((a, b) => key_precedes(columns, a, b))
+  if shared_keys.first() is some(key) {
+    :key_taken(key)
+  } else {
+    :done(entries: after, changed: changed)
+  }
+}

@@ -16,6 +16,22 @@ fn Pair.put(edit self, key: List<Value>, value: Int) {
 
 fn Pair.remove(edit self, key: List<Value>) { expect @map.remove(key) == @entries.swap_remove(key) }
 
+// Returns the number of keys that changed, or none if the rename was refused.
+fn Pair.rename(edit self, at: Int, old_value: Value, new_value: Value) -> Int? {
+  name = copy @map.columns[at].name
+  match model.rename(@map.columns, @entries, at, old_value, new_value) {
+    :done(entries, changed) => {
+      expect @map.rename(name, old_value, new_value) == changed
+      @entries = entries
+      changed
+    }
+    :key_taken(key) => {
+      expect @map.rename(name, old_value, new_value) fails :key_taken(named) and named == key
+      none
+    }
+  }
+}
+
 fn Pair.check_query(self, wanted: [Condition]) {
   expected = model.query(@map.columns, @entries, wanted)
   expect @map.query(wanted).items.map(row => (row.key(), copy row.value)) == expected
@@ -60,7 +76,7 @@ test "every pair of tests on two columns finds what a filter does" {
 }
 
 // The numbers pick from the samples.
-type Step = put([u8; 4], Int) | remove([u8; 4]) | query(List<(u8, u16)>)
+type Step = put([u8; 4], Int) | remove([u8; 4]) | rename(u8, u8, u8) | query(List<(u8, u16)>)
 
 fn picked_key(columns: [Column], picks: [u8]) -> List<Value> {
   List.filled_by(columns.size, at => picked(samples.all_values(columns[at]), picks[at]))
@@ -85,6 +101,11 @@ test "any changes and queries agree with the model" (
     match step {
       :put(picks, value) => pair.put(picked_key(columns, picks), value)
       :remove(picks) => pair.remove(picked_key(columns, picks))
+      :rename(column_pick, old_pick, new_pick) => {
+        at = Int(column_pick) % columns.size
+        values = samples.all_values(columns[at])
+        _ = pair.rename(at, picked(values, old_pick), picked(values, new_pick))
+      }
       :query(picks) =>
         pair.check_query(picks.map(pick => picked_condition(columns, pick.0, pick.1)))
     }
@@ -134,4 +155,63 @@ test "pages of maps of every shape agree with the model" {
       pair.check_page(wanted, matching, samples.any_options(shape.columns, key, edit rng))
     }
   }
+}
+
+// The same entries, in a map that has never had a rename.
+fn Pair.afresh(self) -> CompoundMap<Int> {
+  var map = CompoundMap<Int>.new(@map.columns)
+  for key, value in @entries { _ = map.put(key, value) }
+  map
+}
+
+// Removes each key that a rename would make.
+fn Pair.clear_the_way(edit self, at: Int, old_value: Value, new_value: Value) {
+  for key in @entries.keys().filter(key => key[at] == old_value) {
+    var taken = copy key
+    taken[at] = new_value
+    @remove(taken)
+  }
+}
+
+test "after renames, maps of every shape read as if their keys had been put that way" {
+  set_time_limit(120s)
+  var rng = random.new(each(0..2))
+  shape = Shape.new(each(0..shapes.count), edit rng)
+  var pair = Pair.new(shape.columns), moves = 0, refusals = 0
+  for n in 0..1500 { pair.put(shape.any_key(edit rng), n) }
+  for round in 0..12 {
+    at = rng.below(shape.columns.size)
+    old_value = copy pair.entries.key_at(rng.below(pair.entries.size))[at]
+
+    // Half of the new values are samples, which most shapes have never stored.
+    column = shape.columns[at]
+    new_value = if round % 2 == 0 {
+      shape.any_value(at, edit rng)
+    } else {
+      picked(samples.all_values(column) + samples.awkward_values(column), rng.below(1000))
+    }
+
+    moves += pair.rename(at, old_value, new_value) else {
+      refusals += 1
+      pair.clear_the_way(at, old_value, new_value)
+      pair.rename(at, old_value, new_value) else panic("no key is in the way")
+    }
+
+    expect pair.map.size() == pair.entries.size
+    for key, value in pair.entries { expect pair.map.get(key) == value }
+    pair.check_leading_values()
+
+    fresh = pair.afresh()
+    either: List<Condition> = [on(column.name, :one_of([old_value, new_value]))]
+    for wanted in [either, shape.any_conditions(edit rng)] {
+      options = samples.any_options(shape.columns, shape.any_key(edit rng), edit rng)
+      matching = model.query(shape.columns, pair.entries, wanted)
+      pair.check_page(wanted, matching, Options {})
+      pair.check_page(wanted, matching, options)
+      expect pair.map.query(wanted, :forward, options.groups, options.after, options.limit).seeks
+        == fresh.query(wanted, :forward, options.groups, options.after, options.limit).seeks
+    }
+  }
+
+  expect moves > 0 and refusals > 0
 }

@@ -30,6 +30,29 @@ test "values that can't be copied stay with their keys" {
   }
 }
 
+test "values that can't be copied move with a rename, and stay if it's refused" {
+  var map = CompoundMap<Receipt>.new(columns())
+  for n in 0..2100 { _ = map.put(key_of(n), Receipt { note: "{n}" }) }
+  last: List<Value> = [:text("shop 0"), key_of(2098)[1]]
+  _ = map.put(last, Receipt { note: "in the way" })
+  expect map.rename("shop", :text("shop 1"), :text("shop 0")) fails :key_taken(_)
+  expect map.remove(last)?.note == "in the way"
+  expect map.rename("shop", :text("shop 1"), :text("shop 0")) == 700 and map.size() == 2100
+  for n in 0..2100 {
+    shop = if n % 3 == 2 { "shop 2" } else { "shop 0" }
+    expect map.get([:text(shop), :int(n * 500)])?.note == "{n}"
+  }
+}
+
+test "a rename moves a value of none, and doesn't replace one" {
+  var map = CompoundMap<Int?>.new(columns())
+  _ = map.put([:text("a"), :int(1)], none)
+  _ = map.put([:text("b"), :int(1)], 5)
+  expect map.rename("shop", :text("b"), :text("a")) fails :key_taken(_)
+  expect map.rename("shop", :text("a"), :text("c")) == 1
+  expect map.get([:text("c"), :int(1)]) is some(none) and map.size() == 2
+}
+
 test "a copy of a map shares no key or value with it" {
   var map = CompoundMap<Text>.new(columns())
   for n in 0..2000 { _ = map.put(key_of(n), "{n}") }
