@@ -2,7 +2,7 @@
 //
 // Whoever imports a package has to prove each `proved require` of its `pub` functions again. So
 // the map is here beside its helpers, and any of those that has one is `internal`.
-part proofs/laws, proofs/pages
+part proofs/laws, proofs/pages, proofs/renames
 
 import ./coding
 import ./columns { Column, Value }
@@ -12,6 +12,7 @@ import ./options { Groups, is_ahead }
 import ./plan
 import ./problems { Problem }
 import ./reader { Reader }
+import ./renames
 import ./scan { Results, Row }
 import ./store { Entry, Store }
 
@@ -96,30 +97,67 @@ pub fn CompoundMap.remove(edit self, key: [Value]) -> V? fails Problem {
 // map, the whole rename is refused.
 pub fn CompoundMap.rename(edit self, column: Str, old_value: Value, new_value: Value) -> Size
     fails Problem {
-  at = @columns.find_where(each => each.name == column) else fail :unknown_column(column)
-  @columns[at].check_value(old_value)
-  @columns[at].check_value(new_value)
+  spec before = old @store
+  spec position = renames.position(old @columns, column)
+
+  claim succeeds
+    == (renames.fits(@columns, column, old_value, new_value) and every key: List<Value> {
+      not renames.is_taken(before, key, position, old_value, new_value)
+    })
+
+  claim if fails Problem(problem) {
+    if problem is :key_taken(key) {
+      renames.is_taken(before, key, position, old_value, new_value)
+    } else {
+      renames.is_true_of(problem, @columns, column, old_value, new_value)
+    }
+  }
+
+  claim if fails or result == 0 { identical(self, old self) }
+  claim if succeeds {
+    result
+      == if old_value == new_value {
+        0
+      } else {
+        before.keys.count(key => key.get(position) == old_value)
+      }
+  }
+
+  claim @size() == old @size()
+  claim every key: List<Value> {
+    if succeeds and @get(key) returns now {
+      identical(now, renames.value_after(before, key, position, old_value, new_value))
+    }
+  }
+
+  // Each key is removed before its new one is put, so even a full map has room.
+  claim never panics except [store.out_of_room]
+  claim store.out_of_room never called
+  claim terminates
+
+  at = renames.check(@columns, column, old_value, new_value)
   if old_value == new_value { return 0 }
 
   // A failure undoes nothing, so every new key is checked before any entry moves.
-  keys = @query([Condition { column, test: :equals(old_value) }]).items.map(row => row.key())
-  for key in keys {
-    new_key = renamed(key, at, new_value)
-    if @store.place_of(new_key) is not none { fail :key_taken(new_key) }
-  }
-
-  for key in keys {
-    value = @store.remove(key) else panic("the query found this key")
-    _ = @store.put(renamed(key, at, new_value), value)
-  }
-
+  keys = @keys_with(at, old_value)
+  if renames.first_taken(@store, keys, at, new_value) is some(key) { fail :key_taken(key) }
+  renames.move_all(edit @store, keys, at, proof_only(old_value), new_value)
   keys.size
 }
 
-fn renamed(key: [Value], at: Size, value: Value) -> List<Value> {
-  var new_key = copy key
-  new_key[at] = value
-  new_key
+fn CompoundMap.keys_with(self, at: Size, value: Value) -> List<List<Value>> fails Problem {
+  proved require at < @columns.size and @columns[at].can_hold(value)
+  claim succeeds
+  claim if succeeds {
+    renames.are_all_with(result, @store, at, value)
+      and result.size == @store.keys.count(key => key.get(at) == value)
+      and every key in result { columns.fits(@columns, key) }
+  }
+
+  wanted = [Condition { column: @columns[at].name, test: :equals(value) }]
+  rows = @query(wanted).items
+  proof matches_have_the_value(self, wanted, at, value)
+  rows.map(row => row.key())
 }
 
 // Returns the entries whose keys pass all of the conditions, in key order or its reverse. A column

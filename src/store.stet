@@ -65,6 +65,8 @@ internal fn Store.put(edit self, key: [Value], take value: V) -> V? {
     )
   }
 
+  claim if old @size < 1 << 48 { out_of_room never called }
+
   // This can't use `with_codes`, since a closure can't move the value.
   var few = [0; few_columns], many = List<Code>()
   if key.size > few_columns { many.grow_to(key.size, 0) }

@@ -234,6 +234,15 @@ pub proof fn Store.keys_fit(self) {
   }
 }
 
+pub proof fn Store.keys_are_distinct(self) {
+  require @is_valid()
+  claim every j in 0..@keys.size {
+    every i in 0..j { @keys[i] != @keys[j] }
+  } by {
+    no_key_precedes_itself(@key_columns, @keys[i])
+  }
+}
+
 pub proof fn Store.entries_are_found(self) {
   require @is_valid()
   claim every at, entry in @entries() { identical(@value_of(entry.key), some(entry.value)) } by {
