@@ -65,7 +65,6 @@ internal fn move_all<V: Owned>(
   claim out_of_room never called
 
   for done, key in keys {
-    invariant store.is_valid() and store.key_columns == before.key_columns
     invariant store.size == before.size
 
     // The keys so far have moved, and every other is as it was.

@@ -87,19 +87,8 @@ proof fn only_the_entries_matter(
   claim a.seeks_with(wanted, direction, groups, after)
     == b.seeks_with(wanted, direction, groups, after)
 
-  a.store.keys_fit()
-  b.store.keys_fit()
   a.store.entries_are_found()
-  b.store.entries_are_found()
-  prove every key in a.store.keys { b.store.value_of(key) is not none }
-  prove every key in b.store.keys { a.store.value_of(key) is not none }
   sorted_keys_are_unique(a.columns, a.store.keys, b.store.keys)
-  prove every levels: List<plan.Level> {
-    identical(
-      cursor.walk_of(a.store, levels, direction),
-      cursor.walk_of(b.store, levels, direction),
-    )
-  }
 }
 
 // The same keys can be sorted in only one way.
@@ -119,8 +108,6 @@ proof fn sorted_keys_are_unique(key_columns: [Column], a: [List<Value>], b: [Lis
   if a.size > 0 {
     (last, b_last) = (a[a.size - 1], b[b.size - 1])
     order_is_strict(key_columns, last, b_last)
-    order_is_strict(key_columns, last, last)
-    prove last == b_last
     sorted_keys_are_unique(key_columns, a[..a.size - 1], b[..b.size - 1])
   }
 }
@@ -132,7 +119,6 @@ proof fn sorted_values_are_unique(column: Column, direction: Direction, a: [Valu
   claim a == b
 
   if a.size > 0 {
-    prove a[a.size - 1] == b[b.size - 1]
     sorted_values_are_unique(column, direction, a[..a.size - 1], b[..b.size - 1])
   }
 }
