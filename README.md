@@ -35,6 +35,10 @@ fn main() {
   for row in sales.query([], groups: first_per("region", 1)).items {
     Console.print("latest: {row.key()}")
   }
+
+  // A rename changes one value in one column, in every key that has it.
+  changed = sales.rename("product", :text("tea"), :text("chai"))
+  Console.print("{changed} keys changed")
 }
 ```
 ```text
@@ -46,6 +50,7 @@ a page of 50 rows
 a page of 20 rows
 latest: [north, 365, tea]
 latest: [south, 365, tea]
+730 keys changed
 ```
 demo/main.stet is a longer example.
 
@@ -60,12 +65,13 @@ A key is a list with a value for each column: `:int(n)`, `:text(s)` or `:missing
 | `put(key, value)` | Sets a key's value, and returns the one that it replaces. |
 | `get(key)` | Returns a key's value, which you can edit in place. |
 | `remove(key)` | Takes a key out, and returns its value. |
+| `rename(column, old_value, new_value)` | Gives each key that has the old value in that column the new one, and returns how many keys changed. |
 | `size()` | Returns the number of entries. |
 | `query(conditions, direction, groups, after, limit)` | Returns the matching rows as `items`, the `seeks` that it made, and `has_more`. A row has `key()` and `value`. |
 | `scan(conditions, direction, groups, after)` | The same, a row at a time, so that you can stop early. Read it with `while rows.next() is some(row)`, and `rows.seeks` has the seeks so far. |
 | `leading_values(direction)` | Returns the first column's distinct values as `items`, and the `seeks` that it made. |
 
-The direction is `:forward`, which is the default, or `:backward`. Rows borrow from the map, so `copy row.value` to keep one. A call fails with a `Problem`, and changes nothing, if its key, conditions or options don't fit the columns.
+The direction is `:forward`, which is the default, or `:backward`. Rows borrow from the map, so `copy row.value` to keep one. A call fails with a `Problem`, and changes nothing, if its key, values, conditions or options don't fit the columns.
 
 ## Conditions
 A condition is `on(column, test)`. A row has to pass all of them, and a column may have several.
@@ -92,6 +98,13 @@ A place is only values. It needn't be in the map or pass the conditions, so you 
 
 An unknown group column is refused. So is a count or a limit below 1, and a place that's empty, longer than a key or has a value of the wrong kind.
 
+## Renaming
+A renamed key keeps its other columns and what's stored under it, and moves to where it now belongs in the order. The old value is matched exactly, and only in the named column. Either value may be `:missing`, and the new one may already be in use. If no key has the old value, or the two are the same, the answer is 0.
+
+A rename never replaces what's stored. If a key that it would make is already in the map, it fails with `:key_taken(key)` for the first such key, and changes nothing. Remove or merge one of the two entries, and try again. An unknown column is refused too, and so is a value of the wrong kind, even if nothing would change.
+
+A place is only values, so a rename doesn't update one that you've kept. To a paging loop, it's as if you'd removed the old keys and put the new ones.
+
 ## Seeks
 Finding where to start is one seek, and each jump is another. Skipping pays when the columns before the one that you ask about have few values. Among a million entries of 20 regions, 500 days and 100 products, one day takes 41 seeks and under 0.3 ms. One product takes 10,021 seeks and about 5 ms, which is as long as filtering a plain list. test/million.stet measures these.
 
@@ -104,10 +117,14 @@ The map is fastest and smallest when values repeat, and many keys differ only in
 
 `key()` builds a new list and copies each text, which is most of a row's cost, so call it once for a row. Each distinct text is stored once, at about 100 bytes, and a column whose texts are nearly all different is the worst case. bench/shapes.stet times that and other shapes. Time either with `stet build`.
 
+A rename takes one query for the old value, and then a lookup, a removal and a put for each key. Among the million entries above, a day's 2,000 keys take about 1 ms and a product's 10,000 take 15 ms, where filling the map takes 100 ms. test/renames.stet prints these. While it works, it holds a copy of each key that changes, with its texts, which is about 150 bytes for three short columns.
+
 ## What's proved, and what's tested
 These are proved of the code that callers run:
 - `new`, `put`, `get`, `remove`, `query` and `scan` fail exactly when what they're given doesn't fit, and then change nothing. The `Problem` says something that's really wrong, and names a column or gives the sizes or the number at fault.
 - A new map is empty. `put`, `remove` and an edit through `get` do what the table says to their own key, and change no other key's value. `size()` is the number of keys.
+- `rename` fails exactly when its column is unknown, a value is of the wrong kind or one of its new keys is taken. It then changes nothing, and its `Problem` is true. Otherwise each value whose key had the old value is under its new key, the old keys are gone, and every other key is as it was. The answer is the number of keys that changed, and `size()` stays the same.
+- Two maps with the same columns, in which `get` finds the same, give the same rows, `has_more` and leading values, and the same seeks unless a limit cuts the rows. So after a rename, a map reads as if its keys had been put that way from the start.
 - With no options, a query or a scan returns exactly the keys that `get` finds and that pass the conditions, so no jump passes a match. They come once each, in the declared order or its reverse. Each row has the key that was put, and the value that `get` finds under it.
 - With options, it returns exactly what's left of those rows after keeping each group's first, dropping those up to the place and cutting at the limit. `has_more` is true exactly when the limit cut a row off. Before the place and the limit apply, each group gives its count, or all of its matches if it has fewer.
 - Pages that are each read after the last row of the one before join up to the whole answer. Whatever edits come between them, the keys stay in order and none comes twice. Without groups, no matching key that stayed throughout is missed.
@@ -115,7 +132,7 @@ These are proved of the code that callers run:
 - A scan that's read to its end gives the same rows and the same count of seeks as the query with no limit. That count is one, plus one for each jump of the simple skip scan in src/walk.stet, which has at most one jump out of each group. Or it's zero, when it's seen beforehand that nothing can match. A limit never adds to it. A query or a scan counts each seek that its cursor makes.
 - Every call ends, no index is out of range, and no sum overflows. Only `put` can panic, and only when the map already has 2^48 entries.
 
-The claims are in src/compound_map.stet and on `Reader.next`, and laws.stet and pages.stet in src/proofs/ put them in a caller's terms. What fits, the order of keys, what passes a condition and what the options keep are defined in src/columns.stet, src/conditions.stet and src/options.stet.
+The claims are in src/compound_map.stet and on `Reader.next`, and laws.stet, pages.stet and renames.stet in src/proofs/ put them in a caller's terms. What fits, the order of keys, what passes a condition, what the options keep and what a rename leaves are defined in src/columns.stet, src/conditions.stet, src/options.stet and src/renames.stet.
 
 The proofs stop here:
 - They're of maps whose values are Ints. The code never looks at a value, but to have a proof for another type, put a claim on your own function that calls the map. `stet prove deps` checks the package's proofs again, in about three minutes.
@@ -125,12 +142,13 @@ The proofs stop here:
 The rest is only tested:
 - That each jump, and the seek after a place, goes as far as the next key that could succeed, and that a query stops as soon as it knows whether more follow. The proofs would still hold if both the scan and src/walk.stet jumped less far. tests/jumps.tests checks the count of seeks against a list of the keys that could succeed.
 - Each `Problem`'s message.
-- That removing keys frees their texts.
+- That `:key_taken` names the first of the keys that are taken.
+- That removing or renaming keys frees their texts.
 - Maps of other values than Ints, such as optionals, texts and values that can't be copied.
 
 Time and memory are only measured.
 
-The tests compare the package with a model that sorts and filters every entry, and then applies the options. They also compare reads with no options, row by row and seek by seek, with the slower version in plain/, which the package doesn't use and which has proofs of its own. One of them empties and refills several blocks of the index, in a map of over 50,000 keys, and queries it along the way.
+The tests compare the package with a model that sorts and filters every entry, and then applies the options. For a rename, it puts every entry in a new map. They also compare reads with no options, row by row and seek by seek, with the slower version in plain/, which the package doesn't use and which has proofs of its own. One of them empties and refills several blocks of the index, in a map of over 50,000 keys, and queries it along the way.
 
 ## How it works
 | File in src/ | Its job |
@@ -141,6 +159,7 @@ The tests compare the package with a model that sorts and filters every entry, a
 | leaf.stet | Holds a few hundred entries in order, with two bytes for each key if they share the rest. |
 | index.stet, stems.stet | Keep the leaves in order, and guess a key's leaf. |
 | store.stet | Puts, finds and removes keys. |
+| renames.stet | Checks a rename and its new keys, and then moves the entries. |
 | plan.stet | Turns the conditions into spans of values for each column. |
 | options.stet, reader.stet | Check the options, count each group's rows and cut at the limit. |
 | start.stet | Works out the first key after a place that could match. |

@@ -15,6 +15,11 @@
 //     for row in sales.query([], groups: first_per("region", 1)).items {
 //       Console.print("{row.key()} sold {row.value}")
 //     }
+//
+// `rename` changes one value in one column of every key that has it, and returns how many changed.
+// If a new key is already in the map, it fails with `:key_taken`, and changes nothing:
+//
+//     changed = sales.rename("product", :text("tea"), :text("chai"))
 
 pub module
 
