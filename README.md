@@ -122,14 +122,16 @@ A rename takes one query for the old value, and then a lookup, a removal and a p
 ## What's proved, and what's tested
 These are proved of the code that callers run:
 - `new`, `put`, `get`, `remove`, `query` and `scan` fail exactly when what they're given doesn't fit, and then change nothing. The `Problem` says something that's really wrong, and names a column or gives the sizes or the number at fault.
-- A new map is empty. `put`, `remove` and an edit through `get` do what the table says to their own key, and change no other key's value. `size()` is the number of keys.
-- `rename` fails exactly when its column is unknown, a value is of the wrong kind or one of its new keys is taken. It then changes nothing, and its `Problem` is true. Otherwise each value whose key had the old value is under its new key, the old keys are gone, and every other key is as it was. The answer is the number of keys that changed, and `size()` stays the same.
-- Two maps with the same columns, in which `get` finds the same, give the same rows, `has_more` and leading values, and the same seeks unless a limit cuts the rows. So after a rename, a map reads as if its keys had been put that way from the start.
+- A new map is empty. `get` finds what was last put under a key, or edited there, until it's removed. `put` and `remove` return the value that was there. None of these changes another key's value. `size()` is the number of keys.
+- `rename` fails exactly when its column is unknown, a value is of the wrong kind or one of its new keys is taken. It then changes nothing, and its `Problem` says something that's really wrong. Otherwise each value whose key had the old value is under its new key, the old keys are gone, and every other key is as it was. The answer is the number of keys that changed, and `size()` stays the same.
+- Two maps with the same columns and entries give the same rows, `has_more` and leading values, however they were filled. They give the same seeks too, unless a limit cuts the rows. So after a rename, a map reads as if its keys had been put that way from the start.
 - With no options, a query or a scan returns exactly the keys that `get` finds and that pass the conditions, so no jump passes a match. They come once each, in the declared order or its reverse. Each row has the key that was put, and the value that `get` finds under it.
 - With options, it returns exactly what's left of those rows after keeping each group's first, dropping those up to the place and cutting at the limit. `has_more` is true exactly when the limit cut a row off. Before the place and the limit apply, each group gives its count, or all of its matches if it has fewer.
-- Pages that are each read after the last row of the one before join up to the whole answer. Whatever edits come between them, the keys stay in order and none comes twice. Without groups, no matching key that stayed throughout is missed.
+- If the map doesn't change, pages that are each read after the last row of the one before join up to the whole answer.
+- If it changes between pages, the keys stay in order and none comes twice. Without groups, no matching key that stayed throughout is missed. That's a promise about keys, so an entry that's renamed between pages can come again under its new key, or be missed.
 - `leading_values` returns each value of the first column once, in order, and reports one seek for each, plus one.
-- A scan that's read to its end gives the same rows and the same count of seeks as the query with no limit. That count is one, plus one for each jump of the simple skip scan in src/walk.stet, which has at most one jump out of each group. Or it's zero, when it's seen beforehand that nothing can match. A limit never adds to it. A query or a scan counts each seek that its cursor makes.
+- A scan that's read to its end gives the same rows and the same count of seeks as the query with no limit. A limit never adds to the count.
+- That count is one to start, plus one for each jump that a simple model of the scan makes (src/walk.stet). Leaving a group is at most one jump, and no seek goes uncounted. The count is zero only if nothing can match.
 - Every call ends, no index is out of range, and no sum overflows. Only `put` can panic, and only when the map already has 2^48 entries.
 
 The claims are in src/compound_map.stet and on `Reader.next`, and laws.stet, pages.stet and renames.stet in src/proofs/ put them in a caller's terms. What fits, the order of keys, what passes a condition, what the options keep and what a rename leaves are defined in src/columns.stet, src/conditions.stet, src/options.stet and src/renames.stet.
@@ -137,16 +139,18 @@ The claims are in src/compound_map.stet and on `Reader.next`, and laws.stet, pag
 The proofs stop here:
 - They're of maps whose values are Ints. The code never looks at a value, but to have a proof for another type, put a claim on your own function that calls the map. `stet prove deps` checks the package's proofs again, in about three minutes.
 - They take the claims of Stet's own libraries as given, and that `Map.key_at` returns for a position in the map. Running out of memory isn't covered, and nor is filling the `Map` of a column's texts, which has room for 2^32 - 1.
+- They don't say which `Problem` you get if several things are wrong.
 - `stet add` still counts about 170 unproved guards, and five loops that may not end. It doesn't use the package's claims, which rule those out. proved.stet is where they're proved, and says why it's a separate file.
 
 The rest is only tested:
 - That each jump, and the seek after a place, goes as far as the next key that could succeed, and that a query stops as soon as it knows whether more follow. The proofs would still hold if both the scan and src/walk.stet jumped less far. tests/jumps.tests checks the count of seeks against a list of the keys that could succeed.
+- That conditions which no value could pass take no seek.
 - Each `Problem`'s message.
 - That `:key_taken` names the first of the keys that are taken.
 - That removing or renaming keys frees their texts.
 - Maps of other values than Ints, such as optionals, texts and values that can't be copied.
 
-Time and memory are only measured.
+Time and memory are only measured, and a small count of seeks doesn't prove that a call is quick. So it's also only measured that a rename leaps to its keys.
 
 The tests compare the package with a model that sorts and filters every entry, and then applies the options. For a rename, it puts every entry in a new map. They also compare reads with no options, row by row and seek by seek, with the slower version in plain/, which the package doesn't use and which has proofs of its own. One of them empties and refills several blocks of the index, in a map of over 50,000 keys, and queries it along the way.
 
