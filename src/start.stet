@@ -111,11 +111,9 @@ fn passing_count(
   for at in 0..min(place.size, levels.size) {
     column = key_columns[at]
     point = Point.at(column, place[at])
-    if not levels[at].any(span => {
-      order(span.start, point, column, direction) <= 0 <= order(span.end, point, column, direction)
-    }) {
-      return at
-    }
+    passed = levels[at].partition_point(span => order(span.end, point, column, direction) < 0)
+    span = levels[at].get(passed) else return at
+    if order(span.start, point, column, direction) > 0 { return at }
   }
 
   place.size
@@ -136,7 +134,8 @@ fn next_in(spans: Level, column: Column, value: Value, direction: Direction) -> 
   }
 
   point = Point.at(column, value)
-  span = try spans.first_where(span => order(span.end, point, column, direction) > 0)
+  span =
+    try spans.get(spans.partition_point(span => order(span.end, point, column, direction) <= 0))
   if order(span.start, point, column, direction) > 0 {
     span.start
   } else {
