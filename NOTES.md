@@ -12,7 +12,7 @@
 6. A key, a condition, an option or a rename that doesn't fit is refused, and changes nothing, even if the map is empty, nothing can match or nothing would change.
 7. Pages of one query, each read after the last row of the page before, join up to its whole answer. If I edit the map between pages, no key comes twice and, without groups, no matching key that stayed throughout is missed.
 8. Starting after a place is one seek, except that the place's own group may be recounted as far as its count. Leaving a group that has given its count is one jump. A query stops once it has its page and knows whether more follow, and every seek is counted.
-9. Time and memory follow the rows returned or recounted and the seeks made, never the rows leapt over or the size of a count or a limit. A rename's follow the keys that it changes, or would have, and the seeks of a query for its old value.
+9. Time and memory follow the rows returned or recounted and the seeks made, never the rows leapt over or the size of a count or a limit. The length of a query's conditions is paid for once by `prepare`, and not by its pages, or else once by each call. A rename's follow the keys that it changes, or would have, and the seeks of a query for its old value.
 10. A rename changes just the keys that have exactly its old value in its column, and answers how many they were. Afterward, lookups, queries, pages, groups and the leading values are just what they'd be if those keys had been put that way from the start.
 11. A rename happens in full or, if it's refused, changes nothing.
 
@@ -22,6 +22,7 @@
 - If no key after the place could pass the conditions, a query makes no seek. If no key after a group could, leaving that group ends the query with no jump.
 - A scan leaves a group, or recounts the place's, only when it's asked for the next row.
 - If several things are wrong with a query, the problem is about the first of them: the conditions, the groups, the place and then the limit.
+- A prepared query gives just what the map's own would at that moment. A problem with its conditions or groups comes from `prepare`, and one with its place or limit comes from the page.
 - If several things are wrong with a rename, the problem is about the first of them: the column, the values' kinds and then the first key, in key order, that's taken.
 - Two missing values are the same value, so two keys that are missing in the same columns, and agree in the rest, are one key. `:missing` counts among the leading column's distinct values.
 - Listing the leading values of an empty map takes one seek.

@@ -22,10 +22,12 @@ fn main() {
   for row in found.items { Console.print("{row.key()} sold {row.value}") }
   Console.print("{found.seeks} seeks")
 
-  // A paging loop. Each page starts after the last row of the one before.
+  // A paging loop. The query is prepared once, and each page starts after the last row of the one
+  // before.
+  early = sales.prepare([on("day", :at_most(:int(60)))])
   var place: List<Value>? = none
   loop {
-    page = sales.query([on("day", :at_most(:int(60)))], after: place, limit: 50)
+    page = early.query(sales, after: place, limit: 50)
     Console.print("a page of {page.items.size} rows")
     if not page.has_more { break }
     place = page.items.last()?.key()
@@ -69,6 +71,7 @@ A key is a list with a value for each column: `:int(n)`, `:text(s)` or `:missing
 | `size()` | Returns the number of entries. |
 | `query(conditions, direction, groups, after, limit)` | Returns the matching rows as `items`, the `seeks` that it made, and `has_more`. A row has `key()` and `value`. |
 | `scan(conditions, direction, groups, after)` | The same, a row at a time, so that you can stop early. Read it with `while rows.next() is some(row)`, and `rows.seeks` has the seeks so far. |
+| `prepare(conditions, direction, groups)` | Checks and sorts the conditions once, for a paging loop. The `Prepared` that it returns has `query(map, after, limit)` and `scan(map, after)`, which give just what the map's own would. |
 | `leading_values(direction)` | Returns the first column's distinct values as `items`, and the `seeks` that it made. |
 
 The direction is `:forward`, which is the default, or `:backward`. Rows borrow from the map, so `copy row.value` to keep one. A call fails with a `Problem`, and changes nothing, if its key, values, conditions or options don't fit the columns.
@@ -96,6 +99,8 @@ A query has three options, which apply after its conditions, in this order. Give
 
 A place is only values. It needn't be in the map or pass the conditions, so you can keep a row's `key()`, edit the map, and go on from there. No key then comes twice and, without groups, no matching key that stayed throughout is missed. A place inside a group gives it no fresh count: its matching rows up to the place still use the count up.
 
+Call `prepare` before a paging loop, as the example does. The map's own `query` and `scan` take a place too, but they check and sort their conditions on every call, so each page would pay for the whole of a `:one_of` list. A `Prepared` holds none of the map's entries, so you can edit the map between its pages. It can read any map, but only saves time on one with the columns that it was prepared for.
+
 An unknown group column is refused. So is a count or a limit below 1, and a place that's empty, longer than a key or has a value of the wrong kind.
 
 ## Renaming
@@ -110,6 +115,8 @@ Finding where to start is one seek, and each jump is another. Skipping pays when
 
 Starting after a place is the seek that finds where to start, and leaving a group that has given its count is one jump. A query with a limit stops at the first row past its page, and counts the seeks that found it. In a map of the same size, each region's first row takes 21 seeks, each day's takes 10,001 and about 2 ms, and a page of ten from anywhere takes one seek and about a microsecond. test/pages.stet checks these counts, and prints the times.
 
+A prepared page doesn't pay for the length of a list. For a list of 100,000 numbers or texts in any order, a million rows in 20,000 pages take under 0.1 s, where they'd take minutes without `prepare`. test/long_lists.stet prints these times.
+
 A place inside a group costs more, since that group is read from its beginning, as far as the place or its count. So pages through a large group with a large count get slower as they go.
 
 ## Speed and memory
@@ -121,12 +128,13 @@ A rename takes one query for the old value, and then a lookup, a removal and a p
 
 ## What's proved, and what's tested
 These are proved of the code that callers run:
-- `new`, `put`, `get`, `remove`, `query` and `scan` fail exactly when what they're given doesn't fit, and then change nothing. The `Problem` says something that's really wrong, and names a column or gives the sizes or the number at fault.
+- `new`, `put`, `get`, `remove`, `prepare`, `query` and `scan` fail exactly when what they're given doesn't fit, and then change nothing. The `Problem` says something that's really wrong, and names a column or gives the sizes or the number at fault.
 - A new map is empty. `get` finds what was last put under a key, or edited there, until it's removed. `put` and `remove` return the value that was there. None of these changes another key's value. `size()` is the number of keys.
 - `rename` fails exactly when its column is unknown, a value is of the wrong kind or one of its new keys is taken. It then changes nothing, and its `Problem` says something that's really wrong. Otherwise each value whose key had the old value is under its new key, the old keys are gone, and every other key is as it was. The answer is the number of keys that changed, and `size()` stays the same.
 - Two maps with the same columns and entries give the same rows, `has_more` and leading values, however they were filled. They give the same seeks too, unless a limit cuts the rows. So after a rename, a map reads as if its keys had been put that way from the start.
 - With no options, a query or a scan returns exactly the keys that `get` finds and that pass the conditions, so no jump passes a match. They come once each, in the declared order or its reverse. Each row has the key that was put, and the value that `get` finds under it.
 - With options, it returns exactly what's left of those rows after keeping each group's first, dropping those up to the place and cutting at the limit. `has_more` is true exactly when the limit cut a row off. Before the place and the limit apply, each group gives its count, or all of its matches if it has fewer.
+- A prepared query or scan makes the same promises as the map's own, of its rows, seeks and problems, on any map.
 - If the map doesn't change, pages that are each read after the last row of the one before join up to the whole answer.
 - If it changes between pages, the keys stay in order and none comes twice. Without groups, no matching key that stayed throughout is missed. That's a promise about keys, so an entry that's renamed between pages can come again under its new key, or be missed.
 - `leading_values` returns each value of the first column once, in order, and reports one seek for each, plus one.
@@ -134,7 +142,7 @@ These are proved of the code that callers run:
 - That count is one to start, plus one for each jump that a simple model of the scan makes (src/walk.stet). Leaving a group is at most one jump, and no seek goes uncounted. The count is zero only if nothing can match.
 - Every call ends, no index is out of range, and no sum overflows. Only `put` can panic, and only when the map already has 2^48 entries.
 
-The claims are in src/compound_map.stet and on `Reader.next`, and laws.stet, pages.stet and renames.stet in src/proofs/ put them in a caller's terms. What fits, the order of keys, what passes a condition, what the options keep and what a rename leaves are defined in src/columns.stet, src/conditions.stet, src/options.stet and src/renames.stet.
+The claims are in src/compound_map.stet and src/prepared.stet and on `Reader.next`, and laws.stet, pages.stet and renames.stet in src/proofs/ put them in a caller's terms. What fits, the order of keys, what passes a condition, what the options keep and what a rename leaves are defined in src/columns.stet, src/conditions.stet, src/options.stet and src/renames.stet.
 
 The proofs stop here:
 - They're of maps whose values are Ints. The code never looks at a value, but to have a proof for another type, put a claim on your own function that calls the map. `stet prove deps` checks the package's proofs again, in about three minutes.
@@ -158,6 +166,7 @@ The tests compare the package with a model that sorts and filters every entry, a
 | File in src/ | Its job |
 |-|-|
 | compound_map.stet | Checks what a caller gives, and states what each call promises. |
+| prepared.stet | Keeps a query's plan, for its pages to share. |
 | ranks.stet | Places a value in its column's order by one number. |
 | dictionary.stet, coding.stet | Give each value of a column a code, so that a key is a few numbers. |
 | leaf.stet | Holds a few hundred entries in order, with two bytes for each key if they share the rest. |

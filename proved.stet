@@ -24,6 +24,9 @@ pub fn use_everything(
   for row in map.query(wanted, direction, groups, after, limit).items { _ = row.key() }
   var rows = map.scan(wanted, direction, groups, after)
   while rows.next() is some(row) { _ = row.key() }
+  prepared = map.prepare(wanted, direction, groups)
+  _ = prepared.query(map, after, limit)
+  _ = prepared.scan(map, after)
   _ = map.leading_values(direction)
   _ = map.rename(column, old_value, new_value)
   _ = map.remove(key)

@@ -1,10 +1,12 @@
 // An ordered map keyed by several columns, which answers conditions on any of them by leaping over
 // the keys that can't match. With `sales` keyed by region, day (descending) and product, this reads
-// the sales of tea by pages, each after the last row of the one before:
+// the sales of tea by pages, each after the last row of the one before. `prepare` checks and sorts
+// the conditions once, so that no page pays for a long list of values:
 //
+//     teas = sales.prepare([on("product", :equals(:text("tea")))])
 //     var place: List<Value>? = none
 //     loop {
-//       page = sales.query([on("product", :equals(:text("tea")))], after: place, limit: 50)
+//       page = teas.query(sales, after: place, limit: 50)
 //       for row in page.items { Console.print("{row.key()} sold {row.value}") }
 //       if not page.has_more { break }
 //       place = page.items.last()?.key()
@@ -42,6 +44,7 @@ pub type Test = conditions.Test
 pub type Condition = conditions.Condition
 pub type Direction = conditions.Direction
 pub type Groups = options.Groups
+pub type Prepared = compound_map.Prepared
 pub type Row<V: Owned> = scan.Row<V>
 pub type Scan<V: Owned> = reader.Reader<V>
 pub type Results<T> = scan.Results<T>

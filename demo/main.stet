@@ -54,9 +54,10 @@ fn main() {
   print_rows("The latest sale in each region", sales.query([], groups: first_per("region", 1)))
 
   // A place is only values, so the map could be edited between these pages.
+  one_day = sales.prepare([on("day", :equals(:int(200)))])
   var place: List<Value>? = none
   loop {
-    page = sales.query([on("day", :equals(:int(200)))], after: place, limit: 4)
+    page = one_day.query(sales, after: place, limit: 4)
     print_rows("A page of day 200", page)
     if not page.has_more { break }
     place = page.items.last()?.key()

@@ -2,14 +2,14 @@
 //
 // Whoever imports a package has to prove each `proved require` of its `pub` functions again. So
 // the map is here beside its helpers, and any of those that has one is `internal`.
-part proofs/laws, proofs/pages, proofs/renames
+part prepared, proofs/laws, proofs/pages, proofs/renames
 
 import ./coding
 import ./columns { Column, Value }
 import ./conditions { Condition, Direction }
 import ./cursor { Cursor }
-import ./options { Groups, is_ahead }
-import ./plan
+import ./options { Grouping, Groups, is_ahead }
+import ./plan { Level }
 import ./problems { Problem }
 import ./reader { Reader }
 import ./renames
@@ -175,21 +175,9 @@ pub fn CompoundMap.query(
 ) -> Results<Row<V>> fails Problem {
   from self
   claim succeeds == (@can_read(wanted, groups, after) and options.limit_fits(limit))
-  claim if fails Problem(problem) {
-    @is_true_of_read(problem, wanted, groups, after) or options.is_true_of_limit(problem, limit)
-  }
-
-  claim if succeeds {
-    all = @selected(wanted, direction, groups, after)
-    scan.are_rows_of(result.items, options.cut(all, limit))
-      and result.has_more == (result.items.size < all.size)
-  }
-
-  claim if succeeds {
-    in_all = @seeks_with(wanted, direction, groups, after)
-    if result.has_more { result.seeks <= in_all } else { result.seeks == in_all }
-  }
-
+  claim if fails Problem(problem) { @is_true_of_query(problem, wanted, groups, after, limit) }
+  claim if succeeds { @has_rows(result, wanted, direction, groups, after, limit) }
+  claim if succeeds { @has_seeks(result, wanted, direction, groups, after) }
   claim if succeeds { Cursor.seek.calls.size <= result.seeks }
   claim never panics
   claim terminates
@@ -210,14 +198,7 @@ pub fn CompoundMap.scan(
   from self
   claim succeeds == @can_read(wanted, groups, after)
   claim if fails Problem(problem) { @is_true_of_read(problem, wanted, groups, after) }
-  claim if succeeds {
-    identical(result.remaining(), @selected(wanted, direction, groups, after)) and result.is_new()
-  }
-
-  claim if succeeds {
-    result.seeks_in_all() == @seeks_with(wanted, direction, groups, after)
-  }
-
+  claim if succeeds { @is_read_by(result, wanted, direction, groups, after) }
   claim if succeeds { Cursor.seek.calls.size == result.seeks <= 1 }
   claim never panics
   claim terminates
@@ -225,12 +206,42 @@ pub fn CompoundMap.scan(
   conditions.check_conditions(@columns, wanted)
   grouping = options.check_groups(@columns, groups)
   options.check_place(@columns, after)
+  levels = @shared_levels(wanted, direction, grouping)
+  @open(levels, proof_only(wanted), direction, proof_only(groups), grouping, after)
+}
+
+// A scan keeps its levels. They're frozen so that many scans can keep the same ones.
+inline fn CompoundMap.shared_levels(
+  self,
+  wanted: [Condition],
+  direction: Direction,
+  grouping: Grouping?,
+) -> Frozen<List<Level>>? {
+  Frozen.of(try plan.levels(@columns, wanted, direction, grouping?.depth else 0))
+}
+
+inline fn CompoundMap.open(
+  self,
+  take planned: Frozen<List<Level>>?,
+  wanted: ProofOnly<List<Condition>>,
+  direction: Direction,
+  groups: ProofOnly<Groups?>,
+  grouping: Grouping?,
+  after: [Value]?,
+) -> Reader<V> {
+  from self
+  proved require @can_read(wanted, groups, after)
+    and grouping == options.grouping_of(@columns, groups)
+  proved require plan.levels(@columns, wanted, direction, grouping?.depth else 0) returns _
+    and planned?.value == plan.levels(@columns, wanted, direction, grouping?.depth else 0)
+  claim @is_read_by(result, wanted, direction, groups, after)
+  claim Cursor.seek.calls.size == result.seeks <= 1
+
   proof @store.keys_fit()
-  levels = plan.levels(@columns, wanted, direction, grouping?.depth else 0)
-    else return reader.empty(@store)
+  levels = planned else return reader.empty(@store)
   proof filter_same(
     scan.entries_of(@store, direction),
-    entry => plan.allow(levels, @columns, direction, entry.key),
+    entry => plan.allow(levels.value, @columns, direction, entry.key),
     entry => conditions.key_passes(@columns, wanted, entry.key),
   )
   reader.open(@store, levels, @columns, direction, grouping, after)
@@ -246,6 +257,52 @@ pub fn CompoundMap.leading_values(self, direction: Direction = :forward) -> Resu
   claim terminates
 
   scan.leading_values(@store, direction)
+}
+
+// Whether a query found what the conditions and the options leave, and knows if more follow.
+pub spec fn CompoundMap.has_rows(
+  self,
+  found: Results<Row<V>>,
+  wanted: [Condition],
+  direction: Direction,
+  groups: Groups?,
+  after: [Value]?,
+  limit: Int?,
+) -> Bool {
+  all = @selected(wanted, direction, groups, after)
+  scan.are_rows_of(found.items, options.cut(all, limit))
+    and found.has_more == (found.items.size < all.size)
+}
+
+// Whether it counted the model's seeks, or no more than those if its limit stopped it.
+pub spec fn CompoundMap.has_seeks(
+  self,
+  found: Results<Row<V>>,
+  wanted: [Condition],
+  direction: Direction,
+  groups: Groups?,
+  after: [Value]?,
+) -> Bool {
+  require @can_read(wanted, groups, after)
+
+  in_all = @seeks_with(wanted, direction, groups, after)
+  if found.has_more { found.seeks <= in_all } else { found.seeks == in_all }
+}
+
+// Whether a new scan will give those rows, and count those seeks.
+pub spec fn CompoundMap.is_read_by(
+  self,
+  rows: Reader<V>,
+  wanted: [Condition],
+  direction: Direction,
+  groups: Groups?,
+  after: [Value]?,
+) -> Bool {
+  require @can_read(wanted, groups, after)
+
+  identical(rows.remaining(), @selected(wanted, direction, groups, after))
+    and rows.is_new()
+    and rows.seeks_in_all() == @seeks_with(wanted, direction, groups, after)
 }
 
 // What filtering every entry would give.
@@ -304,6 +361,17 @@ pub spec fn CompoundMap.can_read(
   conditions.all_fit(@columns, wanted)
     and options.groups_fit(@columns, groups)
     and options.place_fits(@columns, after)
+}
+
+pub spec fn CompoundMap.is_true_of_query(
+  self,
+  problem: Problem,
+  wanted: [Condition],
+  groups: Groups?,
+  after: [Value]?,
+  limit: Int?,
+) -> Bool {
+  @is_true_of_read(problem, wanted, groups, after) or options.is_true_of_limit(problem, limit)
 }
 
 pub spec fn CompoundMap.is_true_of_read(

@@ -31,7 +31,7 @@ type Quota {
 // Makes the seek that finds where to start, unless no key after the place could match.
 internal fn open<V: Owned>(
   store: Store<V>,
-  take levels: List<Level>,
+  take levels: Frozen<List<Level>>,
   key_columns: [Column],
   direction: Direction,
   grouping: Grouping?,

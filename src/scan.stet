@@ -53,7 +53,7 @@ inline fn row_at<V: Owned>(
 // since a loop over a copy would leave this one's `seeks` behind.
 pub unique type Scan<V: Owned> {
   pub readonly cursor: Cursor<V>,
-  pub readonly levels: List<Level>,
+  pub readonly levels: Frozen<List<Level>>,
   spans: List<Size>,         // The span that each level has reached.
   zones: List<Zone> = [],    // The table of the last level's zones, once it's worth making.
   group_end: Size = 0,       // The cursor is in a group that passes while its `at` is below this.
@@ -71,7 +71,7 @@ pub unique type Scan<V: Owned> {
 // later one.
 internal fn start<V: Owned>(
   store: Store<V>,
-  take levels: List<Level>,
+  take levels: Frozen<List<Level>>,
   direction: Direction,
   first: Start? = none,
 ) -> Scan<V> {
@@ -99,7 +99,7 @@ internal fn empty<V: Owned>(store: Store<V>) -> Scan<V> {
   var cursor = Cursor.new(store, :forward)
   cursor.finish()
   proof walk_is_valid(store, [], :forward)
-  Scan { cursor, levels: [], spans: [], seeks: 0 }
+  Scan { cursor, levels: Frozen.of([]), spans: [], seeks: 0 }
 }
 
 pub Scan<V> is Iterator {

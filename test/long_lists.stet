@@ -16,10 +16,10 @@ fn customer(kind: Kind, n: Int) -> Value {
   if kind == :int { :int(n) } else { :text("c{n.zero_pad(6)}") }
 }
 
-fn all_sales(kind: Kind) -> CompoundMap<()> {
+fn all_sales(kind: Kind) -> CompoundMap<Int> {
   var sales =
-    CompoundMap<()>.new([Column { name: "customer", kind }, Column { name: "day", kind: :int }])
-  for n in 0..2_000_000 { _ = sales.put([customer(kind, n / 10), :int(n % 10)], ()) }
+    CompoundMap<Int>.new([Column { name: "customer", kind }, Column { name: "day", kind: :int }])
+  for n in 0..2_000_000 { _ = sales.put([customer(kind, n / 10), :int(n % 10)], n) }
   sales
 }
 
@@ -30,15 +30,16 @@ fn chosen(kind: Kind, step: Int) -> List<Value> {
 
 fn check(
   title: Str,
-  sales: CompoundMap<()>,
+  sales: CompoundMap<Int>,
   wanted: [Condition],
   direction: Direction,
   expected: Export,
 ) {
   start = Clock.monotonic()
+  prepared = sales.prepare(wanted, direction)
   var found = Export {}
   loop {
-    page = sales.query(wanted, direction, after: found.last, limit: 50)
+    page = prepared.query(sales, after: found.last, limit: 50)
     found = Export {
       pages: found.pages + 1,
       rows: found.rows + page.items.size,
@@ -82,7 +83,12 @@ fn check_texts() {
 
   texts.push(:int(7))
   wanted = [on("customer", :one_of(texts))]
-  _ = sales.query(wanted, :backward, limit: 1) catch :wrong_kind("customer") { return }
+  check_refusal(() => sales.query(wanted, :backward, limit: 1).seeks)
+  check_refusal(() => sales.prepare(wanted, :backward).query(sales, limit: 1).seeks)
+}
+
+fn check_refusal(first_page: fn() -> Int fails skipscan.Problem) {
+  _ = first_page() catch :wrong_kind("customer") { return }
   fail Mismatch { title: "a number among the texts" }
 }
 

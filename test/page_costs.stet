@@ -62,12 +62,13 @@ fn any_search(spelling: Spelling, listing: Listing, edit rng: random.Rng) -> Sea
 // Returns none if that takes too long.
 fn read_by_pages(map: CompoundMap<Int>, search: Search, call: Call, most: Duration) -> List<Int>? {
   start = Clock.monotonic()
+  prepared = map.prepare(search.wanted, search.direction, search.groups)
   var found = List<Int>(), place: List<Value>? = none
   while Clock.monotonic() - start <= most {
     rows = match call {
-      :query => map.query(search.wanted, search.direction, search.groups, place, page_size).items
+      :query => prepared.query(map, place, page_size).items
       :scan => {
-        var scan = map.scan(search.wanted, search.direction, search.groups, place)
+        var scan = prepared.scan(map, place)
         var page = List<Row<Int>>()
         for _ in 0..page_size { page.push(scan.next() else break) }
         page

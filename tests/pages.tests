@@ -89,6 +89,29 @@ test "a row's key is still a place after the map is edited" {
   expect page(sales.query([], after: place, limit: 4)) == ([12, 5, 7, 8], true)
 }
 
+test "a prepared query sees the edits between its pages" {
+  var sales = ten_sales()
+  teas = sales.prepare(only_tea(), groups: first_per("region", 2))
+  expect page(teas.query(sales, limit: 2)) == ([1, 4], true)
+  _ = sales.put([north, :int(9), tea], 11)
+  expect sales.rename("region", :missing, :text("central")) == 2
+  expect page(teas.query(sales, after: [east, :int(2), tea])) == ([11, 7], false)
+  expect teas.scan(sales).map(row => copy row.value) == [9, 10, 1, 4, 11, 7]
+}
+
+test "a prepared query reads a map with other columns as that map's own query would" {
+  teas = ten_sales().prepare(only_tea(), :backward)
+  var prices = CompoundMap<Int>.new([
+    Column { name: "product", kind: :text, order: :descending },
+    Column { name: "size", kind: :int },
+  ])
+
+  for at, product in [tea, jam, tea] { _ = prices.put([product, :int(at)], at) }
+  expect page(teas.query(prices)) == ([2, 0], false)
+  numbered = CompoundMap<Int>.new([Column { name: "product", kind: :int }])
+  expect teas.query(numbered) fails :wrong_kind("product")
+}
+
 test "options that don't fit are refused, even if the map is empty or nothing can match" {
   sales = each(ten_sales(), no_sales())
   wanted = each(List<Condition>(), [on("product", :one_of([]))])

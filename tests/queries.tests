@@ -50,6 +50,12 @@ fn Pair.check_page(self, wanted: [Condition], matching: [(List<Value>, Int)], op
     var rows = @map.scan(wanted, direction, options.groups, options.after)
     for row in found.items { expect rows.next()?.key() == row.key() }
     expect (rows.next() is not none) == found.has_more and rows.seeks == found.seeks
+
+    // Preparing the query changes nothing.
+    prepared = @map.prepare(wanted, direction, options.groups)
+    again = prepared.query(@map, options.after, options.limit)
+    expect again.items.map(row => row.key()) == found.items.map(row => row.key())
+    expect again.has_more == found.has_more and again.seeks == found.seeks
   }
 }
 
