@@ -124,7 +124,7 @@ The map is fastest and smallest when values repeat, and many keys differ only in
 
 `key()` builds a new list and copies each text, which is most of a row's cost, so call it once for a row. Each distinct text is stored once, at about 100 bytes, and a column whose texts are nearly all different is the worst case. bench/shapes.stet times that and other shapes. Time either with `stet build`.
 
-A rename takes one query for the old value, and then a lookup, a removal and a put for each key. Among the million entries above, a day's 2,000 keys take about 1 ms and a product's 10,000 take 15 ms, where filling the map takes 100 ms. test/renames.stet prints these. While it works, it holds a copy of each key that changes, with its texts, which is about 150 bytes for three short columns.
+A rename takes one query for the old value, and then a lookup, a removal and a put for each key. Among the million entries above, a day's 2,000 keys take under 1 ms and a product's 10,000 take about 5 ms, where filling the map takes 60 ms. test/renames.stet prints these. While it works, it holds a number for each column of each key that changes, which is about 60 bytes for three columns, and no copy of their texts. So 200,000 keys that share a text of 10,000 bytes are renamed in 0.1 s, by a program that peaks under 25 MB (test/long_texts.stet).
 
 ## What's proved, and what's tested
 These are proved of the code that callers run:
@@ -171,7 +171,7 @@ The tests compare the package with a model that sorts and filters every entry, a
 | dictionary.stet, coding.stet | Give each value of a column a code, so that a key is a few numbers. |
 | leaf.stet | Holds a few hundred entries in order, with two bytes for each key if they share the rest. |
 | index.stet, stems.stet | Keep the leaves in order, and guess a key's leaf. |
-| store.stet | Puts, finds and removes keys. |
+| store.stet | Puts, finds, moves and removes keys. |
 | renames.stet | Checks a rename and its new keys, and then moves the entries. |
 | plan.stet | Turns the conditions into spans of values for each column. |
 | options.stet, reader.stet | Check the options, count each group's rows and cut at the limit. |

@@ -30,6 +30,36 @@ internal inline fn release(
   for column, code in codes { dictionaries[column].release(code) }
 }
 
+// Counts a key under another value of one column, and changes its code there. `known` is the new
+// value's code, if that has been found. `rows` and `keys` are the other keys that are counted.
+internal fn exchange(
+  edit dictionaries: [Dictionary],
+  edit codes: [Code],
+  at: Size,
+  value: Value,
+  known: Code?,
+  key: ProofOnly<List<Value>>,
+  rows: ProofOnly<List<List<Code>>>,
+  keys: ProofOnly<List<List<Value>>>,
+) {
+  proved require code_one_more(dictionaries, rows, keys, codes, key) and at < key.size
+  proved require keys.size < 1 << 48
+  proved require dictionaries[at].column.can_hold(value) and key[at] != value
+  proved require known is not some(code) or dictionaries[at].stands_for(code, value)
+  claim code_one_more(dictionaries, rows, keys, codes, key.with_item_at(at, value))
+  claim every n, each in dictionaries { each.column == (old dictionaries)[n].column }
+  claim never panics
+
+  dictionaries[at].release(codes[at])
+  prove is_own_code(value) or dictionaries[at].uses_of(value) <= keys.size
+  if known is some(code) {
+    dictionaries[at].acquire_again(code)
+    codes[at] = code
+  } else {
+    codes[at] = dictionaries[at].acquire(value)
+  }
+}
+
 // Fills in a key's codes. Returns false only if it has a value that no key has.
 internal inline fn look_up(dictionaries: [Dictionary], key: [Value], edit codes: [Code]) -> Bool {
   proved require key.size == codes.size == dictionaries.size
@@ -73,6 +103,34 @@ pub spec fn code_all(dictionaries: [Dictionary], rows: [List<Code>], keys: [List
         is_own_code(value) or each.uses_of(value) == count_with(keys, column, value)
       }
     }
+}
+
+// The same, but they also count one key that isn't in the lists.
+pub spec fn code_one_more(
+  dictionaries: [Dictionary],
+  rows: [List<Code>],
+  keys: [List<Value>],
+  row: [Code],
+  key: [Value],
+) -> Bool {
+  opaque
+
+  claim if result {
+    spells(dictionaries, row, key) and spell_all(dictionaries, rows, keys)
+  }
+
+  spells(dictionaries, row, key)
+    and spell_all(dictionaries, rows, keys)
+    and every column, each in dictionaries {
+      every value: Value {
+        is_own_code(value)
+          or each.uses_of(value) == count_with(keys, column, value) + Int(key[column] == value)
+      }
+    }
+}
+
+pub spec fn spell_all(dictionaries: [Dictionary], rows: [List<Code>], keys: [List<Value>]) -> Bool {
+  rows.size == keys.size and every at, row in rows { spells(dictionaries, row, keys[at]) }
 }
 
 spec fn count_with(keys: [List<Value>], column: Int, value: Value) -> Int {
@@ -131,6 +189,29 @@ pub proof fn one_fewer_is_coded(
   require every column, each in after { each.has_lost(before[column], keys[at][column]) }
 
   claim code_all(after, fewer_rows, fewer_keys)
+}
+
+// A key may be taken out of the lists, or put anywhere in them, while it's still counted.
+pub proof fn one_is_set_aside(
+  dictionaries: [Dictionary],
+  rows: [List<Code>],
+  keys: [List<Value>],
+  at: Int,
+) {
+  require code_all(dictionaries, rows, keys), 0 <= at < rows.size
+  claim code_one_more(dictionaries, rows.without(at), keys.without(at), rows[at], keys[at])
+}
+
+pub proof fn one_is_put_back(
+  dictionaries: [Dictionary],
+  rows: [List<Code>],
+  keys: [List<Value>],
+  at: Int,
+  row: [Code],
+  key: [Value],
+) {
+  require code_one_more(dictionaries, rows, keys, row, key), 0 <= at <= rows.size
+  claim code_all(dictionaries, rows[..at] + [row] + rows[at..], keys[..at] + [key] + keys[at..])
 }
 
 // The first column in which two keys differ decides their order.

@@ -12,7 +12,7 @@ import ./options { Grouping, Groups, is_ahead }
 import ./plan { Level }
 import ./problems { Problem }
 import ./reader { Reader }
-import ./renames
+import ./renames { Moving }
 import ./scan { Results, Row }
 import ./store { Entry, Store }
 
@@ -139,25 +139,30 @@ pub fn CompoundMap.rename(edit self, column: Str, old_value: Value, new_value: V
   if old_value == new_value { return 0 }
 
   // A failure undoes nothing, so every new key is checked before any entry moves.
-  keys = @keys_with(at, old_value)
-  if renames.first_taken(@store, keys, at, new_value) is some(key) { fail :key_taken(key) }
-  renames.move_all(edit @store, keys, at, proof_only(old_value), new_value)
-  keys.size
+  moving = @keys_with(at, old_value)
+  if renames.first_taken(@store, moving, at, new_value) is some(key) { fail :key_taken(key) }
+  renames.move_all(edit @store, moving, at, proof_only(old_value), new_value)
+  moving.rows.size
 }
 
-fn CompoundMap.keys_with(self, at: Size, value: Value) -> List<List<Value>> fails Problem {
+fn CompoundMap.keys_with(self, at: Size, value: Value) -> Moving {
   proved require at < @columns.size and @columns[at].can_hold(value)
-  claim succeeds
-  claim if succeeds {
-    renames.are_all_with(result, @store, at, value)
-      and result.size == @store.keys.count(key => key.get(at) == value)
-      and every key in result { columns.fits(@columns, key) }
-  }
+  claim renames.are_all_with(result.keys, @store, at, value)
+    and result.keys.size == @store.keys.count(key => key.get(at) == value)
+  claim coding.spell_all(@store.columns, result.rows, result.keys)
 
   wanted = [Condition { column: @columns[at].name, test: :equals(value) }]
-  rows = @query(wanted).items
   proof matches_have_the_value(self, wanted, at, value)
-  rows.map(row => row.key())
+  proof @store.keys_fit()
+  keys: ProofOnly<List<List<Value>>> =
+    proof_only(@filtered(wanted, :forward).map(entry => entry.key))
+  levels = @shared_levels(wanted, :forward, none) else return Moving { rows: [], keys }
+  proof filter_same(
+    @store.entries(),
+    entry => plan.allow(levels.value, @columns, :forward, entry.key),
+    entry => conditions.key_passes(@columns, wanted, entry.key),
+  )
+  Moving { rows: reader.read_codes(@store, levels), keys }
 }
 
 // Returns the entries whose keys pass all of the conditions, in key order or its reverse. A column

@@ -154,6 +154,21 @@ internal inline fn Cursor.last_met(self) -> Mark {
   Mark { leaf: id, slot: slot_of(@at - 1, @store.leaves[id].size(), @direction) }
 }
 
+// The codes of an entry's key.
+internal inline fn Cursor.codes_at(self, mark: Mark) -> List<Code> {
+  proved require @has_entry(mark)
+  claim coding.spells(
+    @store.columns,
+    result,
+    @store.keys[flipped(@turn_at(mark), @store.size, @direction)],
+  )
+
+  here = @store.leaves[mark.leaf]
+  codes = List.filled_by(@store.columns.size, column => here.code(mark.slot, column))
+  prove codes == here.rows[mark.slot]
+  codes
+}
+
 // Whether two entries' keys have the same first `count` values.
 internal inline fn Cursor.agree(
   self,

@@ -65,6 +65,16 @@ internal inline fn Dictionary.acquire(edit self, value: Value) -> Code {
   first_listed + position
 }
 
+// The same for a value whose code is known, which saves reading its text.
+internal inline fn Dictionary.acquire_again(edit self, code: Code) {
+  spec value = (old self).value_of(code)
+
+  proved require @knows(code)
+  claim @stands_for(code, value) and @has_gained(old self, value)
+
+  if code < first_number { @uses.value_at(code - first_listed) += 1 }
+}
+
 // Counts one key fewer, and forgets a value that's no longer used.
 internal inline fn Dictionary.release(edit self, code: Code) {
   spec value = (old self).value_of(code)

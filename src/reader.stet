@@ -2,9 +2,11 @@
 // their first columns, whichever leaves they're in.
 part proofs/reader
 
+import ./coding
 import ./columns { Column, Value }
 import ./conditions { Direction }
 import ./cursor { Cursor, Mark }
+import ./dictionary { Code }
 import ./options { Grouping }
 import ./plan { Level }
 import ./scan { Results, Row, Scan }
@@ -227,6 +229,32 @@ internal fn read_page<V: Owned>(take reader: Reader<V>, limit: Int?) -> Results<
   }
 
   Results { items, seeks: rows.seeks }
+}
+
+// The codes of each key that the levels allow, in key order.
+internal fn read_codes<V: Owned>(
+  store: Store<V>,
+  take levels: Frozen<List<Level>>,
+) -> List<List<Code>> {
+  spec all = allowed(store, old levels, :forward)
+
+  proved require store.is_valid() and plan.are_levels(levels, store.key_columns, :forward)
+  claim result.size == all.size
+    and every at, codes in result { coding.spells(store.columns, codes, all[at].key) }
+
+  proof start_of_all_is_right(store, levels, :forward, none)
+  var matches = scan.start(store, levels, :forward), rows = List<List<Code>>()
+  proof matches.model().every_match_is_kept(matches.cursor.turn())
+  while matches.next() is not none {
+    invariant identical(matches.cursor.store, store) and matches.cursor.direction == :forward
+    invariant rows.size <= all.size and identical(matches.remaining(), all[rows.size..])
+    invariant every at, codes in rows { coding.spells(store.columns, codes, all[at].key) }
+    decreases all.size - rows.size
+
+    rows.push(matches.cursor.codes_at(matches.cursor.last_met()))
+  }
+
+  rows
 }
 
 // For claims.

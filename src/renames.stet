@@ -1,7 +1,12 @@
 // Moves entries to keys that have another value in one column.
+import ./coding
 import ./columns { Column, Value }
+import ./dictionary { Code }
 import ./problems { Problem }
 import ./store { Store, out_of_room }
+
+// The keys that a rename changes. It holds only their codes, since they may all share a long text.
+pub data Moving { rows: List<List<Code>>, keys: ProofOnly<List<List<Value>>> }
 
 // Returns the column's position.
 pub fn check(key_columns: [Column], column: Str, old_value: Value, new_value: Value) -> Size
@@ -22,11 +27,13 @@ pub fn check(key_columns: [Column], column: Str, old_value: Value, new_value: Va
 // Returns the first of the keys' new keys that's already in the store.
 internal fn first_taken<V: Owned>(
   store: Store<V>,
-  keys: [List<Value>],
+  moving: Moving,
   at: Size,
   new_value: Value,
 ) -> List<Value>? {
-  proved require store.is_valid() and can_rename(store.key_columns, keys, at, new_value)
+  spec keys = moving.keys
+
+  proved require store.is_valid() and can_rename(store, moving, at, new_value)
   claim if result is some(taken) {
     store.value_of(taken) is not none
       and any key in keys { taken == with_value(key, at, new_value) }
@@ -34,25 +41,32 @@ internal fn first_taken<V: Owned>(
     every key in keys { store.value_of(with_value(key, at, new_value)) is none }
   }
 
-  for key in keys {
-    new_key = renamed(key, at, new_value)
-    if store.place_of(new_key) is not none { return new_key }
+  // A value with no code is in no key.
+  new_code = try store.columns[at].code_of(new_value)
+  for n, row in moving.rows {
+    spec new_key = with_value(keys[n], at, new_value)
+    var codes = copy row
+    codes[at] = new_code
+    if store.has_codes(codes, proof_only(new_key)) {
+      return store.decode(codes, 0, proof_only(new_key))
+    }
   }
 
   none
 }
 
-// `keys` are all of those that have the old value, and none of their new keys is taken.
+// The keys are all of those that have the old value, and none of their new keys is taken.
 internal fn move_all<V: Owned>(
   edit store: Store<V>,
-  keys: [List<Value>],
+  moving: Moving,
   at: Size,
   old_value: ProofOnly<Value>,
   new_value: Value,
 ) {
   spec before = old store
+  spec keys = moving.keys
 
-  proved require store.is_valid() and can_rename(store.key_columns, keys, at, new_value)
+  proved require store.is_valid() and can_rename(store, moving, at, new_value)
   proved require are_all_with(keys, store, at, old_value) and old_value != new_value
   proved require every key in keys { store.value_of(with_value(key, at, new_value)) is none }
   claim store.is_valid() and store.key_columns == before.key_columns and store.size == before.size
@@ -62,10 +76,16 @@ internal fn move_all<V: Owned>(
     }
   }
 
+  claim if keys.size == 0 { identical(store, before) }
   claim out_of_room never called
 
-  for done, key in keys {
-    invariant store.size == before.size
+  var new_code: Code? = none
+  for done, row in moving.rows {
+    invariant store.size == before.size and (done > 0 or identical(store, before))
+
+    // The codes that are still to be used haven't changed.
+    invariant new_code is not some(code) or store.columns[at].stands_for(code, new_value)
+    invariant every n in done..keys.size { coding.spells(store.columns, moving.rows[n], keys[n]) }
 
     // The keys so far have moved, and every other is as it was.
     invariant every n in 0..done {
@@ -79,18 +99,8 @@ internal fn move_all<V: Owned>(
       }
     }
 
-    value = store.remove(key) else never
-    _ = store.put(renamed(key, at, new_value), value)
+    new_code = store.move_entry(row, proof_only(keys[done]), at, new_value, new_code)
   }
-}
-
-fn renamed(key: [Value], at: Size, value: Value) -> List<Value> {
-  proved require at < key.size
-  claim result == with_value(key, at, value)
-
-  var new_key = copy key
-  new_key[at] = value
-  new_key
 }
 
 // What a rename means, for claims.
@@ -176,8 +186,8 @@ pub spec fn are_all_with<V: Owned>(
     }
 }
 
-pub spec fn can_rename(key_columns: [Column], keys: [List<Value>], at: Int, value: Value) -> Bool {
-  0 <= at < key_columns.size
-    and key_columns[at].can_hold(value)
-    and every key in keys { columns.fits(key_columns, key) }
+pub spec fn can_rename<V: Owned>(store: Store<V>, moving: Moving, at: Int, value: Value) -> Bool {
+  0 <= at < store.key_columns.size
+    and store.key_columns[at].can_hold(value)
+    and coding.spell_all(store.columns, moving.rows, moving.keys)
 }

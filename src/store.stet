@@ -213,6 +213,125 @@ inline fn Store.remove_at(edit self, place: Place, key: [Code]) -> V {
   value
 }
 
+// Whether the key that has these codes is in the store.
+internal fn Store.has_codes(self, codes: [Code], key: ProofOnly<List<Value>>) -> Bool {
+  proved require @is_valid() and coding.spells(@columns, codes, key)
+  claim result == (@value_of(key) is not none)
+
+  proof coding.key_has_a_place(@columns, @key_columns, @rows, @keys, codes, key)
+  @find_codes(codes) is not none
+}
+
+// Moves an entry to the key that has another value in one column, and returns that value's code.
+// With that code as `known`, no text is copied or looked up.
+internal fn Store.move_entry(
+  edit self,
+  codes: [Code],
+  key: ProofOnly<List<Value>>,
+  at: Size,
+  new_value: Value,
+  known: Code?,
+) -> Code {
+  spec new_key = key.with_item_at(at, new_value)
+
+  proved require @is_valid() and coding.spells(@columns, codes, key) and at < key.size
+  proved require @key_columns[at].can_hold(new_value)
+    and (known is not some(code) or @columns[at].stands_for(code, new_value))
+  proved require @value_of(key) is not none and @value_of(new_key) is none
+  claim @is_valid() and @size == old @size and @columns[at].stands_for(result, new_value)
+  claim every other: List<Value> {
+    identical(
+      @value_of(other),
+      if other == new_key {
+        (old self).value_of(key)
+      } else if other == key {
+        none
+      } else {
+        (old self).value_of(other)
+      },
+    )
+  }
+
+  // Every other key keeps its codes.
+  claim every row: List<Code> {
+    every other: List<Value> {
+      if other != key
+          and (old self).value_of(other) is not none
+          and coding.spells(old @columns, row, other) {
+        coding.spells(@columns, row, other)
+      }
+    }
+  } by {
+    n = (old @keys).find_where(each => each == other) else 0
+    if other != key
+        and (old self).value_of(other) is not none
+        and coding.spells(old @columns, row, other) {
+      prove coding.spells(old @columns, (old @rows)[n], other)
+      coding.codes_sort_as_keys(old @columns, @key_columns, row, other, (old @rows)[n], other)
+      prove row == (old @rows)[n]
+    }
+  }
+
+  claim out_of_room never called
+
+  value = @set_aside(codes, key)
+  var new_codes = copy codes
+  coding.exchange(edit @columns, edit new_codes, at, new_value, known, key, @rows, @keys)
+  @put_back(new_codes, proof_only(new_key), value)
+  new_codes[at]
+}
+
+// Takes an entry out, but leaves its key counted, so that the key's texts keep their codes.
+fn Store.set_aside(edit self, codes: [Code], key: ProofOnly<List<Value>>) -> V {
+  spec at = (old self).position(codes)
+
+  proved require @is_valid() and coding.spells(@columns, codes, key) and @value_of(key) is not none
+  claim @is_valid_without(codes, key) and identical(@columns, old @columns)
+  claim 0 <= at < old @size and (old @keys)[at] == key and @size == old @size - 1
+  claim @rows == (old @rows).without(at) and @keys == (old @keys).without(at)
+  claim identical(some(result), (old self).value_of(key))
+  claim every other: List<Value> {
+    identical(
+      value_in(@keys, @values(), other),
+      if other == key { none } else { (old self).value_of(other) },
+    )
+  }
+
+  proof coding.key_has_a_place(@columns, @key_columns, @rows, @keys, codes, key)
+  place = @find_codes(codes) else never
+  proof coding.one_is_set_aside(@columns, @rows, @keys, at)
+  proof values_are_found(@key_columns, @keys, @values(), at)
+  proof one_key_is_removed(@key_columns, @keys, @values(), at)
+  value = @remove_at(place, codes)
+  @keys = proof_only(@keys.without(at))
+  value
+}
+
+// Adds an entry whose key is new, and is already counted.
+fn Store.put_back(edit self, codes: [Code], key: ProofOnly<List<Value>>, take value: V) {
+  proved require @is_valid_without(codes, key) and value_in(@keys, @values(), key) is none
+  proved require @size < 1 << 48
+  claim @is_valid() and identical(@columns, old @columns) and @size == old @size + 1
+  claim every other: List<Value> {
+    identical(
+      @value_of(other),
+      if other == key { some(old value) } else { value_in(old @keys, (old self).values(), other) },
+    )
+  }
+
+  claim out_of_room never called
+
+  spec at = @position(codes)
+  proof coding.key_has_a_place(@columns, @key_columns, @rows, @keys, codes, key)
+  proof coding.one_is_put_back(@columns, @rows, @keys, at, codes, key)
+  proof one_key_is_added(@keys, @values(), at, key, value)
+  place = @guess_place(codes) else @make_place(codes)
+  @insert_at(place, codes, value)
+  @keys = proof_only(@keys[..at] + [key] + @keys[at..])
+  proof coding.key_has_a_place(@columns, @key_columns, @rows, @keys, codes, key)
+  if @leaves[place.leaf].is_overfull() { @split(place.leaf, codes) }
+}
+
 inline fn with_codes<R: Any>(width: Size, work: fn(edit [Code]) -> R) -> R {
   var few = [0; few_columns], many = List<Code>()
   if width > few_columns { many.grow_to(width, 0) }
@@ -517,7 +636,12 @@ internal inline fn Store.key_of(self, handle: Handle) -> List<Value> {
 }
 
 // `offset` is added to the last code.
-fn Store.decode(self, codes: [Code], offset: Int, key: ProofOnly<List<Value>>) -> List<Value> {
+internal fn Store.decode(
+  self,
+  codes: [Code],
+  offset: Int,
+  key: ProofOnly<List<Value>>,
+) -> List<Value> {
   proved require codes.size == key.size == @columns.size
   proved require every at, code in codes {
     @columns[at].stands_for(code + if at == codes.size - 1 { offset } else { 0 }, key[at])

@@ -25,6 +25,16 @@ spec fn hold<V: Owned>(leaves: [Leaf<V>], layout: Layout, rows: [List<Code>]) ->
     }
 }
 
+// Partway through a move, the dictionaries count one key that no leaf has.
+spec fn Store.is_valid_without(self, codes: [Code], key: [Value]) -> Bool {
+  @is_stored()
+    and @is_filled(-1)
+    and @is_small(-1)
+    and coding.are_for(@columns, @key_columns)
+    and coding.code_one_more(@columns, @rows, @keys, codes, key)
+    and coding.are_sorted(@key_columns, @keys)
+}
+
 // Partway through a put, one leaf may be empty, or have an entry too many.
 
 pub spec fn Store.is_filled(self, except: Int) -> Bool { @layout.is_filled(@index.ids(), except) }
