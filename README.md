@@ -117,7 +117,9 @@ Starting after a place is the seek that finds where to start, and leaving a grou
 
 A prepared page doesn't pay for the length of a list. For a list of 100,000 numbers or texts in any order, a million rows in 20,000 pages take under 0.1 s, where they'd take minutes without `prepare`. test/long_lists.stet prints these times.
 
-A place inside a group costs more, since that group is read from its beginning, as far as the place or its count. So pages through a large group with a large count get slower as they go.
+A place inside a group costs more, since that group is recounted from its beginning, as far as the place or its count, and its seeks are made again. Matching rows that lie side by side are counted a few hundred at a time. So a million rows in one group take about 0.2 s in pages of 50, whatever the count (test/large_groups.stet), or under 1 s if their last column is sparse.
+
+A recount still takes a step wherever the conditions have to be tested again: at each jump, at each value of a list, and each time a column changes that comes before the last one with a condition. With a condition on the product, that's once a day, even if every product passes. A million rows then take 2 s by pages if a day has 1,000 products, 7 to 25 s if it has 100, and minutes if it has ten. Read such a group with one `scan`, or leave `groups` out if you want all of its rows.
 
 ## Speed and memory
 The map is fastest and smallest when values repeat, and many keys differ only in their last column. bench/sales.stet has 2.9 million such entries, with Int values. There a put takes about 0.2 µs, a lookup 0.4 µs, and a row with its key 40 ns. An entry takes about 11 bytes, and each row that `query` returns takes 24 more, so use `scan` for a large result.
@@ -174,7 +176,7 @@ The tests compare the package with a model that sorts and filters every entry, a
 | store.stet | Puts, finds, moves and removes keys. |
 | renames.stet | Checks a rename and its new keys, and then moves the entries. |
 | plan.stet | Turns the conditions into spans of values for each column. |
-| options.stet, reader.stet | Check the options, count each group's rows and cut at the limit. |
+| options.stet, reader.stet | Check the options, count or recount each group's rows and cut at the limit. |
 | start.stet | Works out the first key after a place that could match. |
 | scan.stet, group.stet | Work out each jump, and count the seeks. |
 | runs.stet | Lists the stretches of matching entries that a query has found. |

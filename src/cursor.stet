@@ -30,6 +30,9 @@ pub data Target { leaf: LeafId = 0, slot: Size = 0, kept: Size = 0, aim: Aim }
 // Where an entry is.
 pub data Mark { leaf: LeafId = 0, slot: Size = 0 }
 
+// The entries from `first` to `last`, with both included.
+pub data Stretch { first: Mark, last: Mark, size: Size }
+
 // The start of the span that the target aims for in this column, if it does.
 inline fn Target.start_in(self, column: Size, levels: [Level]) -> read Point? {
   if column < @kept or column >= levels.size or @aim is :beyond { return none }
@@ -73,6 +76,15 @@ internal inline fn Cursor.move_to(edit self, at: Size) {
   claim @at == at
 
   @at = at
+}
+
+// Moves to just after an entry, in any leaf.
+internal inline fn Cursor.move_past(edit self, mark: Mark) {
+  proved require @has_entry(mark)
+  claim @leaf == mark.leaf and @at > 0 and @turn() == (old self).turn_at(mark) + 1
+
+  @leaf = mark.leaf
+  @at = slot_of(mark.slot, @store.leaves[mark.leaf].size(), @direction) + 1
 }
 
 inline fn Cursor.leave(edit self, id: LeafId) {
@@ -150,8 +162,36 @@ internal inline fn Cursor.last_met(self) -> Mark {
   proved require @leaf is not none and @at > 0
   claim @has_entry(result) and @turn_at(result) == @turn() - 1
 
-  id = @leaf else never
-  Mark { leaf: id, slot: slot_of(@at - 1, @store.leaves[id].size(), @direction) }
+  @mark_in(@leaf else never, @at - 1)
+}
+
+// The entry of a leaf that a scan meets after `at` others.
+internal inline fn Cursor.mark_in(self, id: LeafId, at: Int) -> Mark {
+  proved require @store.is_listed(id) and 0 <= at < @store.leaves[id].size()
+  claim @has_entry(result) and @turn_at(result) == @first_turn(id) + at
+
+  Mark { leaf: id, slot: slot_of(at, @store.leaves[id].size(), @direction) }
+}
+
+// The entries of the next few leaves. Returns none unless there are that many, and the cursor is at
+// the end of its own. This reads none of their keys.
+internal inline fn Cursor.leaves_ahead(self, count: Size) -> Stretch? {
+  claim if result is some(ahead) { @is_next(ahead) }
+
+  id = try @leaf
+  if @at < @store.leaves[id].size() { return none }
+  first = try @following(id)
+  var last = first, size: Size = @store.leaves[first].size()
+  for _ in 1..count {
+    invariant @store.is_listed(last)
+      and size > 0
+      and @turn() + size == @first_turn(last) + @store.leaves[last].size()
+
+    last = try @following(last)
+    size += @store.leaves[last].size()
+  }
+
+  Stretch { first: @mark_in(first, 0), last: @mark_in(last, @store.leaves[last].size() - 1), size }
 }
 
 // The codes of an entry's key.
@@ -490,6 +530,15 @@ pub spec fn Cursor.has_entry(self, mark: Mark) -> Bool {
 }
 
 pub spec fn Cursor.turn_at(self, mark: Mark) -> Int { @turn_of(mark.leaf, mark.slot) }
+
+// Whether a stretch begins with the next entry.
+pub spec fn Cursor.is_next(self, ahead: Stretch) -> Bool {
+  @has_entry(ahead.first)
+    and @has_entry(ahead.last)
+    and ahead.size > 0
+    and @turn_at(ahead.first) == @turn()
+    and @turn_at(ahead.last) == @turn() + ahead.size - 1
+}
 
 // Where a seek for the start of each level lands.
 pub spec fn start_turn<V: Owned>(store: Store<V>, levels: [Level], direction: Direction) -> Int {

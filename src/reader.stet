@@ -10,6 +10,7 @@ import ./dictionary { Code }
 import ./options { Grouping }
 import ./plan { Level }
 import ./scan { Results, Row, Scan }
+import ./search { gallop }
 import ./start { Start }
 import ./store { Entry, Store }
 import ./walk { Walk }
@@ -159,7 +160,95 @@ fn Quota.next_row<V: Owned>(edit self, edit matches: Scan<V>) -> Row<V>? {
     if @given == @grouping.count { @leave_group(edit matches) }
     row = try @count_next(edit matches)
     if not matches.cursor.is_short_of(@last, @first) { return row }
+    if matches.run_left > 0 { @recount_run(edit matches) }
   }
+}
+
+// A recount passes at most this many leaves at a time, which limits what a failed try wastes.
+const max_stride = 64
+
+// The last match was only recounted. This recounts the run that it began, with no step for each
+// row.
+fn Quota.recount_run<V: Owned>(edit self, edit matches: Scan<V>) {
+  proved require @has_just_counted(matches)
+  claim @has_recounted(matches, old self, old matches)
+  claim Cursor.seek never called
+
+  here = matches.cursor
+  id = here.leaf else never
+  most = min(matches.run_left, @grouping.count - @given)
+  answer: ProofOnly<Int> = proof_only((@recount_end(matches) - here.turn()).clamp(0, most))
+  size = gallop(0, most, answer, n => @is_recounted(matches, here.mark_in(id, here.at + n)))
+  is_whole_leaf = size + 1 == here.store.leaves[id].size()
+  spec before = matches
+  matches.pass_in_run(size)
+  @count_run(size, matches, proof_only(before))
+
+  // A run that filled its leaf is likely to fill more.
+  var stride: Size = if is_whole_leaf { 1 } else { 0 }
+  while stride > 0 {
+    invariant @has_recounted(matches, old self, old matches) and stride <= max_stride
+    decreases 2 * max_stride * (matches.cursor.store.size - matches.cursor.turn()) + stride
+
+    stride = if @recount_leaves(edit matches, stride) {
+      min(2 * stride, max_stride)
+    } else {
+      stride / 2
+    }
+  }
+}
+
+// Recounts all of the next few leaves, or else none of them, and then returns false.
+inline fn Quota.recount_leaves<V: Owned>(edit self, edit matches: Scan<V>, count: Size) -> Bool {
+  proved require @has_just_counted(matches)
+  claim @has_recounted(matches, old self, old matches)
+  claim result == (matches.cursor.turn() > (old matches).cursor.turn())
+
+  ahead = matches.cursor.leaves_ahead(count) else return false
+  if ahead.size > @grouping.count - @given or not @is_recounted(matches, ahead.last) {
+    return false
+  }
+
+  spec before = matches
+  if not matches.pass_stretch(ahead) { return false }
+  @count_run(ahead.size, matches, proof_only(before))
+  true
+}
+
+// Whether a later entry is in the group of `last`, and before `first`.
+inline fn Quota.is_recounted<V: Owned>(self, matches: Scan<V>, mark: Mark) -> Bool {
+  proved require @has_just_counted(matches)
+    and matches.cursor.has_entry(mark)
+    and matches.cursor.turn_at(mark) >= matches.cursor.turn()
+  claim result == (matches.cursor.turn_at(mark) < @recount_end(matches))
+
+  matches.cursor.is_short_of(mark, @first)
+    and matches.cursor.agree(mark, @last, @grouping.depth, proof_only(matches.levels))
+}
+
+// Counts a run that the scan has just passed.
+inline fn Quota.count_run<V: Owned>(
+  edit self,
+  size: Size,
+  matches: Scan<V>,
+  before: ProofOnly<Scan<V>>,
+) {
+  spec turn = before.cursor.turn()
+
+  proved require @has_just_counted(before) and size <= @grouping.count - @given
+  proved require matches.is_like(before)
+    and matches.has_just_matched()
+    and matches.seeks == before.seeks
+  proved require matches.cursor.turn() == turn + size and before.model().is_run(turn, turn + size)
+  proved require size == 0 or turn + size <= @recount_end(before)
+  claim @has_recounted(matches, old self, before)
+
+  proof if size > 0 {
+    matches.model().run_is_counted(turn, turn + size, @grouping, @first_turn(matches), @given)
+  }
+
+  @given += size
+  @last = matches.cursor.last_met()
 }
 
 inline fn Quota.leave_group<V: Owned>(edit self, edit matches: Scan<V>) {
@@ -186,8 +275,8 @@ inline fn Quota.count_next<V: Owned>(edit self, edit matches: Scan<V>) -> Row<V>
   claim if result is some(row) {
     turn <= next < entries.size
       and row.shows(entries[next])
-      and matches.cursor.has_entry(@last)
-      and matches.cursor.turn_at(@last) == next == matches.cursor.turn() - 1
+      and @has_just_counted(matches)
+      and next == matches.cursor.turn() - 1
       and was == (if next < @first_turn(matches) { [] } else { [next] }) + @turns_left(matches)
   } else {
     was.size == 0 and @turns_left(matches).size == 0 and @jumps_left(matches) == 0

@@ -6,7 +6,7 @@ part proofs/scan
 
 import ./columns { Column, Value }
 import ./conditions { Direction }
-import ./cursor { Cursor, Target, flipped, slot_of, start_turn, walk_is_valid }
+import ./cursor { Cursor, Mark, Stretch, Target, flipped, slot_of, start_turn, walk_is_valid }
 import ./group { Crossing, Zone, Zoning }
 import ./index { LeafId }
 import ./leaf { Leaf }
@@ -54,10 +54,10 @@ inline fn row_at<V: Owned>(
 pub unique type Scan<V: Owned> {
   pub readonly cursor: Cursor<V>,
   pub readonly levels: Frozen<List<Level>>,
-  spans: List<Size>,         // The span that each level has reached.
-  zones: List<Zone> = [],    // The table of the last level's zones, once it's worth making.
-  group_end: Size = 0,       // The cursor is in a group that passes while its `at` is below this.
-  run_left: Size = 0,        // How many entries from the cursor on are known to match.
+  spans: List<Size>,  // The span that each level has reached.
+  zones: List<Zone> = [],  // The table of the last level's zones, once it's worth making.
+  group_end: Size = 0,  // The cursor is in a group that passes while its `at` is below this.
+  pub readonly run_left: Size = 0,  // How many entries from the cursor on are known to match.
   wants_zones: Bool = true,  // Not once it has left a run unread.
   pub readonly seeks: Size,  // The seeks made so far.
 }
@@ -164,11 +164,60 @@ internal fn Scan.leave_behind(edit self, depth: Size) {
   for level in 0..depth {
     invariant are_spans_of(@spans, @levels) and @has_spans_of(turn, level)
 
-    @spans[level] = @zone_at(mark.leaf, @cursor.store.leaves[mark.leaf], mark.slot, level) / 2
+    @spans[level] = @zone_of(mark, level) / 2
   }
 
   prove turn < model.after_group(turn, depth)
   @carry(mark.leaf, mark.slot, depth)
+}
+
+// Passes some of the entries that are known to match, without making their rows.
+internal inline fn Scan.pass_in_run(edit self, count: Size) {
+  spec turn = (old @cursor).turn()
+
+  proved require @has_just_matched() and count <= @run_left
+  claim @is_like(old self) and @has_just_matched() and @seeks == old @seeks
+  claim @cursor.turn() == turn + count and (old self).model().is_run(turn, turn + count)
+
+  @cursor.move_to(@cursor.at + count)
+  @run_left -= count
+}
+
+// The same for the entries that come next in other leaves, if their two ends show that they all
+// match. Otherwise this stays where it is, and returns false.
+internal inline fn Scan.pass_stretch(edit self, ahead: Stretch) -> Bool {
+  spec model = (old self).model()
+  spec turn = (old @cursor).turn()
+
+  proved require @has_just_matched() and @cursor.is_next(ahead) and @levels.size > 0
+  claim @is_like(old self) and @has_just_matched() and @seeks == old @seeks
+  claim if result {
+    @cursor.turn() == turn + ahead.size and model.is_run(turn, turn + ahead.size)
+  } else {
+    identical(self, old self)
+  }
+
+  last = @levels.size - 1
+  if not @cursor.agree(ahead.first, ahead.last, last, proof_only(@levels)) { return false }
+  for level in 0..last {
+    invariant level <= model.failing(turn + ahead.size - 1)
+
+    if @zone_of(ahead.last, level) % 2 == 0 { return false }
+  }
+
+  zone = @zone_of(ahead.last, last)
+  if zone % 2 == 0 or zone != @zone_of(ahead.first, last) { return false }
+  proof model.ends_show_a_run(turn, turn + ahead.size)
+  (@group_end, @run_left) = (0, 0)
+  @cursor.move_past(ahead.last)
+  true
+}
+
+inline fn Scan.zone_of(self, mark: Mark, level: Size) -> Zone {
+  proved require @cursor.has_entry(mark) and level < @levels.size
+  claim result == @model().zone(@cursor.turn_at(mark), level)
+
+  @zone_at(mark.leaf, @cursor.store.leaves[mark.leaf], mark.slot, level)
 }
 
 // While the rows of one run are made, the memory of the one that's this far ahead is fetched.

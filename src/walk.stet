@@ -114,6 +114,10 @@ pub spec fn Walk.failing(self, turn: Int) -> Int {
 
 pub spec fn Walk.matches(self, turn: Int) -> Bool { @failing(turn) == @levels.size }
 
+pub spec fn Walk.is_run(self, start: Int, end: Int) -> Bool {
+  end <= @keys.size and every turn in start..end { @matches(turn) }
+}
+
 // The turns of the keys that match, from this one on.
 pub spec fn Walk.found_from(self, turn: Int) -> List<Int> {
   opaque

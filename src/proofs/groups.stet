@@ -113,6 +113,30 @@ pub proof fn Walk.match_is_counted(self, turn: Int, next: Int, depth: Int, last:
   }
 }
 
+// A run that goes on from a match, in its group and before `first`, only adds to that group's
+// count.
+pub proof fn Walk.run_is_counted(self, turn: Int, end: Int, by: Grouping, first: Int, count: Int) {
+  spec total = count + end - turn
+
+  require @is_valid(), @can_group(by), 0 < turn < end <= first, @is_run(turn, end)
+  require @agree(end - 1, turn - 1, by.depth), @has_counted(turn, by.depth, turn - 1, count)
+  require total <= by.count
+  decreases end - turn
+
+  claim @has_counted(end, by.depth, end - 1, total)
+  claim @kept_from(turn, by, first) == @kept_from(end, by, first)
+  claim @jumps_by(turn, by)
+    == if total < by.count {
+      @jumps_by(end, by)
+    } else {
+      Int(@carried(end - 1, by.depth) is not none) + @jumps_by(@after_group(end - 1, by.depth), by)
+    }
+
+  prove turn < @agreeing_end(turn - 1, by.depth)
+  @match_is_counted(turn, turn, by.depth, turn - 1, count)
+  if turn + 1 < end { @run_is_counted(turn + 1, end, by, first, count + 1) }
+}
+
 // Once a group has given its count, the jump out of it passes nothing that would be kept.
 pub proof fn Walk.group_is_left(self, last: Int, by: Grouping, first: Int) {
   spec landing = @after_group(last, by.depth)

@@ -48,6 +48,37 @@ spec fn Quota.follows<V: Owned>(
       == matches_before.seeks + before.jumps_left(matches_before)
 }
 
+// Whether the scan has just stepped over `last`, which has been counted.
+spec fn Quota.has_just_counted<V: Owned>(self, matches: Scan<V>) -> Bool {
+  @suits(matches)
+    and @given > 0
+    and matches.has_just_matched()
+    and matches.cursor.turn_at(@last) == matches.cursor.turn() - 1
+}
+
+// The turn of the first key that's past the group of `last`, or isn't before `first`.
+spec fn Quota.recount_end<V: Owned>(self, matches: Scan<V>) -> Int {
+  require @has_just_counted(matches)
+
+  min(
+    @first_turn(matches),
+    matches.model().agreeing_end(matches.cursor.turn() - 1, @grouping.depth),
+  )
+}
+
+// Like `follows`, where they've made no jump, and passed no row that's to be returned.
+spec fn Quota.has_recounted<V: Owned>(
+  self,
+  matches: Scan<V>,
+  before: Quota,
+  matches_before: Scan<V>,
+) -> Bool {
+  @follows(matches, before, matches_before)
+    and @has_just_counted(matches)
+    and matches.seeks == matches_before.seeks
+    and @turns_left(matches) == before.turns_left(matches_before)
+}
+
 // Where a reader begins.
 
 spec fn jumps(model: Walk, turn: Int, grouping: Grouping?) -> Int {

@@ -217,6 +217,21 @@ pub proof fn Walk.group_is_in_order(self, start: Int, end: Int) {
   }
 }
 
+// If two keys pass the levels, and differ in them only within one span of the last, then so do all
+// the keys between.
+pub proof fn Walk.ends_show_a_run(self, start: Int, end: Int) {
+  spec last = @levels.size - 1
+
+  require @is_valid(), 0 <= start < end <= @keys.size, 0 <= last <= @failing(end - 1)
+  require @agree(start, end - 1, last), @zone(start, last) == @zone(end - 1, last)
+  require @zone(start, last) % 2 == 1
+
+  claim @is_run(start, end)
+
+  prove end <= @agreeing_end(start, last)
+  @group_is_in_order(start, end)
+}
+
 // Every key in a gap gives the same jump, which lands just after them unless the gap goes on.
 pub proof fn Walk.gap_takes_one_jump(self, start: Int, end: Int) {
   spec last = @levels.size - 1
