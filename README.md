@@ -131,6 +131,7 @@ A rename takes one query for the old value, and then a lookup, a removal and a p
 ## What's proved, and what's tested
 These are proved of the code that callers run:
 - `new`, `put`, `get`, `remove`, `prepare`, `query` and `scan` fail exactly when what they're given doesn't fit, and then change nothing. The `Problem` says something that's really wrong, and names a column or gives the sizes or the number at fault.
+- If several things are wrong with a query or a scan, its `Problem` is about the first of the conditions, the groups, the place and the limit.
 - A new map is empty. `get` finds what was last put under a key, or edited there, until it's removed. `put` and `remove` return the value that was there. None of these changes another key's value. `size()` is the number of keys.
 - `rename` fails exactly when its column is unknown, a value is of the wrong kind or one of its new keys is taken. It then changes nothing, and its `Problem` says something that's really wrong. Otherwise each value whose key had the old value is under its new key, the old keys are gone, and every other key is as it was. The answer is the number of keys that changed, and `size()` stays the same.
 - Two maps with the same columns and entries give the same rows, `has_more` and leading values, however they were filled. They give the same seeks too, unless a limit cuts the rows. So after a rename, a map reads as if its keys had been put that way from the start.
@@ -149,7 +150,7 @@ The claims are in src/compound_map.stet and src/prepared.stet and on `Reader.nex
 The proofs stop here:
 - They're of maps whose values are Ints. The code never looks at a value, but to have a proof for another type, put a claim on your own function that calls the map. `stet prove deps` checks the package's proofs again, in about three minutes.
 - They take the claims of Stet's own libraries as given, and that `Map.key_at` returns for a position in the map. Running out of memory isn't covered, and nor is filling the `Map` of a column's texts, which has room for 2^32 - 1.
-- They don't say which `Problem` you get if several things are wrong.
+- They don't say which `Problem` you get if several conditions are wrong, or several things about a key, a rename or one option.
 - `stet add` still counts about 170 unproved guards, and five loops that may not end. It doesn't use the package's claims, which rule those out. proved.stet is where they're proved, and says why it's a separate file.
 
 The rest is only tested:

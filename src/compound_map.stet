@@ -368,6 +368,7 @@ pub spec fn CompoundMap.can_read(
     and options.place_fits(@columns, after)
 }
 
+// Whether a problem says what's wrong with the first of these arguments that doesn't fit.
 pub spec fn CompoundMap.is_true_of_query(
   self,
   problem: Problem,
@@ -376,7 +377,11 @@ pub spec fn CompoundMap.is_true_of_query(
   after: [Value]?,
   limit: Int?,
 ) -> Bool {
-  @is_true_of_read(problem, wanted, groups, after) or options.is_true_of_limit(problem, limit)
+  if not @can_read(wanted, groups, after) {
+    return @is_true_of_read(problem, wanted, groups, after)
+  }
+
+  options.is_true_of_limit(problem, limit)
 }
 
 pub spec fn CompoundMap.is_true_of_read(
@@ -386,7 +391,11 @@ pub spec fn CompoundMap.is_true_of_read(
   groups: Groups?,
   after: [Value]?,
 ) -> Bool {
-  conditions.is_true_of_conditions(problem, @columns, wanted)
-    or options.is_true_of_groups(problem, @columns, groups)
-    or options.is_true_of_place(problem, @columns, after)
+  if not conditions.all_fit(@columns, wanted) {
+    conditions.is_true_of_conditions(problem, @columns, wanted)
+  } else if not options.groups_fit(@columns, groups) {
+    options.is_true_of_groups(problem, @columns, groups)
+  } else {
+    options.is_true_of_place(problem, @columns, after)
+  }
 }

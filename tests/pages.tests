@@ -1,5 +1,5 @@
 // Reads a small map by pages and by groups. Each row is named by its value.
-import skipscan { Column, CompoundMap, Condition, Results, Row, Value, first_per, on }
+import skipscan { Column, CompoundMap, Condition, Problem, Results, Row, Value, first_per, on }
 import ./small_map { all_ten, east, jam, no_sales, north, page, tea, ten_sales }
 
 fn only_tea() -> List<Condition> { [on("product", :equals(tea))] }
@@ -127,6 +127,39 @@ test "options that don't fit are refused, even if the map is empty or nothing ca
   expect sales.scan(wanted, groups: first_per("day", -1)) fails :count_below_one(-1)
   expect sales.query(wanted, limit: 0) fails :limit_below_one(0)
   expect sales.query(wanted, limit: -1) fails :limit_below_one(-1)
+}
+
+fn two_regions() -> CompoundMap<Int> {
+  var map = CompoundMap<Int>.new(["region", "day"].map(name => Column { name, kind: :int }))
+  for n in 0..20 { _ = map.put([:int(1 + n / 10), :int(n % 10)], n) }
+  map
+}
+
+fn problem_of(call: fn() -> Int fails Problem) -> Problem? {
+  _ = call() catch problem { return problem }
+  none
+}
+
+test "a problem is about the conditions first, and then the groups, the place and the limit" {
+  map = two_regions()
+  wanted = each(List<Condition>(), [on("colour", :is_present)])
+  groups = each(none, some(first_per("region", 0)))
+  place: List<Value>? = if each(false, true) { [:text("x")] } else { none }
+  limit = each(none, some(0))
+
+  var problems = List<Problem>()
+  if not wanted.is_empty() { problems.push(:unknown_column("colour")) }
+  if groups is not none { problems.push(:count_below_one(0)) }
+  if place is not none { problems.push(:wrong_kind("region")) }
+  first = copy problems.first()
+  expect problem_of(() => map.scan(wanted, :forward, groups, place).seeks) == first
+  expect problem_of(() => map.prepare(wanted, :forward, groups).scan(map, place).seeks) == first
+
+  if limit is not none { problems.push(:limit_below_one(0)) }
+  expect problem_of(() => map.query(wanted, :forward, groups, place, limit).seeks)
+    == problems.first()
+  expect problem_of(() => map.prepare(wanted, :forward, groups).query(map, place, limit).seeks)
+    == problems.first()
 }
 
 test "the greatest number is fine as a count and as a limit" {
