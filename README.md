@@ -126,6 +126,8 @@ The map is fastest and smallest when values repeat, and many keys differ only in
 
 `key()` builds a new list and copies each text, which is most of a row's cost, so call it once for a row. Each distinct text is stored once, at about 100 bytes, and a column whose texts are nearly all different is the worst case. bench/shapes.stet times that and other shapes. Time either with `stet build`.
 
+**Put a large value in a `Box`.** Values are stored side by side in key order, so a put or a removal moves up to 500 of those that follow its key. That's slow if the value itself is over about 1 KB, as a fixed array or a record that holds one can be. It's worst when each put lands just ahead of the last, as with rising times in a descending column, or when you remove keys from the front. So use `CompoundMap<Box<[u8; 65536]>>`, and `put(key, Box.of(array))`. Putting 40,000 such arrays takes 30 to 40 s as they are, and 0.5 to 2 s boxed. A `List` or a `Text` needs no box, however long it is.
+
 A rename takes one query for the old value, and then a lookup, a removal and a put for each key. Among the million entries above, a day's 2,000 keys take under 1 ms and a product's 10,000 take about 5 ms, where filling the map takes 60 ms. test/renames.stet prints these. While it works, it holds a number for each column of each key that changes, which is about 60 bytes for three columns, and no copy of their texts. So 200,000 keys that share a text of 10,000 bytes are renamed in 0.1 s, by a program that peaks under 25 MB (test/long_texts.stet).
 
 ## What's proved, and what's tested
