@@ -51,7 +51,6 @@ internal fn exchange(
   claim never panics
 
   dictionaries[at].release(codes[at])
-  prove is_own_code(value) or dictionaries[at].uses_of(value) <= keys.size
   if known is some(code) {
     dictionaries[at].acquire_again(code)
     codes[at] = code

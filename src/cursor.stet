@@ -204,9 +204,7 @@ internal inline fn Cursor.codes_at(self, mark: Mark) -> List<Code> {
   )
 
   here = @store.leaves[mark.leaf]
-  codes = List.filled_by(@store.columns.size, column => here.code(mark.slot, column))
-  prove codes == here.rows[mark.slot]
-  codes
+  List.filled_by(@store.columns.size, column => here.code(mark.slot, column))
 }
 
 // Whether two entries' keys have the same first `count` values.

@@ -335,8 +335,9 @@ internal fn read_codes<V: Owned>(
   var matches = scan.start(store, levels, :forward), rows = List<List<Code>>()
   proof matches.model().every_match_is_kept(matches.cursor.turn())
   while matches.next() is not none {
-    invariant identical(matches.cursor.store, store) and matches.cursor.direction == :forward
     invariant rows.size <= all.size and identical(matches.remaining(), all[rows.size..])
+
+    // The codes so far are those of the keys so far.
     invariant every at, codes in rows { coding.spells(store.columns, codes, all[at].key) }
     decreases all.size - rows.size
 

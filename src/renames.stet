@@ -81,8 +81,6 @@ internal fn move_all<V: Owned>(
 
   var new_code: Code? = none
   for done, row in moving.rows {
-    invariant store.size == before.size and (done > 0 or identical(store, before))
-
     // The codes that are still to be used haven't changed.
     invariant new_code is not some(code) or store.columns[at].stands_for(code, new_value)
     invariant every n in done..keys.size { coding.spells(store.columns, moving.rows[n], keys[n]) }

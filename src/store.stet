@@ -262,11 +262,11 @@ internal fn Store.move_entry(
       }
     }
   } by {
+    // A key has only one row of codes.
     n = (old @keys).find_where(each => each == other) else 0
     if other != key
         and (old self).value_of(other) is not none
         and coding.spells(old @columns, row, other) {
-      prove coding.spells(old @columns, (old @rows)[n], other)
       coding.codes_sort_as_keys(old @columns, @key_columns, row, other, (old @rows)[n], other)
       prove row == (old @rows)[n]
     }

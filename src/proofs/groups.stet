@@ -132,6 +132,7 @@ pub proof fn Walk.run_is_counted(self, turn: Int, end: Int, by: Grouping, first:
       Int(@carried(end - 1, by.depth) is not none) + @jumps_by(@after_group(end - 1, by.depth), by)
     }
 
+  // The run's first match adds one, and the rest is a shorter run.
   prove turn < @agreeing_end(turn - 1, by.depth)
   @match_is_counted(turn, turn, by.depth, turn - 1, count)
   if turn + 1 < end { @run_is_counted(turn + 1, end, by, first, count + 1) }
