@@ -147,13 +147,13 @@ These are proved of the code that callers run:
 - That count is one to start, plus one for each jump that a simple model of the scan makes (src/walk.stet). Leaving a group is at most one jump, and no seek goes uncounted. The count is zero only if nothing can match.
 - Every call ends, no index is out of range, and no sum overflows. Only `put` can panic, and only when the map already has 2^48 entries.
 
-The claims are in src/compound_map.stet and src/prepared.stet and on `Reader.next`, and laws.stet, pages.stet and renames.stet in src/proofs/ put them in a caller's terms. What fits, the order of keys, what passes a condition, what the options keep and what a rename leaves are defined in src/columns.stet, src/conditions.stet, src/options.stet and src/renames.stet.
+The claims are in src/compound_map.stet, in src/prepared.stet and on `Reader.next`, and laws.stet, pages.stet and renames.stet in src/proofs/ put them in a caller's terms. What fits, the order of keys, what passes a condition, what the options keep and what a rename leaves are defined in src/columns.stet, src/conditions.stet, src/options.stet and src/renames.stet.
 
 The proofs stop here:
 - They're of maps whose values are Ints. The code never looks at a value, but to have a proof for another type, put a claim on your own function that calls the map. `stet prove deps` checks the package's proofs again, in about three minutes.
-- They take the claims of Stet's own libraries as given, and that `Map.key_at` returns for a position in the map. Running out of memory isn't covered, and nor is filling the `Map` of a column's texts, which has room for 2^32 - 1.
+- They take the claims of Stet's own libraries as given, and that `Map.key_at` returns for a position in the map, and `plan.levels` for conditions that fit. Running out of memory isn't covered, and nor is filling the `Map` of a column's texts, which has room for 2^32 - 1.
 - They don't say which `Problem` you get if several conditions are wrong, or several things about a key, a rename or one option.
-- `stet add` still counts about 170 unproved guards, and five loops that may not end. It doesn't use the package's claims, which rule those out. proved.stet is where they're proved, and says why it's a separate file.
+- `stet add` still counts about 190 unproved guards, and seven loops that may not end. It doesn't use the package's claims, which rule those out. proved.stet is where they're proved, and says why it's a separate file.
 
 The rest is only tested:
 - That each jump, and the seek after a place, goes as far as the next key that could succeed, and that a query stops as soon as it knows whether more follow. The proofs would still hold if both the scan and src/walk.stet jumped less far. tests/jumps.tests checks the count of seeks against a list of the keys that could succeed.
@@ -163,7 +163,7 @@ The rest is only tested:
 - That removing or renaming keys frees their texts.
 - Maps of other values than Ints, such as optionals, texts and values that can't be copied.
 
-Time and memory are only measured, and a small count of seeks doesn't prove that a call is quick. So it's also only measured that a rename leaps to its keys.
+Time and memory are only measured, and a small count of seeks doesn't prove that a call is quick. So it's also only measured that a rename leaps to its keys and copies no text for each, that a prepared page doesn't pay for a list's length, and that a recount doesn't step through its rows. rename_costs.stet, page_costs.stet and recount_costs.stet in test/ check those in many kinds of map.
 
 The tests compare the package with a model that sorts and filters every entry, and then applies the options. For a rename, it puts every entry in a new map. They also compare reads with no options, row by row and seek by seek, with the slower version in plain/, which the package doesn't use and which has proofs of its own. One of them empties and refills several blocks of the index, in a map of over 50,000 keys, and queries it along the way.
 
