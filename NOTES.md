@@ -12,7 +12,7 @@
 6. A key, a condition, an option or a rename that doesn't fit is refused, and changes nothing, even if the map is empty, nothing can match or nothing would change.
 7. Pages of one query, each read after the last row of the page before, join up to its whole answer. If I edit the map between pages, no key comes twice and, without groups, no matching key that stayed throughout is missed.
 8. Starting after a place is one seek, except that the place's own group may be recounted as far as its count. Leaving a group that has given its count is one jump. A query stops once it has its page and knows whether more follow, and every seek is counted.
-9. Time and memory follow the rows returned and the seeks made, never the rows leapt over or the size of a count or a limit. A recount also takes a step for each run of matching rows, and for every hundred or so rows of a long run, but not for each row. The length of a query's conditions is paid for once by `prepare`, and not by its pages, or else once by each call. A rename's follow the keys that it changes, or would have, and the seeks of a query for its old value. Its memory never grows with a text's length times the number of keys that share it.
+9. Time and memory follow the rows returned and the seeks made, never the rows leapt over or the size of a count or a limit. A recount also takes a step for each run of matching rows, and for every hundred or so rows of a long run, but not for each row. The length of a query's conditions is paid for once by `prepare`, and not by its pages, or else once by each call. A rename's time and memory follow the keys that it changes, or would have, and the seeks of a query for its old value. Its memory never grows with a text's length times the number of keys that share it.
 10. A rename changes just the keys that have exactly its old value in its column, and answers how many they were. Afterward, lookups, queries, pages, groups and the leading values are just what they'd be if those keys had been put that way from the start.
 11. A rename happens in full or, if it's refused, changes nothing. It never overwrites or merges, so it's refused if one of its new keys is taken.
 
