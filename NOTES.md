@@ -1,32 +1,28 @@
 # Notes
 
-## Open questions
-- Should pages through a large group also be quick if a condition is on a later column that every row passes, such as the product in (region, day, product), or lists every value? Those rows lie side by side, but only a look at each day, or each listed value, can show that. So a million of them can still take minutes by pages, as README.md says. Avoiding that would take a summary that every put keeps up, or a recount whose seeks aren't made, and the ticket rules out both slower calls and other seeks. So I left it.
-
 ## Rules that must always hold
 1. A query returns exactly what I'd get by filtering every entry, keeping each group's first rows, dropping those up to the place, and cutting at the limit. It's in the same order, forward or backward, and says exactly whether another row would have followed.
 2. A jump goes to the next key that could succeed. It never passes a matching key, unless that's up to the place or in a group that has given its count.
 3. Listing the distinct values of the leading column takes one seek per value, plus one.
 4. Keys are in the order that I declared: column by column, each ascending or descending, with missing values first or last.
-5. What I put under a key is what I get back, with the same key, until I replace or remove it. A rename only moves it to its new key, and never replaces what another key holds. No other key is touched.
+5. What I put under a key is what I get back, with the same key, until I replace, remove or rename it. A put or a removal touches no other key.
 6. A key, a condition, an option or a rename that doesn't fit is refused, and changes nothing, even if the map is empty, nothing can match or nothing would change.
 7. Pages of one query, each read after the last row of the page before, join up to its whole answer. If I edit the map between pages, no key comes twice and, without groups, no matching key that stayed throughout is missed.
 8. Starting after a place is one seek, except that the place's own group may be recounted as far as its count. Leaving a group that has given its count is one jump. A query stops once it has its page and knows whether more follow, and every seek is counted.
-9. Time and memory follow the rows returned and the seeks made, never the rows leapt over or the size of a count or a limit. A recount also takes a step for each run of matching rows, and for every hundred or so rows of a long run, but not for each row. The length of a query's conditions is paid for once by `prepare`, and not by its pages, or else once by each call. A rename's time and memory follow the keys that it changes, or would have, and the seeks of a query for its old value. Its memory never grows with a text's length times the number of keys that share it.
-10. A rename changes just the keys that have exactly its old value in its column, and answers how many they were. Afterward, lookups, queries, pages, groups and the leading values are just what they'd be if those keys had been put that way from the start.
-11. A rename happens in full or, if it's refused, changes nothing. It never overwrites or merges, so it's refused if one of its new keys is taken.
+9. Time and memory follow the rows returned and the seeks made, never the rows leapt over or the size of a count or a limit.
+   - A recount also takes a step for every hundred or so matching rows that lie side by side, and one wherever the conditions have to be tested again. So pages through a large group may be slow if a condition is on a later column or lists every value, even when every row passes.
+   - The length of a query's conditions is paid for once by `prepare`, and not by its pages, or else once by each call.
+   - A rename's time and memory follow the keys that it changes, or would have, and the seeks of a query for its old value. Its memory never grows with a text's length times the number of keys that share it.
+10. A rename moves just the entries whose keys have exactly its old value in its column, and answers how many they were. Afterward, lookups, queries, pages, groups and the leading values are just what they'd be if those keys had been put that way from the start. It never overwrites or merges, so if one of its new keys is taken, all of it is refused and nothing changes.
 
 ## Other rules
-- Finding where a scan starts is one seek, and each jump is one more, even if it lands on the next entry or past the last. Stepping on from a match is none. So groups by the last column, with a count of 1, take a jump for each row.
+- A jump counts as a seek even if it lands on the next entry or past the last, and stepping on from a match doesn't. So groups by the last column, with a count of 1, take a jump for each row.
 - A jump doesn't guess the next text. Strictly, the text after `"a"` is `"a\0"`, but a scan acts as if there could be another between any two. That can cost a seek, and never a row.
 - If no key after the place could pass the conditions, a query makes no seek. If no key after a group could, leaving that group ends the query with no jump.
 - A scan leaves a group, or recounts the place's, only when it's asked for the next row.
-- If several things are wrong with a query, the problem is about the first of them: the conditions, the groups, the place and then the limit.
-- A prepared query gives just what the map's own would at that moment. A problem with its conditions or groups comes from `prepare`, and one with its place or limit comes from the page.
+- A problem with a prepared query's conditions or groups comes from `prepare`, and one with its place or limit comes from the page. On a map with other columns, the page checks all four.
 - If several things are wrong with a rename, the problem is about the first of them: the column, the values' kinds and then the first key, in key order, that's taken.
 - Two missing values are the same value, so two keys that are missing in the same columns, and agree in the rest, are one key. `:missing` counts among the leading column's distinct values.
-- Listing the leading values of an empty map takes one seek.
-- Conditions that no value could pass aren't an error, such as an empty list, a `:between` whose ends are the wrong way round, or `:less_than` the empty text. The query returns nothing, and makes no seek.
-- Removing keys frees their texts and values. The places that they had in the map's tables are kept, and reused by later keys.
-- A map has room for 2^48 entries, and a `put` of one more panics. A column has room for about 2^32 different texts.
+- Conditions that no value could pass aren't an error, such as an empty list, a `:between` whose ends are the wrong way round, or `:less_than` the empty text. The query returns nothing.
+- The room that removed keys had in the map's tables is kept, and reused by later keys. Their texts and values are freed.
 - Column names have to match exactly, including their case.
