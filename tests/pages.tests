@@ -1,6 +1,6 @@
 // Reads a small map by pages and by groups. Each row is named by its value.
 import skipscan { Column, CompoundMap, Condition, Problem, Results, Row, Value, first_per, on }
-import ./small_map { all_ten, east, jam, no_sales, north, page, tea, ten_sales }
+import ./small_map { all_ten, east, jam, no_sales, north, page, six_sales, tea, ten_sales, west }
 
 fn only_tea() -> List<Condition> { [on("product", :equals(tea))] }
 
@@ -89,6 +89,40 @@ test "a row's key is still a place after the map is edited" {
   expect page(sales.query([], after: place, limit: 4)) == ([12, 5, 7, 8], true)
 }
 
+test "a rename between pages can repeat some entries under their new keys, and miss others" {
+  var sales = six_sales()
+  expect page(sales.query([], limit: 2)) == ([1, 2], true)
+  expect sales.rename("region", east, west) == 3
+  expect sales.rename("region", north, :text("central")) == 3
+  rest = sales.query([], after: [east, :int(2)])
+  expect page(rest) == ([1, 2, 3], false) and rest.items.all(row => row.key()[0] == west)
+}
+
+test "a removal between pages can give a group more than its count" {
+  var sales = six_sales()
+  groups = first_per("region", 2)
+  expect page(sales.query([], groups: groups, limit: 2)) == ([1, 2], true)
+  expect sales.remove([east, :int(1)]) == 1
+  rest = sales.query([], groups: groups, after: [east, :int(2)])
+  expect page(rest) == ([3, 4, 5], false) and rest.seeks == 3
+}
+
+test "a recount jumps over the keys that don't match, and counts those seeks" {
+  var sales =
+    CompoundMap<Int>.new(["region", "day", "product"].map(name => Column { name, kind: :int }))
+  for n in 0..2000 { _ = sales.put([:int(1), :int(n / 10), :int(n % 10)], n) }
+  found = sales.query(
+    [on("product", :at_most(:int(4)))],
+    groups: first_per("region", 753),
+    after: [:int(1), :int(149), :int(9)],
+    limit: 10,
+  )
+  expect page(found) == ([1500, 1501, 1502], false)
+
+  // One to start, one to leave each of 150 days, and one to leave the region.
+  expect found.seeks == 152
+}
+
 test "a prepared query sees the edits between its pages" {
   var sales = ten_sales()
   teas = sales.prepare(only_tea(), groups: first_per("region", 2))
@@ -110,6 +144,33 @@ test "a prepared query reads a map with other columns as that map's own query wo
   expect page(teas.query(prices)) == ([2, 0], false)
   numbered = CompoundMap<Int>.new([Column { name: "product", kind: :int }])
   expect teas.query(numbered) fails :wrong_kind("product")
+}
+
+test "a prepared query follows the order of whichever map it reads" {
+  (rising, falling) = (six_sales(), six_sales(:descending))
+  later = rising.prepare([on("day", :at_least(:int(2)))], groups: first_per("region", 1))
+  expect page(later.query(rising)) == ([2, 5], false) and later.query(rising).seeks == 5
+  expect page(later.query(falling)) == ([3, 6], false) and later.query(falling).seeks == 3
+  expect page(later.query(rising)) == ([2, 5], false)
+}
+
+test "a prepared query finds a text that came later, and doesn't take it for one that has gone" {
+  var sales = six_sales()
+  in_west = sales.prepare([on("region", :equals(west))])
+  in_east = sales.prepare([on("region", :equals(east))])
+  expect page(in_west.query(sales)) == ([], false) and in_west.query(sales).seeks == 1
+
+  for day in 1..=3 { expect sales.remove([east, :int(day)]) == day }
+  _ = sales.put([west, :int(1)], 7)
+  expect page(in_west.query(sales)) == ([7], false) and in_west.query(sales).seeks == 1
+  expect page(in_east.query(sales)) == ([], false) and in_east.query(sales).seeks == 1
+}
+
+test "on a map without the group's column, a prepared query's problem is that and not its limit" {
+  later = six_sales().prepare([on("day", :at_least(:int(2)))], groups: first_per("region", 1))
+  days = CompoundMap<Int>.new([Column { name: "day", kind: :int }])
+  expect later.query(days, limit: 0) fails :unknown_column("region")
+  expect later.scan(days) fails :unknown_column("region")
 }
 
 test "options that don't fit are refused, even if the map is empty or nothing can match" {
