@@ -181,7 +181,7 @@ The tests compare the package with a model that sorts and filters every entry, a
 | plan.stet | Turns the conditions into spans of values for each column. |
 | options.stet, reader.stet | Check the options, count or recount each group's rows and cut at the limit. |
 | start.stet | Works out the first key after a place that could match. |
-| scan.stet, group.stet | Work out each jump, and count the seeks. |
+| scan.stet, segment.stet | Work out each jump, and count the seeks. |
 | runs.stet | Lists the stretches of matching entries that a query has found. |
 | cursor.stet, search.stet | Make the seeks. |
 

@@ -112,7 +112,7 @@ fn Cursor.prefetch_ahead(self) {
 }
 
 // Where the keys of this leaf that share the next one's first `count` values end.
-internal inline fn Cursor.end_of_group(
+internal inline fn Cursor.end_of_segment(
   self,
   id: LeafId,
   here: Leaf<V>,
@@ -134,10 +134,10 @@ internal inline fn Cursor.end_of_group(
 
   answer: ProofOnly<Int> =
     proof_only(min(size, @walk(levels).agreeing_end(@turn(), count) - @first_turn(id)))
-  gallop(@at + 1, size, answer, at => @is_in_group(id, here, at, count, levels))
+  gallop(@at + 1, size, answer, at => @is_in_segment(id, here, at, count, levels))
 }
 
-inline fn Cursor.is_in_group(
+inline fn Cursor.is_in_segment(
   self,
   id: LeafId,
   here: Leaf<V>,

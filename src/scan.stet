@@ -1,13 +1,13 @@
 // The skip scan. It walks a store by a plan's levels, jumps over the keys that can't match, and
 // counts its seeks.
 //
-// It works a group at a time, as group.stet describes. walk.stet has the model that it follows.
+// It works a segment at a time, as segment.stet describes. walk.stet has the model that it follows.
 part proofs/scan
 
 import ./columns { Column, Value }
 import ./conditions { Direction }
 import ./cursor { Cursor, Mark, Stretch, Target, flipped, slot_of, start_turn, walk_is_valid }
-import ./group { Crossing, Zone, Zoning }
+import ./segment { Crossing, Zone, Zoning }
 import ./index { LeafId }
 import ./leaf { Leaf }
 import ./plan { Level }
@@ -56,7 +56,7 @@ pub unique type Scan<V: Owned> {
   pub readonly levels: Frozen<List<Level>>,
   spans: List<Size>,  // The span that each level has reached.
   zones: List<Zone> = [],  // The table of the last level's zones, once it's worth making.
-  group_end: Size = 0,  // The cursor is in a group that passes while its `at` is below this.
+  segment_end: Size = 0,  // The cursor is in a segment that passes while its `at` is below this.
   pub readonly run_left: Size = 0,  // How many entries from the cursor on are known to match.
   wants_zones: Bool = true,  // Not once it has left a run unread.
   pub readonly seeks: Size,  // The seeks made so far.
@@ -64,7 +64,7 @@ pub unique type Scan<V: Owned> {
   claim @cursor.walk(@levels).is_valid() and are_spans_of(@spans, @levels)
   claim @seeks <= @cursor.turn() + 1
   claim @zones.is_empty() or is_table(@zones, @cursor, @levels)
-  claim @cursor.at >= @group_end or is_in_group(@cursor, @levels, @spans, @group_end)
+  claim @cursor.at >= @segment_end or is_in_segment(@cursor, @levels, @spans, @segment_end)
   claim @run_left == 0 or is_in_run(@cursor, @levels, @run_left)
 
 // Seeks the first key that could match, which is the start of each level unless `first` gives a
@@ -125,7 +125,7 @@ pub Scan<V> is Iterator {
     claim @seeks_in_all() == (old self).seeks_in_all()
     claim if result is none { @seeks == @seeks_in_all() }
 
-    // No seek through the store goes uncounted. A jump within a group needs none.
+    // No seek through the store goes uncounted. A jump within a segment needs none.
     claim old @seeks + Cursor.seek.calls.size <= @seeks
     claim never panics
     claim terminates
@@ -157,7 +157,7 @@ internal fn Scan.leave_behind(edit self, depth: Size) {
   claim old @seeks + Cursor.seek.calls.size <= @seeks
 
   mark = @cursor.last_met()
-  (@group_end, @run_left) = (0, 0)
+  (@segment_end, @run_left) = (0, 0)
 
   // With the table, finding a run's end takes a look at each entry, even those that are leapt over.
   (@zones, @wants_zones) = ([], false)
@@ -208,7 +208,7 @@ internal inline fn Scan.pass_stretch(edit self, ahead: Stretch) -> Bool {
   zone = @zone_of(ahead.last, last)
   if zone % 2 == 0 or zone != @zone_of(ahead.first, last) { return false }
   proof model.ends_show_a_run(turn, turn + ahead.size)
-  (@group_end, @run_left) = (0, 0)
+  (@segment_end, @run_left) = (0, 0)
   @cursor.move_past(ahead.last)
   true
 }
@@ -286,13 +286,13 @@ inline fn Scan.find_runs(edit self, edit found: Runs) {
     invariant old @seeks + Cursor.seek.calls.size <= @seeks
     decreases 2 * (@cursor.store.size - @cursor.turn()) + Int(@run_left == 0)
 
-    if @cursor.at >= @group_end { @group_end = 0 }
+    if @cursor.at >= @segment_end { @segment_end = 0 }
     id = @cursor.current_leaf() else return
     here = @cursor.store.leaves[id]
     if @levels.is_empty() {
       @take_leaf(id, here, edit found)
-    } else if @group_end > 0 or @enter_group(id, here) {
-      @cross_group(id, here, edit found)
+    } else if @segment_end > 0 or @enter_segment(id, here) {
+      @cross_segment(id, here, edit found)
     }
   }
 }
@@ -309,12 +309,12 @@ inline fn Scan.take_leaf(edit self, id: LeafId, here: Leaf<V>, edit found: Runs)
 }
 
 // Tests the next key against every level but the last. If it fails, this jumps and returns false.
-fn Scan.enter_group(edit self, id: LeafId, here: Leaf<V>) -> Bool {
-  proved require @is_at(id, here) and @group_end == 0 and @levels.size > 0
+fn Scan.enter_segment(edit self, id: LeafId, here: Leaf<V>) -> Bool {
+  proved require @is_at(id, here) and @segment_end == 0 and @levels.size > 0
   claim @has_skipped(old self)
   claim old @seeks + Cursor.seek.calls.size <= @seeks
   claim if result {
-    identical(@cursor, old @cursor) and @cursor.at < @group_end
+    identical(@cursor, old @cursor) and @cursor.at < @segment_end
   } else {
     @cursor.turn() > (old @cursor).turn()
   }
@@ -336,9 +336,9 @@ fn Scan.enter_group(edit self, id: LeafId, here: Leaf<V>) -> Bool {
     @spans[level] = zone / 2
   }
 
-  end = @cursor.end_of_group(id, here, last, proof_only(@levels))
+  end = @cursor.end_of_segment(id, here, last, proof_only(@levels))
   @spans[last] = 0
-  @group_end = end
+  @segment_end = end
   prove every level in 0..last {
     model.zone(@cursor.first_turn(id) + end - 1, level) == model.zone(turn, level)
   }
@@ -380,9 +380,9 @@ inline fn Scan.leave_gap(edit self, id: LeafId, slot: Size, level: Size, zone: Z
   }
 }
 
-// Goes on through the cursor's group, and jumps when nothing more in it can match.
-inline fn Scan.cross_group(edit self, id: LeafId, here: Leaf<V>, edit found: Runs) {
-  proved require @is_at(id, here) and @suits(found) and @cursor.at < @group_end
+// Goes on through the cursor's segment, and jumps when nothing more in it can match.
+inline fn Scan.cross_segment(edit self, id: LeafId, here: Leaf<V>, edit found: Runs) {
+  proved require @is_at(id, here) and @suits(found) and @cursor.at < @segment_end
   claim @follows(old self, found, old found)
     and (@run_left > 0 or @cursor.turn() > (old @cursor).turn())
   claim old @seeks + Cursor.seek.calls.size <= @seeks
@@ -398,7 +398,7 @@ inline fn Scan.cross_group(edit self, id: LeafId, here: Leaf<V>, edit found: Run
   var crossing = Crossing {
     leaf: id,
     at: @cursor.at,
-    end: @group_end,
+    end: @segment_end,
     zone: 2 * @spans[last],
     seeks: @seeks,
     walk: proof_only(@model()),
@@ -410,17 +410,17 @@ inline fn Scan.cross_group(edit self, id: LeafId, here: Leaf<V>, edit found: Run
   @catch_up(id, here, crossing)
 }
 
-// Moves to where a crossing of the cursor's group stopped, and makes any jump that it calls for.
+// Moves to where a crossing of the cursor's segment stopped, and makes any jump that it calls for.
 inline fn Scan.catch_up(edit self, id: LeafId, here: Leaf<V>, crossing: Crossing) {
   spec model = (old self).model()
   spec turn = crossing.turn()
 
   proved require @is_at(id, here)
-    and @cursor.at < @group_end
+    and @cursor.at < @segment_end
     and crossing.is_valid()
     and crossing.has_stopped()
   proved require crossing.walk == model and crossing.first == @cursor.first_turn(id)
-  proved require @cursor.at <= crossing.at and crossing.end == @group_end
+  proved require @cursor.at <= crossing.at and crossing.end == @segment_end
   claim @is_like(old self) and @run_left == crossing.run_left
   claim @seeks_in_all() == crossing.seeks + model.jumps_from(turn)
     and @turns_left() == model.found_from(turn)
@@ -431,9 +431,9 @@ inline fn Scan.catch_up(edit self, id: LeafId, here: Leaf<V>, crossing: Crossing
   spec end = crossing.first + crossing.end
   @seeks = crossing.seeks
   if crossing.zone == 2 * @levels[last].size {
-    proof model.rest_of_group_is_passed(turn, end)
-    @cursor.move_to(@group_end)
-    @group_end = 0
+    proof model.rest_of_segment_is_passed(turn, end)
+    @cursor.move_to(@segment_end)
+    @segment_end = 0
     return @carry(id, slot_of(crossing.at, here.size(), direction), last)
   }
 
@@ -441,7 +441,7 @@ inline fn Scan.catch_up(edit self, id: LeafId, here: Leaf<V>, crossing: Crossing
   if crossing.at == here.size() and crossing.zone % 2 == 0 {
     // The last jump passed the rest of the leaf, so it may pass more. It has been counted.
     slot = slot_of(here.size() - 1, here.size(), direction)
-    @group_end = 0
+    @segment_end = 0
     @cursor.move_to(crossing.at)
     @cursor.seek(Target { leaf: id, slot, kept: last, aim: :span(crossing.zone / 2) }, @levels)
     return

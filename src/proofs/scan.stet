@@ -23,24 +23,24 @@ spec fn are_spans_of(spans: [Size], levels: [Level]) -> Bool {
 spec fn is_table<V: Owned>(zones: [Zone], here: Cursor<V>, levels: [Level]) -> Bool {
   last = levels.size - 1
   0 <= last < here.store.columns.size
-    and group.is_table(zones, here.store.columns[last], levels[last], here.direction)
+    and segment.is_table(zones, here.store.columns[last], levels[last], here.direction)
 }
 
-// The rest of the group is in the spans that have been reached, or at the last level, after them.
-// The group ends with its leaf, or where the keys stop agreeing.
-spec fn is_in_group<V: Owned>(
+// The rest of the segment is in the spans that have been reached, or at the last level, after them.
+// The segment ends with its leaf, or where the keys stop agreeing.
+spec fn is_in_segment<V: Owned>(
   here: Cursor<V>,
   levels: [Level],
   spans: [Size],
-  group_end: Size,
+  segment_end: Size,
 ) -> Bool {
   id = here.leaf else return false
-  (model, last, end) = (here.walk(levels), levels.size - 1, here.first_turn(id) + group_end)
+  (model, last, end) = (here.walk(levels), levels.size - 1, here.first_turn(id) + segment_end)
   size = here.store.leaves[id].size()
   spans.size == levels.size
-    and group_end <= size
-    and model.is_group(here.turn(), end)
-    and (group_end == size or not model.agree(end, end - 1, last))
+    and segment_end <= size
+    and model.is_segment(here.turn(), end)
+    and (segment_end == size or not model.agree(end, end - 1, last))
     and (every level in 0..last { spans[level] == model.zone(end - 1, level) / 2 })
     and every turn in here.turn()..end { 2 * spans[last] <= model.zone(turn, last) }
 }
@@ -59,7 +59,7 @@ spec fn Scan.is_at(self, id: LeafId, here: Leaf<V>) -> Bool {
 spec fn Scan.can_jump_from(self, id: LeafId, slot: Size) -> Bool {
   @cursor.store.is_listed(id)
     and slot < @cursor.store.leaves[id].size()
-    and @group_end == 0
+    and @segment_end == 0
     and @run_left == 0
 }
 

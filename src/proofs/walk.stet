@@ -188,10 +188,10 @@ pub proof fn Walk.matching_is_allowed(self, turn: Int) {
   claim @matches(turn) == plan.allow(@levels, @columns, @direction, @keys[turn])
 }
 
-// Groups.
+// Segments.
 
 // Whether these keys agree at every level but the last, and pass those levels.
-pub spec fn Walk.is_group(self, start: Int, end: Int) -> Bool {
+pub spec fn Walk.is_segment(self, start: Int, end: Int) -> Bool {
   0 <= start < end <= @keys.size
     and 0 <= @levels.size - 1 <= @failing(end - 1)
     and every turn in start..end { @agree(turn, end - 1, @levels.size - 1) }
@@ -201,10 +201,10 @@ pub spec fn Walk.last_zone(self) -> Int {
   if @levels.last() is some(spans) { 2 * spans.size } else { 0 }
 }
 
-pub proof fn Walk.group_is_in_order(self, start: Int, end: Int) {
+pub proof fn Walk.segment_is_in_order(self, start: Int, end: Int) {
   spec last = @levels.size - 1
 
-  require @is_valid(), @is_group(start, end)
+  require @is_valid(), @is_segment(start, end)
 
   claim every turn in start..end {
     @failing(turn) >= last and @matches(turn) == (@zone(turn, last) % 2 == 1)
@@ -229,7 +229,7 @@ pub proof fn Walk.ends_show_a_run(self, start: Int, end: Int) {
   claim @is_run(start, end)
 
   prove end <= @agreeing_end(start, last)
-  @group_is_in_order(start, end)
+  @segment_is_in_order(start, end)
 }
 
 // Every key in a gap gives the same jump, which lands just after them unless the gap goes on.
@@ -237,7 +237,7 @@ pub proof fn Walk.gap_takes_one_jump(self, start: Int, end: Int) {
   spec last = @levels.size - 1
   spec zone = @zone(start, last)
 
-  require @is_valid(), @is_group(start, end), zone % 2 == 0, zone < @last_zone()
+  require @is_valid(), @is_segment(start, end), zone % 2 == 0, zone < @last_zone()
   require every turn in start..end { @zone(turn, last) == zone }
 
   claim not @matches(start) and not @matches(end - 1)
@@ -247,7 +247,7 @@ pub proof fn Walk.gap_takes_one_jump(self, start: Int, end: Int) {
   claim @after(end - 1) == end
     or (end < @keys.size and @agree(end, end - 1, last) and @zone(end, last) == zone)
 
-  @group_is_in_order(start, end)
+  @segment_is_in_order(start, end)
   first = Jump { from: start, kept: last, aim: :span(Size(zone / 2)) }
   final = Jump { ..first, from: end - 1 }
   prove @jump_from(start) == first
@@ -264,11 +264,11 @@ pub proof fn Walk.jumps_land_together(self, a: Jump, b: Jump) {
   prove every column in 0..@columns.size { @bound(a, column) == @bound(b, column) }
 }
 
-// Once a key is past the last level's spans, its jump passes the rest of its group.
-pub proof fn Walk.rest_of_group_is_passed(self, turn: Int, end: Int) {
+// Once a key is past the last level's spans, its jump passes the rest of its segment.
+pub proof fn Walk.rest_of_segment_is_passed(self, turn: Int, end: Int) {
   spec last = @levels.size - 1
 
-  require @is_valid(), @is_group(turn, end), @zone(turn, last) == @last_zone()
+  require @is_valid(), @is_segment(turn, end), @zone(turn, last) == @last_zone()
 
   claim @failing(turn) == last
     and every level in 0..last { @zone(turn, level) == @zone(end - 1, level) }

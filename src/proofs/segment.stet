@@ -1,5 +1,5 @@
-// Why crossing a group finds what the walk does, in as many jumps.
-part of group
+// Why crossing a segment finds what the walk does, in as many jumps.
+part of segment
 
 pub spec fn Zoning.is_valid(self) -> Bool { plan.is_level(@spans, @values.column, @direction) }
 
@@ -68,7 +68,7 @@ proof fn Crossing.table_shows<V: Owned>(self, here: Leaf<V>, zoning: Zoning, tab
   }
 }
 
-// What's left is a group, none of which is in an earlier zone than `zone`.
+// What's left is a segment, none of which is in an earlier zone than `zone`.
 pub spec fn Crossing.is_valid(self) -> Bool {
   @walk.is_valid()
     and @first >= 0
@@ -76,7 +76,7 @@ pub spec fn Crossing.is_valid(self) -> Bool {
     and 0 < @end
     and @at + @run_left <= @end
     and @first + @end <= @walk.keys.size <= Size.max_items()
-    and @walk.is_group(@first + min(@at, @end - 1), @first + @end)
+    and @walk.is_segment(@first + min(@at, @end - 1), @first + @end)
     and (every at in @at..@end { @zone <= @zone_at(at) })
     and (every at in @at..@at + @run_left { @walk.matches(@first + at) })
     and if @at == @end {
@@ -86,7 +86,7 @@ pub spec fn Crossing.is_valid(self) -> Bool {
     }
 }
 
-// Whether the last jump reached the group's end, and so may go on past it.
+// Whether the last jump reached the segment's end, and so may go on past it.
 pub spec fn Crossing.is_jumping(self) -> Bool { @at == @end and @zone % 2 == 0 }
 
 // The turn that the walk goes on from.
@@ -142,6 +142,6 @@ spec fn Crossing.zone_end(self, zone: Int) -> Int {
     @zone_at(@at) <= @zone_at(at) and (at < result) == (@zone_at(at) <= zone)
   }
 
-  @walk.group_is_in_order(@first + @at, @first + @end)
+  @walk.segment_is_in_order(@first + @at, @first + @end)
   range_list(@at, @end).find_where(at => @zone_at(at) > zone).map(n => @at + n) else @end
 }

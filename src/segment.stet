@@ -1,6 +1,6 @@
-// The inner loop of a scan. A group is the entries of one leaf that agree in every column before
+// The inner loop of a scan. A segment is the entries of one leaf that agree in every column before
 // the last level's, so within it only one column decides what matches and where a jump lands.
-part proofs/group
+part proofs/segment
 
 import ./conditions { Direction }
 import ./cursor { first_turn, flipped, slot_of }
@@ -84,7 +84,7 @@ internal fn Zoning.table(self) -> List<Zone> {
   zones
 }
 
-// A scan's progress through a group. `at` and `end` count a leaf's entries, as a Cursor does.
+// A scan's progress through a segment. `at` and `end` count a leaf's entries, as a Cursor does.
 pub data Crossing {
   leaf: LeafId,
   at: Size,
@@ -96,7 +96,7 @@ pub data Crossing {
   first: ProofOnly<Int>,  // The turn of the leaf's first entry.
 }
 
-// Jumps out of each gap, and adds each run of matches to `found`. It stops at the group's end, at
+// Jumps out of each gap, and adds each run of matches to `found`. It stops at the segment's end, at
 // an entry in the last zone, or at a run that isn't wanted, whose size is then `run_left`. `table`
 // is the zoning's table, or is empty.
 internal inline fn Crossing.cross<V: Owned>(
@@ -219,7 +219,7 @@ inline fn Crossing.pass(edit self, zone: Zone, next: Size, edit found: Runs) -> 
   claim @follows(old self, found, old found)
   claim if result { @at > old @at and @run_left == 0 } else { @run_left > 0 }
 
-  proof @walk.group_is_in_order(@first + @at, @first + @end)
+  proof @walk.segment_is_in_order(@first + @at, @first + @end)
   proof if zone % 2 == 0 {
     @walk.gap_takes_one_jump(@first + @at, @first + next)
   } else {
