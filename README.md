@@ -147,7 +147,7 @@ These are proved of the code that callers run:
 - That count is one to start, plus one for each jump that a simple model of the scan makes (src/walk.stet). Leaving a group is at most one jump, and no seek goes uncounted. The count is zero only if nothing can match.
 - Every call ends, no index is out of range, and no sum overflows. Only `put` can panic, and only when the map already has 2^48 entries.
 
-The claims are in src/compound_map.stet, in src/prepared.stet and on `Reader.next`, and laws.stet, pages.stet and renames.stet in src/proofs/ put them in a caller's terms. What fits, the order of keys, what passes a condition, what the options keep and what a rename leaves are defined in src/columns.stet, src/conditions.stet, src/options.stet and src/renames.stet.
+The claims are in src/compound_map.stet, in src/prepared.stet and on `Scan.next`, and laws.stet, pages.stet and renames.stet in src/proofs/ put them in a caller's terms. What fits, the order of keys, what passes a condition, what the options keep and what a rename leaves are defined in src/columns.stet, src/conditions.stet, src/options.stet and src/renames.stet.
 
 The proofs stop here:
 - They're of maps whose values are Ints. The code never looks at a value, but to have a proof for another type, put a claim on your own function that calls the map. `stet prove deps` checks the package's proofs again, in about three minutes.
@@ -179,9 +179,9 @@ The tests compare the package with a model that sorts and filters every entry, a
 | store.stet | Puts, finds, moves and removes keys. |
 | renames.stet | Checks a rename and its new keys, and then moves the entries. |
 | plan.stet | Turns the conditions into spans of values for each column. |
-| options.stet, reader.stet | Check the options, count or recount each group's rows and cut at the limit. |
+| options.stet, scan.stet | Check the options, count or recount each group's rows and cut at the limit. |
 | start.stet | Works out the first key after a place that could match. |
-| scan.stet, segment.stet | Work out each jump, and count the seeks. |
+| matcher.stet, segment.stet | Work out each jump, and count the seeks. |
 | runs.stet | Lists the stretches of matching entries that a query has found. |
 | cursor.stet, search.stet | Make the seeks. |
 

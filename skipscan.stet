@@ -28,9 +28,9 @@ pub module
 import ./src/columns
 import ./src/compound_map
 import ./src/conditions
+import ./src/matcher
 import ./src/options
 import ./src/problems
-import ./src/reader
 import ./src/scan
 import ./src/store
 
@@ -45,9 +45,9 @@ pub type Condition = conditions.Condition
 pub type Direction = conditions.Direction
 pub type Groups = options.Groups
 pub type Prepared = compound_map.Prepared
-pub type Row<V: Owned> = scan.Row<V>
-pub type Scan<V: Owned> = reader.Reader<V>
-pub type Results<T> = scan.Results<T>
+pub type Row<V: Owned> = matcher.Row<V>
+pub type Scan<V: Owned> = scan.Scan<V>
+pub type Results<T> = matcher.Results<T>
 pub type Entry<V: Owned> = store.Entry<V>  // Only claims can use this.
 pub type Problem = problems.Problem
 

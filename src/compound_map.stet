@@ -8,12 +8,12 @@ import ./coding
 import ./columns { Column, Value }
 import ./conditions { Condition, Direction }
 import ./cursor { Cursor }
+import ./matcher { Results, Row }
 import ./options { Grouping, Groups, is_ahead }
 import ./plan { Level }
 import ./problems { Problem }
-import ./reader { Reader }
 import ./renames { Moving }
-import ./scan { Results, Row }
+import ./scan { Scan }
 import ./store { Entry, Store }
 
 // A map from keys to values of type V. A key is a list with one Value for each column.
@@ -162,7 +162,7 @@ fn CompoundMap.keys_with(self, at: Size, value: Value) -> Moving {
     entry => plan.allow(levels.value, @columns, :forward, entry.key),
     entry => conditions.key_passes(@columns, wanted, entry.key),
   )
-  Moving { rows: reader.read_codes(@store, levels), keys }
+  Moving { rows: scan.read_codes(@store, levels), keys }
 }
 
 // Returns the entries whose keys pass all of the conditions, in key order or its reverse. A column
@@ -189,7 +189,7 @@ pub fn CompoundMap.query(
 
   rows = @scan(wanted, direction, groups, after)
   options.check_limit(limit)
-  reader.read_page(rows, limit)
+  scan.read_page(rows, limit)
 }
 
 // Like `query`, but finds each row only when it's asked for, so that the caller can stop early.
@@ -199,7 +199,7 @@ pub fn CompoundMap.scan(
   direction: Direction = :forward,
   groups: Groups? = none,
   after: [Value]? = none,
-) -> Reader<V> fails Problem {
+) -> Scan<V> fails Problem {
   from self
   claim succeeds == @can_read(wanted, groups, after)
   claim if fails Problem(problem) { @is_true_of_read(problem, wanted, groups, after) }
@@ -233,7 +233,7 @@ inline fn CompoundMap.open(
   groups: ProofOnly<Groups?>,
   grouping: Grouping?,
   after: [Value]?,
-) -> Reader<V> {
+) -> Scan<V> {
   from self
   proved require @can_read(wanted, groups, after)
     and grouping == options.grouping_of(@columns, groups)
@@ -243,25 +243,25 @@ inline fn CompoundMap.open(
   claim Cursor.seek.calls.size == result.seeks <= 1
 
   proof @store.keys_fit()
-  levels = planned else return reader.empty(@store)
+  levels = planned else return scan.empty(@store)
   proof filter_same(
-    scan.entries_of(@store, direction),
+    matcher.entries_of(@store, direction),
     entry => plan.allow(levels.value, @columns, direction, entry.key),
     entry => conditions.key_passes(@columns, wanted, entry.key),
   )
-  reader.open(@store, levels, @columns, direction, grouping, after)
+  scan.open(@store, levels, @columns, direction, grouping, after)
 }
 
 // Returns the distinct values of the first column, in key order or its reverse. That takes one seek
 // for each value, and one more. `:missing` counts as a value.
 pub fn CompoundMap.leading_values(self, direction: Direction = :forward) -> Results<Value> {
   claim result.seeks == result.items.size + 1
-  claim scan.are_leading(result.items, @store.entries())
-  claim scan.are_in_order(result.items, @columns[0], direction)
+  claim matcher.are_leading(result.items, @store.entries())
+  claim matcher.are_in_order(result.items, @columns[0], direction)
   claim never panics
   claim terminates
 
-  scan.leading_values(@store, direction)
+  matcher.leading_values(@store, direction)
 }
 
 // Whether a query found what the conditions and the options leave, and knows if more follow.
@@ -275,7 +275,7 @@ pub spec fn CompoundMap.has_rows(
   limit: Int?,
 ) -> Bool {
   all = @selected(wanted, direction, groups, after)
-  scan.are_rows_of(found.items, options.cut(all, limit))
+  matcher.are_rows_of(found.items, options.cut(all, limit))
     and found.has_more == (found.items.size < all.size)
 }
 
@@ -297,7 +297,7 @@ pub spec fn CompoundMap.has_seeks(
 // Whether a new scan will give those rows, and count those seeks.
 pub spec fn CompoundMap.is_read_by(
   self,
-  rows: Reader<V>,
+  rows: Scan<V>,
   wanted: [Condition],
   direction: Direction,
   groups: Groups?,
@@ -316,7 +316,7 @@ pub spec fn CompoundMap.filtered(
   wanted: [Condition],
   direction: Direction,
 ) -> List<Entry<V>> {
-  scan.entries_of(@store, direction)
+  matcher.entries_of(@store, direction)
     .filter(entry => conditions.key_passes(@columns, wanted, entry.key))
 }
 
@@ -347,7 +347,7 @@ pub spec fn CompoundMap.seeks_with(
 
   grouping = options.grouping_of(@columns, groups)
   levels = plan.levels(@columns, wanted, direction, grouping?.depth else 0) else return 0
-  reader.seeks_for(@store, levels, @columns, direction, grouping, after)
+  scan.seeks_for(@store, levels, @columns, direction, grouping, after)
 }
 
 // The same, with no options.

@@ -65,11 +65,11 @@ pub fn Prepared.query<V: Owned>(
 
   rows = @scan(map, after)
   options.check_limit(limit)
-  reader.read_page(rows, limit)
+  scan.read_page(rows, limit)
 }
 
 // The same for the map's `scan`.
-pub fn Prepared.scan<V: Owned>(self, map: CompoundMap<V>, after: [Value]? = none) -> Reader<V>
+pub fn Prepared.scan<V: Owned>(self, map: CompoundMap<V>, after: [Value]? = none) -> Scan<V>
     fails Problem {
   from map
   claim succeeds == map.can_read(@wanted, @groups, after)

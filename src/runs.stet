@@ -7,7 +7,7 @@ import ./layout { Layout }
 // `at` counts the entries of the leaf that a scan meets before the run.
 pub data Run { leaf: LeafId, at: u16, size: u16 }
 
-// A scan that's read a row at a time doesn't want its runs, and stops at each one.
+// A matcher that's read a row at a time doesn't want its runs, and stops at each one.
 pub type Runs {
   pub readonly are_wanted: Bool,
   pub readonly list: List<Run> = [],

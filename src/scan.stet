@@ -1,109 +1,116 @@
-// The skip scan. It walks a store by a plan's levels, jumps over the keys that can't match, and
-// counts its seeks.
-//
-// It works a segment at a time, as segment.stet describes. walk.stet has the model that it follows.
+// A caller's scan, which applies a query's options to the rows that a matcher finds.
 part proofs/scan
 
+import ./coding
 import ./columns { Column, Value }
 import ./conditions { Direction }
-import ./cursor { Cursor, Mark, Stretch, Target, flipped, slot_of, start_turn, walk_is_valid }
-import ./segment { Crossing, Zone, Zoning }
-import ./index { LeafId }
-import ./leaf { Leaf }
+import ./cursor { Cursor, Mark }
+import ./dictionary { Code }
+import ./matcher { Results, Row, Matcher }
+import ./options { Grouping }
 import ./plan { Level }
-import ./runs { Runs }
+import ./search { gallop }
 import ./start { Start }
-import ./store { Entry, Handle, Store }
-import ./walk { Aim, Walk }
+import ./store { Entry, Store }
+import ./walk { Walk }
 
-// What a query found, how many seeks that took, and whether its limit kept back another row.
-pub data Results<T> { items: List<T>, seeks: Size, has_more: Bool = false }
-
-// An entry that a query found. It borrows from the map.
-pub type Row<V: Owned> { store: read Store<V>, handle: Handle, pub readonly value: read V }
-  claim @store.is_valid() and @store.gave(@handle)
-
-// Returns the row's key, with a Value for each column. Each call builds it anew.
-pub fn Row.key(self) -> List<Value> {
-  claim result == @stored_key()
-  claim never panics
-  claim terminates
-
-  @store.key_of(@handle)
-}
-
-inline fn row_at<V: Owned>(
-  store: Store<V>,
-  id: LeafId,
-  here: Leaf<V>,
-  at: Int,
-  direction: Direction,
-) -> Row<V> {
-  proved require store.is_valid() and id < store.leaves.size and identical(here, store.leaves[id])
-  proved require 0 <= at < here.size()
-  claim result.shows(
-    entries_of(store, direction)[cursor.first_turn(store.layout, id, direction) + at]
-  )
-
-  slot = slot_of(at, here.size(), direction)
-  Row { store, handle: store.handle_of(id, here, slot), value: here.values[slot] }
-}
-
-// A search for the rows that match, which finds each one when it's asked for. It can't be copied,
-// since a loop over a copy would leave this one's `seeks` behind.
+// A query in progress, which finds each row when it's asked for.
 pub unique type Scan<V: Owned> {
-  pub readonly cursor: Cursor<V>,
-  pub readonly levels: Frozen<List<Level>>,
-  spans: List<Size>,  // The span that each level has reached.
-  zones: List<Zone> = [],  // The table of the last level's zones, once it's worth making.
-  segment_end: Size = 0,  // The cursor is in a segment that passes while its `at` is below this.
-  pub readonly run_left: Size = 0,  // How many entries from the cursor on are known to match.
-  wants_zones: Bool = true,  // Not once it has left a run unread.
+  matches: Matcher<V>,
+  quota: Quota?,
   pub readonly seeks: Size,  // The seeks made so far.
 }
-  claim @cursor.walk(@levels).is_valid() and are_spans_of(@spans, @levels)
-  claim @seeks <= @cursor.turn() + 1
-  claim @zones.is_empty() or is_table(@zones, @cursor, @levels)
-  claim @cursor.at >= @segment_end or is_in_segment(@cursor, @levels, @spans, @segment_end)
-  claim @run_left == 0 or is_in_run(@cursor, @levels, @run_left)
+  claim @seeks == @matches.seeks and (@quota is not some(quota) or quota.suits(@matches))
 
-// Seeks the first key that could match, which is the start of each level unless `first` gives a
-// later one.
-internal fn start<V: Owned>(
-  store: Store<V>,
-  take levels: Frozen<List<Level>>,
-  direction: Direction,
-  first: Start? = none,
-) -> Scan<V> {
-  from store
-  spec aim = first else old levels
-
-  proved require store.is_valid() and plan.are_levels(levels, store.key_columns, direction)
-  proved require first is not some(own) or plan.are_levels(own, store.key_columns, direction)
-  claim identical(result.cursor.store, store) and result.cursor.direction == direction
-  claim result.levels == old levels and result.cursor.turn() == start_turn(store, aim, direction)
-  claim result.seeks == 1 and Cursor.seek.calls.size == 1 and result.is_new()
-
-  var cursor = Cursor.new(store, direction)
-  proof walk_is_valid(store, levels, direction)
-  proof cursor.start_can_be_sought(aim)
-  cursor.seek(Target { aim: :span(0) }, first else levels)
-  Scan { cursor, spans: List.filled(levels.size, 0), levels, seeks: 1 }
+// Counts the rows that each group has given.
+type Quota {
+  grouping: Grouping,
+  first: Start,    // The rows before this are counted, but not returned.
+  given: Int = 0,  // By the group of `last`, or 0 once that has been left.
+  last: Mark = Mark {},
 }
 
-// A scan for conditions that nothing can match, which has no seek to make.
+// Makes the seek that finds where to start, unless no key after the place could match.
+internal fn open<V: Owned>(
+  store: Store<V>,
+  take levels: Frozen<List<Level>>,
+  key_columns: [Column],
+  direction: Direction,
+  grouping: Grouping?,
+  after: [Value]?,
+) -> Scan<V> {
+  from store
+  spec all = old levels
+  spec matching = allowed(store, all, direction)
+
+  proved require store.is_valid() and key_columns == store.key_columns
+  proved require plan.are_levels(levels, key_columns, direction)
+    and options.place_fits(key_columns, after)
+  proved require grouping is not some(by) or (0 < by.depth <= levels.size and by.count > 0)
+  claim identical(
+    result.remaining(),
+    options.applied(matching, key_columns, direction, grouping, after),
+  )
+  claim result.seeks_in_all() == seeks_for(store, all, key_columns, direction, grouping, after)
+    and result.is_new()
+  claim result.seeks == Cursor.seek.calls.size <= 1
+
+  place = after else {
+    proof start_of_all_is_right(store, levels, direction, grouping)
+    return Scan.of(matcher.start(store, levels, direction), grouping, [])
+  }
+
+  next = start.after(place, levels, key_columns, direction)
+  proof start_after_is_right(store, levels, direction, grouping, place, next)
+  first = next else return empty(store)
+  if grouping is some(by) and by.depth < place.size {
+    // The place is inside a group, which has to be counted from its beginning.
+    beginning = start.at_or_after(place[..by.depth], levels, key_columns, direction)
+    proof recount_is_right(store, levels, direction, by, place, first, beginning)
+    recounted = beginning else return empty(store)
+    return Scan.of(matcher.start(store, levels, direction, recounted), grouping, first)
+  }
+
+  Scan.of(matcher.start(store, levels, direction, first), grouping, [])
+}
+
 internal fn empty<V: Owned>(store: Store<V>) -> Scan<V> {
   proved require store.is_valid()
   claim result.remaining().size == 0 and result.seeks_in_all() == 0 and result.is_new()
+  claim result.seeks == 0
 
-  var cursor = Cursor.new(store, :forward)
-  cursor.finish()
-  proof walk_is_valid(store, [], :forward)
-  Scan { cursor, levels: Frozen.of([]), spans: [], seeks: 0 }
+  Scan { matches: matcher.empty(store), quota: none, seeks: 0 }
+}
+
+inline fn Scan.of(take matches: Matcher<V>, grouping: Grouping?, take first: Start) -> Scan<V> {
+  spec model = (old matches).model()
+  spec turn = (old matches).cursor.turn()
+  spec store = (old matches).cursor.store
+  spec direction = (old matches).cursor.direction
+
+  proved require plan.are_levels(first, store.key_columns, direction) and matches.is_new()
+  proved require can_begin(model, turn, grouping)
+  claim identical(
+    result.remaining(),
+    matcher.entries_at(
+      matcher.entries_of(store, direction),
+      model.kept_from(
+        turn,
+        grouping,
+        if grouping is none { 0 } else { cursor.start_turn(store, old first, direction) },
+      ),
+    ),
+  )
+  claim result.seeks == (old matches).seeks and result.is_new()
+  claim result.seeks_in_all() == result.seeks + jumps(model, turn, grouping)
+
+  proof model.every_match_is_kept(turn)
+  quota = if grouping is some(by) { Quota { grouping: by, first } } else { none }
+  Scan { seeks: matches.seeks, matches, quota }
 }
 
 pub Scan<V> is Iterator {
-  // Returns the next row that matches, or none if there are no more.
+  // Returns the next row, or none if there are no more.
   fn next(edit self) -> Row<V>? {
     spec was = (old self).remaining()
 
@@ -114,464 +121,270 @@ pub Scan<V> is Iterator {
       @remaining().size == 0
     }
 
-    claim @is_like(old self)
-    claim if result is none {
-      @cursor.turn() == @cursor.store.size
-    } else {
-      @has_just_matched() and (old self).turns_left() == [@cursor.turn() - 1] + @turns_left()
-    }
-
     // It counts each jump that the model makes, and has counted them all by the end.
     claim @seeks_in_all() == (old self).seeks_in_all()
     claim if result is none { @seeks == @seeks_in_all() }
 
-    // No seek through the store goes uncounted. A jump within a segment needs none.
+    // No seek through the store goes uncounted.
     claim old @seeks + Cursor.seek.calls.size <= @seeks
     claim never panics
     claim terminates
 
-    if @run_left == 0 {
-      var unwanted = @new_runs(are_wanted: false)
-      @find_runs(edit unwanted)
-    }
-
-    id = try @cursor.leaf
-    at = @cursor.at
-    proof @model().run_is_found(@cursor.turn(), @cursor.turn() + 1)
-    spec turns = @turns_left()
-    @cursor.move_to(at + 1)
-    @run_left -= 1
-    prove @turns_left() == turns[1..]
-    row_at(@cursor.store, id, @cursor.store.leaves[id], at, @cursor.direction)
+    row = if edit @quota is some(quota) { quota.next_row(edit @matches) } else { @matches.next() }
+    @seeks = @matches.seeks
+    row
   }
 }
 
-// Jumps over the keys that share their first `depth` values with the row that was just returned.
-internal fn Scan.leave_behind(edit self, depth: Size) {
-  spec model = (old self).model()
-  spec turn = (old @cursor).turn() - 1
+fn Quota.next_row<V: Owned>(edit self, edit matches: Matcher<V>) -> Row<V>? {
+  spec was = (old self).turns_left(old matches)
+  spec entries = matcher.entries_of((old matches).cursor.store, (old matches).cursor.direction)
 
-  proved require @has_just_matched() and depth <= @levels.size
-  claim @is_like(old self) and @cursor.turn() == model.after_group(turn, depth)
-  claim @seeks == old @seeks + Int(model.carried(turn, depth) is not none)
-  claim old @seeks + Cursor.seek.calls.size <= @seeks
-
-  mark = @cursor.last_met()
-  (@segment_end, @run_left) = (0, 0)
-
-  // With the table, finding a run's end takes a look at each entry, even those that are leapt over.
-  (@zones, @wants_zones) = ([], false)
-  for level in 0..depth {
-    invariant are_spans_of(@spans, @levels) and @has_spans_of(turn, level)
-
-    @spans[level] = @zone_of(mark, level) / 2
-  }
-
-  prove turn < model.after_group(turn, depth)
-  @carry(mark.leaf, mark.slot, depth)
-}
-
-// Passes some of the entries that are known to match, without making their rows.
-internal inline fn Scan.pass_in_run(edit self, count: Size) {
-  spec turn = (old @cursor).turn()
-
-  proved require @has_just_matched() and count <= @run_left
-  claim @is_like(old self) and @has_just_matched() and @seeks == old @seeks
-  claim @cursor.turn() == turn + count and (old self).model().is_run(turn, turn + count)
-
-  @cursor.move_to(@cursor.at + count)
-  @run_left -= count
-}
-
-// The same for the entries that come next in other leaves, if their two ends show that they all
-// match. Otherwise this stays where it is, and returns false.
-internal inline fn Scan.pass_stretch(edit self, ahead: Stretch) -> Bool {
-  spec model = (old self).model()
-  spec turn = (old @cursor).turn()
-
-  proved require @has_just_matched() and @cursor.is_next(ahead) and @levels.size > 0
-  claim @is_like(old self) and @has_just_matched() and @seeks == old @seeks
-  claim if result {
-    @cursor.turn() == turn + ahead.size and model.is_run(turn, turn + ahead.size)
+  proved require @suits(matches)
+  claim @follows(matches, old self, old matches)
+  claim if result is some(row) {
+    was.size > 0 and row.shows(entries[was[0]]) and @turns_left(matches) == was[1..]
   } else {
-    identical(self, old self)
+    was.size == 0 and @turns_left(matches).size == 0 and @jumps_left(matches) == 0
   }
 
-  last = @levels.size - 1
-  if not @cursor.agree(ahead.first, ahead.last, last, proof_only(@levels)) { return false }
-  for level in 0..last {
-    invariant level <= model.failing(turn + ahead.size - 1)
+  claim (old matches).seeks + Cursor.seek.calls.size <= matches.seeks
 
-    if @zone_of(ahead.last, level) % 2 == 0 { return false }
+  loop {
+    // A row that's only recounted leaves the rows to come as they were.
+    invariant @follows(matches, old self, old matches) and @turns_left(matches) == was
+    invariant (old matches).seeks + Cursor.seek.calls.size <= matches.seeks
+    decreases matches.cursor.store.size - matches.cursor.turn()
+
+    if @given == @grouping.count { @leave_group(edit matches) }
+    row = try @count_next(edit matches)
+    if not matches.cursor.is_short_of(@last, @first) { return row }
+    if matches.run_left > 0 { @recount_run(edit matches) }
+  }
+}
+
+// A recount passes at most this many leaves at a time, which limits what a failed try wastes.
+const max_stride = 64
+
+// The last match was only recounted. This recounts the run that it began, with no step for each
+// row.
+fn Quota.recount_run<V: Owned>(edit self, edit matches: Matcher<V>) {
+  proved require @has_just_counted(matches)
+  claim @has_recounted(matches, old self, old matches)
+  claim Cursor.seek never called
+
+  here = matches.cursor
+  id = here.leaf else never
+  most = min(matches.run_left, @grouping.count - @given)
+  answer: ProofOnly<Int> = proof_only((@recount_end(matches) - here.turn()).clamp(0, most))
+  size = gallop(0, most, answer, n => @is_recounted(matches, here.mark_in(id, here.at + n)))
+  is_whole_leaf = size + 1 == here.store.leaves[id].size()
+  spec before = matches
+  matches.pass_in_run(size)
+  @count_run(size, matches, proof_only(before))
+
+  // A run that filled its leaf is likely to fill more.
+  var stride: Size = if is_whole_leaf { 1 } else { 0 }
+  while stride > 0 {
+    invariant @has_recounted(matches, old self, old matches) and stride <= max_stride
+    decreases 2 * max_stride * (matches.cursor.store.size - matches.cursor.turn()) + stride
+
+    stride = if @recount_leaves(edit matches, stride) {
+      min(2 * stride, max_stride)
+    } else {
+      stride / 2
+    }
+  }
+}
+
+// Recounts all of the next few leaves, or else none of them, and then returns false.
+inline fn Quota.recount_leaves<V: Owned>(edit self, edit matches: Matcher<V>, count: Size) -> Bool {
+  proved require @has_just_counted(matches)
+  claim @has_recounted(matches, old self, old matches)
+  claim result == (matches.cursor.turn() > (old matches).cursor.turn())
+
+  ahead = matches.cursor.leaves_ahead(count) else return false
+  if ahead.size > @grouping.count - @given or not @is_recounted(matches, ahead.last) {
+    return false
   }
 
-  zone = @zone_of(ahead.last, last)
-  if zone % 2 == 0 or zone != @zone_of(ahead.first, last) { return false }
-  proof model.ends_show_a_run(turn, turn + ahead.size)
-  (@segment_end, @run_left) = (0, 0)
-  @cursor.move_past(ahead.last)
+  spec before = matches
+  if not matches.pass_stretch(ahead) { return false }
+  @count_run(ahead.size, matches, proof_only(before))
   true
 }
 
-inline fn Scan.zone_of(self, mark: Mark, level: Size) -> Zone {
-  proved require @cursor.has_entry(mark) and level < @levels.size
-  claim result == @model().zone(@cursor.turn_at(mark), level)
+// Whether a later entry is in the group of `last`, and before `first`.
+inline fn Quota.is_recounted<V: Owned>(self, matches: Matcher<V>, mark: Mark) -> Bool {
+  proved require @has_just_counted(matches)
+    and matches.cursor.has_entry(mark)
+    and matches.cursor.turn_at(mark) >= matches.cursor.turn()
+  claim result == (matches.cursor.turn_at(mark) < @recount_end(matches))
 
-  @zone_at(mark.leaf, @cursor.store.leaves[mark.leaf], mark.slot, level)
+  matches.cursor.is_short_of(mark, @first)
+    and matches.cursor.agree(mark, @last, @grouping.depth, proof_only(matches.levels))
 }
 
-// While the rows of one run are made, the memory of the one that's this far ahead is fetched.
-const runs_ahead = 16
+// Counts a run that the matcher has just passed.
+inline fn Quota.count_run<V: Owned>(
+  edit self,
+  size: Size,
+  matches: Matcher<V>,
+  before: ProofOnly<Matcher<V>>,
+) {
+  spec turn = before.cursor.turn()
 
-// Reads all of a new scan. The rows are counted first, so that their list is never moved.
-internal fn read_all<V: Owned>(take scan: Scan<V>) -> Results<Row<V>> {
-  proved require scan.is_new()
-  claim are_rows_of(result.items, (old scan).remaining())
-    and result.seeks == (old scan).seeks_in_all()
-  claim not result.has_more and (old scan).seeks + Cursor.seek.calls.size <= result.seeks
+  proved require @has_just_counted(before) and size <= @grouping.count - @given
+  proved require matches.is_like(before)
+    and matches.has_just_matched()
+    and matches.seeks == before.seeks
+  proved require matches.cursor.turn() == turn + size and before.model().is_run(turn, turn + size)
+  proved require size == 0 or turn + size <= @recount_end(before)
+  claim @has_recounted(matches, old self, before)
 
-  var rows = scan, found = rows.new_runs(are_wanted: true)
-  rows.find_runs(edit found)
-  Results { items: rows_of(rows.cursor.store, found, rows.cursor.direction), seeks: rows.seeks }
-}
-
-fn rows_of<V: Owned>(store: Store<V>, found: Runs, direction: Direction) -> List<Row<V>> {
-  from store
-  spec entries = entries_of(store, direction)
-
-  proved require store.is_valid() and found.layout == store.layout and found.direction == direction
-  claim show_turns(result, entries, found.turns())
-
-  var items = List<Row<V>>()
-  items.reserve_exact(found.count)
-  for at, run in found.list {
-    // The rows so far are those of the runs so far.
-    invariant show_turns(items, entries, runs.turns_of(found.list[..at], store.layout, direction))
-
-    if found.list.get(at + runs_ahead) is some(later) {
-      ahead = store.leaves[later.leaf]
-      ahead.prefetch_entry(slot_of(later.at, ahead.size(), direction))
-    }
-
-    spec done = runs.turns_of(found.list[..at], store.layout, direction)
-    spec first = cursor.first_turn(store.layout, run.leaf, direction)
-    here = store.leaves[run.leaf]
-    for n in Int(run.at)..Int(run.at) + run.size {
-      invariant show_turns(items, entries, done + range_list(first + run.at, first + n))
-
-      items.push(row_at(store, run.leaf, here, n, direction))
-    }
+  proof if size > 0 {
+    matches.model().run_is_counted(turn, turn + size, @grouping, @first_turn(matches), @given)
   }
 
-  items
+  @given += size
+  @last = matches.cursor.last_met()
 }
 
-inline fn Scan.new_runs(self, are_wanted: Bool) -> Runs {
-  claim @suits(result) and result.are_wanted == are_wanted and result.turns().size == 0
+inline fn Quota.leave_group<V: Owned>(edit self, edit matches: Matcher<V>) {
+  proved require @suits(matches) and @given == @grouping.count
+  claim @follows(matches, old self, old matches) and @given == 0
+  claim @turns_left(matches) == (old self).turns_left(old matches)
+  claim (old matches).seeks + Cursor.seek.calls.size <= matches.seeks
 
-  Runs.new(are_wanted, proof_only(@cursor.store.layout), proof_only(@cursor.direction))
+  proof matches.model().group_is_left(matches.cursor.turn() - 1, @grouping, @first_turn(matches))
+  matches.leave_behind(@grouping.depth)
+  @given = 0
 }
 
-// Adds each run to `found`, and leaves the cursor with no leaf. But if runs aren't wanted, the
-// cursor stays at the first, and `run_left` is its size.
-inline fn Scan.find_runs(edit self, edit found: Runs) {
-  proved require @suits(found) and @run_left == 0
-  claim @follows(old self, found, old found)
-  claim @run_left > 0 or @cursor.leaf is none
-  claim old @seeks + Cursor.seek.calls.size <= @seeks
+// Finds the next match, and counts it toward its group.
+inline fn Quota.count_next<V: Owned>(edit self, edit matches: Matcher<V>) -> Row<V>? {
+  spec was = (old self).turns_left(old matches)
+  spec entries = matcher.entries_of((old matches).cursor.store, (old matches).cursor.direction)
+  spec model = (old matches).model()
+  spec turn = (old matches).cursor.turn()
+  spec next = model.next_match(turn)
 
-  while @run_left == 0 {
-    // Each round keeps step with the model, and counts the seeks that it makes.
-    invariant @follows(old self, found, old found)
-    invariant old @seeks + Cursor.seek.calls.size <= @seeks
-    decreases 2 * (@cursor.store.size - @cursor.turn()) + Int(@run_left == 0)
-
-    if @cursor.at >= @segment_end { @segment_end = 0 }
-    id = @cursor.current_leaf() else return
-    here = @cursor.store.leaves[id]
-    if @levels.is_empty() {
-      @take_leaf(id, here, edit found)
-    } else if @segment_end > 0 or @enter_segment(id, here) {
-      @cross_segment(id, here, edit found)
-    }
-  }
-}
-
-// With no conditions, the rest of a leaf is one run.
-inline fn Scan.take_leaf(edit self, id: LeafId, here: Leaf<V>, edit found: Runs) {
-  proved require @is_at(id, here) and @suits(found) and @levels.is_empty()
-  claim @follows(old self, found, old found)
-    and (@run_left > 0 or @cursor.turn() > (old @cursor).turn())
-
-  size = here.size() - @cursor.at
-  proof @model().run_is_found(@cursor.turn(), @cursor.turn() + size)
-  if found.add(id, @cursor.at, size) { @cursor.move_to(here.size()) } else { @run_left = size }
-}
-
-// Tests the next key against every level but the last. If it fails, this jumps and returns false.
-fn Scan.enter_segment(edit self, id: LeafId, here: Leaf<V>) -> Bool {
-  proved require @is_at(id, here) and @segment_end == 0 and @levels.size > 0
-  claim @has_skipped(old self)
-  claim old @seeks + Cursor.seek.calls.size <= @seeks
-  claim if result {
-    identical(@cursor, old @cursor) and @cursor.at < @segment_end
+  proved require @suits(matches) and @given < @grouping.count
+  claim @follows(matches, old self, old matches)
+  claim if result is some(row) {
+    turn <= next < entries.size
+      and row.shows(entries[next])
+      and @has_just_counted(matches)
+      and next == matches.cursor.turn() - 1
+      and was == (if next < @first_turn(matches) { [] } else { [next] }) + @turns_left(matches)
   } else {
-    @cursor.turn() > (old @cursor).turn()
+    was.size == 0 and @turns_left(matches).size == 0 and @jumps_left(matches) == 0
   }
 
-  last = @levels.size - 1
-  slot = slot_of(@cursor.at, here.size(), @cursor.direction)
-  spec model = @model()
-  spec turn = @cursor.turn()
-  for level in 0..last {
-    invariant are_spans_of(@spans, @levels) and level <= model.failing(turn)
-    invariant every earlier in 0..level { @spans[earlier] == model.zone(turn, earlier) / 2 }
+  claim (old matches).seeks + Cursor.seek.calls.size <= matches.seeks
 
-    zone = @zone_at(id, here, slot, level)
-    if zone % 2 == 0 {
-      @leave_gap(id, slot, level, zone)
-      return false
-    }
-
-    @spans[level] = zone / 2
-  }
-
-  end = @cursor.end_of_segment(id, here, last, proof_only(@levels))
-  @spans[last] = 0
-  @segment_end = end
-  prove every level in 0..last {
-    model.zone(@cursor.first_turn(id) + end - 1, level) == model.zone(turn, level)
-  }
-
-  true
+  proof model.gap_is_crossed(turn, @grouping, @first_turn(matches))
+  row = try matches.next()
+  (mark, depth) = (matches.cursor.last_met(), @grouping.depth)
+  proof model.match_is_counted(turn, next, depth, matches.cursor.turn_at(@last), @given)
+  is_same = @given > 0 and matches.cursor.agree(mark, @last, depth, proof_only(matches.levels))
+  @given = if is_same { @given + 1 } else { 1 }
+  @last = mark
+  row
 }
 
-inline fn Scan.zone_at(self, id: LeafId, here: Leaf<V>, slot: Int, level: Size) -> Zone {
-  proved require @cursor.is_leaf(id, here) and 0 <= slot < here.size() and level < @levels.size
-  claim result == @model().zone(@cursor.turn_of(id, slot), level)
+// Reads a new scan as far as the limit, and then looks for one more row.
+internal fn read_page<V: Owned>(take scan: Scan<V>, limit: Int?) -> Results<Row<V>> {
+  spec all = (old scan).remaining()
 
-  proof @cursor.entry_is_walked(id, slot, @levels)
-  zoning = Zoning {
-    column: level,
-    values: @cursor.store.columns[level],
-    spans: @levels[level],
-    direction: @cursor.direction,
+  proved require scan.is_new() and options.limit_fits(limit)
+  claim matcher.are_rows_of(result.items, options.cut(all, limit))
+  claim result.has_more == (result.items.size < all.size)
+  claim result.seeks <= (old scan).seeks_in_all()
+  claim result.has_more or result.seeks == (old scan).seeks_in_all()
+  claim (old scan).seeks + Cursor.seek.calls.size <= result.seeks
+
+  if scan.quota is none and limit is none { return matcher.read_all(take scan.matches) }
+
+  var rows = scan, items = List<Row<V>>()
+  while rows.next() is some(row) {
+    invariant identical(rows.remaining(), all[items.size..])
+      and matcher.are_rows_of(items, all[..items.size])
+    decreases all.size - items.size
+
+    if items.size == limit { return Results { items, seeks: rows.seeks, has_more: true } }
+    items.push(row)
   }
 
-  zoning.search(here.code(slot, level))
+  Results { items, seeks: rows.seeks }
 }
 
-// The next key, which is in this slot, passes the earlier levels and is in a gap at this one.
-inline fn Scan.leave_gap(edit self, id: LeafId, slot: Size, level: Size, zone: Zone) {
-  spec turn = (old @cursor).turn()
+// The codes of each key that the levels allow, in key order.
+internal fn read_codes<V: Owned>(
+  store: Store<V>,
+  take levels: Frozen<List<Level>>,
+) -> List<List<Code>> {
+  spec all = allowed(store, old levels, :forward)
 
-  proved require @can_jump_from(id, slot) and @cursor.turn_of(id, slot) == turn
-  proved require level == @model().failing(turn) < @levels.size
-    and zone == @model().zone(turn, level)
-  proved require @has_spans_of(turn, level)
-  claim @has_skipped(old self) and @cursor.turn() > turn
-  claim old @seeks + Cursor.seek.calls.size <= @seeks
+  proved require store.is_valid() and plan.are_levels(levels, store.key_columns, :forward)
+  claim result.size == all.size
+    and every at, codes in result { coding.spells(store.columns, codes, all[at].key) }
 
-  proof @model().jump_is_counted(turn)
-  if zone / 2 < @levels[level].size {
-    @jump(id, slot, level, :span(zone / 2))
-  } else {
-    @carry(id, slot, level)
-  }
-}
+  proof start_of_all_is_right(store, levels, :forward, none)
+  var matches = matcher.start(store, levels, :forward), rows = List<List<Code>>()
+  proof matches.model().every_match_is_kept(matches.cursor.turn())
+  while matches.next() is not none {
+    invariant rows.size <= all.size and identical(matches.remaining(), all[rows.size..])
 
-// Goes on through the cursor's segment, and jumps when nothing more in it can match.
-inline fn Scan.cross_segment(edit self, id: LeafId, here: Leaf<V>, edit found: Runs) {
-  proved require @is_at(id, here) and @suits(found) and @cursor.at < @segment_end
-  claim @follows(old self, found, old found)
-    and (@run_left > 0 or @cursor.turn() > (old @cursor).turn())
-  claim old @seeks + Cursor.seek.calls.size <= @seeks
+    // The codes so far are those of the keys so far.
+    invariant every at, codes in rows { coding.spells(store.columns, codes, all[at].key) }
+    decreases all.size - rows.size
 
-  last = @levels.size - 1
-  values = @cursor.store.columns[last]
-  zoning = Zoning { column: last, values, spans: @levels[last], direction: @cursor.direction }
-
-  // Making the table costs about a seek for each value, so it waits until there have been that
-  // many.
-  if @zones.size < values.listed_count() <= @seeks and @wants_zones { @zones = zoning.table() }
-
-  var crossing = Crossing {
-    leaf: id,
-    at: @cursor.at,
-    end: @segment_end,
-    zone: 2 * @spans[last],
-    seeks: @seeks,
-    walk: proof_only(@model()),
-    first: proof_only(@cursor.first_turn(id)),
+    rows.push(matches.cursor.codes_at(matches.cursor.last_met()))
   }
 
-  proof leaf_is_shown(@cursor, @levels, here, zoning, crossing)
-  crossing.cross(here, zoning, @zones, edit found)
-  @catch_up(id, here, crossing)
+  rows
 }
 
-// Moves to where a crossing of the cursor's segment stopped, and makes any jump that it calls for.
-inline fn Scan.catch_up(edit self, id: LeafId, here: Leaf<V>, crossing: Crossing) {
-  spec model = (old self).model()
-  spec turn = crossing.turn()
-
-  proved require @is_at(id, here)
-    and @cursor.at < @segment_end
-    and crossing.is_valid()
-    and crossing.has_stopped()
-  proved require crossing.walk == model and crossing.first == @cursor.first_turn(id)
-  proved require @cursor.at <= crossing.at and crossing.end == @segment_end
-  claim @is_like(old self) and @run_left == crossing.run_left
-  claim @seeks_in_all() == crossing.seeks + model.jumps_from(turn)
-    and @turns_left() == model.found_from(turn)
-  claim @cursor.turn() >= turn and (@run_left > 0 or @cursor.turn() > (old @cursor).turn())
-  claim crossing.seeks + Cursor.seek.calls.size <= @seeks + Int(crossing.is_jumping())
-
-  (direction, last) = (@cursor.direction, @levels.size - 1)
-  spec end = crossing.first + crossing.end
-  @seeks = crossing.seeks
-  if crossing.zone == 2 * @levels[last].size {
-    proof model.rest_of_segment_is_passed(turn, end)
-    @cursor.move_to(@segment_end)
-    @segment_end = 0
-    return @carry(id, slot_of(crossing.at, here.size(), direction), last)
-  }
-
-  proof if crossing.is_jumping() { model.gap_takes_one_jump(end - 1, end) }
-  if crossing.at == here.size() and crossing.zone % 2 == 0 {
-    // The last jump passed the rest of the leaf, so it may pass more. It has been counted.
-    slot = slot_of(here.size() - 1, here.size(), direction)
-    @segment_end = 0
-    @cursor.move_to(crossing.at)
-    @cursor.seek(Target { leaf: id, slot, kept: last, aim: :span(crossing.zone / 2) }, @levels)
-    return
-  }
-
-  @cursor.move_to(crossing.at)
-  @spans[last] = crossing.zone / 2
-  @run_left = crossing.run_left
-}
-
-// No more keys are wanted that have this slot's first `used_up` values, so one of those columns has
-// to move on. One that's at the end of its span goes to its next span. Otherwise a number has a
-// next value to aim for, but the next text is only known once a seek has found it.
-fn Scan.carry(edit self, id: LeafId, slot: Size, used_up: Size) {
-  spec model = (old self).model()
-  spec turn = (old @cursor).turn_of(id, slot)
-
-  proved require @can_jump_from(id, slot) and used_up <= model.failing(turn)
-  proved require @has_spans_of(turn, used_up)
-    and @seeks <= model.after_jump(model.carried(turn, used_up))
-  claim @has_made(old self, model.carried(turn, used_up))
-  claim old @seeks + Cursor.seek.calls.size <= @seeks
-
-  proof @cursor.entry_is_walked(id, slot, @levels)
-  for level in reverse 0..used_up {
-    invariant model.carried(turn, level) == model.carried(turn, used_up)
-
-    code = @cursor.store.leaves[id].code(slot, level)
-    values = @cursor.store.columns[level]
-    span = @spans[level]
-    if values.compare(code, @levels[level][span].end) != 0 {
-      return @jump(
-        id,
-        slot,
-        level + 1,
-        if values.number(code) is none { :beyond } else { :next_number },
-      )
-    }
-
-    if span + 1 < @levels[level].size { return @jump(id, slot, level, :span(span + 1)) }
-  }
-
-  @cursor.finish()
-}
-
-fn Scan.jump(edit self, id: LeafId, slot: Size, kept: Size, aim: Aim) {
-  spec jump = (old @cursor).jump_to(Target { leaf: id, slot, kept, aim })
-
-  proved require @can_jump_from(id, slot)
-    and @model().can_make(jump)
-    and @seeks <= @model().landing(jump)
-  claim @has_made(old self, jump)
-  claim old @seeks + Cursor.seek.calls.size <= @seeks
-
-  @cursor.seek(Target { leaf: id, slot, kept, aim }, @levels)
-  @seeks += 1
-}
-
-// Reads one key for each value of the first column, and jumps over the rest that have that value.
-internal fn leading_values<V: Owned>(store: Store<V>, direction: Direction) -> Results<Value> {
-  proved require store.is_valid()
-  claim are_leading(result.items, store.entries())
-  claim are_in_order(result.items, store.key_columns[0], direction)
-  claim result.seeks == result.items.size + 1 and Cursor.seek.calls.size == result.items.size
-
-  var cursor = Cursor.new(store, direction), items = List<Value>(), seeks: Size = 1
-  spec model = cursor.walk([])
-  proof walk_is_valid(store, [], direction)
-  while cursor.current_leaf() is some(id) {
-    invariant have_listed(items, model, cursor.turn()) and items.size <= cursor.turn()
-    decreases store.size - cursor.turn()
-
-    here = store.leaves[id]
-    slot = slot_of(cursor.at, here.size(), direction)
-    proof cursor.entry_is_walked(id, slot, [])
-    proof one_more_is_listed(items, model, cursor.turn())
-    items.push(store.columns[0].value(here.code(slot, 0)))
-    cursor.seek(Target { leaf: id, slot, kept: 1, aim: :beyond }, [])
-    seeks += 1
-  }
-
-  proof all_are_listed(items, store, direction)
-  Results { items, seeks }
-}
-
-// What the answers mean, for claims.
-
-// Every entry, in the order that a scan meets them.
-pub spec fn entries_of<V: Owned>(store: Store<V>, direction: Direction) -> List<Entry<V>> {
-  require store.is_valid()
-
-  if direction == :forward { store.entries() } else { store.entries().reversed() }
-}
+// For claims.
 
 // The entries that a scan has yet to return, in the order that it will.
 pub spec fn Scan.remaining(self) -> List<Entry<V>> {
-  entries_at(entries_of(@cursor.store, @cursor.direction), @turns_left())
+  quota = @quota else return @matches.remaining()
+  entries = matcher.entries_of(@matches.cursor.store, @matches.cursor.direction)
+  matcher.entries_at(entries, quota.turns_left(@matches))
 }
 
 // The seeks that a scan has made, and the jumps that the model has yet to make.
-pub spec fn Scan.seeks_in_all(self) -> Int { @seeks + @model().jumps_from(@cursor.turn()) }
-
-// What `key` returns.
-pub spec fn Row.stored_key(self) -> List<Value> { @store.keys[@handle.position] }
-
-pub spec fn Row.shows(self, entry: Entry<V>) -> Bool {
-  @stored_key() == entry.key and identical(@value, entry.value)
+pub spec fn Scan.seeks_in_all(self) -> Int {
+  if @quota is some(quota) { @seeks + quota.jumps_left(@matches) } else { @matches.seeks_in_all() }
 }
 
-// Whether the rows are these entries, in this order.
-pub spec fn are_rows_of<V: Owned>(rows: [Row<V>], entries: [Entry<V>]) -> Bool {
-  rows.size == entries.size and every at, row in rows { row.shows(entries[at]) }
-}
+// Whether a scan has no run that it has found but not returned.
+pub spec fn Scan.is_new(self) -> Bool { @matches.is_new() }
 
-// Whether each value begins some entry's key, and each entry's key begins with one of the values.
-pub spec fn are_leading<V: Owned>(values: [Value], entries: [Entry<V>]) -> Bool {
-  (every value in values {
-    any entry in entries { entry.key.first() == value }
-  }) and every entry in entries { entry.key.size > 0 and values.has(entry.key[0]) }
-}
+// The seeks that a scan makes if it's read to its end.
+pub spec fn seeks_for<V: Owned>(
+  store: Store<V>,
+  levels: [Level],
+  key_columns: [Column],
+  direction: Direction,
+  grouping: Grouping?,
+  after: [Value]?,
+) -> Int {
+  require plan.are_levels(levels, key_columns, direction), options.place_fits(key_columns, after)
 
-// Whether the values are in the column's order, or its reverse, with no repeats.
-pub spec fn are_in_order(values: [Value], column: Column, direction: Direction) -> Bool {
-  every j in 0..values.size {
-    every i in 0..j {
-      if direction == :forward {
-        column.precedes(values[i], values[j])
-      } else {
-        column.precedes(values[j], values[i])
-      }
+  var aim = levels
+  if after is some(place) {
+    aim = start.after(place, levels, key_columns, direction) else return 0
+    if grouping is some(by) and 0 < by.depth < place.size {
+      aim = start.at_or_after(place[..by.depth], levels, key_columns, direction) else return 0
     }
   }
+
+  1 + jumps(
+    cursor.walk_of(store, levels, direction),
+    cursor.start_turn(store, aim, direction),
+    grouping,
+  )
 }

@@ -145,7 +145,7 @@ proof fn filtered_entries_are_the_maps(
   wanted: [Condition],
   direction: Direction,
 ) {
-  spec all = scan.entries_of(map.store, direction)
+  spec all = matcher.entries_of(map.store, direction)
   spec entries = map.filtered(wanted, direction)
 
   claim every entry in entries {

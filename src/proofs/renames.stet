@@ -113,7 +113,7 @@ proof fn sorted_keys_are_unique(key_columns: [Column], a: [List<Value>], b: [Lis
 }
 
 proof fn sorted_values_are_unique(column: Column, direction: Direction, a: [Value], b: [Value]) {
-  require scan.are_in_order(a, column, direction), scan.are_in_order(b, column, direction)
+  require matcher.are_in_order(a, column, direction), matcher.are_in_order(b, column, direction)
   require every value in a { b.has(value) }, every value in b { a.has(value) }
   decreases a.size
   claim a == b

@@ -1,391 +1,0 @@
-// Applies a query's options to a scan. A group here is the caller's: all the rows that agree in
-// their first columns, whichever leaves they're in.
-part proofs/reader
-
-import ./coding
-import ./columns { Column, Value }
-import ./conditions { Direction }
-import ./cursor { Cursor, Mark }
-import ./dictionary { Code }
-import ./options { Grouping }
-import ./plan { Level }
-import ./scan { Results, Row, Scan }
-import ./search { gallop }
-import ./start { Start }
-import ./store { Entry, Store }
-import ./walk { Walk }
-
-// A query in progress, which finds each row when it's asked for. Callers know it as a Scan.
-pub unique type Reader<V: Owned> {
-  matches: Scan<V>,
-  quota: Quota?,
-  pub readonly seeks: Size,  // The seeks made so far.
-}
-  claim @seeks == @matches.seeks and (@quota is not some(quota) or quota.suits(@matches))
-
-// Counts the rows that each group has given.
-type Quota {
-  grouping: Grouping,
-  first: Start,    // The rows before this are counted, but not returned.
-  given: Int = 0,  // By the group of `last`, or 0 once that has been left.
-  last: Mark = Mark {},
-}
-
-// Makes the seek that finds where to start, unless no key after the place could match.
-internal fn open<V: Owned>(
-  store: Store<V>,
-  take levels: Frozen<List<Level>>,
-  key_columns: [Column],
-  direction: Direction,
-  grouping: Grouping?,
-  after: [Value]?,
-) -> Reader<V> {
-  from store
-  spec all = old levels
-  spec matching = allowed(store, all, direction)
-
-  proved require store.is_valid() and key_columns == store.key_columns
-  proved require plan.are_levels(levels, key_columns, direction)
-    and options.place_fits(key_columns, after)
-  proved require grouping is not some(by) or (0 < by.depth <= levels.size and by.count > 0)
-  claim identical(
-    result.remaining(),
-    options.applied(matching, key_columns, direction, grouping, after),
-  )
-  claim result.seeks_in_all() == seeks_for(store, all, key_columns, direction, grouping, after)
-    and result.is_new()
-  claim result.seeks == Cursor.seek.calls.size <= 1
-
-  place = after else {
-    proof start_of_all_is_right(store, levels, direction, grouping)
-    return Reader.of(scan.start(store, levels, direction), grouping, [])
-  }
-
-  next = start.after(place, levels, key_columns, direction)
-  proof start_after_is_right(store, levels, direction, grouping, place, next)
-  first = next else return empty(store)
-  if grouping is some(by) and by.depth < place.size {
-    // The place is inside a group, which has to be counted from its beginning.
-    beginning = start.at_or_after(place[..by.depth], levels, key_columns, direction)
-    proof recount_is_right(store, levels, direction, by, place, first, beginning)
-    recounted = beginning else return empty(store)
-    return Reader.of(scan.start(store, levels, direction, recounted), grouping, first)
-  }
-
-  Reader.of(scan.start(store, levels, direction, first), grouping, [])
-}
-
-internal fn empty<V: Owned>(store: Store<V>) -> Reader<V> {
-  proved require store.is_valid()
-  claim result.remaining().size == 0 and result.seeks_in_all() == 0 and result.is_new()
-  claim result.seeks == 0
-
-  Reader { matches: scan.empty(store), quota: none, seeks: 0 }
-}
-
-inline fn Reader.of(take matches: Scan<V>, grouping: Grouping?, take first: Start) -> Reader<V> {
-  spec model = (old matches).model()
-  spec turn = (old matches).cursor.turn()
-  spec store = (old matches).cursor.store
-  spec direction = (old matches).cursor.direction
-
-  proved require plan.are_levels(first, store.key_columns, direction) and matches.is_new()
-  proved require can_begin(model, turn, grouping)
-  claim identical(
-    result.remaining(),
-    scan.entries_at(
-      scan.entries_of(store, direction),
-      model.kept_from(
-        turn,
-        grouping,
-        if grouping is none { 0 } else { cursor.start_turn(store, old first, direction) },
-      ),
-    ),
-  )
-  claim result.seeks == (old matches).seeks and result.is_new()
-  claim result.seeks_in_all() == result.seeks + jumps(model, turn, grouping)
-
-  proof model.every_match_is_kept(turn)
-  quota = if grouping is some(by) { Quota { grouping: by, first } } else { none }
-  Reader { seeks: matches.seeks, matches, quota }
-}
-
-pub Reader<V> is Iterator {
-  // Returns the next row, or none if there are no more.
-  fn next(edit self) -> Row<V>? {
-    spec was = (old self).remaining()
-
-    claim (result is none) == (was.size == 0)
-    claim if result is some(row) {
-      row.shows(was[0]) and identical(@remaining(), was[1..])
-    } else {
-      @remaining().size == 0
-    }
-
-    // It counts each jump that the model makes, and has counted them all by the end.
-    claim @seeks_in_all() == (old self).seeks_in_all()
-    claim if result is none { @seeks == @seeks_in_all() }
-
-    // No seek through the store goes uncounted.
-    claim old @seeks + Cursor.seek.calls.size <= @seeks
-    claim never panics
-    claim terminates
-
-    row = if edit @quota is some(quota) { quota.next_row(edit @matches) } else { @matches.next() }
-    @seeks = @matches.seeks
-    row
-  }
-}
-
-fn Quota.next_row<V: Owned>(edit self, edit matches: Scan<V>) -> Row<V>? {
-  spec was = (old self).turns_left(old matches)
-  spec entries = scan.entries_of((old matches).cursor.store, (old matches).cursor.direction)
-
-  proved require @suits(matches)
-  claim @follows(matches, old self, old matches)
-  claim if result is some(row) {
-    was.size > 0 and row.shows(entries[was[0]]) and @turns_left(matches) == was[1..]
-  } else {
-    was.size == 0 and @turns_left(matches).size == 0 and @jumps_left(matches) == 0
-  }
-
-  claim (old matches).seeks + Cursor.seek.calls.size <= matches.seeks
-
-  loop {
-    // A row that's only recounted leaves the rows to come as they were.
-    invariant @follows(matches, old self, old matches) and @turns_left(matches) == was
-    invariant (old matches).seeks + Cursor.seek.calls.size <= matches.seeks
-    decreases matches.cursor.store.size - matches.cursor.turn()
-
-    if @given == @grouping.count { @leave_group(edit matches) }
-    row = try @count_next(edit matches)
-    if not matches.cursor.is_short_of(@last, @first) { return row }
-    if matches.run_left > 0 { @recount_run(edit matches) }
-  }
-}
-
-// A recount passes at most this many leaves at a time, which limits what a failed try wastes.
-const max_stride = 64
-
-// The last match was only recounted. This recounts the run that it began, with no step for each
-// row.
-fn Quota.recount_run<V: Owned>(edit self, edit matches: Scan<V>) {
-  proved require @has_just_counted(matches)
-  claim @has_recounted(matches, old self, old matches)
-  claim Cursor.seek never called
-
-  here = matches.cursor
-  id = here.leaf else never
-  most = min(matches.run_left, @grouping.count - @given)
-  answer: ProofOnly<Int> = proof_only((@recount_end(matches) - here.turn()).clamp(0, most))
-  size = gallop(0, most, answer, n => @is_recounted(matches, here.mark_in(id, here.at + n)))
-  is_whole_leaf = size + 1 == here.store.leaves[id].size()
-  spec before = matches
-  matches.pass_in_run(size)
-  @count_run(size, matches, proof_only(before))
-
-  // A run that filled its leaf is likely to fill more.
-  var stride: Size = if is_whole_leaf { 1 } else { 0 }
-  while stride > 0 {
-    invariant @has_recounted(matches, old self, old matches) and stride <= max_stride
-    decreases 2 * max_stride * (matches.cursor.store.size - matches.cursor.turn()) + stride
-
-    stride = if @recount_leaves(edit matches, stride) {
-      min(2 * stride, max_stride)
-    } else {
-      stride / 2
-    }
-  }
-}
-
-// Recounts all of the next few leaves, or else none of them, and then returns false.
-inline fn Quota.recount_leaves<V: Owned>(edit self, edit matches: Scan<V>, count: Size) -> Bool {
-  proved require @has_just_counted(matches)
-  claim @has_recounted(matches, old self, old matches)
-  claim result == (matches.cursor.turn() > (old matches).cursor.turn())
-
-  ahead = matches.cursor.leaves_ahead(count) else return false
-  if ahead.size > @grouping.count - @given or not @is_recounted(matches, ahead.last) {
-    return false
-  }
-
-  spec before = matches
-  if not matches.pass_stretch(ahead) { return false }
-  @count_run(ahead.size, matches, proof_only(before))
-  true
-}
-
-// Whether a later entry is in the group of `last`, and before `first`.
-inline fn Quota.is_recounted<V: Owned>(self, matches: Scan<V>, mark: Mark) -> Bool {
-  proved require @has_just_counted(matches)
-    and matches.cursor.has_entry(mark)
-    and matches.cursor.turn_at(mark) >= matches.cursor.turn()
-  claim result == (matches.cursor.turn_at(mark) < @recount_end(matches))
-
-  matches.cursor.is_short_of(mark, @first)
-    and matches.cursor.agree(mark, @last, @grouping.depth, proof_only(matches.levels))
-}
-
-// Counts a run that the scan has just passed.
-inline fn Quota.count_run<V: Owned>(
-  edit self,
-  size: Size,
-  matches: Scan<V>,
-  before: ProofOnly<Scan<V>>,
-) {
-  spec turn = before.cursor.turn()
-
-  proved require @has_just_counted(before) and size <= @grouping.count - @given
-  proved require matches.is_like(before)
-    and matches.has_just_matched()
-    and matches.seeks == before.seeks
-  proved require matches.cursor.turn() == turn + size and before.model().is_run(turn, turn + size)
-  proved require size == 0 or turn + size <= @recount_end(before)
-  claim @has_recounted(matches, old self, before)
-
-  proof if size > 0 {
-    matches.model().run_is_counted(turn, turn + size, @grouping, @first_turn(matches), @given)
-  }
-
-  @given += size
-  @last = matches.cursor.last_met()
-}
-
-inline fn Quota.leave_group<V: Owned>(edit self, edit matches: Scan<V>) {
-  proved require @suits(matches) and @given == @grouping.count
-  claim @follows(matches, old self, old matches) and @given == 0
-  claim @turns_left(matches) == (old self).turns_left(old matches)
-  claim (old matches).seeks + Cursor.seek.calls.size <= matches.seeks
-
-  proof matches.model().group_is_left(matches.cursor.turn() - 1, @grouping, @first_turn(matches))
-  matches.leave_behind(@grouping.depth)
-  @given = 0
-}
-
-// Finds the next match, and counts it toward its group.
-inline fn Quota.count_next<V: Owned>(edit self, edit matches: Scan<V>) -> Row<V>? {
-  spec was = (old self).turns_left(old matches)
-  spec entries = scan.entries_of((old matches).cursor.store, (old matches).cursor.direction)
-  spec model = (old matches).model()
-  spec turn = (old matches).cursor.turn()
-  spec next = model.next_match(turn)
-
-  proved require @suits(matches) and @given < @grouping.count
-  claim @follows(matches, old self, old matches)
-  claim if result is some(row) {
-    turn <= next < entries.size
-      and row.shows(entries[next])
-      and @has_just_counted(matches)
-      and next == matches.cursor.turn() - 1
-      and was == (if next < @first_turn(matches) { [] } else { [next] }) + @turns_left(matches)
-  } else {
-    was.size == 0 and @turns_left(matches).size == 0 and @jumps_left(matches) == 0
-  }
-
-  claim (old matches).seeks + Cursor.seek.calls.size <= matches.seeks
-
-  proof model.gap_is_crossed(turn, @grouping, @first_turn(matches))
-  row = try matches.next()
-  (mark, depth) = (matches.cursor.last_met(), @grouping.depth)
-  proof model.match_is_counted(turn, next, depth, matches.cursor.turn_at(@last), @given)
-  is_same = @given > 0 and matches.cursor.agree(mark, @last, depth, proof_only(matches.levels))
-  @given = if is_same { @given + 1 } else { 1 }
-  @last = mark
-  row
-}
-
-// Reads a new reader as far as the limit, and then looks for one more row.
-internal fn read_page<V: Owned>(take reader: Reader<V>, limit: Int?) -> Results<Row<V>> {
-  spec all = (old reader).remaining()
-
-  proved require reader.is_new() and options.limit_fits(limit)
-  claim scan.are_rows_of(result.items, options.cut(all, limit))
-  claim result.has_more == (result.items.size < all.size)
-  claim result.seeks <= (old reader).seeks_in_all()
-  claim result.has_more or result.seeks == (old reader).seeks_in_all()
-  claim (old reader).seeks + Cursor.seek.calls.size <= result.seeks
-
-  if reader.quota is none and limit is none { return scan.read_all(take reader.matches) }
-
-  var rows = reader, items = List<Row<V>>()
-  while rows.next() is some(row) {
-    invariant identical(rows.remaining(), all[items.size..])
-      and scan.are_rows_of(items, all[..items.size])
-    decreases all.size - items.size
-
-    if items.size == limit { return Results { items, seeks: rows.seeks, has_more: true } }
-    items.push(row)
-  }
-
-  Results { items, seeks: rows.seeks }
-}
-
-// The codes of each key that the levels allow, in key order.
-internal fn read_codes<V: Owned>(
-  store: Store<V>,
-  take levels: Frozen<List<Level>>,
-) -> List<List<Code>> {
-  spec all = allowed(store, old levels, :forward)
-
-  proved require store.is_valid() and plan.are_levels(levels, store.key_columns, :forward)
-  claim result.size == all.size
-    and every at, codes in result { coding.spells(store.columns, codes, all[at].key) }
-
-  proof start_of_all_is_right(store, levels, :forward, none)
-  var matches = scan.start(store, levels, :forward), rows = List<List<Code>>()
-  proof matches.model().every_match_is_kept(matches.cursor.turn())
-  while matches.next() is not none {
-    invariant rows.size <= all.size and identical(matches.remaining(), all[rows.size..])
-
-    // The codes so far are those of the keys so far.
-    invariant every at, codes in rows { coding.spells(store.columns, codes, all[at].key) }
-    decreases all.size - rows.size
-
-    rows.push(matches.cursor.codes_at(matches.cursor.last_met()))
-  }
-
-  rows
-}
-
-// For claims.
-
-// The entries that a reader has yet to return, in the order that it will.
-pub spec fn Reader.remaining(self) -> List<Entry<V>> {
-  quota = @quota else return @matches.remaining()
-  entries = scan.entries_of(@matches.cursor.store, @matches.cursor.direction)
-  scan.entries_at(entries, quota.turns_left(@matches))
-}
-
-// The seeks that a reader has made, and the jumps that the model has yet to make.
-pub spec fn Reader.seeks_in_all(self) -> Int {
-  if @quota is some(quota) { @seeks + quota.jumps_left(@matches) } else { @matches.seeks_in_all() }
-}
-
-// Whether a reader has no run that it has found but not returned.
-pub spec fn Reader.is_new(self) -> Bool { @matches.is_new() }
-
-// The seeks that a reader makes if it's read to its end.
-pub spec fn seeks_for<V: Owned>(
-  store: Store<V>,
-  levels: [Level],
-  key_columns: [Column],
-  direction: Direction,
-  grouping: Grouping?,
-  after: [Value]?,
-) -> Int {
-  require plan.are_levels(levels, key_columns, direction), options.place_fits(key_columns, after)
-
-  var aim = levels
-  if after is some(place) {
-    aim = start.after(place, levels, key_columns, direction) else return 0
-    if grouping is some(by) and 0 < by.depth < place.size {
-      aim = start.at_or_after(place[..by.depth], levels, key_columns, direction) else return 0
-    }
-  }
-
-  1 + jumps(
-    cursor.walk_of(store, levels, direction),
-    cursor.start_turn(store, aim, direction),
-    grouping,
-  )
-}
