@@ -172,7 +172,7 @@ The tests compare the package with a model that sorts and filters every entry, a
 |-|-|
 | compound_map.stet | Checks what a caller gives, and states what each call promises. |
 | prepared.stet | Keeps a query's plan, for its pages to share. |
-| ranks.stet | Places a value in its column's order by one number. |
+| ranks.stet | Ranks a value in its column's order by one number. |
 | dictionary.stet, coding.stet | Give each value of a column a code, so that a key is a few numbers. |
 | leaf.stet | Holds a few hundred entries in order, with two bytes for each key if they share the rest. |
 | index.stet, stems.stet | Keep the leaves in order, and guess a key's leaf. |

@@ -14,7 +14,7 @@ const product_count = 2000
 
 type Shop { regions: List<Value>, products: List<Value> }
 
-// The places of a sale's region and product in the Shop's lists.
+// The positions of a sale's region and product in the Shop's lists.
 data Sale { region: Int, product: Int }
 
 // The last product is the missing one.
@@ -187,9 +187,9 @@ fn some_days(edit rng: random.Rng, count: Int) -> Condition {
 }
 
 fn some_of(edit rng: random.Rng, column: Str, values: [Value], count: Int) -> Condition {
-  var places = List.filled_by(values.size, at => at)
-  rng.shuffle(edit places)
-  on(column, :one_of(places[..count].map(at => values[at])))
+  var positions = List.filled_by(values.size, at => at)
+  rng.shuffle(edit positions)
+  on(column, :one_of(positions[..count].map(at => values[at])))
 }
 
 fn main() {

@@ -1,7 +1,7 @@
 // How the dictionaries of a store's columns turn its keys into codes.
 import ./columns { Column, Value }
 import ./dictionary { Code, Dictionary, is_own_code }
-import ./leaf { can_place, first_difference, is_place, key_order, slot_for }
+import ./leaf { can_locate, first_difference, is_slot_for, key_order, slot_for }
 import ./ranks
 
 // Counts one more key, and fills in its codes.
@@ -221,11 +221,13 @@ pub proof fn first_difference_decides(key_columns: [Column], a: [Value], b: [Val
   decreases a.size
 
   claim columns.key_precedes(key_columns, a, b)
-    == (at < a.size and ranks.place(key_columns[at], a[at]) < ranks.place(key_columns[at], b[at]))
-  claim at == a.size or ranks.place(key_columns[at], a[at]) != ranks.place(key_columns[at], b[at])
+    == (at < a.size
+      and ranks.ordinal(key_columns[at], a[at]) < ranks.ordinal(key_columns[at], b[at]))
+  claim at == a.size
+    or ranks.ordinal(key_columns[at], a[at]) != ranks.ordinal(key_columns[at], b[at])
 
   if at < a.size {
-    ranks.values_have_their_places(key_columns[at], a[at], b[at])
+    ranks.values_have_their_ordinals(key_columns[at], a[at], b[at])
   }
 
   if at > 0 { first_difference_decides(key_columns[1..], a[1..], b[1..]) }
@@ -266,8 +268,8 @@ pub proof fn codes_sort_as_keys(
   first_difference_decides(key_columns, b, a)
 }
 
-// Any key has a place among sorted ones, and its codes tell where.
-pub proof fn key_has_a_place(
+// Any key has a slot among sorted ones, and its codes tell where.
+pub proof fn key_has_a_slot(
   dictionaries: [Dictionary],
   key_columns: [Column],
   rows: [List<Code>],
@@ -282,7 +284,7 @@ pub proof fn key_has_a_place(
     spells(dictionaries, row, key)
   require rows.size == keys.size, every at, other in rows { spells(dictionaries, other, keys[at]) }
 
-  claim can_place(rows, row, dictionaries)
+  claim can_locate(rows, row, dictionaries)
   claim every at in 0..rows.size { (keys[at] == key) == (rows[at] == row) }
   claim if rows.get(slot) != row { are_sorted(key_columns, keys[..slot] + [key] + keys[slot..]) }
 

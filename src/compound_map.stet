@@ -66,7 +66,7 @@ pub fn CompoundMap.put(edit self, key: [Value], take value: V) -> V? fails Probl
 // Returns the value of a key, to read or to edit in place, or none if the key isn't in the map.
 pub fn CompoundMap.get(self, key: [Value]) -> edit V? fails Problem {
   columns.check_key(@columns, key)
-  @store.value_at(try @store.place_of(key))
+  @store.value_at(try @store.location_of(key))
 }
 
 // Removes a key and returns its value, or returns none if the key isn't in the map.

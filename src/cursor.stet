@@ -358,7 +358,7 @@ inline fn Cursor.count_short_of(
     and point.fits(@store.key_columns[last])
     and target.aim is not :beyond
   proved require @walk(levels).bound(@jump_to(target), last)
-    == facing(point.place(@store.key_columns[last].order), @direction)
+    == facing(point.ordinal(@store.key_columns[last].order), @direction)
   claim result == max(0, min(@landing(target, levels) - @first_turn(id), offsets.size))
 
   values = @store.columns[@store.columns.size - 1]
@@ -490,8 +490,8 @@ inline fn Cursor.decide(self, column: Size, code: Code, target: Target, levels: 
 
 // The ranks of two numbers in a row differ by 2. Where the numbers run out, nothing has that rank.
 inline fn decide_by_next(values: Dictionary, code: Code, own: Code, direction: Direction) -> Bool? {
-  spec spot = facing(values.place(code), direction)
-  spec bound = facing(values.place(own), direction) + ranks.number_width()
+  spec spot = facing(values.ordinal(code), direction)
+  spec bound = facing(values.ordinal(own), direction) + ranks.number_width()
 
   proved require values.knows(code) and values.knows(own) and values.value_of(own) is :int(_)
   claim if result is some(is_passed) {

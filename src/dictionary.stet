@@ -185,7 +185,7 @@ inline fn Dictionary.prefetch(self, code: Code, needs_text: Bool) {
 // Whether one value comes before another in key order.
 internal inline fn Dictionary.precedes(self, a: Code, b: Code) -> Bool {
   proved require @knows(a) and @knows(b)
-  claim result == (@place(a) < @place(b))
+  claim result == (@ordinal(a) < @ordinal(b))
 
   proof @codes_are_distinct(a, b)
   proof ranks.ranks_decide(@column, @value_of(a), @value_of(b))
@@ -198,13 +198,13 @@ internal inline fn Dictionary.precedes(self, a: Code, b: Code) -> Bool {
 internal inline fn Dictionary.count_before(self, code: Code, base: Code, offsets: [u16]) -> Size {
   proved require @knows(code) and @knows_all(base, offsets)
   claim result <= offsets.size
-  claim result == 0 or @place(base + offsets[result - 1]) < @place(code)
-  claim result == offsets.size or @place(base + offsets[result]) >= @place(code)
+  claim result == 0 or @ordinal(base + offsets[result - 1]) < @ordinal(code)
+  claim result == offsets.size or @ordinal(base + offsets[result]) >= @ordinal(code)
 
   rank = @rank(code)
   prove every offset in offsets {
     ranks.may_be_shared(rank)
-      or (@place(base + offset) < @place(code)) == (@exact_rank(base + offset) < rank)
+      or (@ordinal(base + offset) < @ordinal(code)) == (@exact_rank(base + offset) < rank)
   } by {
     ranks.ranks_decide(@column, @value_of(base + offset), @value_of(code))
   }
@@ -234,7 +234,7 @@ internal inline fn Dictionary.count_below(self, rank: Rank, base: Code, offsets:
 // Returns -1 if the value comes before the point, 0 if it's at the point, and otherwise 1.
 internal inline fn Dictionary.compare(self, code: Code, point: Point) -> Int {
   proved require @has_given(code) and point.fits(@column)
-  claim result == ranks.order_of(@place(code), point.place(@column.order))
+  claim result == ranks.order_of(@ordinal(code), point.ordinal(@column.order))
 
   proof if @knows(code) { ranks.points_split_values(@column, point, @value_of(code)) }
 
@@ -250,8 +250,10 @@ internal inline fn Dictionary.compare(self, code: Code, point: Point) -> Int {
 fn Dictionary.compare_long(self, code: Code, text: Str) -> Int {
   proved require @knows(code) and @value_of(code) is :text(_)
   claim @value_of(code) is :text(own)
-    and result
-      == ranks.order_of(ranks.text_place(@column.order, own), ranks.text_place(@column.order, text))
+    and result == ranks.order_of(
+      ranks.text_ordinal(@column.order, own),
+      ranks.text_ordinal(@column.order, text),
+    )
 
   ranks.compare_texts(@column.order, @long_text(code), text)
 }
@@ -320,9 +322,9 @@ pub spec fn Dictionary.uses_of(self, value: Value) -> Int {
   @uses.get(value) else 0
 }
 
-// A placeholder has the rank 0, and compares as if that were its place.
-pub spec fn Dictionary.place(self, code: Int) -> Int {
-  if @knows(code) { ranks.place(@column, @value_of(code)) } else { 0 }
+// A placeholder has the rank 0, and compares as if that were its ordinal.
+pub spec fn Dictionary.ordinal(self, code: Int) -> Int {
+  if @knows(code) { ranks.ordinal(@column, @value_of(code)) } else { 0 }
 }
 
 pub spec fn Dictionary.exact_rank(self, code: Int) -> Int {
@@ -332,9 +334,9 @@ pub spec fn Dictionary.exact_rank(self, code: Int) -> Int {
 pub proof fn Dictionary.codes_are_distinct(self, a: Int, b: Int) {
   require @knows(a), @knows(b)
   claim (a == b) == (@value_of(a) == @value_of(b))
-  claim (a == b) == (@place(a) == @place(b))
+  claim (a == b) == (@ordinal(a) == @ordinal(b))
 
-  ranks.values_have_their_places(@column, @value_of(a), @value_of(b))
+  ranks.values_have_their_ordinals(@column, @value_of(a), @value_of(b))
 }
 
 // Whether this is what a dictionary became when one more key had a value.

@@ -21,7 +21,7 @@ pub type Index {
 
 data Link { previous: LeafId?, next: LeafId? }
 
-// The place just before `blocks[block][at]`. Only the very start has an `at` of 0.
+// The gap just before `blocks[block][at]`. Only the very start has an `at` of 0.
 pub data Gap { block: Size, at: Size }
 
 const max_block_size = 512

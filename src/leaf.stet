@@ -178,8 +178,8 @@ internal inline fn Leaf.compare(self, slot: Int, key: [Code], columns: [Dictiona
 
 // Returns the slot that a key has or would have, and whether it's there.
 internal fn Leaf.search(self, key: [Code], columns: [Dictionary]) -> (Size, Bool) {
-  proved require @size() > 0 and can_place(@rows, key, columns)
-  claim is_place(@rows, result.0, result.1, key, columns)
+  proved require @size() > 0 and can_locate(@rows, key, columns)
+  claim is_slot_for(@rows, result.0, result.1, key, columns)
 
   if @search_stem(key, columns) is some(found) { return found }
 
@@ -246,8 +246,8 @@ internal fn Leaf.find(self, key: [Code]) -> Size? {
 
 // Like `search`, but returns none unless this is a narrow leaf of the key's stem.
 internal inline fn Leaf.search_stem(self, key: [Code], columns: [Dictionary]) -> (Size, Bool)? {
-  proved require @size() > 0 and can_place(@rows, key, columns)
-  claim if result is some(found) { is_place(@rows, found.0, found.1, key, columns) }
+  proved require @size() > 0 and can_locate(@rows, key, columns)
+  claim if result is some(found) { is_slot_for(@rows, found.0, found.1, key, columns) }
 
   :narrow(stem, offsets) = @keys else return none
   if not have_same_stem(stem, key) { return none }
@@ -498,15 +498,15 @@ pub spec fn key_order(a: [Code], b: [Code], columns: [Dictionary]) -> Int {
 
   at = first_difference(a, b)
   if at >= min(columns.size, min(a.size, b.size)) { return 0 }
-  if columns[at].place(a[at]) < columns[at].place(b[at]) { -1 } else { 1 }
+  if columns[at].ordinal(a[at]) < columns[at].ordinal(b[at]) { -1 } else { 1 }
 }
 
 // Whether the rows and the key are known, and the rows that come before the key are first.
-pub spec fn can_place(rows: [List<Code>], key: [Code], columns: [Dictionary]) -> Bool {
+pub spec fn can_locate(rows: [List<Code>], key: [Code], columns: [Dictionary]) -> Bool {
   slot = slot_for(rows, key, columns)
   are_known(key, columns)
     and (every row in rows { are_known(row, columns) })
-    and is_place(rows, slot, rows.get(slot) == key, key, columns)
+    and is_slot_for(rows, slot, rows.get(slot) == key, key, columns)
 }
 
 pub spec fn slot_for(rows: [List<Code>], key: [Code], columns: [Dictionary]) -> Int {
@@ -514,7 +514,7 @@ pub spec fn slot_for(rows: [List<Code>], key: [Code], columns: [Dictionary]) -> 
 }
 
 // Whether a key belongs in this slot, and is already there if the slot `is_taken`.
-pub spec fn is_place(
+pub spec fn is_slot_for(
   rows: [List<Code>],
   slot: Int,
   is_taken: Bool,

@@ -144,7 +144,7 @@ fn test_spans(column: Column, test: Test) -> List<Span> {
       covers(result, column, :forward, value) == test.passes(value)
     }
   } by {
-    if test is :equals(wanted) { ranks.values_have_their_places(column, value, wanted) }
+    if test is :equals(wanted) { ranks.values_have_their_ordinals(column, value, wanted) }
   }
 
   match test {
@@ -188,14 +188,14 @@ fn distinct_points(column: Column, values: [Value]) -> List<Point> {
   claim every point in result { point.fits(column) }
   claim every j in 0..result.size {
     every i in 0..j {
-      result[i].place(column.order) < result[j].place(column.order)
+      result[i].ordinal(column.order) < result[j].ordinal(column.order)
     }
   }
 
   claim every value: Value {
     if column.can_hold(value) {
       values.has(value)
-        == any point in result { point.place(column.order) == ranks.place(column, value) }
+        == any point in result { point.ordinal(column.order) == ranks.ordinal(column, value) }
     }
   }
 
@@ -206,7 +206,7 @@ fn distinct_points(column: Column, values: [Value]) -> List<Point> {
   prove every point in points { point.fits(column) }
   prove every j in 0..points.size {
     every i in 0..j {
-      points[i].place(column.order) <= points[j].place(column.order)
+      points[i].ordinal(column.order) <= points[j].ordinal(column.order)
     }
   }
 
@@ -215,13 +215,13 @@ fn distinct_points(column: Column, values: [Value]) -> List<Point> {
   prove every value: Value {
     if column.can_hold(value) {
       values.has(value)
-        == any point in sorted { point.place(column.order) == ranks.place(column, value) }
+        == any point in sorted { point.ordinal(column.order) == ranks.ordinal(column, value) }
     }
   } by {
     prove every other in values {
-      (other == value) == (ranks.place(column, other) == ranks.place(column, value))
+      (other == value) == (ranks.ordinal(column, other) == ranks.ordinal(column, value))
     } by {
-      ranks.values_have_their_places(column, other, value)
+      ranks.values_have_their_ordinals(column, other, value)
     }
   }
 
@@ -236,7 +236,7 @@ fn range_span(column: Column, bound: Value, side: Side, is_included: Bool) -> Sp
   proved require conditions.can_bound(column, bound)
   claim are_in_order([result], column, :forward) by {
     // The prover can do without this, but then takes most of a minute.
-    ranks.points_have_their_places(column, result.start, result.end)
+    ranks.points_have_their_ordinals(column, result.start, result.end)
   }
 
   claim every value: Value {
@@ -251,7 +251,7 @@ fn range_span(column: Column, bound: Value, side: Side, is_included: Bool) -> Sp
         }
     }
   } by {
-    ranks.values_have_their_places(column, value, bound)
+    ranks.values_have_their_ordinals(column, value, bound)
   }
 
   inward = if is_included { 0 } else { 1 }
@@ -300,23 +300,23 @@ internal inline fn in_direction(order: Int, direction: Direction) -> Int {
   if direction == :forward { order } else { -order }
 }
 
-// What a plan means, for claims. A value's spot is its place, negated in a backward scan, so that
+// What a plan means, for claims. A value's spot is its ordinal, negated in a backward scan, so that
 // a scan always meets lower spots first.
 
-pub spec fn facing(place: Int, direction: Direction) -> Int {
-  if direction == :forward { place } else { -place }
+pub spec fn facing(ordinal: Int, direction: Direction) -> Int {
+  if direction == :forward { ordinal } else { -ordinal }
 }
 
 pub spec fn spot(column: Column, direction: Direction, value: Value) -> Int {
-  facing(ranks.place(column, value), direction)
+  facing(ranks.ordinal(column, value), direction)
 }
 
 pub spec fn Span.low(self, column: Column, direction: Direction) -> Int {
-  facing(@start.place(column.order), direction)
+  facing(@start.ordinal(column.order), direction)
 }
 
 pub spec fn Span.high(self, column: Column, direction: Direction) -> Int {
-  facing(@end.place(column.order), direction)
+  facing(@end.ordinal(column.order), direction)
 }
 
 pub spec fn Span.has(self, column: Column, direction: Direction, value: Value) -> Bool {

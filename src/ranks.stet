@@ -1,4 +1,4 @@
-// Places values in their column's order, so that comparing two is nearly always one comparison of
+// Ranks values in their column's order, so that comparing two is nearly always one comparison of
 // numbers.
 part proofs/ranks
 
@@ -51,15 +51,15 @@ pub fn may_be_shared(rank: Rank) -> Bool {
 
 // The order of two texts in a column, as -1, 0 or 1.
 pub fn compare_texts(order: Order, a: Str, b: Str) -> Int {
-  claim result == order_of(text_place(order, a), text_place(order, b)) by {
-    texts_have_their_places(order, a, b)
+  claim result == order_of(text_ordinal(order, a), text_ordinal(order, b)) by {
+    texts_have_their_ordinals(order, a, b)
   }
 
   ascending = if a < b { -1 } else { Int(a != b) }
   if order == :ascending { ascending } else { -ascending }
 }
 
-// A place in a column's order, which is at a value or between two.
+// Somewhere in a column's order, either at a value or between two.
 pub data Point { rank: Rank, long: Box<LongText>? = none }
 
 // Tells a point from the other long texts of its rank. `side` is -1 for just before the text, 0 for
@@ -68,7 +68,7 @@ pub data LongText { text: Text, side: Int }
 
 pub fn Point.at(column: Column, value: Value) -> Point {
   claim if column.can_hold(value) { result.fits(column) }
-  claim result.place(column.order) == place(column, value)
+  claim result.ordinal(column.order) == ordinal(column, value)
 
   Point.beside(column, value, 0)
 }
@@ -76,15 +76,19 @@ pub fn Point.at(column: Column, value: Value) -> Point {
 internal fn Point.beside(column: Column, value: Value, side: Int) -> Point {
   proved require -1 <= side <= 1
   claim if column.can_hold(value) { result.fits(column) }
-  claim if side == 0 { result.place(column.order) == place(column, value) }
+  claim if side == 0 { result.ordinal(column.order) == ordinal(column, value) }
   claim every other: Value {
     if column.can_hold(value) and column.can_hold(other) {
-      order_of(place(column, other), result.place(column.order))
-        == if other == value { -side } else { order_of(place(column, other), place(column, value)) }
+      order_of(ordinal(column, other), result.ordinal(column.order))
+        == if other == value {
+          -side
+        } else {
+          order_of(ordinal(column, other), ordinal(column, value))
+        }
     }
   } by {
     points_split_values(column, result, other)
-    values_have_their_places(column, other, value)
+    values_have_their_ordinals(column, other, value)
   }
 
   rank = rank_of(column, value)
@@ -101,7 +105,7 @@ internal fn Point.outside_present(side: Int) -> Point {
   proved require side == -1 or side == 1
   claim every column: Column { result.fits(column) }
   claim every order: Order {
-    result.place(order) == if side == 1 { present_edge() } else { -present_edge() }
+    result.ordinal(order) == if side == 1 { present_edge() } else { -present_edge() }
   }
 
   Point { rank: present_limit * side }
@@ -110,7 +114,7 @@ internal fn Point.outside_present(side: Int) -> Point {
 // Returns -1 if this point comes before the other, 0 if they're the same, and otherwise 1.
 pub fn Point.compare(self, other: Point, column: Column) -> Int {
   claim if @fits(column) and other.fits(column) {
-    result == order_of(@place(column.order), other.place(column.order))
+    result == order_of(@ordinal(column.order), other.ordinal(column.order))
   }
 
   if @rank != other.rank {
@@ -126,10 +130,10 @@ pub fn Point.compare(self, other: Point, column: Column) -> Int {
   }
 }
 
-// For claims, each value and each point has a place, which is a number of any size. Places are in
-// the column's order, with no ties, so that other proofs only have to compare numbers.
+// For claims, each value and each point has an ordinal, which is a number of any size. Ordinals are
+// in the column's order, with no ties, so that other proofs only have to compare numbers.
 
-pub spec fn place(column: Column, value: Value) -> Int {
+pub spec fn ordinal(column: Column, value: Value) -> Int {
   opaque
 
   claim -outer_edge() < result < outer_edge()
@@ -139,22 +143,25 @@ pub spec fn place(column: Column, value: Value) -> Int {
     -present_edge() < result < present_edge()
   }
 
-  tie = if value is :text(text) and is_long(value) { text_place(column.order, text) } else { 0 }
-  unfold placed(exact_rank(column, value), tie)
-  placed(exact_rank(column, value), tie)
+  tie = if value is :text(text) and is_long(value) { text_ordinal(column.order, text) } else { 0 }
+  unfold ordinal_from(exact_rank(column, value), tie)
+  ordinal_from(exact_rank(column, value), tie)
 }
 
-pub spec fn Point.place(self, order: Order) -> Int {
+pub spec fn Point.ordinal(self, order: Order) -> Int {
   opaque
 
-  placed(@rank, if @long is some(long) { text_place(order, long.text) + long.side } else { 0 })
+  ordinal_from(
+    @rank,
+    if @long is some(long) { text_ordinal(order, long.text) + long.side } else { 0 },
+  )
 }
 
-// Places that are outside all values, and outside those that are present.
+// Ordinals that are outside all values, and outside those that are present.
 pub spec fn outer_edge() -> Int { outer_limit * rank_width() }
 pub spec fn present_edge() -> Int { present_limit * rank_width() }
 
-// How far apart the places of two numbers in a row are.
+// How far apart the ordinals of two numbers in a row are.
 pub spec fn number_width() -> Int { 2 * rank_width() }
 
 // A point has a text exactly when its rank is a long text's.

@@ -7,7 +7,7 @@ fn check_pair(column: Column, a: Value, b: Value) {
     for b_side in -1..=1 {
       found = Point.beside(column, a, a_side).compare(Point.beside(column, b, b_side), column)
 
-      // Just after one value may be the same place as just before the next.
+      // Just after one value may be the same point as just before the next.
       if a == b {
         expect found == (a_side - b_side).sign()
       } else {

@@ -27,7 +27,7 @@ pub type Store<V: Owned> {
 }
 
 // Where a key is, or where it would go.
-pub data Place { leaf: LeafId, slot: Size, is_taken: Bool }
+pub data Location { leaf: LeafId, slot: Size, is_taken: Bool }
 
 // A key's codes need no allocation if it has up to this many columns.
 const few_columns = 8
@@ -40,14 +40,14 @@ internal fn Store.new(key_columns: [Column]) -> Store<V> {
   Store { columns: dictionaries, key_columns: proof_only(key_columns) }
 }
 
-pub inline fn Store.value_at(self, place: Place) -> edit V {
-  @leaves[place.leaf].value_at(place.slot)
+pub inline fn Store.value_at(self, location: Location) -> edit V {
+  @leaves[location.leaf].value_at(location.slot)
 }
 
 // Returns none unless the key is in the store.
-internal inline fn Store.place_of(self, key: [Value]) -> Place? {
+internal inline fn Store.location_of(self, key: [Value]) -> Location? {
   proved require @is_valid() and columns.fits(@key_columns, key)
-  claim @is_place_of(result, key)
+  claim @is_location_of(result, key)
   claim never panics
   claim terminates
 
@@ -90,10 +90,10 @@ inline fn Store.put_by_codes(edit self, key: [Value], edit codes: [Code], take v
   coding.acquire(edit @columns, key, edit codes)
   spec at = @position(codes)
   proof coding.one_more_is_coded(before.columns, @columns, @rows, @keys, at, codes, key)
-  proof coding.key_has_a_place(@columns, @key_columns, @rows, @keys, codes, key)
+  proof coding.key_has_a_slot(@columns, @key_columns, @rows, @keys, codes, key)
 
-  place = @guess_place(codes) else @make_place(codes)
-  if place.is_taken {
+  location = @guess_location(codes) else @make_location(codes)
+  if location.is_taken {
     spec acquired = @columns
     spec more_rows = @rows[..at] + [codes] + @rows[at..]
     spec more_keys = @keys[..at] + [key] + @keys[at..]
@@ -101,45 +101,46 @@ inline fn Store.put_by_codes(edit self, key: [Value], edit codes: [Code], take v
     proof coding.one_fewer_is_coded(acquired, @columns, more_rows, more_keys, at)
     prove more_rows.without(at) == @rows and more_keys.without(at) == @keys
     proof one_value_changes(@key_columns, @keys, before.values(), at, added)
-    return @replace_at(place, value)
+    return @replace_at(location, value)
   }
 
   proof one_key_is_added(@keys, before.values(), at, key, added)
-  @insert_at(place, codes, value)
+  @insert_at(location, codes, value)
   @keys = proof_only(@keys[..at] + [key] + @keys[at..])
-  proof coding.key_has_a_place(@columns, @key_columns, @rows, @keys, codes, key)
-  if @leaves[place.leaf].is_overfull() { @split(place.leaf, codes) }
+  proof coding.key_has_a_slot(@columns, @key_columns, @rows, @keys, codes, key)
+  if @leaves[location.leaf].is_overfull() { @split(location.leaf, codes) }
   none
 }
 
-inline fn Store.replace_at(edit self, place: Place, take value: V) -> V {
-  spec at = (old self).position_of(place)
+inline fn Store.replace_at(edit self, location: Location, take value: V) -> V {
+  spec at = (old self).position_of(location)
 
-  proved require @is_stored() and @has_slot(place) and place.is_taken
+  proved require @is_stored() and @has_slot(location) and location.is_taken
   claim @is_stored() and identical(result, (old self).values()[at])
   claim identical(@values(), (old self).values().with_item_at(at, old value))
 
   spec expected = @values().with_item_at(at, value)
-  replaced = @leaves[place.leaf].replace_value(place.slot, value)
+  replaced = @leaves[location.leaf].replace_value(location.slot, value)
   proof @values_are(expected)
   replaced
 }
 
-inline fn Store.insert_at(edit self, place: Place, key: [Code], take value: V) {
-  spec at = (old self).position_of(place)
+inline fn Store.insert_at(edit self, location: Location, key: [Code], take value: V) {
+  spec at = (old self).position_of(location)
   spec values = (old self).values()
 
-  proved require @is_stored() and @has_slot(place) and key.size == @columns.size
-  proved require @is_filled(place.leaf) and @is_small(-1)
+  proved require @is_stored() and @has_slot(location) and key.size == @columns.size
+  proved require @is_filled(location.leaf) and @is_small(-1)
   claim @rows == (old @rows)[..at] + [key] + (old @rows)[at..]
-  claim @is_stored() and @is_filled(-1) and @is_small(place.leaf) and @size == old @size + 1
+  claim @is_stored() and @is_filled(-1) and @is_small(location.leaf) and @size == old @size + 1
   claim identical(@values(), values[..at] + [old value] + values[at..])
-  claim @index.ids().has(place.leaf) and @layout.starts[place.leaf] <= at < @layout.ends[place.leaf]
+  claim @index.ids().has(location.leaf)
+    and @layout.starts[location.leaf] <= at < @layout.ends[location.leaf]
 
   spec expected = values[..at] + [value] + values[at..]
-  @leaves[place.leaf].insert(place.slot, key, value)
+  @leaves[location.leaf].insert(location.slot, key, value)
   @size = EntryCount.of(@size + 1) else out_of_room(@size)
-  @layout = proof_only(@layout.grown(@index.ids(), place.leaf, at))
+  @layout = proof_only(@layout.grown(@index.ids(), location.leaf, at))
   @rows = proof_only(@rows[..at] + [key] + @rows[at..])
   proof @values_are(expected)
 }
@@ -170,14 +171,14 @@ inline fn Store.remove_by_codes(edit self, key: [Value], edit codes: [Code]) -> 
     identical(@value_of(other), if other == key { none } else { (old self).value_of(other) })
   }
 
-  place = try @find(key, edit codes)
+  location = try @find(key, edit codes)
   spec before = self
-  spec at = @position_of(place)
-  proof coding.key_has_a_place(@columns, @key_columns, @rows, @keys, codes, key)
+  spec at = @position_of(location)
+  proof coding.key_has_a_slot(@columns, @key_columns, @rows, @keys, codes, key)
   proof coding.keys_are_counted(@columns, @rows, @keys, at)
   proof one_key_is_removed(@key_columns, @keys, @values(), at)
 
-  value = @remove_at(place, codes)
+  value = @remove_at(location, codes)
   coding.release(edit @columns, codes, proof_only(key))
   @keys = proof_only(@keys.without(at))
   proof coding.one_fewer_is_coded(before.columns, @columns, before.rows, before.keys, at)
@@ -185,10 +186,10 @@ inline fn Store.remove_by_codes(edit self, key: [Value], edit codes: [Code]) -> 
 }
 
 // `key` is the one that's there.
-inline fn Store.remove_at(edit self, place: Place, key: [Code]) -> V {
-  spec at = (old self).position_of(place)
+inline fn Store.remove_at(edit self, location: Location, key: [Code]) -> V {
+  spec at = (old self).position_of(location)
 
-  proved require @is_searchable(key) and @is_small(-1) and @has_slot(place) and place.is_taken
+  proved require @is_searchable(key) and @is_small(-1) and @has_slot(location) and location.is_taken
   proved require @rows[at] == key
   claim @rows == (old @rows).without(at) and @size == old @size - 1
   claim @is_stored() and @is_filled(-1) and @is_small(-1)
@@ -197,15 +198,15 @@ inline fn Store.remove_at(edit self, place: Place, key: [Code]) -> V {
 
   spec expected = @values().without(at)
   spec ids = @index.ids()
-  spec shrunk = @layout.shrunk(ids, place.leaf, at)
-  proof @layout.leaves_are_apart(place.leaf)
-  if @leaves[place.leaf].size() == 1 {
-    gap = @gap_after_leaf(proof_only(place.leaf), key)
+  spec shrunk = @layout.shrunk(ids, location.leaf, at)
+  proof @layout.leaves_are_apart(location.leaf)
+  if @leaves[location.leaf].size() == 1 {
+    gap = @gap_after_leaf(proof_only(location.leaf), key)
     proof shrunk.empty_leaf_can_go(ids, @index.position(gap) - 1)
     @index.remove_before(gap)
   }
 
-  value = @leaves[place.leaf].remove(place.slot)
+  value = @leaves[location.leaf].remove(location.slot)
   @size -= 1
   @layout = proof_only(shrunk)
   @rows = proof_only(@rows.without(at))
@@ -218,7 +219,7 @@ internal fn Store.has_codes(self, codes: [Code], key: ProofOnly<List<Value>>) ->
   proved require @is_valid() and coding.spells(@columns, codes, key)
   claim result == (@value_of(key) is not none)
 
-  proof coding.key_has_a_place(@columns, @key_columns, @rows, @keys, codes, key)
+  proof coding.key_has_a_slot(@columns, @key_columns, @rows, @keys, codes, key)
   @find_codes(codes) is not none
 }
 
@@ -297,12 +298,12 @@ fn Store.set_aside(edit self, codes: [Code], key: ProofOnly<List<Value>>) -> V {
     )
   }
 
-  proof coding.key_has_a_place(@columns, @key_columns, @rows, @keys, codes, key)
-  place = @find_codes(codes) else never
+  proof coding.key_has_a_slot(@columns, @key_columns, @rows, @keys, codes, key)
+  location = @find_codes(codes) else never
   proof coding.one_is_set_aside(@columns, @rows, @keys, at)
   proof values_are_found(@key_columns, @keys, @values(), at)
   proof one_key_is_removed(@key_columns, @keys, @values(), at)
-  value = @remove_at(place, codes)
+  value = @remove_at(location, codes)
   @keys = proof_only(@keys.without(at))
   value
 }
@@ -322,14 +323,14 @@ fn Store.put_back(edit self, codes: [Code], key: ProofOnly<List<Value>>, take va
   claim out_of_room never called
 
   spec at = @position(codes)
-  proof coding.key_has_a_place(@columns, @key_columns, @rows, @keys, codes, key)
+  proof coding.key_has_a_slot(@columns, @key_columns, @rows, @keys, codes, key)
   proof coding.one_is_put_back(@columns, @rows, @keys, at, codes, key)
   proof one_key_is_added(@keys, @values(), at, key, value)
-  place = @guess_place(codes) else @make_place(codes)
-  @insert_at(place, codes, value)
+  location = @guess_location(codes) else @make_location(codes)
+  @insert_at(location, codes, value)
   @keys = proof_only(@keys[..at] + [key] + @keys[at..])
-  proof coding.key_has_a_place(@columns, @key_columns, @rows, @keys, codes, key)
-  if @leaves[place.leaf].is_overfull() { @split(place.leaf, codes) }
+  proof coding.key_has_a_slot(@columns, @key_columns, @rows, @keys, codes, key)
+  if @leaves[location.leaf].is_overfull() { @split(location.leaf, codes) }
 }
 
 inline fn with_codes<R: Any>(width: Size, work: fn(edit [Code]) -> R) -> R {
@@ -340,30 +341,30 @@ inline fn with_codes<R: Any>(width: Size, work: fn(edit [Code]) -> R) -> R {
 }
 
 // Fills in the key's codes, and returns none unless it's in the store.
-inline fn Store.find(self, key: [Value], edit codes: [Code]) -> Place? {
+inline fn Store.find(self, key: [Value], edit codes: [Code]) -> Location? {
   proved require @is_valid() and columns.fits(@key_columns, key) and codes.size == key.size
-  claim @is_place_of(result, key)
+  claim @is_location_of(result, key)
   claim if result is not none { coding.spells(@columns, codes, key) }
 
   if not coding.look_up(@columns, key, edit codes) { return none }
 
-  proof coding.key_has_a_place(@columns, @key_columns, @rows, @keys, codes, key)
+  proof coding.key_has_a_slot(@columns, @key_columns, @rows, @keys, codes, key)
   found = @find_codes(codes)
-  proof if found is some(place) {
-    values_are_found(@key_columns, @keys, @values(), @position_of(place))
+  proof if found is some(location) {
+    values_are_found(@key_columns, @keys, @values(), @position_of(location))
   }
 
   found
 }
 
-inline fn Store.find_codes(self, key: [Code]) -> Place? {
+inline fn Store.find_codes(self, key: [Code]) -> Location? {
   proved require @is_searchable(key)
   claim @is_found(result, key)
 
   if @stems.guess(leaf.stem_hash(key)) is some(id) {
-    proof @leaf_can_place(id, key)
+    proof @leaf_can_locate(id, key)
     match @leaves[id].look_for(key, @columns) {
-      :at(slot) => return Place { leaf: id, slot, is_taken: true }
+      :at(slot) => return Location { leaf: id, slot, is_taken: true }
       :absent => return none
       :unknown => {}
     }
@@ -373,21 +374,21 @@ inline fn Store.find_codes(self, key: [Code]) -> Place? {
 }
 
 // Returns none unless the key belongs in the leaf that's noted for its stem.
-inline fn Store.guess_place(self, key: [Code]) -> Place? {
+inline fn Store.guess_location(self, key: [Code]) -> Location? {
   proved require @is_searchable(key)
-  claim if result is some(place) { @is_place(place, key) }
+  claim if result is some(location) { @is_location(location, key) }
 
   id = try @stems.guess(leaf.stem_hash(key))
   guess = @leaves[id]
   if guess.size() == 0 { return none }
-  proof @leaf_can_place(id, key)
+  proof @leaf_can_locate(id, key)
   (slot, is_taken) = try guess.search_stem(key, @columns)
-  proof @leaf_place_is_near(id, slot, is_taken, key)
+  proof @leaf_slot_is_near(id, slot, is_taken, key)
   if (slot == 0 or slot == guess.size()) and not is_taken and not @is_between_neighbors(id, key) {
     return none
   }
 
-  Place { leaf: id, slot, is_taken }
+  Location { leaf: id, slot, is_taken }
 }
 
 fn Store.is_between_neighbors(self, id: LeafId, key: [Code]) -> Bool {
@@ -453,43 +454,43 @@ inline fn Store.gap_after_leaf(self, id: ProofOnly<LeafId>, key: [Code]) -> Gap 
   @gap_after(key)
 }
 
-fn Store.search(self, key: [Code]) -> Place? {
+fn Store.search(self, key: [Code]) -> Location? {
   proved require @is_searchable(key)
   claim @is_found(result, key)
 
   id = try @index.before(@gap_after(key))
-  Place { leaf: id, slot: try @leaves[id].find(key), is_taken: true }
+  Location { leaf: id, slot: try @leaves[id].find(key), is_taken: true }
 }
 
-// Finds the key, or else a place for it, which may be in a new leaf.
-fn Store.make_place(edit self, key: [Code]) -> Place {
+// Finds the key, or else a location for it, which may be in a new leaf.
+fn Store.make_location(edit self, key: [Code]) -> Location {
   proved require @is_searchable(key) and @is_small(-1)
-  claim @is_stored() and @is_small(-1) and @is_place(result, key)
+  claim @is_stored() and @is_small(-1) and @is_location(result, key)
   claim @is_filled(if result.is_taken { -1 } else { result.leaf })
   claim identical(@values(), (old self).values())
 
   gap = @gap_after(key)
-  place = @place_before(gap, key) else @place_between(gap, key)
-  @note_stem(place.leaf)
-  place
+  location = @location_before(gap, key) else @location_between(gap, key)
+  @note_stem(location.leaf)
+  location
 }
 
 // Returns none if the key comes after all of the leaf that's before its gap.
-inline fn Store.place_before(self, gap: Gap, key: [Code]) -> Place? {
+inline fn Store.location_before(self, gap: Gap, key: [Code]) -> Location? {
   proved require @is_searchable(key) and @is_gap_at(gap, @position_after(key))
-  claim if result is some(place) { @is_place(place, key) } else { @falls_in(gap, key) }
+  claim if result is some(location) { @is_location(location, key) } else { @falls_in(gap, key) }
 
   id = try @index.before(gap)
-  proof @leaf_can_place(id, key)
+  proof @leaf_can_locate(id, key)
   (slot, is_taken) = @leaves[id].search(key, @columns)
-  proof @leaf_place_is_near(id, slot, is_taken, key)
-  if slot < @leaves[id].size() { Place { leaf: id, slot, is_taken } } else { none }
+  proof @leaf_slot_is_near(id, slot, is_taken, key)
+  if slot < @leaves[id].size() { Location { leaf: id, slot, is_taken } } else { none }
 }
 
 // For a key that falls between two leaves, prefers one that it leaves narrow.
-fn Store.place_between(edit self, gap: Gap, key: [Code]) -> Place {
+fn Store.location_between(edit self, gap: Gap, key: [Code]) -> Location {
   proved require @is_searchable(key) and @is_small(-1) and @falls_in(gap, key)
-  claim @is_stored() and @is_small(-1) and @is_place(result, key) and not result.is_taken
+  claim @is_stored() and @is_small(-1) and @is_location(result, key) and not result.is_taken
   claim @is_filled(result.leaf) and identical(@values(), (old self).values())
 
   (before, after) = (@index.before(gap), @index.after(gap))
@@ -500,12 +501,12 @@ fn Store.place_between(edit self, gap: Gap, key: [Code]) -> Place {
   start_of(@add_empty_leaf(gap, key))
 }
 
-fn start_of(id: LeafId) -> Place { Place { leaf: id, slot: 0, is_taken: false } }
+fn start_of(id: LeafId) -> Location { Location { leaf: id, slot: 0, is_taken: false } }
 
-fn Store.end_of(self, id: LeafId) -> Place {
+fn Store.end_of(self, id: LeafId) -> Location {
   proved require id < @leaves.size
 
-  Place { leaf: id, slot: @leaves[id].size(), is_taken: false }
+  Location { leaf: id, slot: @leaves[id].size(), is_taken: false }
 }
 
 inline fn Store.add_empty_leaf(edit self, gap: Gap, key: [Code]) -> LeafId {

@@ -13,7 +13,7 @@ fn all_entries(store: Store<Int>) -> List<(List<Value>, Int)> {
   all
 }
 
-fn Store.get(self, key: [Value]) -> read V? { @value_at(try @place_of(key)) }
+fn Store.get(self, key: [Value]) -> read V? { @value_at(try @location_of(key)) }
 
 fn check_holds(store: Store<Int>, key_columns: [Column], entries: Map<List<Value>, Int>) {
   expect store.size == entries.size and all_entries(store) == model.query(key_columns, entries, [])

@@ -71,7 +71,7 @@ pub spec fn Cursor.is_leaf(self, id: LeafId, here: Leaf<V>) -> Bool {
 
 pub spec fn Cursor.spot_of(self, column: Int, code: Code) -> Int {
   if 0 <= column < @store.columns.size {
-    facing(@store.columns[column].place(code), @direction)
+    facing(@store.columns[column].ordinal(code), @direction)
   } else {
     0
   }

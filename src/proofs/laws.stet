@@ -1,4 +1,4 @@
-// What the map promises, in the caller's own terms. A function that lends a place can't have
+// What the map promises, in the caller's own terms. A function that lends a value can't have
 // claims, so those of `get` are here too. Nothing calls this code, which is only for its proofs.
 part of compound_map
 
@@ -34,8 +34,8 @@ fn edit_in_place(edit map: CompoundMap<Int>, key: [Value], value: Int) {
 
   spec before = map.store
   if edit map.get(key) is some(stored) { stored = value }
-  proof if before.place_of(key) is some(place) {
-    map.store.only_one_value_differs(before, place, key)
+  proof if before.location_of(key) is some(location) {
+    map.store.only_one_value_differs(before, location, key)
   }
 }
 

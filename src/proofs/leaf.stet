@@ -60,7 +60,7 @@ proof fn Leaf.last_codes_decide(self, key: [Code], columns: [Dictionary]) {
       code = stem[last] + offsets[slot]
       columns[last].knows(code)
         and key_order(row, key, columns)
-          == ranks.order_of(columns[last].place(code), columns[last].place(key[last]))
+          == ranks.order_of(columns[last].ordinal(code), columns[last].ordinal(key[last]))
     }
   } by {
     columns[last].codes_are_distinct(row[last], key[last])

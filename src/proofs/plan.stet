@@ -6,7 +6,7 @@ proof fn repeats_are_dropped(points: [Point], column: Column) {
   require every point in points { point.fits(column) }
   require every j in 0..points.size {
     every i in 0..j {
-      points[i].place(column.order) <= points[j].place(column.order)
+      points[i].ordinal(column.order) <= points[j].ordinal(column.order)
     }
   }
 
@@ -14,11 +14,13 @@ proof fn repeats_are_dropped(points: [Point], column: Column) {
 
   claim every point in kept { points.has(point) }
   claim every j in 0..kept.size {
-    every i in 0..j { kept[i].place(column.order) < kept[j].place(column.order) }
+    every i in 0..j {
+      kept[i].ordinal(column.order) < kept[j].ordinal(column.order)
+    }
   }
 
   if points.size > 1 {
     repeats_are_dropped(points[..points.size - 1], column)
-    ranks.points_have_their_places(column, points[points.size - 2], points[points.size - 1])
+    ranks.points_have_their_ordinals(column, points[points.size - 2], points[points.size - 1])
   }
 }

@@ -1,11 +1,11 @@
-// Why ranks and places follow the declared order.
+// Why ranks and ordinals follow the declared order.
 part of ranks
 
-// Places are in the declared order, and no two values share one.
-pub proof fn values_have_their_places(column: Column, a: Value, b: Value) {
+// Ordinals are in the declared order, and no two values share one.
+pub proof fn values_have_their_ordinals(column: Column, a: Value, b: Value) {
   require column.can_hold(a), column.can_hold(b)
-  claim column.precedes(a, b) == (place(column, a) < place(column, b))
-  claim (a == b) == (place(column, a) == place(column, b))
+  claim column.precedes(a, b) == (ordinal(column, a) < ordinal(column, b))
+  claim (a == b) == (ordinal(column, a) == ordinal(column, b))
 
   ranks_follow_the_order(column, a, b)
   ranks_decide(column, a, b)
@@ -17,11 +17,12 @@ pub proof fn ranks_decide(column: Column, a: Value, b: Value) {
 
   require column.can_hold(a), column.can_hold(b)
 
-  claim if a_rank < b_rank { place(column, a) < place(column, b) }
-  claim if a_rank > b_rank { place(column, a) > place(column, b) }
+  claim if a_rank < b_rank { ordinal(column, a) < ordinal(column, b) }
+  claim if a_rank > b_rank { ordinal(column, a) > ordinal(column, b) }
   claim if a_rank == b_rank and a != b { is_long(a) and is_long(b) }
   claim if a_rank == b_rank and a is :text(s) and b is :text(t) {
-    place(column, a) - place(column, b) == text_place(column.order, s) - text_place(column.order, t)
+    ordinal(column, a) - ordinal(column, b)
+      == text_ordinal(column.order, s) - text_ordinal(column.order, t)
   }
 
   ranks_follow_the_order(column, a, b)
@@ -31,7 +32,7 @@ pub proof fn ranks_decide(column: Column, a: Value, b: Value) {
 // Where a value lies from a point is decided by their ranks, or else by their texts.
 pub proof fn points_split_values(column: Column, point: Point, value: Value) {
   spec (rank, distance) =
-    (exact_rank(column, value), place(column, value) - point.place(column.order))
+    (exact_rank(column, value), ordinal(column, value) - point.ordinal(column.order))
 
   require point.fits(column), column.can_hold(value)
 
@@ -40,15 +41,15 @@ pub proof fn points_split_values(column: Column, point: Point, value: Value) {
     if point.long is some(long) {
       value is :text(text)
         and distance
-          == text_place(column.order, text) - text_place(column.order, long.text) - long.side
+          == text_ordinal(column.order, text) - text_ordinal(column.order, long.text) - long.side
     } else {
       distance == 0
     }
   }
 }
 
-pub proof fn points_have_their_places(column: Column, a: Point, b: Point) {
-  spec distance = a.place(column.order) - b.place(column.order)
+pub proof fn points_have_their_ordinals(column: Column, a: Point, b: Point) {
+  spec distance = a.ordinal(column.order) - b.ordinal(column.order)
 
   require a.fits(column), b.fits(column)
 
@@ -57,9 +58,9 @@ pub proof fn points_have_their_places(column: Column, a: Point, b: Point) {
     if a.long is some(mine) {
       b.long is some(theirs)
         and distance
-          == text_place(column.order, mine.text)
+          == text_ordinal(column.order, mine.text)
             + mine.side
-            - text_place(column.order, theirs.text)
+            - text_ordinal(column.order, theirs.text)
             - theirs.side
     } else {
       b.long is none and distance == 0
@@ -69,7 +70,7 @@ pub proof fn points_have_their_places(column: Column, a: Point, b: Point) {
   claim if distance == 0 { a == b }
 
   if a.long is some(mine) and b.long is some(theirs) {
-    texts_have_their_places(column.order, mine.text, theirs.text)
+    texts_have_their_ordinals(column.order, mine.text, theirs.text)
   }
 }
 
@@ -81,14 +82,14 @@ proof fn ranks_follow_the_order(column: Column, a: Value, b: Value) {
   }
 
   claim if a is :text(s) and b is :text(t) {
-    column.precedes(a, b) == (text_place(column.order, s) < text_place(column.order, t))
+    column.precedes(a, b) == (text_ordinal(column.order, s) < text_ordinal(column.order, t))
   }
 
   claim a == b or column.precedes(a, b) or column.precedes(b, a)
 
   if a is :text(s) and b is :text(t) {
     text_ranks_sort(s, t)
-    texts_have_their_places(column.order, s, t)
+    texts_have_their_ordinals(column.order, s, t)
   }
 }
 
@@ -142,16 +143,16 @@ proof fn padding_keeps_order(a: [u8], b: [u8], room: Int) {
   }
 }
 
-// A place is a rank times a width, plus a tie-breaker that's under half of that width. A text's
+// An ordinal is a rank times a width, plus a tie-breaker that's under half of that width. A text's
 // tie-breaker is the text as a number, with a digit for each byte that any text could have.
 
 const max_text_size = 1 << 56
 
-spec fn placed(rank: Int, tie: Int) -> Int { rank * rank_width() + tie }
+spec fn ordinal_from(rank: Int, tie: Int) -> Int { rank * rank_width() + tie }
 
 pub spec fn rank_width() -> Int { 32 * digit_weight(max_text_size) }
 
-pub spec fn text_place(order: Order, text: [u8]) -> Int {
+pub spec fn text_ordinal(order: Order, text: [u8]) -> Int {
   opaque
 
   claim -rank_width() < 4 * result < rank_width()
@@ -161,11 +162,11 @@ pub spec fn text_place(order: Order, text: [u8]) -> Int {
   if order == :ascending { 4 * number } else { -4 * number }
 }
 
-pub proof fn texts_have_their_places(order: Order, a: Str, b: Str) {
+pub proof fn texts_have_their_ordinals(order: Order, a: Str, b: Str) {
   require a.size <= max_text_size, b.size <= max_text_size
-  claim (text_place(order, a) < text_place(order, b))
+  claim (text_ordinal(order, a) < text_ordinal(order, b))
     == if order == :ascending { a.bytes.less(b.bytes) } else { b.bytes.less(a.bytes) }
-  claim (text_place(order, a) == text_place(order, b)) == (a == b)
+  claim (text_ordinal(order, a) == text_ordinal(order, b)) == (a == b)
 
   text_numbers_sort(a, b, max_text_size)
   text_numbers_sort(b, a, max_text_size)
@@ -197,9 +198,9 @@ proof fn text_numbers_sort(a: [u8], b: [u8], room: Int) {
   if a.size > 0 and b.size > 0 and a[0] == b[0] { text_numbers_sort(a[1..], b[1..], room - 1) }
 }
 
-// In a column of numbers, places are as evenly spaced as ranks are.
+// In a column of numbers, ordinals are as evenly spaced as ranks are.
 pub proof fn numbers_are_spaced(column: Column, a: Value, b: Value) {
-  spec distance = place(column, a) - place(column, b)
+  spec distance = ordinal(column, a) - ordinal(column, b)
   spec rank_distance = exact_rank(column, a) - exact_rank(column, b)
 
   require column.kind == :int, column.can_hold(a), column.can_hold(b)

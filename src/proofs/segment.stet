@@ -4,7 +4,7 @@ part of segment
 pub spec fn Zoning.is_valid(self) -> Bool { plan.is_level(@spans, @values.column, @direction) }
 
 pub spec fn Zoning.zone(self, code: Int) -> Int {
-  walk.zone_of(@spans, @values.column, @direction, facing(@values.place(code), @direction))
+  walk.zone_of(@spans, @values.column, @direction, facing(@values.ordinal(code), @direction))
 }
 
 pub spec fn Zoning.is_table(self, table: [Zone]) -> Bool {
@@ -22,7 +22,7 @@ pub spec fn is_table(
       spans,
       values.column,
       direction,
-      facing(values.place(dictionary.first_listed + at), direction),
+      facing(values.ordinal(dictionary.first_listed + at), direction),
     )
   }
 }

@@ -2,7 +2,7 @@
 part of start
 
 spec fn spot_of(point: Point, column: Column, direction: Direction) -> Int {
-  facing(point.place(column.order), direction)
+  facing(point.ordinal(column.order), direction)
 }
 
 // How far past a start a key is, in one column.
@@ -54,7 +54,7 @@ pub proof fn sides_follow_the_order(
 
   order_is_decided(key_columns, key, place, at)
   if at < place.size {
-    ranks.values_have_their_places(key_columns[at], key[at], place[at])
+    ranks.values_have_their_ordinals(key_columns[at], key[at], place[at])
   }
 }
 
@@ -87,7 +87,7 @@ spec fn is_made_of(first: Start, points: [Point], levels: [Level]) -> Bool {
 spec fn are_points_of(points: [Point], values: [Value], key_columns: [Column]) -> Bool {
   values.size <= min(points.size, key_columns.size) and every at, value in values {
     points[at].fits(key_columns[at])
-      and points[at].place(key_columns[at].order) == ranks.place(key_columns[at], value)
+      and points[at].ordinal(key_columns[at].order) == ranks.ordinal(key_columns[at], value)
   }
 }
 

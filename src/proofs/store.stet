@@ -48,7 +48,7 @@ spec fn Store.is_small(self, except: Int) -> Bool {
 // Where a key's codes belong among the rows.
 
 spec fn Store.is_searchable(self, key: [Code]) -> Bool {
-  @is_stored() and @is_filled(-1) and leaf.can_place(@rows, key, @columns)
+  @is_stored() and @is_filled(-1) and leaf.can_locate(@rows, key, @columns)
 }
 
 spec fn Store.position(self, key: [Code]) -> Int { leaf.slot_for(@rows, key, @columns) }
@@ -57,38 +57,38 @@ spec fn Store.position_after(self, key: [Code]) -> Int {
   @position(key) + Int(@rows.get(@position(key)) == key)
 }
 
-spec fn Store.position_of(self, place: Place) -> Int {
-  (@layout.starts.get(place.leaf) else 0) + place.slot
+spec fn Store.position_of(self, location: Location) -> Int {
+  (@layout.starts.get(location.leaf) else 0) + location.slot
 }
 
-spec fn Store.has_slot(self, place: Place) -> Bool {
-  @index.ids().has(place.leaf)
-    and place.leaf < @leaves.size
-    and place.slot + Int(place.is_taken) <= @leaves[place.leaf].size()
+spec fn Store.has_slot(self, location: Location) -> Bool {
+  @index.ids().has(location.leaf)
+    and location.leaf < @leaves.size
+    and location.slot + Int(location.is_taken) <= @leaves[location.leaf].size()
 }
 
-spec fn Store.is_place(self, place: Place, key: [Code]) -> Bool {
-  @has_slot(place)
-    and @position_of(place) == @position(key)
-    and place.is_taken == (@rows.get(@position(key)) == key)
+spec fn Store.is_location(self, location: Location, key: [Code]) -> Bool {
+  @has_slot(location)
+    and @position_of(location) == @position(key)
+    and location.is_taken == (@rows.get(@position(key)) == key)
 }
 
-spec fn Store.is_found(self, found: Place?, key: [Code]) -> Bool {
-  if found is some(place) {
-    place.is_taken and @is_place(place, key)
+spec fn Store.is_found(self, found: Location?, key: [Code]) -> Bool {
+  if found is some(location) {
+    location.is_taken and @is_location(location, key)
   } else {
     @rows.get(@position(key)) != key
   }
 }
 
-pub spec fn Store.is_place_of(self, found: Place?, key: [Value]) -> Bool {
+pub spec fn Store.is_location_of(self, found: Location?, key: [Value]) -> Bool {
   require @is_valid()
 
-  place = found else return @value_of(key) is none
-  place.is_taken
-    and @has_slot(place)
-    and @keys[@position_of(place)] == key
-    and identical(@value_of(key), some(@leaves[place.leaf].values[place.slot]))
+  location = found else return @value_of(key) is none
+  location.is_taken
+    and @has_slot(location)
+    and @keys[@position_of(location)] == key
+    and identical(@value_of(key), some(@leaves[location.leaf].values[location.slot]))
 }
 
 // Whether a key is new, and belongs just at this gap.
@@ -98,7 +98,7 @@ spec fn Store.falls_in(self, gap: Gap, key: [Code]) -> Bool {
     and @rows.get(@position(key)) != key
 }
 
-proof fn Store.leaf_can_place(self, id: LeafId, key: [Code]) {
+proof fn Store.leaf_can_locate(self, id: LeafId, key: [Code]) {
   spec rows = @leaves[id].rows
   spec start = @layout.starts[id]
 
@@ -114,21 +114,23 @@ proof fn Store.leaf_can_place(self, id: LeafId, key: [Code]) {
   claim rows.has(key)
     == (@rows.get(@position(key)) == key and start <= @position(key) < start + rows.size)
   claim leaf.slot_for(rows, key, @columns) == max(0, min(@position(key) - start, rows.size))
-  claim leaf.can_place(rows, key, @columns)
+  claim leaf.can_locate(rows, key, @columns)
 }
 
 // A key's slot in any leaf is the one that's nearest to its position.
-proof fn Store.leaf_place_is_near(self, id: LeafId, slot: Int, is_taken: Bool, key: [Code]) {
+proof fn Store.leaf_slot_is_near(self, id: LeafId, slot: Int, is_taken: Bool, key: [Code]) {
   spec rows = @leaves[id].rows
   spec start = @layout.starts[id]
 
-  require @is_searchable(key), id < @leaves.size, leaf.is_place(rows, slot, is_taken, key, @columns)
+  require @is_searchable(key),
+    id < @leaves.size,
+    leaf.is_slot_for(rows, slot, is_taken, key, @columns)
 
   claim slot == max(0, min(@position(key) - start, rows.size))
   claim is_taken
     == (@rows.get(@position(key)) == key and start <= @position(key) < start + rows.size)
 
-  @leaf_can_place(id, key)
+  @leaf_can_locate(id, key)
 }
 
 // The values.
@@ -261,14 +263,20 @@ pub proof fn Store.entries_are_found(self) {
 }
 
 // A write to one slot of one leaf changes only the value of the key that's there.
-pub proof fn Store.only_one_value_differs(self, before: Store<V>, place: Place, key: [Value]) {
-  spec value = @leaves[place.leaf].values[place.slot]
+pub proof fn Store.only_one_value_differs(
+  self,
+  before: Store<V>,
+  location: Location,
+  key: [Value],
+) {
+  spec value = @leaves[location.leaf].values[location.slot]
 
-  require @is_valid(), before.is_valid(), before.is_place_of(place, key)
+  require @is_valid(), before.is_valid(), before.is_location_of(location, key)
   require @layout == before.layout, @keys == before.keys
   require every id, each in @leaves {
     every slot, now in each.values {
-      (id == place.leaf and slot == place.slot) or identical(now, before.leaves[id].values[slot])
+      (id == location.leaf and slot == location.slot)
+        or identical(now, before.leaves[id].values[slot])
     }
   }
 
@@ -276,7 +284,7 @@ pub proof fn Store.only_one_value_differs(self, before: Store<V>, place: Place, 
     identical(@value_of(other), if other == key { some(value) } else { before.value_of(other) })
   }
 
-  at = before.position_of(place)
+  at = before.position_of(location)
   @values_are(before.values().with_item_at(at, value))
   one_value_changes(before.key_columns, @keys, before.values(), at, value)
 }

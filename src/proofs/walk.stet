@@ -342,5 +342,5 @@ pub proof fn Walk.spots_are_in_order(self, a: Int, b: Int, column: Int) {
       @columns[column].precedes(second, first)
     }
 
-  ranks.values_have_their_places(@columns[column], first, second)
+  ranks.values_have_their_ordinals(@columns[column], first, second)
 }
