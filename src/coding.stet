@@ -31,7 +31,8 @@ internal inline fn release(
 }
 
 // Counts a key under another value of one column, and changes its code there. `known` is the new
-// value's code, if that has been found. `rows` and `keys` are the other keys that are counted.
+// value's code, if that has been found. `coded_keys` and `keys` are the other keys that are
+// counted.
 internal fn exchange(
   edit dictionaries: [Dictionary],
   edit codes: [Code],
@@ -39,14 +40,14 @@ internal fn exchange(
   value: Value,
   known: Code?,
   key: ProofOnly<List<Value>>,
-  rows: ProofOnly<List<List<Code>>>,
+  coded_keys: ProofOnly<List<List<Code>>>,
   keys: ProofOnly<List<List<Value>>>,
 ) {
-  proved require code_one_more(dictionaries, rows, keys, codes, key) and at < key.size
+  proved require code_one_more(dictionaries, coded_keys, keys, codes, key) and at < key.size
   proved require keys.size < 1 << 48
   proved require dictionaries[at].column.can_hold(value) and key[at] != value
   proved require known is not some(code) or dictionaries[at].stands_for(code, value)
-  claim code_one_more(dictionaries, rows, keys, codes, key.with_item_at(at, value))
+  claim code_one_more(dictionaries, coded_keys, keys, codes, key.with_item_at(at, value))
   claim every n, each in dictionaries { each.column == (old dictionaries)[n].column }
   claim never panics
 
@@ -64,8 +65,8 @@ internal inline fn look_up(dictionaries: [Dictionary], key: [Value], edit codes:
   proved require key.size == codes.size == dictionaries.size
   proved require every at, each in dictionaries { each.column.can_hold(key[at]) }
   claim if result { spells(dictionaries, codes, key) }
-  claim every row: List<Code> {
-    if spells(dictionaries, row, key) { result }
+  claim every coded_key: List<Code> {
+    if spells(dictionaries, coded_key, key) { result }
   }
 
   for column, part in key {
@@ -87,16 +88,21 @@ pub spec fn are_for(dictionaries: [Dictionary], key_columns: [Column]) -> Bool {
     and every at, each in dictionaries { each.column == key_columns[at] }
 }
 
-// Whether the rows are the keys' codes, and the dictionaries count just these keys.
-pub spec fn code_all(dictionaries: [Dictionary], rows: [List<Code>], keys: [List<Value>]) -> Bool {
+// Whether the coded keys spell the keys, and the dictionaries count just these keys.
+pub spec fn code_all(
+  dictionaries: [Dictionary],
+  coded_keys: [List<Code>],
+  keys: [List<Value>],
+) -> Bool {
   opaque
 
   claim if result {
-    rows.size == keys.size and every at, row in rows { spells(dictionaries, row, keys[at]) }
+    coded_keys.size == keys.size
+      and every at, coded_key in coded_keys { spells(dictionaries, coded_key, keys[at]) }
   }
 
-  rows.size == keys.size
-    and (every at, row in rows { spells(dictionaries, row, keys[at]) })
+  coded_keys.size == keys.size
+    and (every at, coded_key in coded_keys { spells(dictionaries, coded_key, keys[at]) })
     and every column, each in dictionaries {
       every value: Value {
         is_own_code(value) or each.uses_of(value) == count_with(keys, column, value)
@@ -107,19 +113,19 @@ pub spec fn code_all(dictionaries: [Dictionary], rows: [List<Code>], keys: [List
 // The same, but they also count one key that isn't in the lists.
 pub spec fn code_one_more(
   dictionaries: [Dictionary],
-  rows: [List<Code>],
+  coded_keys: [List<Code>],
   keys: [List<Value>],
-  row: [Code],
+  coded_key: [Code],
   key: [Value],
 ) -> Bool {
   opaque
 
   claim if result {
-    spells(dictionaries, row, key) and spell_all(dictionaries, rows, keys)
+    spells(dictionaries, coded_key, key) and spell_all(dictionaries, coded_keys, keys)
   }
 
-  spells(dictionaries, row, key)
-    and spell_all(dictionaries, rows, keys)
+  spells(dictionaries, coded_key, key)
+    and spell_all(dictionaries, coded_keys, keys)
     and every column, each in dictionaries {
       every value: Value {
         is_own_code(value)
@@ -128,8 +134,13 @@ pub spec fn code_one_more(
     }
 }
 
-pub spec fn spell_all(dictionaries: [Dictionary], rows: [List<Code>], keys: [List<Value>]) -> Bool {
-  rows.size == keys.size and every at, row in rows { spells(dictionaries, row, keys[at]) }
+pub spec fn spell_all(
+  dictionaries: [Dictionary],
+  coded_keys: [List<Code>],
+  keys: [List<Value>],
+) -> Bool {
+  coded_keys.size == keys.size
+    and every at, coded_key in coded_keys { spells(dictionaries, coded_key, keys[at]) }
 }
 
 spec fn count_with(keys: [List<Value>], column: Int, value: Value) -> Int {
@@ -150,26 +161,30 @@ pub spec fn are_sorted(key_columns: [Column], keys: [List<Value>]) -> Bool {
 pub proof fn one_more_is_coded(
   before: [Dictionary],
   after: [Dictionary],
-  rows: [List<Code>],
+  coded_keys: [List<Code>],
   keys: [List<Value>],
   at: Int,
-  row: [Code],
+  coded_key: [Code],
   key: [Value],
 ) {
-  require code_all(before, rows, keys), 0 <= at <= rows.size, before.size == after.size
-  require spells(after, row, key),
+  require code_all(before, coded_keys, keys), 0 <= at <= coded_keys.size, before.size == after.size
+  require spells(after, coded_key, key),
     every column, each in after { each.has_gained(before[column], key[column]) }
-  claim every n, other in rows { spells(after, other, keys[n]) }
-  claim code_all(after, rows[..at] + [row] + rows[at..], keys[..at] + [key] + keys[at..])
+  claim every n, other in coded_keys { spells(after, other, keys[n]) }
+  claim code_all(
+    after,
+    coded_keys[..at] + [coded_key] + coded_keys[at..],
+    keys[..at] + [key] + keys[at..],
+  )
 }
 
 pub proof fn keys_are_counted(
   dictionaries: [Dictionary],
-  rows: [List<Code>],
+  coded_keys: [List<Code>],
   keys: [List<Value>],
   at: Int,
 ) {
-  require code_all(dictionaries, rows, keys), 0 <= at < rows.size
+  require code_all(dictionaries, coded_keys, keys), 0 <= at < coded_keys.size
   claim every column, each in dictionaries {
     is_own_code(keys[at][column]) or each.uses_of(keys[at][column]) > 0
   }
@@ -178,39 +193,49 @@ pub proof fn keys_are_counted(
 pub proof fn one_fewer_is_coded(
   before: [Dictionary],
   after: [Dictionary],
-  rows: [List<Code>],
+  coded_keys: [List<Code>],
   keys: [List<Value>],
   at: Int,
 ) {
-  spec (fewer_rows, fewer_keys) = (rows.without(at), keys.without(at))
+  spec (fewer_coded, fewer_keys) = (coded_keys.without(at), keys.without(at))
 
-  require code_all(before, rows, keys), 0 <= at < rows.size, before.size == after.size
+  require code_all(before, coded_keys, keys), 0 <= at < coded_keys.size, before.size == after.size
   require every column, each in after { each.has_lost(before[column], keys[at][column]) }
 
-  claim code_all(after, fewer_rows, fewer_keys)
+  claim code_all(after, fewer_coded, fewer_keys)
 }
 
 // A key may be taken out of the lists, or put anywhere in them, while it's still counted.
 pub proof fn one_is_set_aside(
   dictionaries: [Dictionary],
-  rows: [List<Code>],
+  coded_keys: [List<Code>],
   keys: [List<Value>],
   at: Int,
 ) {
-  require code_all(dictionaries, rows, keys), 0 <= at < rows.size
-  claim code_one_more(dictionaries, rows.without(at), keys.without(at), rows[at], keys[at])
+  require code_all(dictionaries, coded_keys, keys), 0 <= at < coded_keys.size
+  claim code_one_more(
+    dictionaries,
+    coded_keys.without(at),
+    keys.without(at),
+    coded_keys[at],
+    keys[at],
+  )
 }
 
 pub proof fn one_is_put_back(
   dictionaries: [Dictionary],
-  rows: [List<Code>],
+  coded_keys: [List<Code>],
   keys: [List<Value>],
   at: Int,
-  row: [Code],
+  coded_key: [Code],
   key: [Value],
 ) {
-  require code_one_more(dictionaries, rows, keys, row, key), 0 <= at <= rows.size
-  claim code_all(dictionaries, rows[..at] + [row] + rows[at..], keys[..at] + [key] + keys[at..])
+  require code_one_more(dictionaries, coded_keys, keys, coded_key, key), 0 <= at <= coded_keys.size
+  claim code_all(
+    dictionaries,
+    coded_keys[..at] + [coded_key] + coded_keys[at..],
+    keys[..at] + [key] + keys[at..],
+  )
 }
 
 // The first column in which two keys differ decides their order.
@@ -272,32 +297,37 @@ pub proof fn codes_sort_as_keys(
 pub proof fn key_has_a_slot(
   dictionaries: [Dictionary],
   key_columns: [Column],
-  rows: [List<Code>],
+  coded_keys: [List<Code>],
   keys: [List<Value>],
-  row: [Code],
+  coded_key: [Code],
   key: [Value],
 ) {
-  spec slot = slot_for(rows, row, dictionaries)
+  spec slot = slot_for(coded_keys, coded_key, dictionaries)
 
   require are_for(dictionaries, key_columns),
     are_sorted(key_columns, keys),
-    spells(dictionaries, row, key)
-  require rows.size == keys.size, every at, other in rows { spells(dictionaries, other, keys[at]) }
+    spells(dictionaries, coded_key, key)
+  require coded_keys.size == keys.size,
+    every at, other in coded_keys { spells(dictionaries, other, keys[at]) }
 
-  claim can_locate(rows, row, dictionaries)
-  claim every at in 0..rows.size { (keys[at] == key) == (rows[at] == row) }
-  claim if rows.get(slot) != row { are_sorted(key_columns, keys[..slot] + [key] + keys[slot..]) }
+  claim can_locate(coded_keys, coded_key, dictionaries)
+  claim every at in 0..coded_keys.size { (keys[at] == key) == (coded_keys[at] == coded_key) }
+  claim if coded_keys.get(slot) != coded_key {
+    are_sorted(key_columns, keys[..slot] + [key] + keys[slot..])
+  }
 
-  prove every at, other in rows {
-    order = key_order(other, row, dictionaries)
+  prove every at, other in coded_keys {
+    order = key_order(other, coded_key, dictionaries)
     (order < 0) == columns.key_precedes(key_columns, keys[at], key)
       and (order > 0) == columns.key_precedes(key_columns, key, keys[at])
       and (order == 0) == (keys[at] == key)
   } by {
-    codes_sort_as_keys(dictionaries, key_columns, other, keys[at], row, key)
+    codes_sort_as_keys(dictionaries, key_columns, other, keys[at], coded_key, key)
   }
 
-  prove every at in slot + 1..rows.size { columns.key_precedes(key_columns, key, keys[at]) } by {
+  prove every at in slot + 1..coded_keys.size {
+    columns.key_precedes(key_columns, key, keys[at])
+  } by {
     order_is_transitive(key_columns, key, keys[slot], keys[at])
   }
 }

@@ -142,27 +142,27 @@ pub fn CompoundMap.rename(edit self, column: Str, old_value: Value, new_value: V
   moving = @keys_with(at, old_value)
   if renames.first_taken(@store, moving, at, new_value) is some(key) { fail :key_taken(key) }
   renames.move_all(edit @store, moving, at, proof_only(old_value), new_value)
-  moving.rows.size
+  moving.coded_keys.size
 }
 
 fn CompoundMap.keys_with(self, at: Size, value: Value) -> Moving {
   proved require at < @columns.size and @columns[at].can_hold(value)
   claim renames.are_all_with(result.keys, @store, at, value)
     and result.keys.size == @store.keys.count(key => key.get(at) == value)
-  claim coding.spell_all(@store.columns, result.rows, result.keys)
+  claim coding.spell_all(@store.columns, result.coded_keys, result.keys)
 
   wanted = [Condition { column: @columns[at].name, test: :equals(value) }]
   proof matches_have_the_value(self, wanted, at, value)
   proof @store.keys_fit()
   keys: ProofOnly<List<List<Value>>> =
     proof_only(@filtered(wanted, :forward).map(entry => entry.key))
-  levels = @shared_levels(wanted, :forward, none) else return Moving { rows: [], keys }
+  levels = @shared_levels(wanted, :forward, none) else return Moving { coded_keys: [], keys }
   proof filter_same(
     @store.entries(),
     entry => plan.allow(levels.value, @columns, :forward, entry.key),
     entry => conditions.key_passes(@columns, wanted, entry.key),
   )
-  Moving { rows: scan.read_codes(@store, levels), keys }
+  Moving { coded_keys: scan.read_codes(@store, levels), keys }
 }
 
 // Returns the entries whose keys pass all of the conditions, in key order or its reverse. A column

@@ -1,4 +1,4 @@
-// A short run of a map's entries, in key order. Here a key is a code for each column.
+// Up to a few hundred neighboring entries, in key order. Here a key is a code for each column.
 part proofs/leaf
 
 import ./dictionary { Code, Dictionary }
@@ -10,10 +10,10 @@ pub type Leaf<V: Owned> {
   pub readonly keys: Keys,
   pub readonly values: List<V> = [],
   room: Size = 0,
-  pub readonly rows: ProofOnly<List<List<Code>>> = proof_only([]),  // Each slot's whole key.
+  pub readonly coded_keys: ProofOnly<List<List<Code>>> = proof_only([]),  // Each slot's whole key.
 }
-  claim @values.size == @rows.size <= max_size + 1 and @room <= 2 * max_size
-  claim @keys.width() > 0 and are_of_width(@rows, @keys.width()) and @keys.hold(@rows)
+  claim @values.size == @coded_keys.size <= max_size + 1 and @room <= 2 * max_size
+  claim @keys.width() > 0 and are_of_width(@coded_keys, @keys.width()) and @keys.hold(@coded_keys)
 
 // If the keys differ only in the low 16 bits of their last code, a leaf is narrow, and stores the
 // rest once, as their stem. A wide leaf has each whole key in turn.
@@ -33,7 +33,7 @@ const max_growth = 32
 // An empty leaf, for keys like this one.
 internal fn Leaf.new(key: [Code]) -> Leaf<V> {
   proved require key.size > 0
-  claim result.rows.size == 0 and result.width() == key.size
+  claim result.coded_keys.size == 0 and result.width() == key.size
 
   Leaf { keys: :narrow(stem: stem_of(key), offsets: []) }
 }
@@ -98,9 +98,9 @@ pub inline fn Leaf.size(self) -> Size { @values.size }
 
 internal inline fn Leaf.code(self, slot: Int, column: Int) -> Code {
   proved require 0 <= slot < @size() and 0 <= column < @width()
-  claim result == @rows[slot][column]
+  claim result == @coded_keys[slot][column]
 
-  proof if @keys is :wide(width, _) { rows_split(@rows, width, slot) }
+  proof if @keys is :wide(width, _) { codes_split(@coded_keys, width, slot) }
   match @keys {
     :narrow(stem, offsets) => if column == stem.size - 1 {
       stem[column] + offsets[slot]
@@ -143,7 +143,7 @@ pub inline fn Leaf.prefetch_entry(self, slot: Int) {
 // Whether two slots' keys are the same in their first `count` columns.
 internal inline fn Leaf.agree(self, a: Int, b: Int, count: Size) -> Bool {
   proved require 0 <= a < @size() and 0 <= b < @size() and count <= @width()
-  claim result == (count <= first_difference(@rows[a], @rows[b]))
+  claim result == (count <= first_difference(@coded_keys[a], @coded_keys[b]))
 
   for column in 0..count {
     if @code(a, column) != @code(b, column) { return false }
@@ -163,8 +163,10 @@ pub fn Leaf.is_overfull(self) -> Bool {
 
 // Returns -1 if a slot's key comes before this one, 0 if they're the same, and otherwise 1.
 internal inline fn Leaf.compare(self, slot: Int, key: [Code], columns: [Dictionary]) -> Int {
-  proved require 0 <= slot < @size() and are_known(@rows[slot], columns) and are_known(key, columns)
-  claim result == key_order(@rows[slot], key, columns)
+  proved require 0 <= slot < @size()
+    and are_known(@coded_keys[slot], columns)
+    and are_known(key, columns)
+  claim result == key_order(@coded_keys[slot], key, columns)
 
   for column, code in key {
     stored = @code(slot, column)
@@ -178,17 +180,17 @@ internal inline fn Leaf.compare(self, slot: Int, key: [Code], columns: [Dictiona
 
 // Returns the slot that a key has or would have, and whether it's there.
 internal fn Leaf.search(self, key: [Code], columns: [Dictionary]) -> (Size, Bool) {
-  proved require @size() > 0 and can_locate(@rows, key, columns)
-  claim is_slot_for(@rows, result.0, result.1, key, columns)
+  proved require @size() > 0 and can_locate(@coded_keys, key, columns)
+  claim is_slot_for(@coded_keys, result.0, result.1, key, columns)
 
   if @search_stem(key, columns) is some(found) { return found }
 
   // A comparison may have to wait for a rank or a text. So the search narrows to an eighth of the
   // leaf and then to a slot, and fetches all that a stage may need before it starts.
   (size, step) = (@size(), @size() / 8 + 1)
-  spec found = slot_for(@rows, key, columns)
+  spec found = slot_for(@coded_keys, key, columns)
   spec varying = if size > 0 {
-    min(first_difference(@rows[0], @rows[size - 1]), key.size - 1)
+    min(first_difference(@coded_keys[0], @coded_keys[size - 1]), key.size - 1)
   } else {
     0
   }
@@ -218,9 +220,9 @@ internal fn Leaf.search(self, key: [Code], columns: [Dictionary]) -> (Size, Bool
 internal fn Leaf.find(self, key: [Code]) -> Size? {
   proved require key.size == @width()
   claim if result is some(slot) {
-    slot < @size() and @rows[slot] == key
+    slot < @size() and @coded_keys[slot] == key
   } else {
-    not @rows.has(key)
+    not @coded_keys.has(key)
   }
 
   match @keys {
@@ -231,7 +233,7 @@ internal fn Leaf.find(self, key: [Code]) -> Size? {
     }
     :wide(width, codes) => {
       for slot in 0..@size() {
-        proof rows_split(@rows, width, slot)
+        proof codes_split(@coded_keys, width, slot)
         at = slot * width
         if (codes[at] == key[0]) & (codes[at + width - 1] == key[width - 1])
             and codes[at..at + width] == key {
@@ -246,8 +248,8 @@ internal fn Leaf.find(self, key: [Code]) -> Size? {
 
 // Like `search`, but returns none unless this is a narrow leaf of the key's stem.
 internal inline fn Leaf.search_stem(self, key: [Code], columns: [Dictionary]) -> (Size, Bool)? {
-  proved require @size() > 0 and can_locate(@rows, key, columns)
-  claim if result is some(found) { is_slot_for(@rows, found.0, found.1, key, columns) }
+  proved require @size() > 0 and can_locate(@coded_keys, key, columns)
+  claim if result is some(found) { is_slot_for(@coded_keys, found.0, found.1, key, columns) }
 
   :narrow(stem, offsets) = @keys else return none
   if not have_same_stem(stem, key) { return none }
@@ -262,12 +264,14 @@ pub type Sighting = at(Size) | absent | unknown
 
 internal inline fn Leaf.look_for(self, key: [Code], columns: [Dictionary]) -> Sighting {
   proved require key.size == @width() and are_known(key, columns)
-  proved require every row in @rows { are_known(row, columns) }
-  claim if result is :at(slot) { slot < @size() and @rows[slot] == key }
+  proved require every coded_key in @coded_keys { are_known(coded_key, columns) }
+  claim if result is :at(slot) { slot < @size() and @coded_keys[slot] == key }
   claim if result is :absent {
     @size() > 0
-      and not @rows.has(key)
-      and key_order(@rows[0], key, columns) < 0 < key_order(@rows[@size() - 1], key, columns)
+      and not @coded_keys.has(key)
+      and key_order(@coded_keys[0], key, columns)
+        < 0
+        < key_order(@coded_keys[@size() - 1], key, columns)
   }
 
   :narrow(stem, offsets) = @keys else return :unknown
@@ -324,14 +328,14 @@ simd fn find_offset(offsets: [u16], wanted: u16) -> Int {
 
 internal inline fn Leaf.insert(edit self, slot: Size, key: [Code], take value: V) {
   proved require slot <= @size() <= max_size and key.size == @width()
-  claim @rows == (old @rows)[..slot] + [key] + (old @rows)[slot..]
+  claim @coded_keys == (old @coded_keys)[..slot] + [key] + (old @coded_keys)[slot..]
     and @width() == (old self).width()
   claim identical(@values, (old @values)[..slot] + [old value] + (old @values)[slot..])
 
   if @keys is :narrow(stem, _) and not have_same_stem(stem, key) { @widen(key.size) }
   if @size() == @room { @make_room() }
-  proof rows_cut(@rows, key.size, slot)
-  proof rows_join(@rows[..slot], [key], @rows[slot..])
+  proof codes_cut(@coded_keys, key.size, slot)
+  proof codes_join(@coded_keys[..slot], [key], @coded_keys[slot..])
   match edit @keys {
     :narrow(_, offsets) => offsets.insert(slot, offset_of(key))
     :wide(width, codes) => {
@@ -343,24 +347,24 @@ internal inline fn Leaf.insert(edit self, slot: Size, key: [Code], take value: V
   }
 
   @values.insert(slot, value)
-  @rows = proof_only(@rows[..slot] + [key] + @rows[slot..])
+  @coded_keys = proof_only(@coded_keys[..slot] + [key] + @coded_keys[slot..])
 }
 
 internal fn Leaf.remove(edit self, slot: Size) -> V {
   proved require slot < @size()
-  claim @rows == (old @rows).without(slot) and @width() == (old self).width()
+  claim @coded_keys == (old @coded_keys).without(slot) and @width() == (old self).width()
   claim identical(@values, (old @values).without(slot)) and identical(result, (old @values)[slot])
 
-  proof rows_cut(@rows, @width(), slot)
-  proof rows_cut(@rows, @width(), slot + 1)
-  proof rows_join(@rows[..slot], [], @rows[slot + 1..])
+  proof codes_cut(@coded_keys, @width(), slot)
+  proof codes_cut(@coded_keys, @width(), slot + 1)
+  proof codes_join(@coded_keys[..slot], [], @coded_keys[slot + 1..])
   match edit @keys {
     :narrow(_, offsets) => offsets.remove(slot)
     :wide(width, codes) => codes.remove_range(slot * width, (slot + 1) * width)
   }
 
   value = @values.remove(slot)
-  @rows = proof_only(@rows.without(slot))
+  @coded_keys = proof_only(@coded_keys.without(slot))
   if @size() < @room / 4 { @trim() }
   value
 }
@@ -370,24 +374,30 @@ internal fn Leaf.remove(edit self, slot: Size) -> V {
 internal fn Leaf.split(edit self) -> Leaf<V> {
   proved require @size() > 1
   claim 0 < @size() < (old self).size() and @width() == result.width() == (old self).width()
-  claim @rows == (old @rows)[..@size()] and result.rows == (old @rows)[@size()..]
+  claim @coded_keys == (old @coded_keys)[..@size()]
+    and result.coded_keys == (old @coded_keys)[@size()..]
   claim identical(@values, (old @values)[..@size()])
     and identical(result.values, (old @values)[@size()..])
 
-  spec rows = @rows
+  spec coded_keys = @coded_keys
   var slot = @size() / 2
-  proof rows_cut(rows, @width(), rows.size)
+  proof codes_cut(coded_keys, @width(), coded_keys.size)
   keys: Keys = match edit @keys {
     :narrow(stem, offsets) => :narrow(stem: stem, offsets: offsets.split_off(slot))
     :wide(width, codes) => {
       slot = new_stem_near(slot, width, codes) else slot
-      proof rows_cut(rows, width, slot)
+      proof codes_cut(coded_keys, width, slot)
       :wide(width: width, codes: codes.split_off(slot * width))
     }
   }
 
-  var later = Leaf { keys, values: @values.split_off(slot), rows: proof_only(rows[slot..]) }
-  @rows = proof_only(rows[..slot])
+  var later = Leaf {
+    keys,
+    values: @values.split_off(slot),
+    coded_keys: proof_only(coded_keys[slot..]),
+  }
+
+  @coded_keys = proof_only(coded_keys[..slot])
   @trim()
   later.trim()
   later
@@ -415,7 +425,7 @@ fn Leaf.widen(edit self, width: Size) {
   codes.reserve_exact(@room * width)
   for slot in 0..@size() {
     for column in 0..width {
-      invariant codes == joined(@rows[..slot]) + @rows[slot][..column]
+      invariant codes == joined(@coded_keys[..slot]) + @coded_keys[slot][..column]
 
       codes.push(@code(slot, column))
     }
@@ -453,14 +463,14 @@ fn Leaf.trim(edit self) {
 
 // Returns none unless the leaf is wide, and its keys have one stem.
 fn Leaf.narrowed_keys(self) -> Keys? {
-  claim if result is some(keys) { keys.width() == @width() and keys.hold(@rows) }
+  claim if result is some(keys) { keys.width() == @width() and keys.hold(@coded_keys) }
 
   :wide(width, codes) = @keys else return none
   if @size() == 0 { return none }
   stem = stem_of(codes[..width])
   var offsets = List<u16>()
   for slot in 0..@size() {
-    proof rows_split(@rows, width, slot)
+    proof codes_split(@coded_keys, width, slot)
     key = codes.chunk(slot, width)
     if not have_same_stem(stem, key) { return none }
     offsets.push(offset_of(key))
@@ -501,28 +511,29 @@ pub spec fn key_order(a: [Code], b: [Code], columns: [Dictionary]) -> Int {
   if columns[at].ordinal(a[at]) < columns[at].ordinal(b[at]) { -1 } else { 1 }
 }
 
-// Whether the rows and the key are known, and the rows that come before the key are first.
-pub spec fn can_locate(rows: [List<Code>], key: [Code], columns: [Dictionary]) -> Bool {
-  slot = slot_for(rows, key, columns)
+// Whether the coded keys and the key are known, and the coded keys that come before the key are
+// first.
+pub spec fn can_locate(coded_keys: [List<Code>], key: [Code], columns: [Dictionary]) -> Bool {
+  slot = slot_for(coded_keys, key, columns)
   are_known(key, columns)
-    and (every row in rows { are_known(row, columns) })
-    and is_slot_for(rows, slot, rows.get(slot) == key, key, columns)
+    and (every coded_key in coded_keys { are_known(coded_key, columns) })
+    and is_slot_for(coded_keys, slot, coded_keys.get(slot) == key, key, columns)
 }
 
-pub spec fn slot_for(rows: [List<Code>], key: [Code], columns: [Dictionary]) -> Int {
-  rows.find_where(row => key_order(row, key, columns) >= 0) else rows.size
+pub spec fn slot_for(coded_keys: [List<Code>], key: [Code], columns: [Dictionary]) -> Int {
+  coded_keys.find_where(coded_key => key_order(coded_key, key, columns) >= 0) else coded_keys.size
 }
 
 // Whether a key belongs in this slot, and is already there if the slot `is_taken`.
 pub spec fn is_slot_for(
-  rows: [List<Code>],
+  coded_keys: [List<Code>],
   slot: Int,
   is_taken: Bool,
   key: [Code],
   columns: [Dictionary],
 ) -> Bool {
-  0 <= slot <= rows.size - Int(is_taken) and every at, row in rows {
-    key_order(row, key, columns)
+  0 <= slot <= coded_keys.size - Int(is_taken) and every at, coded_key in coded_keys {
+    key_order(coded_key, key, columns)
       == if at < slot { -1 } else if at == slot and is_taken { 0 } else { 1 }
   }
 }

@@ -6,7 +6,7 @@ import ./problems { Problem }
 import ./store { Store, out_of_room }
 
 // The keys that a rename changes. It holds only their codes, since they may all share a long text.
-pub data Moving { rows: List<List<Code>>, keys: ProofOnly<List<List<Value>>> }
+pub data Moving { coded_keys: List<List<Code>>, keys: ProofOnly<List<List<Value>>> }
 
 // Returns the column's position.
 pub fn check(key_columns: [Column], column: Str, old_value: Value, new_value: Value) -> Size
@@ -43,9 +43,9 @@ internal fn first_taken<V: Owned>(
 
   // A value with no code is in no key.
   new_code = try store.columns[at].code_of(new_value)
-  for n, row in moving.rows {
+  for n, coded_key in moving.coded_keys {
     spec new_key = with_value(keys[n], at, new_value)
-    var codes = copy row
+    var codes = copy coded_key
     codes[at] = new_code
     if store.has_codes(codes, proof_only(new_key)) {
       return store.decode(codes, 0, proof_only(new_key))
@@ -80,10 +80,12 @@ internal fn move_all<V: Owned>(
   claim out_of_room never called
 
   var new_code: Code? = none
-  for done, row in moving.rows {
+  for done, coded_key in moving.coded_keys {
     // The codes that are still to be used haven't changed.
     invariant new_code is not some(code) or store.columns[at].stands_for(code, new_value)
-    invariant every n in done..keys.size { coding.spells(store.columns, moving.rows[n], keys[n]) }
+    invariant every n in done..keys.size {
+      coding.spells(store.columns, moving.coded_keys[n], keys[n])
+    }
 
     // The keys so far have moved, and every other is as it was.
     invariant every n in 0..done {
@@ -97,7 +99,7 @@ internal fn move_all<V: Owned>(
       }
     }
 
-    new_code = store.move_entry(row, proof_only(keys[done]), at, new_value, new_code)
+    new_code = store.move_entry(coded_key, proof_only(keys[done]), at, new_value, new_code)
   }
 }
 
@@ -187,5 +189,5 @@ pub spec fn are_all_with<V: Owned>(
 pub spec fn can_rename<V: Owned>(store: Store<V>, moving: Moving, at: Int, value: Value) -> Bool {
   0 <= at < store.key_columns.size
     and store.key_columns[at].can_hold(value)
-    and coding.spell_all(store.columns, moving.rows, moving.keys)
+    and coding.spell_all(store.columns, moving.coded_keys, moving.keys)
 }

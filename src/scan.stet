@@ -331,19 +331,19 @@ internal fn read_codes<V: Owned>(
     and every at, codes in result { coding.spells(store.columns, codes, all[at].key) }
 
   proof start_of_all_is_right(store, levels, :forward, none)
-  var matches = matcher.start(store, levels, :forward), rows = List<List<Code>>()
+  var matches = matcher.start(store, levels, :forward), coded_keys = List<List<Code>>()
   proof matches.model().every_match_is_kept(matches.cursor.turn())
   while matches.next() is not none {
-    invariant rows.size <= all.size and identical(matches.remaining(), all[rows.size..])
+    invariant coded_keys.size <= all.size and identical(matches.remaining(), all[coded_keys.size..])
 
     // The codes so far are those of the keys so far.
-    invariant every at, codes in rows { coding.spells(store.columns, codes, all[at].key) }
-    decreases all.size - rows.size
+    invariant every at, codes in coded_keys { coding.spells(store.columns, codes, all[at].key) }
+    decreases all.size - coded_keys.size
 
-    rows.push(matches.cursor.codes_at(matches.cursor.last_met()))
+    coded_keys.push(matches.cursor.codes_at(matches.cursor.last_met()))
   }
 
-  rows
+  coded_keys
 }
 
 // For claims.

@@ -22,7 +22,7 @@ pub type Store<V: Owned> {
   // For proofs: every key in order, the same keys as codes, and which leaf has each.
   pub readonly key_columns: ProofOnly<List<Column>>,
   pub readonly keys: ProofOnly<List<List<Value>>> = proof_only([]),
-  pub readonly rows: ProofOnly<List<List<Code>>> = proof_only([]),
+  pub readonly coded_keys: ProofOnly<List<List<Code>>> = proof_only([]),
   pub readonly layout: ProofOnly<Layout> = proof_only(Layout {}),
 }
 
@@ -89,17 +89,17 @@ inline fn Store.put_by_codes(edit self, key: [Value], edit codes: [Code], take v
   spec added = value
   coding.acquire(edit @columns, key, edit codes)
   spec at = @position(codes)
-  proof coding.one_more_is_coded(before.columns, @columns, @rows, @keys, at, codes, key)
-  proof coding.key_has_a_slot(@columns, @key_columns, @rows, @keys, codes, key)
+  proof coding.one_more_is_coded(before.columns, @columns, @coded_keys, @keys, at, codes, key)
+  proof coding.key_has_a_slot(@columns, @key_columns, @coded_keys, @keys, codes, key)
 
   location = @guess_location(codes) else @make_location(codes)
   if location.is_taken {
     spec acquired = @columns
-    spec more_rows = @rows[..at] + [codes] + @rows[at..]
+    spec more_coded = @coded_keys[..at] + [codes] + @coded_keys[at..]
     spec more_keys = @keys[..at] + [key] + @keys[at..]
     coding.release(edit @columns, codes, proof_only(key))
-    proof coding.one_fewer_is_coded(acquired, @columns, more_rows, more_keys, at)
-    prove more_rows.without(at) == @rows and more_keys.without(at) == @keys
+    proof coding.one_fewer_is_coded(acquired, @columns, more_coded, more_keys, at)
+    prove more_coded.without(at) == @coded_keys and more_keys.without(at) == @keys
     proof one_value_changes(@key_columns, @keys, before.values(), at, added)
     return @replace_at(location, value)
   }
@@ -107,7 +107,7 @@ inline fn Store.put_by_codes(edit self, key: [Value], edit codes: [Code], take v
   proof one_key_is_added(@keys, before.values(), at, key, added)
   @insert_at(location, codes, value)
   @keys = proof_only(@keys[..at] + [key] + @keys[at..])
-  proof coding.key_has_a_slot(@columns, @key_columns, @rows, @keys, codes, key)
+  proof coding.key_has_a_slot(@columns, @key_columns, @coded_keys, @keys, codes, key)
   if @leaves[location.leaf].is_overfull() { @split(location.leaf, codes) }
   none
 }
@@ -131,7 +131,7 @@ inline fn Store.insert_at(edit self, location: Location, key: [Code], take value
 
   proved require @is_stored() and @has_slot(location) and key.size == @columns.size
   proved require @is_filled(location.leaf) and @is_small(-1)
-  claim @rows == (old @rows)[..at] + [key] + (old @rows)[at..]
+  claim @coded_keys == (old @coded_keys)[..at] + [key] + (old @coded_keys)[at..]
   claim @is_stored() and @is_filled(-1) and @is_small(location.leaf) and @size == old @size + 1
   claim identical(@values(), values[..at] + [old value] + values[at..])
   claim @index.ids().has(location.leaf)
@@ -141,7 +141,7 @@ inline fn Store.insert_at(edit self, location: Location, key: [Code], take value
   @leaves[location.leaf].insert(location.slot, key, value)
   @size = EntryCount.of(@size + 1) else out_of_room(@size)
   @layout = proof_only(@layout.grown(@index.ids(), location.leaf, at))
-  @rows = proof_only(@rows[..at] + [key] + @rows[at..])
+  @coded_keys = proof_only(@coded_keys[..at] + [key] + @coded_keys[at..])
   proof @values_are(expected)
 }
 
@@ -174,14 +174,14 @@ inline fn Store.remove_by_codes(edit self, key: [Value], edit codes: [Code]) -> 
   location = try @find(key, edit codes)
   spec before = self
   spec at = @position_of(location)
-  proof coding.key_has_a_slot(@columns, @key_columns, @rows, @keys, codes, key)
-  proof coding.keys_are_counted(@columns, @rows, @keys, at)
+  proof coding.key_has_a_slot(@columns, @key_columns, @coded_keys, @keys, codes, key)
+  proof coding.keys_are_counted(@columns, @coded_keys, @keys, at)
   proof one_key_is_removed(@key_columns, @keys, @values(), at)
 
   value = @remove_at(location, codes)
   coding.release(edit @columns, codes, proof_only(key))
   @keys = proof_only(@keys.without(at))
-  proof coding.one_fewer_is_coded(before.columns, @columns, before.rows, before.keys, at)
+  proof coding.one_fewer_is_coded(before.columns, @columns, before.coded_keys, before.keys, at)
   some(value)
 }
 
@@ -190,8 +190,8 @@ inline fn Store.remove_at(edit self, location: Location, key: [Code]) -> V {
   spec at = (old self).position_of(location)
 
   proved require @is_searchable(key) and @is_small(-1) and @has_slot(location) and location.is_taken
-  proved require @rows[at] == key
-  claim @rows == (old @rows).without(at) and @size == old @size - 1
+  proved require @coded_keys[at] == key
+  claim @coded_keys == (old @coded_keys).without(at) and @size == old @size - 1
   claim @is_stored() and @is_filled(-1) and @is_small(-1)
   claim identical(@values(), (old self).values().without(at))
     and identical(result, (old self).values()[at])
@@ -209,7 +209,7 @@ inline fn Store.remove_at(edit self, location: Location, key: [Code]) -> V {
   value = @leaves[location.leaf].remove(location.slot)
   @size -= 1
   @layout = proof_only(shrunk)
-  @rows = proof_only(@rows.without(at))
+  @coded_keys = proof_only(@coded_keys.without(at))
   proof @values_are(expected)
   value
 }
@@ -219,7 +219,7 @@ internal fn Store.has_codes(self, codes: [Code], key: ProofOnly<List<Value>>) ->
   proved require @is_valid() and coding.spells(@columns, codes, key)
   claim result == (@value_of(key) is not none)
 
-  proof coding.key_has_a_slot(@columns, @key_columns, @rows, @keys, codes, key)
+  proof coding.key_has_a_slot(@columns, @key_columns, @coded_keys, @keys, codes, key)
   @find_codes(codes) is not none
 }
 
@@ -254,22 +254,29 @@ internal fn Store.move_entry(
   }
 
   // Every other key keeps its codes.
-  claim every row: List<Code> {
+  claim every coded_key: List<Code> {
     every other: List<Value> {
       if other != key
           and (old self).value_of(other) is not none
-          and coding.spells(old @columns, row, other) {
-        coding.spells(@columns, row, other)
+          and coding.spells(old @columns, coded_key, other) {
+        coding.spells(@columns, coded_key, other)
       }
     }
   } by {
-    // A key has only one row of codes.
+    // A key can be coded in only one way.
     n = (old @keys).find_where(each => each == other) else 0
     if other != key
         and (old self).value_of(other) is not none
-        and coding.spells(old @columns, row, other) {
-      coding.codes_sort_as_keys(old @columns, @key_columns, row, other, (old @rows)[n], other)
-      prove row == (old @rows)[n]
+        and coding.spells(old @columns, coded_key, other) {
+      coding.codes_sort_as_keys(
+        old @columns,
+        @key_columns,
+        coded_key,
+        other,
+        (old @coded_keys)[n],
+        other,
+      )
+      prove coded_key == (old @coded_keys)[n]
     }
   }
 
@@ -277,7 +284,7 @@ internal fn Store.move_entry(
 
   value = @set_aside(codes, key)
   var new_codes = copy codes
-  coding.exchange(edit @columns, edit new_codes, at, new_value, known, key, @rows, @keys)
+  coding.exchange(edit @columns, edit new_codes, at, new_value, known, key, @coded_keys, @keys)
   @put_back(new_codes, proof_only(new_key), value)
   new_codes[at]
 }
@@ -289,7 +296,7 @@ fn Store.set_aside(edit self, codes: [Code], key: ProofOnly<List<Value>>) -> V {
   proved require @is_valid() and coding.spells(@columns, codes, key) and @value_of(key) is not none
   claim @is_valid_without(codes, key) and identical(@columns, old @columns)
   claim 0 <= at < old @size and (old @keys)[at] == key and @size == old @size - 1
-  claim @rows == (old @rows).without(at) and @keys == (old @keys).without(at)
+  claim @coded_keys == (old @coded_keys).without(at) and @keys == (old @keys).without(at)
   claim identical(some(result), (old self).value_of(key))
   claim every other: List<Value> {
     identical(
@@ -298,9 +305,9 @@ fn Store.set_aside(edit self, codes: [Code], key: ProofOnly<List<Value>>) -> V {
     )
   }
 
-  proof coding.key_has_a_slot(@columns, @key_columns, @rows, @keys, codes, key)
+  proof coding.key_has_a_slot(@columns, @key_columns, @coded_keys, @keys, codes, key)
   location = @find_codes(codes) else never
-  proof coding.one_is_set_aside(@columns, @rows, @keys, at)
+  proof coding.one_is_set_aside(@columns, @coded_keys, @keys, at)
   proof values_are_found(@key_columns, @keys, @values(), at)
   proof one_key_is_removed(@key_columns, @keys, @values(), at)
   value = @remove_at(location, codes)
@@ -323,13 +330,13 @@ fn Store.put_back(edit self, codes: [Code], key: ProofOnly<List<Value>>, take va
   claim out_of_room never called
 
   spec at = @position(codes)
-  proof coding.key_has_a_slot(@columns, @key_columns, @rows, @keys, codes, key)
-  proof coding.one_is_put_back(@columns, @rows, @keys, at, codes, key)
+  proof coding.key_has_a_slot(@columns, @key_columns, @coded_keys, @keys, codes, key)
+  proof coding.one_is_put_back(@columns, @coded_keys, @keys, at, codes, key)
   proof one_key_is_added(@keys, @values(), at, key, value)
   location = @guess_location(codes) else @make_location(codes)
   @insert_at(location, codes, value)
   @keys = proof_only(@keys[..at] + [key] + @keys[at..])
-  proof coding.key_has_a_slot(@columns, @key_columns, @rows, @keys, codes, key)
+  proof coding.key_has_a_slot(@columns, @key_columns, @coded_keys, @keys, codes, key)
   if @leaves[location.leaf].is_overfull() { @split(location.leaf, codes) }
 }
 
@@ -348,7 +355,7 @@ inline fn Store.find(self, key: [Value], edit codes: [Code]) -> Location? {
 
   if not coding.look_up(@columns, key, edit codes) { return none }
 
-  proof coding.key_has_a_slot(@columns, @key_columns, @rows, @keys, codes, key)
+  proof coding.key_has_a_slot(@columns, @key_columns, @coded_keys, @keys, codes, key)
   found = @find_codes(codes)
   proof if found is some(location) {
     values_are_found(@key_columns, @keys, @values(), @position_of(location))
@@ -446,7 +453,9 @@ fn Store.gap_after(self, key: [Code]) -> Gap {
 
 // `key` is one of the leaf's keys.
 inline fn Store.gap_after_leaf(self, id: ProofOnly<LeafId>, key: [Code]) -> Gap {
-  proved require @is_searchable(key) and id < @leaves.size and @rows.get(@position(key)) == key
+  proved require @is_searchable(key)
+    and id < @leaves.size
+    and @coded_keys.get(@position(key)) == key
   proved require @layout.starts[id] <= @position(key) < @layout.ends[id]
   claim @index.is_gap(result) and @index.ids().get(@index.position(result) - 1) == id
 
@@ -532,7 +541,7 @@ fn Store.split(edit self, id: LeafId, key: [Code]) {
     and @is_small(id)
     and id < @leaves.size
     and @leaves[id].size() > 1
-  proved require @rows.get(@position(key)) == key
+  proved require @coded_keys.get(@position(key)) == key
     and @layout.starts[id] <= @position(key) < @layout.ends[id]
   claim @is_stored() and @is_filled(-1) and @is_small(-1)
   claim identical(@values(), (old self).values())
@@ -616,9 +625,9 @@ internal inline fn Store.key_of(self, handle: Handle) -> List<Value> {
 
   (id, low) = (Int(handle.bits >> 16), u16(handle.bits & 0xffff))
   spec slot = handle.position - @layout.starts[id]
-  spec row = @leaves[id].rows[slot]
-  prove coding.spells(@columns, row, @keys[handle.position])
-  proof @leaves[id].row_is_held(slot)
+  spec coded_key = @leaves[id].coded_keys[slot]
+  prove coding.spells(@columns, coded_key, @keys[handle.position])
+  proof @leaves[id].key_is_held(slot)
   match @leaves[id].keys {
     :narrow(stem, _) => match (@columns[..], stem[..]) {
       ([a], [x]) => [a.value(leaf.code_of(x, low))]
@@ -678,9 +687,9 @@ pub spec fn Store.entries(self) -> List<Entry<V>> {
 
 // Each key's value, in key order.
 pub spec fn Store.values(self) -> List<V> {
-  require hold(@leaves, @layout, @rows)
+  require hold(@leaves, @layout, @coded_keys)
 
-  values_in(@leaves, @layout, @rows)
+  values_in(@leaves, @layout, @coded_keys)
 }
 
 pub spec fn Store.value_of(self, key: [Value]) -> V? {
@@ -695,7 +704,7 @@ pub spec fn Store.is_valid(self) -> Bool {
     and @is_filled(-1)
     and @is_small(-1)
     and coding.are_for(@columns, @key_columns)
-    and coding.code_all(@columns, @rows, @keys)
+    and coding.code_all(@columns, @coded_keys, @keys)
     and coding.are_sorted(@key_columns, @keys)
 }
 

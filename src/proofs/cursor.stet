@@ -81,37 +81,37 @@ pub spec fn Cursor.spot_of(self, column: Int, code: Code) -> Int {
 pub proof fn Cursor.entry_is_walked(self, id: LeafId, slot: Int, levels: [Level]) {
   spec model = @walk(levels)
   spec turn = @turn_of(id, slot)
-  spec row = @store.leaves[id].rows[slot]
+  spec coded_key = @store.leaves[id].coded_keys[slot]
 
   require id < @store.leaves.size, 0 <= slot < @store.leaves[id].size()
 
-  claim 0 <= turn < model.keys.size and row.size == @store.columns.size == model.columns.size
+  claim 0 <= turn < model.keys.size and coded_key.size == @store.columns.size == model.columns.size
   claim every column, values in @store.columns {
-    values.stands_for(row[column], model.value(turn, column))
-      and model.spot(turn, column) == @spot_of(column, row[column])
+    values.stands_for(coded_key[column], model.value(turn, column))
+      and model.spot(turn, column) == @spot_of(column, coded_key[column])
   }
 }
 
 // Two keys have the same first codes exactly when they have the same first values.
 proof fn Cursor.slots_agree(self, id: LeafId, a: Int, b: Int, count: Int, levels: [Level]) {
-  spec rows = @store.leaves[id].rows
+  spec coded_keys = @store.leaves[id].coded_keys
   spec model = @walk(levels)
 
   require id < @store.leaves.size,
-    0 <= a < rows.size,
-    0 <= b < rows.size,
+    0 <= a < coded_keys.size,
+    0 <= b < coded_keys.size,
     count <= @store.columns.size
 
-  claim (count <= leaf.first_difference(rows[a], rows[b]))
+  claim (count <= leaf.first_difference(coded_keys[a], coded_keys[b]))
     == model.agree(@turn_of(id, b), @turn_of(id, a), count)
 
   @entry_is_walked(id, a, levels)
   @entry_is_walked(id, b, levels)
   prove every column in 0..count {
-    (rows[a][column] == rows[b][column])
+    (coded_keys[a][column] == coded_keys[b][column])
       == (model.spot(@turn_of(id, a), column) == model.spot(@turn_of(id, b), column))
   } by {
-    @store.columns[column].codes_are_distinct(rows[a][column], rows[b][column])
+    @store.columns[column].codes_are_distinct(coded_keys[a][column], coded_keys[b][column])
   }
 }
 
@@ -148,7 +148,7 @@ spec fn Cursor.stem_ties(self, id: LeafId, count: Int, target: Target, levels: [
 
 proof fn Cursor.last_code_decides(self, id: LeafId, slot: Int, target: Target, levels: [Level]) {
   spec last = @store.columns.size - 1
-  spec code = @store.leaves[id].rows[slot][last]
+  spec code = @store.leaves[id].coded_keys[slot][last]
   spec bound = @walk(levels).bound(@jump_to(target), last)
 
   require @can_seek(target, levels),

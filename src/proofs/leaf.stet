@@ -1,4 +1,4 @@
-// How a leaf's two layouts hold its rows.
+// How a leaf's two layouts hold its coded keys.
 part of leaf
 
 spec fn Keys.width(self) -> Int {
@@ -8,19 +8,19 @@ spec fn Keys.width(self) -> Int {
   }
 }
 
-spec fn Keys.hold(self, rows: [List<Code>]) -> Bool {
+spec fn Keys.hold(self, coded_keys: [List<Code>]) -> Bool {
   match self {
-    :narrow(stem, offsets) => is_stem(stem) and are_offsets(offsets, stem, rows)
-    :wide(_, codes) => codes == joined(rows)
+    :narrow(stem, offsets) => is_stem(stem) and are_offsets(offsets, stem, coded_keys)
+    :wide(_, codes) => codes == joined(coded_keys)
   }
 }
 
 spec fn Leaf.is_same_as(self, other: Leaf<V>) -> Bool {
-  @rows == other.rows and identical(@values, other.values) and @width() == other.width()
+  @coded_keys == other.coded_keys and identical(@values, other.values) and @width() == other.width()
 }
 
-spec fn are_of_width(rows: [List<Code>], width: Int) -> Bool {
-  every row in rows { row.size == width }
+spec fn are_of_width(coded_keys: [List<Code>], width: Int) -> Bool {
+  every coded_key in coded_keys { coded_key.size == width }
 }
 
 // Narrow leaves.
@@ -36,15 +36,16 @@ spec fn share_stem(a: [Code], b: [Code]) -> Bool {
     and a[last].floor_div(1 << 16) == b[last].floor_div(1 << 16)
 }
 
-spec fn are_offsets(offsets: [u16], stem: [Code], rows: [List<Code>]) -> Bool {
-  offsets.size == rows.size and every slot, row in rows { is_row(row, stem, offsets[slot]) }
+spec fn are_offsets(offsets: [u16], stem: [Code], coded_keys: [List<Code>]) -> Bool {
+  offsets.size == coded_keys.size
+    and every slot, coded_key in coded_keys { is_made_of(coded_key, stem, offsets[slot]) }
 }
 
-spec fn is_row(row: [Code], stem: [Code], offset: Int) -> Bool {
+spec fn is_made_of(coded_key: [Code], stem: [Code], offset: Int) -> Bool {
   last = stem.size - 1
-  row.size == stem.size > 0
-    and row[last] == stem[last] + offset
-    and every at in 0..last { row[at] == stem[at] }
+  coded_key.size == stem.size > 0
+    and coded_key[last] == stem[last] + offset
+    and every at in 0..last { coded_key[at] == stem[at] }
 }
 
 // Keys of one stem are in the order of their last codes.
@@ -53,67 +54,67 @@ proof fn Leaf.last_codes_decide(self, key: [Code], columns: [Dictionary]) {
 
   require key.size == @width(),
     are_known(key, columns),
-    every row in @rows { are_known(row, columns) }
+    every coded_key in @coded_keys { are_known(coded_key, columns) }
 
-  claim every slot, row in @rows {
+  claim every slot, coded_key in @coded_keys {
     if @keys is :narrow(stem, offsets) and share_stem(stem, key) {
       code = stem[last] + offsets[slot]
       columns[last].knows(code)
-        and key_order(row, key, columns)
+        and key_order(coded_key, key, columns)
           == ranks.order_of(columns[last].ordinal(code), columns[last].ordinal(key[last]))
     }
   } by {
-    columns[last].codes_are_distinct(row[last], key[last])
-    unfold key_order(row, key, columns)
+    columns[last].codes_are_distinct(coded_key[last], key[last])
+    unfold key_order(coded_key, key, columns)
   }
 }
 
 // Wide leaves.
 
-spec fn joined(rows: [List<Code>]) -> List<Code> {
+spec fn joined(coded_keys: [List<Code>]) -> List<Code> {
   opaque
 
-  rows.flat_map(row => row)
+  coded_keys.flat_map(coded_key => coded_key)
 }
 
-proof fn rows_join(a: [List<Code>], b: [List<Code>], c: [List<Code>]) {
+proof fn codes_join(a: [List<Code>], b: [List<Code>], c: [List<Code>]) {
   claim joined(a + b + c) == joined(a) + joined(b) + joined(c)
   claim if b.size <= 1 { joined(b) == (b.first() else []) }
 }
 
-proof fn rows_cut(rows: [List<Code>], width: Int, slot: Int) {
-  require are_of_width(rows, width), 0 <= slot <= rows.size
-  claim joined(rows) == joined(rows[..slot]) + joined(rows[slot..])
-  claim joined(rows[..slot]).size == slot * width
+proof fn codes_cut(coded_keys: [List<Code>], width: Int, slot: Int) {
+  require are_of_width(coded_keys, width), 0 <= slot <= coded_keys.size
+  claim joined(coded_keys) == joined(coded_keys[..slot]) + joined(coded_keys[slot..])
+  claim joined(coded_keys[..slot]).size == slot * width
 
-  joined_size(rows[..slot], width)
+  joined_size(coded_keys[..slot], width)
 }
 
-proof fn joined_size(rows: [List<Code>], width: Int) {
-  require are_of_width(rows, width)
-  decreases rows.size
-  claim joined(rows).size == rows.size * width
+proof fn joined_size(coded_keys: [List<Code>], width: Int) {
+  require are_of_width(coded_keys, width)
+  decreases coded_keys.size
+  claim joined(coded_keys).size == coded_keys.size * width
 
-  if rows.size > 0 { joined_size(rows[..rows.size - 1], width) }
+  if coded_keys.size > 0 { joined_size(coded_keys[..coded_keys.size - 1], width) }
 }
 
-proof fn rows_split(rows: [List<Code>], width: Int, slot: Int) {
-  require are_of_width(rows, width), 0 <= slot < rows.size
-  claim 0 <= slot * width and slot * width + width <= joined(rows).size
-  claim joined(rows)[slot * width..slot * width + width] == rows[slot]
+proof fn codes_split(coded_keys: [List<Code>], width: Int, slot: Int) {
+  require are_of_width(coded_keys, width), 0 <= slot < coded_keys.size
+  claim 0 <= slot * width and slot * width + width <= joined(coded_keys).size
+  claim joined(coded_keys)[slot * width..slot * width + width] == coded_keys[slot]
 
-  joined_size(rows[..slot], width)
-  rows_join(rows[..slot], [rows[slot]], rows[slot + 1..])
+  joined_size(coded_keys[..slot], width)
+  codes_join(coded_keys[..slot], [coded_keys[slot]], coded_keys[slot + 1..])
 }
 
-pub proof fn Leaf.row_is_held(self, slot: Int) {
-  require 0 <= slot < @rows.size
+pub proof fn Leaf.key_is_held(self, slot: Int) {
+  require 0 <= slot < @coded_keys.size
   claim match @keys {
-    :narrow(stem, offsets) => is_stem(stem) and is_row(@rows[slot], stem, offsets[slot])
+    :narrow(stem, offsets) => is_stem(stem) and is_made_of(@coded_keys[slot], stem, offsets[slot])
     :wide(width, codes) => 0 <= slot * width
       and slot * width + width <= codes.size
-      and codes[slot * width..slot * width + width] == @rows[slot]
+      and codes[slot * width..slot * width + width] == @coded_keys[slot]
   }
 
-  rows_split(@rows, @width(), slot)
+  codes_split(@coded_keys, @width(), slot)
 }

@@ -125,9 +125,9 @@ proof fn leaf_is_shown<V: Owned>(
 
   claim crossing.shows(here, zoning)
 
-  prove every slot, row in here.rows {
-    zoning.values.knows(row[last])
-      and zoning.zone(row[last]) == crossing.zone_at(flipped(slot, here.size(), at.direction))
+  prove every slot, coded_key in here.coded_keys {
+    zoning.values.knows(coded_key[last])
+      and zoning.zone(coded_key[last]) == crossing.zone_at(flipped(slot, here.size(), at.direction))
   } by {
     at.entry_is_walked(crossing.leaf, slot, levels)
   }

@@ -37,9 +37,9 @@ pub spec fn Crossing.shows<V: Owned>(self, here: Leaf<V>, zoning: Zoning) -> Boo
     and 2 * zoning.spans.size == @walk.last_zone()
     and zoning.column < here.width()
     and @end <= here.size()
-    and every slot, row in here.rows {
-      zoning.values.knows(row[zoning.column])
-        and zoning.zone(row[zoning.column])
+    and every slot, coded_key in here.coded_keys {
+      zoning.values.knows(coded_key[zoning.column])
+        and zoning.zone(coded_key[zoning.column])
           == @zone_at(flipped(slot, here.size(), zoning.direction))
     }
 }

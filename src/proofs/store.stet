@@ -1,12 +1,12 @@
 // The parts of a store's validity, and how a change keeps them.
 part of store
 
-// Whether the leaves hold the rows, in the order of the index.
+// Whether the leaves hold the coded keys, in the order of the index.
 pub spec fn Store.is_stored(self) -> Bool {
   @has_tables()
     and @layout.fits(@index.ids())
-    and hold(@leaves, @layout, @rows)
-    and @size == @rows.size
+    and hold(@leaves, @layout, @coded_keys)
+    and @size == @coded_keys.size
     and @columns.size > 0
     and every each in @leaves { each.width() == @columns.size }
 }
@@ -15,13 +15,15 @@ spec fn Store.has_tables(self) -> Bool {
   @index.id_count() == @leaves.size and @stems.is_valid(@leaves.size)
 }
 
-spec fn hold<V: Owned>(leaves: [Leaf<V>], layout: Layout, rows: [List<Code>]) -> Bool {
+spec fn hold<V: Owned>(leaves: [Leaf<V>], layout: Layout, coded_keys: [List<Code>]) -> Bool {
   layout.is_sound()
     and layout.starts.size == leaves.size
-    and layout.size() == rows.size
+    and layout.size() == coded_keys.size
     and every id, each in leaves {
-      each.rows.size == layout.ends[id] - layout.starts[id]
-        and every slot, row in each.rows { row == rows[layout.starts[id] + slot] }
+      each.coded_keys.size == layout.ends[id] - layout.starts[id]
+        and every slot, coded_key in each.coded_keys {
+          coded_key == coded_keys[layout.starts[id] + slot]
+        }
     }
 }
 
@@ -31,7 +33,7 @@ spec fn Store.is_valid_without(self, codes: [Code], key: [Value]) -> Bool {
     and @is_filled(-1)
     and @is_small(-1)
     and coding.are_for(@columns, @key_columns)
-    and coding.code_one_more(@columns, @rows, @keys, codes, key)
+    and coding.code_one_more(@columns, @coded_keys, @keys, codes, key)
     and coding.are_sorted(@key_columns, @keys)
 }
 
@@ -45,16 +47,16 @@ spec fn Store.is_small(self, except: Int) -> Bool {
   }
 }
 
-// Where a key's codes belong among the rows.
+// Where a key's codes belong among the coded keys.
 
 spec fn Store.is_searchable(self, key: [Code]) -> Bool {
-  @is_stored() and @is_filled(-1) and leaf.can_locate(@rows, key, @columns)
+  @is_stored() and @is_filled(-1) and leaf.can_locate(@coded_keys, key, @columns)
 }
 
-spec fn Store.position(self, key: [Code]) -> Int { leaf.slot_for(@rows, key, @columns) }
+spec fn Store.position(self, key: [Code]) -> Int { leaf.slot_for(@coded_keys, key, @columns) }
 
 spec fn Store.position_after(self, key: [Code]) -> Int {
-  @position(key) + Int(@rows.get(@position(key)) == key)
+  @position(key) + Int(@coded_keys.get(@position(key)) == key)
 }
 
 spec fn Store.position_of(self, location: Location) -> Int {
@@ -70,14 +72,14 @@ spec fn Store.has_slot(self, location: Location) -> Bool {
 spec fn Store.is_location(self, location: Location, key: [Code]) -> Bool {
   @has_slot(location)
     and @position_of(location) == @position(key)
-    and location.is_taken == (@rows.get(@position(key)) == key)
+    and location.is_taken == (@coded_keys.get(@position(key)) == key)
 }
 
 spec fn Store.is_found(self, found: Location?, key: [Code]) -> Bool {
   if found is some(location) {
     location.is_taken and @is_location(location, key)
   } else {
-    @rows.get(@position(key)) != key
+    @coded_keys.get(@position(key)) != key
   }
 }
 
@@ -95,61 +97,68 @@ pub spec fn Store.is_location_of(self, found: Location?, key: [Value]) -> Bool {
 spec fn Store.falls_in(self, gap: Gap, key: [Code]) -> Bool {
   @index.is_gap(gap)
     and @position(key) == @layout.cut(@index.ids(), @index.position(gap))
-    and @rows.get(@position(key)) != key
+    and @coded_keys.get(@position(key)) != key
 }
 
 proof fn Store.leaf_can_locate(self, id: LeafId, key: [Code]) {
-  spec rows = @leaves[id].rows
+  spec coded_keys = @leaves[id].coded_keys
   spec start = @layout.starts[id]
 
   require @is_searchable(key), id < @leaves.size
 
-  claim rows.size == 0 or @index.ids().has(id)
-  claim every slot, row in rows {
-    leaf.are_known(row, @columns)
-      and (leaf.key_order(row, key, @columns) < 0) == (start + slot < @position(key))
-      and (leaf.key_order(row, key, @columns) <= 0) == (start + slot < @position_after(key))
+  claim coded_keys.size == 0 or @index.ids().has(id)
+  claim every slot, coded_key in coded_keys {
+    leaf.are_known(coded_key, @columns)
+      and (leaf.key_order(coded_key, key, @columns) < 0) == (start + slot < @position(key))
+      and (leaf.key_order(coded_key, key, @columns) <= 0) == (start + slot < @position_after(key))
   }
 
-  claim rows.has(key)
-    == (@rows.get(@position(key)) == key and start <= @position(key) < start + rows.size)
-  claim leaf.slot_for(rows, key, @columns) == max(0, min(@position(key) - start, rows.size))
-  claim leaf.can_locate(rows, key, @columns)
+  claim coded_keys.has(key)
+    == (@coded_keys.get(@position(key)) == key
+      and start <= @position(key) < start + coded_keys.size)
+  claim leaf.slot_for(coded_keys, key, @columns)
+    == max(0, min(@position(key) - start, coded_keys.size))
+  claim leaf.can_locate(coded_keys, key, @columns)
 }
 
 // A key's slot in any leaf is the one that's nearest to its position.
 proof fn Store.leaf_slot_is_near(self, id: LeafId, slot: Int, is_taken: Bool, key: [Code]) {
-  spec rows = @leaves[id].rows
+  spec coded_keys = @leaves[id].coded_keys
   spec start = @layout.starts[id]
 
   require @is_searchable(key),
     id < @leaves.size,
-    leaf.is_slot_for(rows, slot, is_taken, key, @columns)
+    leaf.is_slot_for(coded_keys, slot, is_taken, key, @columns)
 
-  claim slot == max(0, min(@position(key) - start, rows.size))
+  claim slot == max(0, min(@position(key) - start, coded_keys.size))
   claim is_taken
-    == (@rows.get(@position(key)) == key and start <= @position(key) < start + rows.size)
+    == (@coded_keys.get(@position(key)) == key
+      and start <= @position(key) < start + coded_keys.size)
 
   @leaf_can_locate(id, key)
 }
 
 // The values.
 
-spec fn values_in<V: Owned>(leaves: [Leaf<V>], layout: Layout, rows: [List<Code>]) -> List<V> {
+spec fn values_in<V: Owned>(
+  leaves: [Leaf<V>],
+  layout: Layout,
+  coded_keys: [List<Code>],
+) -> List<V> {
   opaque
 
-  require hold(leaves, layout, rows)
-  claim result.size == rows.size
+  require hold(leaves, layout, coded_keys)
+  claim result.size == coded_keys.size
   claim every id, each in leaves {
     every slot, value in each.values { identical(value, result[layout.starts[id] + slot]) }
   }
 
-  range_list(0, rows.size)
+  range_list(0, coded_keys.size)
     .map(at => leaves[layout.owners[at]].values[at - layout.starts[layout.owners[at]]])
 }
 
 proof fn Store.values_are(self, expected: [V]) {
-  require hold(@leaves, @layout, @rows), expected.size == @rows.size
+  require hold(@leaves, @layout, @coded_keys), expected.size == @coded_keys.size
   require every id, each in @leaves {
     every slot, value in each.values { identical(value, expected[@layout.starts[id] + slot]) }
   }
@@ -242,7 +251,7 @@ proof fn one_key_is_removed<V: Owned>(
 pub proof fn Store.keys_fit(self) {
   require @is_valid()
   claim every at, key in @keys { columns.fits(@key_columns, key) } by {
-    prove coding.spells(@columns, @rows[at], key)
+    prove coding.spells(@columns, @coded_keys[at], key)
   }
 }
 
