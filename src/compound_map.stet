@@ -10,7 +10,7 @@ import ./conditions { Condition, Direction }
 import ./cursor { Cursor }
 import ./matcher { Results, Row }
 import ./options { Grouping, Groups, is_ahead }
-import ./plan { Level }
+import ./plan { Plan }
 import ./problems { Problem }
 import ./renames { Moving }
 import ./scan { Scan }
@@ -156,13 +156,13 @@ fn CompoundMap.keys_with(self, at: Size, value: Value) -> Moving {
   proof @store.keys_fit()
   keys: ProofOnly<List<List<Value>>> =
     proof_only(@filtered(wanted, :forward).map(entry => entry.key))
-  levels = @shared_levels(wanted, :forward, none) else return Moving { coded_keys: [], keys }
+  levels = plan.levels(@columns, wanted, :forward) else return Moving { coded_keys: [], keys }
   proof filter_same(
     @store.entries(),
-    entry => plan.allow(levels.value, @columns, :forward, entry.key),
+    entry => plan.allow(levels, @columns, :forward, entry.key),
     entry => conditions.key_passes(@columns, wanted, entry.key),
   )
-  Moving { coded_keys: scan.read_codes(@store, levels), keys }
+  Moving { coded_keys: scan.read_codes(@store, Frozen.of(levels)), keys }
 }
 
 // Returns the entries whose keys pass all of the conditions, in key order or its reverse. A column
@@ -208,48 +208,8 @@ pub fn CompoundMap.scan(
   claim never panics
   claim terminates
 
-  conditions.check_conditions(@columns, wanted)
-  grouping = options.check_groups(@columns, groups)
-  options.check_place(@columns, after)
-  levels = @shared_levels(wanted, direction, grouping)
-  @open(levels, proof_only(wanted), direction, proof_only(groups), grouping, after)
-}
-
-// A scan keeps its levels. They're frozen so that many scans can keep the same ones.
-inline fn CompoundMap.shared_levels(
-  self,
-  wanted: [Condition],
-  direction: Direction,
-  grouping: Grouping?,
-) -> Frozen<List<Level>>? {
-  Frozen.of(try plan.levels(@columns, wanted, direction, grouping?.depth else 0))
-}
-
-inline fn CompoundMap.open(
-  self,
-  take planned: Frozen<List<Level>>?,
-  wanted: ProofOnly<List<Condition>>,
-  direction: Direction,
-  groups: ProofOnly<Groups?>,
-  grouping: Grouping?,
-  after: [Value]?,
-) -> Scan<V> {
-  from self
-  proved require @can_read(wanted, groups, after)
-    and grouping == options.grouping_of(@columns, groups)
-  proved require plan.levels(@columns, wanted, direction, grouping?.depth else 0) returns _
-    and planned?.value == plan.levels(@columns, wanted, direction, grouping?.depth else 0)
-  claim @is_read_by(result, wanted, direction, groups, after)
-  claim Cursor.seek.calls.size == result.seeks <= 1
-
-  proof @store.keys_fit()
-  levels = planned else return scan.empty(@store)
-  proof filter_same(
-    matcher.entries_of(@store, direction),
-    entry => plan.allow(levels.value, @columns, direction, entry.key),
-    entry => conditions.key_passes(@columns, wanted, entry.key),
-  )
-  scan.open(@store, levels, @columns, direction, grouping, after)
+  planned = Plan.new(@columns, wanted, direction, groups, after)
+  scan.open(@store, @columns, planned, after)
 }
 
 // Returns the distinct values of the first column, in key order or its reverse. That takes one seek
@@ -346,7 +306,7 @@ pub spec fn CompoundMap.seeks_with(
   require @can_read(wanted, groups, after)
 
   grouping = options.grouping_of(@columns, groups)
-  levels = plan.levels(@columns, wanted, direction, grouping?.depth else 0) else return 0
+  levels = plan.levels(@columns, wanted, direction, grouping) else return 0
   scan.seeks_for(@store, levels, @columns, direction, grouping, after)
 }
 

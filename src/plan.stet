@@ -1,9 +1,63 @@
-// A query's conditions, in the form that a scan tests keys against.
+// Checks a query, and puts its conditions in the form that a scan tests keys against.
 part proofs/plan
 
 import ./columns { Column, Value }
 import ./conditions { Condition, Direction, Test }
+import ./options { Grouping, Groups }
+import ./problems { Problem }
 import ./ranks { Point }
+
+// A query that has been checked and planned for some columns. Every scan begins from one.
+pub type Plan {
+  pub readonly direction: Direction,
+  pub readonly grouping: Grouping?,
+
+  // None if nothing can match. They're frozen so that many scans can keep the same ones.
+  pub readonly levels: Frozen<List<Level>>?,
+
+  // For proofs: what the plan was made from.
+  pub readonly columns: ProofOnly<List<Column>>,
+  pub readonly wanted: ProofOnly<List<Condition>>,
+  pub readonly groups: ProofOnly<Groups?>,
+}
+  claim columns.have_distinct_names(@columns)
+    and conditions.all_fit(@columns, @wanted)
+    and options.groups_fit(@columns, @groups)
+  claim @grouping == options.grouping_of(@columns, @groups)
+  claim levels(@columns, @wanted, @direction, @grouping) returns _
+    and @levels?.value == levels(@columns, @wanted, @direction, @grouping)
+
+// The place is no part of the plan. It's checked here so that a call that's refused doesn't pay for
+// sorting a long list.
+internal inline fn Plan.new(
+  key_columns: [Column],
+  wanted: [Condition],
+  direction: Direction,
+  groups: Groups?,
+  after: [Value]? = none,
+) -> Plan fails Problem {
+  proved require columns.have_distinct_names(key_columns)
+  claim if succeeds { result.is_for(key_columns, wanted, direction, groups) }
+
+  conditions.check_conditions(key_columns, wanted)
+  grouping = options.check_groups(key_columns, groups)
+  options.check_place(key_columns, after)
+  Plan {
+    direction,
+    grouping,
+    levels: if levels(key_columns, wanted, direction, grouping) is some(all) {
+      Frozen.of(all)
+    } else {
+      none
+    },
+    columns: proof_only(key_columns),
+    wanted: proof_only(wanted),
+    groups: proof_only(groups),
+  }
+}
+
+// Hands the levels to a scan.
+internal inline fn Plan.into_levels(take self) -> Frozen<List<Level>>? { take @levels }
 
 // The values from `start` to `end`, with both included. An end that excludes a value is a point
 // beside it.
@@ -13,20 +67,19 @@ pub data Span { start: Point, end: Point }
 // and their ends are in the order that the scan meets them.
 pub type Level = List<Span>
 
-// Returns a level for each column, up to the last one that has a condition, and for at least
-// `depth` of them. Returns none if some column's conditions rule out every value. The conditions
-// have to fit the columns.
+// Returns a level for each column, up to the last one that has a condition or is grouped by.
+// Returns none if some column's conditions rule out every value.
 internal fn levels(
   key_columns: [Column],
   wanted: [Condition],
   direction: Direction,
-  depth: Size = 0,
+  grouping: Grouping? = none,
 ) -> List<Level>? {
   proved require columns.have_distinct_names(key_columns)
     and conditions.all_fit(key_columns, wanted)
-    and depth <= key_columns.size
+    and depth_of(grouping) <= key_columns.size
   claim if result is some(all) {
-    are_levels(all, key_columns, direction) and all.size >= depth
+    are_levels(all, key_columns, direction) and all.size >= depth_of(grouping)
   }
 
   claim every key: List<Value> {
@@ -38,7 +91,7 @@ internal fn levels(
 
   last = key_columns.find_last_where(column => wanted.any(each => each.column == column.name))
   var all = List<Level>()
-  for at, column in key_columns[..max((last else -1) + 1, depth)] {
+  for at, column in key_columns[..max((last else -1) + 1, depth_of(grouping))] {
     invariant all.size == at and are_levels(all, key_columns, direction)
     invariant every n in 0..at { stands_for(all[n], key_columns[n], direction, wanted) }
 
@@ -47,6 +100,8 @@ internal fn levels(
 
   all
 }
+
+inline fn depth_of(grouping: Grouping?) -> Size { grouping?.depth else 0 }
 
 // Returns none if the column's conditions rule out every value.
 internal inline fn level_of(column: Column, wanted: [Condition], direction: Direction) -> Level? {
@@ -302,6 +357,16 @@ internal inline fn in_direction(order: Int, direction: Direction) -> Int {
 
 // What a plan means, for claims. A value's spot is its ordinal, negated in a backward scan, so that
 // a scan always meets lower spots first.
+
+pub spec fn Plan.is_for(
+  self,
+  key_columns: [Column],
+  wanted: [Condition],
+  direction: Direction,
+  groups: Groups?,
+) -> Bool {
+  @columns == key_columns and @wanted == wanted and @direction == direction and @groups == groups
+}
 
 pub spec fn facing(ordinal: Int, direction: Direction) -> Int {
   if direction == :forward { ordinal } else { -ordinal }

@@ -1,22 +1,16 @@
 // Lets the pages of a query share the work of planning it.
 part of compound_map
 
-// A query's conditions, direction and groups, which have been checked and planned for some columns.
-// It holds nothing of a map's entries, so an edit can't make it stale.
+// A query's plan, with the arguments and the columns that it was made from. It holds nothing of a
+// map's entries, so an edit can't make it stale.
 pub type Prepared {
   pub readonly wanted: List<Condition>,
   pub readonly direction: Direction,
   pub readonly groups: Groups?,
   columns: List<Column>,
-  grouping: Grouping?,
-  levels: Frozen<List<Level>>?,
+  plan: Plan,
 }
-  claim columns.have_distinct_names(@columns)
-    and conditions.all_fit(@columns, @wanted)
-    and options.groups_fit(@columns, @groups)
-  claim @grouping == options.grouping_of(@columns, @groups)
-  claim plan.levels(@columns, @wanted, @direction, @grouping?.depth else 0) returns _
-    and @levels?.value == plan.levels(@columns, @wanted, @direction, @grouping?.depth else 0)
+  claim @plan.is_for(@columns, @wanted, @direction, @groups)
 
 // Checks and sorts a query's conditions once, where `query` and `scan` do that on every call. Call
 // it before a paging loop, and the pages won't pay for the length of a list of values.
@@ -35,10 +29,8 @@ pub fn CompoundMap.prepare(
   claim never panics
   claim terminates
 
-  conditions.check_conditions(@columns, wanted)
-  grouping = options.check_groups(@columns, groups)
-  levels = @shared_levels(wanted, direction, grouping)
-  Prepared { wanted, direction, groups, columns: @columns, grouping, levels }
+  planned = Plan.new(@columns, wanted, direction, groups)
+  Prepared { wanted, direction, groups, columns: @columns, plan: planned }
 }
 
 // Gives just what the map's `query` would, for the arguments that were prepared and these options.
@@ -82,5 +74,5 @@ pub fn Prepared.scan<V: Owned>(self, map: CompoundMap<V>, after: [Value]? = none
   // The plan is only right for the columns that it was made for.
   if map.columns != @columns { return map.scan(@wanted, @direction, @groups, after) }
   options.check_place(map.columns, after)
-  map.open(@levels, proof_only(@wanted), @direction, proof_only(@groups), @grouping, after)
+  scan.open(map.store, map.columns, @plan, after)
 }

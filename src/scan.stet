@@ -8,7 +8,7 @@ import ./cursor { Cursor, Mark }
 import ./dictionary { Code }
 import ./matcher { Results, Row, Matcher }
 import ./options { Grouping }
-import ./plan { Level }
+import ./plan { Level, Plan }
 import ./search { gallop }
 import ./start { Start }
 import ./store { Entry, Store }
@@ -31,29 +31,40 @@ type Quota {
 }
 
 // Makes the seek that finds where to start, unless no key after the place could match.
-internal fn open<V: Owned>(
+internal inline fn open<V: Owned>(
   store: Store<V>,
-  take levels: Frozen<List<Level>>,
   key_columns: [Column],
-  direction: Direction,
-  grouping: Grouping?,
+  take planned: Plan,
   after: [Value]?,
 ) -> Scan<V> {
   from store
-  spec all = old levels
-  spec matching = allowed(store, all, direction)
+  spec query = old planned
+  spec matching = matcher.entries_of(store, query.direction)
+    .filter(entry => conditions.key_passes(key_columns, query.wanted, entry.key))
 
   proved require store.is_valid() and key_columns == store.key_columns
-  proved require plan.are_levels(levels, key_columns, direction)
-    and options.place_fits(key_columns, after)
-  proved require grouping is not some(by) or (0 < by.depth <= levels.size and by.count > 0)
+  proved require planned.columns == key_columns and options.place_fits(key_columns, after)
   claim identical(
     result.remaining(),
-    options.applied(matching, key_columns, direction, grouping, after),
+    options.applied(matching, key_columns, query.direction, query.grouping, after),
   )
-  claim result.seeks_in_all() == seeks_for(store, all, key_columns, direction, grouping, after)
-    and result.is_new()
-  claim result.seeks == Cursor.seek.calls.size <= 1
+  claim result.seeks_in_all()
+    == if query.levels is some(all) {
+      seeks_for(store, all, key_columns, query.direction, query.grouping, after)
+    } else {
+      0
+    }
+
+  claim result.seeks == Cursor.seek.calls.size <= 1 and result.is_new()
+
+  proof store.keys_fit()
+  (direction, grouping) = (planned.direction, planned.grouping)
+  levels = planned.into_levels() else return empty(store)
+  proof filter_same(
+    matcher.entries_of(store, direction),
+    entry => plan.allow(levels.value, key_columns, direction, entry.key),
+    entry => conditions.key_passes(key_columns, query.wanted, entry.key),
+  )
 
   place = after else {
     proof start_of_all_is_right(store, levels, direction, grouping)
@@ -74,7 +85,7 @@ internal fn open<V: Owned>(
   Scan.of(matcher.start(store, levels, direction, first), grouping, [])
 }
 
-internal fn empty<V: Owned>(store: Store<V>) -> Scan<V> {
+fn empty<V: Owned>(store: Store<V>) -> Scan<V> {
   proved require store.is_valid()
   claim result.remaining().size == 0 and result.seeks_in_all() == 0 and result.is_new()
   claim result.seeks == 0
