@@ -157,36 +157,31 @@ pub spec fn are_sorted(key_columns: [Column], keys: [List<Value>]) -> Bool {
   }
 }
 
-// A key that has been acquired may go anywhere in the list.
+// A key is counted from when it's acquired until it's released.
 pub proof fn one_more_is_coded(
   before: [Dictionary],
   after: [Dictionary],
   coded_keys: [List<Code>],
   keys: [List<Value>],
-  at: Int,
   coded_key: [Code],
   key: [Value],
 ) {
-  require code_all(before, coded_keys, keys), 0 <= at <= coded_keys.size, before.size == after.size
+  require code_all(before, coded_keys, keys), before.size == after.size
   require spells(after, coded_key, key),
     every column, each in after { each.has_gained(before[column], key[column]) }
-  claim every n, other in coded_keys { spells(after, other, keys[n]) }
-  claim code_all(
-    after,
-    coded_keys[..at] + [coded_key] + coded_keys[at..],
-    keys[..at] + [key] + keys[at..],
-  )
+  claim code_one_more(after, coded_keys, keys, coded_key, key)
 }
 
-pub proof fn keys_are_counted(
+pub proof fn key_is_counted(
   dictionaries: [Dictionary],
   coded_keys: [List<Code>],
   keys: [List<Value>],
-  at: Int,
+  coded_key: [Code],
+  key: [Value],
 ) {
-  require code_all(dictionaries, coded_keys, keys), 0 <= at < coded_keys.size
+  require code_one_more(dictionaries, coded_keys, keys, coded_key, key)
   claim every column, each in dictionaries {
-    is_own_code(keys[at][column]) or each.uses_of(keys[at][column]) > 0
+    is_own_code(key[column]) or each.uses_of(key[column]) > 0
   }
 }
 
@@ -195,18 +190,16 @@ pub proof fn one_fewer_is_coded(
   after: [Dictionary],
   coded_keys: [List<Code>],
   keys: [List<Value>],
-  at: Int,
+  coded_key: [Code],
+  key: [Value],
 ) {
-  spec (fewer_coded, fewer_keys) = (coded_keys.without(at), keys.without(at))
-
-  require code_all(before, coded_keys, keys), 0 <= at < coded_keys.size, before.size == after.size
-  require every column, each in after { each.has_lost(before[column], keys[at][column]) }
-
-  claim code_all(after, fewer_coded, fewer_keys)
+  require code_one_more(before, coded_keys, keys, coded_key, key), before.size == after.size
+  require every column, each in after { each.has_lost(before[column], key[column]) }
+  claim code_all(after, coded_keys, keys)
 }
 
 // A key may be taken out of the lists, or put anywhere in them, while it's still counted.
-pub proof fn one_is_set_aside(
+pub proof fn one_is_taken_out(
   dictionaries: [Dictionary],
   coded_keys: [List<Code>],
   keys: [List<Value>],
@@ -222,7 +215,7 @@ pub proof fn one_is_set_aside(
   )
 }
 
-pub proof fn one_is_put_back(
+pub proof fn one_is_put_in(
   dictionaries: [Dictionary],
   coded_keys: [List<Code>],
   keys: [List<Value>],

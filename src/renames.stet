@@ -47,7 +47,7 @@ internal fn first_taken<V: Owned>(
     spec new_key = with_value(keys[n], at, new_value)
     var codes = copy coded_key
     codes[at] = new_code
-    if store.has_codes(codes, proof_only(new_key)) {
+    if store.location_by_codes(codes, proof_only(new_key)) is not none {
       return store.decode(codes, 0, proof_only(new_key))
     }
   }

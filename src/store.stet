@@ -86,30 +86,63 @@ inline fn Store.put_by_codes(edit self, key: [Value], edit codes: [Code], take v
   }
 
   spec before = self
-  spec added = value
   coding.acquire(edit @columns, key, edit codes)
-  spec at = @position(codes)
-  proof coding.one_more_is_coded(before.columns, @columns, @coded_keys, @keys, at, codes, key)
-  proof coding.key_has_a_slot(@columns, @key_columns, @coded_keys, @keys, codes, key)
-
-  location = @guess_location(codes) else @make_location(codes)
+  proof coding.one_more_is_coded(before.columns, @columns, @coded_keys, @keys, codes, key)
+  location = @location_for(codes, proof_only(key))
   if location.is_taken {
+    // The key was already counted.
     spec acquired = @columns
-    spec more_coded = @coded_keys[..at] + [codes] + @coded_keys[at..]
-    spec more_keys = @keys[..at] + [key] + @keys[at..]
     coding.release(edit @columns, codes, proof_only(key))
-    proof coding.one_fewer_is_coded(acquired, @columns, more_coded, more_keys, at)
-    prove more_coded.without(at) == @coded_keys and more_keys.without(at) == @keys
-    proof one_value_changes(@key_columns, @keys, before.values(), at, added)
+    proof coding.one_fewer_is_coded(acquired, @columns, @coded_keys, @keys, codes, key)
+    proof one_value_changes(@key_columns, @keys, before.values(), @position_of(location), value)
     return @replace_at(location, value)
   }
 
-  proof one_key_is_added(@keys, before.values(), at, key, added)
+  @add_entry(location, codes, proof_only(key), value)
+  none
+}
+
+// Finds a key that has just been counted, or else makes room for it.
+inline fn Store.location_for(edit self, codes: [Code], key: ProofOnly<List<Value>>) -> Location {
+  proved require @is_valid_without(codes, key, -1)
+  claim @is_ready_for(result, codes, key) and identical(@values(), (old self).values())
+  claim if result.is_taken {
+    @keys[@position_of(result)] == key
+  } else {
+    every other in @keys { other != key }
+  }
+
+  proof coding.key_has_a_slot(@columns, @key_columns, @coded_keys, @keys, codes, key)
+  @guess_location(codes) else @make_location(codes)
+}
+
+// Adds an entry whose key is new, and is already counted.
+inline fn Store.add_entry(
+  edit self,
+  location: Location,
+  codes: [Code],
+  key: ProofOnly<List<Value>>,
+  take value: V,
+) {
+  proved require @is_ready_for(location, codes, key) and not location.is_taken
+  claim @is_valid() and identical(@columns, old @columns) and @size == old @size + 1
+  claim every other: List<Value> {
+    identical(
+      @value_of(other),
+      if other == key { some(old value) } else { value_in(old @keys, (old self).values(), other) },
+    )
+  }
+
+  claim if old @size < 1 << 48 { out_of_room never called }
+
+  spec at = @position_of(location)
+  proof coding.key_has_a_slot(@columns, @key_columns, @coded_keys, @keys, codes, key)
+  proof coding.one_is_put_in(@columns, @coded_keys, @keys, at, codes, key)
+  proof one_key_is_added(@keys, @values(), at, key, value)
   @insert_at(location, codes, value)
   @keys = proof_only(@keys[..at] + [key] + @keys[at..])
   proof coding.key_has_a_slot(@columns, @key_columns, @coded_keys, @keys, codes, key)
   if @leaves[location.leaf].is_overfull() { @split(location.leaf, codes) }
-  none
 }
 
 inline fn Store.replace_at(edit self, location: Location, take value: V) -> V {
@@ -172,17 +205,43 @@ inline fn Store.remove_by_codes(edit self, key: [Value], edit codes: [Code]) -> 
   }
 
   location = try @find(key, edit codes)
-  spec before = self
-  spec at = @position_of(location)
-  proof coding.key_has_a_slot(@columns, @key_columns, @coded_keys, @keys, codes, key)
-  proof coding.keys_are_counted(@columns, @coded_keys, @keys, at)
-  proof one_key_is_removed(@key_columns, @keys, @values(), at)
-
-  value = @remove_at(location, codes)
+  value = @take_entry(location, codes, proof_only(key))
+  spec counted = @columns
+  proof coding.key_is_counted(@columns, @coded_keys, @keys, codes, key)
   coding.release(edit @columns, codes, proof_only(key))
-  @keys = proof_only(@keys.without(at))
-  proof coding.one_fewer_is_coded(before.columns, @columns, before.coded_keys, before.keys, at)
+  proof coding.one_fewer_is_coded(counted, @columns, @coded_keys, @keys, codes, key)
   some(value)
+}
+
+// Takes an entry out, but leaves its key counted, so that the key's texts keep their codes.
+inline fn Store.take_entry(
+  edit self,
+  location: Location,
+  codes: [Code],
+  key: ProofOnly<List<Value>>,
+) -> V {
+  spec at = (old self).position_of(location)
+
+  proved require @is_valid()
+    and coding.spells(@columns, codes, key)
+    and @is_location_of(location, key)
+  claim @is_valid_without(codes, key, -1) and identical(@columns, old @columns)
+  claim 0 <= at < old @size and (old @keys)[at] == key and @size == old @size - 1
+  claim @coded_keys == (old @coded_keys).without(at) and @keys == (old @keys).without(at)
+  claim identical(some(result), (old self).value_of(key))
+  claim every other: List<Value> {
+    identical(
+      value_in(@keys, @values(), other),
+      if other == key { none } else { (old self).value_of(other) },
+    )
+  }
+
+  proof coding.key_has_a_slot(@columns, @key_columns, @coded_keys, @keys, codes, key)
+  proof coding.one_is_taken_out(@columns, @coded_keys, @keys, at)
+  proof one_key_is_removed(@key_columns, @keys, @values(), at)
+  value = @remove_at(location, codes)
+  @keys = proof_only(@keys.without(at))
+  value
 }
 
 // `key` is the one that's there.
@@ -214,13 +273,22 @@ inline fn Store.remove_at(edit self, location: Location, key: [Code]) -> V {
   value
 }
 
-// Whether the key that has these codes is in the store.
-internal fn Store.has_codes(self, codes: [Code], key: ProofOnly<List<Value>>) -> Bool {
+// Returns none unless the key that has these codes is in the store.
+internal inline fn Store.location_by_codes(
+  self,
+  codes: [Code],
+  key: ProofOnly<List<Value>>,
+) -> Location? {
   proved require @is_valid() and coding.spells(@columns, codes, key)
-  claim result == (@value_of(key) is not none)
+  claim @is_location_of(result, key)
 
   proof coding.key_has_a_slot(@columns, @key_columns, @coded_keys, @keys, codes, key)
-  @find_codes(codes) is not none
+  found = @find_codes(codes)
+  proof if found is some(location) {
+    values_are_found(@key_columns, @keys, @values(), @position_of(location))
+  }
+
+  found
 }
 
 // Moves an entry to the key that has another value in one column, and returns that value's code.
@@ -282,62 +350,13 @@ internal fn Store.move_entry(
 
   claim out_of_room never called
 
-  value = @set_aside(codes, key)
+  location = @location_by_codes(codes, key) else never
+  value = @take_entry(location, codes, key)
   var new_codes = copy codes
   coding.exchange(edit @columns, edit new_codes, at, new_value, known, key, @coded_keys, @keys)
-  @put_back(new_codes, proof_only(new_key), value)
+  new_location = @location_for(new_codes, proof_only(new_key))
+  @add_entry(new_location, new_codes, proof_only(new_key), value)
   new_codes[at]
-}
-
-// Takes an entry out, but leaves its key counted, so that the key's texts keep their codes.
-fn Store.set_aside(edit self, codes: [Code], key: ProofOnly<List<Value>>) -> V {
-  spec at = (old self).position(codes)
-
-  proved require @is_valid() and coding.spells(@columns, codes, key) and @value_of(key) is not none
-  claim @is_valid_without(codes, key) and identical(@columns, old @columns)
-  claim 0 <= at < old @size and (old @keys)[at] == key and @size == old @size - 1
-  claim @coded_keys == (old @coded_keys).without(at) and @keys == (old @keys).without(at)
-  claim identical(some(result), (old self).value_of(key))
-  claim every other: List<Value> {
-    identical(
-      value_in(@keys, @values(), other),
-      if other == key { none } else { (old self).value_of(other) },
-    )
-  }
-
-  proof coding.key_has_a_slot(@columns, @key_columns, @coded_keys, @keys, codes, key)
-  location = @find_codes(codes) else never
-  proof coding.one_is_set_aside(@columns, @coded_keys, @keys, at)
-  proof values_are_found(@key_columns, @keys, @values(), at)
-  proof one_key_is_removed(@key_columns, @keys, @values(), at)
-  value = @remove_at(location, codes)
-  @keys = proof_only(@keys.without(at))
-  value
-}
-
-// Adds an entry whose key is new, and is already counted.
-fn Store.put_back(edit self, codes: [Code], key: ProofOnly<List<Value>>, take value: V) {
-  proved require @is_valid_without(codes, key) and value_in(@keys, @values(), key) is none
-  proved require @size < 1 << 48
-  claim @is_valid() and identical(@columns, old @columns) and @size == old @size + 1
-  claim every other: List<Value> {
-    identical(
-      @value_of(other),
-      if other == key { some(old value) } else { value_in(old @keys, (old self).values(), other) },
-    )
-  }
-
-  claim out_of_room never called
-
-  spec at = @position(codes)
-  proof coding.key_has_a_slot(@columns, @key_columns, @coded_keys, @keys, codes, key)
-  proof coding.one_is_put_back(@columns, @coded_keys, @keys, at, codes, key)
-  proof one_key_is_added(@keys, @values(), at, key, value)
-  location = @guess_location(codes) else @make_location(codes)
-  @insert_at(location, codes, value)
-  @keys = proof_only(@keys[..at] + [key] + @keys[at..])
-  proof coding.key_has_a_slot(@columns, @key_columns, @coded_keys, @keys, codes, key)
-  if @leaves[location.leaf].is_overfull() { @split(location.leaf, codes) }
 }
 
 inline fn with_codes<R: Any>(width: Size, work: fn(edit [Code]) -> R) -> R {
@@ -354,14 +373,7 @@ inline fn Store.find(self, key: [Value], edit codes: [Code]) -> Location? {
   claim if result is not none { coding.spells(@columns, codes, key) }
 
   if not coding.look_up(@columns, key, edit codes) { return none }
-
-  proof coding.key_has_a_slot(@columns, @key_columns, @coded_keys, @keys, codes, key)
-  found = @find_codes(codes)
-  proof if found is some(location) {
-    values_are_found(@key_columns, @keys, @values(), @position_of(location))
-  }
-
-  found
+  @location_by_codes(codes, proof_only(key))
 }
 
 inline fn Store.find_codes(self, key: [Code]) -> Location? {

@@ -27,14 +27,20 @@ spec fn hold<V: Owned>(leaves: [Leaf<V>], layout: Layout, coded_keys: [List<Code
     }
 }
 
-// Partway through a move, the dictionaries count one key that no leaf has.
-spec fn Store.is_valid_without(self, codes: [Code], key: [Value]) -> Bool {
+// Partway through a change, the dictionaries count one more key than the leaves have.
+spec fn Store.is_valid_without(self, codes: [Code], key: [Value], may_be_empty: Int) -> Bool {
   @is_stored()
-    and @is_filled(-1)
+    and @is_filled(may_be_empty)
     and @is_small(-1)
     and coding.are_for(@columns, @key_columns)
     and coding.code_one_more(@columns, @coded_keys, @keys, codes, key)
     and coding.are_sorted(@key_columns, @keys)
+}
+
+// The same, once that key has a location, which may be in a new leaf.
+spec fn Store.is_ready_for(self, location: Location, codes: [Code], key: [Value]) -> Bool {
+  @is_valid_without(codes, key, if location.is_taken { -1 } else { location.leaf })
+    and @is_location(location, codes)
 }
 
 // Partway through a put, one leaf may be empty, or have an entry too many.
