@@ -162,7 +162,7 @@ fn CompoundMap.keys_with(self, at: Size, value: Value) -> Moving {
     entry => plan.allow(levels, @columns, :forward, entry.key),
     entry => conditions.key_passes(@columns, wanted, entry.key),
   )
-  Moving { coded_keys: scan.read_codes(@store, Frozen.of(levels)), keys }
+  Moving { coded_keys: renames.read_codes(@store, Frozen.of(levels)), keys }
 }
 
 // Returns the entries whose keys pass all of the conditions, in key order or its reverse. A column
@@ -308,13 +308,6 @@ pub spec fn CompoundMap.seeks_with(
   grouping = options.grouping_of(@columns, groups)
   levels = plan.levels(@columns, wanted, direction, grouping) else return 0
   scan.seeks_for(@store, levels, @columns, direction, grouping, after)
-}
-
-// The same, with no options.
-pub spec fn CompoundMap.seeks_for(self, wanted: [Condition], direction: Direction) -> Int {
-  require conditions.all_fit(@columns, wanted)
-
-  @seeks_with(wanted, direction, none, none)
 }
 
 pub spec fn CompoundMap.can_read(

@@ -27,7 +27,7 @@ fn jump_here(edit cursor: Cursor<()>, kept: Size) -> Target? {
 
 fn next_key(edit cursor: Cursor<()>) -> List<Value>? {
   here = try jump_here(edit cursor, 0)
-  cursor.store.key_at(here.leaf, here.slot)
+  cursor.store.key_of(cursor.store.handle_of(here.leaf, cursor.store.leaves[here.leaf], here.slot))
 }
 
 test "jumps beyond some first values land on each run of keys that share them" {

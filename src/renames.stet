@@ -2,7 +2,10 @@
 import ./coding
 import ./columns { Column, Value }
 import ./dictionary { Code }
+import ./matcher
+import ./plan { Level }
 import ./problems { Problem }
+import ./scan
 import ./store { Store, out_of_room }
 
 // The keys that a rename changes. It holds only their codes, since they may all share a long text.
@@ -22,6 +25,33 @@ pub fn check(key_columns: [Column], column: Str, old_value: Value, new_value: Va
   key_columns[at].check_value(old_value)
   key_columns[at].check_value(new_value)
   at
+}
+
+// The codes of each key that the levels allow, in key order.
+internal fn read_codes<V: Owned>(
+  store: Store<V>,
+  take levels: Frozen<List<Level>>,
+) -> List<List<Code>> {
+  spec all = scan.allowed(store, old levels, :forward)
+
+  proved require store.is_valid() and plan.are_levels(levels, store.key_columns, :forward)
+  claim result.size == all.size
+    and every at, codes in result { coding.spells(store.columns, codes, all[at].key) }
+
+  proof scan.start_of_all_is_right(store, levels, :forward, none)
+  var matches = matcher.start(store, levels, :forward), coded_keys = List<List<Code>>()
+  proof matches.model().every_match_is_kept(matches.cursor.turn())
+  while matches.next() is not none {
+    invariant coded_keys.size <= all.size and identical(matches.remaining(), all[coded_keys.size..])
+
+    // The codes so far are those of the keys so far.
+    invariant every at, codes in coded_keys { coding.spells(store.columns, codes, all[at].key) }
+    decreases all.size - coded_keys.size
+
+    coded_keys.push(matches.cursor.codes_at(matches.cursor.last_met()))
+  }
+
+  coded_keys
 }
 
 // Returns the first of the keys' new keys that's already in the store.
@@ -48,7 +78,7 @@ internal fn first_taken<V: Owned>(
     var codes = copy coded_key
     codes[at] = new_code
     if store.location_by_codes(codes, proof_only(new_key)) is not none {
-      return store.decode(codes, 0, proof_only(new_key))
+      return store.decode(codes, proof_only(new_key))
     }
   }
 

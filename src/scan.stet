@@ -1,11 +1,9 @@
 // A caller's scan, which applies a query's options to the rows that a matcher finds.
 part proofs/scan
 
-import ./coding
 import ./columns { Column, Value }
 import ./conditions { Direction }
 import ./cursor { Cursor, Mark }
-import ./dictionary { Code }
 import ./matcher { Results, Row, Matcher }
 import ./options { Grouping }
 import ./plan { Level, Plan }
@@ -328,33 +326,6 @@ internal fn read_page<V: Owned>(take scan: Scan<V>, limit: Int?) -> Results<Row<
   }
 
   Results { items, seeks: rows.seeks }
-}
-
-// The codes of each key that the levels allow, in key order.
-internal fn read_codes<V: Owned>(
-  store: Store<V>,
-  take levels: Frozen<List<Level>>,
-) -> List<List<Code>> {
-  spec all = allowed(store, old levels, :forward)
-
-  proved require store.is_valid() and plan.are_levels(levels, store.key_columns, :forward)
-  claim result.size == all.size
-    and every at, codes in result { coding.spells(store.columns, codes, all[at].key) }
-
-  proof start_of_all_is_right(store, levels, :forward, none)
-  var matches = matcher.start(store, levels, :forward), coded_keys = List<List<Code>>()
-  proof matches.model().every_match_is_kept(matches.cursor.turn())
-  while matches.next() is not none {
-    invariant coded_keys.size <= all.size and identical(matches.remaining(), all[coded_keys.size..])
-
-    // The codes so far are those of the keys so far.
-    invariant every at, codes in coded_keys { coding.spells(store.columns, codes, all[at].key) }
-    decreases all.size - coded_keys.size
-
-    coded_keys.push(matches.cursor.codes_at(matches.cursor.last_met()))
-  }
-
-  coded_keys
 }
 
 // For claims.

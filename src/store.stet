@@ -601,12 +601,6 @@ fn Store.note_stem(edit self, id: LeafId) {
   if @leaves[id].keys is :narrow(stem, _) { @stems.note(leaf.stem_hash(stem), id) }
 }
 
-internal fn Store.key_at(self, id: LeafId, slot: Size) -> List<Value> {
-  proved require @is_valid() and id < @leaves.size and slot < @leaves[id].size()
-
-  @key_of(@handle_of(id, @leaves[id], slot))
-}
-
 // Enough to rebuild a key, in one number. That's its leaf's id, and then 16 bits that are its
 // offset in a narrow leaf, or its slot in a wide one.
 pub type Handle { bits: u64, pub readonly position: ProofOnly<Int> }
@@ -651,18 +645,18 @@ internal inline fn Store.key_of(self, handle: Handle) -> List<Value> {
         c.value(y),
         d.value(leaf.code_of(z, low)),
       ]
-      else => @decode(stem, low, proof_only(@keys[handle.position]))
+      else => @decode(stem, proof_only(@keys[handle.position]), offset: low)
     }
-    :wide(width, codes) => @decode(codes.chunk(low, width), 0, proof_only(@keys[handle.position]))
+    :wide(width, codes) => @decode(codes.chunk(low, width), proof_only(@keys[handle.position]))
   }
 }
 
-// `offset` is added to the last code.
+// The key that has these codes. If they're a narrow leaf's stem, `offset` completes the last one.
 internal fn Store.decode(
   self,
   codes: [Code],
-  offset: Int,
   key: ProofOnly<List<Value>>,
+  offset: Int = 0,
 ) -> List<Value> {
   proved require codes.size == key.size == @columns.size
   proved require every at, code in codes {

@@ -13,6 +13,10 @@ fn all_entries(store: Store<Int>) -> List<(List<Value>, Int)> {
   all
 }
 
+fn Store.key_at(self, id: LeafId, slot: Size) -> List<Value> {
+  @key_of(@handle_of(id, @leaves[id], slot))
+}
+
 fn Store.get(self, key: [Value]) -> read V? { @value_at(try @location_of(key)) }
 
 fn check_holds(store: Store<Int>, key_columns: [Column], entries: Map<List<Value>, Int>) {

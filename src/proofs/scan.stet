@@ -150,7 +150,7 @@ spec fn is_right<V: Owned>(
     )
 }
 
-proof fn start_of_all_is_right<V: Owned>(
+pub proof fn start_of_all_is_right<V: Owned>(
   store: Store<V>,
   levels: [Level],
   direction: Direction,
