@@ -21,11 +21,14 @@ pub unique type Scan<V: Owned> {
   claim @seeks == @matches.seeks and (@quota is not some(quota) or quota.suits(@matches))
 
 // Counts the rows that each group has given.
+//
+// A place inside a group gives it no fresh count. So the scan starts at that group's beginning, and
+// recounts it: the matches up to the place use up the count, but aren't returned.
 type Quota {
   grouping: Grouping,
-  first: Start,    // The rows before this are counted, but not returned.
-  given: Int = 0,  // By the group of `last`, or 0 once that has been left.
-  last: Mark = Mark {},
+  recount_until: Start?,  // The first possible key after the place, or none if there's no recount.
+  given: Int = 0,         // By the group of `last`, or 0 once that has been left.
+  last: Mark = Mark {},   // The last match that was counted.
 }
 
 // Makes the seek that finds where to start, unless no key after the place could match.
@@ -66,7 +69,7 @@ internal inline fn open<V: Owned>(
 
   place = after else {
     proof start_of_all_is_right(store, levels, direction, grouping)
-    return Scan.of(matcher.start(store, levels, direction), grouping, [])
+    return Scan.of(matcher.start(store, levels, direction), grouping)
   }
 
   next = start.after(place, levels, key_columns, direction)
@@ -77,10 +80,14 @@ internal inline fn open<V: Owned>(
     beginning = start.at_or_after(place[..by.depth], levels, key_columns, direction)
     proof recount_is_right(store, levels, direction, by, place, first, beginning)
     recounted = beginning else return empty(store)
-    return Scan.of(matcher.start(store, levels, direction, recounted), grouping, first)
+    return Scan.of(
+      matcher.start(store, levels, direction, recounted),
+      grouping,
+      recount_until: first,
+    )
   }
 
-  Scan.of(matcher.start(store, levels, direction, first), grouping, [])
+  Scan.of(matcher.start(store, levels, direction, first), grouping)
 }
 
 fn empty<V: Owned>(store: Store<V>) -> Scan<V> {
@@ -91,13 +98,19 @@ fn empty<V: Owned>(store: Store<V>) -> Scan<V> {
   Scan { matches: matcher.empty(store), quota: none, seeks: 0 }
 }
 
-inline fn Scan.of(take matches: Matcher<V>, grouping: Grouping?, take first: Start) -> Scan<V> {
+inline fn Scan.of(
+  take matches: Matcher<V>,
+  grouping: Grouping?,
+  take recount_until: Start? = none,
+) -> Scan<V> {
   spec model = (old matches).model()
   spec turn = (old matches).cursor.turn()
   spec store = (old matches).cursor.store
   spec direction = (old matches).cursor.direction
 
-  proved require plan.are_levels(first, store.key_columns, direction) and matches.is_new()
+  proved require matches.is_new()
+  proved require recount_until is not some(first)
+    or plan.are_levels(first, store.key_columns, direction)
   proved require can_begin(model, turn, grouping)
   claim identical(
     result.remaining(),
@@ -106,7 +119,7 @@ inline fn Scan.of(take matches: Matcher<V>, grouping: Grouping?, take first: Sta
       model.kept_from(
         turn,
         grouping,
-        if grouping is none { 0 } else { cursor.start_turn(store, old first, direction) },
+        if grouping is none { 0 } else { first_returned(store, old recount_until, direction) },
       ),
     ),
   )
@@ -114,7 +127,7 @@ inline fn Scan.of(take matches: Matcher<V>, grouping: Grouping?, take first: Sta
   claim result.seeks_in_all() == result.seeks + jumps(model, turn, grouping)
 
   proof model.every_match_is_kept(turn)
-  quota = if grouping is some(by) { Quota { grouping: by, first } } else { none }
+  quota = if grouping is some(by) { Quota { grouping: by, recount_until } } else { none }
   Scan { seeks: matches.seeks, matches, quota }
 }
 
@@ -167,13 +180,10 @@ fn Quota.next_row<V: Owned>(edit self, edit matches: Matcher<V>) -> Row<V>? {
 
     if @given == @grouping.count { @leave_group(edit matches) }
     row = try @count_next(edit matches)
-    if not matches.cursor.is_short_of(@last, @first) { return row }
+    if not @is_up_to_place(matches, @last) { return row }
     if matches.run_left > 0 { @recount_run(edit matches) }
   }
 }
-
-// A recount passes at most this many leaves at a time, which limits what a failed try wastes.
-const max_stride = 64
 
 // The last match was only recounted. This recounts the run that it began, with no step for each
 // row.
@@ -181,6 +191,18 @@ fn Quota.recount_run<V: Owned>(edit self, edit matches: Matcher<V>) {
   proved require @has_just_counted(matches)
   claim @has_recounted(matches, old self, old matches)
   claim Cursor.seek never called
+
+  is_whole_leaf = @recount_in_leaf(edit matches)
+
+  // A run that filled its leaf is likely to fill more.
+  if is_whole_leaf { @recount_by_strides(edit matches) }
+}
+
+// Searches the rest of the run in this leaf for where the recount ends. Returns whether it has
+// recounted the whole leaf.
+inline fn Quota.recount_in_leaf<V: Owned>(edit self, edit matches: Matcher<V>) -> Bool {
+  proved require @has_just_counted(matches)
+  claim @has_recounted(matches, old self, old matches)
 
   here = matches.cursor
   id = here.leaf else never
@@ -191,9 +213,19 @@ fn Quota.recount_run<V: Owned>(edit self, edit matches: Matcher<V>) {
   spec before = matches
   matches.pass_in_run(size)
   @count_run(size, matches, proof_only(before))
+  is_whole_leaf
+}
 
-  // A run that filled its leaf is likely to fill more.
-  var stride: Size = if is_whole_leaf { 1 } else { 0 }
+// A recount passes at most this many leaves at a time, which limits what a failed try wastes.
+const max_stride = 64
+
+// Recounts whole leaves. It tries twice as many after a stride that works, and half as many after
+// one that doesn't.
+fn Quota.recount_by_strides<V: Owned>(edit self, edit matches: Matcher<V>) {
+  proved require @has_just_counted(matches)
+  claim @has_recounted(matches, old self, old matches)
+
+  var stride: Size = 1
   while stride > 0 {
     invariant @has_recounted(matches, old self, old matches) and stride <= max_stride
     decreases 2 * max_stride * (matches.cursor.store.size - matches.cursor.turn()) + stride
@@ -223,14 +255,22 @@ inline fn Quota.recount_leaves<V: Owned>(edit self, edit matches: Matcher<V>, co
   true
 }
 
-// Whether a later entry is in the group of `last`, and before `first`.
+// Whether a match is too early to be returned.
+inline fn Quota.is_up_to_place<V: Owned>(self, matches: Matcher<V>, mark: Mark) -> Bool {
+  proved require @suits(matches) and matches.cursor.has_entry(mark)
+  claim result == (matches.cursor.turn_at(mark) < @first_turn(matches))
+
+  @recount_until is some(first) and matches.cursor.is_short_of(mark, first)
+}
+
+// Whether the recount goes as far as a later entry, without leaving the group of `last`.
 inline fn Quota.is_recounted<V: Owned>(self, matches: Matcher<V>, mark: Mark) -> Bool {
   proved require @has_just_counted(matches)
     and matches.cursor.has_entry(mark)
     and matches.cursor.turn_at(mark) >= matches.cursor.turn()
   claim result == (matches.cursor.turn_at(mark) < @recount_end(matches))
 
-  matches.cursor.is_short_of(mark, @first)
+  @is_up_to_place(matches, mark)
     and matches.cursor.agree(mark, @last, @grouping.depth, proof_only(matches.levels))
 }
 

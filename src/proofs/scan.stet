@@ -5,15 +5,25 @@ spec fn Quota.suits<V: Owned>(self, matches: Matcher<V>) -> Bool {
   (here, model) = (matches.cursor, matches.model())
   last = here.turn_at(@last)
   model.can_group(@grouping)
-    and plan.are_levels(@first, here.store.key_columns, here.direction)
+    and (@recount_until is not some(first)
+      or plan.are_levels(first, here.store.key_columns, here.direction))
     and 0 <= @given <= @grouping.count
     and (@given == 0 or (here.has_entry(@last) and 0 <= last < here.turn()))
     and (@given < @grouping.count or (matches.has_just_matched() and last == here.turn() - 1))
     and model.has_counted(here.turn(), @grouping.depth, last, @given)
 }
 
+// The matches before this turn are only recounted.
+spec fn first_returned<V: Owned>(
+  store: Store<V>,
+  recount_until: Start?,
+  direction: Direction,
+) -> Int {
+  if recount_until is some(first) { cursor.start_turn(store, first, direction) } else { 0 }
+}
+
 spec fn Quota.first_turn<V: Owned>(self, matches: Matcher<V>) -> Int {
-  cursor.start_turn(matches.cursor.store, @first, matches.cursor.direction)
+  first_returned(matches.cursor.store, @recount_until, matches.cursor.direction)
 }
 
 spec fn Quota.turns_left<V: Owned>(self, matches: Matcher<V>) -> List<Int> {
@@ -41,7 +51,7 @@ spec fn Quota.follows<V: Owned>(
   before.suits(matches_before)
     and @suits(matches)
     and @grouping == before.grouping
-    and @first == before.first
+    and @recount_until == before.recount_until
     and matches.is_like(matches_before)
     and matches.cursor.turn() >= matches_before.cursor.turn()
     and matches.seeks + @jumps_left(matches)
@@ -56,7 +66,7 @@ spec fn Quota.has_just_counted<V: Owned>(self, matches: Matcher<V>) -> Bool {
     and matches.cursor.turn_at(@last) == matches.cursor.turn() - 1
 }
 
-// The turn of the first key that's past the group of `last`, or isn't before `first`.
+// The turn of the first key that's past the group of `last`, or isn't before `recount_until`.
 spec fn Quota.recount_end<V: Owned>(self, matches: Matcher<V>) -> Int {
   require @has_just_counted(matches)
 
@@ -160,11 +170,9 @@ pub proof fn start_of_all_is_right<V: Owned>(
 
   require can_open(store, levels, direction, grouping)
 
-  claim cursor.start_turn(store, [], direction) == 0
   claim is_right(store, levels, direction, grouping, none, turn, 0)
 
   cursor.walk_is_valid(store, levels, direction)
-  no_start_passes_nothing(store, direction)
   cursor.walk_of(store, levels, direction).first_jump_is_safe()
   turns_are_right(store, levels, direction, grouping, none, turn, 0)
 }
@@ -183,12 +191,10 @@ proof fn start_after_is_right<V: Owned>(
   require can_open(store, levels, direction, grouping), options.place_fits(store.key_columns, place)
   require start.is_start(first, place, 1, levels, store.key_columns, direction)
 
-  claim cursor.start_turn(store, [], direction) == 0
   claim if first is none or grouping is not some(by) or by.depth >= place.size {
     is_right(store, levels, direction, grouping, place, turn, 0)
   }
 
-  no_start_passes_nothing(store, direction)
   cursor.walk_is_valid(store, levels, direction)
   start_splits_matches(store, levels, direction, place, 1, first)
   if first is none or grouping is not some(by) or by.depth >= place.size {
@@ -225,14 +231,6 @@ proof fn recount_is_right<V: Owned>(
 
 spec fn turn_of<V: Owned>(store: Store<V>, first: Start?, direction: Direction) -> Int {
   if first is some(levels) { cursor.start_turn(store, levels, direction) } else { store.keys.size }
-}
-
-proof fn no_start_passes_nothing<V: Owned>(store: Store<V>, direction: Direction) {
-  require store.is_valid()
-  claim cursor.start_turn(store, [], direction) == 0
-
-  cursor.walk_is_valid(store, [], direction)
-  cursor.walk_of(store, [], direction).first_jump_is_safe()
 }
 
 // The matches that a seek for a start passes are those on the near side of its place.
