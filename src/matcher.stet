@@ -11,10 +11,11 @@ import ./index { LeafId }
 import ./leaf { Leaf }
 import ./plan { Level }
 import ./runs { Runs }
-import ./segment { Crossing, Zone, Zoning }
+import ./segment { Crossing, Zoning }
 import ./start { Start }
 import ./store { Entry, Handle, Store }
 import ./walk { Aim, Walk }
+import ./zones { Zone, gap_before, passes, span_number }
 
 // What a query found, how many seeks that took, and whether its limit kept back another row.
 pub data Results<T> { items: List<T>, seeks: Size, has_more: Bool = false }
@@ -164,7 +165,7 @@ internal fn Matcher.leave_behind(edit self, depth: Size) {
   for level in 0..depth {
     invariant are_spans_of(@spans, @levels) and @has_spans_of(turn, level)
 
-    @spans[level] = @zone_of(mark, level) / 2
+    @spans[level] = span_number(@zone_of(mark, level))
   }
 
   prove turn < model.after_group(turn, depth)
@@ -202,11 +203,11 @@ internal inline fn Matcher.pass_stretch(edit self, ahead: Stretch) -> Bool {
   for level in 0..last {
     invariant level <= model.failing(turn + ahead.size - 1)
 
-    if @zone_of(ahead.last, level) % 2 == 0 { return false }
+    if not passes(@zone_of(ahead.last, level)) { return false }
   }
 
   zone = @zone_of(ahead.last, last)
-  if zone % 2 == 0 or zone != @zone_of(ahead.first, last) { return false }
+  if not passes(zone) or zone != @zone_of(ahead.first, last) { return false }
   proof model.ends_show_a_run(turn, turn + ahead.size)
   (@segment_end, @run_left) = (0, 0)
   @cursor.move_past(ahead.last)
@@ -328,12 +329,12 @@ fn Matcher.enter_segment(edit self, id: LeafId, here: Leaf<V>) -> Bool {
     invariant every earlier in 0..level { @spans[earlier] == model.zone(turn, earlier) / 2 }
 
     zone = @zone_at(id, here, slot, level)
-    if zone % 2 == 0 {
+    if not passes(zone) {
       @leave_gap(id, slot, level, zone)
       return false
     }
 
-    @spans[level] = zone / 2
+    @spans[level] = span_number(zone)
   }
 
   end = @cursor.end_of_segment(id, here, last, proof_only(@levels))
@@ -373,8 +374,8 @@ inline fn Matcher.leave_gap(edit self, id: LeafId, slot: Size, level: Size, zone
   claim old @seeks + Cursor.seek.calls.size <= @seeks
 
   proof @model().jump_is_counted(turn)
-  if zone / 2 < @levels[level].size {
-    @jump(id, slot, level, :span(zone / 2))
+  if span_number(zone) < @levels[level].size {
+    @jump(id, slot, level, :span(span_number(zone)))
   } else {
     @carry(id, slot, level)
   }
@@ -399,7 +400,7 @@ inline fn Matcher.cross_segment(edit self, id: LeafId, here: Leaf<V>, edit found
     leaf: id,
     at: @cursor.at,
     end: @segment_end,
-    zone: 2 * @spans[last],
+    zone: gap_before(@spans[last]),
     seeks: @seeks,
     walk: proof_only(@model()),
     first: proof_only(@cursor.first_turn(id)),
@@ -430,7 +431,7 @@ inline fn Matcher.catch_up(edit self, id: LeafId, here: Leaf<V>, crossing: Cross
   (direction, last) = (@cursor.direction, @levels.size - 1)
   spec end = crossing.first + crossing.end
   @seeks = crossing.seeks
-  if crossing.zone == 2 * @levels[last].size {
+  if crossing.zone == gap_before(@levels[last].size) {
     proof model.rest_of_segment_is_passed(turn, end)
     @cursor.move_to(@segment_end)
     @segment_end = 0
@@ -438,17 +439,20 @@ inline fn Matcher.catch_up(edit self, id: LeafId, here: Leaf<V>, crossing: Cross
   }
 
   proof if crossing.is_jumping() { model.gap_takes_one_jump(end - 1, end) }
-  if crossing.at == here.size() and crossing.zone % 2 == 0 {
+  if crossing.at == here.size() and not passes(crossing.zone) {
     // The last jump passed the rest of the leaf, so it may pass more. It has been counted.
     slot = slot_of(here.size() - 1, here.size(), direction)
     @segment_end = 0
     @cursor.move_to(crossing.at)
-    @cursor.seek(Target { leaf: id, slot, kept: last, aim: :span(crossing.zone / 2) }, @levels)
+    @cursor.seek(
+      Target { leaf: id, slot, kept: last, aim: :span(span_number(crossing.zone)) },
+      @levels,
+    )
     return
   }
 
   @cursor.move_to(crossing.at)
-  @spans[last] = crossing.zone / 2
+  @spans[last] = span_number(crossing.zone)
   @run_left = crossing.run_left
 }
 

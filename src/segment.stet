@@ -11,10 +11,7 @@ import ./plan { Span, facing, in_direction }
 import ./runs { Runs, leaf_size }
 import ./search { first_failing, gallop }
 import ./walk { Walk }
-
-// A level cuts a column's values into zones. Zone 2n is the gap before span n, and zone 2n + 1 is
-// that span. So a value passes if its zone is odd, and the last zone is past every span.
-pub type Zone = Size
+import ./zones { Zone, gap_before, passes, span_number, zone_of_span }
 
 // The last level of a plan, with the column that it tests.
 pub data Zoning { column: Size, values: read Dictionary, spans: [Span], direction: Direction }
@@ -22,19 +19,19 @@ pub data Zoning { column: Size, values: read Dictionary, spans: [Span], directio
 internal fn Zoning.last_zone(self) -> Zone {
   proved require @is_valid()
 
-  2 * @spans.size
+  gap_before(@spans.size)
 }
 
 // Whether a value is in this zone, which can't be the last, or in an earlier one.
 inline fn Zoning.is_within(self, code: Code, zone: Zone) -> Bool {
-  proved require @is_valid() and @values.has_given(code) and zone < 2 * @spans.size
+  proved require @is_valid() and @values.has_given(code) and zone < @last_zone()
   claim result == (@zone(code) <= zone)
 
-  span = @spans[zone / 2]
-  if zone % 2 == 0 {
-    in_direction(@values.compare(code, span.start), @direction) < 0
-  } else {
+  span = @spans[span_number(zone)]
+  if passes(zone) {
     in_direction(@values.compare(code, span.end), @direction) <= 0
+  } else {
+    in_direction(@values.compare(code, span.start), @direction) < 0
   }
 }
 
@@ -43,8 +40,9 @@ inline fn Zoning.zone_of(self, code: Code, earliest: Zone) -> Zone {
   proved require @is_valid() and @values.has_given(code) and earliest <= @zone(code)
   claim result == @zone(code)
 
-  answer: ProofOnly<Int> = proof_only(@zone(code) / 2)
-  span = gallop(earliest / 2, @spans.size, answer, at => not @is_within(code, 2 * at + 1))
+  answer: ProofOnly<Int> = proof_only(@span(code))
+  span =
+    gallop(span_number(earliest), @spans.size, answer, at => not @is_within(code, zone_of_span(at)))
   @zone_by(code, span)
 }
 
@@ -53,18 +51,18 @@ internal inline fn Zoning.search(self, code: Code) -> Zone {
   proved require @is_valid() and @values.has_given(code)
   claim result == @zone(code)
 
-  answer: ProofOnly<Int> = proof_only(@zone(code) / 2)
-  span = first_failing(0, @spans.size, answer, at => not @is_within(code, 2 * at + 1))
+  answer: ProofOnly<Int> = proof_only(@span(code))
+  span = first_failing(0, @spans.size, answer, at => not @is_within(code, zone_of_span(at)))
   @zone_by(code, span)
 }
 
 // The value is in this span, or in the gap before it.
 inline fn Zoning.zone_by(self, code: Code, span: Int) -> Zone {
-  proved require @is_valid() and @values.has_given(code) and span == @zone(code) / 2
+  proved require @is_valid() and @values.has_given(code) and span == @span(code)
   claim result == @zone(code)
 
-  gap = 2 * span
-  if gap == @last_zone() or @is_within(code, gap) { gap } else { gap + 1 }
+  gap = gap_before(span)
+  if gap == @last_zone() or @is_within(code, gap) { gap } else { zone_of_span(span) }
 }
 
 // The zone of each value that the column's dictionary lists, by its position.
@@ -173,17 +171,17 @@ inline fn Crossing.leap_by_table(edit self, lookup: Lookup, last_zone: Zone, edi
 
     zone = @look_up(lookup, @at)
     if zone == last_zone { return @stop_in(zone, found) }
-    next = if zone % 2 == 1 { @run_end(lookup) } else { @gap_end(lookup, zone) }
+    next = if passes(zone) { @run_end(lookup) } else { @gap_end(lookup, zone) }
     if not @pass(zone, next, edit found) { return }
   }
 }
 
 inline fn Crossing.run_end(self, lookup: Lookup) -> Size {
-  proved require @is_shown_by(lookup) and @at < @end and @zone_at(@at) % 2 == 1
-  claim @at < result <= @end and every at in @at..result { @zone_at(at) % 2 == 1 }
+  proved require @is_shown_by(lookup) and @at < @end and @passes_at(@at)
+  claim @at < result <= @end and every at in @at..result { @passes_at(at) }
 
   var next = @at + 1
-  while next < @end and @look_up(lookup, next) % 2 == 1 { next += 1 }
+  while next < @end and passes(@look_up(lookup, next)) { next += 1 }
   next
 }
 
@@ -210,24 +208,24 @@ inline fn Crossing.gap_end(self, lookup: Lookup, zone: Zone) -> Size {
 // Jumps over a gap, or takes a run, that ends at `next`. Returns false if the run isn't wanted.
 inline fn Crossing.pass(edit self, zone: Zone, next: Size, edit found: Runs) -> Bool {
   proved require @can_start(found) and zone == @zone_at(@at) and zone < @walk.last_zone()
-  proved require if zone % 2 == 0 {
+  proved require if not passes(zone) {
     next == @zone_end(zone)
   } else {
-    @at < next <= @end and every at in @at..next { @zone_at(at) % 2 == 1 }
+    @at < next <= @end and every at in @at..next { @passes_at(at) }
   }
 
   claim @follows(old self, found, old found)
   claim if result { @at > old @at and @run_left == 0 } else { @run_left > 0 }
 
   proof @walk.segment_is_in_order(@first + @at, @first + @end)
-  proof if zone % 2 == 0 {
+  proof if not passes(zone) {
     @walk.gap_takes_one_jump(@first + @at, @first + next)
   } else {
     @walk.run_is_found(@first + @at, @first + next)
   }
 
   @zone = zone
-  if zone % 2 == 0 {
+  if not passes(zone) {
     @seeks += 1
   } else if not found.add(@leaf, @at, next - @at) {
     @run_left = next - @at

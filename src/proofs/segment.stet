@@ -7,6 +7,9 @@ pub spec fn Zoning.zone(self, code: Int) -> Int {
   walk.zone_of(@spans, @values.column, @direction, facing(@values.ordinal(code), @direction))
 }
 
+// The span that a value is in, or is in the gap before.
+spec fn Zoning.span(self, code: Int) -> Int { @zone(code) / 2 }
+
 pub spec fn Zoning.is_table(self, table: [Zone]) -> Bool {
   is_table(table, @values, @spans, @direction)
 }
@@ -30,6 +33,8 @@ pub spec fn is_table(
 pub spec fn Crossing.zone_at(self, at: Int) -> Int {
   @walk.zone(@first + at, @walk.levels.size - 1)
 }
+
+spec fn Crossing.passes_at(self, at: Int) -> Bool { @zone_at(at) % 2 == 1 }
 
 // Whether the leaf's codes are in the zones that the walk has for them.
 pub spec fn Crossing.shows<V: Owned>(self, here: Leaf<V>, zoning: Zoning) -> Bool {
