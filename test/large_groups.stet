@@ -1,27 +1,24 @@
 // Reads one group of a million rows by pages, checks the rows and the seeks, and prints the times.
 import skipscan { Column, CompoundMap, Results, Value, first_per }
+import ./support/checks { Mismatch }
+import ./support/paging { Totals, check_pages, check_values }
 
 const days = 1_000_000
 
-data Mismatch { title: Text }
-
-fn check_pages(map: CompoundMap<Int>, count: Int, expected_seeks: Int) {
-  start = Clock.monotonic()
-  var place: List<Value>? = none, pages = 0, rows = 0, seeks = 0
-  loop {
-    page = map.query([], groups: first_per("region", count), after: place, limit: 50)
-    if page.items.map(row => copy row.value) != List.filled_by(50, n => rows + n) {
-      fail Mismatch { title: "a page" }
-    }
-
-    if Clock.monotonic() - start > 10s { fail Mismatch { title: "the time for the pages" } }
-    (pages, rows, seeks) = (pages + 1, rows + 50, seeks + page.seeks)
-    if not page.has_more { break }
-    place = page.items.last()?.key()
+fn read_by_pages(map: CompoundMap<Int>, count: Int, seeks: Int) {
+  expected = Totals {
+    pages: 20_000,
+    rows: days,
+    seeks,
+    first: [:int(1), :int(0)],
+    last: [:int(1), :int(days - 1)],
   }
 
-  if (pages, rows, seeks) != (20_000, days, expected_seeks) { fail Mismatch { title: "the pages" } }
-  Console.print("a count of {count}: {pages} pages in {Clock.monotonic() - start}")
+  check_pages("a count of {count}", Clock.monotonic(), expected, so_far => {
+    page = map.query([], groups: first_per("region", count), after: so_far.last, limit: 50)
+    check_values(page, so_far.rows, 50)
+    page
+  })
 }
 
 // The count ends near day 600,000, and leaves this many days of the first region.
@@ -43,8 +40,8 @@ fn keys_of(region: Int, first_day: Int, count: Size) -> List<List<Value>> {
 fn main() {
   var map = CompoundMap<Int>.new(["region", "day"].map(name => Column { name, kind: :int }))
   for day in 0..days { _ = map.put([:int(1), :int(day)], day) }
-  check_pages(map, days, 20_001)
-  check_pages(map, Int.max_value(), 20_000)
+  read_by_pages(map, days, 20_001)
+  read_by_pages(map, Int.max_value(), 20_000)
 
   for key in keys_of(2, 0, 10) { _ = map.put(key, 0) }
   check_deep_count(map, 600_025, 25)

@@ -1,16 +1,7 @@
 // Reads a million rows by pages, for a list of 100,000 customers, and prints the times.
 import skipscan { Column, CompoundMap, Condition, Direction, Kind, Value, on }
-
-data Mismatch { title: Text }
-
-// What the pages of one query add up to.
-data Export {
-  pages: Int = 0,
-  rows: Int = 0,
-  seeks: Int = 0,
-  first: List<Value>? = none,
-  last: List<Value>? = none,
-}
+import ./support/checks { Mismatch }
+import ./support/paging { Totals, check_pages }
 
 fn customer(kind: Kind, n: Int) -> Value {
   if kind == :int { :int(n) } else { :text("c{n.zero_pad(6)}") }
@@ -33,32 +24,21 @@ fn check(
   sales: CompoundMap<Int>,
   wanted: [Condition],
   direction: Direction,
-  expected: Export,
+  expected: Totals,
 ) {
   start = Clock.monotonic()
   prepared = sales.prepare(wanted, direction)
-  var found = Export {}
-  loop {
-    page = prepared.query(sales, after: found.last, limit: 50)
-    found = Export {
-      pages: found.pages + 1,
-      rows: found.rows + page.items.size,
-      seeks: found.seeks + page.seeks,
-      first: found.first else page.items.first()?.key(),
-      last: page.items.last()?.key(),
-    }
-
-    if Clock.monotonic() - start > 10s { fail Mismatch { title: "the time for {title}" } }
-    if not page.has_more { break }
-  }
-
-  if found != expected { fail Mismatch { title } }
-  Console.print("{title}: {found.pages} pages in {Clock.monotonic() - start}")
+  check_pages(
+    title,
+    start,
+    expected,
+    so_far => prepared.query(sales, after: so_far.last, limit: 50),
+  )
 }
 
 fn check_numbers() {
   sales = all_sales(:int)
-  expected = Export {
+  expected = Totals {
     pages: 20_000,
     rows: 1_000_000,
     seeks: 139_998,
@@ -73,7 +53,7 @@ fn check_numbers() {
 fn check_texts() {
   sales = all_sales(:text)
   var texts = chosen(:text, 7919) + [:missing, :text("c000000")]
-  check("texts, backward", sales, [on("customer", :one_of(texts))], :backward, Export {
+  check("texts, backward", sales, [on("customer", :one_of(texts))], :backward, Totals {
     pages: 20_000,
     rows: 1_000_000,
     seeks: 139_999,

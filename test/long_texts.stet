@@ -1,11 +1,9 @@
 // Renames values in 200,000 keys that share a text of 10,000 bytes, and checks the peak memory.
 import skipscan { Column, CompoundMap, Value, on }
-import unix { Process }
+import ./support/checks { Mismatch, peak_memory }
 
 const visits = 200_000
 const page = Value.text("x".repeat(10_000))
-
-data Mismatch { title: Text }
 
 fn all_visits() -> CompoundMap<Int> {
   var map = CompoundMap<Int>.new([
@@ -25,7 +23,7 @@ fn all_visits() -> CompoundMap<Int> {
 
 fn check_peak(title: Str, start: MonotonicTime) {
   time = Clock.monotonic() - start
-  :ok(_, _, peak) = Process.resource_usage() else panic("a process can read its own usage")
+  peak = peak_memory()
   Console.print("{title}: {time}, with a peak of {peak / 1_000_000} MB")
   if peak >= 100_000_000 { fail Mismatch { title: "the memory for {title}" } }
 }

@@ -1,13 +1,13 @@
 // Times queries on a million entries, beside a filter of every entry, and checks that the two
 // agree.
 import skipscan { Column, CompoundMap, Condition, Direction, Value, on }
+import ./support/checks { Mismatch, values_of }
 
 const regions = 20
 const days = 500
 const products = 100
 
 data Sale { region: Text, day: Int, product: Int }
-data Mismatch { title: Text }
 
 // The sales in key order.
 fn all_sales() -> List<Sale> {
@@ -55,7 +55,7 @@ fn compare(
     start = Clock.monotonic()
     found = map.query(wanted, direction)
     time = Clock.monotonic() - start
-    if found.items.map(row => copy row.value) != expected { fail Mismatch { title } }
+    if values_of(found.items) != expected { fail Mismatch { title } }
     Console.print(
       "{title}, {direction}: {found.items.size} rows and {found.seeks} seeks in {time} (a filter takes {filter_time})"
     )

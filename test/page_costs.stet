@@ -4,6 +4,7 @@ import random
 import skipscan {
   Column, CompoundMap, Condition, Direction, Groups, Missing, Order, Row, Value, first_per, on,
 }
+import ./support/checks { Mismatch, values_of }
 
 const value_count = 50_000
 const page_size = 4
@@ -12,7 +13,6 @@ const page_size = 4
 // value, they'd take hundreds.
 const most_times_as_long = 40
 
-data Mismatch { title: Text }
 data Search { wanted: List<Condition>, direction: Direction, groups: Groups? }
 
 type Spelling = numbers | texts | long_texts
@@ -89,7 +89,7 @@ fn check(title: Str, map: CompoundMap<Int>, search: Search, call: Call) {
     whole = map.query(search.wanted, search.direction, search.groups).items
     most = (Clock.monotonic() - start) * most_times_as_long
     found = read_by_pages(map, search, call, most) else continue
-    if found.is_empty() or found != whole.map(row => copy row.value) { fail Mismatch { title } }
+    if found.is_empty() or found != values_of(whole) { fail Mismatch { title } }
     return
   }
 

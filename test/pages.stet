@@ -1,27 +1,9 @@
 // Reads a million entries by groups and by pages, checks the rows and the seeks, and prints the
 // times.
-import skipscan { Column, CompoundMap, Results, Row, Value, first_per, on }
-
-const regions = 20
-const days = 500
-const products = 100
-const size = regions * days * products
-
-data Mismatch { title: Text }
-
-// Each entry's value is its position in key order.
-fn full_map() -> CompoundMap<Int> {
-  var map =
-    CompoundMap<Int>.new(["region", "day", "product"].map(name => Column { name, kind: :int }))
-  for at in 0..size {
-    _ = map.put(
-      [:int(1 + at / (days * products)), :int(1 + at / products % days), :int(1 + at % products)],
-      at,
-    )
-  }
-
-  map
-}
+import skipscan { CompoundMap, Results, Row, Value, first_per, on }
+import ./support/checks { Mismatch, quickest, values_of }
+import ./support/large_map { days, full_map, key_of, products, size }
+import ./support/paging { Totals, check_pages, check_values }
 
 fn values(count: Size, first: Int, step: Int = 1) -> List<Int> {
   List.filled_by(count, n => first + n * step)
@@ -33,36 +15,35 @@ fn check(
   expected: Results<Int>,
   query: fn() -> Results<Row<Int>> fails skipscan.Problem,
 ) {
-  var best = 1h
-  for _ in 0..20 {
+  best = quickest(20, _ => {
     start = Clock.monotonic()
     found = query()
-    best = min(best, Clock.monotonic() - start)
-    items = found.items.map(row => copy row.value)
+    time = Clock.monotonic() - start
+    items = values_of(found.items)
     if Results { items, seeks: found.seeks, has_more: found.has_more } != expected {
       fail Mismatch { title }
     }
-  }
+
+    time
+  })
 
   Console.print("{title}: {expected.items.size} rows and {expected.seeks} seeks in {best}")
 }
 
 fn read_by_pages(map: CompoundMap<Int>) {
-  start = Clock.monotonic()
-  var place: List<Value>? = none, queries = 0, seeks = 0, count = 0
-  loop {
-    page = map.query([], after: place, limit: 100)
-    if page.items.map(row => copy row.value) != values(100, count) {
-      fail Mismatch { title: "a page" }
-    }
-
-    (queries, seeks, count) = (queries + 1, seeks + page.seeks, count + 100)
-    if not page.has_more { break }
-    place = page.items.last()?.key()
+  expected = Totals {
+    pages: 10_000,
+    rows: size,
+    seeks: 10_000,
+    first: key_of(0)[..],
+    last: key_of(size - 1)[..],
   }
 
-  if (queries, seeks, count) != (10_000, 10_000, size) { fail Mismatch { title: "all the pages" } }
-  Console.print("everything: {queries} pages and {seeks} seeks in {Clock.monotonic() - start}")
+  check_pages("everything", Clock.monotonic(), expected, so_far => {
+    page = map.query([], after: so_far.last, limit: 100)
+    check_values(page, so_far.rows, 100)
+    page
+  })
 }
 
 fn main() {

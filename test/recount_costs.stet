@@ -3,6 +3,7 @@
 // answer.
 import random
 import skipscan { Column, CompoundMap, Condition, Direction, Order, Value, first_per, on }
+import ./support/checks { Mismatch, quickest, values_of }
 
 const group_size = 200_000
 const page_size = 10
@@ -10,8 +11,6 @@ const page_size = 10
 // A page takes a few hundred times less than a scan of its group. With a step for each row before
 // it, it would take longer than that scan.
 const least_times_as_quick = 15
-
-data Mismatch { title: Text }
 
 // What follows the region in a key. These make leaves of each kind.
 type Shape = days | timestamps | texts | few_products | many_products
@@ -47,19 +46,16 @@ fn any_map(shape: Shape, is_shuffled: Bool, edit rng: random.Rng) -> CompoundMap
   map
 }
 
-fn quickest(work: fn() -> Int fails skipscan.Problem) -> Duration {
-  var best = 1h
-  for _ in 0..5 {
+fn time_of(work: fn() -> Int fails skipscan.Problem) -> Duration {
+  quickest(5, _ => {
     start = Clock.monotonic()
     _ = work()
-    best = min(best, Clock.monotonic() - start)
-  }
-
-  best
+    Clock.monotonic() - start
+  })
 }
 
 fn check(title: Str, map: CompoundMap<Int>, wanted: [Condition], direction: Direction, depth: Int) {
-  stepping = quickest(() => map.scan(wanted, direction).count())
+  stepping = time_of(() => map.scan(wanted, direction).count())
   place = map.query(wanted, direction, limit: depth + 1).items[depth].key()
 
   // The count ends long before the place, around it, on its page, or never.
@@ -69,12 +65,11 @@ fn check(title: Str, map: CompoundMap<Int>, wanted: [Condition], direction: Dire
     earlier_regions = Int(whole[0].key()[0] != place[0])  // Each has one row.
     passed = min(depth + 1, earlier_regions + min(count, group_size))
     found = map.query(wanted, direction, groups, place, page_size).items
-    if found.map(row => copy row.value)
-        != whole[passed..].first_items(page_size).map(row => copy row.value) {
+    if values_of(found) != values_of(whole[passed..].first_items(page_size)) {
       fail Mismatch { title }
     }
 
-    paging = quickest(() => map.query(wanted, direction, groups, place, page_size).seeks)
+    paging = time_of(() => map.query(wanted, direction, groups, place, page_size).seeks)
     if paging * least_times_as_quick > stepping { fail Mismatch { title: "the time for {title}" } }
   }
 }

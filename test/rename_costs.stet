@@ -1,15 +1,13 @@
 // A text costs a rename no more memory for being long, wherever it is. This makes every kind of
 // rename with short texts and then with long ones, and compares the peaks.
 import skipscan { Column, CompoundMap, Value }
-import unix { Process }
+import ./support/checks { Mismatch, peak_memory }
 
 const key_count = 20_000
 const long_size = 10_000
 
 // A copy of a long text for one key in twenty would take more than this.
 const slack = 8_000_000
-
-data Mismatch { title: Text }
 
 // The columns "page" and "site" hold texts, and "visit" has a different number in each key.
 const layouts: List<List<Text>> = [
@@ -68,7 +66,7 @@ fn rename_everything(text_size: Size) -> Int {
     }
   }
 
-  :ok(_, _, peak) = Process.resource_usage() else panic("a process can read its own usage")
+  peak = peak_memory()
   Console.print("texts of {text_size} bytes: a peak of {peak / 1_000_000} MB")
   peak
 }

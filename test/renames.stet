@@ -1,17 +1,7 @@
 // Renames values among a million entries, checks what the map then holds, and prints the times.
-import skipscan { Column, CompoundMap, Value, first_per }
-
-const regions = 20
-const days = 500
-const products = 100
-const size = regions * days * products
-
-data Mismatch { title: Text }
-
-// The key that's first put with this value.
-fn key_of(n: Int) -> [Value; 3] {
-  [:int(1 + n / (days * products)), :int(1 + n / products % days), :int(1 + n % products)]
-}
+import skipscan { CompoundMap, Value, first_per }
+import ./support/checks { Mismatch, quickest }
+import ./support/large_map { full_map, key_of, size }
 
 fn timed_rename(
   edit map: CompoundMap<Int>,
@@ -62,18 +52,16 @@ fn check_every_entry(map: CompoundMap<Int>) {
 }
 
 fn main() {
-  var map =
-    CompoundMap<Int>.new(["region", "day", "product"].map(name => Column { name, kind: :int }))
   start = Clock.monotonic()
-  for n in 0..size { _ = map.put(key_of(n), n) }
+  var map = full_map()
   filling = Clock.monotonic() - start
   Console.print("{size} puts in {filling}")
 
   // The day goes back and forth, so that one pause of the machine can't fail the comparison.
-  var best = 1h
-  for (was, now) in [(250, 501), (501, 250), (250, 501), (501, 250), (250, 501)] {
-    best = min(best, timed_rename(edit map, "day", was, now, 2000))
-  }
+  best = quickest(5, run => {
+    (was, now) = if run % 2 == 0 { (250, 501) } else { (501, 250) }
+    timed_rename(edit map, "day", was, now, 2000)
+  })
 
   if best > filling / 20 { fail Mismatch { title: "the time to rename a day" } }
 
