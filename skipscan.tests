@@ -1,3 +1,5 @@
+import ./tests/rows { keys_of, values_of }
+
 fn empty_sales() -> CompoundMap<Int> {
   CompoundMap<Int>.new([
     Column { name: "region", kind: :text },
@@ -93,7 +95,7 @@ test "an edit through `get` changes one value, which a query then shows" {
   var sales = empty_sales()
   for day in 1..=3 { _ = sales.put([:text("north"), :int(day)], day) }
   if edit sales.get([:text("north"), :int(2)]) is some(units) { units = 20 }
-  expect sales.query([]).items.map(row => copy row.value) == [3, 20, 1]
+  expect values_of(sales.query([])) == [3, 20, 1]
   expect sales.get([:int(1), :int(2)]) fails :wrong_kind("region")
 }
 
@@ -105,5 +107,5 @@ test "a row gives back its key, however many columns share a narrow leaf" {
   }))
 
   for key in keys { _ = map.put(key, 0) }
-  expect map.query([]).items.map(row => row.key()) == keys
+  expect keys_of(map.query([])) == keys
 }

@@ -1,28 +1,17 @@
 import random
-import ../plain/plain_map
+import ../tests/checked_map { CheckedMap }
 import ../tests/model
 
 fn on(column: Str, test: conditions.Test) -> Condition { Condition { column, test } }
 
-// A large map, with the plain version and the model beside it. They're given the same changes.
-type Trio {
-  fast: CompoundMap<Int>,
-  plain: plain_map.CompoundMap<Int>,
-  entries: Map<List<Value>, Int> = Map(),
-}
-
 const days = 1100
 const products = 33  // Just enough for each region's day to keep a leaf of its own.
 
-fn Trio.new() -> Trio {
-  key_columns = [
-    Column { name: "region", kind: :text },
-    Column { name: "day", kind: :int, order: :descending },
-    Column { name: "product", kind: :text, missing: :first },
-  ]
-
-  Trio { fast: CompoundMap.new(key_columns), plain: plain_map.CompoundMap.new(key_columns) }
-}
+const sales_columns = [
+  Column { name: "region", kind: :text },
+  Column { name: "day", kind: :int, order: :descending },
+  Column { name: "product", kind: :text, missing: :first },
+]
 
 fn keys_of(region: Str, first_day: Int, end_day: Int) -> List<List<Value>> {
   List.filled_by((end_day - first_day) * products, n => [
@@ -32,79 +21,65 @@ fn keys_of(region: Str, first_day: Int, end_day: Int) -> List<List<Value>> {
   ])
 }
 
-fn Trio.put_all(edit self, keys: [List<Value>]) {
-  for n, key in keys {
-    replaced = @entries.put(key, n)
-    expect @fast.put(key, n) == replaced and @plain.put(key, n) == replaced
-  }
+fn put_all(edit sales: CheckedMap, keys: [List<Value>]) {
+  for n, key in keys { sales.put(key, n) }
 }
 
-fn Trio.remove_all(edit self, keys: [List<Value>]) {
-  for key in keys {
-    removed = @entries.swap_remove(key)
-    expect @fast.remove(key) == removed and @plain.remove(key) == removed
-  }
+fn remove_all(edit sales: CheckedMap, keys: [List<Value>]) {
+  for key in keys { sales.remove(key) }
 }
 
 // The index has at most 512 leaves in a block.
-fn Trio.leaf_count(self) -> Int { @fast.store.leaves.count(leaf => leaf.size() > 0) }
+fn leaf_count(sales: CheckedMap) -> Int { sales.map.store.leaves.count(leaf => leaf.size() > 0) }
 
-fn Trio.check_queries(self) {
-  sorted = model.query(@fast.columns, @entries, [])
-  expect @fast.size() == sorted.size
+fn check_queries(sales: CheckedMap) {
+  sorted = sales.matching([])
+  expect sales.map.size() == sorted.size
   for wanted in [
     List<Condition>(),
     [on("day", :one_of([:int(3), :int(days / 2), :int(days - 1)]))],
     [on("product", :one_of([:missing, :text("product 7")]))],
     [on("region", :at_least(:text("north"))), on("day", :between(:int(250), :int(260)))],
   ] {
-    var expected = sorted.filter(entry => model.matches(@fast.columns, wanted, entry.0))
-    for direction in Direction.all {
-      found = @fast.query(wanted, direction)
-      expect found.items.map(row => (row.key(), copy row.value)) == expected
-      expect found.seeks == @plain.query(wanted, direction).seeks
-      expected.reverse()
-    }
+    sales.check_rows(wanted, sorted.filter(entry => model.matches(sales_columns, wanted, entry.0)))
+    sales.check_against_plain(wanted)
   }
 
-  var regions = sorted.map(entry => entry.0[0])
-  regions.dedup()
-  expect @fast.leading_values() == Results { items: regions, seeks: regions.size + 1 }
-  expect @fast.leading_values(:backward).items == regions.reversed()
+  sales.check_leading_values()
 }
 
 test "queries stay right as several blocks of the index empty and refill" {
   set_time_limit(120s)
-  var rng = random.new(1), trio = Trio.new()
+  var rng = random.new(1), sales = CheckedMap.with_plain(sales_columns)
   (east, north, west) =
     (keys_of("east", 0, 300), keys_of("north", 0, days), keys_of("west", 0, 300))
-  for keys in [east, north, west] { trio.put_all(keys) }
-  expect trio.leaf_count() >= 600 + days
-  trio.check_queries()
+  for keys in [east, north, west] { put_all(edit sales, keys) }
+  expect leaf_count(sales) >= 600 + days
+  check_queries(sales)
 
   // Over a thousand leaves in a row go, so the middle blocks do.
-  trio.remove_all(north)
-  expect trio.leaf_count() <= 600
-  trio.check_queries()
+  remove_all(edit sales, north)
+  expect leaf_count(sales) <= 600
+  check_queries(sales)
 
   // They come back under other ids, first as wide leaves, and then the blocks at each end go.
   var shuffled = copy north
   rng.shuffle(edit shuffled)
-  trio.put_all(shuffled)
-  trio.check_queries()
-  trio.remove_all(east + west)
-  trio.check_queries()
+  put_all(edit sales, shuffled)
+  check_queries(sales)
+  remove_all(edit sales, east + west)
+  check_queries(sales)
 
-  trio.remove_all(shuffled)
-  expect trio.leaf_count() == 0
-  trio.check_queries()
-  trio.put_all(north.reversed())
-  expect trio.leaf_count() >= days
-  trio.check_queries()
+  remove_all(edit sales, shuffled)
+  expect leaf_count(sales) == 0
+  check_queries(sales)
+  put_all(edit sales, north.reversed())
+  expect leaf_count(sales) >= days
+  check_queries(sales)
 }
 
 test "a rename frees the old text, and one that changes nothing doesn't keep the new" {
-  var map = Trio.new().fast
+  var map = CompoundMap<Int>.new(sales_columns)
   for key in keys_of("east", 0, 3) { _ = map.put(key, 0) }
   expect map.rename("region", :text("east"), :text("south")) == 3 * products
   expect map.rename("region", :text("east"), :text("west")) == 0

@@ -1,6 +1,7 @@
 // Reads a small map by pages and by groups. Each row is named by its value.
-import skipscan { Column, CompoundMap, Condition, Problem, Results, Row, Value, first_per, on }
-import ./small_map { all_ten, east, jam, no_sales, north, page, six_sales, tea, ten_sales, west }
+import skipscan { Column, CompoundMap, Condition, Problem, Value, first_per, on }
+import ./rows { page }
+import ./small_map { all_ten, east, jam, no_sales, north, six_sales, tea, ten_sales, west }
 
 fn only_tea() -> List<Condition> { [on("product", :equals(tea))] }
 

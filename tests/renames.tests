@@ -1,15 +1,14 @@
 // Renames values in a small map. Each row is named by its value.
 import skipscan { CompoundMap, Results, Value, first_per, on }
-import ./small_map { east, jam, no_sales, north, page, tea, ten_sales }
+import ./rows { entries_of, page, values_of }
+import ./small_map { east, jam, no_sales, north, tea, ten_sales, west }
 
 const chai = Value.text("chai")
 const south = Value.text("south")
 
-fn order(sales: CompoundMap<Int>) -> List<Int> { page(sales.query([])).0 }
+fn order(sales: CompoundMap<Int>) -> List<Int> { values_of(sales.query([])) }
 
-fn entries(sales: CompoundMap<Int>) -> List<(List<Value>, Int)> {
-  sales.query([]).items.map(row => (row.key(), copy row.value))
-}
+fn entries(sales: CompoundMap<Int>) -> List<(List<Value>, Int)> { entries_of(sales.query([])) }
 
 test "a rename in the last column moves keys among their neighbors" {
   var sales = ten_sales()
@@ -25,13 +24,13 @@ test "a rename in the leading column moves a whole group" {
   expect sales.rename("region", east, south) == 5
   expect order(sales) == [6, 7, 1, 2, 3, 4, 5, 8, 9, 10]
   expect sales.leading_values()
-    == Results<Value> { items: [north, south, :text("west"), :missing], seeks: 5 }
+    == Results<Value> { items: [north, south, west, :missing], seeks: 5 }
   expect page(sales.query([], groups: first_per("region", 1))) == ([6, 1, 8, 9], false)
 }
 
 test "a rename to a value that's in use joins two groups" {
   var sales = ten_sales()
-  expect sales.rename("region", :text("west"), north) == 1
+  expect sales.rename("region", west, north) == 1
   expect order(sales) == [1, 2, 3, 4, 5, 6, 8, 7, 9, 10]
   expect sales.leading_values() == Results<Value> { items: [east, north, :missing], seeks: 4 }
 }

@@ -1,5 +1,5 @@
 // Maps that are small enough to work out their answers by hand. Each row is named by its value.
-import skipscan { Column, CompoundMap, Order, Results, Row, Value }
+import skipscan { Column, CompoundMap, Order, Value }
 
 pub const east = Value.text("east")
 pub const north = Value.text("north")
@@ -47,9 +47,4 @@ pub fn six_sales(day_order: Order = :ascending) -> CompoundMap<Int> {
   }
 
   sales
-}
-
-// The rows, and whether more follow.
-pub fn page(found: Results<Row<Int>>) -> (List<Int>, Bool) {
-  (found.items.map(row => copy row.value), found.has_more)
 }
