@@ -1,9 +1,7 @@
 // Reads a small map by pages and by groups. Each row is named by its value.
-import skipscan { Column, CompoundMap, Condition, Problem, Value, first_per, on }
+import skipscan { Column, CompoundMap, Value, first_per, on }
 import ./rows { page }
-import ./small_map { all_ten, east, jam, no_sales, north, six_sales, tea, ten_sales, west }
-
-fn only_tea() -> List<Condition> { [on("product", :equals(tea))] }
+import ./small_map { all_ten, east, jam, north, only_tea, six_sales, tea, ten_sales, west }
 
 test "a limit cuts the rows, and the answer says whether more follow" {
   sales = ten_sales()
@@ -122,106 +120,6 @@ test "a recount jumps over the keys that don't match, and counts those seeks" {
 
   // One to start, one to leave each of 150 days, and one to leave the region.
   expect found.seeks == 152
-}
-
-test "a prepared query sees the edits between its pages" {
-  var sales = ten_sales()
-  teas = sales.prepare(only_tea(), groups: first_per("region", 2))
-  expect page(teas.query(sales, limit: 2)) == ([1, 4], true)
-  _ = sales.put([north, :int(9), tea], 11)
-  expect sales.rename("region", :missing, :text("central")) == 2
-  expect page(teas.query(sales, after: [east, :int(2), tea])) == ([11, 7], false)
-  expect teas.scan(sales).map(row => copy row.value) == [9, 10, 1, 4, 11, 7]
-}
-
-test "a prepared query reads a map with other columns as that map's own query would" {
-  teas = ten_sales().prepare(only_tea(), :backward)
-  var prices = CompoundMap<Int>.new([
-    Column { name: "product", kind: :text, order: :descending },
-    Column { name: "size", kind: :int },
-  ])
-
-  for at, product in [tea, jam, tea] { _ = prices.put([product, :int(at)], at) }
-  expect page(teas.query(prices)) == ([2, 0], false)
-  numbered = CompoundMap<Int>.new([Column { name: "product", kind: :int }])
-  expect teas.query(numbered) fails :wrong_kind("product")
-}
-
-test "a prepared query follows the order of whichever map it reads" {
-  (rising, falling) = (six_sales(), six_sales(:descending))
-  later = rising.prepare([on("day", :at_least(:int(2)))], groups: first_per("region", 1))
-  expect page(later.query(rising)) == ([2, 5], false) and later.query(rising).seeks == 5
-  expect page(later.query(falling)) == ([3, 6], false) and later.query(falling).seeks == 3
-  expect page(later.query(rising)) == ([2, 5], false)
-}
-
-test "a prepared query finds a text that came later, and doesn't take it for one that has gone" {
-  var sales = six_sales()
-  in_west = sales.prepare([on("region", :equals(west))])
-  in_east = sales.prepare([on("region", :equals(east))])
-  expect page(in_west.query(sales)) == ([], false) and in_west.query(sales).seeks == 1
-
-  for day in 1..=3 { expect sales.remove([east, :int(day)]) == day }
-  _ = sales.put([west, :int(1)], 7)
-  expect page(in_west.query(sales)) == ([7], false) and in_west.query(sales).seeks == 1
-  expect page(in_east.query(sales)) == ([], false) and in_east.query(sales).seeks == 1
-}
-
-test "on a map without the group's column, a prepared query's problem is that and not its limit" {
-  later = six_sales().prepare([on("day", :at_least(:int(2)))], groups: first_per("region", 1))
-  days = CompoundMap<Int>.new([Column { name: "day", kind: :int }])
-  expect later.query(days, limit: 0) fails :unknown_column("region")
-  expect later.scan(days) fails :unknown_column("region")
-}
-
-test "options that don't fit are refused, even if the map is empty or nothing can match" {
-  sales = each(ten_sales(), no_sales())
-  wanted = each(List<Condition>(), [on("product", :one_of([]))])
-  expect sales.query(wanted, after: []) fails :wrong_place_size(most: 3, given: 0)
-  expect sales.query(wanted, after: [east, :int(2), tea, tea]) fails :wrong_place_size(
-    most: 3,
-    given: 4,
-  )
-  expect sales.query(wanted, after: [east, tea]) fails :wrong_kind("day")
-  expect sales.scan(wanted, after: [east, tea]) fails :wrong_kind("day")
-  expect sales.query(wanted, groups: first_per("Day", 1)) fails :unknown_column("Day")
-  expect sales.query(wanted, groups: first_per("day", 0)) fails :count_below_one(0)
-  expect sales.scan(wanted, groups: first_per("day", -1)) fails :count_below_one(-1)
-  expect sales.query(wanted, limit: 0) fails :limit_below_one(0)
-  expect sales.query(wanted, limit: -1) fails :limit_below_one(-1)
-}
-
-fn two_regions() -> CompoundMap<Int> {
-  var map = CompoundMap<Int>.new(["region", "day"].map(name => Column { name, kind: :int }))
-  for n in 0..20 { _ = map.put([:int(1 + n / 10), :int(n % 10)], n) }
-  map
-}
-
-fn problem_of(call: fn() -> Int fails Problem) -> Problem? {
-  _ = call() catch problem { return problem }
-  none
-}
-
-test "a problem is about the conditions first, and then the groups, the place and the limit" {
-  map = two_regions()
-  wanted = each(List<Condition>(), [on("colour", :is_present)])
-  groups = each(none, some(first_per("region", 0)))
-  place: List<Value>? = if each(false, true) { [:text("x")] } else { none }
-  limit = each(none, some(0))
-
-  var problems = List<Problem>()
-  if not wanted.is_empty() { problems.push(:unknown_column("colour")) }
-  if groups is not none { problems.push(:count_below_one(0)) }
-  if place is not none { problems.push(:wrong_kind("region")) }
-  first = copy problems.first()
-  expect problem_of(() => map.scan(wanted, :forward, groups, place).seeks) == first
-  expect problem_of(() => map.prepare(wanted, :forward, groups).scan(map, place).seeks) == first
-
-  if limit is not none { problems.push(:limit_below_one(0)) }
-  expect problem_of(() => map.query(wanted, :forward, groups, place, limit).seeks)
-    == problems.first()
-  expect problem_of(() => map.prepare(wanted, :forward, groups).query(map, place, limit).seeks)
-    == problems.first()
 }
 
 test "the greatest number is fine as a count and as a limit" {

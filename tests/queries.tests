@@ -1,9 +1,8 @@
 // Compares queries with the model, through the package's public names.
 import random
-import skipscan { Column, CompoundMap, Condition, Value, on }
+import skipscan { Column, Condition, Value, on }
 import ./checked_map { CheckedMap }
-import ./model { Options }
-import ./samples
+import ./samples { picked }
 import ./shapes { Shape }
 
 test "every pair of tests on two columns finds what a filter does" {
@@ -31,8 +30,6 @@ fn picked_condition(columns: [Column], column_pick: Int, test_pick: Int) -> Cond
   column = picked(columns, column_pick)
   on(column.name, picked(samples.all_tests(samples.present_values(column)), test_pick))
 }
-
-fn picked<T: Copy>(choices: [T], pick: Int) -> T { choices[pick % choices.size] }
 
 test "any changes and queries agree with the model" (
   shapes: [u8; 4],
@@ -100,63 +97,4 @@ test "pages of maps of every shape agree with the model" {
       checked.check_page(wanted, matching, samples.any_options(shape.columns, key, edit rng))
     }
   }
-}
-
-// The same entries, in a map that has never had a rename.
-fn afresh(checked: CheckedMap) -> CompoundMap<Int> {
-  var map = CompoundMap<Int>.new(checked.map.columns)
-  for key, value in checked.entries { _ = map.put(key, value) }
-  map
-}
-
-// Removes each key that a rename would make.
-fn clear_the_way(edit checked: CheckedMap, at: Int, old_value: Value, new_value: Value) {
-  for key in checked.entries.keys().filter(key => key[at] == old_value) {
-    var taken = copy key
-    taken[at] = new_value
-    checked.remove(taken)
-  }
-}
-
-test "after renames, maps of every shape read as if their keys had been put that way" {
-  set_time_limit(120s)
-  var rng = random.new(each(0..2))
-  shape = Shape.new(each(0..shapes.count), edit rng)
-  var checked = CheckedMap.new(shape.columns), moves = 0, refusals = 0
-  for n in 0..1500 { checked.put(shape.any_key(edit rng), n) }
-  for round in 0..12 {
-    at = rng.below(shape.columns.size)
-    old_value = copy checked.entries.key_at(rng.below(checked.entries.size))[at]
-
-    // Half of the new values are samples, which most shapes have never stored.
-    column = shape.columns[at]
-    new_value = if round % 2 == 0 {
-      shape.any_value(at, edit rng)
-    } else {
-      picked(samples.all_values(column) + samples.awkward_values(column), rng.below(1000))
-    }
-
-    moves += checked.rename(at, old_value, new_value) else {
-      refusals += 1
-      clear_the_way(edit checked, at, old_value, new_value)
-      checked.rename(at, old_value, new_value) else panic("no key is in the way")
-    }
-
-    expect checked.map.size() == checked.entries.size
-    for key, value in checked.entries { expect checked.map.get(key) == value }
-    checked.check_leading_values()
-
-    fresh = afresh(checked)
-    either: List<Condition> = [on(column.name, :one_of([old_value, new_value]))]
-    for wanted in [either, shape.any_conditions(edit rng)] {
-      options = samples.any_options(shape.columns, shape.any_key(edit rng), edit rng)
-      matching = checked.matching(wanted)
-      checked.check_page(wanted, matching, Options {})
-      checked.check_page(wanted, matching, options)
-      expect checked.map.query(wanted, :forward, options.groups, options.after, options.limit).seeks
-        == fresh.query(wanted, :forward, options.groups, options.after, options.limit).seeks
-    }
-  }
-
-  expect moves > 0 and refusals > 0
 }

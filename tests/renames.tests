@@ -1,6 +1,12 @@
-// Renames values in a small map. Each row is named by its value.
-import skipscan { CompoundMap, Results, Value, first_per, on }
+// Renames values in a small map, where each row is named by its value, and then in drawn maps,
+// which are compared with the model.
+import random
+import skipscan { CompoundMap, Condition, Results, Value, first_per, on }
+import ./checked_map { CheckedMap }
+import ./model { Options }
 import ./rows { entries_of, page, values_of }
+import ./samples { picked }
+import ./shapes { Shape }
 import ./small_map { east, jam, no_sales, north, tea, ten_sales, west }
 
 const chai = Value.text("chai")
@@ -96,4 +102,63 @@ test "a rename onto a key that's taken is refused whole, and names the first suc
   expect sales.remove([north, :int(1), jam]) == 11
   expect sales.rename("product", tea, jam) == 6
   expect sales.get([east, :int(2), jam]) == 4 and sales.size() == 9
+}
+
+// The same entries, in a map that has never had a rename.
+fn afresh(checked: CheckedMap) -> CompoundMap<Int> {
+  var map = CompoundMap<Int>.new(checked.map.columns)
+  for key, value in checked.entries { _ = map.put(key, value) }
+  map
+}
+
+// Removes each key that a rename would make.
+fn clear_the_way(edit checked: CheckedMap, at: Int, old_value: Value, new_value: Value) {
+  for key in checked.entries.keys().filter(key => key[at] == old_value) {
+    var taken = copy key
+    taken[at] = new_value
+    checked.remove(taken)
+  }
+}
+
+test "after renames, maps of every shape read as if their keys had been put that way" {
+  set_time_limit(120s)
+  var rng = random.new(each(0..2))
+  shape = Shape.new(each(0..shapes.count), edit rng)
+  var checked = CheckedMap.new(shape.columns), moves = 0, refusals = 0
+  for n in 0..1500 { checked.put(shape.any_key(edit rng), n) }
+  for round in 0..12 {
+    at = rng.below(shape.columns.size)
+    old_value = copy checked.entries.key_at(rng.below(checked.entries.size))[at]
+
+    // Half of the new values are samples, which most shapes have never stored.
+    column = shape.columns[at]
+    new_value = if round % 2 == 0 {
+      shape.any_value(at, edit rng)
+    } else {
+      picked(samples.all_values(column) + samples.awkward_values(column), rng.below(1000))
+    }
+
+    moves += checked.rename(at, old_value, new_value) else {
+      refusals += 1
+      clear_the_way(edit checked, at, old_value, new_value)
+      checked.rename(at, old_value, new_value) else panic("no key is in the way")
+    }
+
+    expect checked.map.size() == checked.entries.size
+    for key, value in checked.entries { expect checked.map.get(key) == value }
+    checked.check_leading_values()
+
+    fresh = afresh(checked)
+    either: List<Condition> = [on(column.name, :one_of([old_value, new_value]))]
+    for wanted in [either, shape.any_conditions(edit rng)] {
+      options = samples.any_options(shape.columns, shape.any_key(edit rng), edit rng)
+      matching = checked.matching(wanted)
+      checked.check_page(wanted, matching, Options {})
+      checked.check_page(wanted, matching, options)
+      expect checked.map.query(wanted, :forward, options.groups, options.after, options.limit).seeks
+        == fresh.query(wanted, :forward, options.groups, options.after, options.limit).seeks
+    }
+  }
+
+  expect moves > 0 and refusals > 0
 }

@@ -82,3 +82,6 @@ fn any_count(edit rng: random.Rng) -> Int {
   counts = [1, 1, 2, 2, 3, 7, 150, Int.max_value()]
   counts[rng.below(counts.size)]
 }
+
+// Any number that isn't negative picks one of the choices.
+pub fn picked<T: Copy>(choices: [T], pick: Int) -> T { choices[pick % choices.size] }

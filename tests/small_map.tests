@@ -1,5 +1,5 @@
 // Maps that are small enough to work out their answers by hand. Each row is named by its value.
-import skipscan { Column, CompoundMap, Order, Value }
+import skipscan { Column, CompoundMap, Condition, Order, Value, on }
 
 pub const east = Value.text("east")
 pub const north = Value.text("north")
@@ -48,3 +48,5 @@ pub fn six_sales(day_order: Order = :ascending) -> CompoundMap<Int> {
 
   sales
 }
+
+pub fn only_tea() -> List<Condition> { [on("product", :equals(tea))] }
