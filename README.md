@@ -1,8 +1,9 @@
 # skipscan
 
-An ordered map keyed by several columns that answers conditions on any of them by leaping over keys that cannot match. When a scan meets a key that fails, it works out the next key that could succeed, and jumps there.
+skipscan is a Stet package with an ordered map whose keys have several columns, such as region, day and product. You can ask for entries by any of those columns, such as the day alone, without reading the rest. When a scan meets a key that fails, it works out the next key that could succeed, and jumps there.
 
-Add it to a Stet project with `stet add PATH/TO/skipscan acme/skipscan`.
+## Getting started
+In your project, run `stet add PATH/TO/skipscan acme/skipscan`. Then save this program as src/main.stet, and run it with `stet run src/main.stet`.
 
 ```stet
 import acme/skipscan { Column, CompoundMap, Value, first_per, on }
@@ -43,6 +44,7 @@ fn main() {
   Console.print("{changed} keys changed")
 }
 ```
+It prints:
 ```text
 [north, 200, tea] sold 2
 [south, 200, tea] sold 2
@@ -71,7 +73,7 @@ A key is a list with a value for each column: `:int(n)`, `:text(s)` or `:missing
 | `size()` | Returns the number of entries. |
 | `query(conditions, direction, groups, after, limit)` | Returns the matching rows as `items`, the `seeks` that it made, and `has_more`. A row has `key()` and `value`. |
 | `scan(conditions, direction, groups, after)` | The same, a row at a time, so that you can stop early. Read it with `while rows.next() is some(row)`, and `rows.seeks` has the seeks so far. |
-| `prepare(conditions, direction, groups)` | Checks and sorts the conditions once, for a paging loop. The `Prepared` that it returns has `query(map, after, limit)` and `scan(map, after)`, which give just what the map's own would. |
+| `prepare(conditions, direction, groups)` | Checks and sorts the conditions once, for a paging loop. Its result has `query(map, after, limit)` and `scan(map, after)`, which give just what the map's own would. |
 | `leading_values(direction)` | Returns the first column's distinct values as `items`, and the `seeks` that it made. |
 
 The direction is `:forward`, which is the default, or `:backward`. Rows borrow from the map, so `copy row.value` to keep one. A call fails with a `Problem`, and changes nothing, if its key, values, conditions or options don't fit the columns.
@@ -97,92 +99,57 @@ A query has three options, which apply after its conditions, in this order. Give
 | `after: place` | The rows that come after a place, in the direction of reading. A place is a key, or its first one or more values, which pass over every key that begins with them. |
 | `limit: n` | At most `n` rows. `has_more` says whether another would have followed, and is false if there's no limit. |
 
-A place is only values. It needn't be in the map or pass the conditions, so you can keep a row's `key()`, edit the map, and go on from there. No key then comes twice and, without groups, no matching key that stayed throughout is missed. A place inside a group gives it no fresh count: its matching rows up to the place still use the count up.
-
-Call `prepare` before a paging loop, as the example does. The map's own `query` and `scan` take a place too, but they check and sort their conditions on every call, so each page would pay for the whole of a `:one_of` list. A `Prepared` holds none of the map's entries, so you can edit the map between its pages. It can read any map, but only saves time on one with the columns that it was prepared for.
-
 An unknown group column is refused. So is a count or a limit below 1, and a place that's empty, longer than a key or has a value of the wrong kind.
+
+A place is only values, so it needn't be in the map or pass the conditions. A place inside a group gives it no fresh count, since its matching rows up to the place still use the count up.
+
+**Call `prepare` before a paging loop.** The map's own `query` and `scan` check and sort their conditions on every call. With a list of 100,000 values, 20,000 pages take minutes that way, and under 0.1 s if they're prepared. A prepared query can read any map, but only saves time on one with the columns that it was prepared for.
+
+**You can edit the map between pages,** even those of a prepared query. No key then comes twice and, without groups, no matching key that stayed throughout is missed. But take care in two cases:
+- An edit between pages can give a group more than its count, since each page counts the group as it is then. If you read a group's two rows and then remove the first, the next page gives its third.
+- A rename doesn't update a place that you've kept. So a renamed entry can come again under its new key, or be missed.
 
 ## Renaming
 A renamed key keeps its other columns and what's stored under it, and moves to where it now belongs in the order. The old value is matched exactly, and only in the named column. Either value may be `:missing`, and the new one may already be in use. If no key has the old value, or the two are the same, the answer is 0.
 
 A rename never replaces what's stored. If a key that it would make is already in the map, it fails with `:key_taken(key)` for the first such key, and changes nothing. Remove or merge one of the two entries, and try again. An unknown column is refused too, and so is a value of the wrong kind, even if nothing would change.
 
-A place is only values, so a rename doesn't update one that you've kept. To a paging loop, it's as if you'd removed the old keys and put the new ones.
-
-## Seeks
-Finding where to start is one seek, and each jump is another. Skipping pays when the columns before the one that you ask about have few values. Among a million entries of 20 regions, 500 days and 100 products, one day takes 41 seeks and under 0.3 ms. One product takes 10,021 seeks and about 5 ms, which is as long as filtering a plain list. test/million.stet measures these.
-
-Starting after a place is the seek that finds where to start, and leaving a group that has given its count is one jump. A query with a limit stops at the first row past its page, and counts the seeks that found it. In a map of the same size, each region's first row takes 21 seeks, each day's takes 10,001 and about 2 ms, and a page of ten from anywhere takes one seek and about a microsecond. test/pages.stet checks these counts, and prints the times.
-
-A prepared page doesn't pay for the length of a list. For a list of 100,000 numbers or texts in any order, a million rows in 20,000 pages take under 0.1 s, where they'd take minutes without `prepare`. test/long_lists.stet prints these times.
-
-A place inside a group costs more, since that group is recounted from its beginning, as far as the place or its count, and its seeks are made again. Matching rows that lie side by side are counted a few hundred at a time. So a million rows in one group take about 0.2 s in pages of 50, whatever the count (test/large_groups.stet), or under 1 s if their last column is sparse.
-
-A recount still takes a step wherever the conditions have to be tested again: at each jump, at each value of a list, and each time a column changes that comes before the last one with a condition. With a condition on the product, that's once a day, even if every product passes. A million rows then take 2 s by pages if a day has 1,000 products, 7 to 25 s if it has 100, and minutes if it has ten. Read such a group with one `scan`, or leave `groups` out if you want all of its rows.
-
 ## Speed and memory
-The map is fastest and smallest when values repeat, and many keys differ only in their last column. bench/sales.stet has 2.9 million such entries, with Int values. There a put takes about 0.2 µs, a lookup 0.4 µs, and a row with its key 40 ns. An entry takes about 11 bytes, and each row that `query` returns takes 24 more, so use `scan` for a large result.
+Finding where to start is one seek, with or without a place, and each jump is another. Leaving a group that has given its count is one jump. A query with a limit stops at the first row past its page, and counts the seeks that found it.
 
-`key()` builds a new list and copies each text, which is most of a row's cost, so call it once for a row. Each distinct text is stored once, at about 100 bytes, and a column whose texts are nearly all different is the worst case. bench/shapes.stet times that and other shapes. Time either with `stet build`.
+Skipping pays when the columns before the one that you ask about have few values. Among a million entries of 20 regions, 500 days and 100 products, one day takes 41 seeks and under 0.3 ms. One product takes 10,021 seeks and about 5 ms, which is as long as filtering a plain list.
 
-**Put a large value in a `Box`.** Values are stored side by side in key order, so a put or a removal moves up to 500 of those that follow its key. That's slow if the value itself is over about 1 KB, as a fixed array or a record that holds one can be. It's worst when each put lands just ahead of the last, as with rising times in a descending column, or when you remove keys from the front. So use `CompoundMap<Box<[u8; 65536]>>`, and `put(key, Box.of(array))`. Putting 40,000 such arrays takes 30 to 40 s as they are, and 0.5 to 2 s boxed. A `List` or a `Text` needs no box, however long it is.
+The map is fastest and smallest when values repeat, and many keys differ only in their last column. An entry with an Int value then takes about 11 bytes. Each distinct text is stored once, at about 100 bytes, so a column whose texts are nearly all different is the worst case. A rename costs one query, and then a lookup, a removal and a put for each key that changes, with no copy of its texts.
 
-A rename takes one query for the old value, and then a lookup, a removal and a put for each key. Among the million entries above, a day's 2,000 keys take under 1 ms and a product's 10,000 take about 5 ms, where filling the map takes 60 ms. test/renames.stet prints these. While it works, it holds a number for each column of each key that changes, which is about 60 bytes for three columns, and no copy of their texts. So 200,000 keys that share a text of 10,000 bytes are renamed in 0.1 s, by a program that peaks under 25 MB (test/long_texts.stet).
+- **Use `scan` for a large result,** since `query` holds 24 bytes for each row.
+- **Call `key()` once for a row.** It builds a new list and copies each text, which is most of a row's cost.
+- **Pages through a large group can be slow.** Each page recounts its place's group from the beginning, as far as the place or the count, and makes those seeks again. That's quick for matching rows that lie side by side, but not if a condition is on a later column, such as the product, or lists every value. A million rows can then take minutes, even if they all pass. Read such a group with one `scan`, or leave `groups` out if you want all of its rows.
+- **Put a value of over about 1 KB in a `Box`,** as in `CompoundMap<Box<[u8; 65536]>>` and `put(key, Box.of(array))`. A put or a removal moves up to 500 of the values that follow its key, which is worst for rising times in a descending column, or for removals from the front. Putting 40,000 such arrays takes 30 to 40 s as they are, and at most 2 s boxed. A `List` or a `Text` needs no box, however long it is.
 
-## What's proved, and what's tested
-These are proved of the code that callers run:
-- `new`, `put`, `get`, `remove`, `prepare`, `query` and `scan` fail exactly when what they're given doesn't fit, and then change nothing. The `Problem` says something that's really wrong, and names a column or gives the sizes or the number at fault.
-- If several things are wrong with a query or a scan, its `Problem` is about the first of the conditions, the groups, the place and the limit.
-- A new map is empty. `get` finds what was last put under a key, or edited there, until it's removed. `put` and `remove` return the value that was there. None of these changes another key's value. `size()` is the number of keys.
-- `rename` fails exactly when its column is unknown, a value is of the wrong kind or one of its new keys is taken. It then changes nothing, and its `Problem` says something that's really wrong. Otherwise each value whose key had the old value is under its new key, the old keys are gone, and every other key is as it was. The answer is the number of keys that changed, and `size()` stays the same.
-- Two maps with the same columns and entries give the same rows, `has_more` and leading values, however they were filled. They give the same seeks too, unless a limit cuts the rows. So after a rename, a map reads as if its keys had been put that way from the start.
-- With no options, a query or a scan returns exactly the keys that `get` finds and that pass the conditions, so no jump passes a match. They come once each, in the declared order or its reverse. Each row has the key that was put, and the value that `get` finds under it.
-- With options, it returns exactly what's left of those rows after keeping each group's first, dropping those up to the place and cutting at the limit. `has_more` is true exactly when the limit cut a row off. Before the place and the limit apply, each group gives its count, or all of its matches if it has fewer.
-- A prepared query or scan makes the same promises as the map's own, of its rows, seeks and problems, on any map.
-- If the map doesn't change, pages that are each read after the last row of the one before join up to the whole answer.
-- If it changes between pages, the keys stay in order and none comes twice. Without groups, no matching key that stayed throughout is missed. That's a promise about keys, so an entry that's renamed between pages can come again under its new key, or be missed.
+## What's proved
+- A call fails exactly when what it's given doesn't fit, or a rename's new key is taken. It then changes nothing, and its `Problem` names something that's really wrong. For a query or a scan, that's the first of the conditions, the groups, the place and the limit that doesn't fit.
+- A new map is empty, and `size()` is the number of keys. `get` finds what was last put under a key, or edited there, until it's removed. `put` and `remove` return the value that was there. None of these changes another key's value.
+- A rename moves just the entries that had the old value to their new keys, and returns how many keys changed.
+- A query or a scan, prepared or not, returns exactly what filtering every entry and then applying the options would, in the same order. So no jump passes a match. `has_more` is true exactly when the limit cut a row off.
+- If the map doesn't change, pages that are each read after the last row of the one before join up to the whole answer. If it does, the keys stay in order, none comes twice and, without groups, no matching key that stayed throughout is missed.
+- Two maps with the same columns and entries give the same answers, however they were filled or renamed. They count the same seeks too, unless a limit cuts the rows.
 - `leading_values` returns each value of the first column once, in order, and reports one seek for each, plus one.
-- A scan that's read to its end gives the same rows and the same count of seeks as the query with no limit. A limit never adds to the count.
-- That count is one to start, plus one for each jump that a simple model of the scan makes (src/walk.stet). Leaving a group is at most one jump, and no seek goes uncounted. The count is zero only if nothing can match.
-- Every call ends, no index is out of range, and no sum overflows. Only `put` can panic, and only when the map already has 2^48 entries.
+- A query with no limit, or a scan that's read to its end, counts one seek to start and one for each jump of a simple model (src/walk.stet). Leaving a group is at most one jump, a limit never adds a seek, and none goes uncounted. The count is zero only if nothing can match.
+- Every call ends. Only `put` can panic, and only when the map already has 2^48 entries.
 
-The claims are in src/compound_map.stet, in src/prepared.stet and on `Scan.next`, and laws.stet, pages.stet and renames.stet in src/proofs/ put them in a caller's terms. What fits, the order of keys, what passes a condition, what the options keep and what a rename leaves are defined in src/columns.stet, src/conditions.stet, src/options.stet and src/renames.stet.
-
-The proofs stop here:
-- They're of maps whose values are Ints. The code never looks at a value, but to have a proof for another type, put a claim on your own function that calls the map. `stet prove deps` checks the package's proofs again, in about three minutes.
-- They take the claims of Stet's own libraries as given, and that `Map.key_at` returns for a position in the map, and `plan.levels` for conditions that fit. Running out of memory isn't covered, and nor is filling the `Map` of a column's texts, which has room for 2^32 - 1.
+The proofs have these limits:
+- **A program under `must not panic` can't release a call of `query`.** Use `must only panic explicitly`, which works. `stet add` also counts about 190 unproved guards and seven loops that may not end, because it doesn't use the claims that rule those out. `stet prove deps` checks those claims again, in a few minutes.
+- They're of maps whose values are Ints. The code never looks at a value, but to have a proof for another type, put a claim on your own function that calls the map. That can't be proved for a map of `()`.
+- They assume the claims of Stet's own libraries, and that `Map.key_at` returns for a position in the map, and `plan.levels` for conditions that fit. They don't cover running out of memory, or of a column's room for 2^32 - 1 different texts.
 - They don't say which `Problem` you get if several conditions are wrong, or several things about a key, a rename or one option.
-- `stet add` still counts about 190 unproved guards, and seven loops that may not end. It doesn't use the package's claims, which rule those out. proved.stet is where they're proved, and says why it's a separate file.
 
-The rest is only tested:
-- That each jump, and the seek after a place, goes as far as the next key that could succeed, and that a query stops as soon as it knows whether more follow. The proofs would still hold if both the scan and src/walk.stet jumped less far. tests/jumps.tests checks the count of seeks against a list of the keys that could succeed.
-- That conditions which no value could pass take no seek.
-- Each `Problem`'s message.
-- That `:key_taken` names the first of the keys that are taken.
-- That removing or renaming keys frees their texts.
-- Maps of other values than Ints, such as optionals, texts and values that can't be copied.
+## What's only tested
+- Each jump, and the seek after a place, goes as far as the next key that could succeed, and a query stops as soon as it knows whether more follow. The proofs would still hold if both the scan and its model jumped less far.
+- Conditions that no value could pass take no seek.
+- Each `Problem` has the right message, and `:key_taken` names the first of the keys that are taken.
+- Removing or renaming keys frees their texts.
+- The map works for other values than Ints, such as optionals, texts and values that can't be copied.
 
-Time and memory are only measured, and a small count of seeks doesn't prove that a call is quick. So it's also only measured that a rename leaps to its keys and copies no text for each, that a prepared page doesn't pay for a list's length, and that a recount doesn't step through its rows. rename_costs.stet, page_costs.stet and recount_costs.stet in test/ check those in many kinds of map.
+The tests also compare the package with a model that sorts and filters every entry, and with the slower version in plain/. Time and memory are only measured, and a small count of seeks doesn't prove that a call is quick.
 
-The tests compare the package with a model that sorts and filters every entry, and then applies the options. For a rename, it puts every entry in a new map. They also compare reads with no options, row by row and seek by seek, with the slower version in plain/, which the package doesn't use and which has proofs of its own. One of them empties and refills several blocks of the index, in a map of over 50,000 keys, and queries it along the way.
-
-## How it works
-| File in src/ | Its job |
-|-|-|
-| compound_map.stet | Checks what a caller gives, and states what each call promises. |
-| prepared.stet | Keeps a query's plan, for its pages to share. |
-| ranks.stet | Ranks a value in its column's order by one number. |
-| dictionary.stet, coding.stet | Give each value of a column a code, so that a key is a few numbers. |
-| leaf.stet | Holds a few hundred entries in order, with two bytes for each key if they share the rest. |
-| index.stet, stems.stet | Keep the leaves in order, and guess a key's leaf. |
-| store.stet | Puts, finds, moves and removes keys. |
-| renames.stet | Checks a rename and its new keys, and then moves the entries. |
-| plan.stet | Turns the conditions into spans of values for each column. |
-| options.stet, scan.stet | Check the options, count or recount each group's rows and cut at the limit. |
-| start.stet | Works out the first key after a place that could match. |
-| matcher.stet, segment.stet | Work out each jump, and count the seeks. |
-| runs.stet | Lists the stretches of matching entries that a query has found. |
-| cursor.stet, search.stet | Make the seeks. |
-
-The rest is only for the proofs, and does nothing at run time. To them, the store is one sorted list of keys, and layout.stet says which part of it each leaf holds. walk.stet is a skip scan over such a list, which the real scan is proved to follow. proofs/ has the lemmas.
+To change the package, start with CONTRIBUTING.md, which describes the code, the proofs and the tests.
