@@ -4,7 +4,7 @@ part proofs/scan
 import ./columns { Column, Value }
 import ./conditions { Direction }
 import ./cursor { Cursor, Mark }
-import ./matcher { Results, Row, Matcher }
+import ./matcher { Matcher, Results, Row }
 import ./options { Grouping }
 import ./plan { Level, Plan }
 import ./search { gallop }
