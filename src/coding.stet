@@ -172,19 +172,6 @@ pub proof fn one_more_is_coded(
   claim code_one_more(after, coded_keys, keys, coded_key, key)
 }
 
-pub proof fn key_is_counted(
-  dictionaries: [Dictionary],
-  coded_keys: [List<Code>],
-  keys: [List<Value>],
-  coded_key: [Code],
-  key: [Value],
-) {
-  require code_one_more(dictionaries, coded_keys, keys, coded_key, key)
-  claim every column, each in dictionaries {
-    is_own_code(key[column]) or each.uses_of(key[column]) > 0
-  }
-}
-
 pub proof fn one_fewer_is_coded(
   before: [Dictionary],
   after: [Dictionary],

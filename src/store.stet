@@ -207,7 +207,6 @@ inline fn Store.remove_by_codes(edit self, key: [Value], edit codes: [Code]) -> 
   location = try @find(key, edit codes)
   value = @take_entry(location, codes, proof_only(key))
   spec counted = @columns
-  proof coding.key_is_counted(@columns, @coded_keys, @keys, codes, key)
   coding.release(edit @columns, codes, proof_only(key))
   proof coding.one_fewer_is_coded(counted, @columns, @coded_keys, @keys, codes, key)
   some(value)

@@ -154,6 +154,7 @@ pub proof fn Walk.group_is_left(self, last: Int, by: Grouping, first: Int) {
     @none_is_given(later, by.depth, last + 1, landing)
   }
 
+  // A group's count only grows, so each match that's passed is over it.
   prove every passed in last + 1..landing { not @is_kept(passed, by, first) } by {
     @given_grows(passed, by.depth, last + 1, passed)
   }
